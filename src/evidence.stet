@@ -1,0 +1,74 @@
+// Whether a star's reports confirm a surprise or refute it.
+import ./policy
+import ./range { Direction, Range }
+import ./report { Magnitude, Reading, Report }
+
+// Every announcement holds one of these, and only this module can make one.
+pub type Confirmation { pub readonly first: Report, pub readonly second: Report }
+  claim @first.observer != @second.observer
+  // Both are measurements and not limits, and they're within half a magnitude of each other.
+  claim @first.reading is :measured(a) and @second.reading is :measured(b) and -0.5 <= a - b <= 0.5
+
+// Whether a magnitude is unusual enough to agree with the mildest possible surprise.
+fn is_unusual(magnitude: Magnitude, range: Range, direction: Direction) -> Bool {
+  range.excess(direction, magnitude) >= policy.surprise_margin - policy.tolerance
+}
+
+pub fn supports(report: Report, range: Range, direction: Direction, now: Moment) -> Bool {
+  report.reading is :measured(magnitude)
+    and is_unusual(magnitude, range, direction)
+    and policy.is_in_window(report.at, now)
+}
+
+fn magnitude_of(report: Report) -> Magnitude {
+  :measured(magnitude) = report.reading else panic("only a measurement supports a surprise")
+  magnitude
+}
+
+// Finds two supporting measurements, by different observers, that agree.
+pub fn find_confirmation(
+  reports: [Report],
+  range: Range,
+  direction: Direction,
+  now: Moment,
+) -> Confirmation? {
+  claim if result is some(found) {
+    every used in [found.first, found.second] {
+      reports.has(used) and supports(used, range, direction, now) and -5m <= now - used.at <= 24h
+    }
+  }
+
+  // A camera can send thousands of measurements a night, so we don't try every pair. Between any
+  // two that would do, the observer changes somewhere, and those neighbors are at least as close.
+  var support = reports.filter(report => supports(report, range, direction, now))
+  support.sort_by(report => magnitude_of(report))
+  for index in 1..support.size {
+    first = support[index - 1]
+    second = support[index]
+    gap = magnitude_of(second) - magnitude_of(first)
+    if first.observer != second.observer and gap.abs() <= policy.tolerance {
+      return Confirmation { first, second }
+    }
+  }
+
+  none
+}
+
+fn contradicts(reading: Reading, range: Range, direction: Direction) -> Bool {
+  match reading {
+    :measured(magnitude) => not is_unusual(magnitude, range, direction)
+    // A limit rules out an outburst only if the observer would have seen one. It can't rule out a
+    // fade, since the star may be any amount fainter.
+    :fainter_than(limit) => direction is :outburst and not is_unusual(limit, range, direction)
+    :unable => false
+  }
+}
+
+// Whether two different observers have looked since the surprise, and found nothing unusual.
+pub fn is_refuted(reports: [Report], range: Range, direction: Direction, since: Moment) -> Bool {
+  against = reports.filter(report => {
+    report.at >= since and contradicts(report.reading, range, direction)
+  })
+
+  against.any(report => report.observer != against[0].observer)
+}
