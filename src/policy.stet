@@ -23,6 +23,9 @@ pub const tolerance: Magnitudes = 0.5
 // Until this many observers have measured a star lately, its listed range counts as recent.
 pub const observers_for_range = 3
 
+// Lower than this many degrees, a star is too hazy to measure.
+pub const min_altitude = 20.0
+
 pub fn is_future(at: Moment, now: Moment) -> Bool { at - now > clock_slack }
 
 pub fn is_fresh(at: Moment, now: Moment) -> Bool {

@@ -1,0 +1,109 @@
+// The stars that are watched, and the observers who may be asked to look at them.
+import csv
+import time
+import ./policy
+import ./range { Range }
+import ./report { Magnitude, ObserverCode, StarName }
+import ./sky
+
+pub data Star { position: sky.Position, usual: Range }
+
+// These are in UTC, and may run past midnight.
+pub data DarkHours { from: time.TimeOfDay, until: time.TimeOfDay }
+
+pub data Observer {
+  code: ObserverCode,
+  site: sky.Site,
+  dark: DarkHours,
+  reach: Magnitude,  // The faintest star that their equipment can measure.
+  allowance: Size,   // The most requests that they'll take in one night.
+}
+
+pub data Roster { stars: Map<StarName, Star>, observers: List<Observer> }
+
+const day_ms = 86_400_000
+
+fn DarkHours.length_ms(self) -> Int {
+  (@until.ms_since_midnight() - @from.ms_since_midnight()).floor_mod(day_ms)
+}
+
+pub fn DarkHours.contains(self, at: Moment) -> Bool {
+  (at.ms() - @from.ms_since_midnight()).floor_mod(day_ms) < @length_ms()
+}
+
+// Whether the observer could measure the star right now, if it's about that bright.
+pub fn Observer.suits(self, star: Star, magnitude: Magnitude, now: Moment) -> Bool {
+  @dark.contains(now)
+    and @reach >= magnitude + policy.tolerance
+    and sky.altitude(star.position, @site, now) >= policy.min_altitude
+}
+
+type Latitude = F64 where -90.0 <= it <= 90.0, "must be from -90 to 90"
+type Longitude = F64 where -180.0 <= it <= 180.0, "must be from -180 to 180"
+type RightAscension = F64 where 0.0 <= it <= 360.0, "must be from 0 to 360"
+
+data StarRow is csv.Csv {
+  name: Text,
+  ra: RightAscension,
+  dec: Latitude,
+  brightest: Magnitude,
+  faintest: Magnitude,
+}
+
+data ObserverRow is csv.Csv {
+  code: Text,
+  latitude: Latitude,
+  longitude: Longitude,
+  dark_from: time.TimeOfDay,
+  dark_until: time.TimeOfDay,
+  reach: Magnitude,
+  allowance: Size,
+}
+
+pub data BadList { message: Text }
+
+fn rows<T: csv.Csv + Owned>(text: Str) -> List<T> {
+  csv.decode<T>(text, ',', csv.RecordOptions { trim_cells: true }) catch e {
+    fail BadList { message: "{e}" }
+  }
+}
+
+pub fn parse_stars(text: Str) -> Map<StarName, Star> {
+  var stars = Map<StarName, Star>()
+  for row in rows<StarRow>(text) {
+    name = StarName.parse(row.name) else fail BadList { message: "'{row.name}' isn't a valid name" }
+    if stars.has(name) { fail BadList { message: "{name} is listed twice" } }
+    if row.brightest > row.faintest {
+      fail BadList { message: "{name}: brightest has to be the smaller magnitude" }
+    }
+
+    stars[name] = Star {
+      position: sky.Position { right_ascension: row.ra, declination: row.dec },
+      usual: Range { brightest: row.brightest, faintest: row.faintest },
+    }
+  }
+
+  stars
+}
+
+pub fn parse_observers(text: Str) -> List<Observer> {
+  var observers = Map<ObserverCode, Observer>()
+  for row in rows<ObserverRow>(text) {
+    code = ObserverCode.parse(row.code)
+      else fail BadList { message: "'{row.code}' isn't a valid name" }
+    if observers.has(code) { fail BadList { message: "{code} is listed twice" } }
+    if row.dark_from == row.dark_until {
+      fail BadList { message: "{code}: dark_from and dark_until have to differ" }
+    }
+
+    observers[code] = Observer {
+      code,
+      site: sky.Site { latitude: row.latitude, longitude: row.longitude },
+      dark: DarkHours { from: row.dark_from, until: row.dark_until },
+      reach: row.reach,
+      allowance: row.allowance,
+    }
+  }
+
+  observers.values()
+}

@@ -1,0 +1,45 @@
+import ./samples { tonight }
+
+fn stars(lines: Str) -> Map<StarName, Star> {
+  parse_stars("name,ra,dec,brightest,faintest\n{lines}")
+}
+
+fn observers(lines: Str) -> List<Observer> {
+  parse_observers("code,latitude,longitude,dark_from,dark_until,reach,allowance\n{lines}")
+}
+
+// At 21:00 UTC in January, U Gem is high over Europe and below the horizon in Sydney.
+fn suits_u_gem(line: Str, hours_later: Int) -> Bool {
+  star = stars("U Gem, 118.77, 22.0, 13.8, 15")["U GEM"]
+  observers(line)[0].suits(star, 9.5, tonight + 1h * hours_later)
+}
+
+test suits_u_gem {
+  "ann,52,0,18:00,04:00,10,3", 0    => true
+  "ann,52,0,18:00,04:00,10,3", 6    => true
+  "ann,52,0,18:00,04:00,10,3", 7    => false
+  "ann,52,0,21:00,22:00,10,3", 0    => true
+  "ann,52,0,21:01,22:00,10,3", 0    => false
+  "ann,52,0,18:00,04:00,9.9,3", 0   => false
+  "ann,52,0,18:00,04:00,10,3", -3   => false
+  "ann,-34,151,18:00,04:00,10,3", 0 => false
+}
+
+test "a mistake in the list of stars is refused" {
+  expect stars("U Gem,1,1,13,15\nu gem,1,1,13,15") fails BadList {
+    message: "U GEM is listed twice",
+  }
+
+  expect stars(
+    each("U Gem,1,1,15,13", "U Gem,361,1,13,15", "U Gem,1,NaN,13,15", ",1,1,13,15", "U Gem")
+  ) fails BadList { .. }
+}
+
+test "a mistake in the list of observers is refused" {
+  line = "ann,52,0,18:00,04:00,10,3"
+  expect observers("{line}\n{line.upper_ascii()}") fails BadList { message: "ANN is listed twice" }
+
+  (good, bad) =
+    each(("52", "91"), ("04:00", "18:00"), ("04:00", "4am"), (",3", ",-1"), ("ann", "=a"))
+  expect observers(line.replace(good, bad)) fails BadList { .. }
+}
