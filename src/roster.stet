@@ -31,6 +31,21 @@ pub fn DarkHours.contains(self, at: Moment) -> Bool {
   (at.ms() - @from.ms_since_midnight()).floor_mod(day_ms) < @length_ms()
 }
 
+// Numbers the observer's nights. One gives way to the next in the middle of their daylight, so that
+// a seasonal change to their hours can't renew an allowance partway through a night.
+pub fn DarkHours.night(self, at: Moment) -> Int {
+  midday = @from.ms_since_midnight() - (day_ms - @length_ms()) / 2
+  (at.ms() - midday).floor_div(day_ms)
+}
+
+// From dusk until dawn it's all one night, even if the date changes.
+pub proof fn darkness_is_one_night(hours: DarkHours, dusk: Moment, later: Moment) {
+  require dusk.ms().floor_mod(86_400_000) == hours.from.ms_since_midnight()
+  require 0 <= later.ms() - dusk.ms() < 86_400_000 and hours.contains(later)
+
+  claim hours.night(later) == hours.night(dusk)
+}
+
 // Whether the observer could measure the star right now, if it's about that bright.
 pub fn Observer.suits(self, star: Star, magnitude: Magnitude, now: Moment) -> Bool {
   @dark.contains(now)

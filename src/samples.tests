@@ -1,5 +1,6 @@
 // Short ways to write the values that tests need.
 import ./report { ObserverCode, Reading, Report, StarName }
+import ./roster { Observer }
 
 // 2027-01-07 at 21:00 UTC.
 pub const tonight = Moment.from_seconds(1_799_355_600)
@@ -19,4 +20,11 @@ pub fn sightings(list: Str, at: Moment) -> List<Report> {
     [observer, reading] = item.words().list() else return none
     sighting(observer, at, reading)
   })
+}
+
+pub const observer_columns = "code,latitude,longitude,dark_from,dark_until,reach,allowance"
+
+pub fn observer(line: Str) -> Observer {
+  listed = roster.parse_observers("{observer_columns}\n{line}") catch e { panic("{e.message}") }
+  listed[0]
 }

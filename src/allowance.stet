@@ -1,0 +1,31 @@
+// Counts the requests that each observer has had, so that nobody gets too many in a night.
+import ./report { ObserverCode }
+import ./roster { Observer }
+
+// This keeps times and not a count, so that it stays right when an observer's hours are edited.
+pub type Ledger { pub readonly asked: Map<ObserverCode, List<Moment>> }
+
+pub fn Ledger.new() -> Ledger { Ledger { asked: Map() } }
+
+// How many requests the observer has had in the night that includes `at`.
+pub fn Ledger.used(self, observer: Observer, at: Moment) -> Int {
+  times = @asked.get(observer.code) else return 0
+  times.count(time => observer.dark.night(time) == observer.dark.night(at))
+}
+
+// Counts one more request, or returns false if tonight's allowance is used up.
+pub fn Ledger.spend(edit self, observer: Observer, now: Moment) -> Bool {
+  claim result == ((old self).used(observer, now) < observer.allowance)
+  claim @used(observer, now) == (old self).used(observer, now) + Int(result)
+  claim every other: ObserverCode {
+    other == observer.code or @asked.get(other) == (old @asked).get(other)
+  }
+
+  if @used(observer, now) >= observer.allowance { return false }
+
+  // Last night is kept too, in case the clock is set back.
+  edit times = @asked.get_or_insert(observer.code, [])
+  times.retain(time => observer.dark.night(time) >= observer.dark.night(now) - 1)
+  times.push(now)
+  true
+}
