@@ -26,6 +26,10 @@ pub const observers_for_range = 3
 // Lower than this many degrees, a star is too hazy to measure.
 pub const min_altitude = 20.0
 
+// How many observers a case waits for at one time, and how long it waits for each.
+pub const asked_at_once = 3
+pub const reply_time = 45m
+
 pub fn is_future(at: Moment, now: Moment) -> Bool { at - now > clock_slack }
 
 pub fn is_fresh(at: Moment, now: Moment) -> Bool {

@@ -1,11 +1,11 @@
 // Short ways to write the values that tests need.
 import ./report { ObserverCode, Reading, Report, StarName }
-import ./roster { Observer }
+import ./roster { Observer, Roster }
 
 // 2027-01-07 at 21:00 UTC.
 pub const tonight = Moment.from_seconds(1_799_355_600)
 
-pub fn sighting(observer: Str, at: Moment, reading: Str, star: Str = "SS CYG") -> Report {
+pub fn sighting(observer: Str, at: Moment, reading: Str, star: Str = "Z CAM") -> Report {
   Report {
     observer: ObserverCode.parse(observer) else panic("that's a code"),
     star: StarName.parse(star) else panic("that's a name"),
@@ -27,4 +27,22 @@ pub const observer_columns = "code,latitude,longitude,dark_from,dark_until,reach
 pub fn observer(line: Str) -> Observer {
   listed = roster.parse_observers("{observer_columns}\n{line}") catch e { panic("{e.message}") }
   listed[0]
+}
+
+// This star is circumpolar, so it's up all night for an observer in the north.
+pub const star_list = "name,ra,dec,brightest,faintest\nZ Cam,126.3,73.1,12,13.5\n"
+
+// Observers in England, where it's dark from 18:00 to 04:00.
+pub fn observer_list(codes: Str, allowance: Int = 3) -> Text {
+  lines = codes.words().map(code => "{code},52,0,18:00,04:00,15,{allowance}\n")
+  "{observer_columns}\n{lines.join("")}"
+}
+
+pub fn network(codes: Str, allowance: Int = 3) -> Roster {
+  Roster {
+    stars: roster.parse_stars(star_list) catch e { panic("{e.message}") },
+    observers: roster.parse_observers(observer_list(codes, allowance)) catch e {
+      panic("{e.message}")
+    },
+  }
 }

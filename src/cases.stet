@@ -1,0 +1,110 @@
+// One surprise, from the report that opens its case until it's announced or lapses.
+import ./allowance { Ledger }
+import ./evidence { Confirmation }
+import ./policy
+import ./range { Direction, Range }
+import ./report { Magnitude, ObserverCode, Report }
+import ./roster { Observer, Star }
+
+data Request { observer: ObserverCode, at: Moment, is_answered: Bool = false }
+
+pub type Case {
+  pub readonly number: Int,
+  pub readonly direction: Direction,
+  pub readonly surprise: Report,  // The latest one, if several have been reported.
+  pub readonly range: Range,      // What it was compared with.
+  requests: List<Request> = [],
+}
+
+pub type LapseReason = refuted | unconfirmed
+pub type Outcome = confirmed(Confirmation) | lapsed(LapseReason)
+
+pub fn Case.new(number: Int, direction: Direction, surprise: Report, range: Range) -> Case {
+  Case { number, direction, surprise, range }
+}
+
+// A later surprise gets a whole window of its own, even if the first one was a slip.
+pub fn Case.join(edit self, surprise: Report, range: Range) {
+  if surprise.at > @surprise.at { (@surprise, @range) = (surprise, range) }
+}
+
+pub fn Case.note_reply(edit self, observer: ObserverCode) {
+  for edit request in @requests {
+    if request.observer == observer { request.is_answered = true }
+  }
+}
+
+// Given the star's reports, returns how the case ends, or none if it stays open.
+pub fn Case.outcome(self, reports: [Report], now: Moment) -> Outcome? {
+  if not policy.is_in_window(@surprise.at, now) { return :lapsed(:unconfirmed) }
+  if evidence.find_confirmation(reports, @range, @direction, now) is some(confirmation) {
+    return :confirmed(confirmation)
+  }
+
+  if evidence.is_refuted(reports, @range, @direction, since: @surprise.at) {
+    return :lapsed(:refuted)
+  }
+
+  none
+}
+
+// About how faint the star should be, if the surprise is real.
+pub fn Case.expected_magnitude(self) -> Magnitude {
+  match @surprise.reading {
+    :measured(magnitude) | :fainter_than(magnitude) => magnitude
+    :unable => panic("a surprise has a magnitude")
+  }
+}
+
+// Replaces the observers who have replied or run out of time, and returns the ones to ask now.
+pub fn Case.ask_more(
+  edit self,
+  edit ledger: Ledger,
+  observers: [Observer],
+  star: Star,
+  reports: [Report],
+  now: Moment,
+) -> List<ObserverCode> {
+  // If new surprises keep a case open for more than a window, people may be asked again.
+  @requests.retain(request => policy.is_in_window(request.at, now))
+  awaited = @requests.count(request => {
+    not request.is_answered and now - request.at < policy.reply_time
+  })
+
+  var asked = List<ObserverCode>()
+  if awaited >= policy.asked_at_once { return asked }
+
+  for observer in @candidates(ledger, observers, star, reports, now) {
+    if awaited + asked.size >= policy.asked_at_once { break }
+    if ledger.spend(observer, now) {
+      @requests.push(Request { observer: observer.code, at: now })
+      asked.push(observer.code)
+    }
+  }
+
+  asked
+}
+
+// The suitable observers who haven't been asked and haven't already looked. To share the work,
+// those who have had the fewest requests tonight come first.
+fn Case.candidates(
+  self,
+  ledger: Ledger,
+  observers: [Observer],
+  star: Star,
+  reports: [Report],
+  now: Moment,
+) -> List<Observer> {
+  var involved = Set.of(@requests.map(request => request.observer))
+  for report in reports {
+    if report.at >= @surprise.at { involved.add(report.observer) }
+  }
+
+  magnitude = @expected_magnitude()
+  var suitable = observers.filter(observer => {
+    observer.suits(star, magnitude, now) and not involved.has(observer.code)
+  })
+
+  suitable.sort_by(observer => ledger.used(observer, now))
+  suitable
+}

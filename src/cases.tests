@@ -1,0 +1,57 @@
+import ./roster { Roster }
+import ./samples { network, sighting, sightings, tonight }
+
+const usual = Range { brightest: 12, faintest: 13.5 }
+
+fn anns_case() -> Case {
+  Case.new(1, :outburst, sighting("ann", tonight, "10"), usual)
+}
+
+fn Case.ask(edit self, edit ledger: Ledger, listed: Roster, later: Duration) -> Text {
+  asked =
+    @ask_more(edit ledger, listed.observers, listed.stars["Z CAM"], [@surprise], tonight + later)
+  asked.map(code => "{code}").join(" ")
+}
+
+test "three are asked, and each reply or timeout brings in another" {
+  listed = network("ann bob cy dee eve fay gus")
+  var case = anns_case(), ledger = Ledger.new()
+  expect case.ask(edit ledger, listed, 0m) == "BOB CY DEE"
+  case.note_reply("GUS")
+  expect case.ask(edit ledger, listed, 5m) == ""
+  case.note_reply("CY")
+  expect case.ask(edit ledger, listed, 10m) == "EVE"
+  expect case.ask(edit ledger, listed, 45m - 1s) == ""
+  expect case.ask(edit ledger, listed, 45m) == "FAY GUS"
+  expect case.ask(edit ledger, listed, 2h) == ""
+}
+
+test "a case waits for darkness" {
+  var case = anns_case(), ledger = Ledger.new()
+  expect case.ask(edit ledger, network("bob"), 8h) == ""
+  expect case.ask(edit ledger, network("bob"), 21h) == "BOB"
+}
+
+test "cases share the work and the allowances" {
+  listed = network("bob cy dee eve", allowance: 2)
+  var ledger = Ledger.new()
+  for expected in ["BOB CY DEE", "EVE BOB CY", "DEE EVE", ""] {
+    var case = anns_case()
+    expect case.ask(edit ledger, listed, 0m) == expected
+  }
+}
+
+test "a case is confirmed, refuted or runs out of time" {
+  case = anns_case()
+  expect case.outcome(sightings("ann 10, bob 10.2", tonight), tonight) is some(:confirmed(_))
+  expect case.outcome(sightings("ann 10, bob 13, cy <12", tonight), tonight) == :lapsed(:refuted)
+  expect case.outcome(sightings("ann 10, bob 13", tonight), tonight + 24h) is none
+  expect case.outcome([case.surprise], tonight + 24h + 1s) == :lapsed(:unconfirmed)
+}
+
+test "a later surprise keeps the case open, and an earlier one doesn't shorten it" {
+  var case = anns_case()
+  case.join(sighting("bob", tonight + 23h, "8"), usual)
+  case.join(sighting("cy", tonight + 20h, "9"), usual)
+  expect case.outcome([], tonight + 47h) is none and case.expected_magnitude() == 8
+}
