@@ -30,6 +30,9 @@ pub const min_altitude = 20.0
 pub const asked_at_once = 3
 pub const reply_time = 45m
 
+// For this long after an announcement, more of the same counts as the same event.
+pub const quiet_for = 24h * 7
+
 pub fn is_future(at: Moment, now: Moment) -> Bool { at - now > clock_slack }
 
 pub fn is_fresh(at: Moment, now: Moment) -> Bool {

@@ -1,0 +1,29 @@
+// What the worker tells the world.
+import ./cases { LapseReason }
+import ./evidence { Confirmation }
+import ./range { Direction }
+import ./report { ObserverCode, Report, StarName }
+
+pub type Notice = request(Request) | announcement(Announcement) | lapse(Lapse)
+
+pub data Subject { case: Int, star: StarName, kind: Direction }
+
+pub data Request { about: Subject, to: ObserverCode, surprise: Report, reply_by: Moment }
+pub data Announcement { about: Subject, measurements: Confirmation }
+pub data Lapse { about: Subject, reason: LapseReason }
+
+fn Subject.title(self) -> Text { "case {@case} ({@star} {@kind})" }
+
+pub fn Notice.summary(self) -> Text {
+  match self {
+    :request(request) => "{request.about.title()}: asked {request.to}"
+    :announcement(Announcement { about, measurements }) => {
+      credits = [measurements.first, measurements.second].map(report => {
+        "{report.observer} at {report.reading.text()}"
+      })
+
+      "{about.title()}: confirmed by {credits.join(" and ")}"
+    }
+    :lapse(lapse) => "{lapse.about.title()}: lapsed, {lapse.reason}"
+  }
+}
