@@ -36,6 +36,11 @@ pub fn Case.note_reply(edit self, observer: ObserverCode) {
 
 // Given the star's reports, returns how the case ends, or none if it stays open.
 pub fn Case.outcome(self, reports: [Report], now: Moment) -> Outcome? {
+  claim if result is none { now - @surprise.at <= 24h }
+  claim if result is some(:confirmed(found)) {
+    every used in [found.first, found.second] { reports.has(used) and -5m <= now - used.at <= 24h }
+  }
+
   if not policy.is_in_window(@surprise.at, now) { return :lapsed(:unconfirmed) }
   if evidence.find_confirmation(reports, @range, @direction, now) is some(confirmation) {
     return :confirmed(confirmation)
@@ -49,11 +54,24 @@ pub fn Case.outcome(self, reports: [Report], now: Moment) -> Outcome? {
 }
 
 // About how faint the star should be, if the surprise is real.
-pub fn Case.expected_magnitude(self) -> Magnitude {
+fn Case.expected_magnitude(self) -> Magnitude {
   match @surprise.reading {
     :measured(magnitude) | :fainter_than(magnitude) => magnitude
     :unable => panic("a surprise has a magnitude")
   }
+}
+
+pub spec fn is_suitable(
+  code: ObserverCode,
+  observers: [Observer],
+  star: Star,
+  surprise: Report,
+  now: Moment,
+) -> Bool {
+  surprise.reading is :measured(magnitude) | :fainter_than(magnitude)
+    and any observer in observers {
+      observer.code == code and observer.suits(star, magnitude, now)
+    }
 }
 
 // Replaces the observers who have replied or run out of time, and returns the ones to ask now.
@@ -65,6 +83,17 @@ pub fn Case.ask_more(
   reports: [Report],
   now: Moment,
 ) -> List<ObserverCode> {
+  claim every code in result { is_suitable(code, observers, star, @surprise, now) }
+
+  // Every request is counted, and none goes past the allowance.
+  claim every observer: Observer {
+    if roster.has_own_code(observer, observers) {
+      count = result.count(code => code == observer.code)
+      ledger.used(observer, now) == (old ledger).used(observer, now) + count
+        and (count == 0 or ledger.used(observer, now) <= observer.allowance)
+    }
+  }
+
   // If new surprises keep a case open for more than a window, people may be asked again.
   @requests.retain(request => policy.is_in_window(request.at, now))
   awaited = @requests.count(request => {

@@ -5,8 +5,8 @@ import ./cases { Case }
 import ./notice { Announcement, Lapse, Notice, Request, Subject }
 import ./policy
 import ./range { Direction, Range }
-import ./report { Report, StarName }
-import ./roster { Roster }
+import ./report { ObserverCode, Report, StarName }
+import ./roster { Observer, Roster }
 
 // A star's fade and its outburst are separate cases, so that a slip in one direction can't hide a
 // real surprise in the other.
@@ -29,22 +29,53 @@ pub fn is_worth_screening(report: Report, listed: Roster, now: Moment) -> Bool {
 // Takes in reports, which may open cases or answer requests. A report that it already has changes
 // nothing, so it's safe to pass an upload again after a crash.
 pub fn Desk.receive(edit self, reports: [Report], listed: Roster, now: Moment) {
+  // Old observations open no case, keep none open and free no place for another request.
+  claim if reports.all(report => now - report.at > 12h) { identical(@cases, old @cases) }
+
+  // Even when they're mixed with fresh ones, no case comes to rest on one.
+  claim new_surprises_are_fresh(old @cases, @cases, now)
+  claim identical(@ledger, old @ledger)
+
   for _, edit known in @history { known.retain(report => now - report.at <= policy.recent_for) }
 
+  var fresh = List<Report>()
   arrivals = reports.filter(report => is_worth_screening(report, listed, now))
   for star, arrived in arrivals.group_by(report => report.star) {
-    fresh = @remember(star, arrived).filter(report => policy.is_fresh(report.at, now))
-    if fresh.is_empty() { continue }
+    invariant every report in fresh { reports.has(report) and now - report.at <= 12h }
 
-    recent = range.recent_range(@history[star], listed.stars[star].usual, now)
-    for report in fresh {
-      for direction in Direction.all { @screen(report, direction, recent, now) }
-    }
+    fresh.append(@remember(star, arrived).filter(report => policy.is_fresh(report.at, now)))
+  }
+
+  if fresh.is_empty() { return }
+
+  var ranges = Map<StarName, Range>()
+  for report in fresh {
+    invariant new_surprises_are_fresh(old @cases, @cases, now)
+
+    recent = ranges.get_or_insert_by(report.star, () => {
+      range.recent_range(@history[report.star], listed.stars[report.star].usual, now)
+    })
+
+    @screen(report, :outburst, recent, now)
+    @screen(report, :fade, recent, now)
+  }
+}
+
+spec fn new_surprises_are_fresh(
+  before: Map<Topic, Case>,
+  after: Map<Topic, Case>,
+  now: Moment,
+) -> Bool {
+  every topic, case in after {
+    (before.get(topic) is some(was) and was.surprise == case.surprise)
+      or now - case.surprise.at <= 12h
   }
 }
 
 // Adds reports to a star's history, and returns the ones that are new.
 fn Desk.remember(edit self, star: StarName, arrived: [Report]) -> List<Report> {
+  claim every report in result { arrived.has(report) }
+
   edit known = @history.get_or_insert(star, [])
   var seen = Set.of(known), added = List<Report>()
   for report in arrived {
@@ -74,8 +105,38 @@ fn Desk.was_just_announced(self, topic: Topic, now: Moment) -> Bool {
 // Moves each open case on, and returns the notices to send. When allowances run short, the oldest
 // case is served first.
 pub fn Desk.review(edit self, listed: Roster, now: Moment) -> List<Notice> {
+  // Every request is counted, and none goes past the observer's allowance for the night.
+  claim keeps_allowances(result, listed.observers, old @ledger, @ledger, now)
+
+  // An announcement's measurements were reported for that star, and made in the last 24 hours.
+  claim every sent in result {
+    if sent is :announcement(Announcement { about, measurements }) {
+      every used in [measurements.first, measurements.second] {
+        @history.get(about.star) is some(known) and known.has(used) and -5m <= now - used.at <= 24h
+      }
+    }
+  }
+
+  // Only an observer who suits the star is asked about it.
+  claim every sent in result {
+    if sent is :request(request) {
+      listed.stars.get(request.about.star) is some(star)
+        and cases.is_suitable(request.to, listed.observers, star, request.surprise, now)
+    }
+  }
+
+  // A request is about an open case's surprise, which was seen in the last 24 hours.
+  claim every sent in result {
+    if sent is :request(request) {
+      now - request.surprise.at <= 24h
+        and any _, case in old @cases { case.surprise == request.surprise }
+    }
+  }
+
   var notices = List<Notice>(), closed = Set<Topic>()
   for topic, edit case in @cases {
+    invariant keeps_allowances(notices, listed.observers, old @ledger, @ledger, now)
+
     about = Subject { case: case.number, star: topic.star, kind: topic.direction }
     reports = @history[topic.star]
     match case.outcome(reports, now) {
@@ -90,14 +151,52 @@ pub fn Desk.review(edit self, listed: Roster, now: Moment) -> List<Notice> {
       }
       // If the star has been taken off the list, nobody more is asked.
       none => if listed.stars.get(topic.star) is some(star) {
-        for to in case.ask_more(edit @ledger, listed.observers, star, reports, now) {
-          reply_by = now + policy.reply_time
-          notices.push(:request(Request { about, to, surprise: case.surprise, reply_by }))
-        }
+        asked = case.ask_more(edit @ledger, listed.observers, star, reports, now)
+        notices.append(requests_to(asked, about, case.surprise, now))
       }
     }
   }
 
   @cases.retain((topic, _) => not closed.has(topic))
   notices
+}
+
+fn requests_to(
+  asked: [ObserverCode],
+  about: Subject,
+  surprise: Report,
+  now: Moment,
+) -> List<Notice> {
+  claim every code: ObserverCode {
+    count_requests(result, code) == asked.count(to => to == code)
+  }
+
+  claim every sent in result {
+    sent is :request(request)
+      and asked.has(request.to)
+      and request.about == about
+      and request.surprise == surprise
+  }
+
+  asked.map(to => :request(Request { about, to, surprise, reply_by: now + policy.reply_time }))
+}
+
+spec fn count_requests(notices: [Notice], to: ObserverCode) -> Int {
+  notices.count(sent => sent is :request(request) and request.to == to)
+}
+
+spec fn keeps_allowances(
+  notices: [Notice],
+  observers: [Observer],
+  before: Ledger,
+  after: Ledger,
+  now: Moment,
+) -> Bool {
+  every observer: Observer {
+    if roster.has_own_code(observer, observers) {
+      count = count_requests(notices, observer.code)
+      after.used(observer, now) == before.used(observer, now) + count
+        and (count == 0 or after.used(observer, now) <= observer.allowance)
+    }
+  }
 }

@@ -120,3 +120,81 @@ test "a star that isn't listed isn't screened" {
   bench.listed.stars.clear()
   expect bench.wait(1h) == "" and bench.wait(24h) == "lapsed, unconfirmed"
 }
+
+type Person = ann | bob | cy | dee | eve
+
+table Seen      | text: Str {
+  bright        | "10"
+  brighter      | "9.4"
+  between       | "9.7"
+  usual         | "13"
+  faint         | "14.5"
+  deep_limit    | "<14.5"
+  shallow_limit | "<9.7"
+  clouds        | "unable"
+}
+
+table Gap  | time: Duration {
+  instant  | 0s
+  minutes  | 20m
+  timeout  | 45m
+  hours    | 5h
+  half_day | 13h
+  day      | 25h
+}
+
+type Step = report(Person, Seen, age: Gap) | wait(Gap)
+
+// This checks the notices against the spec's words, and uses none of the desk's helpers.
+test "the rules hold over any run of nights" (steps: List<Step>) {
+  listed = network("ann bob cy dee", allowance: 2)
+  var desk = Desk.new(), now = tonight
+  var heard = List<Report>(), heard_fresh = List<Report>()
+  var requests = Map<(ObserverCode, Int), Int>(), closed = Set<Int>()
+  var open = Map<Direction, Int>()
+  for step in steps {
+    match step {
+      :wait(gap) => now += gap.time
+      :report(person, seen, age) => {
+        sent = sighting(person.name, now - age.time, seen.text)
+        heard.push(sent)
+        if age.time <= 12h { heard_fresh.push(sent) }
+        desk.receive([sent], listed, now)
+      }
+    }
+
+    hours = now.seconds() / 3600
+    for sent in desk.review(listed, now) {
+      about = match sent {
+        :request(request) => request.about
+        :announcement(announcement) => announcement.about
+        :lapse(lapse) => lapse.about
+      }
+
+      expect not closed.has(about.case)
+      expect open.get_or_insert(about.kind, about.case) == about.case
+
+      if sent is :request(request) {
+        expect heard_fresh.has(request.surprise) and request.to != request.surprise.observer
+        expect request.to != "EVE" and not (4 <= hours % 24 < 18)
+        night = (request.to, (hours - 12) / 24)
+        requests.increment(night)
+        expect requests[night] <= 2
+      } else {
+        closed.add(about.case)
+        open.swap_remove(about.kind)
+      }
+
+      if sent is :announcement(Announcement { measurements, .. }) {
+        expect measurements.first.observer != measurements.second.observer
+        for used in [measurements.first, measurements.second] {
+          expect heard.has(used) and used.reading is :measured(_) and now - used.at <= 24h
+        }
+      }
+    }
+  }
+
+  // No case is left open for good.
+  _ = desk.review(listed, now + 25h)
+  expect desk.cases.is_empty()
+}

@@ -38,11 +38,29 @@ pub fn find_confirmation(
     }
   }
 
+  // If any two would do, a confirmation is found.
+  claim if result is none {
+    every a in reports {
+      every b in reports {
+        if supports(a, range, direction, now) and supports(b, range, direction, now) {
+          a.observer == b.observer or (magnitude_of(a) - magnitude_of(b)).abs() > 0.5
+        }
+      }
+    }
+  }
+
   // A camera can send thousands of measurements a night, so we don't try every pair. Between any
   // two that would do, the observer changes somewhere, and those neighbors are at least as close.
   var support = reports.filter(report => supports(report, range, direction, now))
   support.sort_by(report => magnitude_of(report))
   for index in 1..support.size {
+    invariant every j in 0..min(index, support.size) {
+      every i in 0..j {
+        support[i].observer == support[j].observer
+          or magnitude_of(support[j]) - magnitude_of(support[i]) > 0.5
+      }
+    }
+
     first = support[index - 1]
     second = support[index]
     gap = magnitude_of(second) - magnitude_of(first)

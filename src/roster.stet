@@ -21,6 +21,11 @@ pub data Observer {
 
 pub data Roster { stars: Map<StarName, Star>, observers: List<Observer> }
 
+// Whether no other entry has this observer's code. `parse_observers` refuses a list that has two.
+pub spec fn has_own_code(observer: Observer, observers: [Observer]) -> Bool {
+  every other in observers { other.code != observer.code or identical(other, observer) }
+}
+
 const day_ms = 86_400_000
 
 fn DarkHours.length_ms(self) -> Int {
