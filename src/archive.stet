@@ -1,0 +1,77 @@
+// Adds each upload's reports to the archive, exactly once.
+import bytes { Bytes }
+import error
+import io
+import system
+import tasks
+import ./folders { Folders }
+import ./report
+import ./upload { Upload }
+
+// The sizes of the two files before an upload was added to them. While that upload is still in
+// work/filing/, anything past those sizes is unfinished.
+data Mark { upload: Text, archive_size: Size, rejected_size: Size }
+
+Mark is Bytes { is_saved = true }
+
+pub data Tally { archived: Int = 0, rejected: Int = 0 }
+
+fn mark_path(layout: Folders) -> Path { "{layout.work()}/mark" }
+
+// Takes back whatever an interrupted run had added of its last upload, which is then filed again
+// from its start. This has to be called before `file_upload`.
+pub fn recover(layout: Folders) {
+  saved = io.read(mark_path(layout)) catch io.Error { reason: :missing, .. } { return }
+  mark = bytes.try_decode<Mark>(saved) else fail error.other("work/mark is damaged")
+  if not io.exists("{layout.filing()}/{mark.upload}") { return }
+
+  cut_back(layout.archive(), mark.archive_size)
+  cut_back(layout.rejected(), mark.rejected_size)
+}
+
+fn cut_back(path: Path, size: Size) {
+  var file = io.open_appender(path)
+  if file.size > size { file.cut_to(size) }
+  file.sync()
+}
+
+// Moves an upload's reports from work/filing/ to the archive. A line that can't be read is kept
+// as it came, in the file of rejected lines.
+pub fn file_upload(layout: Folders, name: Str) -> Tally {
+  var archive = io.open_appender(layout.archive()), rejected = io.open_appender(layout.rejected())
+  mark = Mark { upload: name, archive_size: archive.size, rejected_size: rejected.size }
+  io.save(mark_path(layout), bytes.encode(mark))
+  if archive.size == 0 { add_durably(edit archive, "{report.header}\n") }
+
+  var source = Upload.new(layout.filing(), name), tally = Tally {}
+  while not source.is_finished {
+    if not tasks.yield_now() { fail io.error(layout.archive(), :canceled) }
+
+    var good = "", bad = List<u8>()
+    source.read_piece((number, line) => {
+      parsed = report.parse_line(line) catch problem {
+        bad.append(concat(["{name}:{number}: {problem.message}: ", line, "\n"]))
+        tally.rejected += 1
+        return
+      }
+
+      if parsed is some(found) {
+        good.add("{found.line()}\n")
+        tally.archived += 1
+      }
+    })
+
+    add_durably(edit archive, good)
+    add_durably(edit rejected, bad)
+  }
+
+  io.remove("{layout.filing()}/{name}")
+  tally
+}
+
+// One sync at the end of a long upload would stop the other tasks for too long.
+fn add_durably(edit file: io.Appender, lines: [u8]) {
+  if lines.is_empty() { return }
+  file.add(lines)
+  file.sync()
+}

@@ -1,0 +1,49 @@
+import system { FakeDisk }
+
+with Fs, Disk, FileInfo, FileControl = FakeDisk.new()
+
+const good = "ANN,Z CAM,1987-02-24T05:00:00Z,12.5\n"
+
+fn with_uploads(uploads: [(Str, Str)]) -> Folders {
+  layout = Folders { top: "net" }
+  layout.prepare()
+  for (name, contents) in uploads { io.save("{layout.filing()}/{name}", contents) }
+  layout
+}
+
+fn file_all(layout: Folders) {
+  layout.prepare()
+  recover(layout)
+  for name in io.list_names(layout.filing()) { _ = file_upload(layout, name) }
+}
+
+test "reports are archived in one spelling, and other lines are kept with a reason" {
+  layout = with_uploads([
+    (
+      "a",
+      "observer,star,time,reading\r\n\r\nann,z cam,1987-02-24T06:00:00+01:00,12.50\r\nlovely night",
+    ),
+  ])
+  expect file_upload(layout, "a") == Tally { archived: 1, rejected: 1 }
+  expect io.read_text(layout.archive()) == "observer,star,time,reading\n{good}"
+  expect io.read_text(layout.rejected())
+    == "a:4: expected four columns: observer,star,time,reading: lovely night\n"
+  expect io.list_names(layout.filing()).is_empty()
+}
+
+test "an upload of several pieces is archived whole" {
+  layout = with_uploads([("a", "{good.repeat(16_000)}oops\n")])
+  expect file_upload(layout, "a") == Tally { archived: 16_000, rejected: 1 }
+  expect io.read_text(layout.archive()) == "{report.header}\n{good.repeat(16_000)}"
+  expect io.read_text(layout.rejected()).starts_with("a:16001: ")
+}
+
+test "each line is filed once, whenever the power fails" {
+  layout = with_uploads([("a", "{good}oops\n"), ("b", "{good}oops\n")])
+  Disk.power_loss_after = each(0..50)
+  file_all(layout) catch _ {}
+  Disk.restart(each(0..5))
+  file_all(layout)
+  expect io.read_text(layout.archive()) == "{report.header}\n{good}{good}"
+  expect io.read_text(layout.rejected()).lines().map(line => line.first_bytes(3)) == ["a:2", "b:2"]
+}

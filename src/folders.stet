@@ -1,0 +1,25 @@
+// The files that the worker keeps. An upload moves from inbox/ to work/screening/ and then to
+// work/filing/, so after a crash its folder says what's left to do.
+import io
+
+pub data Folders { top: Path }
+
+pub fn Folders.stars(self) -> Path { "{@top}/stars.csv" }
+pub fn Folders.observers(self) -> Path { "{@top}/observers.csv" }
+pub fn Folders.inbox(self) -> Path { "{@top}/inbox" }
+pub fn Folders.outbox(self) -> Path { "{@top}/outbox" }
+pub fn Folders.archive(self) -> Path { "{@top}/archive.csv" }
+pub fn Folders.rejected(self) -> Path { "{@top}/rejected.txt" }
+pub fn Folders.work(self) -> Path { "{@top}/work" }
+pub fn Folders.screening(self) -> Path { "{@top}/work/screening" }
+pub fn Folders.filing(self) -> Path { "{@top}/work/filing" }
+pub fn Folders.staged(self) -> Path { "{@top}/work/staged" }
+
+pub fn Folders.prepare(self) {
+  for folder in [@inbox(), @outbox(), @work(), @screening(), @filing(), @staged()] {
+    io.make_folders(folder)
+
+    // A run that was killed may have left changes that a power cut would still undo.
+    io.sync(folder)
+  }
+}
