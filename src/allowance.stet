@@ -1,9 +1,12 @@
 // Counts the requests that each observer has had, so that nobody gets too many in a night.
+import bytes { Bytes }
 import ./report { ObserverCode }
 import ./roster { Observer }
 
 // This keeps times and not a count, so that it stays right when an observer's hours are edited.
 pub type Ledger { pub readonly asked: Map<ObserverCode, List<Moment>> }
+
+pub Ledger is Bytes
 
 pub fn Ledger.new() -> Ledger { Ledger { asked: Map() } }
 

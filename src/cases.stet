@@ -1,4 +1,5 @@
 // One surprise, from the report that opens its case until it's announced or lapses.
+import bytes { Bytes }
 import ./allowance { Ledger }
 import ./evidence { Confirmation }
 import ./policy
@@ -15,6 +16,8 @@ pub type Case {
   pub readonly range: Range,      // What it was compared with.
   requests: List<Request> = [],
 }
+
+pub Case is Bytes
 
 pub type LapseReason = refuted | unconfirmed
 pub type Outcome = confirmed(Confirmation) | lapsed(LapseReason)

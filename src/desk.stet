@@ -1,5 +1,6 @@
 // All that the worker remembers, and how it responds to reports and to the passing of time. It uses
 // no ports.
+import bytes { Bytes }
 import ./allowance { Ledger }
 import ./cases { Case }
 import ./notice { Announcement, Lapse, Notice, Request, Subject }
@@ -19,6 +20,8 @@ pub type Desk {
   ledger: Ledger = Ledger.new(),
   cases_opened: Int = 0,
 }
+
+pub Desk is Bytes
 
 pub fn Desk.new() -> Desk { Desk {} }
 

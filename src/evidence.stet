@@ -1,4 +1,5 @@
 // Whether a star's reports confirm a surprise or refute it.
+import json { Json }
 import ./policy
 import ./range { Direction, Range }
 import ./report { Magnitude, Reading, Report }
@@ -8,6 +9,8 @@ pub type Confirmation { pub readonly first: Report, pub readonly second: Report 
   claim @first.observer != @second.observer
   // Both are measurements and not limits, and they're within half a magnitude of each other.
   claim @first.reading is :measured(a) and @second.reading is :measured(b) and -0.5 <= a - b <= 0.5
+
+pub Confirmation is Json
 
 // Whether a magnitude is unusual enough to agree with the mildest possible surprise.
 fn is_unusual(magnitude: Magnitude, range: Range, direction: Direction) -> Bool {

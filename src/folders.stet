@@ -13,10 +13,9 @@ pub fn Folders.rejected(self) -> Path { "{@top}/rejected.txt" }
 pub fn Folders.work(self) -> Path { "{@top}/work" }
 pub fn Folders.screening(self) -> Path { "{@top}/work/screening" }
 pub fn Folders.filing(self) -> Path { "{@top}/work/filing" }
-pub fn Folders.staged(self) -> Path { "{@top}/work/staged" }
 
 pub fn Folders.prepare(self) {
-  for folder in [@inbox(), @outbox(), @work(), @screening(), @filing(), @staged()] {
+  for folder in [@inbox(), @outbox(), @work(), @screening(), @filing()] {
     io.make_folders(folder)
 
     // A run that was killed may have left changes that a power cut would still undo.

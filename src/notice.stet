@@ -1,10 +1,13 @@
 // What the worker tells the world.
+import json { Json }
 import ./cases { LapseReason }
 import ./evidence { Confirmation }
 import ./range { Direction }
 import ./report { ObserverCode, Report, StarName }
 
 pub type Notice = request(Request) | announcement(Announcement) | lapse(Lapse)
+
+pub Notice is Json { tag = :member("type") }
 
 pub data Subject { case: Int, star: StarName, kind: Direction }
 

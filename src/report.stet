@@ -53,11 +53,15 @@ pub fn Reading.parse(text: Str) -> Reading? {
   :measured(try parse_magnitude(text))
 }
 
-pub fn Reading.text(self) -> Text {
-  match self {
-    :measured(magnitude) => magnitude.text().without_trailing_zeros()
-    :fainter_than(limit) => "<{limit.text().without_trailing_zeros()}"
-    :unable => "unable"
+pub Reading is Shown, FromText {
+  fn read(text: Str) -> Reading? { Reading.parse(text) }
+
+  fn text(self) -> Text {
+    match self {
+      :measured(magnitude) => magnitude.text().without_trailing_zeros()
+      :fainter_than(limit) => "<{limit.text().without_trailing_zeros()}"
+      :unable => "unable"
+    }
   }
 }
 

@@ -1,0 +1,74 @@
+// Saves the desk together with the notices that it gave, so that a crash can neither lose a notice
+// nor repeat one.
+import bytes { Bytes }
+import error
+import io
+import json
+import ./desk { Desk }
+import ./folders { Folders }
+import ./notice { Notice }
+
+pub type State { pub desk: Desk, notices_given: Int }
+
+State is Bytes { is_saved = true }
+
+fn state_path(layout: Folders) -> Path { "{layout.work()}/state" }
+
+// A notice is staged in the outbox itself, under a hidden name, since a move between two folders
+// can leave both names after a power cut.
+fn staged_path(layout: Folders, number: Int) -> Path { "{layout.outbox()}/.{number}.staged" }
+
+fn staged_number(name: Str) -> Int? { name.strip_prefix(".")?.strip_suffix(".staged")?.to_int() }
+
+// Reads the saved state, and finishes or undoes a commit that was interrupted.
+pub fn recover(layout: Folders, now: Moment) -> State {
+  state = load(layout)
+  for number in io.list_names(layout.outbox()).filter_map(name => staged_number(name)).sorted() {
+    path = staged_path(layout, number)
+    if number <= state.notices_given and not has_expired(path, now) {
+      publish(layout, number)
+    } else {
+      io.remove(path)
+    }
+  }
+
+  state
+}
+
+fn load(layout: Folders) -> State {
+  saved = io.read(state_path(layout)) catch io.Error { reason: :missing, .. } {
+    return State { desk: Desk.new(), notices_given: 0 }
+  }
+
+  bytes.try_decode<State>(saved) else fail error.other("work/state is damaged")
+}
+
+// A request that went out late could arrive in daylight, or on top of another night's allowance.
+fn has_expired(path: Path, now: Moment) -> Bool {
+  staged = json.decode<Notice>(io.read(path)) catch json.Error(_) {
+    fail error.other("a staged notice in the outbox is damaged")
+  }
+
+  staged is :request(request) and request.reply_by <= now
+}
+
+// Stages the notices, saves the state that counts them, and only then gives them their names.
+// After a failure, the state has to be recovered before it's used again.
+pub fn State.commit(edit self, layout: Folders, notices: [Notice]) {
+  claim before publish(_, _) { State.save returned _ }
+
+  first = @notices_given + 1
+  for given in notices {
+    @notices_given += 1
+    io.save(staged_path(layout, @notices_given), "{json.encode(given)}\n")
+  }
+
+  @save(layout)
+  for number in first..=@notices_given { publish(layout, number) }
+}
+
+fn State.save(self, layout: Folders) { io.save(state_path(layout), bytes.encode(self)) }
+
+fn publish(layout: Folders, number: Int) {
+  io.rename_new(staged_path(layout, number), "{layout.outbox()}/{number.zero_pad(9)}.json")
+}
