@@ -3,7 +3,6 @@ import bytes { Bytes }
 import error
 import io
 import system
-import tasks
 import ./folders { Folders }
 import ./report
 import ./upload { Upload }
@@ -45,8 +44,6 @@ pub fn file_upload(layout: Folders, name: Str) -> Tally {
 
   var source = Upload.new(layout.filing(), name), tally = Tally {}
   while not source.is_finished {
-    if not tasks.yield_now() { fail io.error(layout.archive(), :canceled) }
-
     var good = "", bad = List<u8>()
     source.read_piece((number, line) => {
       parsed = report.parse_line(line) catch problem {

@@ -21,4 +21,15 @@ pub fn Folders.prepare(self) {
     // A run that was killed may have left changes that a power cut would still undo.
     io.sync(folder)
   }
+
+  finish_moves(@inbox(), @screening())
+  finish_moves(@screening(), @filing())
+}
+
+// A power cut during a move can leave an upload in both folders, and it would be archived twice.
+fn finish_moves(from: Path, to: Path) {
+  moved = Set.of(io.list(to).map(entry => (entry.stat.device, entry.stat.inode)))
+  for entry in io.list(from) {
+    if moved.has((entry.stat.device, entry.stat.inode)) { io.remove("{from}/{entry.name}") }
+  }
 }

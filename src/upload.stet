@@ -1,5 +1,6 @@
 // Reads an uploaded file a piece at a time, so that a long one holds up nothing else.
 import io
+import tasks
 
 const piece_bytes = 256 * 1024
 
@@ -14,8 +15,11 @@ pub type Upload {
 
 pub fn Upload.new(folder: Path, name: Str) -> Upload { Upload { name, path: "{folder}/{name}" } }
 
-// Passes each line of the next piece to `handle`, after its number.
+// Lets the other tasks run, and then passes each line of the next piece to `handle`, after its
+// number.
 pub fn Upload.read_piece(edit self, handle: fn(Int, [u8])) {
+  if not tasks.yield_now() { fail io.error(@path, :canceled) }
+
   var reader = io.open(@path).into_reader(at: @offset)
   while reader.position() - @offset < piece_bytes {
     line = reader.read_line() else {
