@@ -1,4 +1,3 @@
-import ./report { ObserverCode }
 import ./samples { sighting, sightings, tonight }
 
 const usual = Range { brightest: 11, faintest: 13 }
