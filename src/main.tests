@@ -1,7 +1,9 @@
 // These tests run the real main on a simulated machine.
 import json
+import sim
+import tasks
 import server/scenarios {
-  CommandResult, main_host, read_file, run_command, start_command, wait, write_file,
+  CommandResult, power_loss, read_file, run_command, start_command, wait, write_file,
 }
 import ./notice { Notice }
 import ./samples
@@ -112,5 +114,61 @@ test "a missing or wrong list stops the worker from starting" with scenarios {
     write_file("net/observers.csv", samples.observer_list("ann Ann"))
     expect run_command("net")
       == CommandResult { exit_code: 2, stderr: "outburst: observers.csv: ANN is listed twice\n" }
+  })
+}
+
+test "whatever fails, each report is archived once and each notice is given once" with scenarios {
+  with_network(() => {
+    (reply, expected) = each(
+      ("bob unable", "asked CY; asked DEE; asked EVE"),
+      ("bob 10", "confirmed by ANN at 10 and BOB at 10"),
+    )
+
+    reports = lines("ann 10, {reply}") + lines("cy 13", age: 24h * 9000)
+    upload("a", reports + "oops\n")
+    simulate(() => { _ = run_command("net --once") })
+
+    expect run_command("net --once").exit_code == 0
+    power_loss()
+    expect run_command("net --once") == CommandResult {}
+    expect archived().join("") == reports and outbox().join("; ") == expected
+    expect read_file("net/rejected.txt")?.count("oops") == 1
+  })
+}
+
+test "observers who send at the same time get one announcement" with scenarios {
+  with_network(() => {
+    process = start_command("net")
+    wait(1s)
+    simulate(only: [], () => {
+      _ = tasks.map(["ann", "bob", "cy"], code => {
+        _ = tasks.sleep(700ms * Sim.below(3))
+        upload(code, lines("{code} 10"))
+      })
+
+      wait(2m)  // The simulation can hold up a task or a sync for seconds.
+    })
+
+    expect archived().size == 3
+    expect outbox().count(sent => sent.starts_with("confirmed")) == 1
+    expect outbox().all(sent => not sent.starts_with("case 2"))
+    process.signal(:kill)
+  })
+}
+
+test "a restart doesn't renew an allowance" with scenarios {
+  with_network(() => {
+    // Each slip is refuted, so the next one opens a new case.
+    for _ in 0..5 {
+      for list in ["ann 10", "fay 13, gus 13"] {
+        upload("a", lines(list))
+        expect run_command("net --once").exit_code == 0
+        wait(1m)
+      }
+    }
+
+    for code in ["BOB", "CY", "DEE", "EVE"] {
+      expect outbox().count(sent => sent.ends_with("asked {code}")) == 3
+    }
   })
 }
