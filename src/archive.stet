@@ -1,10 +1,10 @@
 // Adds each upload's reports to the archive, exactly once.
 import bytes { Bytes }
-import error
 import io
 import system
 import ./folders { Folders }
 import ./report
+import ./saved_file
 import ./upload { Upload }
 
 // The sizes of the two files before an upload was added to them. While that upload is still in
@@ -20,8 +20,7 @@ fn mark_path(layout: Folders) -> Path { "{layout.work()}/mark" }
 // Takes back whatever an interrupted run had added of its last upload, which is then filed again
 // from its start. This has to be called before `file_upload`.
 pub fn recover(layout: Folders) {
-  saved = io.read(mark_path(layout)) catch io.Error { reason: :missing, .. } { return }
-  mark = bytes.try_decode<Mark>(saved) else fail error.other("work/mark is damaged")
+  mark = saved_file.load<Mark>(mark_path(layout)) else return
   if not io.exists("{layout.filing()}/{mark.upload}") { return }
 
   cut_back(layout.archive(), mark.archive_size)
@@ -39,7 +38,7 @@ fn cut_back(path: Path, size: Size) {
 pub fn file_upload(layout: Folders, name: Str) -> Tally {
   var archive = io.open_appender(layout.archive()), rejected = io.open_appender(layout.rejected())
   mark = Mark { upload: name, archive_size: archive.size, rejected_size: rejected.size }
-  io.save(mark_path(layout), bytes.encode(mark))
+  saved_file.save(mark_path(layout), mark)
   if archive.size == 0 { add_durably(edit archive, "{report.header}\n") }
 
   var source = Upload.new(layout.filing(), name), tally = Tally {}

@@ -7,6 +7,7 @@ import json
 import ./desk { Desk }
 import ./folders { Folders }
 import ./notice { Notice }
+import ./saved_file
 
 pub type State { pub desk: Desk, notices_given: Int }
 
@@ -22,7 +23,9 @@ fn staged_number(name: Str) -> Int? { name.strip_prefix(".")?.strip_suffix(".sta
 
 // Reads the saved state, and finishes or undoes a commit that was interrupted.
 pub fn recover(layout: Folders, now: Moment) -> State {
-  state = load(layout)
+  state = saved_file.load<State>(state_path(layout))
+    else State { desk: Desk.new(), notices_given: 0 }
+
   for number in io.list_names(layout.outbox()).filter_map(name => staged_number(name)).sorted() {
     path = staged_path(layout, number)
     if number <= state.notices_given and not has_expired(path, now) {
@@ -33,14 +36,6 @@ pub fn recover(layout: Folders, now: Moment) -> State {
   }
 
   state
-}
-
-fn load(layout: Folders) -> State {
-  saved = io.read(state_path(layout)) catch io.Error { reason: :missing, .. } {
-    return State { desk: Desk.new(), notices_given: 0 }
-  }
-
-  bytes.try_decode<State>(saved) else fail error.other("work/state is damaged")
 }
 
 // A request that went out late could arrive in daylight, or on top of another night's allowance.
@@ -67,7 +62,7 @@ pub fn State.commit(edit self, layout: Folders, notices: [Notice]) {
   for number in first..=@notices_given { publish(layout, number) }
 }
 
-fn State.save(self, layout: Folders) { io.save(state_path(layout), bytes.encode(self)) }
+fn State.save(self, layout: Folders) { saved_file.save(state_path(layout), self) }
 
 fn publish(layout: Folders, number: Int) {
   io.rename_new(staged_path(layout, number), "{layout.outbox()}/{number.zero_pad(9)}.json")
