@@ -14,3 +14,35 @@
 5. I'm only asked to look when it's dark here, the star is up, and my equipment can reach it.
 6. One surprise opens one case, however many people report it, and it's announced at most once.
 7. Every report is archived exactly once, even after a crash, and old notebooks never hold up tonight's.
+
+## Other rules
+### Reports
+- Names are ASCII letters, digits, spaces and `+-._`, and begin with a letter or digit. Case and extra spaces are ignored, so mu Cep and MU Cep need different names, such as miu Cep.
+- A magnitude is from -30 to 30, with at most three decimals. Blank lines and headers are skipped.
+- A report of an unlisted star, or one dated over 5 minutes ahead, is archived and not screened.
+- A report that's sent twice is archived twice and screened once. A correction doesn't withdraw the report that it corrects.
+- An upload is screened when all of it has been read. Uploads are read side by side, and then archived one at a time.
+- Hidden files, links, other names, unreadable files and files known to be open for writing stay in the inbox.
+
+### Ranges and surprises
+- The recent range leaves out the last 24 hours. Each end is the furthest that two different observers reached, and limits count toward the faint end alone.
+- With measurements from fewer than three observers, the listed range is used, widened by whatever two observers reached.
+- A report is compared with the range once, when it arrives. History that comes later opens no case.
+- A limit at least 1 magnitude fainter than the range opens a case for a fade.
+- A star can have one open case in each direction. A later surprise joins it, and restarts its 24 hours.
+- After an announcement, the star gets no new case in that direction for 7 days.
+
+### Requests and outcomes
+- A measurement is unusual, and supports a case, if it's at least 0.5 magnitudes outside the range. One that's 12 to 24 hours old can confirm a case, but can't open one or count as a reply.
+- A measurement that isn't unusual counts against a case. So does a limit against an outburst, if the observer would have seen an unusual star.
+- Any new, fresh report of the star from someone who was asked is their reply.
+- Equipment has to reach 0.5 magnitudes fainter than the surprise.
+- Nobody is asked about a case twice in 24 hours, or if they've reported on the star since its latest surprise.
+- Those with the fewest requests tonight are asked first, in the list's order, and the oldest case chooses first. If nobody suits, the case waits.
+- An observer's allowance is renewed in the middle of their daylight.
+- A request that a crash held up past its `reply_by` is dropped, which leaves a gap in the outbox's numbers.
+
+### Running it
+- The two lists are read at startup. A star that's taken off the list gets no more requests.
+- The inbox is checked every second, and cases at least every 30 seconds.
+- An upload that was interrupted is taken back out of the archive and filed again. So only move or edit archive.csv and rejected.txt while the worker is stopped and work/filing/ is empty.
