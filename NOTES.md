@@ -36,6 +36,7 @@
 - A measurement is unusual, and supports a case, if it's at least 0.5 magnitudes outside the range. One that's 12 to 24 hours old can confirm a case, but can't open one or count as a reply.
 - A measurement that isn't unusual counts against a case. So does a limit against an outburst, if the observer would have seen an unusual star.
 - Any new, fresh report of the star from someone who was asked is their reply.
+- A surprise has to be under 12 hours old when it's screened. Its case may go on asking until it's 24 hours old.
 - Equipment has to reach 0.5 magnitudes fainter than the surprise.
 - Nobody is asked about a case twice in 24 hours, or if they've reported on the star since its latest surprise.
 - Those with the fewest requests tonight are asked first, in the list's order, and the oldest case chooses first. If nobody suits, the case waits.

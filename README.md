@@ -35,7 +35,7 @@ The numbers are in src/policy.stet, and NOTES.md has the finer rules.
 
 ## What's proved
 These are proved of the code that makes the decisions:
-- An announcement rests on two measurements, never limits, from that star's reports. They're by different observers, within 0.5 magnitudes, and dated in the last 24 hours or at most 5 minutes ahead. The search for such a pair misses none among the measurements that count as support.
+- An announcement rests on two measurements, never limits, from the reports that are kept for that star. They're by different observers, within 0.5 magnitudes, and dated in the last 24 hours or at most 5 minutes ahead. The search for such a pair misses none among the measurements that count as support.
 - A limit is never taken as a sign of an outburst.
 - Receiving observations over 12 hours old changes no case. Mixed with fresh ones, they never become a case's surprise. Every request is about an open case's surprise.
 - Every request is counted against its observer's night, and none takes the count past their allowance. One stretch of dark hours is one night. This assumes that nobody is listed twice, which is checked at startup.
@@ -43,6 +43,6 @@ These are proved of the code that makes the decisions:
 
 It's also proved that a commit saves the state before it publishes its notices.
 
-The rest is only tested: reading files, the recent range, what counts as a surprise or as support, replies, timeouts and lapses, one case and one announcement for each surprise, and fresh uploads going first. Simulated kills, power cuts and disk failures test that each report is archived once and each notice is given once. Other tests keep allowances across restarts.
+The rest is only tested: reading files and keeping each report under its star, that requests and announcements do go out when they're due, the recent range, what counts as a surprise or as support, replies, timeouts and lapses, one case and one announcement for each surprise, and fresh uploads going first. Simulated kills, power cuts and disk failures test that each report is archived once and each notice is given once. Other tests keep allowances across restarts.
 
 Five million old reports took 3 s and 13 MB, while a fresh one that came with them was handled in 30 ms. The last 30 days' reports are held in memory and saved with each change, and a million of those took 335 MB.

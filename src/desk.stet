@@ -138,6 +138,7 @@ pub fn Desk.review(edit self, listed: Roster, now: Moment) -> List<Notice> {
 
   var notices = List<Notice>(), closed = Set<Topic>()
   for topic, edit case in @cases {
+    // The cases share one ledger, so the allowance holds across all of them together.
     invariant keeps_allowances(notices, listed.observers, old @ledger, @ledger, now)
 
     about = Subject { case: case.number, star: topic.star, kind: topic.direction }
