@@ -7,95 +7,155 @@ import ./folders { Folders }
 import ./policy
 import ./report { Report }
 import ./roster { Roster }
+import ./triage { Urgency }
 import ./upload { Upload }
 
 // Whole uploads are screened together, so that tonight's report is compared with last week's
 // wherever that is in the file.
 pub data Batch { uploads: List<Text> = [], reports: List<Report> = [] }
 
-type Scan { source: Upload, reports: List<Report> = [], future_count: Int = 0 }
+type Scan {
+  source: Upload,
+  reports: List<Report> = [],
+  has_tonights: Bool = false,
+  future_count: Int = 0,
+}
+
+type Job = take_from_inbox(Text) | read(Scan)
 
 pub type Intake {
   layout: Folders,
-  scans: List<Scan> = [],
+  lanes: Map<Urgency, Deque<Job>>,
+  queued: Set<Text> = Set(),      // The names in the inbox that are already in a lane.
   unreadable: Set<Text> = Set(),  // The names in the inbox that we've already complained about.
+  next_listing: MonotonicTime,
+  finished: Batch = Batch {},
 }
 
-// Begins with the uploads that an earlier run took and didn't finish screening.
+// How many pieces of uploads a round reads, when that many uploads are waiting. This is all that
+// tonight's have to wait for. Recent ones get many turns, so that after a stop, tonight's reports
+// are still compared with a range that's up to date.
+fn turns(urgency: Urgency, waiting: Size) -> Int {
+  match urgency {
+    :tonight => waiting
+    :recent => min(waiting, 100)
+    :old => min(waiting, 8)
+  }
+}
+
+// Begins with the uploads that an earlier run took and didn't begin to archive.
 pub fn Intake.resume(layout: Folders) -> Intake {
-  var intake = Intake { layout }
-  for name in io.list_names(layout.screening()) { intake.add(name) }
-  intake
-}
-
-fn Intake.add(edit self, name: Str) {
-  @scans.push(Scan { source: Upload.new(@layout.screening(), name) })
-}
-
-pub fn Intake.is_idle(self) -> Bool { @scans.is_empty() }
-
-// Takes what has arrived, reads one piece of every upload, and returns the ones that have ended.
-// So a short upload is never kept waiting while a long one is read.
-pub fn Intake.next_round(edit self, listed: Roster) -> Batch {
-  for name in io.list_names(@layout.inbox()) {
-    if is_upload(name) { @take_from_inbox(name) }
+  var lanes = Map.of(Urgency.all, urgency => (urgency, Deque<Job>()))
+  for name in io.list_names(layout.screening()) {
+    urgency = triage.urgency_of(io.open("{layout.screening()}/{name}"), Clock.now())
+    lanes[urgency].push_back(:read(Scan.new(layout, name)))
   }
 
-  var batch = Batch {}
-  for edit scan in @scans {
-    scan.read_piece(listed)
-    if scan.source.is_finished {
-      batch.uploads.push(scan.source.name)
-      batch.reports.append(replace(edit scan.reports, []))
-      if scan.future_count > 0 {
-        Log.line("{scan.source.name}: {scan.future_count} dated in the future, so not screened")
-      }
+  Intake { layout, lanes, next_listing: Clock.monotonic() }
+}
+
+pub fn Intake.is_idle(self) -> Bool { @lanes.all((_, lane) => lane.is_empty()) }
+
+// Looks at what has arrived, and reads one piece of each of tonight's uploads and of some others.
+// So tonight's never wait for a long notebook to be read, or for a great many short ones. Returns
+// the uploads that are ready for the desk.
+pub fn Intake.next_round(edit self, listed: Roster) -> Batch {
+  // New arrivals go to the front, so that a backlog doesn't leave them in the inbox, where the next
+  // upload of the same name would replace them.
+  for name in reverse @new_arrivals() {
+    urgency = @glance_at(name) else continue
+    @queued.add(name)
+    @lanes[urgency].push_front(:take_from_inbox(name))
+  }
+
+  var is_due = false
+  for urgency in Urgency.all {
+    for _ in 0..turns(urgency, @lanes[urgency].size) {
+      scan = @take_turn(urgency, listed) else continue
+      is_due = is_due or scan.has_tonights
+      @finished.add(scan)
     }
   }
 
-  @scans.retain(scan => not scan.source.is_finished)
-  batch
+  // The desk saves all of its history after each batch, so it gets a backlog in as few as we can.
+  if is_due or @is_idle() { replace(edit @finished, Batch {}) } else { Batch {} }
+}
+
+fn Intake.new_arrivals(edit self) -> List<Text> {
+  started = Clock.monotonic()
+  if started < @next_listing and not @is_idle() { return [] }
+
+  names = io.list_names(@layout.inbox()).filter(name => not @queued.has(name) and is_upload(name))
+
+  // Listing a crowded inbox in every round would take longer than reading it.
+  @next_listing = started + (Clock.monotonic() - started) * 10
+  names
 }
 
 fn is_upload(name: Str) -> Bool {
   not name.starts_with(".") and name.lower_ascii().ends_with(".csv")
 }
 
-fn Intake.take_from_inbox(edit self, name: Str) {
-  if not tasks.yield_now() { fail io.error(@layout.inbox(), :canceled) }
+fn Intake.glance_at(edit self, name: Str) -> Urgency? {
+  triage.urgency_of(try @open_if_ready(name), Clock.now())
+}
 
-  path: Path = "{@layout.inbox()}/{name}"
-  is_complete = is_ready(path) catch e {
-    if e.reason is :missing { return }  // Its sender took it back.
-    if e.reason is not :denied { fail e }
-    if @unreadable.add(name) { Log.line("left in the inbox: {e}") }
-    return
+// Reads a piece of the lane's next upload, and returns that upload if it has ended.
+fn Intake.take_turn(edit self, urgency: Urgency, listed: Roster) -> Scan? {
+  var scan = match try @lanes[urgency].pop_front() {
+    :take_from_inbox(name) => try @take_from_inbox(name)
+    :read(begun) => begun
   }
 
-  if not is_complete { return }
+  scan.read_piece(listed)
+  if scan.source.is_finished { return scan }
 
+  @lanes[urgency].push_back(:read(scan))
+  none
+}
+
+fn Intake.take_from_inbox(edit self, name: Str) -> Scan? {
+  @queued.swap_remove(name)
+  _ = try @open_if_ready(name)  // It may have changed while it waited for its turn.
+
+  path: Path = "{@layout.inbox()}/{name}"
   kept_name = unique_name(name)
   io.rename(path, "{@layout.screening()}/{kept_name}") catch e {
-    if e.reason is :missing and not io.exists(path) { return }
+    if e.reason is :missing and not io.exists(path) { return none }
     fail e
   }
 
   @unreadable.swap_remove(name)
-  @add(kept_name)
+  Scan.new(@layout, kept_name)
 }
 
-fn is_ready(path: Path) -> Bool {
-  if io.stat_no_follow(path)?.kind != :file { return false }
+// If we took a file that we can't read, it would stop every later run.
+fn Intake.open_if_ready(edit self, name: Str) -> io.File? {
+  if not tasks.yield_now() { fail io.error(@layout.inbox(), :canceled) }
 
-  // If we took a file that we can't read, it would stop every later run.
-  _ = io.open(path)
-  io.is_open_for_writing(path) != true
+  open_if_complete("{@layout.inbox()}/{name}") catch e {
+    if e.reason is :missing { return none }  // Its sender took it back.
+    if e.reason is not :denied { fail e }
+    if @unreadable.add(name) { Log.line("left in the inbox: {e}") }
+    none
+  }
+}
+
+fn open_if_complete(path: Path) -> io.File? {
+  if io.stat_no_follow(path)?.kind != :file { return none }
+
+  file = io.open(path)
+  if io.is_open_for_writing(path) == true { none } else { file }
 }
 
 // People reuse names such as tonight.csv. The result sorts by arrival, and fits in a file's name.
 fn unique_name(name: Str) -> Text {
   ending = printf.replace_control_chars(name).first_bytes(160)
   "{Clock.now().ms()}-{Random.below(1 << 32).hex(8)}-{ending}"
+}
+
+fn Scan.new(layout: Folders, name: Str) -> Scan {
+  Scan { source: Upload.new(layout.screening(), name) }
 }
 
 fn Scan.read_piece(edit self, listed: Roster) {
@@ -105,6 +165,16 @@ fn Scan.read_piece(edit self, listed: Roster) {
     parsed = report.parse_line(line) catch _ { return }
     found = parsed else return
     if policy.is_future(found.at, now) { @future_count += 1 }
+    if policy.is_in_window(found.at, now) { @has_tonights = true }
     if desk.is_worth_screening(found, listed, now) { @reports.push(found) }
   })
+}
+
+fn Batch.add(edit self, take scan: Scan) {
+  if scan.future_count > 0 {
+    Log.line("{scan.source.name}: {scan.future_count} dated in the future, so not screened")
+  }
+
+  @uploads.push(scan.source.name)
+  @reports.append(scan.reports)
 }

@@ -29,6 +29,72 @@ test "tonight's upload overtakes a notebook that's being read" {
   expect intake.is_idle()
 }
 
+fn send_many(count: Int, folder: Str, contents: Str) {
+  for number in 0..count {
+    Fs.write_file("net/{folder}/notebook-{number}.csv", contents)
+  }
+}
+
+// Returns the batches that the desk would be given.
+fn Intake.finish(edit self) -> List<Batch> {
+  var batches: List<Batch> = [@next_round(network(""))]
+  while not @is_idle() { batches.push(@next_round(network(""))) }
+  batches.filter(batch => not batch.uploads.is_empty())
+}
+
+test "tonight's upload overtakes many notebooks, whatever its name, and after a restart too" {
+  layout().prepare()
+  fresh = sighting("bob", Clock.now(), "10")
+  send_many(30, each("inbox", "work/screening"), notebook_line)
+  folder = each(layout().inbox(), layout().screening())
+  io.save("{folder}/{each("a", "notebook-2a", "z")}.csv", fresh.line())
+
+  var intake = start()
+  batch = intake.next_round(network(""))
+  expect batch.reports == [fresh] and batch.uploads.size == 1 + 8
+  expect intake.finish().map(later => later.uploads.size) == [22]
+  expect io.list_names(layout().screening()).size == 31
+}
+
+test "tonight's upload overtakes many notebooks that are being read" {
+  var intake = start()
+  send_many(30, "inbox", notebook_line)
+  expect intake.next_round(network("")) == Batch {}
+
+  // In the middle of a long upload it's hidden from a glance, but a new arrival still goes first.
+  padding = notebook_line.repeat(each(0, 300))
+  fresh = sighting("bob", Clock.now(), "10")
+  send("z.csv", "{padding}{fresh.line()}\n{padding}")
+  expect intake.next_round(network("")).reports == [fresh] and not intake.is_idle()
+}
+
+test "up to 100 uploads of recent nights are screened with tonight's, and the rest all together" {
+  var intake = start()
+  send_many(210, "inbox", sighting("ann", Clock.now() - 48h, "10").line())
+  send("z.csv", sighting("bob", Clock.now(), "10").line())
+  first = intake.next_round(network("")).reports
+  expect first.size == 101 and first[0].observer == "BOB"
+  expect intake.finish().map(batch => batch.reports.size) == [110]
+}
+
+test "all of tonight's short uploads are screened together, so that no reply is late" {
+  var intake = start()
+  send_many(110, "inbox", sighting("ann", Clock.now(), "10").line())
+  expect intake.next_round(network("")).reports.size == 110
+}
+
+test "a notebook that's withdrawn or locked while it waits doesn't stop the others" {
+  var intake = start()
+  send_many(10, "inbox", notebook_line)
+  expect intake.next_round(network("")) == Batch {}
+  io.remove("net/inbox/notebook-8.csv")
+  Fs.denied = ["net/inbox/notebook-9.csv"]
+  expect intake.finish().map(batch => batch.uploads.size) == [8]
+
+  Fs.denied = []
+  expect intake.finish().map(batch => batch.uploads.size) == [1]
+}
+
 test "only recent reports of listed stars are passed on" {
   var intake = start()
   now = Clock.now()

@@ -56,6 +56,9 @@ fn run_intake(layout: Folders, listed: Roster, once: Bool) {
 // It waits before its first review, so that replies which came while the worker was stopped are
 // read before their requests time out.
 fn run_desk(edit state: State, layout: Folders, listed: Roster) {
+  // The desk only goes to the disk to save its decisions, however many uploads there are.
+  claim never uses files except [State.commit]
+
   loop {
     next = tasks.limit_waits(review_interval, () => queue.pop(to_screen))
     if tasks.is_canceled() { return }
@@ -63,8 +66,7 @@ fn run_desk(edit state: State, layout: Folders, listed: Roster) {
     batch = if next is :ok(arrived) { arrived } else { Batch {} }
     screen(edit state, layout, listed, batch)
     for name in batch.uploads {
-      io.rename("{layout.screening()}/{name}", "{layout.filing()}/{name}")
-      if not (queue.put(to_file, name) and tasks.yield_now()) { return }
+      if not queue.put(to_file, name) { return }
     }
 
     if next is :done { break }
@@ -86,7 +88,11 @@ fn screen(edit state: State, layout: Folders, listed: Roster, batch: Batch) {
 
 fn run_archivist(layout: Folders, unfiled: [Text]) {
   for name in unfiled { file(layout, name) }
-  while queue.pop(to_file) is :ok(name) { file(layout, name) }
+  while queue.pop(to_file) is :ok(name) {
+    // A move waits for the disk, so the desk mustn't be the one to make thousands of them.
+    io.rename("{layout.screening()}/{name}", "{layout.filing()}/{name}")
+    file(layout, name)
+  }
 }
 
 fn file(layout: Folders, name: Str) {
