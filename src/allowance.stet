@@ -24,6 +24,13 @@ pub fn Ledger.spend(edit self, observer: Observer, now: Moment) -> Bool {
     other == observer.code or @asked.get(other) == (old @asked).get(other)
   }
 
+  // No request is forgotten until the night after next.
+  claim every at: Moment {
+    if observer.dark.night(at) >= observer.dark.night(now) - 1 {
+      @used(observer, at) >= (old self).used(observer, at)
+    }
+  }
+
   if @used(observer, now) >= observer.allowance { return false }
 
   // Last night is kept too, in case the clock is set back.

@@ -196,11 +196,9 @@ spec fn keeps_allowances(
   after: Ledger,
   now: Moment,
 ) -> Bool {
-  every observer: Observer {
-    if roster.has_own_code(observer, observers) {
-      count = count_requests(notices, observer.code)
-      after.used(observer, now) == before.used(observer, now) + count
-        and (count == 0 or after.used(observer, now) <= observer.allowance)
-    }
+  every observer in observers {
+    count = count_requests(notices, observer.code)
+    after.used(observer, now) == before.used(observer, now) + count
+      and (count == 0 or after.used(observer, now) <= observer.allowance)
   }
 }

@@ -28,7 +28,7 @@ fn read_roster(layout: Folders) -> Roster {
     fail roster.BadList { message: "observers.csv: {e.message}" }
   }
 
-  Roster { stars, observers }
+  Roster.new(stars, observers)
 }
 
 fn serve(layout: Folders, listed: Roster, once: Bool) {

@@ -19,9 +19,23 @@ pub data Observer {
   allowance: Size,   // The most requests that they'll take in one night.
 }
 
-pub data Roster { stars: Map<StarName, Star>, observers: List<Observer> }
+pub type Roster { pub stars: Map<StarName, Star>, pub readonly observers: List<Observer> }
+  // Two entries would give one person two allowances.
+  claim is_listed_once(@observers)
 
-// Whether no other entry has this observer's code. `parse_observers` refuses a list that has two.
+pub fn Roster.new(take stars: Map<StarName, Star>, take observers: List<Observer>) -> Roster {
+  proved require is_listed_once(observers)
+
+  Roster { stars, observers }
+}
+
+pub spec fn is_listed_once(observers: [Observer]) -> Bool {
+  every i, one in observers {
+    every j, other in observers { i == j or one.code != other.code }
+  }
+}
+
+// Whether no other entry has this observer's code.
 pub spec fn has_own_code(observer: Observer, observers: [Observer]) -> Bool {
   every other in observers { other.code != observer.code or identical(other, observer) }
 }
@@ -107,8 +121,12 @@ pub fn parse_stars(text: Str) -> Map<StarName, Star> {
 }
 
 pub fn parse_observers(text: Str) -> List<Observer> {
+  claim if succeeds { is_listed_once(result) }
+
   var observers = Map<ObserverCode, Observer>()
   for row in rows<ObserverRow>(text) {
+    invariant every key, entry in observers { entry.code == key }
+
     code = ObserverCode.parse(row.code)
       else fail BadList { message: "'{row.code}' isn't a valid name" }
     if observers.has(code) { fail BadList { message: "{code} is listed twice" } }

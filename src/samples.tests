@@ -39,10 +39,10 @@ pub fn observer_list(codes: Str, allowance: Int = 3) -> Text {
 }
 
 pub fn network(codes: Str, allowance: Int = 3) -> Roster {
-  Roster {
-    stars: roster.parse_stars(star_list) catch e { panic("{e.message}") },
-    observers: roster.parse_observers(observer_list(codes, allowance)) catch e {
-      panic("{e.message}")
-    },
+  stars = roster.parse_stars(star_list) catch e { panic("{e.message}") }
+  observers = roster.parse_observers(observer_list(codes, allowance)) catch e {
+    panic("{e.message}")
   }
+
+  Roster.new(stars, observers)
 }
