@@ -73,7 +73,7 @@ pub spec fn is_suitable(
 ) -> Bool {
   surprise.reading is :measured(magnitude) | :fainter_than(magnitude)
     and any observer in observers {
-      observer.code == code and observer.suits(star, magnitude, now)
+      observer.code == code and roster.can_observe(observer, star, magnitude, now)
     }
 }
 

@@ -65,8 +65,22 @@ pub proof fn darkness_is_one_night(hours: DarkHours, dusk: Moment, later: Moment
   claim hours.night(later) == hours.night(dusk)
 }
 
+// What observers are promised. It's written without `suits`, its helpers or the policy's numbers,
+// so that a slip in any of those breaks a proof.
+pub spec fn can_observe(observer: Observer, star: Star, magnitude: Magnitude, now: Moment) -> Bool {
+  clock = now.ms().floor_mod(86_400_000)
+  dusk = observer.dark.from.ms_since_midnight()
+  dawn = observer.dark.until.ms_since_midnight()
+  is_dark = if dusk <= dawn { dusk <= clock < dawn } else { dusk <= clock or clock < dawn }
+  is_dark
+    and observer.reach - magnitude >= 0.5
+    and sky.altitude(star.position, observer.site, now) >= 20.0
+}
+
 // Whether the observer could measure the star right now, if it's about that bright.
 pub fn Observer.suits(self, star: Star, magnitude: Magnitude, now: Moment) -> Bool {
+  claim result == can_observe(self, star, magnitude, now)
+
   @dark.contains(now)
     and @reach >= magnitude + policy.tolerance
     and sky.altitude(star.position, @site, now) >= policy.min_altitude

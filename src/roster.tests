@@ -25,6 +25,26 @@ test suits_u_gem {
   "ann,-34,151,18:00,04:00,10,3", 0 => false
 }
 
+// The pole is as high as the observer's latitude.
+test "a star has to be 20 degrees up" {
+  pole = stars("Pole, 0, 90, 13.8, 15")["POLE"]
+  expect observers("ann,20.01,0,18:00,04:00,10,3")[0].suits(pole, 9.5, tonight)
+  expect not observers("ann,19.99,0,18:00,04:00,10,3")[0].suits(pole, 9.5, tonight)
+}
+
+test "each column of a list goes to its own field" {
+  expect stars("U Gem, 118.5, -22, 13.8, 15")["U GEM"] == Star {
+    position: sky.Position { right_ascension: 118.5, declination: -22.0 },
+    usual: Range { brightest: 13.8, faintest: 15 },
+  }
+
+  [bob, ann] = observers("bob,52,-7.5,18:30,04:00,10,3\nann,1,1,01:00,02:00,1,1")
+    else panic("there are two observers")
+  expect (bob.code, ann.code) == ("BOB", "ANN") and bob.reach == 10 and bob.allowance == 3
+  expect bob.site == sky.Site { latitude: 52.0, longitude: -7.5 }
+  expect (bob.dark.from.hour, bob.dark.from.minute, bob.dark.until.hour) == (18, 30, 4)
+}
+
 test "a mistake in the list of stars is refused" {
   expect stars("U Gem,1,1,13,15\nu gem,1,1,13,15") fails BadList {
     message: "U GEM is listed twice",

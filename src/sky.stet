@@ -34,3 +34,12 @@ test "the pole is as high as the observer's latitude" (hours: u16) {
   sydney = Site { latitude: -33.9, longitude: 151.2 }
   expect (altitude(pole, sydney, j2000 + 1h * hours) + 33.9).abs() < 0.001
 }
+
+// At midnight UTC on 2027-01-01, the sidereal time at Greenwich is 6 h 41.7 m, or 100.4 degrees.
+test "a star that's overhead at one place is lower by the distance to another" {
+  new_year = Moment.from_seconds(1_798_761_600)
+  star = Position { right_ascension: 100.4 + 30.0, declination: 0.0 }
+  (latitude, longitude, expected) =
+    each((0.0, 30.0, 90.0), (0.0, -30.0, 30.0), (0.0, 150.0, -30.0), (-40.0, 30.0, 50.0))
+  expect (altitude(star, Site { latitude, longitude }, new_year) - expected).abs() < 0.1
+}
