@@ -41,7 +41,9 @@ pub fn Case.note_reply(edit self, observer: ObserverCode) {
 pub fn Case.outcome(self, reports: [Report], now: Moment) -> Outcome? {
   claim if result is none { now - @surprise.at <= 24h }
   claim if result is some(:confirmed(found)) {
-    every used in [found.first, found.second] { reports.has(used) and -5m <= now - used.at <= 24h }
+    every used in [found.first, found.second] {
+      reports.has(used) and evidence.is_evidence(used, @range, @direction, now)
+    }
   }
 
   if not policy.is_in_window(@surprise.at, now) { return :lapsed(:unconfirmed) }

@@ -3,6 +3,7 @@
 import bytes { Bytes }
 import ./allowance { Ledger }
 import ./cases { Case }
+import ./evidence
 import ./notice { Announcement, Lapse, Notice, Request, Subject }
 import ./policy
 import ./range { Direction, Range }
@@ -20,6 +21,13 @@ pub type Desk {
   ledger: Ledger = Ledger.new(),
   cases_opened: Int = 0,
 }
+  // Each report and each case is kept under its own star.
+  claim every star, known in @history {
+    every report in known { report.star == star }
+  }
+  claim every topic, case in @cases {
+    case.surprise.star == topic.star and case.direction == topic.direction
+  }
 
 pub Desk is Bytes
 
@@ -77,6 +85,8 @@ spec fn new_surprises_are_fresh(
 
 // Adds reports to a star's history, and returns the ones that are new.
 fn Desk.remember(edit self, star: StarName, arrived: [Report]) -> List<Report> {
+  proved require every report in arrived { report.star == star }
+
   claim every report in result { arrived.has(report) }
 
   edit known = @history.get_or_insert(star, [])
@@ -111,12 +121,11 @@ pub fn Desk.review(edit self, listed: Roster, now: Moment) -> List<Notice> {
   // Every request is counted, and none goes past the observer's allowance for the night.
   claim keeps_allowances(result, listed.observers, old @ledger, @ledger, now)
 
-  // An announcement's measurements were reported for that star, and made in the last 24 hours.
+  // An announcement's measurements were reported, are of the star that it names, and show what it
+  // says. That two observers made them, and that they agree, is claimed of every Confirmation.
   claim every sent in result {
-    if sent is :announcement(Announcement { about, measurements }) {
-      every used in [measurements.first, measurements.second] {
-        @history.get(about.star) is some(known) and known.has(used) and -5m <= now - used.at <= 24h
-      }
+    if sent is :announcement(announcement) {
+      is_well_founded(announcement, old @cases, old @history, now)
     }
   }
 
@@ -132,7 +141,8 @@ pub fn Desk.review(edit self, listed: Roster, now: Moment) -> List<Notice> {
   claim every sent in result {
     if sent is :request(request) {
       now - request.surprise.at <= 24h
-        and any _, case in old @cases { case.surprise == request.surprise }
+        and request.surprise.star == request.about.star
+        and (old @cases).get(topic_of(request.about))?.surprise == request.surprise
     }
   }
 
@@ -163,6 +173,24 @@ pub fn Desk.review(edit self, listed: Roster, now: Moment) -> List<Notice> {
 
   @cases.retain((topic, _) => not closed.has(topic))
   notices
+}
+
+spec fn topic_of(about: Subject) -> Topic { Topic { star: about.star, direction: about.kind } }
+
+spec fn is_well_founded(
+  announcement: Announcement,
+  open: Map<Topic, Case>,
+  history: Map<StarName, List<Report>>,
+  now: Moment,
+) -> Bool {
+  Announcement { about, measurements } = announcement
+  case = open.get(topic_of(about)) else return false
+  known = history.get(about.star) else return false
+  every used in [measurements.first, measurements.second] {
+    known.has(used)
+      and used.star == about.star
+      and evidence.is_evidence(used, case.range, about.kind, now)
+  }
 }
 
 fn requests_to(

@@ -12,12 +12,48 @@ pub type Confirmation { pub readonly first: Report, pub readonly second: Report 
 
 pub Confirmation is Json
 
+// The spec functions here state the rules without the code's helpers or the policy's numbers, so
+// that a slip in those breaks a proof.
+
+// Whether it's a measurement from the window, and well outside the range in that direction.
+pub spec fn is_evidence(report: Report, range: Range, direction: Direction, now: Moment) -> Bool {
+  :measured(magnitude) = report.reading else return false
+  is_outside = match direction {
+    :outburst => range.brightest - magnitude >= 0.5
+    :fade => magnitude - range.faintest >= 0.5
+  }
+
+  is_outside and -5m <= now - report.at <= 24h
+}
+
+spec fn agree(a: Report, b: Report) -> Bool {
+  a.reading is :measured(one) and b.reading is :measured(other) and -0.5 <= one - other <= 0.5
+}
+
+pub spec fn has_confirmation(
+  reports: [Report],
+  range: Range,
+  direction: Direction,
+  now: Moment,
+) -> Bool {
+  any a in reports {
+    any b in reports {
+      is_evidence(a, range, direction, now)
+        and is_evidence(b, range, direction, now)
+        and a.observer != b.observer
+        and agree(a, b)
+    }
+  }
+}
+
 // Whether a magnitude is unusual enough to agree with the mildest possible surprise.
 fn is_unusual(magnitude: Magnitude, range: Range, direction: Direction) -> Bool {
   range.excess(direction, magnitude) >= policy.surprise_margin - policy.tolerance
 }
 
-pub fn supports(report: Report, range: Range, direction: Direction, now: Moment) -> Bool {
+fn supports(report: Report, range: Range, direction: Direction, now: Moment) -> Bool {
+  claim result == is_evidence(report, range, direction, now)
+
   report.reading is :measured(magnitude)
     and is_unusual(magnitude, range, direction)
     and policy.is_in_window(report.at, now)
@@ -37,20 +73,12 @@ pub fn find_confirmation(
 ) -> Confirmation? {
   claim if result is some(found) {
     every used in [found.first, found.second] {
-      reports.has(used) and supports(used, range, direction, now) and -5m <= now - used.at <= 24h
+      reports.has(used) and is_evidence(used, range, direction, now)
     }
   }
 
   // If any two would do, a confirmation is found.
-  claim if result is none {
-    every a in reports {
-      every b in reports {
-        if supports(a, range, direction, now) and supports(b, range, direction, now) {
-          a.observer == b.observer or (magnitude_of(a) - magnitude_of(b)).abs() > 0.5
-        }
-      }
-    }
-  }
+  claim if result is none { not has_confirmation(reports, range, direction, now) }
 
   // A camera can send thousands of measurements a night, so we don't try every pair. Between any
   // two that would do, the observer changes somewhere, and those neighbors are at least as close.
