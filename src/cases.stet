@@ -88,6 +88,7 @@ pub fn Case.ask_more(
   reports: [Report],
   now: Moment,
 ) -> List<ObserverCode> {
+  claim identical(self, Case { ..old self, requests: @requests })
   claim every code in result { is_suitable(code, observers, star, @surprise, now) }
 
   // Every request is counted, and none goes past the allowance.

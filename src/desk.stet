@@ -28,10 +28,21 @@ pub type Desk {
   claim every topic, case in @cases {
     case.surprise.star == topic.star and case.direction == topic.direction
   }
+  // No two cases share a number, and the next one's is free.
+  // allow(slow-guard): it's only tested at startup, and few cases are open at a time
+  claim every topic, case in @cases {
+    case.number <= @cases_opened
+      and every other_topic, other in @cases { other.number != case.number or other_topic == topic }
+  }
 
 pub Desk is Bytes
 
 pub fn Desk.new() -> Desk { Desk {} }
+
+// Whether the case with this number has been opened, and has ended.
+spec fn Desk.is_closed(self, number: Int) -> Bool {
+  number <= @cases_opened and every _, case in @cases { case.number != number }
+}
 
 pub fn is_worth_screening(report: Report, listed: Roster, now: Moment) -> Bool {
   policy.is_recent(report.at, now) and listed.stars.has(report.star)
@@ -45,7 +56,18 @@ pub fn Desk.receive(edit self, reports: [Report], listed: Roster, now: Moment) {
 
   // Even when they're mixed with fresh ones, no case comes to rest on one.
   claim new_surprises_are_fresh(old @cases, @cases, now)
-  claim identical(@ledger, old @ledger)
+  claim identical(@ledger, old @ledger) and identical(@announced, old @announced)
+
+  // More reports of a surprise don't open a second case, and a case that has ended never reopens.
+  claim every topic, case in old @cases { @cases.get(topic)?.number == case.number }
+  claim every number: Int {
+    if (old self).is_closed(number) { @is_closed(number) }
+  }
+
+  // For 7 days after an announcement, the star gets no new case in that direction.
+  claim every topic, at in @announced {
+    if now - at < 168h { @cases.has(topic) == (old @cases).has(topic) }
+  }
 
   for _, edit known in @history { known.retain(report => now - report.at <= policy.recent_for) }
 
@@ -62,6 +84,7 @@ pub fn Desk.receive(edit self, reports: [Report], listed: Roster, now: Moment) {
   var ranges = Map<StarName, Range>()
   for report in fresh {
     invariant new_surprises_are_fresh(old @cases, @cases, now)
+    invariant every topic, case in old @cases { @cases.get(topic)?.number == case.number }
 
     recent = ranges.get_or_insert_by(report.star, () => {
       range.recent_range(@history[report.star], listed.stars[report.star].usual, now)
@@ -146,10 +169,37 @@ pub fn Desk.review(edit self, listed: Roster, now: Moment) -> List<Notice> {
     }
   }
 
+  // Every notice is about a case that was open. An announcement or a lapse closes it for good, so
+  // no case gets two of those, in this review or a later one.
+  claim every sent in result {
+    (old @cases).get(topic_of(sent.about()))?.number == sent.about().case
+      and (sent is :request(_) or @is_closed(sent.about().case))
+  }
+
+  claim every number: Int {
+    count_endings(result, number) <= 1 and if (old self).is_closed(number) { @is_closed(number) }
+  }
+
+  // Announcements are remembered, for the 7 days that follow them.
+  claim every topic: Topic {
+    @announced.get(topic)
+      == if announces(result, topic) { now } else { (old @announced).get(topic) }
+  }
+
   var notices = List<Notice>(), closed = Set<Topic>()
   for topic, edit case in @cases {
     // The cases share one ledger, so the allowance holds across all of them together.
     invariant keeps_allowances(notices, listed.observers, old @ledger, @ledger, now)
+    invariant every key in closed { not _rest.has(key) }
+    invariant every key, open in old @cases {
+      count_endings(notices, open.number) == Int(closed.has(key))
+    }
+
+    invariant every number: Int { count_endings(notices, number) <= 1 }
+    invariant every sent in notices {
+      (old @cases).get(topic_of(sent.about()))?.number == sent.about().case
+        and (sent is :request(_) or closed.has(topic_of(sent.about())))
+    }
 
     about = Subject { case: case.number, star: topic.star, kind: topic.direction }
     reports = @history[topic.star]
@@ -176,6 +226,14 @@ pub fn Desk.review(edit self, listed: Roster, now: Moment) -> List<Notice> {
 }
 
 spec fn topic_of(about: Subject) -> Topic { Topic { star: about.star, direction: about.kind } }
+
+spec fn count_endings(notices: [Notice], number: Int) -> Int {
+  notices.count(sent => sent is not :request(_) and sent.about().case == number)
+}
+
+spec fn announces(notices: [Notice], topic: Topic) -> Bool {
+  any sent in notices { sent is :announcement(_) and topic_of(sent.about()) == topic }
+}
 
 spec fn is_well_founded(
   announcement: Announcement,

@@ -15,6 +15,14 @@ pub data Request { about: Subject, to: ObserverCode, surprise: Report, reply_by:
 pub data Announcement { about: Subject, measurements: Confirmation }
 pub data Lapse { about: Subject, reason: LapseReason }
 
+pub spec fn Notice.about(self) -> Subject {
+  match self {
+    :request(request) => request.about
+    :announcement(announcement) => announcement.about
+    :lapse(lapse) => lapse.about
+  }
+}
+
 fn Subject.title(self) -> Text { "case {@case} ({@star} {@kind})" }
 
 pub fn Notice.summary(self) -> Text {
