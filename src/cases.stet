@@ -37,9 +37,24 @@ pub fn Case.note_reply(edit self, observer: ObserverCode) {
   }
 }
 
+pub type Verdict = announce | lapse(LapseReason) | keep_open
+
+// What has to become of the case now, given the star's reports.
+pub spec fn Case.due(self, reports: [Report], now: Moment) -> Verdict {
+  if not (-5m <= now - @surprise.at <= 24h) { return :lapse(:unconfirmed) }
+  if evidence.has_confirmation(reports, @range, @direction, now) { return :announce }
+  if evidence.has_refutation(reports, @range, @direction, @surprise.at) { return :lapse(:refuted) }
+  :keep_open
+}
+
 // Given the star's reports, returns how the case ends, or none if it stays open.
 pub fn Case.outcome(self, reports: [Report], now: Moment) -> Outcome? {
-  claim if result is none { now - @surprise.at <= 24h }
+  claim match @due(reports, now) {
+    :announce => result is some(:confirmed(_))
+    :lapse(reason) => result is some(:lapsed(given)) and given == reason
+    :keep_open => result is none
+  }
+
   claim if result is some(:confirmed(found)) {
     every used in [found.first, found.second] {
       reports.has(used) and evidence.is_evidence(used, @range, @direction, now)

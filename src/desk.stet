@@ -180,6 +180,12 @@ pub fn Desk.review(edit self, listed: Roster, now: Moment) -> List<Notice> {
     count_endings(result, number) <= 1 and if (old self).is_closed(number) { @is_closed(number) }
   }
 
+  // Every announcement or lapse that's due is given, and every other case stays open.
+  claim every topic, case in old @cases {
+    verdict = case.due(@history.get(topic.star) else [], now)
+    carries_out(result, topic, verdict) and @cases.has(topic) == (verdict is :keep_open)
+  }
+
   // Announcements are remembered, for the 7 days that follow them.
   claim every topic: Topic {
     @announced.get(topic)
@@ -199,6 +205,12 @@ pub fn Desk.review(edit self, listed: Roster, now: Moment) -> List<Notice> {
     invariant every sent in notices {
       (old @cases).get(topic_of(sent.about()))?.number == sent.about().case
         and (sent is :request(_) or closed.has(topic_of(sent.about())))
+    }
+
+    invariant every key, open in old @cases {
+      verdict = open.due(@history.get(key.star) else [], now)
+      _rest.has(key)
+        or (carries_out(notices, key, verdict) and closed.has(key) == (verdict is not :keep_open))
     }
 
     about = Subject { case: case.number, star: topic.star, kind: topic.direction }
@@ -233,6 +245,16 @@ spec fn count_endings(notices: [Notice], number: Int) -> Int {
 
 spec fn announces(notices: [Notice], topic: Topic) -> Bool {
   any sent in notices { sent is :announcement(_) and topic_of(sent.about()) == topic }
+}
+
+spec fn carries_out(notices: [Notice], topic: Topic, verdict: cases.Verdict) -> Bool {
+  match verdict {
+    :announce => announces(notices, topic)
+    :lapse(reason) => any sent in notices {
+      sent is :lapse(lapse) and topic_of(lapse.about) == topic and lapse.reason == reason
+    }
+    :keep_open => true
+  }
 }
 
 spec fn is_well_founded(

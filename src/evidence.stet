@@ -46,6 +46,31 @@ pub spec fn has_confirmation(
   }
 }
 
+spec fn is_against(report: Report, range: Range, direction: Direction) -> Bool {
+  match (direction, report.reading) {
+    (:outburst, :measured(seen) | :fainter_than(seen)) => range.brightest - seen < 0.5
+    (:fade, :measured(seen)) => seen - range.faintest < 0.5
+    else => false
+  }
+}
+
+pub spec fn has_refutation(
+  reports: [Report],
+  range: Range,
+  direction: Direction,
+  since: Moment,
+) -> Bool {
+  any a in reports {
+    any b in reports {
+      is_against(a, range, direction)
+        and is_against(b, range, direction)
+        and a.observer != b.observer
+        and a.at >= since
+        and b.at >= since
+    }
+  }
+}
+
 // Whether a magnitude is unusual enough to agree with the mildest possible surprise.
 fn is_unusual(magnitude: Magnitude, range: Range, direction: Direction) -> Bool {
   range.excess(direction, magnitude) >= policy.surprise_margin - policy.tolerance
@@ -78,7 +103,7 @@ pub fn find_confirmation(
   }
 
   // If any two would do, a confirmation is found.
-  claim if result is none { not has_confirmation(reports, range, direction, now) }
+  claim (result is not none) == has_confirmation(reports, range, direction, now)
 
   // A camera can send thousands of measurements a night, so we don't try every pair. Between any
   // two that would do, the observer changes somewhere, and those neighbors are at least as close.
@@ -115,6 +140,8 @@ fn contradicts(reading: Reading, range: Range, direction: Direction) -> Bool {
 
 // Whether two different observers have looked since the surprise, and found nothing unusual.
 pub fn is_refuted(reports: [Report], range: Range, direction: Direction, since: Moment) -> Bool {
+  claim result == has_refutation(reports, range, direction, since)
+
   against = reports.filter(report => {
     report.at >= since and contradicts(report.reading, range, direction)
   })
