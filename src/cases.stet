@@ -94,6 +94,32 @@ pub spec fn is_suitable(
     }
 }
 
+// How many more observers have to be asked, for three replies to be awaited.
+pub spec fn Case.vacancies(self, now: Moment) -> Int {
+  max(3 - @requests.count(request => not request.is_answered and -5m <= now - request.at < 45m), 0)
+}
+
+// Whether the observer has been asked in the last 24 hours, or has reported since the surprise.
+pub spec fn Case.involves(self, code: ObserverCode, reports: [Report], now: Moment) -> Bool {
+  was_asked = any request in @requests {
+    request.observer == code and -5m <= now - request.at <= 24h
+  }
+
+  was_asked or any report in reports { report.observer == code and report.at >= @surprise.at }
+}
+
+pub spec fn Case.could_ask(
+  self,
+  observer: Observer,
+  star: Star,
+  reports: [Report],
+  now: Moment,
+) -> Bool {
+  @surprise.reading is :measured(magnitude) | :fainter_than(magnitude)
+    and roster.can_observe(observer, star, magnitude, now)
+    and not @involves(observer.code, reports, now)
+}
+
 // Replaces the observers who have replied or run out of time, and returns the ones to ask now.
 pub fn Case.ask_more(
   edit self,
@@ -103,15 +129,25 @@ pub fn Case.ask_more(
   reports: [Report],
   now: Moment,
 ) -> List<ObserverCode> {
+  proved require roster.is_listed_once(observers)
+
   claim identical(self, Case { ..old self, requests: @requests })
   claim every code in result { is_suitable(code, observers, star, @surprise, now) }
 
   // Every request is counted, and none goes past the allowance.
-  claim every observer: Observer {
-    if roster.has_own_code(observer, observers) {
-      count = result.count(code => code == observer.code)
-      ledger.used(observer, now) == (old ledger).used(observer, now) + count
-        and (count == 0 or ledger.used(observer, now) <= observer.allowance)
+  claim every observer in observers {
+    count = result.count(code => code == observer.code)
+    ledger.used(observer, now) == (old ledger).used(observer, now) + count
+      and (count == 0 or ledger.used(observer, now) <= observer.allowance)
+  }
+
+  // Every vacancy is filled, unless nobody is left who could be asked.
+  claim result.size <= (old self).vacancies(now)
+  claim if result.size < (old self).vacancies(now) {
+    every observer in observers {
+      if (old self).could_ask(observer, star, reports, now) {
+        result.has(observer.code) or ledger.used(observer, now) >= observer.allowance
+      }
     }
   }
 
@@ -145,8 +181,28 @@ fn Case.candidates(
   reports: [Report],
   now: Moment,
 ) -> List<Observer> {
+  proved require every request in @requests { -5m <= now - request.at <= 24h }
+
+  claim every observer in result {
+    (any other in observers { identical(other, observer) })
+      and @could_ask(observer, star, reports, now)
+  }
+
+  claim every observer in observers {
+    if @could_ask(observer, star, reports, now) {
+      any other in result { identical(other, observer) }
+    }
+  }
+
   var involved = Set.of(@requests.map(request => request.observer))
-  for report in reports {
+  for index, report in reports {
+    invariant every request in @requests { involved.has(request.observer) }
+    invariant every done in reports[..index] {
+      done.at < @surprise.at or involved.has(done.observer)
+    }
+
+    invariant every code in involved { @involves(code, reports, now) }
+
     if report.at >= @surprise.at { involved.add(report.observer) }
   }
 

@@ -186,6 +186,13 @@ pub fn Desk.review(edit self, listed: Roster, now: Moment) -> List<Notice> {
     carries_out(result, topic, verdict) and @cases.has(topic) == (verdict is :keep_open)
   }
 
+  // A case that stays open gets all the requests that it's due.
+  claim every topic, case in old @cases {
+    if @cases.has(topic) {
+      fills_vacancies(result, topic, case, @history.get(topic.star) else [], listed, @ledger, now)
+    }
+  }
+
   // Announcements are remembered, for the 7 days that follow them.
   claim every topic: Topic {
     @announced.get(topic)
@@ -196,6 +203,10 @@ pub fn Desk.review(edit self, listed: Roster, now: Moment) -> List<Notice> {
   for topic, edit case in @cases {
     // The cases share one ledger, so the allowance holds across all of them together.
     invariant keeps_allowances(notices, listed.observers, old @ledger, @ledger, now)
+    invariant every key, open in old @cases {
+      not _rest.has(key) or identical(@cases.get(key), open)
+    }
+
     invariant every key in closed { not _rest.has(key) }
     invariant every key, open in old @cases {
       count_endings(notices, open.number) == Int(closed.has(key))
@@ -213,6 +224,12 @@ pub fn Desk.review(edit self, listed: Roster, now: Moment) -> List<Notice> {
         or (carries_out(notices, key, verdict) and closed.has(key) == (verdict is not :keep_open))
     }
 
+    invariant every key, open in old @cases {
+      if not _rest.has(key) and not closed.has(key) {
+        fills_vacancies(notices, key, open, @history.get(key.star) else [], listed, @ledger, now)
+      }
+    }
+
     about = Subject { case: case.number, star: topic.star, kind: topic.direction }
     reports = @history[topic.star]
     match case.outcome(reports, now) {
@@ -225,16 +242,81 @@ pub fn Desk.review(edit self, listed: Roster, now: Moment) -> List<Notice> {
         notices.push(:lapse(Lapse { about, reason }))
         closed.add(topic)
       }
-      // If the star has been taken off the list, nobody more is asked.
-      none => if listed.stars.get(topic.star) is some(star) {
-        asked = case.ask_more(edit @ledger, listed.observers, star, reports, now)
-        notices.append(requests_to(asked, about, case.surprise, now))
+      none => {
+        spec earlier = @ledger
+        requests = due_requests(edit case, edit @ledger, about, reports, listed, now)
+
+        // An allowance that an earlier case found used up is still used up.
+        prove every key, open in old @cases {
+          if key == topic or (not _rest.has(key) and not closed.has(key)) {
+            fills_vacancies(
+              notices + requests,
+              key,
+              open,
+              @history.get(key.star) else [],
+              listed,
+              @ledger,
+              now,
+            )
+          }
+        } by {
+          stays_filled(
+            notices,
+            requests,
+            key,
+            open,
+            @history.get(key.star) else [],
+            listed,
+            earlier,
+            @ledger,
+            now,
+          )
+        }
+
+        notices.append(requests)
       }
     }
   }
 
   @cases.retain((topic, _) => not closed.has(topic))
   notices
+}
+
+proof fn stays_filled(
+  notices: [Notice],
+  more: [Notice],
+  topic: Topic,
+  case: Case,
+  reports: [Report],
+  listed: Roster,
+  before: Ledger,
+  after: Ledger,
+  now: Moment,
+) {
+  require every observer in listed.observers {
+    after.used(observer, now) >= before.used(observer, now)
+  }
+
+  claim if fills_vacancies(notices, topic, case, reports, listed, before, now)
+      or fills_vacancies(more, topic, case, reports, listed, after, now) {
+    fills_vacancies(notices + more, topic, case, reports, listed, after, now)
+  }
+}
+
+fn due_requests(
+  edit case: Case,
+  edit ledger: Ledger,
+  about: Subject,
+  reports: [Report],
+  listed: Roster,
+  now: Moment,
+) -> List<Notice> {
+  claim fills_vacancies(result, topic_of(about), old case, reports, listed, ledger, now)
+
+  // If the star has been taken off the list, nobody more is asked.
+  star = listed.stars.get(about.star) else return []
+  asked = case.ask_more(edit ledger, listed.observers, star, reports, now)
+  requests_to(asked, about, case.surprise, now)
 }
 
 spec fn topic_of(about: Subject) -> Topic { Topic { star: about.star, direction: about.kind } }
@@ -254,6 +336,34 @@ spec fn carries_out(notices: [Notice], topic: Topic, verdict: cases.Verdict) -> 
       sent is :lapse(lapse) and topic_of(lapse.about) == topic and lapse.reason == reason
     }
     :keep_open => true
+  }
+}
+
+// Whether enough observers are asked, or else all those who could be and have any allowance left.
+spec fn fills_vacancies(
+  notices: [Notice],
+  topic: Topic,
+  case: Case,
+  reports: [Report],
+  listed: Roster,
+  ledger: Ledger,
+  now: Moment,
+) -> Bool {
+  star = listed.stars.get(topic.star) else return true
+  count_asked(notices, topic) >= case.vacancies(now) or every observer in listed.observers {
+    if case.could_ask(observer, star, reports, now) {
+      asks(notices, topic, observer.code) or ledger.used(observer, now) >= observer.allowance
+    }
+  }
+}
+
+spec fn count_asked(notices: [Notice], topic: Topic) -> Int {
+  notices.count(sent => sent is :request(request) and topic_of(request.about) == topic)
+}
+
+spec fn asks(notices: [Notice], topic: Topic, to: ObserverCode) -> Bool {
+  any sent in notices {
+    sent is :request(request) and topic_of(request.about) == topic and request.to == to
   }
 }
 
@@ -289,6 +399,9 @@ fn requests_to(
       and request.about == about
       and request.surprise == surprise
   }
+
+  claim count_asked(result, topic_of(about)) == asked.size
+  claim every to in asked { asks(result, topic_of(about), to) }
 
   asked.map(to => :request(Request { about, to, surprise, reply_by: now + policy.reply_time }))
 }

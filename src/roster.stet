@@ -35,11 +35,6 @@ pub spec fn is_listed_once(observers: [Observer]) -> Bool {
   }
 }
 
-// Whether no other entry has this observer's code.
-pub spec fn has_own_code(observer: Observer, observers: [Observer]) -> Bool {
-  every other in observers { other.code != observer.code or identical(other, observer) }
-}
-
 const day_ms = 86_400_000
 
 fn DarkHours.length_ms(self) -> Int {
