@@ -10,6 +10,8 @@ import ./range { Direction, Range }
 import ./report { ObserverCode, Report, StarName }
 import ./roster { Observer, Roster }
 
+part desk_terms
+
 // A star's fade and its outburst are separate cases, so that a slip in one direction can't hide a
 // real surprise in the other.
 pub data Topic { star: StarName, direction: Direction }
@@ -38,11 +40,6 @@ pub type Desk {
 pub Desk is Bytes
 
 pub fn Desk.new() -> Desk { Desk {} }
-
-// Whether the case with this number has been opened, and has ended.
-spec fn Desk.is_closed(self, number: Int) -> Bool {
-  number <= @cases_opened and every _, case in @cases { case.number != number }
-}
 
 pub fn is_worth_screening(report: Report, listed: Roster, now: Moment) -> Bool {
   policy.is_recent(report.at, now) and listed.stars.has(report.star)
@@ -92,17 +89,6 @@ pub fn Desk.receive(edit self, reports: [Report], listed: Roster, now: Moment) {
 
     @screen(report, :outburst, recent, now)
     @screen(report, :fade, recent, now)
-  }
-}
-
-spec fn new_surprises_are_fresh(
-  before: Map<Topic, Case>,
-  after: Map<Topic, Case>,
-  now: Moment,
-) -> Bool {
-  every topic, case in after {
-    (before.get(topic) is some(was) and was.surprise == case.surprise)
-      or now - case.surprise.at <= 12h
   }
 }
 
@@ -246,7 +232,6 @@ pub fn Desk.review(edit self, listed: Roster, now: Moment) -> List<Notice> {
         spec earlier = @ledger
         requests = due_requests(edit case, edit @ledger, about, reports, listed, now)
 
-        // An allowance that an earlier case found used up is still used up.
         prove every key, open in old @cases {
           if key == topic or (not _rest.has(key) and not closed.has(key)) {
             fills_vacancies(
@@ -282,27 +267,6 @@ pub fn Desk.review(edit self, listed: Roster, now: Moment) -> List<Notice> {
   notices
 }
 
-proof fn stays_filled(
-  notices: [Notice],
-  more: [Notice],
-  topic: Topic,
-  case: Case,
-  reports: [Report],
-  listed: Roster,
-  before: Ledger,
-  after: Ledger,
-  now: Moment,
-) {
-  require every observer in listed.observers {
-    after.used(observer, now) >= before.used(observer, now)
-  }
-
-  claim if fills_vacancies(notices, topic, case, reports, listed, before, now)
-      or fills_vacancies(more, topic, case, reports, listed, after, now) {
-    fills_vacancies(notices + more, topic, case, reports, listed, after, now)
-  }
-}
-
 fn due_requests(
   edit case: Case,
   edit ledger: Ledger,
@@ -317,70 +281,6 @@ fn due_requests(
   star = listed.stars.get(about.star) else return []
   asked = case.ask_more(edit ledger, listed.observers, star, reports, now)
   requests_to(asked, about, case.surprise, now)
-}
-
-spec fn topic_of(about: Subject) -> Topic { Topic { star: about.star, direction: about.kind } }
-
-spec fn count_endings(notices: [Notice], number: Int) -> Int {
-  notices.count(sent => sent is not :request(_) and sent.about().case == number)
-}
-
-spec fn announces(notices: [Notice], topic: Topic) -> Bool {
-  any sent in notices { sent is :announcement(_) and topic_of(sent.about()) == topic }
-}
-
-spec fn carries_out(notices: [Notice], topic: Topic, verdict: cases.Verdict) -> Bool {
-  match verdict {
-    :announce => announces(notices, topic)
-    :lapse(reason) => any sent in notices {
-      sent is :lapse(lapse) and topic_of(lapse.about) == topic and lapse.reason == reason
-    }
-    :keep_open => true
-  }
-}
-
-// Whether enough observers are asked, or else all those who could be and have any allowance left.
-spec fn fills_vacancies(
-  notices: [Notice],
-  topic: Topic,
-  case: Case,
-  reports: [Report],
-  listed: Roster,
-  ledger: Ledger,
-  now: Moment,
-) -> Bool {
-  star = listed.stars.get(topic.star) else return true
-  count_asked(notices, topic) >= case.vacancies(now) or every observer in listed.observers {
-    if case.could_ask(observer, star, reports, now) {
-      asks(notices, topic, observer.code) or ledger.used(observer, now) >= observer.allowance
-    }
-  }
-}
-
-spec fn count_asked(notices: [Notice], topic: Topic) -> Int {
-  notices.count(sent => sent is :request(request) and topic_of(request.about) == topic)
-}
-
-spec fn asks(notices: [Notice], topic: Topic, to: ObserverCode) -> Bool {
-  any sent in notices {
-    sent is :request(request) and topic_of(request.about) == topic and request.to == to
-  }
-}
-
-spec fn is_well_founded(
-  announcement: Announcement,
-  open: Map<Topic, Case>,
-  history: Map<StarName, List<Report>>,
-  now: Moment,
-) -> Bool {
-  Announcement { about, measurements } = announcement
-  case = open.get(topic_of(about)) else return false
-  known = history.get(about.star) else return false
-  every used in [measurements.first, measurements.second] {
-    known.has(used)
-      and used.star == about.star
-      and evidence.is_evidence(used, case.range, about.kind, now)
-  }
 }
 
 fn requests_to(
@@ -404,22 +304,4 @@ fn requests_to(
   claim every to in asked { asks(result, topic_of(about), to) }
 
   asked.map(to => :request(Request { about, to, surprise, reply_by: now + policy.reply_time }))
-}
-
-spec fn count_requests(notices: [Notice], to: ObserverCode) -> Int {
-  notices.count(sent => sent is :request(request) and request.to == to)
-}
-
-spec fn keeps_allowances(
-  notices: [Notice],
-  observers: [Observer],
-  before: Ledger,
-  after: Ledger,
-  now: Moment,
-) -> Bool {
-  every observer in observers {
-    count = count_requests(notices, observer.code)
-    after.used(observer, now) == before.used(observer, now) + count
-      and (count == 0 or after.used(observer, now) <= observer.allowance)
-  }
 }

@@ -1,0 +1,122 @@
+// The terms that the desk's claims are stated in. None of this runs.
+part of desk
+
+// Whether the case with this number has been opened, and has ended.
+spec fn Desk.is_closed(self, number: Int) -> Bool {
+  number <= @cases_opened and every _, case in @cases { case.number != number }
+}
+
+spec fn new_surprises_are_fresh(
+  before: Map<Topic, Case>,
+  after: Map<Topic, Case>,
+  now: Moment,
+) -> Bool {
+  every topic, case in after {
+    (before.get(topic) is some(was) and was.surprise == case.surprise)
+      or now - case.surprise.at <= 12h
+  }
+}
+
+spec fn topic_of(about: Subject) -> Topic { Topic { star: about.star, direction: about.kind } }
+
+spec fn count_endings(notices: [Notice], number: Int) -> Int {
+  notices.count(sent => sent is not :request(_) and sent.about().case == number)
+}
+
+spec fn announces(notices: [Notice], topic: Topic) -> Bool {
+  any sent in notices { sent is :announcement(_) and topic_of(sent.about()) == topic }
+}
+
+spec fn carries_out(notices: [Notice], topic: Topic, verdict: cases.Verdict) -> Bool {
+  match verdict {
+    :announce => announces(notices, topic)
+    :lapse(reason) => any sent in notices {
+      sent is :lapse(lapse) and topic_of(lapse.about) == topic and lapse.reason == reason
+    }
+    :keep_open => true
+  }
+}
+
+// Whether enough observers are asked, or else all those who could be and have any allowance left.
+spec fn fills_vacancies(
+  notices: [Notice],
+  topic: Topic,
+  case: Case,
+  reports: [Report],
+  listed: Roster,
+  ledger: Ledger,
+  now: Moment,
+) -> Bool {
+  star = listed.stars.get(topic.star) else return true
+  count_asked(notices, topic) >= case.vacancies(now) or every observer in listed.observers {
+    if case.could_ask(observer, star, reports, now) {
+      asks(notices, topic, observer.code) or ledger.used(observer, now) >= observer.allowance
+    }
+  }
+}
+
+spec fn count_asked(notices: [Notice], topic: Topic) -> Int {
+  notices.count(sent => sent is :request(request) and topic_of(request.about) == topic)
+}
+
+spec fn asks(notices: [Notice], topic: Topic, to: ObserverCode) -> Bool {
+  any sent in notices {
+    sent is :request(request) and topic_of(request.about) == topic and request.to == to
+  }
+}
+
+spec fn is_well_founded(
+  announcement: Announcement,
+  open: Map<Topic, Case>,
+  history: Map<StarName, List<Report>>,
+  now: Moment,
+) -> Bool {
+  Announcement { about, measurements } = announcement
+  case = open.get(topic_of(about)) else return false
+  known = history.get(about.star) else return false
+  every used in [measurements.first, measurements.second] {
+    known.has(used)
+      and used.star == about.star
+      and evidence.is_evidence(used, case.range, about.kind, now)
+  }
+}
+
+spec fn count_requests(notices: [Notice], to: ObserverCode) -> Int {
+  notices.count(sent => sent is :request(request) and request.to == to)
+}
+
+spec fn keeps_allowances(
+  notices: [Notice],
+  observers: [Observer],
+  before: Ledger,
+  after: Ledger,
+  now: Moment,
+) -> Bool {
+  every observer in observers {
+    count = count_requests(notices, observer.code)
+    after.used(observer, now) == before.used(observer, now) + count
+      and (count == 0 or after.used(observer, now) <= observer.allowance)
+  }
+}
+
+// Other cases only add notices and use up allowances, so they can't leave a case short.
+proof fn stays_filled(
+  notices: [Notice],
+  more: [Notice],
+  topic: Topic,
+  case: Case,
+  reports: [Report],
+  listed: Roster,
+  before: Ledger,
+  after: Ledger,
+  now: Moment,
+) {
+  require every observer in listed.observers {
+    after.used(observer, now) >= before.used(observer, now)
+  }
+
+  claim if fills_vacancies(notices, topic, case, reports, listed, before, now)
+      or fills_vacancies(more, topic, case, reports, listed, after, now) {
+    fills_vacancies(notices + more, topic, case, reports, listed, after, now)
+  }
+}
