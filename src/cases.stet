@@ -28,6 +28,13 @@ pub fn Case.new(number: Int, direction: Direction, surprise: Report, range: Rang
 
 // A later surprise gets a whole window of its own, even if the first one was a slip.
 pub fn Case.join(edit self, surprise: Report, range: Range) {
+  // The range is always the one that the case's surprise was compared with.
+  claim if surprise.at > old @surprise.at {
+    @surprise == surprise and @range == range
+  } else {
+    self == old self
+  }
+
   if surprise.at > @surprise.at { (@surprise, @range) = (surprise, range) }
 }
 

@@ -55,41 +55,78 @@ pub fn Desk.receive(edit self, reports: [Report], listed: Roster, now: Moment) {
   claim new_surprises_are_fresh(old @cases, @cases, now)
   claim identical(@ledger, old @ledger) and identical(@announced, old @announced)
 
-  // More reports of a surprise don't open a second case, and a case that has ended never reopens.
-  claim every topic, case in old @cases { @cases.get(topic)?.number == case.number }
-  claim every number: Int {
-    if (old self).is_closed(number) { @is_closed(number) }
+  claim repeats_no_case(old self, self, now)
+
+  // Every report of a listed star is kept for 30 days, and none is made up.
+  claim every report in reports {
+    if listed.stars.has(report.star) and -5m <= now - report.at <= 720h { holds(@history, report) }
   }
 
-  // For 7 days after an announcement, the star gets no new case in that direction.
-  claim every topic, at in @announced {
-    if now - at < 168h { @cases.has(topic) == (old @cases).has(topic) }
+  claim every report: Report {
+    if holds(old @history, report) {
+      now - report.at > 720h or holds(@history, report)
+    } else {
+      reports.has(report) or not holds(@history, report)
+    }
   }
 
-  for _, edit known in @history { known.retain(report => now - report.at <= policy.recent_for) }
+  // A new, fresh surprise gets a case, unless it has just been announced.
+  claim every report in reports {
+    if listed.stars.has(report.star) and is_news(report, old @history, now) {
+      @has_cases_for(report, listed, now)
+    }
+  }
+
+  @forget_old(now)
+  fresh = @remember_all(reports.filter(report => is_worth_screening(report, listed, now)), now)
+  @screen_all(fresh, listed, now)
+}
+
+fn Desk.forget_old(edit self, now: Moment) {
+  claim every report: Report {
+    holds(@history, report) == (holds(old @history, report) and now - report.at <= 720h)
+  }
+
+  for _, edit known in @history {
+    invariant every report: Report {
+      holds(@history, report)
+        == (holds(old @history, report) and (_rest.has(report.star) or now - report.at <= 720h))
+    }
+
+    known.retain(report => now - report.at <= policy.recent_for)
+  }
+}
+
+// Adds reports to their stars' histories, and returns the ones that are both new and fresh.
+fn Desk.remember_all(edit self, arrivals: [Report], now: Moment) -> List<Report> {
+  claim every report in result { arrivals.has(report) and now - report.at <= 12h }
+  claim every report in arrivals { result.has(report) or not is_news(report, old @history, now) }
+  claim every report: Report {
+    holds(@history, report) == (holds(old @history, report) or arrivals.has(report))
+  }
 
   var fresh = List<Report>()
-  arrivals = reports.filter(report => is_worth_screening(report, listed, now))
-  for star, arrived in arrivals.group_by(report => report.star) {
-    invariant every report in fresh { reports.has(report) and now - report.at <= 12h }
+  by_star = arrivals.group_by(report => report.star)
+  prove every star, arrived in by_star {
+    every report in arrived { arrivals.has(report) and report.star == star }
+  }
+
+  prove every report in arrivals { holds(by_star, report) }
+  for star, arrived in by_star {
+    invariant every report in fresh { arrivals.has(report) and now - report.at <= 12h }
+    invariant every report: Report {
+      holds(@history, report)
+        == (holds(old @history, report) or (arrivals.has(report) and not _rest.has(report.star)))
+    }
+
+    invariant every report in arrivals {
+      if is_news(report, old @history, now) { _rest.has(report.star) or fresh.has(report) }
+    }
 
     fresh.append(@remember(star, arrived).filter(report => policy.is_fresh(report.at, now)))
   }
 
-  if fresh.is_empty() { return }
-
-  var ranges = Map<StarName, Range>()
-  for report in fresh {
-    invariant new_surprises_are_fresh(old @cases, @cases, now)
-    invariant every topic, case in old @cases { @cases.get(topic)?.number == case.number }
-
-    recent = ranges.get_or_insert_by(report.star, () => {
-      range.recent_range(@history[report.star], listed.stars[report.star].usual, now)
-    })
-
-    @screen(report, :outburst, recent, now)
-    @screen(report, :fade, recent, now)
-  }
+  fresh
 }
 
 // Adds reports to a star's history, and returns the ones that are new.
@@ -97,6 +134,10 @@ fn Desk.remember(edit self, star: StarName, arrived: [Report]) -> List<Report> {
   proved require every report in arrived { report.star == star }
 
   claim every report in result { arrived.has(report) }
+  claim every report in arrived { result.has(report) or holds(old @history, report) }
+  claim every report: Report {
+    holds(@history, report) == (holds(old @history, report) or arrived.has(report))
+  }
 
   edit known = @history.get_or_insert(star, [])
   var seen = Set.of(known), added = List<Report>()
@@ -108,7 +149,43 @@ fn Desk.remember(edit self, star: StarName, arrived: [Report]) -> List<Report> {
   added
 }
 
+fn Desk.screen_all(edit self, fresh: [Report], listed: Roster, now: Moment) {
+  proved require every report in fresh { now - report.at <= 12h }
+
+  claim if fresh.is_empty() { identical(@cases, old @cases) }
+  claim new_surprises_are_fresh(old @cases, @cases, now)
+  claim every report in fresh { @has_cases_for(report, listed, now) }
+  claim repeats_no_case(old self, self, now)
+
+  var ranges = Map<StarName, Range>()
+  for index, report in fresh {
+    invariant every star, recent in ranges { recent == @range_of(star, listed, now) }
+    invariant every done in fresh[..index] { @has_cases_for(done, listed, now) }
+    invariant new_surprises_are_fresh(old @cases, @cases, now)
+    invariant repeats_no_case(old self, self, now)
+
+    recent = ranges.get_or_insert_by(report.star, () => {
+      range.recent_range(@history[report.star], listed.stars[report.star].usual, now)
+    })
+
+    @screen(report, :outburst, recent, now)
+    @screen(report, :fade, recent, now)
+  }
+}
+
 fn Desk.screen(edit self, report: Report, direction: Direction, recent: Range, now: Moment) {
+  claim @covers(report, direction, recent, now)
+  claim every key, case in @cases {
+    case.surprise == report
+      or ((old @cases).get(key) is some(was) and was.surprise == case.surprise)
+  }
+
+  claim every key, was in old @cases {
+    @cases.get(key) is some(case)
+      and case.number == was.number
+      and case.surprise.at >= was.surprise.at
+  }
+
   topic = Topic { star: report.star, direction }
   is_surprise = recent.is_surprise(direction, report.reading)
   if edit @cases.get(topic) is some(case) {

@@ -6,6 +6,49 @@ spec fn Desk.is_closed(self, number: Int) -> Bool {
   number <= @cases_opened and every _, case in @cases { case.number != number }
 }
 
+spec fn repeats_no_case(before: Desk, after: Desk, now: Moment) -> Bool {
+  // More reports of a surprise don't open a second case, and a case that has ended never reopens.
+  stay_open = every topic, case in before.cases { after.cases.get(topic)?.number == case.number }
+  stay_closed = every number: Int { not before.is_closed(number) or after.is_closed(number) }
+
+  // For 7 days after an announcement, the star gets no new case in that direction.
+  stay_quiet = every topic, at in before.announced {
+    now - at >= 168h or after.cases.has(topic) == before.cases.has(topic)
+  }
+
+  stay_open and stay_closed and stay_quiet
+}
+
+spec fn holds(history: Map<StarName, List<Report>>, report: Report) -> Bool {
+  history.get(report.star) is some(known) and known.has(report)
+}
+
+spec fn is_news(report: Report, history: Map<StarName, List<Report>>, now: Moment) -> Bool {
+  -5m <= now - report.at <= 12h and not holds(history, report)
+}
+
+spec fn Desk.range_of(self, star: StarName, listed: Roster, now: Moment) -> Range? {
+  range.recent_range(try @history.get(star), (try listed.stars.get(star)).usual, now)
+}
+
+spec fn Desk.has_cases_for(self, report: Report, listed: Roster, now: Moment) -> Bool {
+  recent = @range_of(report.star, listed, now) else return false
+  @covers(report, :outburst, recent, now) and @covers(report, :fade, recent, now)
+}
+
+spec fn Desk.covers(
+  self,
+  report: Report,
+  direction: Direction,
+  recent: Range,
+  now: Moment,
+) -> Bool {
+  topic = Topic { star: report.star, direction }
+  not recent.is_surprise(direction, report.reading)
+    or (@cases.get(topic) is some(case) and case.surprise.at >= report.at)
+    or (@announced.get(topic) is some(at) and now - at < 168h)
+}
+
 spec fn new_surprises_are_fresh(
   before: Map<Topic, Case>,
   after: Map<Topic, Case>,

@@ -51,6 +51,11 @@ pub fn Range.excess(self, direction: Direction, magnitude: Magnitude) -> Magnitu
 pub fn Range.is_surprise(self, direction: Direction, reading: Reading) -> Bool {
   // A star that was too faint to see never suggests an outburst.
   claim if result and direction is :outburst { reading is :measured(_) }
+  claim result == match (direction, reading) {
+    (:outburst, :measured(seen)) => @brightest - seen >= 1
+    (:fade, :measured(seen) | :fainter_than(seen)) => seen - @faintest >= 1
+    else => false
+  }
 
   match reading {
     :measured(magnitude) => @excess(direction, magnitude) >= policy.surprise_margin
