@@ -1,0 +1,284 @@
+// Compares the desk with a slow, plain one that's written from README.md and NOTES.md. Of the
+// program's logic it uses only `sky.altitude`, and it has its own copy of every number.
+import bytes
+import random
+import time
+import ./desk { Desk }
+import ./notice { Notice }
+import ./range { Direction, Range }
+import ./report { Magnitude, Magnitudes, ObserverCode, Report, StarName }
+import ./roster { Observer, Roster }
+import ./samples { sighting, tonight }
+import ./sky
+
+data Asked { code: ObserverCode, case: Int, at: Moment, has_replied: Bool = false }
+data OpenCase { number: Int, kind: Direction, surprise: Report, range: Range }
+
+// It forgets nothing but closed cases.
+data Model {
+  listed: Roster,
+  now: Moment = tonight,
+  reports: List<Report> = [],
+  open: List<OpenCase> = [],
+  asked: List<Asked> = [],
+  announced: List<(StarName, Direction, Moment)> = [],
+  opened: Int = 0,
+}
+
+fn measurement(report: Report) -> Magnitude? {
+  if report.reading is :measured(seen) { seen } else { none }
+}
+
+fn depth(report: Report) -> Magnitude? {
+  if report.reading is :measured(seen) | :fainter_than(seen) { seen } else { none }
+}
+
+fn beyond(range: Range, kind: Direction, seen: Magnitude) -> Magnitudes {
+  if kind is :outburst { range.brightest - seen } else { seen - range.faintest }
+}
+
+fn has_two_observers(reports: [Report]) -> Bool {
+  Set.of(reports.map(report => report.observer)).size >= 2
+}
+
+fn Model.range(self, star: StarName) -> Range {
+  past = @reports.filter(report => report.star == star and 24h < @now - report.at <= 720h)
+  var bright = past.filter_map(measurement).filter(end => {
+    has_two_observers(past.filter(report => measurement(report) is some(seen) and seen <= end))
+  })
+
+  var faint = past.filter_map(depth).filter(end => {
+    has_two_observers(past.filter(report => depth(report) is some(seen) and seen >= end))
+  })
+
+  measured = past.filter(report => report.reading is :measured(_))
+  if Set.of(measured.map(report => report.observer)).size < 3 {
+    bright.push(@listed.stars[star].usual.brightest)
+    faint.push(@listed.stars[star].usual.faintest)
+  }
+
+  Range { brightest: bright.sorted()[0], faintest: faint.sorted().reversed()[0] }
+}
+
+fn Model.receive(edit self, upload: [Report]) {
+  usable = upload.filter(report => {
+    @listed.stars.has(report.star) and -5m <= @now - report.at <= 720h
+  })
+
+  var fresh = List<Report>()
+  for report in usable.sorted_by(one => usable.find_where(other => other.star == one.star) else 0) {
+    if @reports.has(report) { continue }
+    @reports.push(report)
+    if @now - report.at <= 12h { fresh.push(report) }
+  }
+
+  for report in fresh {
+    range = @range(report.star)
+    for kind in Direction.all { @screen(report, kind, range) }
+  }
+}
+
+fn Model.screen(edit self, report: Report, kind: Direction, range: Range) {
+  sign = if kind is :outburst { measurement(report) } else { depth(report) }
+  is_surprise = sign is some(seen) and beyond(range, kind, seen) >= 1
+  is_quiet = @announced.any(((star, was, at)) => {
+    star == report.star and was == kind and @now - at < 168h
+  })
+
+  if @open.find_where(case => case.surprise.star == report.star and case.kind == kind) is some(at) {
+    edit case = @open[at]
+    if is_surprise and report.at > case.surprise.at {
+      case = OpenCase { ..case, surprise: report, range }
+    }
+
+    for edit request in @asked {
+      if request.case == case.number and request.code == report.observer {
+        request.has_replied = true
+      }
+    }
+  } else if is_surprise and not is_quiet {
+    @opened += 1
+    @open.push(OpenCase { number: @opened, kind, surprise: report, range })
+  }
+}
+
+fn Model.ending(self, case: OpenCase) -> Text? {
+  if @now - case.surprise.at > 24h { return "lapsed, unconfirmed" }
+
+  today = @reports.filter(report => report.star == case.surprise.star and @now - report.at <= 24h)
+  support = today.filter_map(report => {
+    seen = try measurement(report)
+    if beyond(case.range, case.kind, seen) >= 0.5 { (report.observer, seen) } else { none }
+  })
+
+  if support.any(a => support.any(b => a.0 != b.0 and (a.1 - b.1).abs() <= 0.5)) {
+    return "confirmed"
+  }
+
+  against = today.filter(report => {
+    sign = if case.kind is :outburst { depth(report) } else { measurement(report) }
+    report.at >= case.surprise.at
+      and sign is some(seen)
+      and beyond(case.range, case.kind, seen) < 0.5
+  })
+
+  if has_two_observers(against) { "lapsed, refuted" } else { none }
+}
+
+// Counts the requests since the middle of the observer's latest day.
+fn Model.asked_tonight(self, observer: Observer) -> Int {
+  dawn = Duration.from_ms(observer.dark.until.ms_since_midnight())
+  var dusk = Duration.from_ms(observer.dark.from.ms_since_midnight())
+  if dusk < dawn { dusk += 24h }
+
+  var midday = @now.round_down(24h) + (dawn + dusk) / 2
+  while midday > @now { midday -= 24h }
+  @asked.count(request => request.code == observer.code and request.at >= midday)
+}
+
+fn Model.may_ask(self, observer: Observer, case: OpenCase) -> Bool {
+  Report { star, at, .. } = case.surprise
+  (dusk, clock, dawn) = (observer.dark.from, time.time_of_day(@now), observer.dark.until)
+  (dusk <= clock < dawn or dawn < dusk <= clock or clock < dawn < dusk)
+    and sky.altitude(@listed.stars[star].position, observer.site, @now) >= 20.0
+    and depth(case.surprise) is some(seen)
+    and observer.reach >= seen + 0.5
+    and @asked_tonight(observer) < observer.allowance
+    and not @reports.any(
+      sent => sent.observer == observer.code and sent.star == star and sent.at >= at
+    )
+    and not @asked.any(sent => {
+      sent.code == observer.code and sent.case == case.number and @now - sent.at <= 24h
+    })
+}
+
+fn Model.awaited(self, case: OpenCase) -> Int {
+  @asked.count(sent => sent.case == case.number and not sent.has_replied and @now - sent.at < 45m)
+}
+
+fn Model.review(edit self) -> List<Text> {
+  var due = List<Text>()
+  for case in replace(edit @open, []) {
+    title = "case {case.number} ({case.surprise.star} {case.kind})"
+    if @ending(case) is some(ending) {
+      due.push("{title}: {ending}")
+      if ending == "confirmed" { @announced.push((case.surprise.star, case.kind, @now)) }
+      continue
+    }
+
+    @open.push(case)
+    while @awaited(case) < 3 {
+      able = @listed.observers.filter(observer => @may_ask(observer, case))
+      chosen = able.min_by(observer => @asked_tonight(observer)) else break
+      @asked.push(Asked { code: chosen.code, case: case.number, at: @now })
+      due.push("{title}: asked {chosen.code} about {case.surprise.line()} by {@now + 45m}")
+    }
+  }
+
+  due
+}
+
+// An announcement may name any pair that would do, and the desk's claims cover that choice.
+fn described(sent: Notice) -> Text {
+  match sent {
+    :request(request) => "{sent.summary()} about {request.surprise.line()} by {request.reply_by}"
+    :announcement(_) | :lapse(_) => sent.summary().cut_text(" by ").0
+  }
+}
+
+// One star is northern, one rises and sets for everybody, and one is southern.
+fn worldwide() -> Roster {
+  stars = """
+    name,ra,dec,brightest,faintest
+    Z Cam,126.3,73.1,12,13.5
+    U Gem,118.8,22.0,11,13
+    VW Hyi,62.3,-71.3,12.5,13
+    """
+
+  observers = """
+    {samples.observer_columns}
+    ann,52,0,18:00,06:00,16,3
+    bob,48,12,17:00,05:00,11,2
+    cy,38,-9,19:00,07:00,15,1
+    dee,45,-76,23:00,11:00,15.5,4
+    eve,60,25,15:30,06:30,14.5,2
+    fay,-34,151,10:00,18:00,16,1
+    gus,-30,25,19:00,03:00,12,2
+    hal,52,0,18:00,06:00,16,0
+    """
+
+  Roster.new(roster.parse_stars(stars), roster.parse_observers(observers))
+}
+
+fn pick<T: Copy + Owned>(edit rng: random.Rng, choices: [T]) -> T {
+  choices[rng.below(choices.size)]
+}
+
+// IVY and T CrB aren't listed.
+const people: List<Text> = ["ann", "bob", "cy", "dee", "eve", "fay", "ivy"]
+const star_names: List<Text> = ["Z Cam", "Z Cam", "U Gem", "U Gem", "VW Hyi", "VW Hyi", "T CrB"]
+
+// Magnitudes come in halves and times in round numbers, so that they often fall on a limit.
+fn random_report(edit rng: random.Rng, now: Moment) -> Report {
+  halves = if rng.below(2) == 0 { 25 + rng.below(2) } else { 19 + rng.below(13) }
+  magnitude = "{halves / 2}.{halves % 2 * 5}0{Int(rng.below(8) == 0)}"
+  reading = match rng.below(8) {
+    0 => "unable"
+    1 | 2 => "<{magnitude}"
+    else => magnitude
+  }
+
+  ages = [-6m, -5m, 15m, 12h, 12h + 1s, 24h, 25h, 719h, 720h, 721h]
+  age = if rng.below(3) == 0 { pick(edit rng, ages) } else { 0s }
+  person = pick(edit rng, people)
+  sighting(person, now - age, reading, pick(edit rng, star_names))
+}
+
+fn random_gap(edit rng: random.Rng) -> Duration {
+  if rng.below(8) > 0 { return pick(edit rng, [0s, 1s, 15m, 15m, 45m - 1s, 45m, 3h]) }
+  pick(edit rng, [12h, 21h, 24h, 144h, 168h, 700h])
+}
+
+// Returns the notices that both desks gave.
+fn compare(seed: u32) -> List<Text> {
+  var rng = random.new(seed), real = Desk.new(), model = Model { listed: worldwide() }
+  var upload = List<Report>(), given = List<Text>()
+  for _ in 0..80 {
+    model.now += random_gap(edit rng)
+
+    // After a crash, the desk is read back from its file and may get the last upload again.
+    if rng.below(10) == 0 {
+      real = bytes.try_decode<Desk>(bytes.encode(real)) else panic("a desk reads back")
+    } else {
+      size = rng.below(7)
+      upload = List.filled_by(size, _ => random_report(edit rng, model.now))
+    }
+
+    real.receive(upload, model.listed, model.now)
+    model.receive(upload)
+    due = model.review()
+    expect real.review(model.listed, model.now).map(described) == due
+    given.append(due)
+  }
+
+  given
+}
+
+test "a worldwide network gets exactly the notices that are due" (seed: u32) { _ = compare(seed) }
+
+test "those runs reach every ending, star and observer" {
+  var given = List<Text>()
+  for seed in 0..10 { given.append(compare(u32(seed))) }
+
+  endings = [": confirmed", "refuted", "unconfirmed"]
+  for star in ["Z CAM", "U GEM", "VW HYI"] {
+    for kind in Direction.all {
+      about = given.filter(sent => sent.contains("({star} {kind})"))
+      expect endings.all(ending => about.any(sent => sent.ends_with(ending)))
+    }
+  }
+
+  for code in "ANN BOB CY DEE EVE FAY GUS".words() {
+    expect given.any(sent => sent.contains("asked {code} "))
+  }
+}
