@@ -53,6 +53,23 @@ test "the next outburst is announced too" {
   expect bench.desk.history["Z CAM"].size == 2
 }
 
+test "a star gets no new case until 7 days after its announcement" {
+  var bench = Bench {}
+  expect bench.hear("ann 10, bob 10").starts_with("confirmed")
+  expect bench.wait(168h - 1s) == "" and bench.hear("ann 8, bob 8") == ""
+  expect bench.wait(1s) == "" and bench.hear("ann 8, bob 8") == "confirmed by ANN at 8 and BOB at 8"
+}
+
+test "a later surprise is checked against the range that it was compared with" {
+  var bench = Bench {}
+  expect bench.hear("ann 10") == first_requests
+
+  // It turns out that the star has been at 10 for days, so more of that confirms nothing.
+  expect bench.hear("ann 10, bob 10, cy 10", age: 48h) == ""
+  expect bench.wait(1m) == "" and bench.hear("ann 8") == ""
+  expect bench.hear("bob 10, cy 10") == "lapsed, refuted"
+}
+
 test "timeouts lead to further requests, and then to a lapse" {
   var bench = Bench {}
   expect bench.hear("ann 10") == first_requests
