@@ -16,6 +16,14 @@ pub fn Ledger.used(self, observer: Observer, at: Moment) -> Int {
   times.count(time => observer.dark.night(time) == observer.dark.night(at))
 }
 
+// A request counts for the whole of its night, so the reviews of one night share one allowance.
+pub proof fn count_lasts_all_night(ledger: Ledger, observer: Observer, one: Moment, other: Moment) {
+  require observer.dark.night(one) == observer.dark.night(other)
+
+  claim ledger.used(observer, one) == ledger.used(observer, other)
+    and ledger.used(observer, one) >= 0
+}
+
 // Counts one more request, or returns false if tonight's allowance is used up.
 pub fn Ledger.spend(edit self, observer: Observer, now: Moment) -> Bool {
   claim result == ((old self).used(observer, now) < observer.allowance)

@@ -10,6 +10,12 @@ test "an allowance lasts past midnight, and is renewed for the next night" {
   expect ledger.spend(ann(), tonight + 21h)
 }
 
+test "an allowance is renewed in the middle of the daylight" {
+  var ledger = Ledger.new()
+  expect ledger.spend(ann(), tonight)
+  expect ledger.used(ann(), tonight + 14h - 1s) == 1 and ledger.used(ann(), tonight + 14h) == 0
+}
+
 test "an allowance of 0 means never" {
   var ledger = Ledger.new()
   expect not ledger.spend(observer("ann,52,0,18:00,04:00,13,0"), tonight)
