@@ -68,6 +68,22 @@ test "tonight's upload overtakes many notebooks that are being read" {
   expect intake.next_round(network("")).reports == [fresh] and not intake.is_idle()
 }
 
+test "long uploads take turns, so that they don't keep another in the inbox" {
+  var intake = start()
+  send("a.csv", "{" ".repeat(300_000)}\n".repeat(9))
+  send("b.csv", notebook_line)
+  expect intake.next_round(network("")) == Batch {}
+  expect io.list_names(layout().inbox()).is_empty()
+}
+
+test "a late measurement that could still confirm a case doesn't wait for notebooks" {
+  var intake = start()
+  send_many(10, "inbox", notebook_line)
+  late = sighting("bob", Clock.now() - 23h, "10")
+  send("z.csv", late.line())
+  expect intake.next_round(network("")).reports == [late]
+}
+
 test "up to 100 uploads of recent nights are screened with tonight's, and the rest all together" {
   var intake = start()
   send_many(210, "inbox", sighting("ann", Clock.now() - 48h, "10").line())

@@ -87,6 +87,16 @@ test "replies that came while the worker was stopped are read before anybody els
   })
 }
 
+test "a report that brings no notice is still remembered after a restart" with scenarios {
+  with_network(() => {
+    upload("a", lines("ann 10", age: 13h))
+    expect run_command("net --once").exit_code == 0 and outbox().is_empty()
+    upload("b", lines("bob 10"))
+    expect run_command("net --once").exit_code == 0
+    expect outbox() == ["confirmed by ANN at 10 and BOB at 10"]
+  })
+}
+
 test "old notebooks are archived, and nobody is asked" with scenarios {
   with_network(() => {
     notebook = lines("ann 10, bob 10", age: 13h) + lines("ann 10, bob 10", age: 24h * 9000)
@@ -133,6 +143,19 @@ test "whatever fails, each report is archived once and each notice is given once
     expect run_command("net --once") == CommandResult {}
     expect archived().join("") == reports and outbox().join("; ") == expected
     expect read_file("net/rejected.txt")?.count("oops") == 1
+  })
+}
+
+test "whatever fails, uploads that wait for the archivist are neither lost nor repeated"
+    with scenarios {
+  with_network(() => {
+    uploads = [lines("ann 10"), lines("bob 10"), lines("cy 13", age: 24h * 9000)]
+    for index, contents in uploads { upload("{index}", contents) }
+    simulate(() => { _ = run_command("net --once") })
+
+    expect run_command("net --once").exit_code == 0
+    expect archived().sorted().join("") == uploads.join("")
+    expect outbox().count(sent => sent.contains("confirmed")) == 1
   })
 }
 

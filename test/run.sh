@@ -23,6 +23,9 @@ BOB,60,90,12:00,00:00,15,3
 CY,60,-90,00:00,12:00,15,3
 END
 
+# A link has to stay in the inbox.
+ln -s ../stars.csv net/inbox/link.csv
+
 timeout 120 "$PROGRAM" net 2> log &
 worker=$!
 trap 'kill "$worker" 2> /dev/null || true' EXIT
@@ -41,6 +44,7 @@ await grep -q 'confirmed by ANN at 10.1 and DEE at 10.3' log
 grep -q '"type":"announcement"' net/outbox/*.json || fail "there's no announcement"
 await grep -q '^DEE,' net/archive.csv
 [ "$(wc -l < net/archive.csv)" = 3 ] || fail "the archive should have a header and two reports"
+[ -L net/inbox/link.csv ] || fail "the link was taken"
 
 kill "$worker"
 code=0
