@@ -5,6 +5,7 @@ import queue
 import system
 import tasks
 import ./archive
+import ./desk { Desk }
 import ./folders { Folders }
 import ./intake { Batch, Intake }
 import ./roster { Roster }
@@ -76,6 +77,13 @@ fn run_desk(edit state: State, layout: Folders, listed: Roster) {
 }
 
 fn screen(edit state: State, layout: Folders, listed: Roster, batch: Batch) {
+  // The notices that are committed are the desk's, and none of the desk's is left out.
+  claim before State.commit(_, _, committed) {
+    any Desk.review(_, _, _) returned given { given == committed }
+  }
+
+  claim after Desk.review(_, _, _) returned given { given.is_empty() or State.commit called }
+
   now = Clock.now()
   state.desk.receive(batch.reports, listed, now)
   notices = state.desk.review(listed, now)
