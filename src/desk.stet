@@ -113,7 +113,6 @@ fn Desk.remember_all(edit self, arrivals: [Report], now: Moment) -> List<Report>
 
   prove every report in arrivals { holds(by_star, report) }
   for star, arrived in by_star {
-    invariant every report in fresh { arrivals.has(report) and now - report.at <= 12h }
     invariant every report: Report {
       holds(@history, report)
         == (holds(old @history, report) or (arrivals.has(report) and not _rest.has(report.star)))
@@ -256,6 +255,13 @@ pub fn Desk.review(edit self, listed: Roster, now: Moment) -> List<Notice> {
     }
   }
 
+  // A review opens no case, and leaves the evidence as it was for the next one.
+  claim identical(@history, old @history)
+  claim every topic, case in @cases {
+    (old @cases).get(topic) is some(was)
+      and (case.number, case.surprise, case.range) == (was.number, was.surprise, was.range)
+  }
+
   // Announcements are remembered, for the 7 days that follow them.
   claim every topic: Topic {
     @announced.get(topic)
@@ -309,6 +315,7 @@ pub fn Desk.review(edit self, listed: Roster, now: Moment) -> List<Notice> {
         spec earlier = @ledger
         requests = due_requests(edit case, edit @ledger, about, reports, listed, now)
 
+        // This case is now served, and the earlier ones still are.
         prove every key, open in old @cases {
           if key == topic or (not _rest.has(key) and not closed.has(key)) {
             fills_vacancies(
