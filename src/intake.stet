@@ -32,14 +32,15 @@ pub type Intake {
   finished: Batch = Batch {},
 }
 
-// How many pieces of uploads a round reads, when that many uploads are waiting. This is all that
-// tonight's have to wait for. Recent ones get many turns, so that after a stop, tonight's reports
-// are still compared with a range that's up to date.
-fn turns(urgency: Urgency, waiting: Size) -> Int {
+// How many pieces a round reads from a lane, which is all that tonight's uploads have to wait for.
+fn Intake.turns(self, urgency: Urgency) -> Int {
+  waiting = @lanes[urgency].size
   match urgency {
     :tonight => waiting
+    // After a stop, tonight's reports should still be compared with a range that's up to date.
     :recent => min(waiting, 100)
-    :old => min(waiting, 8)
+    // A long upload of tonight's takes many rounds, and waits for these in each of them.
+    :old => min(waiting, if @lanes[:tonight].is_empty() { 8 } else { 1 })
   }
 }
 
@@ -70,7 +71,7 @@ pub fn Intake.next_round(edit self, listed: Roster) -> Batch {
 
   var is_due = false
   for urgency in Urgency.all {
-    for _ in 0..turns(urgency, @lanes[urgency].size) {
+    for _ in 0..@turns(urgency) {
       scan = @take_turn(urgency, listed) else continue
       is_due = is_due or scan.has_tonights
       @finished.add(scan)

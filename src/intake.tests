@@ -68,6 +68,15 @@ test "tonight's upload overtakes many notebooks that are being read" {
   expect intake.next_round(network("")).reports == [fresh] and not intake.is_idle()
 }
 
+test "old notebooks make way for a long one that ends with tonight's sighting" {
+  var intake = start()
+  send_many(30, "inbox", notebook_line)
+  fresh = sighting("bob", Clock.now(), "10")
+  send("z.csv", notebook_line.repeat(8_000) + fresh.line())
+  expect intake.next_round(network("")) == Batch {} and io.list_names(layout().inbox()).size == 29
+  expect intake.next_round(network("")).reports == [fresh]
+}
+
 test "long uploads take turns, so that they don't keep another in the inbox" {
   var intake = start()
   send("a.csv", "{" ".repeat(300_000)}\n".repeat(9))
