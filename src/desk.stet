@@ -78,8 +78,20 @@ pub fn Desk.receive(edit self, reports: [Report], listed: Roster, now: Moment) {
   }
 
   @forget_old(now)
-  fresh = @remember_all(reports.filter(report => is_worth_screening(report, listed, now)), now)
+  fresh = @remember_all(arrivals_by_star(reports, listed, now), now)
   @screen_all(fresh, listed, now)
+}
+
+fn arrivals_by_star(reports: [Report], listed: Roster, now: Moment) -> Map<StarName, List<Report>> {
+  claim every star, arrived in result {
+    every report in arrived { report.star == star and reports.has(report) }
+  }
+
+  claim every report in reports {
+    holds(result, report) or not is_worth_screening(report, listed, now)
+  }
+
+  reports.filter(report => is_worth_screening(report, listed, now)).group_by(report => report.star)
 }
 
 fn Desk.forget_old(edit self, now: Moment) {
@@ -98,28 +110,35 @@ fn Desk.forget_old(edit self, now: Moment) {
 }
 
 // Adds reports to their stars' histories, and returns the ones that are both new and fresh.
-fn Desk.remember_all(edit self, arrivals: [Report], now: Moment) -> List<Report> {
-  claim every report in result { arrivals.has(report) and now - report.at <= 12h }
-  claim every report in arrivals { result.has(report) or not is_news(report, old @history, now) }
+fn Desk.remember_all(
+  edit self,
+  arrivals: Map<StarName, List<Report>>,
+  now: Moment,
+) -> List<Report> {
+  proved require every star, arrived in arrivals {
+    every report in arrived { report.star == star }
+  }
+
+  claim every report in result { holds(arrivals, report) and now - report.at <= 12h }
   claim every report: Report {
-    holds(@history, report) == (holds(old @history, report) or arrivals.has(report))
+    if holds(arrivals, report) and is_news(report, old @history, now) { result.has(report) }
+  }
+
+  claim every report: Report {
+    holds(@history, report) == (holds(old @history, report) or holds(arrivals, report))
   }
 
   var fresh = List<Report>()
-  by_star = arrivals.group_by(report => report.star)
-  prove every star, arrived in by_star {
-    every report in arrived { arrivals.has(report) and report.star == star }
-  }
-
-  prove every report in arrivals { holds(by_star, report) }
-  for star, arrived in by_star {
+  for star, arrived in arrivals {
     invariant every report: Report {
       holds(@history, report)
-        == (holds(old @history, report) or (arrivals.has(report) and not _rest.has(report.star)))
+        == (holds(old @history, report) or (holds(arrivals, report) and not _rest.has(report.star)))
     }
 
-    invariant every report in arrivals {
-      if is_news(report, old @history, now) { _rest.has(report.star) or fresh.has(report) }
+    invariant every report: Report {
+      if holds(arrivals, report) and is_news(report, old @history, now) {
+        _rest.has(report.star) or fresh.has(report)
+      }
     }
 
     fresh.append(@remember(star, arrived).filter(report => policy.is_fresh(report.at, now)))
