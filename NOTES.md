@@ -5,6 +5,7 @@
 - **Is a fade a surprise?** The title says outburst, and the text says surprise. Both directions open cases, and each notice says which it is.
 - **Who may confirm?** Anyone who reports, listed or not. Observers are told apart only by their codes, so whoever fills the inbox has to vouch for those.
 - **How do requests reach people?** The spec names no channel, so they're files in an outbox, for a mailer to take.
+- **Should tonight's reports wait for last week's?** They go first, but the range needs last week's. So they wait for up to 100 short uploads from the last 30 days, and past that they're compared with the range so far.
 
 ## Rules that must always hold
 1. Nothing is announced unless two different observers made agreeing measurements within the time window.
@@ -22,6 +23,8 @@
 - A report of an unlisted star, or one dated over 5 minutes ahead, is archived and not screened.
 - A report that's sent twice is archived twice and screened once. A correction doesn't withdraw the report that it corrects.
 - An upload is screened when all of it has been read. Uploads are read side by side, and then archived one at a time.
+- Uploads with a report from the last 24 hours in their first or last 8 KB are read first, then those with one from the last 30 days. A sighting deeper in a file waits for that file's turn.
+- An upload with nothing from the last 24 hours is screened and archived along with the next one that has, or when nothing is left to read.
 - Hidden files, links, other names, unreadable files and files known to be open for writing stay in the inbox.
 
 ### Ranges and surprises
@@ -46,4 +49,5 @@
 ### Running it
 - The two lists are read at startup. A star that's taken off the list gets no more requests.
 - The inbox is checked every second, and cases at least every 30 seconds.
+- After a restart, uploads that were still waiting to be archived are screened again.
 - An upload that was interrupted is taken back out of the archive and filed again. So only move or edit archive.csv and rejected.txt while the worker is stopped and work/filing/ is empty.

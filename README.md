@@ -17,7 +17,7 @@ Without `--once` it runs until it's stopped. It exits with 2 for a wrong option 
 |-|-|
 | stars.csv | The stars to screen: position in degrees, and usual range of magnitudes |
 | observers.csv | Who may be asked: place in degrees north and east, dark hours in UTC, the faintest magnitude that they can measure, and requests per night |
-| inbox/ | Uploads, named `*.csv`. Write each under another name, and rename it when it's complete |
+| inbox/ | Uploads, named `*.csv`. Write each under another name, and when it's complete, rename it to a name that isn't in use |
 | outbox/ | A numbered JSON file for each `request`, `announcement` and `lapse`. A mailer should send and remove the `*.json` files |
 | archive.csv | Every report, in the format of an upload |
 | rejected.txt | Each line that couldn't be read, with the reason |
@@ -26,6 +26,7 @@ Without `--once` it runs until it's stopped. It exits with 2 for a wrong option 
 An upload has lines of `observer,star,time,reading`. A time looks like `2027-01-07T21:30:00Z`, or has an offset. A reading is a magnitude (`10.4`), a limit for a star that was too faint to see (`<14.2`), or `unable`. To reply to a request, send a report.
 
 ## How it decides
+- **Tonight's uploads go first,** however many notebooks are waiting. The worker tells them apart by the times in each file's first and last 200 lines or so.
 - **A surprise** is an observation under 12 hours old that's at least 1 magnitude outside the star's range over the last 30 days. It opens a case, for an outburst or a fade.
 - **Three observers at a time are asked,** if it's dark for them, the star is 20° up and their equipment reaches it. A reply, or 45 minutes without one, brings in the next.
 - **An announcement** needs two observers' measurements from the last 24 hours, both unusual and within 0.5 magnitudes of each other.
@@ -34,15 +35,33 @@ An upload has lines of `observer,star,time,reading`. A time looks like `2027-01-
 The numbers are in src/policy.stet, and NOTES.md has the finer rules.
 
 ## What's proved
-These are proved of the code that makes the decisions:
-- An announcement rests on two measurements, never limits, from the reports that are kept for that star. They're by different observers, within 0.5 magnitudes, and dated in the last 24 hours or at most 5 minutes ahead. The search for such a pair misses none among the measurements that count as support.
-- A limit is never taken as a sign of an outburst.
-- Receiving observations over 12 hours old changes no case. Mixed with fresh ones, they never become a case's surprise. Every request is about an open case's surprise.
-- Every request is counted against its observer's night, and none takes the count past their allowance. One stretch of dark hours is one night. This assumes that nobody is listed twice, which is checked at startup.
-- A request only goes to a listed observer who passes the test of darkness, altitude and equipment. That test itself is only tested.
+These are proved of the desk, the code that makes the decisions, for every call that returns:
+- **An announcement** rests on two reported measurements, never limits, of the star that it names. They're by different observers, within 0.5 magnitudes of each other, and dated in the last 24 hours or at most 5 minutes ahead. Both are at least 0.5 magnitudes outside the case's range, in the direction that's announced.
+- **No surprise is missed.** The desk keeps each report of a listed star for 30 days from its date, unless that's over 5 minutes ahead. A new one that's under 12 hours old and 1 magnitude outside the range opens or joins a case, except in the 7 days after an announcement of that star and direction. A limit is never taken as a sign of an outburst.
+- **Every notice that's due is given.** At each review, a case lapses if its surprise is out of the window. Otherwise it's announced if any two measurements would do, and failing that, it lapses if two observers have since seen nothing unusual. A case that stays open asks until three replies are awaited, or nobody is left who may be asked.
+- **A case ends once.** After its announcement or lapse, no later review mentions it. A star has one open case in each direction, and gets no new one there for 7 days after an announcement.
+- **Old observations** change no case when they're received, if they're over 12 hours old. Mixed with fresh ones, they never become a case's surprise. Every request is about an open case's surprise.
+- **Allowances hold.** Every request is counted against its observer's night, and none takes the count past their allowance. One stretch of dark hours is one night, and nobody is listed twice.
+- **A request only goes to a listed observer** in their dark hours, for whom the star's altitude is 20° or more, and whose equipment reaches 0.5 magnitudes fainter than the surprise.
 
-It's also proved that a commit saves the state before it publishes its notices.
+It's also proved that the worker commits exactly the notices that the desk gave, that a commit saves the state before it publishes them, and that the desk's task does no other work on the disk.
 
-The rest is only tested: reading files and keeping each report under its star, that requests and announcements do go out when they're due, the recent range, what counts as a surprise or as support, replies, timeouts and lapses, one case and one announcement for each surprise, and fresh uploads going first. Simulated kills, power cuts and disk failures test that each report is archived once and each notice is given once. Other tests keep allowances across restarts.
+## What's only tested
+The proofs take the clock, the parsed reports and lists, a star's recent range and its altitude as they're given. They stop where a notice is committed, so one that a crash holds up can go out later.
+- **The desk's other choices:** working out the range, that nothing but a surprise opens a case, recording requests and replies on their case, and who is asked first. src/model.tests compares every notice with a plain model's, over random months with three stars and eight observers around the world.
+- **Altitudes, and reading and writing files,** by examples and generated input.
+- **That each report is archived once and each notice is written once,** under simulated kills, power cuts and disk failures. Other tests keep reports and allowances across restarts.
+- **That tonight's uploads go first,** behind one long notebook or thousands of short ones, and that time alone brings a review.
 
-Five million old reports took 3 s and 13 MB, while a fresh one that came with them was handled in 30 ms. The last 30 days' reports are held in memory and saved with each change, and a million of those took 335 MB.
+At startup, the saved state is checked against its checksum and the desk's claims about its data.
+
+## Speed
+This is how long a fresh pair of measurements took to be announced. None of these runs used over 10 MB.
+
+| Old notebooks | If it came with them | If it came as they were read | Until all were archived |
+|-|-|-|-|
+| 1 of 5,000,000 lines | 0.02 s | 0.01 s | 3 s |
+| 1,000 of 5,000 lines | 0.04 s | 0.02 s | 4 s |
+| 10,000 of 100 lines | 0.15 s | 0.02 s | 8 s |
+
+The last 30 days' reports cost more, since they're held in memory and saved with each change. With a million of one star, the worker took 490 MB, and a fresh pair took 0.7 s.
