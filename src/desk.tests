@@ -45,6 +45,15 @@ test "many reports of one surprise make one case and one announcement" {
   expect bench.desk.cases_opened == 1
 }
 
+test "a slip isn't confirmed by two measurements that surprised nobody" {
+  var bench = Bench {}
+  expect bench.hear("bob 11.5, cy 11.5", age: 10h) == ""
+
+  // She meant 12.5.
+  expect bench.hear("ann 1.25") == first_requests
+  expect bench.hear("bob 12.4, dee 12.6") == "lapsed, refuted"
+}
+
 test "the next outburst is announced too" {
   var bench = Bench {}
   expect bench.hear("ann 10, bob 10").starts_with("confirmed")
