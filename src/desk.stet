@@ -233,6 +233,11 @@ pub fn Desk.review(edit self, listed: Roster, now: Moment) -> List<Notice> {
     }
   }
 
+  // What's announced is itself a surprise, so it stands even if the case was opened by a slip.
+  claim every sent in result {
+    if sent is :announcement(announcement) { shows_a_surprise(announcement, old @cases) }
+  }
+
   // Only an observer who suits the star is asked about it.
   claim every sent in result {
     if sent is :request(request) {

@@ -124,6 +124,13 @@ spec fn is_well_founded(
   }
 }
 
+spec fn shows_a_surprise(announcement: Announcement, open: Map<Topic, Case>) -> Bool {
+  Announcement { about, measurements } = announcement
+  case = open.get(topic_of(about)) else return false
+  case.range.is_surprise(about.kind, measurements.first.reading)
+    or case.range.is_surprise(about.kind, measurements.second.reading)
+}
+
 spec fn count_requests(notices: [Notice], to: ObserverCode) -> Int {
   notices.count(sent => sent is :request(request) and request.to == to)
 }
