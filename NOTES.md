@@ -8,7 +8,7 @@
 - **Should tonight's reports wait for last week's?** They go first, but the range needs last week's. So they wait for up to 100 short uploads from the last 30 days, and past that they're compared with the range so far.
 
 ## Rules that must always hold
-1. Nothing is announced unless two different observers made agreeing measurements within the time window.
+1. Nothing is announced unless two different observers made agreeing measurements within the time window, and one of those is itself surprising.
 2. "Too faint to see" is only a limit. It's never taken for a measurement.
 3. An old observation never gets anybody asked to look.
 4. Nobody gets more requests in a night than their allowance.
@@ -36,7 +36,7 @@
 - After an announcement, the star gets no new case in that direction for 7 days.
 
 ### Requests and outcomes
-- A measurement is unusual, and supports a case, if it's at least 0.5 magnitudes outside the range. One that's 12 to 24 hours old can confirm a case, but can't open one or count as a reply.
+- A measurement is unusual if it's at least 0.5 magnitudes outside the range. Two that are under 1 magnitude outside it neither confirm nor refute a case by themselves. One that's 12 to 24 hours old can confirm a case, but can't open one or count as a reply.
 - A measurement that isn't unusual counts against a case. So does a limit against an outburst, if the observer would have seen an unusual star.
 - Any new, fresh report of the star from someone who was asked is their reply.
 - A surprise has to be under 12 hours old when it's screened. Its case may go on asking until it's 24 hours old.

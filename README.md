@@ -29,14 +29,14 @@ An upload has lines of `observer,star,time,reading`. A time looks like `2027-01-
 - **Tonight's uploads go first,** however many notebooks are waiting. The worker tells them apart by the times in each file's first and last 200 lines or so.
 - **A surprise** is an observation under 12 hours old that's at least 1 magnitude outside the star's range over the last 30 days. It opens a case, for an outburst or a fade.
 - **Three observers at a time are asked,** if it's dark for them, the star is 20° up and their equipment reaches it. A reply, or 45 minutes without one, brings in the next.
-- **An announcement** needs two observers' measurements from the last 24 hours, both unusual and within 0.5 magnitudes of each other.
+- **An announcement** needs two observers' measurements from the last 24 hours, within 0.5 magnitudes of each other, and at least one of them 1 magnitude outside the range.
 - **A case lapses** when two observers have since seen nothing unusual, or 24 hours after its latest surprise.
 
 The numbers are in src/policy.stet, and NOTES.md has the finer rules.
 
 ## What's proved
 These are proved of the desk, the code that makes the decisions, for every call that returns:
-- **An announcement** rests on two reported measurements, never limits, of the star that it names. They're by different observers, within 0.5 magnitudes of each other, and dated in the last 24 hours or at most 5 minutes ahead. Both are at least 0.5 magnitudes outside the case's range, in the direction that's announced.
+- **An announcement** rests on two reported measurements, never limits, of the star that it names. They're by different observers, within 0.5 magnitudes of each other, and dated in the last 24 hours or at most 5 minutes ahead. Both are at least 0.5 magnitudes outside the case's range, in the direction that's announced, and one is at least 1 magnitude outside it.
 - **No surprise is missed.** The desk keeps each report of a listed star for 30 days from its date, unless that's over 5 minutes ahead. A new one that's under 12 hours old and 1 magnitude outside the range opens or joins a case, except in the 7 days after an announcement of that star and direction. A limit is never taken as a sign of an outburst.
 - **Every notice that's due is given.** At each review, a case lapses if its surprise is out of the window. Otherwise it's announced if any two measurements would do, and failing that, it lapses if two observers have since seen nothing unusual. A case that stays open asks until three replies are awaited, or nobody is left who may be asked.
 - **A case ends once.** After its announcement or lapse, no later review mentions it. A star has one open case in each direction, and gets no new one there for 7 days after an announcement.

@@ -63,9 +63,10 @@ pub fn Case.outcome(self, reports: [Report], now: Moment) -> Outcome? {
   }
 
   claim if result is some(:confirmed(found)) {
-    every used in [found.first, found.second] {
-      reports.has(used) and evidence.is_evidence(used, @range, @direction, now)
-    }
+    @range.is_surprise(@direction, found.first.reading)
+      and every used in [found.first, found.second] {
+        reports.has(used) and evidence.is_evidence(used, @range, @direction, now)
+      }
   }
 
   if not policy.is_in_window(@surprise.at, now) { return :lapsed(:unconfirmed) }

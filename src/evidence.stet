@@ -40,6 +40,7 @@ pub spec fn has_confirmation(
     any b in reports {
       is_evidence(a, range, direction, now)
         and is_evidence(b, range, direction, now)
+        and range.is_surprise(direction, a.reading)
         and a.observer != b.observer
         and agree(a, b)
     }
@@ -89,7 +90,12 @@ fn magnitude_of(report: Report) -> Magnitude {
   magnitude
 }
 
-// Finds two supporting measurements, by different observers, that agree.
+fn confirms(one: Report, other: Report) -> Bool {
+  gap = magnitude_of(one) - magnitude_of(other)
+  one.observer != other.observer and gap.abs() <= policy.tolerance
+}
+
+// Finds a surprising measurement, and another observer's that agrees with it.
 pub fn find_confirmation(
   reports: [Report],
   range: Range,
@@ -97,32 +103,49 @@ pub fn find_confirmation(
   now: Moment,
 ) -> Confirmation? {
   claim if result is some(found) {
-    every used in [found.first, found.second] {
-      reports.has(used) and is_evidence(used, range, direction, now)
-    }
+    range.is_surprise(direction, found.first.reading)
+      and every used in [found.first, found.second] {
+        reports.has(used) and is_evidence(used, range, direction, now)
+      }
   }
 
   // If any two would do, a confirmation is found.
   claim (result is not none) == has_confirmation(reports, range, direction, now)
 
+  support = reports.filter(report => supports(report, range, direction, now))
+  surprises = support.filter(report => range.is_surprise(direction, report.reading))
+  if find_pair(surprises) is some(found) { return found }
+
+  // The other measurement is milder than any surprise, so it's closest to the mildest one.
+  first = try surprises.min_by(report => range.excess(direction, magnitude_of(report)))
+  second = try support.first_where(report => confirms(first, report))
+  Confirmation { first, second }
+}
+
+fn find_pair(measurements: [Report]) -> Confirmation? {
+  proved require every report in measurements { report.reading is :measured(_) }
+
+  claim match result {
+    some(found) => measurements.has(found.first) and measurements.has(found.second)
+    none => every a in measurements {
+      every b in measurements { a.observer == b.observer or not agree(a, b) }
+    }
+  }
+
   // A camera can send thousands of measurements a night, so we don't try every pair. Between any
   // two that would do, the observer changes somewhere, and those neighbors are at least as close.
-  var support = reports.filter(report => supports(report, range, direction, now))
-  support.sort_by(report => magnitude_of(report))
-  for index in 1..support.size {
-    invariant every j in 0..min(index, support.size) {
+  sorted = measurements.sorted_by(report => magnitude_of(report))
+  for index in 1..sorted.size {
+    invariant every j in 0..min(index, sorted.size) {
       every i in 0..j {
-        support[i].observer == support[j].observer
-          or magnitude_of(support[j]) - magnitude_of(support[i]) > 0.5
+        sorted[i].observer == sorted[j].observer
+          or magnitude_of(sorted[j]) - magnitude_of(sorted[i]) > 0.5
       }
     }
 
-    first = support[index - 1]
-    second = support[index]
-    gap = magnitude_of(second) - magnitude_of(first)
-    if first.observer != second.observer and gap.abs() <= policy.tolerance {
-      return Confirmation { first, second }
-    }
+    first = sorted[index - 1]
+    second = sorted[index]
+    if confirms(first, second) { return Confirmation { first, second } }
   }
 
   none

@@ -13,10 +13,15 @@ test is_confirmed {
   "ann 9, bob <9", :outburst                => false
   "ann 9, bob unable", :outburst            => false
   "ann 10, bob 10.5", :outburst             => true
+  "ann 10.001, bob 10.5", :outburst         => false
+  "ann 1, bob 10.5, cy 10.5", :outburst     => false
+  "ann 10, ann 10.1, bob 10.4", :outburst   => true
   "ann 9, bob 12, cy 12", :outburst         => false
   "ann 9, ann 7, bob 8, ann 8.4", :outburst => true
   "ann 9, bob 9", :fade                     => false
   "ann 15, bob 15", :fade                   => true
+  "ann 20, ann 14, bob 13.5", :fade         => true
+  "ann <14, bob 13.5, cy 13.5", :fade       => false
   "ann <15, bob <15", :fade                 => false
   "ann <15, bob 15", :fade                  => false
   "", :fade                                 => false
@@ -60,7 +65,8 @@ test "a confirmation is found whenever some pair would do" (looks: List<Look>) {
   })
 
   usable = looks.filter(look => not look.is_limit and look.tenths <= 105 and look.hours_ago <= 24)
+  surprises = usable.filter(look => look.tenths <= 100)
   has_pair =
-    usable.any(a => usable.any(b => a.person != b.person and (a.tenths - b.tenths).abs() <= 5))
+    surprises.any(a => usable.any(b => a.person != b.person and (a.tenths - b.tenths).abs() <= 5))
   expect (find_confirmation(reports, usual, :outburst, tonight) is not none) == has_pair
 }

@@ -111,7 +111,8 @@ fn Model.ending(self, case: OpenCase) -> Text? {
     if beyond(case.range, case.kind, seen) >= 0.5 { (report.observer, seen) } else { none }
   })
 
-  if support.any(a => support.any(b => a.0 != b.0 and (a.1 - b.1).abs() <= 0.5)) {
+  surprises = support.filter(((_, seen)) => beyond(case.range, case.kind, seen) >= 1)
+  if surprises.any(a => support.any(b => a.0 != b.0 and (a.1 - b.1).abs() <= 0.5)) {
     return "confirmed"
   }
 
