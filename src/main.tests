@@ -87,6 +87,19 @@ test "replies that came while the worker was stopped are read before anybody els
   })
 }
 
+test "a case that ran out while the worker was stopped isn't revived by the next surprise"
+    with scenarios {
+  with_network(() => {
+    upload("a", lines("ann 10"))
+    expect run_command("net --once").exit_code == 0
+    wait(72h)
+    upload("b", lines("bob 9, cy 9"))
+    expect run_command("net --once").exit_code == 0
+    expect outbox()[3..]
+      == ["lapsed, unconfirmed", "case 2 (Z CAM outburst): confirmed by BOB at 9 and CY at 9"]
+  })
+}
+
 test "a report that brings no notice is still remembered after a restart" with scenarios {
   with_network(() => {
     upload("a", lines("ann 10", age: 13h))
