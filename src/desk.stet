@@ -48,6 +48,9 @@ pub fn is_worth_screening(report: Report, listed: Roster, now: Moment) -> Bool {
 // Takes in reports, which may open cases or answer requests. A report that it already has changes
 // nothing, so it's safe to pass an upload again after a crash.
 pub fn Desk.receive(edit self, reports: [Report], listed: Roster, now: Moment) {
+  // A case that has run out has to lapse first, or a new surprise would revive it.
+  proved require every _, case in @cases { now - case.surprise.at <= 24h }
+
   // Old observations open no case, keep none open and free no place for another request.
   claim if reports.all(report => now - report.at > 12h) { identical(@cases, old @cases) }
 
