@@ -39,7 +39,7 @@ These are proved of the desk, the code that makes the decisions, for every call 
 - **An announcement** rests on two reported measurements, never limits, of the star that it names. They're by different observers, within 0.5 magnitudes of each other, and dated in the last 24 hours or at most 5 minutes ahead. Both are at least 0.5 magnitudes outside the case's range, in the direction that's announced, and one is at least 1 magnitude outside it.
 - **No surprise is missed.** The desk keeps each report of a listed star for 30 days from its date, unless that's over 5 minutes ahead. A new one that's under 12 hours old and 1 magnitude outside the range opens or joins a case, except in the 7 days after an announcement of that star and direction. A limit is never taken as a sign of an outburst.
 - **Every notice that's due is given.** At each review, a case lapses if its surprise is out of the window. Otherwise it's announced if any two measurements would do, and failing that, it lapses if two observers have since seen nothing unusual. A case that stays open asks until three replies are awaited, or nobody is left who may be asked.
-- **A case ends once.** After its announcement or lapse, no later review mentions it. A star has one open case in each direction, and gets no new one there for 7 days after an announcement.
+- **A case ends once.** After its announcement or lapse, no later review mentions it. One that has run out of time lapses before any new report is screened. A star has one open case in each direction, and gets no new one there for 7 days after an announcement.
 - **Old observations** change no case when they're received, if they're over 12 hours old. Mixed with fresh ones, they never become a case's surprise. Every request is about an open case's surprise.
 - **Allowances hold.** Every request is counted against its observer's night, and none takes the count past their allowance. One stretch of dark hours is one night, and nobody is listed twice.
 - **A request only goes to a listed observer** in their dark hours, for whom the star's altitude is 20° or more, and whose equipment reaches 0.5 magnitudes fainter than the surprise.

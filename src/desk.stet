@@ -45,9 +45,23 @@ pub fn is_worth_screening(report: Report, listed: Roster, now: Moment) -> Bool {
   policy.is_recent(report.at, now) and listed.stars.has(report.star)
 }
 
+// Takes in any reports that have arrived, and returns the notices that are now due.
+pub fn Desk.handle(edit self, reports: [Report], listed: Roster, now: Moment) -> List<Notice> {
+  // These are exactly the notices that the reviews gave.
+  claim Desk.review.calls is [first, second]
+    and first.result is some(earlier)
+    and second.result is some(later)
+    and result == earlier + later
+
+  // With nobody to ask, a review only ends cases, such as those that ran out during a stop.
+  overdue = @review(Roster.new(Map(), []), now)
+  @receive(reports, listed, now)
+  overdue + @review(listed, now)
+}
+
 // Takes in reports, which may open cases or answer requests. A report that it already has changes
 // nothing, so it's safe to pass an upload again after a crash.
-pub fn Desk.receive(edit self, reports: [Report], listed: Roster, now: Moment) {
+fn Desk.receive(edit self, reports: [Report], listed: Roster, now: Moment) {
   // A case that has run out has to lapse first, or a new surprise would revive it.
   proved require every _, case in @cases { now - case.surprise.at <= 24h }
 
@@ -224,7 +238,7 @@ fn Desk.was_just_announced(self, topic: Topic, now: Moment) -> Bool {
 
 // Moves each open case on, and returns the notices to send. When allowances run short, the oldest
 // case is served first.
-pub fn Desk.review(edit self, listed: Roster, now: Moment) -> List<Notice> {
+fn Desk.review(edit self, listed: Roster, now: Moment) -> List<Notice> {
   // Every request is counted, and none goes past the observer's allowance for the night.
   claim keeps_allowances(result, listed.observers, old @ledger, @ledger, now)
 

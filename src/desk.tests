@@ -9,8 +9,7 @@ data Bench {
 
 // Passes the reports to the desk, and returns its notices without their headings.
 fn Bench.submit(edit self, reports: [Report]) -> Text {
-  @desk.receive(reports, @listed, @now)
-  summaries = @desk.review(@listed, @now).map(sent => sent.summary())
+  summaries = @desk.handle(reports, @listed, @now).map(sent => sent.summary())
   summaries.map(summary => summary.cut_text("): ").1 else summary[..]).join("; ")
 }
 
@@ -179,18 +178,19 @@ test "the rules hold over any run of nights" (steps: List<Step>) {
   var requests = Map<(ObserverCode, Int), Int>(), closed = Set<Int>()
   var open = Map<Direction, Int>()
   for step in steps {
+    var arrived = List<Report>()
     match step {
       :wait(gap) => now += gap.time
       :report(person, seen, age) => {
         sent = sighting(person.name, now - age.time, seen.text)
         heard.push(sent)
         if age.time <= 12h { heard_fresh.push(sent) }
-        desk.receive([sent], listed, now)
+        arrived.push(sent)
       }
     }
 
     hours = now.seconds() / 3600
-    for sent in desk.review(listed, now) {
+    for sent in desk.handle(arrived, listed, now) {
       about = match sent {
         :request(request) => request.about
         :announcement(announcement) => announcement.about

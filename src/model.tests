@@ -102,9 +102,16 @@ fn Model.screen(edit self, report: Report, kind: Direction, range: Range) {
   }
 }
 
-fn Model.ending(self, case: OpenCase) -> Text? {
-  if @now - case.surprise.at > 24h { return "lapsed, unconfirmed" }
+fn OpenCase.title(self) -> Text { "case {@number} ({@surprise.star} {@kind})" }
 
+fn Model.wait(edit self, gap: Duration) -> List<Text> {
+  @now += gap
+  overdue = @open.filter(case => @now - case.surprise.at > 24h)
+  @open.retain(case => not overdue.has(case))
+  overdue.map(case => "{case.title()}: lapsed, unconfirmed")
+}
+
+fn Model.ending(self, case: OpenCase) -> Text? {
   today = @reports.filter(report => report.star == case.surprise.star and @now - report.at <= 24h)
   support = today.filter_map(report => {
     seen = try measurement(report)
@@ -160,7 +167,7 @@ fn Model.awaited(self, case: OpenCase) -> Int {
 fn Model.review(edit self) -> List<Text> {
   var due = List<Text>()
   for case in replace(edit @open, []) {
-    title = "case {case.number} ({case.surprise.star} {case.kind})"
+    title = case.title()
     if @ending(case) is some(ending) {
       due.push("{title}: {ending}")
       if ending == "confirmed" { @announced.push((case.surprise.star, case.kind, @now)) }
@@ -245,7 +252,7 @@ fn compare(seed: u32) -> List<Text> {
   var rng = random.new(seed), real = Desk.new(), model = Model { listed: worldwide() }
   var upload = List<Report>(), given = List<Text>()
   for _ in 0..80 {
-    model.now += random_gap(edit rng)
+    lapses = model.wait(random_gap(edit rng))
 
     // After a crash, the desk is read back from its file and may get the last upload again.
     if rng.below(10) == 0 {
@@ -255,10 +262,9 @@ fn compare(seed: u32) -> List<Text> {
       upload = List.filled_by(size, _ => random_report(edit rng, model.now))
     }
 
-    real.receive(upload, model.listed, model.now)
     model.receive(upload)
-    due = model.review()
-    expect real.review(model.listed, model.now).map(described) == due
+    due = lapses + model.review()
+    expect real.handle(upload, model.listed, model.now).map(described) == due
     given.append(due)
   }
 

@@ -10,8 +10,7 @@ fn run(list: Str, now: Moment = tonight) {
   layout().prepare()
   listed = network("ann bob cy")
   var state = recover(layout(), now)
-  state.desk.receive(sightings(list, tonight), listed, now)
-  state.commit(layout(), state.desk.review(listed, now))
+  state.commit(layout(), state.desk.handle(sightings(list, tonight), listed, now))
 }
 
 // Empties the outbox, as a mailer would.
