@@ -46,15 +46,28 @@ test "each notice goes out once, whenever the power fails" {
   expect sent.sorted() == ["BOB", "CY"].map(code => "case 1 (Z CAM outburst): asked {code}")
 }
 
-test "a request that was held up until it expired isn't sent, but an announcement is" {
-  (list, expected) = each(("ann 10", 0), ("ann 10, bob 10", 1))
-  run(list)
+// Leaves the outbox as a crash would, just after the first state was saved.
+fn hold_up() {
   for index, name in io.list_names(layout().outbox()) {
     io.rename("{layout().outbox()}/{name}", staged_path(layout(), index + 1))
   }
+}
 
+test "a request that was held up until it expired isn't sent, but an announcement is" {
+  (list, expected) = each(("ann 10", 0), ("ann 10, bob 10", 1))
+  run(list)
+  hold_up()
   run("", tonight + 45m)
   expect collect().size == expected and io.list_names(layout().outbox()).is_empty()
+}
+
+test "a request that was held up past dawn isn't sent" {
+  dawn = tonight + 7h
+  run("ann 10", dawn - 1m)
+  expect io.list_names(layout().outbox()).size == 2
+  hold_up()
+  run("", dawn + 30m)
+  expect collect().size == 0
 }
 
 test "a damaged state is left alone" {
