@@ -1,14 +1,14 @@
 import system { FakeDisk }
-import ./samples { network, sightings, tonight }
+import ./roster { Observer, Roster }
+import ./samples { network, observer, sightings, tonight }
 
 with Fs, Disk, FileInfo, FileControl = FakeDisk.new()
 
 fn layout() -> Folders { Folders { top: "net" } }
 
 // Starts as the worker does, and handles some reports.
-fn run(list: Str, now: Moment = tonight) {
+fn run(list: Str, now: Moment = tonight, listed: Roster = network("ann bob cy")) {
   layout().prepare()
-  listed = network("ann bob cy")
   var state = recover(layout(), now)
   state.commit(layout(), state.desk.handle(sightings(list, tonight), listed, now))
 }
@@ -68,6 +68,36 @@ test "a request that was held up past dawn isn't sent" {
   hold_up()
   run("", dawn + 30m)
   expect collect().size == 0
+}
+
+// Each of these suits Z Cam at 21:00, and goes on doing so for that many minutes of the night.
+table Site     | line: Str                     | minutes_left: Int {
+  all_night    | "bob,52,0,18:00,04:00,15,1"   | 420
+  near_dawn    | "bob,52,0,12:00,21:20,15,1"   | 20
+  polar_night  | "bob,80,0,21:11,21:10,15,1"   | 10
+  star_setting | "bob,25,160,18:00,04:00,15,1" | 32
+}
+
+type ListEdit = unchanged | observer_removed | star_removed | smaller_telescope | opted_out
+
+test "a held request goes out just when its observer could still be asked that night" {
+  (site, change, minutes) = (each(Site.all), each(ListEdit.all), each(0..50))
+  var stars = network("").stars, observers: List<Observer> = [observer(site.line)]
+  run("ann 10", tonight, Roster.new(stars, observers))
+  expect io.list_names(layout().outbox()).size == 1
+  hold_up()
+
+  match change {
+    :unchanged => {}
+    :observer_removed => observers.clear()
+    :star_removed => stars.clear()
+    :smaller_telescope => observers[0].reach = 10
+    :opted_out => observers[0].allowance = 0
+  }
+
+  run("", tonight + 1m * minutes, Roster.new(stars, observers))
+  expect collect().size == Int(change is :unchanged and minutes < min(site.minutes_left, 45))
+  expect io.list_names(layout().outbox()).is_empty()
 }
 
 test "a damaged state is left alone" {
