@@ -44,7 +44,7 @@
 - Nobody is asked about a case twice in 24 hours, or if they've reported on the star since its latest surprise.
 - Those with the fewest requests tonight are asked first, in the list's order, and the oldest case chooses first. If nobody suits, the case waits.
 - An observer's allowance is renewed in the middle of their daylight.
-- A request that a crash held up past its `reply_by` is dropped, which leaves a gap in the outbox's numbers.
+- A request that a crash held up is dropped if its `reply_by` or its night has passed, or its observer may no longer be asked. That leaves a gap in the outbox's numbers, and it still counts as asked.
 
 ### Running it
 - The two lists are read at startup. A star that's taken off the list gets no more requests.

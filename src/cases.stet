@@ -82,8 +82,8 @@ pub fn Case.outcome(self, reports: [Report], now: Moment) -> Outcome? {
 }
 
 // About how faint the star should be, if the surprise is real.
-fn Case.expected_magnitude(self) -> Magnitude {
-  match @surprise.reading {
+pub fn expected_magnitude(surprise: Report) -> Magnitude {
+  match surprise.reading {
     :measured(magnitude) | :fainter_than(magnitude) => magnitude
     :unable => panic("a surprise has a magnitude")
   }
@@ -214,7 +214,7 @@ fn Case.candidates(
     if report.at >= @surprise.at { involved.add(report.observer) }
   }
 
-  magnitude = @expected_magnitude()
+  magnitude = expected_magnitude(@surprise)
   var suitable = observers.filter(observer => {
     observer.suits(star, magnitude, now) and not involved.has(observer.code)
   })

@@ -53,5 +53,5 @@ test "a later surprise keeps the case open, and an earlier one doesn't shorten i
   var case = anns_case()
   case.join(sighting("bob", tonight + 23h, "8"), usual)
   case.join(sighting("cy", tonight + 20h, "9"), usual)
-  expect case.outcome([], tonight + 47h) is none and case.expected_magnitude() == 8
+  expect case.outcome([], tonight + 47h) is none and expected_magnitude(case.surprise) == 8
 }

@@ -392,6 +392,22 @@ fn Desk.review(edit self, listed: Roster, now: Moment) -> List<Notice> {
   notices
 }
 
+// Whether a request that a crash held up may still go out. The ledger has already counted it.
+pub fn Desk.may_still_send(self, request: Request, listed: Roster, now: Moment) -> Bool {
+  claim if result {
+    listed.stars.get(request.about.star) is some(star)
+      and cases.is_suitable(request.to, listed.observers, star, request.surprise, now)
+  }
+
+  star = listed.stars.get(request.about.star) else return false
+  observer = listed.observers.first_where(entry => entry.code == request.to) else return false
+  asked_at = request.reply_by - policy.reply_time
+  now < request.reply_by
+    and observer.suits(star, cases.expected_magnitude(request.surprise), now)
+    and observer.dark.night(now) == observer.dark.night(asked_at)
+    and @ledger.used(observer, now) <= observer.allowance
+}
+
 fn due_requests(
   edit case: Case,
   edit ledger: Ledger,

@@ -9,7 +9,7 @@ fn layout() -> Folders { Folders { top: "net" } }
 // Starts as the worker does, and handles some reports.
 fn run(list: Str, now: Moment = tonight, listed: Roster = network("ann bob cy")) {
   layout().prepare()
-  var state = recover(layout(), now)
+  var state = recover(layout(), listed, now)
   state.commit(layout(), state.desk.handle(sightings(list, tonight), listed, now))
 }
 

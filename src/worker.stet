@@ -29,7 +29,7 @@ fn to_file(take request: queue.Request<Text>) -> queue.Response<Text> { ToFile.h
 // stop, and the next run carries on from what's on the disk.
 pub fn run(layout: Folders, listed: Roster, once: Bool) {
   layout.prepare()
-  var state = store.recover(layout, Clock.now())
+  var state = store.recover(layout, listed, Clock.now())
   archive.recover(layout)
   unfiled = io.list_names(layout.filing())
 
