@@ -38,6 +38,13 @@ test "an upload of several pieces is archived whole" {
   expect io.read_text(layout.rejected()).starts_with("a:16001: ")
 }
 
+test "a report isn't joined to the last one of an archive that was edited by hand" {
+  layout = with_uploads([("a", good)])
+  io.save(layout.archive(), "{report.header}\n{good.trim_end()}")
+  file_all(layout)
+  expect io.read_text(layout.archive()) == "{report.header}\n{good}{good}"
+}
+
 test "each line is filed once, whenever the power fails" {
   layout = with_uploads([("a", "{good}oops\n"), ("b", "{good}oops\n")])
   Disk.power_loss_after = each(0..50)
