@@ -45,6 +45,22 @@ test "a report isn't joined to the last one of an archive that was edited by han
   expect io.read_text(layout.archive()) == "{report.header}\n{good}{good}"
 }
 
+test "both files keep their lines and gain the new ones, however they ended" {
+  layout = with_uploads([("a", "{good}oops\n")])
+  edited = "{each("", "first\n", "first\r\n")}last{each("", " ", "\n", "\r\n", "\n\n")}"
+  io.save(layout.archive(), edited)
+  io.save(layout.rejected(), edited)
+
+  Disk.power_loss_after = each(0..40)
+  file_all(layout) catch _ {}
+  Disk.restart(each(0..3))
+  file_all(layout)
+
+  expect io.read_text(layout.archive()).lines() == edited.lines() + good.lines()
+  complaint = "a:2: expected four columns: observer,star,time,reading: oops\n"
+  expect io.read_text(layout.rejected()).lines() == edited.lines() + complaint.lines()
+}
+
 test "each line is filed once, whenever the power fails" {
   layout = with_uploads([("a", "{good}oops\n"), ("b", "{good}oops\n")])
   Disk.power_loss_after = each(0..50)
