@@ -39,6 +39,8 @@ pub fn file_upload(layout: Folders, name: Str) -> Tally {
   var archive = io.open_appender(layout.archive()), rejected = io.open_appender(layout.rejected())
   mark = Mark { upload: name, archive_size: archive.size, rejected_size: rejected.size }
   saved_file.save(mark_path(layout), mark)
+  end_last_line(edit archive)
+  end_last_line(edit rejected)
   if archive.size == 0 { add_durably(edit archive, "{report.header}\n") }
 
   var source = Upload.new(layout.filing(), name), tally = Tally {}
@@ -63,6 +65,13 @@ pub fn file_upload(layout: Folders, name: Str) -> Tally {
 
   io.remove("{layout.filing()}/{name}")
   tally
+}
+
+// The file may have been edited by hand, and saved without its last newline.
+fn end_last_line(edit file: io.Appender) {
+  if file.size > 0 and file.file.read_exact(file.size - 1, 1) is not some(['\n']) {
+    add_durably(edit file, "\n")
+  }
 }
 
 // One sync at the end of a long upload would stop the other tasks for too long.
