@@ -29,6 +29,16 @@ test "tonight's upload overtakes a notebook that's being read" {
   expect intake.is_idle()
 }
 
+test "tonight's upload doesn't wait for the end of a file that has no line breaks" {
+  var intake = start()
+  send("junk.csv", ",".repeat(1_000_000))
+  expect intake.next_round(network("")) == Batch {}
+
+  fresh = sighting("bob", Clock.now(), "10")
+  send("tonight.csv", fresh.line())
+  expect intake.next_round(network("")).reports == [fresh] and not intake.is_idle()
+}
+
 fn send_many(count: Int, folder: Str, contents: Str) {
   for number in 0..count {
     Fs.write_file("net/{folder}/notebook-{number}.csv", contents)
