@@ -20,6 +20,7 @@
 ### Reports
 - Names are ASCII letters, digits, spaces and `+-._`, and begin with a letter or digit. Case and extra spaces are ignored, so mu Cep and MU Cep need different names, such as miu Cep.
 - A magnitude is from -30 to 30, with at most three decimals. Blank lines and headers are skipped.
+- Lines end with LF or CR LF, and not with CR alone. One that's over 256 KB goes to rejected.txt in parts, and the log counts each part.
 - A report of an unlisted star, or one dated over 5 minutes ahead, is archived and not screened.
 - A report that's sent twice is archived twice and screened once. A correction doesn't withdraw the report that it corrects.
 - An upload is screened when all of it has been read. Uploads are read side by side, and then archived one at a time.

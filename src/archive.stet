@@ -46,9 +46,9 @@ pub fn file_upload(layout: Folders, name: Str) -> Tally {
   var source = Upload.new(layout.filing(), name), tally = Tally {}
   while not source.is_finished {
     var good = "", bad = List<u8>()
-    source.read_piece((number, line) => {
-      parsed = report.parse_line(line) catch problem {
-        bad.append(concat(["{name}:{number}: {problem.message}: ", line, "\n"]))
+    source.read_piece(line => {
+      parsed = line.parse() catch problem {
+        bad.append(concat(["{name}:{line.number}: {problem.message}: ", line.text, "\n"]))
         tally.rejected += 1
         return
       }

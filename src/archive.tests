@@ -38,6 +38,18 @@ test "an upload of several pieces is archived whole" {
   expect io.read_text(layout.rejected()).starts_with("a:16001: ")
 }
 
+test "a long line is kept in parts, and its end isn't taken for a report" {
+  long = " ".repeat(600_000) + good
+  layout = with_uploads([("a", "{good}{long}{good}")])
+  expect file_upload(layout, "a") == Tally { archived: 2, rejected: 3 }
+
+  parts = io.read_text(layout.rejected()).lines().map(line => {
+    Text(line.trim_prefix("a:2: part of a line that's too long: "))
+  })
+
+  expect "{parts.join("")}\n" == long
+}
+
 test "a report isn't joined to the last one of an archive that was edited by hand" {
   layout = with_uploads([("a", good)])
   io.save(layout.archive(), "{report.header}\n{good.trim_end()}")

@@ -161,9 +161,9 @@ fn Scan.new(layout: Folders, name: Str) -> Scan {
 
 fn Scan.read_piece(edit self, listed: Roster) {
   now = Clock.now()
-  @source.read_piece((_, line) => {
+  @source.read_piece(line => {
     // A bad line is reported when the upload is archived.
-    parsed = report.parse_line(line) catch _ { return }
+    parsed = line.parse() catch _ { return }
     found = parsed else return
     if policy.is_future(found.at, now) { @future_count += 1 }
     if policy.is_in_window(found.at, now) { @has_tonights = true }

@@ -20,6 +20,7 @@ pub type Reading =
 pub data Report { observer: ObserverCode, star: StarName, at: Moment, reading: Reading }
 
 pub table Problem | message: Str {
+  too_long        | "part of a line that's too long"
   not_utf8        | "the line isn't UTF-8"
   bad_columns     | "expected four columns: observer,star,time,reading"
   bad_observer    | "the observer isn't a valid name"

@@ -17,7 +17,7 @@ test "however long the lines are, every piece is short and all of each line is p
   var passed = List.filled(lines.size, List<u8>())
   while not source.is_finished {
     start = source.offset
-    source.read_piece((number, line) => passed[number - 1].extend(line))
+    source.read_piece(line => passed[line.number - 1].extend(line.text))
     expect source.offset - start <= 512 * 1024
   }
 
