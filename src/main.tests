@@ -75,6 +75,22 @@ test "with no replies, time alone brings more requests and then a lapse" with sc
   })
 }
 
+test "a timeout is noticed within 30 seconds" with scenarios {
+  with_network(() => {
+    upload("a", lines("ann 10"))
+    process = start_command("net")
+
+    // This brings a review just before the replies are due.
+    wait(45m - 5s)
+    upload("b", lines("fay unable"))
+    wait(4s)
+    expect outbox().size == 3
+    wait(31s)
+    expect outbox()[3..] == ["asked EVE"]
+    process.signal(:kill)
+  })
+}
+
 test "replies that came while the worker was stopped are read before anybody else is asked"
     with scenarios {
   with_network(() => {

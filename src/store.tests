@@ -53,6 +53,18 @@ fn hold_up() {
   }
 }
 
+test "held notices go out in order, so none overtakes one that's stuck" {
+  run("ann 10, bob 10")
+  announcement = json.decode<Notice>(collect()[0])
+  var state = State { desk: Desk.new(), notices_given: 0 }
+  state.commit(layout(), List.filled(12, announcement))
+  hold_up()
+
+  io.save("{layout().outbox()}/000000011.json", "in the way")
+  expect run("") fails io.Error { reason: :exists, .. }
+  expect collect().size == 11 and io.list_names(layout().outbox()) == [".11.staged", ".12.staged"]
+}
+
 test "a request that was held up until it expired isn't sent, but an announcement is" {
   (list, expected) = each(("ann 10", 0), ("ann 10, bob 10", 1))
   run(list)
