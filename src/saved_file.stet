@@ -6,6 +6,8 @@ import error
 import io
 
 pub fn save<T: Bytes<bytes.Anywhere>>(path: Path, value: T) {
+  claim if succeeds { io.save(durable: true) returned _ }
+
   var contents = bytes.encode(value)
   contents.put_le32(crc.crc32c(0, contents))
   io.save(path, contents)

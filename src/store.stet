@@ -51,7 +51,7 @@ fn State.may_still_publish(self, path: Path, listed: Roster, now: Moment) -> Boo
 // Stages the notices, saves the state that counts them, and only then gives them their names.
 // After a failure, the state has to be recovered before it's used again.
 pub fn State.commit(edit self, layout: Folders, notices: [Notice]) {
-  claim before publish(_, _) { State.save returned _ }
+  claim before publish(_, _) { saved_file.save returned _ }
 
   first = @notices_given + 1
   for given in notices {
