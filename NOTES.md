@@ -5,7 +5,12 @@
 - **Is a fade a surprise?** The title says outburst, and the text says surprise. Both directions open cases, and each notice says which it is.
 - **Who may confirm?** Anyone who reports, listed or not. Observers are told apart only by their codes, so whoever fills the inbox has to vouch for those.
 - **How do requests reach people?** The spec names no channel, so they're files in an outbox, for a mailer to take.
-- **Should tonight's reports wait for last week's?** They go first, but the range needs last week's. So they wait for up to 100 short uploads from the last 30 days, and past that they're compared with the range so far.
+- **Should tonight's reports wait for last week's?** They go first, but the range needs last week's. So they wait for up to 100 uploads from the last 30 days that are under 256 KB. Past either limit they're compared with the range so far, so a star that has been bright for days can be announced.
+- **Should an outburst count toward the range?** It does, so a star like Z Cam that bursts again within 30 days is no surprise unless it's 1 magnitude brighter. Leaving announced events out of the range would announce each one.
+- **Should two mild measurements confirm a surprise?** They don't, if both are under 1 magnitude outside the range, since one person's slip would then be announced. So a marginal event can lapse.
+- **Which surprise should choose the equipment?** The latest does. So a slip such as 24.5 for 14.5 stops a real fade's requests until the next surprise. Going by the mildest would ask people who may see nothing.
+- **May a sighting in a notebook wait a second or two?** An upload is screened whole, and only its ends decide its turn. One in the middle of a file took 2 s, behind 10 million lines. Finding it sooner would take a second pass over every upload.
+- **Should a case outlast a wrong clock?** It lapses if the worker's clock is set back to over 5 minutes before its surprise. It could wait for the clock instead.
 
 ## Rules that must always hold
 1. Nothing is announced unless two different observers made agreeing measurements within the time window, and one of those is itself surprising.
@@ -14,7 +19,7 @@
 4. Nobody gets more requests in a night than their allowance.
 5. I'm only asked to look when it's dark here, the star is up, and my equipment can reach it.
 6. One surprise opens one case, however many people report it, and it's announced at most once.
-7. Every report is archived exactly once, even after a crash, and old notebooks never hold up tonight's.
+7. Every report is archived exactly once, even after a crash, and tonight's uploads go ahead of old notebooks.
 
 ## Other rules
 ### Reports

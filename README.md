@@ -47,8 +47,8 @@ These are proved of the desk, the code that makes the decisions, for every call 
 It's also proved that the worker commits exactly the notices that the desk gave, that a commit saves the state before it publishes them, and that the desk's task does no other work on the disk.
 
 ## What's only tested
-The proofs take the clock, the parsed reports and lists, a star's recent range and its altitude as they're given. They stop where a notice is committed, so one that a crash holds up can go out later.
-- **The desk's other choices:** working out the range, that nothing but a surprise opens a case, recording requests and replies on their case, and who is asked first. src/model.tests compares every notice with a plain model's, over random months with three stars and eight observers around the world.
+The proofs take the clock, the parsed reports and lists, a star's recent range and its altitude as they're given. They stop where a notice is committed, so one that a crash holds up can go out later. That a held request is first checked again, against the lists and the sky, is tested.
+- **The desk's other choices:** working out the range, that reports are received before the review, that nothing but a surprise opens a case, recording requests and replies on their case, and who is asked first. src/model.tests compares every notice with a plain model's, over random months with three stars and eight observers around the world.
 - **Altitudes, and reading and writing files,** by examples and generated input.
 - **That each report is archived once and each notice is written once,** under simulated kills, power cuts and disk failures. Other tests keep reports and allowances across restarts.
 - **That tonight's uploads go first,** behind one long notebook or thousands of short ones, and that time alone brings a review.
