@@ -3,7 +3,7 @@ import json
 import sim
 import tasks
 import server/scenarios {
-  CommandResult, power_loss, read_file, run_command, start_command, wait, write_file,
+  CommandResult, move_clock, power_loss, read_file, run_command, start_command, wait, write_file,
 }
 import ./notice { Notice }
 import ./samples
@@ -222,5 +222,55 @@ test "a restart doesn't renew an allowance" with scenarios {
     for code in ["BOB", "CY", "DEE", "EVE"] {
       expect outbox().count(sent => sent.ends_with("asked {code}")) == 3
     }
+  })
+}
+
+// Four observers in England, on 2027-01-07 at 21:00. Only CY's equipment reaches 16.
+fn with_english_network(scene: fn()) {
+  stars = "name,ra,dec,brightest,faintest\nZ Cam,126.305,73.111,12.5,13.8\n"
+  observers = """
+    {samples.observer_columns}
+    ANN,52.2,0.1,19:00,05:00,15.5,3
+    BOB,52.2,0.1,19:00,05:00,15.5,3
+    CY,52.2,0.1,19:00,05:00,16.0,3
+    DEE,52.2,0.1,19:00,05:00,15.5,3
+    """
+
+  files = [("net/stars.csv", stars.bytes), ("net/observers.csv", observers.bytes)]
+  scenarios.run(main, autostart: false, files: files, () => {
+    move_clock(samples.tonight - Clock.now())
+    scene()
+  })
+}
+
+fn run_once() {
+  result = run_command("net --once")
+  expect result.exit_code == 0 and result.stdout == ""
+}
+
+fn other_star(number: Int) -> Text { "o{number},Other,2027-01-04T21:00:00Z,9\n" }
+
+type Backlog = many_uploads | one_long_upload
+
+test "tonight's pair is compared with last week's reports, at the end of a backlog" with scenarios {
+  with_english_network(() => {
+    (seen, expected) = each(("10.0", ""), ("13.0", "confirmed by GUS at 10 and ANN at 10.1"))
+    week = lines("bob {seen}, cy {seen}, dee {seen}", age: 120h)
+    others = match each(Backlog.all) {
+      :many_uploads => {
+        for number in 0..150 { upload("a{number.zero_pad(3)}", other_star(number)) }
+        upload("week", week)
+        150
+      }
+      :one_long_upload => {
+        upload("week", List.filled_by(9_997, other_star).join("") + week)
+        9_997
+      }
+    }
+
+    upload("tonight", lines("gus 10.0", age: 10m) + lines("ann 10.1", age: 5m))
+    run_once()
+    expect outbox().join("; ") == expected
+    expect archived().size == others + 5 and Set.of(archived()).size == others + 5
   })
 }
