@@ -171,3 +171,75 @@ test "an upload is taken once, whenever the power fails" {
   intake = start()
   expect intake.next_round(network("")).uploads.size == 1
 }
+
+// A glance only sees the reports at an upload's ends.
+table Kind       | ends: Duration | middle: Duration {
+  sighting       | 0s             | 0s
+  last_week      | 120h           | 120h
+  diary          | 0s             | 120h
+  unsorted_diary | 120h           | 0s
+  notebook       | 24h * 9000     | 24h * 9000
+  stray_sighting | 24h * 9000     | 0s
+}
+
+type Pieces = Int where 1 <= it <= 3
+
+// Sends an upload that takes that many pieces to read, and returns its reports.
+fn send_kind(name: Str, kind: Kind, pieces: Pieces = 1) -> List<Report> {
+  first = sighting(name, Clock.now().round_down(1s) - kind.ends, "10")
+  last = sighting(name, Clock.now().round_down(1s) - kind.middle, "11")
+  margin = "{"x".repeat(9_000)}\n"
+  contents = "{first.line()}\n{margin.repeat(1 + 30 * (pieces - 1))}{last.line()}\n{margin}"
+  Fs.write_file("net/inbox/{name}.csv", contents)
+  [first, last]
+}
+
+// Stands in for the desk and the archivist, and knows what each fresh report has to wait for.
+data Auditor {
+  sent: List<Report> = [],
+  history: List<Report> = [],
+  needed: Map<Report, Size> = Map(),  // How much of the history was there when it was found.
+  screened: Set<Report> = Set(),
+}
+
+fn Auditor.note(edit self, reports: [Report]) {
+  @sent.extend(reports)
+  @history.append(reports.filter(report => 24h < Clock.now() - report.at <= 720h))
+}
+
+fn Auditor.run_round(edit self, edit intake: Intake) {
+  for report in @sent {
+    if Clock.now() - report.at <= 12h { _ = @needed.get_or_insert(report, @history.size) }
+  }
+
+  batch = intake.next_round(network(""))
+  @screened.extend(batch.reports)
+  for report in batch.reports {
+    size = @needed.get(report) else continue
+    expect @history[..size].filter(earlier => not @screened.has(earlier)) == []
+  }
+
+  for name in batch.uploads {
+    io.rename("{layout().screening()}/{name}", "{layout().filing()}/{name}")
+  }
+}
+
+type Initial = a | m | z
+type Event = upload(Initial, Kind, Pieces) | round | restart
+type Events = List<Event> where it.size <= 12
+
+test "no fresh report is screened before the recent uploads that were waiting" (events: Events) {
+  var intake = start(), auditor = Auditor {}
+  for number, event in events {
+    match event {
+      :upload(initial, kind, pieces) => auditor.note(send_kind("{initial}{number}", kind, pieces))
+      :round => auditor.run_round(edit intake)
+      :restart => intake = start()
+    }
+  }
+
+  auditor.run_round(edit intake)
+  while not intake.is_idle() { auditor.run_round(edit intake) }
+  expect auditor.screened == Set.of(auditor.sent.filter(report => Clock.now() - report.at <= 720h))
+  expect io.list_names(layout().filing()).size == events.count(event => event is :upload(_, _, _))
+}
