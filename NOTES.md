@@ -5,7 +5,6 @@
 - **Is a fade a surprise?** The title says outburst, and the text says surprise. Both directions open cases, and each notice says which it is.
 - **Who may confirm?** Anyone who reports, listed or not. Observers are told apart only by their codes, so whoever fills the inbox has to vouch for those.
 - **How do requests reach people?** The spec names no channel, so they're files in an outbox, for a mailer to take.
-- **Should tonight's reports wait for last week's?** They go first, but the range needs last week's. So they wait for up to 100 uploads from the last 30 days that are under 256 KB. Past either limit they're compared with the range so far, so a star that has been bright for days can be announced.
 - **Should an outburst count toward the range?** It does, so a star like Z Cam that bursts again within 30 days is no surprise unless it's 1 magnitude brighter. Leaving announced events out of the range would announce each one.
 - **Should two mild measurements confirm a surprise?** They don't, if both are under 1 magnitude outside the range, since one person's slip would then be announced. So a marginal event can lapse.
 - **Which surprise should choose the equipment?** The latest does. So a slip such as 24.5 for 14.5 stops a real fade's requests until the next surprise. Going by the mildest would ask people who may see nothing.
@@ -19,7 +18,8 @@
 4. Nobody gets more requests in a night than their allowance.
 5. I'm only asked to look when it's dark here, the star is up, and my equipment can reach it.
 6. One surprise opens one case, however many people report it, and it's announced at most once.
-7. Every report is archived exactly once, even after a crash, and tonight's uploads go ahead of old notebooks.
+7. Every report is archived exactly once, even after a crash.
+8. Tonight's report is never judged without the recent uploads that were already waiting, and it still goes ahead of old notebooks.
 
 ## Other rules
 ### Reports

@@ -14,22 +14,35 @@ import ./upload { Upload }
 // wherever that is in the file.
 pub data Batch { uploads: List<Text> = [], reports: List<Report> = [] }
 
+// The listings of the inbox are numbered, and each upload has the number of the one that found it.
+type Listing = Int
+
 type Scan {
   source: Upload,
+  found_in: Listing,
   reports: List<Report> = [],
   has_tonights: Bool = false,
   future_count: Int = 0,
 }
 
-type Job = take_from_inbox(Text) | read(Scan)
+type Job = take_from_inbox(Text, Listing) | read(Scan)
+
+fn Job.found_in(self) -> Listing {
+  match self {
+    :take_from_inbox(_, listing) => listing
+    :read(scan) => scan.found_in
+  }
+}
 
 pub type Intake {
   layout: Folders,
   lanes: Map<Urgency, Deque<Job>>,
   queued: Set<Text> = Set(),      // The names in the inbox that are already in a lane.
   unreadable: Set<Text> = Set(),  // The names in the inbox that we've already complained about.
+  last_listing: Listing = 0,
   next_listing: MonotonicTime,
-  finished: Batch = Batch {},
+  held: List<Scan> = [],       // Uploads with tonight's reports, which wait for the recent ones.
+  finished: Batch = Batch {},  // The other uploads that have been read.
 }
 
 // How many pieces a round reads from a lane, which is all that tonight's uploads have to wait for.
@@ -37,19 +50,23 @@ fn Intake.turns(self, urgency: Urgency) -> Int {
   waiting = @lanes[urgency].size
   match urgency {
     :tonight => waiting
-    // After a stop, tonight's reports should still be compared with a range that's up to date.
     :recent => min(waiting, 100)
-    // A long upload of tonight's takes many rounds, and waits for these in each of them.
-    :old => min(waiting, if @lanes[:tonight].is_empty() { 8 } else { 1 })
+    // Tonight's reports can take many rounds, and wait for these in each of them.
+    :old => min(waiting, if @is_tonight_waiting() { 1 } else { 8 })
   }
 }
 
-// Begins with the uploads that an earlier run took and didn't begin to archive.
+fn Intake.is_tonight_waiting(self) -> Bool {
+  @lanes[:tonight].size > 0 or (@held.size > 0 and @lanes[:recent].size > 0)
+}
+
+// Begins with the uploads that an earlier run took and didn't begin to archive. They count as
+// part of the first listing, since that run may have left earlier ones in the inbox.
 pub fn Intake.resume(layout: Folders) -> Intake {
   var lanes = Map.of(Urgency.all, urgency => (urgency, Deque<Job>()))
   for name in io.list_names(layout.screening()) {
     urgency = triage.urgency_of(io.open("{layout.screening()}/{name}"), Clock.now())
-    lanes[urgency].push_back(:read(Scan.new(layout, name)))
+    lanes[urgency].push_back(:read(Scan.new(layout, name, found_in: 1)))
   }
 
   Intake { layout, lanes, next_listing: Clock.monotonic() }
@@ -66,26 +83,48 @@ pub fn Intake.next_round(edit self, listed: Roster) -> Batch {
   for name in reverse @new_arrivals() {
     urgency = @glance_at(name) else continue
     @queued.add(name)
-    @lanes[urgency].push_front(:take_from_inbox(name))
+    @lanes[urgency].push_front(:take_from_inbox(name, @last_listing))
   }
 
-  var is_due = false
   for urgency in Urgency.all {
     for _ in 0..@turns(urgency) {
       scan = @take_turn(urgency, listed) else continue
-      is_due = is_due or scan.has_tonights
-      @finished.add(scan)
+      if scan.has_tonights { @held.push(scan) } else { @finished.add(scan) }
     }
   }
 
+  @release()
+}
+
+// Tonight's reports are compared with the range only once, so they're held until every upload from
+// the last 30 days that was found with them, or before them, has been read.
+fn Intake.release(edit self) -> Batch {
+  complete = @last_complete_listing()
+  var batch = Batch {}
+  for scan in replace(edit @held, []) {
+    if scan.found_in <= complete { batch.add(scan) } else { @held.push(scan) }
+  }
+
   // The desk saves all of its history after each batch, so it gets a backlog in as few as we can.
-  if is_due or @is_idle() { replace(edit @finished, Batch {}) } else { Batch {} }
+  if not batch.uploads.is_empty() or @is_idle() { batch.append(replace(edit @finished, Batch {})) }
+  batch
+}
+
+// Up to this listing, every upload from the last 30 days has been read.
+fn Intake.last_complete_listing(self) -> Listing {
+  var complete = @last_listing
+  for urgency in [Urgency.tonight, :recent] {
+    for job in @lanes[urgency] { complete = min(complete, job.found_in() - 1) }
+  }
+
+  complete
 }
 
 fn Intake.new_arrivals(edit self) -> List<Text> {
   started = Clock.monotonic()
   if started < @next_listing and not @is_idle() { return [] }
 
+  @last_listing += 1
   names = io.list_names(@layout.inbox()).filter(name => not @queued.has(name) and is_upload(name))
 
   // Listing a crowded inbox in every round would take longer than reading it.
@@ -104,7 +143,7 @@ fn Intake.glance_at(edit self, name: Str) -> Urgency? {
 // Reads a piece of the lane's next upload, and returns that upload if it has ended.
 fn Intake.take_turn(edit self, urgency: Urgency, listed: Roster) -> Scan? {
   var scan = match try @lanes[urgency].pop_front() {
-    :take_from_inbox(name) => try @take_from_inbox(name)
+    :take_from_inbox(name, found_in) => try @take_from_inbox(name, found_in)
     :read(begun) => begun
   }
 
@@ -115,7 +154,7 @@ fn Intake.take_turn(edit self, urgency: Urgency, listed: Roster) -> Scan? {
   none
 }
 
-fn Intake.take_from_inbox(edit self, name: Str) -> Scan? {
+fn Intake.take_from_inbox(edit self, name: Str, found_in: Listing) -> Scan? {
   @queued.swap_remove(name)
   _ = try @open_if_ready(name)  // It may have changed while it waited for its turn.
 
@@ -127,7 +166,7 @@ fn Intake.take_from_inbox(edit self, name: Str) -> Scan? {
   }
 
   @unreadable.swap_remove(name)
-  Scan.new(@layout, kept_name)
+  Scan.new(@layout, kept_name, found_in)
 }
 
 // If we took a file that we can't read, it would stop every later run.
@@ -155,8 +194,8 @@ fn unique_name(name: Str) -> Text {
   "{Clock.now().ms()}-{Random.below(1 << 32).hex(8)}-{ending}"
 }
 
-fn Scan.new(layout: Folders, name: Str) -> Scan {
-  Scan { source: Upload.new(layout.screening(), name) }
+fn Scan.new(layout: Folders, name: Str, found_in: Listing) -> Scan {
+  Scan { source: Upload.new(layout.screening(), name), found_in }
 }
 
 fn Scan.read_piece(edit self, listed: Roster) {
@@ -178,4 +217,9 @@ fn Batch.add(edit self, take scan: Scan) {
 
   @uploads.push(scan.source.name)
   @reports.append(scan.reports)
+}
+
+fn Batch.append(edit self, take other: Batch) {
+  @uploads.append(other.uploads)
+  @reports.append(other.reports)
 }

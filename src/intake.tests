@@ -103,13 +103,25 @@ test "a late measurement that could still confirm a case doesn't wait for notebo
   expect intake.next_round(network("")).reports == [late]
 }
 
-test "up to 100 uploads of recent nights are screened with tonight's, and the rest all together" {
+test "all the uploads of recent nights are screened with tonight's, and after a restart too" {
+  layout().prepare()
+  send_many(210, each("inbox", "work/screening"), sighting("ann", Clock.now() - 48h, "10").line())
+  folder = each(layout().inbox(), layout().screening())
+  io.save("{folder}/z.csv", sighting("bob", Clock.now(), "10").line())
+
   var intake = start()
-  send_many(210, "inbox", sighting("ann", Clock.now() - 48h, "10").line())
-  send("z.csv", sighting("bob", Clock.now(), "10").line())
-  first = intake.next_round(network("")).reports
-  expect first.size == 101 and first[0].observer == "BOB"
-  expect intake.finish().map(batch => batch.reports.size) == [110]
+  batches = intake.finish()
+  expect batches.map(batch => batch.reports.size) == [211]
+  expect batches[0].reports[0].observer == "BOB"
+}
+
+test "old notebooks make way for a recent upload that tonight's is waiting for" {
+  var intake = start()
+  send_many(30, "inbox", notebook_line)
+  expected = send_kind("y", :sighting) + send_kind("z", :last_week, pieces: 3)
+  for _ in 0..2 { expect intake.next_round(network("")) == Batch {} }
+  batch = intake.next_round(network(""))
+  expect batch.reports == expected and batch.uploads.size == 2 + 1 + 1 + 8
 }
 
 test "all of tonight's short uploads are screened together, so that no reply is late" {

@@ -1,5 +1,5 @@
-// Guesses from a glance at an upload how soon it should be read. A wrong guess only changes the
-// order, since every upload is read in full when its turn comes.
+// Guesses from a glance at an upload how soon it should be read, and whether tonight's reports wait
+// for it. Whatever the guess, every upload is read in full when its turn comes.
 import io
 import time
 import ./policy
