@@ -255,3 +255,24 @@ test "no fresh report is screened before the recent uploads that were waiting" (
   expect auditor.screened == Set.of(auditor.sent.filter(report => Clock.now() - report.at <= 720h))
   expect io.list_names(layout().filing()).size == events.count(event => event is :upload(_, _, _))
 }
+
+// Runs some rounds, with as many new uploads before each one as it could read.
+fn Intake.flood(edit self, rounds: Int, age: Duration) -> Batch {
+  var passed_on = Batch {}
+  for round in 0..rounds {
+    line = sighting("ann", Clock.now() - age, "9").line()
+    count = if age <= 720h { 100 } else { 8 }
+    for number in 0..count { Fs.write_file("net/inbox/{round}-{number}.csv", line) }
+    passed_on.append(@next_round(network("")))
+  }
+
+  passed_on
+}
+
+test "a report that waits for last week's isn't put off by a stream of later uploads" {
+  var intake = start()
+  expected = send_kind("tonight", :sighting) + send_kind("week", :last_week, pieces: 2)
+  expect intake.next_round(network("")) == Batch {}
+  screened = intake.flood(rounds: 4, age: 48h).reports
+  expect expected.all(report => screened.has(report))
+}
