@@ -276,3 +276,13 @@ test "a report that waits for last week's isn't put off by a stream of later upl
   screened = intake.flood(rounds: 4, age: 48h).reports
   expect expected.all(report => screened.has(report))
 }
+
+test "every kind of upload reaches the desk, whatever kind keeps arriving after it" {
+  var intake = start()
+  sent = send_kind("first", each(Kind.all), each(1, 3)) + send_kind("week", :last_week, pieces: 2)
+  expect intake.next_round(network("")) == Batch {}
+
+  passed_on = intake.flood(rounds: 4, age: each(0s, 48h, 24h * 9000))
+  expect passed_on.uploads.count(name => name.ends_with("-first.csv")) == 1
+  expect sent.all(report => Clock.now() - report.at > 720h or passed_on.reports.has(report))
+}
