@@ -30,7 +30,7 @@
 - A report that's sent twice is archived twice and screened once. A correction doesn't withdraw the report that it corrects.
 - An upload is screened when all of it has been read. Uploads are read side by side, and then archived one at a time.
 - Uploads with a report from the last 24 hours in their first or last 8 KB are read first, then those with one from the last 30 days. A sighting deeper in a file waits for that file's turn.
-- An upload with nothing from the last 24 hours is screened and archived along with the next one that has, or when nothing is left to read.
+- An upload with nothing from the last 24 hours is screened and archived along with the next one that has, or when the backlog that it came in has been read.
 - Hidden files, links, other names, unreadable files and files known to be open for writing stay in the inbox.
 
 ### Ranges and surprises

@@ -26,7 +26,7 @@ Without `--once` it runs until it's stopped. It exits with 2 for a wrong option 
 An upload has lines of `observer,star,time,reading`. A time looks like `2027-01-07T21:30:00Z`, or has an offset. A reading is a magnitude (`10.4`), a limit for a star that was too faint to see (`<14.2`), or `unable`. To reply to a request, send a report.
 
 ## How it decides
-- **Tonight's reports wait for the last 30 days' uploads** that were already there when theirs was found, however many or long those are, so that the range is right.
+- **Tonight's reports wait for the last 30 days' uploads** that were already there when theirs was found, however many or long those are, so that the range is right. Uploads that keep arriving can slow them, but can't put them off for ever.
 - **They go ahead of older notebooks,** however many are waiting. The worker tells uploads apart by the times in each file's first and last 8 KB, or 200 lines or so. So recent reports in the middle of an old notebook aren't waited for, and may be missing from the range.
 - **A surprise** is an observation under 12 hours old that's at least 1 magnitude outside the star's range over the last 30 days. It opens a case, for an outburst or a fade.
 - **Three observers at a time are asked,** if it's dark for them, the star is 20° up and their equipment reaches it. A reply, or 45 minutes without one, brings in the next.

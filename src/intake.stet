@@ -4,6 +4,7 @@ import printf
 import tasks
 import ./desk
 import ./folders { Folders }
+import ./lane { Lane }
 import ./policy
 import ./report { Report }
 import ./roster { Roster }
@@ -36,60 +37,59 @@ fn Job.found_in(self) -> Listing {
 
 pub type Intake {
   layout: Folders,
-  lanes: Map<Urgency, Deque<Job>>,
+  lanes: Map<Urgency, Lane<Job>>,
   queued: Set<Text> = Set(),      // The names in the inbox that are already in a lane.
   unreadable: Set<Text> = Set(),  // The names in the inbox that we've already complained about.
   last_listing: Listing = 0,
   next_listing: MonotonicTime,
-  held: List<Scan> = [],       // Uploads with tonight's reports, which wait for the recent ones.
-  finished: Batch = Batch {},  // The other uploads that have been read.
+  held: List<Scan> = [],      // Uploads with tonight's reports, which wait for the recent ones.
+  finished: List<Scan> = [],  // The other uploads that have been read.
 }
 
 // How many pieces a round reads from a lane, which is all that tonight's uploads have to wait for.
 fn Intake.turns(self, urgency: Urgency) -> Int {
-  waiting = @lanes[urgency].size
   match urgency {
-    :tonight => waiting
-    :recent => min(waiting, 100)
+    // A held report may be waiting for either lane, so a crowd in one mustn't slow the other.
+    :tonight | :recent => min(@lanes[:tonight].size() + @lanes[:recent].size(), 100)
     // Tonight's reports can take many rounds, and wait for these in each of them.
-    :old => min(waiting, if @is_tonight_waiting() { 1 } else { 8 })
+    :old => min(@lanes[:old].size(), if @is_tonight_waiting() { 1 } else { 8 })
   }
 }
 
 fn Intake.is_tonight_waiting(self) -> Bool {
-  @lanes[:tonight].size > 0 or (@held.size > 0 and @lanes[:recent].size > 0)
+  @lanes[:tonight].size() > 0 or (@held.size > 0 and @lanes[:recent].size() > 0)
 }
 
 // Begins with the uploads that an earlier run took and didn't begin to archive. They count as
 // part of the first listing, since that run may have left earlier ones in the inbox.
 pub fn Intake.resume(layout: Folders) -> Intake {
-  var lanes = Map.of(Urgency.all, urgency => (urgency, Deque<Job>()))
-  for name in io.list_names(layout.screening()) {
+  var lanes = Map.of(Urgency.all, urgency => (urgency, Lane<Job>.new()))
+  for name in reverse io.list_names(layout.screening()) {
     urgency = triage.urgency_of(io.open("{layout.screening()}/{name}"), Clock.now())
-    lanes[urgency].push_back(:read(Scan.new(layout, name, found_in: 1)))
+    lanes[urgency].add(:read(Scan.new(layout, name, found_in: 1)))
   }
 
   Intake { layout, lanes, next_listing: Clock.monotonic() }
 }
 
-pub fn Intake.is_idle(self) -> Bool { @lanes.all((_, lane) => lane.is_empty()) }
+pub fn Intake.is_idle(self) -> Bool { @lanes.all((_, jobs) => jobs.size() == 0) }
 
-// Looks at what has arrived, and reads one piece of each of tonight's uploads and of some others.
-// So tonight's never wait for a long notebook to be read, or for a great many short ones. Returns
-// the uploads that are ready for the desk.
+// Looks at what has arrived, and reads some pieces from each lane. So tonight's uploads never wait
+// for a long notebook to be read, or for a great many short ones. Returns the uploads that are
+// ready for the desk.
 pub fn Intake.next_round(edit self, listed: Roster) -> Batch {
   // New arrivals go to the front, so that a backlog doesn't leave them in the inbox, where the next
   // upload of the same name would replace them.
   for name in reverse @new_arrivals() {
     urgency = @glance_at(name) else continue
     @queued.add(name)
-    @lanes[urgency].push_front(:take_from_inbox(name, @last_listing))
+    @lanes[urgency].add(:take_from_inbox(name, @last_listing))
   }
 
   for urgency in Urgency.all {
     for _ in 0..@turns(urgency) {
       scan = @take_turn(urgency, listed) else continue
-      if scan.has_tonights { @held.push(scan) } else { @finished.add(scan) }
+      if scan.has_tonights { @held.push(scan) } else { @finished.push(scan) }
     }
   }
 
@@ -106,15 +106,25 @@ fn Intake.release(edit self) -> Batch {
   }
 
   // The desk saves all of its history after each batch, so it gets a backlog in as few as we can.
-  if not batch.uploads.is_empty() or @is_idle() { batch.append(replace(edit @finished, Batch {})) }
+  if not batch.uploads.is_empty() or @has_read_backlog() {
+    for scan in replace(edit @finished, []) { batch.add(scan) }
+  }
+
   batch
+}
+
+// Whether all that's left to read was found after the first finished upload.
+fn Intake.has_read_backlog(self) -> Bool {
+  first = @finished.first() else return false
+  not @lanes.any((_, jobs) => jobs.any(job => job.found_in() <= first.found_in))
 }
 
 // Up to this listing, every upload from the last 30 days has been read.
 fn Intake.last_complete_listing(self) -> Listing {
   var complete = @last_listing
   for urgency in [Urgency.tonight, :recent] {
-    for job in @lanes[urgency] { complete = min(complete, job.found_in() - 1) }
+    oldest = @lanes[urgency].map(job => job.found_in()).min() else continue
+    complete = min(complete, oldest - 1)
   }
 
   complete
@@ -142,7 +152,7 @@ fn Intake.glance_at(edit self, name: Str) -> Urgency? {
 
 // Reads a piece of the lane's next upload, and returns that upload if it has ended.
 fn Intake.take_turn(edit self, urgency: Urgency, listed: Roster) -> Scan? {
-  var scan = match try @lanes[urgency].pop_front() {
+  var scan = match try @lanes[urgency].pop() {
     :take_from_inbox(name, found_in) => try @take_from_inbox(name, found_in)
     :read(begun) => begun
   }
@@ -150,7 +160,7 @@ fn Intake.take_turn(edit self, urgency: Urgency, listed: Roster) -> Scan? {
   scan.read_piece(listed)
   if scan.source.is_finished { return scan }
 
-  @lanes[urgency].push_back(:read(scan))
+  @lanes[urgency].put_back(:read(scan))
   none
 }
 
@@ -217,9 +227,4 @@ fn Batch.add(edit self, take scan: Scan) {
 
   @uploads.push(scan.source.name)
   @reports.append(scan.reports)
-}
-
-fn Batch.append(edit self, take other: Batch) {
-  @uploads.append(other.uploads)
-  @reports.append(other.reports)
 }

@@ -127,7 +127,7 @@ test "old notebooks make way for a recent upload that tonight's is waiting for" 
 test "all of tonight's short uploads are screened together, so that no reply is late" {
   var intake = start()
   send_many(110, "inbox", sighting("ann", Clock.now(), "10").line())
-  expect intake.next_round(network("")).reports.size == 110
+  expect intake.finish().map(batch => batch.reports.size) == [110]
 }
 
 test "a notebook that's withdrawn or locked while it waits doesn't stop the others" {
@@ -263,7 +263,9 @@ fn Intake.flood(edit self, rounds: Int, age: Duration) -> Batch {
     line = sighting("ann", Clock.now() - age, "9").line()
     count = if age <= 720h { 100 } else { 8 }
     for number in 0..count { Fs.write_file("net/inbox/{round}-{number}.csv", line) }
-    passed_on.append(@next_round(network("")))
+    batch = @next_round(network(""))
+    passed_on.uploads.append(batch.uploads)
+    passed_on.reports.append(batch.reports)
   }
 
   passed_on
