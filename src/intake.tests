@@ -288,3 +288,11 @@ test "every kind of upload reaches the desk, whatever kind keeps arriving after 
   expect passed_on.uploads.count(name => name.ends_with("-first.csv")) == 1
   expect sent.all(report => Clock.now() - report.at > 720h or passed_on.reports.has(report))
 }
+
+test "tonight's upload waits for an earlier one that the same listing missed" {
+  var intake = start()
+  week = send_kind("week", :last_week)
+  fresh = send_kind("tonight", :sighting)
+  Fs.list.answer_next(:ok(["tonight.csv"]))
+  expect intake.next_round(network("")).reports == fresh + week
+}
