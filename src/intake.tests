@@ -237,15 +237,25 @@ fn Auditor.run_round(edit self, edit intake: Intake) {
 }
 
 type Initial = a | m | z
-type Event = upload(Initial, Kind, Pieces) | round | restart
+type Event = upload(Initial, Kind, Pieces) | round(missed: Initial?) | restart
 type Events = List<Event> where it.size <= 12
 
 test "no fresh report is screened before the recent uploads that were waiting" (events: Events) {
-  var intake = start(), auditor = Auditor {}
+  var intake = start(), auditor = Auditor {}, known = List<Text>()
   for number, event in events {
     match event {
       :upload(initial, kind, pieces) => auditor.note(send_kind("{initial}{number}", kind, pieces))
-      :round => auditor.run_round(edit intake)
+      :round(missed) => {
+        // A listing may miss any upload that arrives while it's being made.
+        if missed is some(initial) {
+          names = io.list_names(layout().inbox())
+          seen = names.filter(name => known.has(name) or not name.starts_with(initial.name))
+          Fs.list.answer_next(:ok(seen))
+        }
+
+        auditor.run_round(edit intake)
+        known = io.list_names(layout().inbox())
+      }
       :restart => intake = start()
     }
   }
