@@ -16,6 +16,7 @@ import ./upload { Upload }
 pub data Batch { uploads: List<Text> = [], reports: List<Report> = [] }
 
 // The listings of the inbox are numbered, and each upload has the number of the one that found it.
+// That's 0 if an earlier run found it.
 type Listing = Int
 
 type Scan {
@@ -60,30 +61,28 @@ fn Intake.is_tonight_waiting(self) -> Bool {
   @lanes[:tonight].size() > 0 or (@held.size > 0 and @lanes[:recent].size() > 0)
 }
 
-// Begins with the uploads that an earlier run took and didn't begin to archive. They count as
-// part of the first listing, since that run may have left earlier ones in the inbox.
+// Begins with the uploads that an earlier run took and didn't begin to archive.
 pub fn Intake.resume(layout: Folders) -> Intake {
   var lanes = Map.of(Urgency.all, urgency => (urgency, Lane<Job>.new()))
   for name in reverse io.list_names(layout.screening()) {
     urgency = triage.urgency_of(io.open("{layout.screening()}/{name}"), Clock.now())
-    lanes[urgency].add(:read(Scan.new(layout, name, found_in: 1)))
+    lanes[urgency].add(:read(Scan.new(layout, name, found_in: 0)))
   }
 
   Intake { layout, lanes, next_listing: Clock.monotonic() }
 }
 
-pub fn Intake.is_idle(self) -> Bool { @lanes.all((_, jobs) => jobs.size() == 0) }
+pub fn Intake.is_idle(self) -> Bool { @has_read_all() and @held.is_empty() }
+
+fn Intake.has_read_all(self) -> Bool { @lanes.all((_, jobs) => jobs.size() == 0) }
 
 // Looks at what has arrived, and reads some pieces from each lane. So tonight's uploads never wait
 // for a long notebook to be read, or for a great many short ones. Returns the uploads that are
 // ready for the desk.
 pub fn Intake.next_round(edit self, listed: Roster) -> Batch {
-  // New arrivals go to the front, so that a backlog doesn't leave them in the inbox, where the next
-  // upload of the same name would replace them.
-  for name in reverse @new_arrivals() {
-    urgency = @glance_at(name) else continue
-    @queued.add(name)
-    @lanes[urgency].add(:take_from_inbox(name, @last_listing))
+  if Clock.monotonic() >= @next_listing or @has_read_all() {
+    // Tonight's reports wait for the listing after their own, so that's made at once.
+    if @queue_arrivals() { _ = @queue_arrivals() }
   }
 
   for urgency in Urgency.all {
@@ -97,19 +96,22 @@ pub fn Intake.next_round(edit self, listed: Roster) -> Batch {
 }
 
 // Tonight's reports are compared with the range only once, so they're held until every upload from
-// the last 30 days that was found with them, or before them, has been read.
+// the last 30 days that was there before them has been read. A listing can miss an upload that
+// arrives while it's being made, and still show a later one, so that takes the next listing too.
 fn Intake.release(edit self) -> Batch {
   complete = @last_complete_listing()
   var batch = Batch {}
   for scan in replace(edit @held, []) {
-    if scan.found_in <= complete { batch.add(scan) } else { @held.push(scan) }
+    if scan.found_in < complete { batch.add(scan) } else { @held.push(scan) }
   }
 
   // The desk saves all of its history after each batch, so it gets a backlog in as few as we can.
-  if not batch.uploads.is_empty() or @has_read_backlog() {
-    for scan in replace(edit @finished, []) { batch.add(scan) }
-  }
+  if batch.uploads.is_empty() and not @has_read_backlog() { return batch }
 
+  for scan in replace(edit @finished, []) { batch.add(scan) }
+
+  // The range may need the earlier nights of an upload that's still held.
+  for edit scan in @held { batch.reports.append(scan.take_history()) }
   batch
 }
 
@@ -130,10 +132,23 @@ fn Intake.last_complete_listing(self) -> Listing {
   complete
 }
 
+// Lists the inbox, and returns whether that added any uploads to the lanes.
+fn Intake.queue_arrivals(edit self) -> Bool {
+  queued_before = @queued.size
+
+  // New arrivals go to the front, so that a backlog doesn't leave them in the inbox, where the next
+  // upload of the same name would replace them.
+  for name in reverse @new_arrivals() {
+    urgency = @glance_at(name) else continue
+    @queued.add(name)
+    @lanes[urgency].add(:take_from_inbox(name, @last_listing))
+  }
+
+  @queued.size > queued_before
+}
+
 fn Intake.new_arrivals(edit self) -> List<Text> {
   started = Clock.monotonic()
-  if started < @next_listing and not @is_idle() { return [] }
-
   @last_listing += 1
   names = io.list_names(@layout.inbox()).filter(name => not @queued.has(name) and is_upload(name))
 
@@ -218,6 +233,14 @@ fn Scan.read_piece(edit self, listed: Roster) {
     if policy.is_in_window(found.at, now) { @has_tonights = true }
     if desk.is_worth_screening(found, listed, now) { @reports.push(found) }
   })
+}
+
+// Removes and returns the reports that are too old to be compared with the range.
+fn Scan.take_history(edit self) -> List<Report> {
+  now = Clock.now()
+  history = @reports.filter(sent => now - sent.at > policy.fresh_for)
+  @reports.retain(sent => now - sent.at <= policy.fresh_for)
+  history
 }
 
 fn Batch.add(edit self, take scan: Scan) {

@@ -306,3 +306,23 @@ test "tonight's upload waits for an earlier one that the same listing missed" {
   Fs.list.answer_next(:ok(["tonight.csv"]))
   expect intake.next_round(network("")).reports == fresh + week
 }
+
+test "an upload's earlier nights can go ahead of its own sighting, which waits for more" {
+  var intake = start()
+  diary = send_kind("diary", :diary)
+  fresh = send_kind("tonight", :sighting)
+  Fs.list.answer_next(:ok(["tonight.csv"]))
+  first = intake.next_round(network(""))
+  expect first.reports == fresh + [diary[1]] and first.uploads.size == 1 and not intake.is_idle()
+
+  week = send_kind("week", :last_week)
+  expect intake.next_round(network("")).reports == [diary[0]] + week and intake.is_idle()
+}
+
+test "tonight's upload doesn't wait for a recent one that arrives later" {
+  var intake = start()
+  expected = send_kind("tonight", :sighting) + send_kind("week", :last_week, pieces: 2)
+  expect intake.next_round(network("")) == Batch {}
+  _ = send_kind("later", each(:last_week, :diary), pieces: 3)
+  expect intake.next_round(network("")).reports == expected and not intake.is_idle()
+}

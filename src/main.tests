@@ -274,3 +274,16 @@ test "tonight's pair is compared with last week's reports, at the end of a backl
     expect archived().size == others + 5 and Set.of(archived()).size == others + 5
   })
 }
+
+test "whatever stops the worker, tonight's pair is still compared with last week's reports"
+    with scenarios {
+  with_network(() => {
+    upload("tonight", lines("gus 10, ann 10.1"))
+    padding = "{" ".repeat(140_000)}\n".repeat(2)
+    upload("week", lines("bob 10", age: 120h) + padding + lines("cy 10, dee 10", age: 120h))
+    simulate(() => { _ = run_command("net --once") })
+
+    run_once()
+    expect outbox().is_empty() and archived().size == 5
+  })
+}
