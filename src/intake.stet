@@ -106,7 +106,7 @@ fn Intake.release(edit self) -> Batch {
   }
 
   // The desk saves all of its history after each batch, so it gets a backlog in as few as we can.
-  if batch.uploads.is_empty() and not @has_read_backlog() { return batch }
+  if batch.uploads.is_empty() and not @is_backlog_due() { return batch }
 
   for scan in replace(edit @finished, []) { batch.add(scan) }
 
@@ -115,8 +115,11 @@ fn Intake.release(edit self) -> Batch {
   batch
 }
 
-// Whether all that's left to read was found after the first finished upload.
-fn Intake.has_read_backlog(self) -> Bool {
+// Whether the finished uploads should go by themselves: there are none of tonight's to go with, and
+// all that's left to read was found after the first of them.
+fn Intake.is_backlog_due(self) -> Bool {
+  if @held.size > 0 or @lanes[:tonight].size() > 0 { return false }
+
   first = @finished.first() else return false
   not @lanes.any((_, jobs) => jobs.any(job => job.found_in() <= first.found_in))
 }

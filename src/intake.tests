@@ -326,3 +326,13 @@ test "tonight's upload doesn't wait for a recent one that arrives later" {
   _ = send_kind("later", each(:last_week, :diary), pieces: 3)
   expect intake.next_round(network("")).reports == expected and not intake.is_idle()
 }
+
+// Each batch brings a review, which would ask somebody else in place of the one who has replied.
+test "a notebook that was left by the last run doesn't reach the desk ahead of a held reply" {
+  layout().prepare()
+  send_many(1, "work/screening", notebook_line)
+  _ = send_kind("reply", :sighting, pieces: each(1, 2)) + send_kind("week", :last_week, pieces: 3)
+
+  var intake = start()
+  expect intake.finish().map(batch => batch.uploads.size) == [3]
+}
