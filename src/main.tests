@@ -25,14 +25,17 @@ fn lines(list: Str, age: Duration = 0s) -> Text {
 
 fn upload(name: Str, contents: Str) { write_file("net/inbox/{name}.csv", contents) }
 
-fn outbox() -> List<Text> {
-  var summaries = List<Text>()
-  while read_file("net/outbox/{(summaries.size + 1).zero_pad(9)}.json") is some(text) {
-    sent = json.try_decode<Notice>(text) else panic("a notice is damaged")
-    summaries.push(sent.summary().trim_prefix("case 1 (Z CAM outburst): "))
+fn notices() -> List<Notice> {
+  var given = List<Notice>()
+  while read_file("net/outbox/{(given.size + 1).zero_pad(9)}.json") is some(text) {
+    given.push(json.try_decode<Notice>(text) else panic("a notice is damaged"))
   }
 
-  summaries
+  given
+}
+
+fn outbox() -> List<Text> {
+  notices().map(sent => copy sent.summary().trim_prefix("case 1 (Z CAM outburst): "))
 }
 
 fn archived() -> List<Text> {
@@ -238,7 +241,7 @@ fn with_english_network(scene: fn()) {
 
   files = [("net/stars.csv", stars.bytes), ("net/observers.csv", observers.bytes)]
   scenarios.run(main, autostart: false, files: files, () => {
-    move_clock(samples.tonight - Clock.now())
+    move_clock(samples.tonight - Clock.now().round_down(1s))
     scene()
   })
 }
@@ -285,5 +288,59 @@ test "whatever stops the worker, tonight's pair is still compared with last week
 
     run_once()
     expect outbox().is_empty() and archived().size == 5
+  })
+}
+
+// Returns the notices in full, with the surprise that each request quotes.
+fn outbox_in_full() -> List<Text> {
+  notices().map(sent => {
+    quoted = if sent is :request(request) { " about {request.surprise.line()}" } else { "" }
+    sent.summary() + quoted
+  })
+}
+
+fn fade_requests(codes: Str, surprise: Str) -> List<Text> {
+  codes.words().map(code => "case 1 (Z CAM fade): asked {code} about {surprise.trim()}")
+}
+
+test "a slip that nobody could check doesn't stop the requests about a fade" with scenarios {
+  with_english_network(() => {
+    (fade, slip) = (lines("gus 15.0", age: 10m), lines("hal 25.0", age: 5m))
+    upload("tonight", fade + slip)
+    run_once()
+    expect outbox_in_full() == fade_requests("ANN BOB CY", fade) and archived() == [fade, slip]
+  })
+}
+
+test "a fade that's sent after a slip is asked about, though it's dated earlier" with scenarios {
+  with_english_network(() => {
+    (fade, slip) = (lines("gus 15.0", age: 10m), lines("hal 25.0", age: 5m))
+    upload("hal", slip)
+    run_once()
+    expect outbox().is_empty() and archived() == [slip]
+
+    upload("gus", fade)
+    run_once()
+    expect outbox_in_full() == fade_requests("ANN BOB CY", fade) and archived() == [slip, fade]
+  })
+}
+
+test "two measurements that are out of everybody's reach are still announced" with scenarios {
+  with_english_network(() => {
+    sent = lines("gus 15.0", age: 10m) + lines("hal 19.0", age: 5m) + lines("ivy 19.2", age: 2m)
+    upload("tonight", sent)
+    run_once()
+    expect outbox() == ["case 1 (Z CAM fade): confirmed by HAL at 19 and IVY at 19.2"]
+    expect archived().join("") == sent
+  })
+}
+
+test "a surprise is in reach up to half a magnitude short of the best equipment" with scenarios {
+  with_english_network(() => {
+    deepest = lines("hal 15.5", age: 5m)
+    sent = lines("gus 14.9", age: 10m) + deepest + lines("ivy <15.501", age: 2m)
+    upload("tonight", sent)
+    run_once()
+    expect outbox_in_full() == fade_requests("CY", deepest) and archived().join("") == sent
   })
 }
