@@ -89,6 +89,12 @@ pub fn expected_magnitude(surprise: Report) -> Magnitude {
   }
 }
 
+// Whether anybody's equipment could check the surprise, whatever their sky or their allowance.
+pub spec fn can_be_checked(surprise: Report, observers: [Observer]) -> Bool {
+  surprise.reading is :measured(magnitude) | :fainter_than(magnitude)
+    and any observer in observers { observer.reach - magnitude >= 0.5 }
+}
+
 pub spec fn is_suitable(
   code: ObserverCode,
   observers: [Observer],

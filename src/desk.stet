@@ -74,6 +74,13 @@ fn Desk.receive(edit self, reports: [Report], listed: Roster, now: Moment) {
 
   claim repeats_no_case(old self, self, now)
 
+  // Whatever is reported, a case that somebody's equipment could check remains one.
+  claim every topic, was in old @cases {
+    if cases.can_be_checked(was.surprise, listed.observers) {
+      @cases.get(topic) is some(case) and cases.can_be_checked(case.surprise, listed.observers)
+    }
+  }
+
   // Every report of a listed star is kept for 30 days, and none is made up.
   claim every report in reports {
     if listed.stars.has(report.star) and -5m <= now - report.at <= 720h { holds(@history, report) }

@@ -78,6 +78,13 @@ fn Model.receive(edit self, upload: [Report]) {
   }
 }
 
+// Being in reach counts first, and then being later.
+fn Model.rank(self, surprise: Report) -> (Bool, Moment) {
+  is_in_reach = depth(surprise) is some(seen)
+    and @listed.observers.any(observer => observer.reach >= seen + 0.5)
+  (is_in_reach, surprise.at)
+}
+
 fn Model.screen(edit self, report: Report, kind: Direction, range: Range) {
   sign = if kind is :outburst { measurement(report) } else { depth(report) }
   is_surprise = sign is some(seen) and beyond(range, kind, seen) >= 1
@@ -86,10 +93,9 @@ fn Model.screen(edit self, report: Report, kind: Direction, range: Range) {
   })
 
   if @open.find_where(case => case.surprise.star == report.star and case.kind == kind) is some(at) {
+    takes_over = is_surprise and @rank(report) > @rank(@open[at].surprise)
     edit case = @open[at]
-    if is_surprise and report.at > case.surprise.at {
-      case = OpenCase { ..case, surprise: report, range }
-    }
+    if takes_over { case = OpenCase { ..case, surprise: report, range } }
 
     for edit request in @asked {
       if request.case == case.number and request.code == report.observer {
@@ -227,8 +233,9 @@ const people: List<Text> = ["ann", "bob", "cy", "dee", "eve", "fay", "ivy"]
 const star_names: List<Text> = ["Z Cam", "Z Cam", "U Gem", "U Gem", "VW Hyi", "VW Hyi", "T CrB"]
 
 // Magnitudes come in halves and times in round numbers, so that they often fall on a limit.
+// Nobody's equipment can check one that's over 15.5.
 fn random_report(edit rng: random.Rng, now: Moment) -> Report {
-  halves = if rng.below(2) == 0 { 25 + rng.below(2) } else { 19 + rng.below(13) }
+  halves = if rng.below(2) == 0 { 25 + rng.below(2) } else { 19 + rng.below(15) }
   magnitude = "{halves / 2}.{halves % 2 * 5}0{Int(rng.below(8) == 0)}"
   reading = match rng.below(8) {
     0 => "unable"
