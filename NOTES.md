@@ -7,7 +7,6 @@
 - **How do requests reach people?** The spec names no channel, so they're files in an outbox, for a mailer to take.
 - **Should an outburst count toward the range?** It does, so a star like Z Cam that bursts again within 30 days is no surprise unless it's 1 magnitude brighter. Leaving announced events out of the range would announce each one.
 - **Should two mild measurements confirm a surprise?** They don't, if both are under 1 magnitude outside the range, since one person's slip would then be announced. So a marginal event can lapse.
-- **Which surprise should choose the equipment?** The latest does. So a slip such as 24.5 for 14.5 stops a real fade's requests until the next surprise. Going by the mildest would ask people who may see nothing.
 - **May a sighting in a notebook wait a second or two?** An upload is screened whole, and only its ends decide its turn. One in the middle of a file took 2 s, behind 10 million lines. Finding it sooner would take a second pass over every upload.
 - **Should a case outlast a wrong clock?** It lapses if the worker's clock is set back to over 5 minutes before its surprise. It could wait for the clock instead.
 
@@ -16,10 +15,11 @@
 2. "Too faint to see" is only a limit. It's never taken for a measurement.
 3. An old observation never gets anybody asked to look.
 4. Nobody gets more requests in a night than their allowance.
-5. I'm only asked to look when it's dark here, the star is up, and my equipment can reach it.
+5. I'm only asked to look when it's dark here, the star is up, and my equipment reaches the surprise that the request quotes.
 6. One surprise opens one case, however many people report it, and it's announced at most once.
 7. Every report is archived exactly once, even after a crash.
 8. Tonight's report is never judged without the recent uploads that were already waiting, and it still goes ahead of old notebooks.
+9. A reading that nobody's equipment could check never stops the requests about one that somebody's could. It takes a second observer's report to end that case.
 
 ## Other rules
 ### Reports
@@ -38,7 +38,9 @@
 - With measurements from fewer than three observers, the listed range is used, widened by whatever two observers reached.
 - A report is compared with the range once, when it arrives. History that comes later opens no case.
 - A limit at least 1 magnitude fainter than the range opens a case for a fade.
-- A star can have one open case in each direction. A later surprise joins it, and restarts its 24 hours.
+- A star can have one open case in each direction. When another surprise replaces the case's own, the case takes the range that it was compared with. In a tie, the case keeps the one that it has.
+- A surprise that's out of reach still opens a case, counts as a reply, and can be half of an announcement. A limit's reach goes by its number.
+- Reach is judged by the list that's in use when a surprise is screened. So editing the list doesn't change a case's surprise until the next one comes.
 - After an announcement, the star gets no new case in that direction for 7 days.
 
 ### Requests and outcomes
@@ -47,7 +49,7 @@
 - Any new, fresh report of the star from someone who was asked is their reply.
 - A surprise has to be under 12 hours old when it's screened. Its case may go on asking until it's 24 hours old.
 - Equipment has to reach 0.5 magnitudes fainter than the surprise.
-- Nobody is asked about a case twice in 24 hours, or if they've reported on the star since its latest surprise.
+- Nobody is asked about a case twice in 24 hours, or if they've reported on the star since the case's surprise.
 - Those with the fewest requests tonight are asked first, in the list's order, and the oldest case chooses first. If nobody suits, the case waits.
 - An observer's allowance is renewed in the middle of their daylight.
 - A request that a crash held up is dropped if its `reply_by` or its night has passed, or its observer may no longer be asked. That leaves a gap in the outbox's numbers, and it still counts as asked.

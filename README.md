@@ -29,9 +29,10 @@ An upload has lines of `observer,star,time,reading`. A time looks like `2027-01-
 - **Tonight's reports wait for the last 30 days' uploads** that were already there when theirs was found, however many or long those are, so that the range is right. Uploads that keep arriving can slow them, but can't put them off for ever.
 - **They go ahead of older notebooks,** however many are waiting. The worker tells uploads apart by the times in each file's first and last 8 KB, or 200 lines or so. So recent reports in the middle of an old notebook aren't waited for, and may be missing from the range.
 - **A surprise** is an observation under 12 hours old that's at least 1 magnitude outside the star's range over the last 30 days. It opens a case, for an outburst or a fade.
-- **Three observers at a time are asked,** if it's dark for them, the star is 20° up and their equipment reaches it. A reply, or 45 minutes without one, brings in the next.
+- **A case's surprise** is the one that its requests quote. It's the latest that's *in reach*, or failing that the latest. In reach means that some listed observer's equipment goes 0.5 magnitudes fainter, whatever their sky or allowance. So a slip such as 25.0 doesn't displace a real 15.0. A slip that's in reach can't be told from the truth, so it still chooses the equipment.
+- **Three observers at a time are asked,** if it's dark for them, the star is 20° up and their equipment reaches the surprise. A reply, or 45 minutes without one, brings in the next.
 - **An announcement** needs two observers' measurements from the last 24 hours, within 0.5 magnitudes of each other, and at least one of them 1 magnitude outside the range.
-- **A case lapses** when two observers have since seen nothing unusual, or 24 hours after its latest surprise.
+- **A case lapses** when two observers have since seen nothing unusual, or 24 hours after its surprise's date.
 
 The numbers are in src/policy.stet, and NOTES.md has the finer rules.
 
@@ -39,6 +40,7 @@ The numbers are in src/policy.stet, and NOTES.md has the finer rules.
 These are proved of the desk, the code that makes the decisions, for every call that returns:
 - **An announcement** rests on two reported measurements, never limits, of the star that it names. They're by different observers, within 0.5 magnitudes of each other, and dated in the last 24 hours or at most 5 minutes ahead. Both are at least 0.5 magnitudes outside the case's range, in the direction that's announced, and one is at least 1 magnitude outside it.
 - **No surprise is missed.** The desk keeps each report of a listed star for 30 days from its date, unless that's over 5 minutes ahead. A new one that's under 12 hours old and 1 magnitude outside the range opens or joins a case, except in the 7 days after an announcement of that star and direction. A limit is never taken as a sign of an outburst.
+- **A surprise that's out of reach never displaces one that's in reach.** A case keeps its surprise and its range, except for a surprise that's in reach when its own isn't, or a later one when both or neither are. And no new, fresh surprise is passed over that would win in that way.
 - **Every notice that's due is given.** At each review, a case lapses if its surprise is out of the window. Otherwise it's announced if any two measurements would do, and failing that, it lapses if two observers have since seen nothing unusual. A case that stays open asks until three replies are awaited, or nobody is left who may be asked.
 - **A case ends once.** After its announcement or lapse, no later review mentions it. One that has run out of time lapses before any new report is screened. A star has one open case in each direction, and gets no new one there for 7 days after an announcement.
 - **Old observations** change no case when they're received, if they're over 12 hours old. Mixed with fresh ones, they never become a case's surprise. Every request is about an open case's surprise.

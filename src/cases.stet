@@ -5,14 +5,14 @@ import ./evidence { Confirmation }
 import ./policy
 import ./range { Direction, Range }
 import ./report { Magnitude, ObserverCode, Report }
-import ./roster { Observer, Star }
+import ./roster { Observer, Roster, Star }
 
 data Request { observer: ObserverCode, at: Moment, is_answered: Bool = false }
 
 pub type Case {
   pub readonly number: Int,
   pub readonly direction: Direction,
-  pub readonly surprise: Report,  // The latest one, if several have been reported.
+  pub readonly surprise: Report,  // The latest one that's in reach, or failing that the latest.
   pub readonly range: Range,      // What it was compared with.
   requests: List<Request> = [],
 }
@@ -26,16 +26,21 @@ pub fn Case.new(number: Int, direction: Direction, surprise: Report, range: Rang
   Case { number, direction, surprise, range }
 }
 
-// A later surprise gets a whole window of its own, even if the first one was a slip.
-pub fn Case.join(edit self, surprise: Report, range: Range) {
+// A later surprise gets a whole window of its own, even if the first one was a slip. But the case's
+// surprise chooses the equipment, so one that's in reach is kept over one that isn't.
+pub fn Case.join(edit self, surprise: Report, range: Range, listed: Roster) {
   // The range is always the one that the case's surprise was compared with.
-  claim if surprise.at > old @surprise.at {
+  claim if outranks(surprise, old @surprise, listed.observers) {
     @surprise == surprise and @range == range
   } else {
     self == old self
   }
 
-  if surprise.at > @surprise.at { (@surprise, @range) = (surprise, range) }
+  is_in_reach = listed.reaches(expected_magnitude(surprise))
+  was_in_reach = listed.reaches(expected_magnitude(@surprise))
+  if (is_in_reach, surprise.at) > (was_in_reach, @surprise.at) {
+    (@surprise, @range) = (surprise, range)
+  }
 }
 
 pub fn Case.note_reply(edit self, observer: ObserverCode) {
@@ -93,6 +98,15 @@ pub fn expected_magnitude(surprise: Report) -> Magnitude {
 pub spec fn can_be_checked(surprise: Report, observers: [Observer]) -> Bool {
   surprise.reading is :measured(magnitude) | :fainter_than(magnitude)
     and any observer in observers { observer.reach - magnitude >= 0.5 }
+}
+
+// Whether a case should rest on the one surprise rather than the other.
+pub spec fn outranks(one: Report, other: Report, observers: [Observer]) -> Bool {
+  match (can_be_checked(one, observers), can_be_checked(other, observers)) {
+    (false, true) => false
+    (true, false) => true
+    else => one.at > other.at
+  }
 }
 
 pub spec fn is_suitable(

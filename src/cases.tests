@@ -51,7 +51,29 @@ test "a case is confirmed, refuted or runs out of time" {
 
 test "a later surprise keeps the case open, and an earlier one doesn't shorten it" {
   var case = anns_case()
-  case.join(sighting("bob", tonight + 23h, "8"), usual)
-  case.join(sighting("cy", tonight + 20h, "9"), usual)
+  case.join(sighting("bob", tonight + 23h, "8"), usual, network("ann"))
+  case.join(sighting("cy", tonight + 20h, "9"), usual, network("ann"))
   expect case.outcome([], tonight + 47h) is none and expected_magnitude(case.surprise) == 8
+}
+
+// Whether Hal's surprise replaces Gus's, in a network that can check down to 14.5 if it has anyone.
+fn replaces(codes: Str, first: Str, second: Str, later_by: Duration) -> Bool {
+  var case = Case.new(1, :fade, sighting("gus", tonight, first), usual)
+  narrower = Range { ..usual, faintest: 13 }
+  case.join(sighting("hal", tonight + later_by, second), narrower, network(codes, allowance: 0))
+  is_replaced = case.surprise.observer == "HAL"
+  expect case.range == if is_replaced { narrower } else { usual }
+  is_replaced
+}
+
+test replaces {
+  "ann", "14.5", "14.501", 1m   => false
+  "ann", "14.5", "<14.501", 1m  => false
+  "ann", "14.501", "<14.5", -1m => true
+  "ann", "14.5", "14", 1m       => true
+  "ann", "14.5", "14", 0m       => false
+  "ann", "24", "25", 1m         => true
+  "ann", "25", "24", 0m         => false
+  "ann", "25", "24", -1m        => false
+  "", "14.5", "25", 1m          => true
 }

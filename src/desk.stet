@@ -73,6 +73,7 @@ fn Desk.receive(edit self, reports: [Report], listed: Roster, now: Moment) {
   claim identical(@ledger, old @ledger) and identical(@announced, old @announced)
 
   claim repeats_no_case(old self, self, now)
+  claim only_trades_up(old @cases, @cases, listed)
 
   // Whatever is reported, a case that somebody's equipment could check remains one.
   claim every topic, was in old @cases {
@@ -198,6 +199,7 @@ fn Desk.screen_all(edit self, fresh: [Report], listed: Roster, now: Moment) {
   claim new_surprises_are_fresh(old @cases, @cases, now)
   claim every report in fresh { @has_cases_for(report, listed, now) }
   claim repeats_no_case(old self, self, now)
+  claim only_trades_up(old @cases, @cases, listed)
 
   var ranges = Map<StarName, Range>()
   for index, report in fresh {
@@ -205,34 +207,39 @@ fn Desk.screen_all(edit self, fresh: [Report], listed: Roster, now: Moment) {
     invariant every done in fresh[..index] { @has_cases_for(done, listed, now) }
     invariant new_surprises_are_fresh(old @cases, @cases, now)
     invariant repeats_no_case(old self, self, now)
+    invariant only_trades_up(old @cases, @cases, listed)
 
     recent = ranges.get_or_insert_by(report.star, () => {
       range.recent_range(@history[report.star], listed.stars[report.star].usual, now)
     })
 
-    @screen(report, :outburst, recent, now)
-    @screen(report, :fade, recent, now)
+    @screen(report, :outburst, recent, listed, now)
+    @screen(report, :fade, recent, listed, now)
   }
 }
 
-fn Desk.screen(edit self, report: Report, direction: Direction, recent: Range, now: Moment) {
-  claim @covers(report, direction, recent, now)
+fn Desk.screen(
+  edit self,
+  report: Report,
+  direction: Direction,
+  recent: Range,
+  listed: Roster,
+  now: Moment,
+) {
+  claim @covers(report, direction, recent, listed, now)
   claim every key, case in @cases {
     case.surprise == report
       or ((old @cases).get(key) is some(was) and was.surprise == case.surprise)
   }
 
-  claim every key, was in old @cases {
-    @cases.get(key) is some(case)
-      and case.number == was.number
-      and case.surprise.at >= was.surprise.at
-  }
+  claim every key, was in old @cases { @cases.get(key)?.number == was.number }
+  claim only_trades_up(old @cases, @cases, listed)
 
   topic = Topic { star: report.star, direction }
   is_surprise = recent.is_surprise(direction, report.reading)
   if edit @cases.get(topic) is some(case) {
     case.note_reply(report.observer)
-    if is_surprise { case.join(report, recent) }
+    if is_surprise { case.join(report, recent, listed) }
   } else if is_surprise and not @was_just_announced(topic, now) {
     @cases_opened += 1
     @cases[topic] = Case.new(@cases_opened, direction, report, recent)

@@ -137,6 +137,20 @@ test "a false fade doesn't hide an outburst" {
   expect bench.hear("bob 10") == "asked CY; asked DEE; asked EVE"
 }
 
+test "a slip that's out of reach is a reply, and doesn't restart the 24 hours" {
+  var bench = Bench {}
+  expect bench.hear("ann 14.5") == first_requests
+  expect bench.wait(10m) == "" and bench.hear("bob 24.5") == "asked EVE"
+  expect bench.wait(24h - 10m) == "" and bench.wait(1s) == "lapsed, unconfirmed"
+}
+
+test "an earlier surprise replaces a slip only if it's fresh, and the 24 hours run from its date" {
+  var bench = Bench {}
+  expect bench.hear("hal 24.5") == "" and bench.hear("ann 14.5", age: 12h + 1s) == ""
+  expect bench.hear("ann 14.5", age: 12h) == first_requests
+  expect bench.wait(12h) == "" and bench.wait(1s) == "lapsed, unconfirmed"
+}
+
 test "a star that isn't listed isn't screened" {
   var bench = Bench {}
   expect bench.submit([sighting("ann", tonight, "1", star: "T CrB")]) == ""

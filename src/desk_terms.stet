@@ -33,7 +33,7 @@ spec fn Desk.range_of(self, star: StarName, listed: Roster, now: Moment) -> Rang
 
 spec fn Desk.has_cases_for(self, report: Report, listed: Roster, now: Moment) -> Bool {
   recent = @range_of(report.star, listed, now) else return false
-  @covers(report, :outburst, recent, now) and @covers(report, :fade, recent, now)
+  @covers(report, :outburst, recent, listed, now) and @covers(report, :fade, recent, listed, now)
 }
 
 spec fn Desk.covers(
@@ -41,12 +41,23 @@ spec fn Desk.covers(
   report: Report,
   direction: Direction,
   recent: Range,
+  listed: Roster,
   now: Moment,
 ) -> Bool {
   topic = Topic { star: report.star, direction }
   not recent.is_surprise(direction, report.reading)
-    or (@cases.get(topic) is some(case) and case.surprise.at >= report.at)
+    or (@cases.get(topic) is some(case)
+      and not cases.outranks(report, case.surprise, listed.observers))
     or (@announced.get(topic) is some(at) and now - at < 168h)
+}
+
+// A case keeps its surprise and its range, unless it takes a surprise that outranks its own.
+spec fn only_trades_up(before: Map<Topic, Case>, after: Map<Topic, Case>, listed: Roster) -> Bool {
+  every topic, was in before {
+    after.get(topic) is some(case)
+      and ((case.surprise, case.range) == (was.surprise, was.range)
+        or cases.outranks(case.surprise, was.surprise, listed.observers))
+  }
 }
 
 spec fn new_surprises_are_fresh(

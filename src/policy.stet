@@ -4,8 +4,8 @@ import ./report { Magnitudes }
 // Only an observation this young can open a case, or count as a reply.
 pub const fresh_for = 12h
 
-// Both of an announcement's measurements have to be this young. A case lapses when its latest
-// surprise no longer is.
+// Both of an announcement's measurements have to be this young. A case lapses when its surprise
+// no longer is.
 pub const window = 24h
 
 // A star's recent range comes from observations this young.

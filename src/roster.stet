@@ -19,14 +19,32 @@ pub data Observer {
   allowance: Size,   // The most requests that they'll take in one night.
 }
 
-pub type Roster { pub stars: Map<StarName, Star>, pub readonly observers: List<Observer> }
+pub type Roster {
+  pub stars: Map<StarName, Star>,
+  pub readonly observers: List<Observer>,
+  best_reach: Magnitude?,
+}
   // Two entries would give one person two allowances.
   claim is_listed_once(@observers)
+  claim every observer in @observers { @best_reach is some(best) and observer.reach <= best }
+  claim @best_reach is none or any observer in @observers { observer.reach == @best_reach }
 
 pub fn Roster.new(take stars: Map<StarName, Star>, take observers: List<Observer>) -> Roster {
   proved require is_listed_once(observers)
 
-  Roster { stars, observers }
+  best_reach = observers.max_by(observer => observer.reach)?.reach
+  Roster { stars, observers, best_reach }
+}
+
+// Whether anybody's equipment could measure a star that's about this bright.
+pub fn Roster.reaches(self, magnitude: Magnitude) -> Bool {
+  claim result == any observer in @observers { observer.reach - magnitude >= 0.5 }
+
+  @best_reach is some(best) and is_deep_enough(best, magnitude)
+}
+
+fn is_deep_enough(reach: Magnitude, magnitude: Magnitude) -> Bool {
+  reach >= magnitude + policy.tolerance
 }
 
 pub spec fn is_listed_once(observers: [Observer]) -> Bool {
@@ -77,7 +95,7 @@ pub fn Observer.suits(self, star: Star, magnitude: Magnitude, now: Moment) -> Bo
   claim result == can_observe(self, star, magnitude, now)
 
   @dark.contains(now)
-    and @reach >= magnitude + policy.tolerance
+    and is_deep_enough(@reach, magnitude)
     and sky.altitude(star.position, @site, now) >= policy.min_altitude
 }
 
