@@ -1,14 +1,8 @@
 # Notes
 
 ## Open questions
-- **The spec gives no numbers.** The ones in src/policy.stet are guesses that suit visual estimates. Are they the ones that the network wants?
-- **Is a fade a surprise?** The title says outburst, and the text says surprise. Both directions open cases, and each notice says which it is.
-- **Who may confirm?** Anyone who reports, listed or not. Observers are told apart only by their codes, so whoever fills the inbox has to vouch for those.
-- **How do requests reach people?** The spec names no channel, so they're files in an outbox, for a mailer to take.
-- **Should an outburst count toward the range?** It does, so a star like Z Cam that bursts again within 30 days is no surprise unless it's 1 magnitude brighter. Leaving announced events out of the range would announce each one.
-- **Should two mild measurements confirm a surprise?** They don't, if both are under 1 magnitude outside the range, since one person's slip would then be announced. So a marginal event can lapse.
-- **May a sighting in a notebook wait a second or two?** An upload is screened whole, and only its ends decide its turn. One in the middle of a file took 2 s, behind 10 million lines. Finding it sooner would take a second pass over every upload.
-- **Should a case outlast a wrong clock?** It lapses if the worker's clock is set back to over 5 minutes before its surprise. It could wait for the clock instead.
+- **Should a reading that's out of reach count against an outburst?** It does, like any faint reading. So a slip of 25.0 and a second observer's 13.0 refute an outburst at 10.0, which ends its requests. The strictest reading of rule 9 would ignore the 25.0, but also a true "<17" from an unlisted telescope.
+- **Should timeouts pause while replies wait for a backlog?** They don't. A reply waits like any of tonight's reports, so if that takes over 30 seconds, its request can time out or its case can lapse meanwhile.
 
 ## Rules that must always hold
 1. Nothing is announced unless two different observers made agreeing measurements within the time window, and one of those is itself surprising.
@@ -23,6 +17,7 @@
 
 ## Other rules
 ### Reports
+- Anyone may report and confirm, listed or not. Observers are told apart only by their codes, and whoever fills the inbox vouches for those.
 - Names are ASCII letters, digits, spaces and `+-._`, and begin with a letter or digit. Case and extra spaces are ignored, so mu Cep and MU Cep need different names, such as miu Cep.
 - A magnitude is from -30 to 30, with at most three decimals. Blank lines and headers are skipped.
 - Lines end with LF or CR LF, and not with CR alone. One that's over 256 KB goes to rejected.txt in parts, and the log counts each part.
@@ -30,11 +25,13 @@
 - A report that's sent twice is archived twice and screened once. A correction doesn't withdraw the report that it corrects.
 - An upload is screened when all of it has been read. Uploads are read side by side, and then archived one at a time.
 - Uploads with a report from the last 24 hours in their first or last 8 KB are read first, then those with one from the last 30 days. A sighting deeper in a file waits for that file's turn.
+- Any upload that has a report from the last 24 hours waits for the recent ones, whichever stars they're about. It may also wait for one that came just after it, but not for a file that has to stay in the inbox.
 - An upload with nothing from the last 24 hours is screened and archived along with the next one that has, or when the backlog that it came in has been read.
 - Hidden files, links, other names, unreadable files and files known to be open for writing stay in the inbox.
 
 ### Ranges and surprises
 - The recent range leaves out the last 24 hours. Each end is the furthest that two different observers reached, and limits count toward the faint end alone.
+- An earlier outburst counts toward the range, so another within 30 days is no surprise unless it's 1 magnitude brighter.
 - With measurements from fewer than three observers, the listed range is used, widened by whatever two observers reached.
 - A report is compared with the range once, when it arrives. History that comes later opens no case.
 - A limit at least 1 magnitude fainter than the range opens a case for a fade.
@@ -57,5 +54,6 @@
 ### Running it
 - The two lists are read at startup. A star that's taken off the list gets no more requests.
 - The inbox is checked every second, and cases at least every 30 seconds.
+- A case lapses if the worker's clock is set back to over 5 minutes before its surprise.
 - After a restart, uploads that were still waiting to be archived are screened again.
 - An upload that was interrupted is taken back out of the archive and filed again. So only move or edit archive.csv and rejected.txt while the worker is stopped and work/filing/ is empty.

@@ -54,7 +54,8 @@ The proofs take the clock, the parsed reports and lists, a star's recent range a
 - **The desk's other choices:** working out the range, that reports are received before the review, that nothing but a surprise opens a case, recording requests and replies on their case, and who is asked first. src/model.tests compares every notice with a plain model's, over random months with three stars and eight observers around the world.
 - **Altitudes, and reading and writing files,** by examples and generated input.
 - **That each report is archived once and each notice is written once,** under simulated kills, power cuts and disk failures. Other tests keep reports and allowances across restarts.
-- **That tonight's uploads go first,** behind one long notebook or thousands of short ones, and that time alone brings a review.
+- **That tonight's reports wait for the recent uploads,** over generated arrivals and restarts, and that a stream of later uploads doesn't put them off.
+- **That they go ahead of old notebooks,** whether one long one or thousands of short ones, and that time alone brings a review.
 
 At startup, the saved state is checked against its checksum and the desk's claims about its data.
 

@@ -151,6 +151,13 @@ test "an earlier surprise replaces a slip only if it's fresh, and the 24 hours r
   expect bench.wait(12h) == "" and bench.wait(1s) == "lapsed, unconfirmed"
 }
 
+test "a reading that's out of reach refutes an outburst only along with another observer's" {
+  var bench = Bench {}
+  expect bench.hear("ann 10") == first_requests
+  expect bench.wait(1m) == "" and bench.hear("hal 25, hal <17") == ""
+  expect bench.hear("bob 13") == "lapsed, refuted"
+}
+
 test "a star that isn't listed isn't screened" {
   var bench = Bench {}
   expect bench.submit([sighting("ann", tonight, "1", star: "T CrB")]) == ""
