@@ -236,6 +236,9 @@ fn Auditor.run_round(edit self, edit intake: Intake) {
   }
 }
 
+// A round that follows soon after another may not list the inbox.
+fn wait_for_listing() { _ = tasks.sleep(1s) }
+
 type Initial = a | m | z
 type Event = upload(Initial, Kind, Pieces) | round(missed: Initial?) | restart
 type Events = List<Event> where it.size <= 12
@@ -248,6 +251,7 @@ test "no fresh report is screened before the recent uploads that were waiting" (
       :round(missed) => {
         // A listing may miss any upload that arrives while it's being made.
         if missed is some(initial) {
+          wait_for_listing()
           names = io.list_names(layout().inbox())
           seen = names.filter(name => known.has(name) or not name.starts_with(initial.name))
           Fs.list.answer_next(:ok(seen))
@@ -260,6 +264,7 @@ test "no fresh report is screened before the recent uploads that were waiting" (
     }
   }
 
+  wait_for_listing()
   auditor.run_round(edit intake)
   while not intake.is_idle() { auditor.run_round(edit intake) }
   expect auditor.screened == Set.of(auditor.sent.filter(report => Clock.now() - report.at <= 720h))
