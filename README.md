@@ -40,7 +40,7 @@ The numbers are in src/policy.stet, and NOTES.md has the finer rules.
 These are proved of the desk, the code that makes the decisions, for every call that returns:
 - **An announcement** rests on two reported measurements, never limits, of the star that it names. They're by different observers, within 0.5 magnitudes of each other, and dated in the last 24 hours or at most 5 minutes ahead. Both are at least 0.5 magnitudes outside the case's range, in the direction that's announced, and one is at least 1 magnitude outside it.
 - **No surprise is missed.** The desk keeps each report of a listed star for 30 days from its date, unless that's over 5 minutes ahead. A new one that's under 12 hours old and 1 magnitude outside the range opens or joins a case, except in the 7 days after an announcement of that star and direction. A limit is never taken as a sign of an outburst.
-- **A surprise that's out of reach never displaces one that's in reach.** A case keeps its surprise and its range, except for a surprise that's in reach when its own isn't, or a later one when both or neither are. And no new, fresh surprise is passed over that would win in that way.
+- **A surprise that's out of reach never displaces one that's in reach.** A case keeps its surprise and its range, except for a surprise that's in reach when its own isn't, or a later one when both or neither are. Outside those 7 days, no new, fresh surprise is passed over that would win in that way.
 - **Every notice that's due is given.** At each review, a case lapses if its surprise is out of the window. Otherwise it's announced if any two measurements would do, and failing that, it lapses if two observers have since seen nothing unusual. A case that stays open asks until three replies are awaited, or nobody is left who may be asked.
 - **A case ends once.** After its announcement or lapse, no later review mentions it. One that has run out of time lapses before any new report is screened. A star has one open case in each direction, and gets no new one there for 7 days after an announcement.
 - **Old observations** change no case when they're received, if they're over 12 hours old. Mixed with fresh ones, they never become a case's surprise. Every request is about an open case's surprise.
@@ -68,4 +68,4 @@ This is how long a fresh pair of measurements took to be announced. None of thes
 | 1,000 of 5,000 lines | 0.04 s | 0.02 s | 4 s |
 | 10,000 of 100 lines | 0.15 s | 0.02 s | 8 s |
 
-The last 30 days' reports cost more, since they're held in memory and saved with each change. With a million of one star, the worker took 490 MB, and a fresh pair took 0.7 s.
+The last 30 days' reports cost more, since they're held in memory and saved with each change. With a million of one star, the worker took 490 MB, and a fresh pair took 0.7 s. A pair that came with that million waited for it to be read, which took 1.2 s as one upload and 5.5 s as 10,000.
