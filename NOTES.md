@@ -1,8 +1,8 @@
 # Notes
 
 ## Open questions
-- **Should a reading that's out of reach count against an outburst?** It does, like any faint reading. So a slip of 25.0 and a second observer's 13.0 refute an outburst at 10.0, which ends its requests. The strictest reading of rule 9 would ignore the 25.0, but also a true "<17" from an unlisted telescope.
-- **Should timeouts pause while replies wait for a backlog?** They don't. A reply waits like any of tonight's reports, so if that takes over 30 seconds, its request can time out or its case can lapse meanwhile.
+- **Should an open case be judged again when its range turns out to be over?** It isn't, since a case keeps its range. Say that all of a star's recent reports are of an outburst at 10, with no event running. The first 13.0 opens a fade, and a second one in a later upload confirms it, though the two together would open none. That event runs until the star is at 10 again, and hides smaller outbursts meanwhile.
+- **Should an event be lost while its sightings wait in the inbox?** It is, since that's decided before new reports are taken in. So a stop of over 7 days ends every event, and one that's still surprising is announced again.
 
 ## Rules that must always hold
 1. Nothing is announced unless two different observers made agreeing measurements within the time window, and one of those is itself surprising.
@@ -13,7 +13,10 @@
 6. One surprise opens one case, however many people report it, and it's announced at most once.
 7. Every report is archived exactly once, even after a crash.
 8. Tonight's report is never judged without the recent uploads that were already waiting, and it still goes ahead of old notebooks.
-9. A reading that nobody's equipment could check never stops the requests about one that somebody's could. It takes a second observer's report to end that case.
+9. A reading that nobody's equipment could check never by itself stops the requests about one that somebody's could. It takes a second observer's report to end that case.
+10. For a star and direction, announcements and endings alternate: each event ends once, before the next is announced, even after a crash.
+11. However late they arrive, reports dated up to an event's end never get it announced again, or get anybody asked about it.
+12. One observer alone can never make an event return, and a limit is never its peak.
 
 ## Other rules
 ### Reports
@@ -31,18 +34,17 @@
 
 ### Ranges and surprises
 - The recent range leaves out the last 24 hours. Each end is the furthest that two different observers reached, and limits count toward the faint end alone.
-- An earlier outburst counts toward the range, so another within 30 days is no surprise unless it's 1 magnitude brighter.
-- With measurements from fewer than three observers, the listed range is used, widened by whatever two observers reached.
+- What's over is left out too, whether or not it was announced. A measurement at least 0.5 magnitudes outside the listed range, or a limit that far on the faint side, is over once two different observers each have a later-dated report that would count against such a case by the listed range. That goes by the last 30 days' reports, including tonight's.
+- If two observers have reports that are over, or fewer than three have measurements in the rest, the listed range is used, widened by whatever two observers reached in the rest.
 - A report is compared with the range once, when it arrives. History that comes later opens no case.
 - A limit at least 1 magnitude fainter than the range opens a case for a fade.
 - A star can have one open case in each direction. When another surprise replaces the case's own, the case takes the range that it was compared with. In a tie, the case keeps the one that it has.
 - A surprise that's out of reach still opens a case, counts as a reply, and can be half of an announcement. A limit's reach goes by its number.
 - Reach is judged by the list that's in use when a surprise is screened. So editing the list doesn't change a case's surprise until the next one comes.
-- After an announcement, the star gets no new case in that direction for 7 days.
 
 ### Requests and outcomes
 - A measurement is unusual if it's at least 0.5 magnitudes outside the range. Two that are under 1 magnitude outside it neither confirm nor refute a case by themselves. One that's 12 to 24 hours old can confirm a case, but can't open one or count as a reply.
-- A measurement that isn't unusual counts against a case. So does a limit against an outburst, if the observer would have seen an unusual star.
+- A measurement that isn't unusual counts against a case. So does a limit against an outburst, if the observer would have seen an unusual star. A reading that's out of reach counts like any other.
 - Any new, fresh report of the star from someone who was asked is their reply.
 - A surprise has to be under 12 hours old when it's screened. Its case may go on asking until it's 24 hours old.
 - Equipment has to reach 0.5 magnitudes fainter than the surprise.
@@ -51,9 +53,20 @@
 - An observer's allowance is renewed in the middle of their daylight.
 - A request that a crash held up is dropped if its `reply_by` or its night has passed, or its observer may no longer be asked. That leaves a gap in the outbox's numbers, and it still counts as asked.
 
+### Events
+- An announcement starts an event, with its case's number, direction and range. While it runs, its star gets no new case in that direction, and surprises in the other are judged by its range. It asks nobody to look.
+- A sighting is a measurement at least 0.5 magnitudes outside that range, or for a fade such a limit, dated from 24 hours before the announcement. A report shows the star back if it's a measurement that isn't beyond that end at all, or for an outburst such a limit. Both count up to 30 days late.
+- An event has `returned` when two different observers' reports from the last 30 days show the star back, both dated over 5 minutes after the announcement, with no sighting between them or at either's time. It ends at the second's date, the earliest that will do. That's noticed before the fresh reports that come with them are screened.
+- An event is `lost` when its latest sighting is over 7 days old, and ends 7 days after that sighting. That's decided before new reports are taken in, and time alone brings it.
+- An ending sums up all the sightings dated up to the end, however long ago, and is never revised.
+- Afterwards, a report dated up to the end is never a surprise, half of an announcement or a sighting in that direction. It can still be a reply.
+- A report that's dated after the end, but was screened while the event still ran, opens no case. It can be half of the next announcement.
+- Of the notices that are given together, those of cases that ran out come first, then `lost` events, then `returned` ones, and then the rest.
+- An announcement from before events were followed keeps its 7 days with no new case in that direction, and gets no ending.
+
 ### Running it
 - The two lists are read at startup. A star that's taken off the list gets no more requests.
-- The inbox is checked every second, and cases at least every 30 seconds.
+- The inbox is checked every second, and cases and events at least every 30 seconds. Timeouts don't pause for a backlog.
 - A case lapses if the worker's clock is set back to over 5 minutes before its surprise.
 - After a restart, uploads that were still waiting to be archived are screened again.
 - An upload that was interrupted is taken back out of the archive and filed again. So only move or edit archive.csv and rejected.txt while the worker is stopped and work/filing/ is empty.
