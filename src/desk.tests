@@ -100,7 +100,15 @@ test "surprise is judged by the recent range, even if that arrives in the same u
   expect bench.submit(reports) == ""
 
   // This is inside the listed range, but it's a fade from where the star has been.
+  bench.listed.stars["Z CAM"].usual.brightest = 10
   expect bench.hear("ann 12.5, bob 12.5") == "confirmed by ANN at 12.5 and BOB at 12.5"
+}
+
+test "the end of an outburst that wasn't announced is no fade, and the next one is a surprise" {
+  var bench = Bench {}
+  expect bench.hear("ann 10, bob 10.2, cy 9.9", age: 48h) == ""
+  expect bench.hear("ann 12.5, bob 12.5") == "" and bench.wait(48h) == ""
+  expect bench.hear("ann 10, bob 10") == "confirmed by ANN at 10 and BOB at 10"
 }
 
 test "old and future observations open no case" {

@@ -2,7 +2,7 @@
 import json { Json }
 import ./policy
 import ./range { Direction, Range }
-import ./report { Magnitude, Reading, Report }
+import ./report { Magnitude, Report }
 
 // Every announcement holds one of these, and only this module can make one.
 pub type Confirmation { pub readonly first: Report, pub readonly second: Report }
@@ -72,16 +72,11 @@ pub spec fn has_refutation(
   }
 }
 
-// Whether a magnitude is unusual enough to agree with the mildest possible surprise.
-fn is_unusual(magnitude: Magnitude, range: Range, direction: Direction) -> Bool {
-  range.excess(direction, magnitude) >= policy.surprise_margin - policy.tolerance
-}
-
 fn supports(report: Report, range: Range, direction: Direction, now: Moment) -> Bool {
   claim result == is_evidence(report, range, direction, now)
 
   report.reading is :measured(magnitude)
-    and is_unusual(magnitude, range, direction)
+    and range.is_unusual(direction, magnitude)
     and policy.is_in_window(report.at, now)
 }
 
@@ -151,22 +146,12 @@ fn find_pair(measurements: [Report]) -> Confirmation? {
   none
 }
 
-fn contradicts(reading: Reading, range: Range, direction: Direction) -> Bool {
-  match reading {
-    :measured(magnitude) => not is_unusual(magnitude, range, direction)
-    // A limit rules out an outburst only if the observer would have seen one. It can't rule out a
-    // fade, since the star may be any amount fainter.
-    :fainter_than(limit) => direction is :outburst and not is_unusual(limit, range, direction)
-    :unable => false
-  }
-}
-
 // Whether two different observers have looked since the surprise, and found nothing unusual.
 pub fn is_refuted(reports: [Report], range: Range, direction: Direction, since: Moment) -> Bool {
   claim result == has_refutation(reports, range, direction, since)
 
   against = reports.filter(report => {
-    report.at >= since and contradicts(report.reading, range, direction)
+    report.at >= since and range.counts_against(direction, report.reading)
   })
 
   against.any(report => report.observer != against[0].observer)

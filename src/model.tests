@@ -41,8 +41,29 @@ fn has_two_observers(reports: [Report]) -> Bool {
   Set.of(reports.map(report => report.observer)).size >= 2
 }
 
+fn is_outside(report: Report, range: Range, kind: Direction) -> Bool {
+  sign = if kind is :outburst { measurement(report) } else { depth(report) }
+  sign is some(seen) and beyond(range, kind, seen) >= 0.5
+}
+
+fn is_against(report: Report, range: Range, kind: Direction) -> Bool {
+  sign = if kind is :outburst { depth(report) } else { measurement(report) }
+  sign is some(seen) and beyond(range, kind, seen) < 0.5
+}
+
+fn is_over(report: Report, month: [Report], usual: Range) -> Bool {
+  Direction.all.any(kind => {
+    is_outside(report, usual, kind)
+      and has_two_observers(
+        month.filter(later => later.at > report.at and is_against(later, usual, kind))
+      )
+  })
+}
+
 fn Model.range(self, star: StarName) -> Range {
-  past = @reports.filter(report => report.star == star and 24h < @now - report.at <= 720h)
+  month = @reports.filter(report => report.star == star and @now - report.at <= 720h)
+  over = month.filter(report => is_over(report, month, @listed.stars[star].usual))
+  past = month.filter(report => @now - report.at > 24h and not over.has(report))
   var bright = past.filter_map(measurement).filter(end => {
     has_two_observers(past.filter(report => measurement(report) is some(seen) and seen <= end))
   })
@@ -52,7 +73,7 @@ fn Model.range(self, star: StarName) -> Range {
   })
 
   measured = past.filter(report => report.reading is :measured(_))
-  if Set.of(measured.map(report => report.observer)).size < 3 {
+  if Set.of(measured.map(report => report.observer)).size < 3 or has_two_observers(over) {
     bright.push(@listed.stars[star].usual.brightest)
     faint.push(@listed.stars[star].usual.faintest)
   }
@@ -130,10 +151,7 @@ fn Model.ending(self, case: OpenCase) -> Text? {
   }
 
   against = today.filter(report => {
-    sign = if case.kind is :outburst { depth(report) } else { measurement(report) }
-    report.at >= case.surprise.at
-      and sign is some(seen)
-      and beyond(case.range, case.kind, seen) < 0.5
+    report.at >= case.surprise.at and is_against(report, case.range, case.kind)
   })
 
   if has_two_observers(against) { "lapsed, refuted" } else { none }

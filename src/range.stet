@@ -7,15 +7,24 @@ pub data Range { brightest: Magnitude, faintest: Magnitude }
 pub type Direction = outburst | fade
 
 // Works out a star's range from its reports. The ones that are still in the window are left out,
-// or a surprise would widen the range that it's compared with.
+// or a surprise would widen the range that it's compared with. So are those of an outburst or a
+// fade that's over, or it would hide the next one.
 //
 // Each end is the furthest that two different observers reached, so that one person's slips can't
 // hide a real outburst. A limit shows that the star was at least that faint, so it counts toward
 // the faint end alone.
 pub fn recent_range(reports: [Report], listed: Range, now: Moment) -> Range {
+  over = Direction.all.filter_map(direction => find_over(reports, listed, direction, now))
   var brightest = Map<ObserverCode, Magnitude>(), faintest = Map<ObserverCode, Magnitude>()
+  var saw_what_is_over = Set<ObserverCode>()
   for report in reports {
-    if not policy.is_recent(report.at, now) or policy.is_in_window(report.at, now) { continue }
+    if not policy.is_recent(report.at, now) { continue }
+    if over.any(past => past.includes(report, listed)) {
+      saw_what_is_over.add(report.observer)
+      continue
+    }
+
+    if policy.is_in_window(report.at, now) { continue }
 
     if report.reading is :measured(magnitude) {
       edit record = brightest.get_or_insert(report.observer, magnitude)
@@ -29,7 +38,7 @@ pub fn recent_range(reports: [Report], listed: Range, now: Moment) -> Range {
   }
 
   var bright_ends = brightest.values(), faint_ends = faintest.values()
-  if bright_ends.size < policy.observers_for_range {
+  if bright_ends.size < policy.observers_for_range or saw_what_is_over.size >= 2 {
     // The list stands in for two observers, so the reports can only widen its range.
     bright_ends.grow_by(2, listed.brightest)
     faint_ends.grow_by(2, listed.faintest)
@@ -40,11 +49,56 @@ pub fn recent_range(reports: [Report], listed: Range, now: Moment) -> Range {
   Range { brightest: bright_ends[1], faintest: faint_ends[faint_ends.size - 2] }
 }
 
+// Whatever was seen outside the listed range in that direction, before that time, is over.
+data Over { direction: Direction, before: Moment }
+
+fn Over.includes(self, report: Report, listed: Range) -> Bool {
+  report.at < @before and listed.is_outside(@direction, report.reading)
+}
+
+// Finds the latest time since which two different observers have seen nothing unusual.
+fn find_over(reports: [Report], listed: Range, direction: Direction, now: Moment) -> Over? {
+  var against = List<read Report>()
+  for report in reports {
+    if policy.is_recent(report.at, now) and listed.counts_against(direction, report.reading) {
+      against.push(report)
+    }
+  }
+
+  latest = try against.max_by(report => report.at)
+  others = against.filter(report => report.observer != latest.observer)
+  Over { direction, before: try others.map(report => report.at).max() }
+}
+
 // How far a magnitude is outside the range in that direction. It's negative if it isn't.
 pub fn Range.excess(self, direction: Direction, magnitude: Magnitude) -> Magnitudes {
   match direction {
     :outburst => @brightest - magnitude
     :fade => magnitude - @faintest
+  }
+}
+
+// Whether a magnitude is unusual enough to agree with the mildest possible surprise.
+pub fn Range.is_unusual(self, direction: Direction, magnitude: Magnitude) -> Bool {
+  @excess(direction, magnitude) >= policy.surprise_margin - policy.tolerance
+}
+
+// Whether a reading shows that the star is unusual. A limit can only show that of a fade.
+pub fn Range.is_outside(self, direction: Direction, reading: Reading) -> Bool {
+  match reading {
+    :measured(magnitude) => @is_unusual(direction, magnitude)
+    :fainter_than(limit) => direction is :fade and @is_unusual(direction, limit)
+    :unable => false
+  }
+}
+
+pub fn Range.counts_against(self, direction: Direction, reading: Reading) -> Bool {
+  match reading {
+    :measured(magnitude) => not @is_unusual(direction, magnitude)
+    // A limit rules out an outburst only if the observer would have seen one. It can't rule out a
+    // fade, since the star may be any amount fainter.
+    :fainter_than(limit) => direction is :outburst and not @is_unusual(direction, limit)
+    :unable => false
   }
 }
 

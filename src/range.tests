@@ -2,8 +2,9 @@ import ./samples { sightings, tonight }
 
 const listed = Range { brightest: 11, faintest: 13 }
 
-fn range_of(list: Str, age: Duration = 48h) -> Text {
-  range = recent_range(sightings(list, tonight - age), listed, tonight)
+fn range_of(list: Str, age: Duration = 48h, later: Str = "", later_age: Duration = 0s) -> Text {
+  reports = sightings(later, tonight - later_age) + sightings(list, tonight - age)
+  range = recent_range(reports, listed, tonight)
   "{range.brightest.text().without_trailing_zeros()} to {range.faintest.text().without_trailing_zeros()}"
 }
 
@@ -31,6 +32,35 @@ test "the range leaves out the last day, old notebooks and the future" {
   list = "ann 8, bob 8, cy 8"
   expect range_of(list, each(24h + 1s, 720h)) == "8 to 8"
   expect range_of(list, each(0s, 24h, 720h + 1s, 0s - 48h)) == "11 to 13"
+}
+
+fn range_after(earlier: Str, later: Str) -> Text { range_of(earlier, later: later) }
+
+test range_after {
+  "ann 8, bob 8, cy 8", "ann 10.501, bob <10.501"           => "11 to 13"
+  "ann 8, bob 8, cy 8", "ann 12, bob 10.5, cy <10.5"        => "8 to 8"
+  "ann 8, bob 8, cy 8", "ann 12, ann 13, bob unable"        => "8 to 8"
+  "ann 10.5, bob 10.5, cy 10.5", "ann 12, bob 12"           => "11 to 13"
+  "ann 10.6, bob 10.6, cy 10.6", "ann 12, bob 12"           => "10.6 to 10.6"
+  "ann 13.5, bob <13.5, cy <16", "ann 13.499, bob 8"        => "11 to 13"
+  "ann 15, bob 15, cy 15", "ann 12, bob <9"                 => "15 to 15"
+  "ann 8, bob 8, cy 10.7, dee 10.8", "ann 12, bob 12"       => "10.8 to 13"
+  "ann 8, ann 9, bob 11.5, cy 12, dee 12", "ann 12, bob 12" => "12 to 12"
+  "ann 8, eve 15, bob 12, cy 12, dee 12", "ann 12, bob 12"  => "11 to 13"
+}
+
+test "only later reports show that something is over, and not those from the future" {
+  (outburst, quiet) = ("ann 8, bob 8, cy 8", "dee <11, eve <11")
+  expect range_of(outburst, 48h, quiet, each(48h - 1s, -5m)) == "11 to 13"
+  expect range_of(outburst, 48h, quiet, 48h) == "8 to 11"
+  expect range_of(outburst, 48h, quiet, -6m) == "8 to 8"
+}
+
+test "what's over brings back the listed range from tonight until it's 30 days old" {
+  quiet = sightings("ann 12, bob 12, cy 12", tonight - 48h) + sightings("ann 12, bob 12", tonight)
+  age = each(1s, 720h, 720h + 1s)
+  range = recent_range(quiet + sightings("dee 8, eve 8", tonight - age), listed, tonight)
+  expect range == if age <= 720h { listed } else { Range { brightest: 12, faintest: 12 } }
 }
 
 fn surprises(reading: Str) -> List<Direction> {
