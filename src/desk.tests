@@ -224,6 +224,7 @@ test "the rules hold over any run of nights" (steps: List<Step>) {
         :request(request) => request.about
         :announcement(announcement) => announcement.about
         :lapse(lapse) => lapse.about
+        :ending(ending) => ending.about
       }
 
       expect not closed.has(about.case)

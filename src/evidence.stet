@@ -72,6 +72,11 @@ pub spec fn has_refutation(
   }
 }
 
+// Whether a report is dated up to the end of the last event, and so can be no part of the next.
+pub fn is_spent(report: Report, last_end: Moment?) -> Bool {
+  last_end is some(ended) and report.at <= ended
+}
+
 fn supports(report: Report, range: Range, direction: Direction, now: Moment) -> Bool {
   claim result == is_evidence(report, range, direction, now)
 

@@ -4,7 +4,7 @@ import bytes
 import random
 import time
 import ./desk { Desk }
-import ./notice { Notice }
+import ./notice { Ending, Notice }
 import ./range { Direction, Range }
 import ./report { Magnitude, Magnitudes, ObserverCode, Report, StarName }
 import ./roster { Observer, Roster }
@@ -215,6 +215,9 @@ fn described(sent: Notice) -> Text {
   match sent {
     :request(request) => "{sent.summary()} about {request.surprise.line()} by {request.reply_by}"
     :announcement(_) | :lapse(_) => sent.summary().cut_text(" by ").0
+    :ending(Ending { first_seen, last_seen, ended, .. }) => {
+      "{sent.summary()}, seen from {first_seen} to {last_seen}, ended {ended}"
+    }
   }
 }
 

@@ -3,9 +3,9 @@ import json { Json }
 import ./cases { LapseReason }
 import ./evidence { Confirmation }
 import ./range { Direction }
-import ./report { ObserverCode, Report, StarName }
+import ./report { ObserverCode, Reading, Report, StarName }
 
-pub type Notice = request(Request) | announcement(Announcement) | lapse(Lapse)
+pub type Notice = request(Request) | announcement(Announcement) | lapse(Lapse) | ending(Ending)
 
 pub Notice is Json { tag = :member("type") }
 
@@ -15,11 +15,23 @@ pub data Request { about: Subject, to: ObserverCode, surprise: Report, reply_by:
 pub data Announcement { about: Subject, measurements: Confirmation }
 pub data Lapse { about: Subject, reason: LapseReason }
 
+pub type EndReason = returned | lost
+
+pub data Ending {
+  about: Subject,
+  reason: EndReason,
+  first_seen: Moment,
+  last_seen: Moment,
+  ended: Moment,
+  peak: Reading,
+}
+
 pub spec fn Notice.about(self) -> Subject {
   match self {
     :request(request) => request.about
     :announcement(announcement) => announcement.about
     :lapse(lapse) => lapse.about
+    :ending(ending) => ending.about
   }
 }
 
@@ -36,5 +48,6 @@ pub fn Notice.summary(self) -> Text {
       "{about.title()}: confirmed by {credits.join(" and ")}"
     }
     :lapse(lapse) => "{lapse.about.title()}: lapsed, {lapse.reason}"
+    :ending(ending) => "{ending.about.title()}: {ending.reason}, after a peak of {ending.peak}"
   }
 }

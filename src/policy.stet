@@ -30,6 +30,9 @@ pub const min_altitude = 20.0
 pub const asked_at_once = 3
 pub const reply_time = 45m
 
+// An event is lost when its latest sighting is older than this.
+pub const lost_after = 24h * 7
+
 // For this long after an announcement, more of the same counts as the same event.
 pub const quiet_for = 24h * 7
 

@@ -102,6 +102,16 @@ pub fn Range.counts_against(self, direction: Direction, reading: Reading) -> Boo
   }
 }
 
+// Whether a reading shows that the star isn't beyond that end at all. A limit can only show that of
+// the bright end.
+pub fn Range.is_back(self, direction: Direction, reading: Reading) -> Bool {
+  match reading {
+    :measured(magnitude) => @excess(direction, magnitude) <= 0
+    :fainter_than(limit) => direction is :outburst and @excess(direction, limit) <= 0
+    :unable => false
+  }
+}
+
 pub fn Range.is_surprise(self, direction: Direction, reading: Reading) -> Bool {
   // A star that was too faint to see never suggests an outburst.
   claim if result and direction is :outburst { reading is :measured(_) }
