@@ -52,16 +52,17 @@ pub fn Case.note_reply(edit self, observer: ObserverCode) {
 pub type Verdict = announce | lapse(LapseReason) | keep_open
 
 // What has to become of the case now, given the star's reports.
-pub spec fn Case.due(self, reports: [Report], now: Moment) -> Verdict {
+pub spec fn Case.due(self, reports: [Report], last_end: Moment?, now: Moment) -> Verdict {
   if not (-5m <= now - @surprise.at <= 24h) { return :lapse(:unconfirmed) }
-  if evidence.has_confirmation(reports, @range, @direction, now) { return :announce }
+  if evidence.has_confirmation(reports, @range, @direction, last_end, now) { return :announce }
   if evidence.has_refutation(reports, @range, @direction, @surprise.at) { return :lapse(:refuted) }
   :keep_open
 }
 
-// Given the star's reports, returns how the case ends, or none if it stays open.
-pub fn Case.outcome(self, reports: [Report], now: Moment) -> Outcome? {
-  claim match @due(reports, now) {
+// Given the star's reports, and when its last event in this direction ended, returns how the case
+// ends, or none if it stays open.
+pub fn Case.outcome(self, reports: [Report], last_end: Moment?, now: Moment) -> Outcome? {
+  claim match @due(reports, last_end, now) {
     :announce => result is some(:confirmed(_))
     :lapse(reason) => result is some(:lapsed(given)) and given == reason
     :keep_open => result is none
@@ -70,12 +71,14 @@ pub fn Case.outcome(self, reports: [Report], now: Moment) -> Outcome? {
   claim if result is some(:confirmed(found)) {
     @range.is_surprise(@direction, found.first.reading)
       and every used in [found.first, found.second] {
-        reports.has(used) and evidence.is_evidence(used, @range, @direction, now)
+        reports.has(used)
+          and evidence.is_evidence(used, @range, @direction, now)
+          and evidence.comes_after(used.at, last_end)
       }
   }
 
   if not policy.is_in_window(@surprise.at, now) { return :lapsed(:unconfirmed) }
-  if evidence.find_confirmation(reports, @range, @direction, now) is some(confirmation) {
+  if evidence.find_confirmation(reports, @range, @direction, last_end, now) is some(confirmation) {
     return :confirmed(confirmation)
   }
 

@@ -3,8 +3,9 @@
 import bytes { Bytes }
 import ./allowance { Ledger }
 import ./cases { Case }
+import ./events { Event }
 import ./evidence
-import ./notice { Announcement, Lapse, Notice, Request, Subject }
+import ./notice { Announcement, Ending, Lapse, Notice, Request, Subject }
 import ./policy
 import ./range { Direction, Range }
 import ./report { ObserverCode, Report, StarName }
@@ -19,9 +20,11 @@ pub data Topic { star: StarName, direction: Direction }
 pub type Desk {
   history: Map<StarName, List<Report>> = Map(),  // Each star's recent reports, without repeats.
   cases: Map<Topic, Case> = Map(),               // The open ones, oldest first.
-  announced: Map<Topic, Moment> = Map(),
+  announced: Map<Topic, Moment> = Map(),         // Only from before events were followed.
   ledger: Ledger = Ledger.new(),
   cases_opened: Int = 0,
+  events: Map<Topic, Event> = Map(),  // The running ones, oldest first.
+  ended: Map<Topic, Moment> = Map(),  // When the last event ended.
 }
   // Each report and each case is kept under its own star.
   claim every star, known in @history {
@@ -55,13 +58,47 @@ pub fn Desk.handle(edit self, reports: [Report], listed: Roster, now: Moment) ->
 
   // With nobody to ask, a review only ends cases, such as those that ran out during a stop.
   overdue = @review(Roster.new(Map(), []), now)
-  @receive(reports, listed, now)
-  overdue + @review(listed, now)
+  lost = @end_lost(now)
+  returned = @receive(reports, listed, now)
+  overdue + lost + returned + @review(listed, now)
 }
 
-// Takes in reports, which may open cases or answer requests. A report that it already has changes
-// nothing, so it's safe to pass an upload again after a crash.
-fn Desk.receive(edit self, reports: [Report], listed: Roster, now: Moment) {
+fn Desk.end_lost(edit self, now: Moment) -> List<Notice> {
+  var notices = List<Notice>()
+  for topic, event in copy @events {
+    ending = event.lost(@history[topic.star], now) else continue
+    notices.push(@end(topic, ending))
+  }
+
+  notices
+}
+
+// Only a star that has new reports can have returned.
+fn Desk.end_returned(
+  edit self,
+  arrivals: Map<StarName, List<Report>>,
+  now: Moment,
+) -> List<Notice> {
+  var notices = List<Notice>()
+  for topic, event in copy @events {
+    if not arrivals.has(topic.star) { continue }
+    ending = event.returned(@history[topic.star], now) else continue
+    notices.push(@end(topic, ending))
+  }
+
+  notices
+}
+
+fn Desk.end(edit self, topic: Topic, ending: Ending) -> Notice {
+  @events.retain((running, _) => running != topic)
+  @ended[topic] = ending.ended
+  :ending(ending)
+}
+
+// Takes in reports, which may open cases or answer requests, and returns the endings that they
+// bring. A report that it already has changes nothing, so it's safe to pass an upload again after a
+// crash.
+fn Desk.receive(edit self, reports: [Report], listed: Roster, now: Moment) -> List<Notice> {
   // A case that has run out has to lapse first, or a new surprise would revive it.
   proved require every _, case in @cases { now - case.surprise.at <= 24h }
 
@@ -103,8 +140,13 @@ fn Desk.receive(edit self, reports: [Report], listed: Roster, now: Moment) {
   }
 
   @forget_old(now)
-  fresh = @remember_all(arrivals_by_star(reports, listed, now), now)
+  arrivals = arrivals_by_star(reports, listed, now)
+  fresh = @remember_all(arrivals, now)
+
+  // Returns come first, so that one upload can end an event and start the next.
+  endings = @end_returned(arrivals, now)
   @screen_all(fresh, listed, now)
+  endings
 }
 
 fn arrivals_by_star(reports: [Report], listed: Roster, now: Moment) -> Map<StarName, List<Report>> {
@@ -123,6 +165,8 @@ fn Desk.forget_old(edit self, now: Moment) {
   claim every report: Report {
     holds(@history, report) == (holds(old @history, report) and now - report.at <= 720h)
   }
+
+  for topic, edit event in @events { event.keep_old(@history[topic.star], now) }
 
   for _, edit known in @history {
     invariant every report: Report {
@@ -236,18 +280,20 @@ fn Desk.screen(
   claim only_trades_up(old @cases, @cases, listed)
 
   topic = Topic { star: report.star, direction }
-  is_surprise = recent.is_surprise(direction, report.reading)
+  baseline = @events.get(Topic { ..topic, direction: direction.opposite() })?.range else recent
+  is_surprise = baseline.is_surprise(direction, report.reading)
+    and not evidence.is_spent(report, @ended.get(topic))
   if edit @cases.get(topic) is some(case) {
     case.note_reply(report.observer)
-    if is_surprise { case.join(report, recent, listed) }
-  } else if is_surprise and not @was_just_announced(topic, now) {
+    if is_surprise { case.join(report, baseline, listed) }
+  } else if is_surprise and not @is_announced(topic, now) {
     @cases_opened += 1
-    @cases[topic] = Case.new(@cases_opened, direction, report, recent)
+    @cases[topic] = Case.new(@cases_opened, direction, report, baseline)
   }
 }
 
-fn Desk.was_just_announced(self, topic: Topic, now: Moment) -> Bool {
-  @announced.get(topic) is some(at) and now - at < policy.quiet_for
+fn Desk.is_announced(self, topic: Topic, now: Moment) -> Bool {
+  @events.has(topic) or (@announced.get(topic) is some(at) and now - at < policy.quiet_for)
 }
 
 // Moves each open case on, and returns the notices to send. When allowances run short, the oldest
@@ -299,7 +345,7 @@ fn Desk.review(edit self, listed: Roster, now: Moment) -> List<Notice> {
 
   // Every announcement or lapse that's due is given, and every other case stays open.
   claim every topic, case in old @cases {
-    verdict = case.due(@history.get(topic.star) else [], now)
+    verdict = case.due(@history.get(topic.star) else [], @ended.get(topic), now)
     carries_out(result, topic, verdict) and @cases.has(topic) == (verdict is :keep_open)
   }
 
@@ -343,7 +389,7 @@ fn Desk.review(edit self, listed: Roster, now: Moment) -> List<Notice> {
     }
 
     invariant every key, open in old @cases {
-      verdict = open.due(@history.get(key.star) else [], now)
+      verdict = open.due(@history.get(key.star) else [], @ended.get(key), now)
       _rest.has(key)
         or (carries_out(notices, key, verdict) and closed.has(key) == (verdict is not :keep_open))
     }
@@ -356,10 +402,11 @@ fn Desk.review(edit self, listed: Roster, now: Moment) -> List<Notice> {
 
     about = Subject { case: case.number, star: topic.star, kind: topic.direction }
     reports = @history[topic.star]
-    match case.outcome(reports, now) {
+    match case.outcome(reports, @ended.get(topic), now) {
       some(:confirmed(measurements)) => {
-        notices.push(:announcement(Announcement { about, measurements }))
-        @announced[topic] = now
+        announcement = Announcement { about, measurements }
+        @events[topic] = Event.new(announcement, case.range, @ended.get(topic), now)
+        notices.push(:announcement(announcement))
         closed.add(topic)
       }
       some(:lapsed(reason)) => {

@@ -56,16 +56,56 @@ test "a slip isn't confirmed by two measurements that surprised nobody" {
 test "the next outburst is announced too" {
   var bench = Bench {}
   expect bench.hear("ann 10, bob 10").starts_with("confirmed")
-  expect bench.wait(24h * 31) == ""
+  expect bench.wait(24h * 31) == "lost, after a peak of 10"
   expect bench.hear("ann 10, bob 10").starts_with("confirmed")
   expect bench.desk.history["Z CAM"].size == 2
 }
 
-test "a star gets no new case until 7 days after its announcement" {
+test "an announcement from before events keeps its 7 quiet days, and gets no ending" {
+  var bench = Bench {}
+  bench.desk.announced[Topic { star: "Z CAM", direction: :outburst }] = tonight
+  expect bench.hear("ann 10, bob 10") == ""
+  expect bench.wait(1h) == "" and bench.hear("ann 13, bob 13") == ""
+  expect bench.wait(167h - 1s) == "" and bench.hear("ann 8, bob 8") == ""
+  expect bench.wait(1s) == "" and bench.hear("ann 8, bob 8") == "confirmed by ANN at 8 and BOB at 8"
+}
+
+test "an event that runs for months gets no new case, and its ending has its first night's peak" {
+  var bench = Bench {}
+  expect bench.hear("ann 8, bob 8.2").starts_with("confirmed")
+  for _ in 0..20 {
+    expect bench.wait(168h) == "" and bench.hear("ann 11, bob 11, cy 11") == ""
+  }
+
+  expect bench.hear("ann 9, bob 9") == ""
+
+  // By the last 30 days, these would be a fade.
+  expect bench.wait(1h) == "" and bench.hear("ann 13") == ""
+  expect bench.hear("bob 13") == "returned, after a peak of 8.2"
+}
+
+test "a fade can be announced during an outburst, and each has its own ending" {
   var bench = Bench {}
   expect bench.hear("ann 10, bob 10").starts_with("confirmed")
-  expect bench.wait(168h - 1s) == "" and bench.hear("ann 8, bob 8") == ""
-  expect bench.wait(1s) == "" and bench.hear("ann 8, bob 8") == "confirmed by ANN at 8 and BOB at 8"
+  expect bench.hear("cy 14.5, dee 14.5") == "confirmed by CY at 14.5 and DEE at 14.5"
+  expect bench.wait(1h) == "" and bench.hear("ann <13, bob <13") == "returned, after a peak of 10"
+  expect bench.wait(168h) == "lost, after a peak of 14.5"
+}
+
+test "late reports of an event that has ended get nobody asked, and confirm nothing" {
+  var bench = Bench {}
+  expect bench.hear("ann 10, bob 10").starts_with("confirmed")
+  expect bench.wait(1h) == "" and bench.hear("ann 13, bob 13").starts_with("returned")
+  expect bench.wait(1s) == "" and bench.hear("fay 8, gus 8", age: each(1s, 30m, 2h)) == ""
+  expect bench.hear("ann 8") == first_requests
+  expect bench.hear("bob 8") == "confirmed by ANN at 8 and BOB at 8"
+}
+
+test "an event is lost before the reports that would have kept it going are taken in" {
+  var bench = Bench {}
+  expect bench.hear("ann 10, bob 10").starts_with("confirmed")
+  bench.now += 169h
+  expect bench.hear("cy 8, dee 8", age: 1h) == "lost, after a peak of 10"
 }
 
 test "a later surprise is checked against the range that it was compared with" {
@@ -195,6 +235,7 @@ table Gap  | time: Duration {
   hours    | 5h
   half_day | 13h
   day      | 25h
+  week     | 168h
 }
 
 type Step = report(Person, Seen, age: Gap) | wait(Gap)
@@ -206,6 +247,8 @@ test "the rules hold over any run of nights" (steps: List<Step>) {
   var heard = List<Report>(), heard_fresh = List<Report>()
   var requests = Map<(ObserverCode, Int), Int>(), closed = Set<Int>()
   var open = Map<Direction, Int>()
+  var running = Map<Direction, Int>()
+  var ended = Map<Direction, Moment>()
   for step in steps {
     var arrived = List<Report>()
     match step {
@@ -227,11 +270,19 @@ test "the rules hold over any run of nights" (steps: List<Step>) {
         :ending(ending) => ending.about
       }
 
-      expect not closed.has(about.case)
+      if sent is :ending(ending) {
+        expect running.swap_remove(about.kind) == about.case and ending.peak is :measured(_)
+        ended[about.kind] = ending.ended
+        continue
+      }
+
+      last_end = ended.get(about.kind) else Moment.epoch()
+      expect not closed.has(about.case) and not running.has(about.kind)
       expect open.get_or_insert(about.kind, about.case) == about.case
 
       if sent is :request(request) {
         expect heard_fresh.has(request.surprise) and request.to != request.surprise.observer
+        expect request.surprise.at > last_end
         expect request.to != "EVE" and not (4 <= hours % 24 < 18)
         night = (request.to, (hours - 12) / 24)
         requests.increment(night)
@@ -242,9 +293,11 @@ test "the rules hold over any run of nights" (steps: List<Step>) {
       }
 
       if sent is :announcement(Announcement { measurements, .. }) {
+        running[about.kind] = about.case
         expect measurements.first.observer != measurements.second.observer
         for used in [measurements.first, measurements.second] {
           expect heard.has(used) and used.reading is :measured(_) and now - used.at <= 24h
+          expect used.at > last_end
         }
       }
     }
@@ -253,4 +306,7 @@ test "the rules hold over any run of nights" (steps: List<Step>) {
   // No case is left open for good.
   _ = desk.review(listed, now + 25h)
   expect desk.cases.is_empty()
+
+  // Nor is an event.
+  expect desk.handle([], listed, now + 169h).size == running.size and desk.events.is_empty()
 }

@@ -12,7 +12,8 @@ fn timeline(list: Str) -> List<Report> {
 fn announced(kind: Direction, last_end: Moment? = none) -> Event {
   range = Range { brightest: 12, faintest: 13.5 }
   pair = timeline(if kind is :outburst { "ann 10 -10, bob 10 0" } else { "ann 15 -10, bob 15 0" })
-  measurements = evidence.find_confirmation(pair, range, kind, tonight) else panic("they agree")
+  measurements =
+    evidence.find_confirmation(pair, range, kind, last_end, tonight) else panic("they agree")
   about = Subject { case: 1, star: "Z CAM", kind }
   Event.new(Announcement { about, measurements }, range, last_end, tonight)
 }

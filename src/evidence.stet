@@ -26,6 +26,11 @@ pub spec fn is_evidence(report: Report, range: Range, direction: Direction, now:
   is_outside and -5m <= now - report.at <= 24h
 }
 
+pub spec fn comes_after(at: Moment, last_end: Moment?) -> Bool {
+  ended = last_end else return true
+  at > ended
+}
+
 spec fn agree(a: Report, b: Report) -> Bool {
   a.reading is :measured(one) and b.reading is :measured(other) and -0.5 <= one - other <= 0.5
 }
@@ -34,12 +39,15 @@ pub spec fn has_confirmation(
   reports: [Report],
   range: Range,
   direction: Direction,
+  last_end: Moment?,
   now: Moment,
 ) -> Bool {
   any a in reports {
     any b in reports {
       is_evidence(a, range, direction, now)
         and is_evidence(b, range, direction, now)
+        and comes_after(a.at, last_end)
+        and comes_after(b.at, last_end)
         and range.is_surprise(direction, a.reading)
         and a.observer != b.observer
         and agree(a, b)
@@ -100,19 +108,25 @@ pub fn find_confirmation(
   reports: [Report],
   range: Range,
   direction: Direction,
+  last_end: Moment?,
   now: Moment,
 ) -> Confirmation? {
   claim if result is some(found) {
     range.is_surprise(direction, found.first.reading)
       and every used in [found.first, found.second] {
-        reports.has(used) and is_evidence(used, range, direction, now)
+        reports.has(used)
+          and is_evidence(used, range, direction, now)
+          and comes_after(used.at, last_end)
       }
   }
 
   // If any two would do, a confirmation is found.
-  claim (result is not none) == has_confirmation(reports, range, direction, now)
+  claim (result is not none) == has_confirmation(reports, range, direction, last_end, now)
 
-  support = reports.filter(report => supports(report, range, direction, now))
+  support = reports.filter(report => {
+    supports(report, range, direction, now) and not is_spent(report, last_end)
+  })
+
   surprises = support.filter(report => range.is_surprise(direction, report.reading))
   if find_pair(surprises) is some(found) { return found }
 

@@ -3,7 +3,7 @@ import ./samples { sighting, sightings, tonight }
 const usual = Range { brightest: 11, faintest: 13 }
 
 fn is_confirmed(list: Str, direction: Direction) -> Bool {
-  find_confirmation(sightings(list, tonight), usual, direction, tonight) is not none
+  find_confirmation(sightings(list, tonight), usual, direction, none, tonight) is not none
 }
 
 test is_confirmed {
@@ -30,8 +30,14 @@ test is_confirmed {
 test "both measurements have to be in the window" {
   age = each(24h, 24h + 1s, -5m, -5m - 1s)
   reports = [sighting("ann", tonight, "9"), sighting("bob", tonight - age, "9")]
-  found = find_confirmation(reports, usual, :outburst, tonight)
+  found = find_confirmation(reports, usual, :outburst, none, tonight)
   expect (found is not none) == (age == 24h or age == -5m)
+}
+
+test "both measurements have to be dated after the last event's end" {
+  reports = [sighting("ann", tonight, "10"), sighting("bob", tonight - 1h, each("10", "10.5"))]
+  expect find_confirmation(reports, usual, :outburst, tonight - 1h, tonight) is none
+  expect find_confirmation(reports, usual, :outburst, tonight - 1h - 1s, tonight) is not none
 }
 
 fn refutes(list: Str, direction: Direction) -> Bool {
@@ -68,5 +74,5 @@ test "a confirmation is found whenever some pair would do" (looks: List<Look>) {
   surprises = usable.filter(look => look.tenths <= 100)
   has_pair =
     surprises.any(a => usable.any(b => a.person != b.person and (a.tenths - b.tenths).abs() <= 5))
-  expect (find_confirmation(reports, usual, :outburst, tonight) is not none) == has_pair
+  expect (find_confirmation(reports, usual, :outburst, none, tonight) is not none) == has_pair
 }

@@ -13,6 +13,7 @@ import ./sky
 
 data Asked { code: ObserverCode, case: Int, at: Moment, has_replied: Bool = false }
 data OpenCase { number: Int, kind: Direction, surprise: Report, range: Range }
+data Running { case: OpenCase, announced_at: Moment }
 
 // It forgets nothing but closed cases.
 data Model {
@@ -21,7 +22,8 @@ data Model {
   reports: List<Report> = [],
   open: List<OpenCase> = [],
   asked: List<Asked> = [],
-  announced: List<(StarName, Direction, Moment)> = [],
+  running: List<Running> = [],
+  ended: List<(StarName, Direction, Moment)> = [],
   opened: Int = 0,
 }
 
@@ -81,7 +83,55 @@ fn Model.range(self, star: StarName) -> Range {
   Range { brightest: bright.sorted()[0], faintest: faint.sorted().reversed()[0] }
 }
 
-fn Model.receive(edit self, upload: [Report]) {
+fn Model.is_spent(self, report: Report, kind: Direction) -> Bool {
+  @ended.any(((star, was, at)) => star == report.star and was == kind and report.at <= at)
+}
+
+fn Model.sightings(self, event: Running) -> List<Report> {
+  @reports.filter(report => {
+    report.star == event.case.surprise.star
+      and report.at >= event.announced_at - 24h
+      and is_outside(report, event.case.range, event.case.kind)
+      and not @is_spent(report, event.case.kind)
+  })
+}
+
+fn Model.return_date(self, event: Running) -> Moment? {
+  OpenCase { kind, surprise, range, .. } = event.case
+  back = @reports.filter(report => {
+    sign = if kind is :outburst { depth(report) } else { measurement(report) }
+    report.star == surprise.star
+      and @now - report.at <= 720h
+      and report.at > event.announced_at + 5m
+      and sign is some(seen)
+      and beyond(range, kind, seen) <= 0
+  })
+
+  sighted = @sightings(event)
+  seconds = back.filter(b => back.any(a => {
+    a.observer != b.observer and a.at <= b.at and not sighted.any(seen => a.at <= seen.at <= b.at)
+  }))
+
+  seconds.map(report => report.at).min()
+}
+
+fn Model.end(edit self, event: Running, reason: Str, ended: Moment) -> Text {
+  OpenCase { kind, surprise, range, .. } = event.case
+  sighted = @sightings(event).filter(report => report.at <= ended).sorted_by(report => report.at)
+  reached = sighted.filter_map(measurement).filter(level => {
+    has_two_observers(sighted.filter(report => {
+      measurement(report) is some(seen) and beyond(range, kind, seen) >= beyond(range, kind, level)
+    }))
+  })
+
+  peak = reached.max_by(level => beyond(range, kind, level)) else panic("two were announced")
+  @running.retain(other => other != event)
+  @ended.push((surprise.star, kind, ended))
+  "{event.case.title()}: {reason}, after a peak of {peak.text().without_trailing_zeros()}"
+    + ", seen from {sighted[0].at} to {sighted[sighted.size - 1].at}, ended {ended}"
+}
+
+fn Model.receive(edit self, upload: [Report]) -> List<Text> {
   usable = upload.filter(report => {
     @listed.stars.has(report.star) and -5m <= @now - report.at <= 720h
   })
@@ -93,10 +143,18 @@ fn Model.receive(edit self, upload: [Report]) {
     if @now - report.at <= 12h { fresh.push(report) }
   }
 
+  var due = List<Text>()
+  for event in copy @running {
+    if @return_date(event) is some(ended) { due.push(@end(event, "returned", ended)) }
+  }
+
   for report in fresh {
-    range = @range(report.star)
+    event = @running.first_where(other => other.case.surprise.star == report.star)
+    range = event?.case.range else @range(report.star)
     for kind in Direction.all { @screen(report, kind, range) }
   }
+
+  due
 }
 
 // Being in reach counts first, and then being later.
@@ -108,9 +166,10 @@ fn Model.rank(self, surprise: Report) -> (Bool, Moment) {
 
 fn Model.screen(edit self, report: Report, kind: Direction, range: Range) {
   sign = if kind is :outburst { measurement(report) } else { depth(report) }
-  is_surprise = sign is some(seen) and beyond(range, kind, seen) >= 1
-  is_quiet = @announced.any(((star, was, at)) => {
-    star == report.star and was == kind and @now - at < 168h
+  is_surprise =
+    sign is some(seen) and beyond(range, kind, seen) >= 1 and not @is_spent(report, kind)
+  is_running = @running.any(event => {
+    event.case.surprise.star == report.star and event.case.kind == kind
   })
 
   if @open.find_where(case => case.surprise.star == report.star and case.kind == kind) is some(at) {
@@ -123,7 +182,7 @@ fn Model.screen(edit self, report: Report, kind: Direction, range: Range) {
         request.has_replied = true
       }
     }
-  } else if is_surprise and not is_quiet {
+  } else if is_surprise and not is_running {
     @opened += 1
     @open.push(OpenCase { number: @opened, kind, surprise: report, range })
   }
@@ -135,12 +194,18 @@ fn Model.wait(edit self, gap: Duration) -> List<Text> {
   @now += gap
   overdue = @open.filter(case => @now - case.surprise.at > 24h)
   @open.retain(case => not overdue.has(case))
-  overdue.map(case => "{case.title()}: lapsed, unconfirmed")
+  var due = overdue.map(case => "{case.title()}: lapsed, unconfirmed")
+  for event in copy @running {
+    latest = @sightings(event).map(report => report.at).max() else panic("two were announced")
+    if @now - latest > 168h { due.push(@end(event, "lost", latest + 168h)) }
+  }
+
+  due
 }
 
-fn Model.ending(self, case: OpenCase) -> Text? {
+fn Model.outcome(self, case: OpenCase) -> Text? {
   today = @reports.filter(report => report.star == case.surprise.star and @now - report.at <= 24h)
-  support = today.filter_map(report => {
+  support = today.filter(report => not @is_spent(report, case.kind)).filter_map(report => {
     seen = try measurement(report)
     if beyond(case.range, case.kind, seen) >= 0.5 { (report.observer, seen) } else { none }
   })
@@ -192,9 +257,9 @@ fn Model.review(edit self) -> List<Text> {
   var due = List<Text>()
   for case in replace(edit @open, []) {
     title = case.title()
-    if @ending(case) is some(ending) {
-      due.push("{title}: {ending}")
-      if ending == "confirmed" { @announced.push((case.surprise.star, case.kind, @now)) }
+    if @outcome(case) is some(outcome) {
+      due.push("{title}: {outcome}")
+      if outcome == "confirmed" { @running.push(Running { case, announced_at: @now }) }
       continue
     }
 
@@ -280,7 +345,7 @@ fn compare(seed: u32) -> List<Text> {
   var rng = random.new(seed), real = Desk.new(), model = Model { listed: worldwide() }
   var upload = List<Report>(), given = List<Text>()
   for _ in 0..80 {
-    lapses = model.wait(random_gap(edit rng))
+    overdue = model.wait(random_gap(edit rng))
 
     // After a crash, the desk is read back from its file and may get the last upload again.
     if rng.below(10) == 0 {
@@ -290,8 +355,7 @@ fn compare(seed: u32) -> List<Text> {
       upload = List.filled_by(size, _ => random_report(edit rng, model.now))
     }
 
-    model.receive(upload)
-    due = lapses + model.review()
+    due = overdue + model.receive(upload) + model.review()
     expect real.handle(upload, model.listed, model.now).map(described) == due
     given.append(due)
   }
@@ -303,13 +367,14 @@ test "a worldwide network gets exactly the notices that are due" (seed: u32) { _
 
 test "those runs reach every ending, star and observer" {
   var given = List<Text>()
-  for seed in 0..10 { given.append(compare(u32(seed))) }
+  for seed in 0..30 { given.append(compare(u32(seed))) }
 
   endings = [": confirmed", "refuted", "unconfirmed"]
   for star in ["Z CAM", "U GEM", "VW HYI"] {
     for kind in Direction.all {
       about = given.filter(sent => sent.contains("({star} {kind})"))
       expect endings.all(ending => about.any(sent => sent.ends_with(ending)))
+      expect [": returned", ": lost"].all(reason => about.any(sent => sent.contains(reason)))
     }
   }
 

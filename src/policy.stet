@@ -33,7 +33,7 @@ pub const reply_time = 45m
 // An event is lost when its latest sighting is older than this.
 pub const lost_after = 24h * 7
 
-// For this long after an announcement, more of the same counts as the same event.
+// An announcement from before events were followed allows no new case for this long.
 pub const quiet_for = 24h * 7
 
 pub fn is_future(at: Moment, now: Moment) -> Bool { at - now > clock_slack }

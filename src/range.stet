@@ -6,6 +6,10 @@ pub data Range { brightest: Magnitude, faintest: Magnitude }
 
 pub type Direction = outburst | fade
 
+pub fn Direction.opposite(self) -> Direction {
+  if self is :outburst { :fade } else { :outburst }
+}
+
 // Works out a star's range from its reports. The ones that are still in the window are left out,
 // or a surprise would widen the range that it's compared with. So are those of an outburst or a
 // fade that's over, or it would hide the next one.

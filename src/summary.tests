@@ -5,8 +5,13 @@ import ./samples { sighting, sightings, tonight }
 fn announced(direction: Direction) -> Summary {
   pair =
     sightings(if direction is :outburst { "ann 10, bob 10.2" } else { "ann 15, bob 15.2" }, tonight)
-  found =
-    evidence.find_confirmation(pair, Range { brightest: 12, faintest: 13.5 }, direction, tonight)
+  found = evidence.find_confirmation(
+    pair,
+    Range { brightest: 12, faintest: 13.5 },
+    direction,
+    none,
+    tonight,
+  )
   Summary.new(direction, found else panic("they agree"))
 }
 
