@@ -2,6 +2,7 @@
 import json
 import sim
 import tasks
+import time
 import server/scenarios {
   CommandResult, move_clock, power_loss, read_file, run_command, start_command, wait, write_file,
 }
@@ -342,5 +343,151 @@ test "a surprise is in reach up to half a magnitude short of the best equipment"
     upload("tonight", sent)
     run_once()
     expect outbox_in_full() == fade_requests("CY", deepest) and archived().join("") == sent
+  })
+}
+
+fn with_cy_alone(scene: fn()) {
+  with_english_network(() => {
+    write_file("net/observers.csv", "{samples.observer_columns}\nCY,52.2,0.1,19:00,05:00,16.0,3\n")
+    scene()
+  })
+}
+
+// Runs at a time in January 2027, such as "07T21:00", with any reports such as "gus 07T20:50 10.4",
+// and returns the notices that it adds.
+fn run_in_january(clock: Str, reports: [Str]) -> List<Text> {
+  move_clock((time.parse("2027-01-{clock}:00Z") else panic("that's a time")) - Clock.now())
+  sent = reports.map(report => {
+    [observer, at, reading] = report.words().list() else panic("that's a report")
+    "{observer},Z Cam,2027-01-{at}:00Z,{reading}\n"
+  })
+
+  if not sent.is_empty() { upload("tonight", sent.join("")) }
+  before = notices().size
+  run_once()
+  copy outbox_in_full()[before..]
+}
+
+fn notice_text(number: Int) -> Text {
+  text = read_file("net/outbox/{number.zero_pad(9)}.json") else panic("there's no such notice")
+  copy text.trim()
+}
+
+test "an outburst is followed to its end, and so is the next" with scenarios {
+  with_cy_alone(() => {
+    expect run_in_january("07T21:00", ["gus 07T20:50 10.4", "ann 07T20:55 10.6"])
+      == ["case 1 (Z CAM outburst): confirmed by GUS at 10.4 and ANN at 10.6"]
+
+    expect run_in_january("13T21:00", [
+      "gus 09T21:00 9.0", "ann 09T22:00 10.1", "hal 11T20:00 13.0",
+      "ivy 12T20:00 12.0", "gus 12T21:00 13.1", "ann 13T20:00 12.4",
+    ]) == []
+
+    expect run_in_january("18T21:00", [
+      "hal 14T20:00 <12.5", "gus 18T20:50 10.5", "ann 18T20:55 10.7",
+    ])
+      == [
+        "case 1 (Z CAM outburst): returned, after a peak of 10.1",
+        "case 2 (Z CAM outburst): confirmed by GUS at 10.5 and ANN at 10.7",
+      ]
+    expect notice_text(2)
+      == `{"type":"ending","about":{"case":1,"star":"Z CAM","kind":"outburst"},"reason":"returned","first_seen":"2027-01-07T20:50:00.000Z","last_seen":"2027-01-12T20:00:00.000Z","ended":"2027-01-14T20:00:00.000Z","peak":"10.1"}`
+
+    expect run_in_january("18T23:30", [
+      "joe 18T21:30 10.6", "hal 18T22:00 13.0", "ivy 18T22:10 13.2", "kim 18T23:00 10.5",
+    ])
+      == [
+        "case 2 (Z CAM outburst): returned, after a peak of 10.6",
+        "case 3 (Z CAM outburst): asked CY about KIM,Z CAM,2027-01-18T23:00:00Z,10.5",
+      ]
+    expect notice_text(4)
+      == `{"type":"ending","about":{"case":2,"star":"Z CAM","kind":"outburst"},"reason":"returned","first_seen":"2027-01-18T20:50:00.000Z","last_seen":"2027-01-18T21:30:00.000Z","ended":"2027-01-18T22:10:00.000Z","peak":"10.6"}`
+  })
+}
+
+test "a fade's recovery is no outburst, and with no more sightings the fade is lost"
+    with scenarios {
+  with_cy_alone(() => {
+    expect run_in_january("07T21:00", ["gus 07T20:50 15.0", "ann 07T20:55 15.2"])
+      == ["case 1 (Z CAM fade): confirmed by GUS at 15 and ANN at 15.2"]
+
+    expect run_in_january("12T21:00", [
+      "gus 09T20:00 16.0", "ann 09T21:00 16.2", "hal 09T22:00 16.4",
+      "ivy 11T20:00 <17", "gus 12T20:50 14.0", "ann 12T20:55 14.1",
+    ]) == []
+
+    expect run_in_january("18T21:00", []) == ["case 1 (Z CAM fade): lost, after a peak of 16.2"]
+    expect notice_text(2)
+      == `{"type":"ending","about":{"case":1,"star":"Z CAM","kind":"fade"},"reason":"lost","first_seen":"2027-01-07T20:50:00.000Z","last_seen":"2027-01-11T20:00:00.000Z","ended":"2027-01-18T20:00:00.000Z","peak":"16.2"}`
+  })
+}
+
+test "last month's outburst doesn't hide tonight's, though it was never announced" with scenarios {
+  with_cy_alone(() => {
+    sent = """
+      hal,Z Cam,2026-12-20T20:00:00Z,10.0
+      ivy,Z Cam,2026-12-20T21:00:00Z,10.0
+      joe,Z Cam,2026-12-20T22:00:00Z,10.0
+      hal,Z Cam,2026-12-28T20:00:00Z,13.0
+      ivy,Z Cam,2026-12-28T21:00:00Z,13.0
+      gus,Z Cam,2027-01-07T20:50:00Z,10.0
+      ann,Z Cam,2027-01-07T20:55:00Z,10.1
+      """
+
+    upload("tonight", sent)
+    run_once()
+    expect outbox() == ["confirmed by GUS at 10 and ANN at 10.1"]
+  })
+}
+
+test "time alone brings a running worker to end a lost event" with scenarios {
+  with_network(() => {
+    upload("a", lines("ann 10, bob 10"))
+    run_once()
+    wait(168h - 1m)
+    process = start_command("net")
+    wait(45s)
+    expect outbox().size == 1
+    wait(46s)
+    expect outbox()[1..] == ["lost, after a peak of 10"]
+    process.signal(:kill)
+  })
+}
+
+test "whatever fails, an event ends once, before the next is announced" with scenarios {
+  with_network(() => {
+    (gap, reason) = each((48h, "returned"), (170h, "lost"))
+    upload("a", lines("ann 10, bob 10"))
+    run_once()
+    wait(gap)
+    upload("b", lines("cy 13, dee 13", age: 1h) + lines("ann 9, bob 9"))
+    simulate(() => { _ = run_command("net --once") })
+
+    run_once()
+    expect outbox()[1..] == [
+      "{reason}, after a peak of 10",
+      "case 2 (Z CAM outburst): confirmed by ANN at 9 and BOB at 9",
+    ]
+  })
+}
+
+test "observers who see the star back at the same time bring one ending" with scenarios {
+  with_network(() => {
+    upload("a", lines("ann 10, bob 10"))
+    run_once()
+    wait(1h)
+    process = start_command("net")
+    wait(1s)
+    simulate(only: [], () => {
+      _ = tasks.map(["ann", "bob", "cy"], code => {
+        _ = tasks.sleep(700ms * Sim.below(3))
+        upload(code, lines("{code} 13"))
+      })
+
+      wait(2m)
+    })
+
+    expect archived().size == 5 and outbox()[1..] == ["returned, after a peak of 10"]
+    process.signal(:kill)
   })
 }
