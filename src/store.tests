@@ -1,3 +1,4 @@
+import codec
 import system { FakeDisk }
 import ./roster { Observer, Roster }
 import ./samples { network, observer, sightings, tonight }
@@ -73,6 +74,15 @@ test "a request that was held up until it expired isn't sent, but an announcemen
   expect collect().size == expected and io.list_names(layout().outbox()).is_empty()
 }
 
+test "an ending that was held up is sent once, however late" {
+  run("ann 10, bob 10")
+  run("", tonight + 169h)
+  hold_up()
+  run("", tonight + 24h * 90)
+  expect collect().map(text => json.decode<Notice>(text).summary())[1..]
+    == ["case 1 (Z CAM outburst): lost, after a peak of 10"]
+}
+
 test "a request that was held up past dawn isn't sent" {
   dawn = tonight + 7h
   run("ann 10", dawn - 1m)
@@ -110,6 +120,35 @@ test "a held request goes out just when its observer could still be asked that n
   run("", tonight + 1m * minutes, Roster.new(stars, observers))
   expect collect().size == Int(change is :unchanged and minutes < min(site.minutes_left, 45))
   expect io.list_names(layout().outbox()).is_empty()
+}
+
+// The last version without events saved this tonight. It had announced Ann's and Bob's 10, and
+// asked Bob and Cy about Ann's 14.5 a minute later.
+const state_before_events = """
+  gkN/u4cDhcEC/qSuy/Dy/fMCYoIHGEr+wH51RVogQ0FNhQcYfjx2a7DCDvbAfnWiA3girUJ2rQAeAFvwIoFkBkNCT0IA
+  HgBb8CKBZAZCQ1kChK1CxXl2rUr+HgBb8CKBZAZEMTQuNUNBTk5FWiBDQU2CpRA1nRm8NBngLmJFWiBDQU2jBK1CxXl2
+  rUr+HgDUXB+BZAZCMTBDQU5ORVogQ0FNHgDUXB+BZAZCMTBDQk9CRVogQ0FNHgBb8CKBZAZEMTQuNUNBTk5FWiBDQU2B
+  XCBkQ0JPQusBAFvwIoFkBgBCQ1nrAQBb8CKBZAYAYoIHGEr+wHSpRVogQ0FNHgDUXB+BZAZEp8UJ
+  """
+
+test "a state from before events keeps its cases, reports, requests and quiet days" {
+  layout().prepare()
+  saved = codec.from_base64(state_before_events.replace("\n", "")) else panic("that's base64")
+  io.save(state_path(layout()), saved)
+  listed = network("ann bob cy")
+  for (later, list) in [(2m, ""), (1h, "bob 14.5"), (167h, "ann 8"), (168h, "ann 5"), (200h, "")] {
+    now = tonight + later
+    var state = recover(layout(), listed, now)
+    state.commit(layout(), state.desk.handle(sightings(list, now), listed, now))
+  }
+
+  expect collect().map(text => json.decode<Notice>(text).summary()) == [
+    "case 2 (Z CAM fade): confirmed by ANN at 14.5 and BOB at 14.5",
+    "case 3 (Z CAM outburst): asked BOB",
+    "case 3 (Z CAM outburst): asked CY",
+    "case 3 (Z CAM outburst): lapsed, unconfirmed",
+    "case 2 (Z CAM fade): lost, after a peak of 14.5",
+  ]
 }
 
 test "a damaged state is left alone" {
