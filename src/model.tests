@@ -382,3 +382,45 @@ test "those runs reach every ending, star and observer" {
     expect given.any(sent => sent.contains("asked {code} "))
   }
 }
+
+// Z Cam keeps to one level for weeks, so unlike the events above, these outlast the desk's 30 days
+// of reports. Returns the endings that both desks gave.
+fn compare_seasons(seed: u32) -> List<Ending> {
+  var rng = random.new(seed), real = Desk.new(), model = Model { listed: worldwide() }
+  var level = 125, endings = List<Ending>()
+  for _ in 0..100 {
+    overdue =
+      model.wait(if rng.below(30) == 0 { 168h } else { pick(edit rng, [5m, 24h, 48h, 72h]) })
+    if rng.below(20) == 0 { level = pick(edit rng, [90, 125, 145]) }
+
+    size = 1 + rng.below(4)
+    upload = List.filled_by(size, _ => {
+      if rng.below(15) == 0 {
+        return Report { ..random_report(edit rng, model.now), star: "Z CAM" }
+      }
+
+      tenths = level + rng.below(10)
+      age = pick(edit rng, [0s, 0s, 1h, 30h])
+      sighting(pick(edit rng, people), model.now - age, "{tenths / 10}.{tenths % 10}")
+    })
+
+    real = bytes.try_decode<Desk>(bytes.encode(real)) else panic("a desk reads back")
+    given = real.handle(upload, model.listed, model.now)
+    expect given.map(described) == overdue + model.receive(upload) + model.review()
+    endings.append(given.filter_map(sent => if sent is :ending(ending) { ending } else { none }))
+  }
+
+  endings
+}
+
+test "a star that changes slowly gets exactly the notices that are due" (seed: u32) {
+  _ = compare_seasons(seed)
+}
+
+test "those runs reach each ending of an event that lasted over 40 days" {
+  var endings = List<Ending>()
+  for seed in 0..30 { endings.append(compare_seasons(u32(seed))) }
+
+  long = endings.filter(ending => ending.last_seen - ending.first_seen > 24h * 40)
+  expect Set.of(long.map(ending => (ending.about.kind, ending.reason))).size == 4
+}
