@@ -29,6 +29,7 @@
 - An upload is screened when all of it has been read. Uploads are read side by side, and then archived one at a time.
 - Uploads with a report from the last 24 hours in their first or last 8 KB are read first, then those with one from the last 30 days. A sighting deeper in a file waits for that file's turn.
 - Any upload that has a report from the last 24 hours waits for the recent ones, whichever stars they're about. It may also wait for one that came just after it, but not for a file that has to stay in the inbox.
+- While an upload that has been read waits for others, all its reports already count toward ranges and returns.
 - An upload with nothing from the last 24 hours is screened and archived along with the next one that has, or when the backlog that it came in has been read.
 - Hidden files, links, other names, unreadable files and files known to be open for writing stay in the inbox.
 

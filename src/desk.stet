@@ -48,8 +48,15 @@ pub fn is_worth_screening(report: Report, listed: Roster, now: Moment) -> Bool {
   policy.is_recent(report.at, now) and listed.stars.has(report.star)
 }
 
-// Takes in any reports that have arrived, and returns the notices that are now due.
-pub fn Desk.handle(edit self, reports: [Report], listed: Roster, now: Moment) -> List<Notice> {
+// Takes in any reports that have arrived, and returns the notices that are now due. Those that are
+// `waiting` will arrive later, but already count toward ranges and returns.
+pub fn Desk.handle(
+  edit self,
+  reports: [Report],
+  listed: Roster,
+  now: Moment,
+  waiting: [Report] = [],
+) -> List<Notice> {
   // These are exactly the notices that the reviews gave.
   claim Desk.review.calls is [first, second]
     and first.result is some(earlier)
@@ -59,7 +66,7 @@ pub fn Desk.handle(edit self, reports: [Report], listed: Roster, now: Moment) ->
   // With nobody to ask, a review only ends cases, such as those that ran out during a stop.
   overdue = @review(Roster.new(Map(), []), now)
   lost = @end_lost(now)
-  returned = @receive(reports, listed, now)
+  returned = @receive(reports, arrivals_by_star(waiting, listed, now), listed, now)
   overdue + lost + returned + @review(listed, now)
 }
 
@@ -77,16 +84,27 @@ fn Desk.end_lost(edit self, now: Moment) -> List<Notice> {
 fn Desk.end_returned(
   edit self,
   arrivals: Map<StarName, List<Report>>,
+  waiting: Map<StarName, List<Report>>,
   now: Moment,
 ) -> List<Notice> {
   var notices = List<Notice>()
   for topic, event in copy @events {
     if not arrivals.has(topic.star) { continue }
-    ending = event.returned(@history[topic.star], now) else continue
+    ending = @with_reports(topic.star, waiting, known => event.returned(known, now)) else continue
     notices.push(@end(topic, ending))
   }
 
   notices
+}
+
+// Passes on all of a star's reports, without copying its history unless some are waiting.
+fn Desk.with_reports<T: Owned>(
+  self,
+  star: StarName,
+  waiting: Map<StarName, List<Report>>,
+  judge: fn([Report]) -> T,
+) -> T {
+  if waiting.get(star) is some(more) { judge(@history[star] + more) } else { judge(@history[star]) }
 }
 
 fn Desk.end(edit self, topic: Topic, ending: Ending) -> Notice {
@@ -98,7 +116,13 @@ fn Desk.end(edit self, topic: Topic, ending: Ending) -> Notice {
 // Takes in reports, which may open cases or answer requests, and returns the endings that they
 // bring. A report that it already has changes nothing, so it's safe to pass an upload again after a
 // crash.
-fn Desk.receive(edit self, reports: [Report], listed: Roster, now: Moment) -> List<Notice> {
+fn Desk.receive(
+  edit self,
+  reports: [Report],
+  waiting: Map<StarName, List<Report>>,
+  listed: Roster,
+  now: Moment,
+) -> List<Notice> {
   // A case that has run out has to lapse first, or a new surprise would revive it.
   proved require every _, case in @cases { now - case.surprise.at <= 24h }
 
@@ -144,8 +168,8 @@ fn Desk.receive(edit self, reports: [Report], listed: Roster, now: Moment) -> Li
   fresh = @remember_all(arrivals, now)
 
   // Returns come first, so that one upload can end an event and start the next.
-  endings = @end_returned(arrivals, now)
-  @screen_all(fresh, listed, now)
+  endings = @end_returned(arrivals, waiting, now)
+  @screen_all(fresh, waiting, listed, now)
   endings
 }
 
@@ -236,7 +260,13 @@ fn Desk.remember(edit self, star: StarName, arrived: [Report]) -> List<Report> {
   added
 }
 
-fn Desk.screen_all(edit self, fresh: [Report], listed: Roster, now: Moment) {
+fn Desk.screen_all(
+  edit self,
+  fresh: [Report],
+  waiting: Map<StarName, List<Report>>,
+  listed: Roster,
+  now: Moment,
+) {
   proved require every report in fresh { now - report.at <= 12h }
 
   claim if fresh.is_empty() { identical(@cases, old @cases) }
@@ -254,7 +284,8 @@ fn Desk.screen_all(edit self, fresh: [Report], listed: Roster, now: Moment) {
     invariant only_trades_up(old @cases, @cases, listed)
 
     recent = ranges.get_or_insert_by(report.star, () => {
-      range.recent_range(@history[report.star], listed.stars[report.star].usual, now)
+      usual = listed.stars[report.star].usual
+      @with_reports(report.star, waiting, known => range.recent_range(known, usual, now))
     })
 
     @screen(report, :outburst, recent, listed, now)

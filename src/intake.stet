@@ -13,7 +13,11 @@ import ./upload { Upload }
 
 // Whole uploads are screened together, so that tonight's report is compared with last week's
 // wherever that is in the file.
-pub data Batch { uploads: List<Text> = [], reports: List<Report> = [] }
+pub data Batch {
+  uploads: List<Text> = [],
+  reports: List<Report> = [],
+  waiting: List<Report> = [],  // The fresh reports that are still held, for a later batch.
+}
 
 // The listings of the inbox are numbered, and each upload has the number of the one that found it.
 // That's 0 if an earlier run found it.
@@ -110,8 +114,12 @@ fn Intake.release(edit self) -> Batch {
 
   for scan in replace(edit @finished, []) { batch.add(scan) }
 
-  // The range may need the earlier nights of an upload that's still held.
-  for edit scan in @held { batch.reports.append(scan.take_history()) }
+  // A range or a return may depend on any report of an upload that's still held.
+  for edit scan in @held {
+    batch.reports.append(scan.take_history())
+    batch.waiting.extend(scan.reports)
+  }
+
   batch
 }
 

@@ -1,5 +1,6 @@
 import system { FakeDisk, FakeLog }
-import ./samples { network, sighting }
+import ./desk { Desk }
+import ./samples { network, sighting, sightings }
 
 with Fs, Disk, FileInfo, FileControl = FakeDisk.new(), Log = FakeLog.new()
 
@@ -340,4 +341,48 @@ test "a notebook that was left by the last run doesn't reach the desk ahead of a
 
   var intake = start()
   expect intake.finish().map(batch => batch.uploads.size) == [3]
+}
+
+fn lines(list: Str, age: Duration) -> Text {
+  sightings(list, Clock.now().round_down(1s) - age).map(sent => "{sent.line()}\n").join("")
+}
+
+// A listing misses the first upload, so that one is still held when the second reaches the desk.
+fn notices_when_overtaken(edit real: Desk, first: Str, second: Str) -> Text {
+  var intake = start()
+  send("first.csv", first)
+  send("second.csv", second)
+  Fs.list.answer_next(:ok(["second.csv"]))
+  batches = intake.finish()
+  expect batches.size == 2
+
+  // A review by the clock can come between the two.
+  given = [batches[0], Batch {}, batches[1]].flat_map(batch => {
+    real.handle(batch.reports, network(""), Clock.now(), batch.waiting)
+  })
+
+  given.map(sent => copy (sent.summary().cut_text("): ").1 else "")).join("; ")
+}
+
+test "all of a held upload counts toward a return, both its sightings and what shows the star back" {
+  var real = Desk.new()
+  announced_at = Clock.now() - 72h
+  expect real.handle(sightings("ann 10, bob 10", announced_at), network(""), announced_at).size == 1
+
+  (first, second, expected) = each(
+    (lines("cy 13", 48h) + lines("cy 10", 2h), lines("dee 13", 1h), ""),
+    (
+      lines("cy 13, dee 13", 2h),
+      lines("ann 9, bob 9", 1h),
+      "returned, after a peak of 10; confirmed by ANN at 9 and BOB at 9",
+    ),
+  )
+
+  expect notices_when_overtaken(edit real, first, second) == expected
+}
+
+test "a held upload's fresh reports can show that an outburst is over" {
+  var real = Desk.new()
+  first = lines("ann 10, bob 10, cy 10", 48h) + lines("cy 13", 2h)
+  expect notices_when_overtaken(edit real, first, lines("dee 13", 1h)) == ""
 }

@@ -79,13 +79,13 @@ fn run_desk(edit state: State, layout: Folders, listed: Roster) {
 fn screen(edit state: State, layout: Folders, listed: Roster, batch: Batch) {
   // The notices that are committed are the desk's, and none of the desk's is left out.
   claim before State.commit(_, _, committed) {
-    any Desk.handle(_, _, _, _) returned given { given == committed }
+    any Desk.handle(_, _, _, _, _) returned given { given == committed }
   }
 
-  claim after Desk.handle(_, _, _, _) returned given { given.is_empty() or State.commit called }
+  claim after Desk.handle(_, _, _, _, _) returned given { given.is_empty() or State.commit called }
 
   now = Clock.now()
-  notices = state.desk.handle(batch.reports, listed, now)
+  notices = state.desk.handle(batch.reports, listed, now, batch.waiting)
   if batch.reports.is_empty() and notices.is_empty() { return }
 
   // A signal mustn't leave an announcement waiting for the next run.
