@@ -82,6 +82,8 @@ pub spec fn has_refutation(
 
 // Whether a report is dated up to the end of the last event, and so can be no part of the next.
 pub fn is_spent(report: Report, last_end: Moment?) -> Bool {
+  claim result == not comes_after(report.at, last_end)
+
   last_end is some(ended) and report.at <= ended
 }
 

@@ -15,6 +15,7 @@ pub type Summary {
   claim @furthest.observer != @peak.observer
   claim @furthest.reading is :measured(_) and @peak.reading is :measured(_)
   claim not is_further(@peak, @furthest, @direction)
+  claim @first_seen <= @last_seen
 
 pub Summary is Bytes
 
@@ -36,8 +37,21 @@ pub fn Summary.new(direction: Direction, announced: Confirmation) -> Summary {
   }
 }
 
+// Whether a sighting is within the dates, and only beyond the peak if it's by that one observer.
+pub spec fn Summary.covers(self, sighting: Report) -> Bool {
+  bound = if sighting.observer == @furthest.observer { @furthest } else { @peak }
+  @first_seen <= sighting.at <= @last_seen and match (@direction, sighting.reading, bound.reading) {
+    (:outburst, :measured(seen), :measured(limit)) => seen >= limit
+    (:fade, :measured(seen), :measured(limit)) => seen <= limit
+    else => true
+  }
+}
+
 // Sightings may be added in any order, and more than once.
 pub fn Summary.add(edit self, sighting: Report) {
+  claim @covers(sighting)
+  claim every earlier: Report { @covers(earlier) or not (old self).covers(earlier) }
+
   @first_seen = min(@first_seen, sighting.at)
   @last_seen = max(@last_seen, sighting.at)
   if is_further(sighting, @furthest, @direction) {
