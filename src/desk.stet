@@ -57,11 +57,15 @@ pub fn Desk.handle(
   now: Moment,
   waiting: [Report] = [],
 ) -> List<Notice> {
-  // These are exactly the notices that the reviews gave.
+  // These are exactly the notices that the reviews gave, and the endings that came between them.
   claim Desk.review.calls is [first, second]
     and first.result is some(earlier)
     and second.result is some(later)
-    and result == earlier + later
+    and Desk.end_lost.calls is [timing]
+    and timing.result is some(by_time)
+    and Desk.receive.calls is [receiving]
+    and receiving.result is some(by_reports)
+    and result == earlier + by_time + by_reports + later
 
   // With nobody to ask, a review only ends cases, such as those that ran out during a stop.
   overdue = @review(Roster.new(Map(), []), now)
@@ -156,10 +160,10 @@ fn Desk.receive(
     }
   }
 
-  // A new, fresh surprise gets a case, unless it has just been announced.
+  // A new, fresh surprise gets a case, unless it's part of an event that has been announced.
   claim every report in reports {
     if listed.stars.has(report.star) and is_news(report, old @history, now) {
-      @has_cases_for(report, listed, now)
+      @has_cases_for(report, waiting, listed, now)
     }
   }
 
@@ -271,14 +275,14 @@ fn Desk.screen_all(
 
   claim if fresh.is_empty() { identical(@cases, old @cases) }
   claim new_surprises_are_fresh(old @cases, @cases, now)
-  claim every report in fresh { @has_cases_for(report, listed, now) }
+  claim every report in fresh { @has_cases_for(report, waiting, listed, now) }
   claim repeats_no_case(old self, self, now)
   claim only_trades_up(old @cases, @cases, listed)
 
   var ranges = Map<StarName, Range>()
   for index, report in fresh {
-    invariant every star, recent in ranges { recent == @range_of(star, listed, now) }
-    invariant every done in fresh[..index] { @has_cases_for(done, listed, now) }
+    invariant every star, recent in ranges { recent == @range_of(star, waiting, listed, now) }
+    invariant every done in fresh[..index] { @has_cases_for(done, waiting, listed, now) }
     invariant new_surprises_are_fresh(old @cases, @cases, now)
     invariant repeats_no_case(old self, self, now)
     invariant only_trades_up(old @cases, @cases, listed)
@@ -371,7 +375,7 @@ fn Desk.review(edit self, listed: Roster, now: Moment) -> List<Notice> {
   }
 
   claim every number: Int {
-    count_endings(result, number) <= 1 and if (old self).is_closed(number) { @is_closed(number) }
+    count_closings(result, number) <= 1 and if (old self).is_closed(number) { @is_closed(number) }
   }
 
   // Every announcement or lapse that's due is given, and every other case stays open.
@@ -394,11 +398,16 @@ fn Desk.review(edit self, listed: Roster, now: Moment) -> List<Notice> {
       and (case.number, case.surprise, case.range) == (was.number, was.surprise, was.range)
   }
 
-  // Announcements are remembered, for the 7 days that follow them.
+  // Each announcement starts an event, with its case's number and range. The others carry on.
   claim every topic: Topic {
-    @announced.get(topic)
-      == if announces(result, topic) { now } else { (old @announced).get(topic) }
+    if announces(result, topic) {
+      is_started(@events.get(topic), (old @cases).get(topic), now)
+    } else {
+      identical(@events.get(topic), (old @events).get(topic))
+    }
   }
+
+  claim identical(@announced, old @announced) and identical(@ended, old @ended)
 
   var notices = List<Notice>(), closed = Set<Topic>()
   for topic, edit case in @cases {
@@ -408,12 +417,20 @@ fn Desk.review(edit self, listed: Roster, now: Moment) -> List<Notice> {
       not _rest.has(key) or identical(@cases.get(key), open)
     }
 
-    invariant every key in closed { not _rest.has(key) }
-    invariant every key, open in old @cases {
-      count_endings(notices, open.number) == Int(closed.has(key))
+    invariant every key: Topic {
+      if announces(notices, key) {
+        is_started(@events.get(key), (old @cases).get(key), now)
+      } else {
+        identical(@events.get(key), (old @events).get(key))
+      }
     }
 
-    invariant every number: Int { count_endings(notices, number) <= 1 }
+    invariant every key in closed { not _rest.has(key) }
+    invariant every key, open in old @cases {
+      count_closings(notices, open.number) == Int(closed.has(key))
+    }
+
+    invariant every number: Int { count_closings(notices, number) <= 1 }
     invariant every sent in notices {
       (old @cases).get(topic_of(sent.about()))?.number == sent.about().case
         and (sent is :request(_) or closed.has(topic_of(sent.about())))

@@ -11,7 +11,7 @@ spec fn repeats_no_case(before: Desk, after: Desk, now: Moment) -> Bool {
   stay_open = every topic, case in before.cases { after.cases.get(topic)?.number == case.number }
   stay_closed = every number: Int { not before.is_closed(number) or after.is_closed(number) }
 
-  // For 7 days after an announcement, the star gets no new case in that direction.
+  // For 7 days after an announcement from before events, there's no new case in its direction.
   stay_quiet = every topic, at in before.announced {
     now - at >= 168h or after.cases.has(topic) == before.cases.has(topic)
   }
@@ -27,12 +27,26 @@ spec fn is_news(report: Report, history: Map<StarName, List<Report>>, now: Momen
   -5m <= now - report.at <= 12h and not holds(history, report)
 }
 
-spec fn Desk.range_of(self, star: StarName, listed: Roster, now: Moment) -> Range? {
-  range.recent_range(try @history.get(star), (try listed.stars.get(star)).usual, now)
+spec fn Desk.range_of(
+  self,
+  star: StarName,
+  waiting: Map<StarName, List<Report>>,
+  listed: Roster,
+  now: Moment,
+) -> Range? {
+  usual = (try listed.stars.get(star)).usual
+  if not @history.has(star) { return none }
+  @with_reports(star, waiting, known => range.recent_range(known, usual, now))
 }
 
-spec fn Desk.has_cases_for(self, report: Report, listed: Roster, now: Moment) -> Bool {
-  recent = @range_of(report.star, listed, now) else return false
+spec fn Desk.has_cases_for(
+  self,
+  report: Report,
+  waiting: Map<StarName, List<Report>>,
+  listed: Roster,
+  now: Moment,
+) -> Bool {
+  recent = @range_of(report.star, waiting, listed, now) else return false
   @covers(report, :outburst, recent, listed, now) and @covers(report, :fade, recent, listed, now)
 }
 
@@ -45,7 +59,10 @@ spec fn Desk.covers(
   now: Moment,
 ) -> Bool {
   topic = Topic { star: report.star, direction }
-  not recent.is_surprise(direction, report.reading)
+  other = Topic { star: report.star, direction: if direction is :fade { :outburst } else { :fade } }
+  not (@events.get(other)?.range else recent).is_surprise(direction, report.reading)
+    or @events.has(topic)
+    or not evidence.comes_after(report.at, @ended.get(topic))
     or (@cases.get(topic) is some(case)
       and not cases.outranks(report, case.surprise, listed.observers))
     or (@announced.get(topic) is some(at) and now - at < 168h)
@@ -73,8 +90,15 @@ spec fn new_surprises_are_fresh(
 
 spec fn topic_of(about: Subject) -> Topic { Topic { star: about.star, direction: about.kind } }
 
-spec fn count_endings(notices: [Notice], number: Int) -> Int {
-  notices.count(sent => sent is not :request(_) and sent.about().case == number)
+spec fn is_started(event: Event?, case: Case?, now: Moment) -> Bool {
+  event is some(started)
+    and case is some(announced)
+    and (started.about.case, started.range) == (announced.number, announced.range)
+    and started.announced_at == now
+}
+
+spec fn count_closings(notices: [Notice], number: Int) -> Int {
+  notices.count(sent => sent is :announcement(_) | :lapse(_) and sent.about().case == number)
 }
 
 spec fn announces(notices: [Notice], topic: Topic) -> Bool {
