@@ -75,13 +75,12 @@ pub fn Desk.handle(
 }
 
 fn Desk.end_lost(edit self, now: Moment) -> List<Notice> {
-  var notices = List<Notice>()
-  for topic, event in copy @events {
-    ending = event.lost(@history[topic.star], now) else continue
-    notices.push(@end(topic, ending))
+  var endings = Map<Topic, Ending>()
+  for topic, event in @events {
+    if event.lost(@history[topic.star], now) is some(ending) { endings[topic] = ending }
   }
 
-  notices
+  @end_all(endings)
 }
 
 // Only a star that has new reports can have returned.
@@ -91,13 +90,24 @@ fn Desk.end_returned(
   waiting: Map<StarName, List<Report>>,
   now: Moment,
 ) -> List<Notice> {
-  var notices = List<Notice>()
-  for topic, event in copy @events {
+  var endings = Map<Topic, Ending>()
+  for topic, event in @events {
     if not arrivals.has(topic.star) { continue }
-    ending = @with_reports(topic.star, waiting, known => event.returned(known, now)) else continue
-    notices.push(@end(topic, ending))
+    found = @with_reports(topic.star, waiting, known => event.returned(known, now))
+    if found is some(ending) { endings[topic] = ending }
   }
 
+  @end_all(endings)
+}
+
+fn Desk.end_all(edit self, endings: Map<Topic, Ending>) -> List<Notice> {
+  var notices = List<Notice>()
+  for topic, ending in endings {
+    @ended[topic] = ending.ended
+    notices.push(:ending(ending))
+  }
+
+  @events.retain((topic, _) => not endings.has(topic))
   notices
 }
 
@@ -109,12 +119,6 @@ fn Desk.with_reports<T: Owned>(
   judge: fn([Report]) -> T,
 ) -> T {
   if waiting.get(star) is some(more) { judge(@history[star] + more) } else { judge(@history[star]) }
-}
-
-fn Desk.end(edit self, topic: Topic, ending: Ending) -> Notice {
-  @events.retain((running, _) => running != topic)
-  @ended[topic] = ending.ended
-  :ending(ending)
 }
 
 // Takes in reports, which may open cases or answer requests, and returns the endings that they
