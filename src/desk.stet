@@ -33,6 +33,14 @@ pub type Desk {
   claim every topic, case in @cases {
     case.surprise.star == topic.star and case.direction == topic.direction
   }
+  // While an event runs, its star has no case in that direction.
+  claim every topic, event in @events {
+    (event.about.star, event.about.kind) == (topic.star, topic.direction)
+      and event.last_end == @ended.get(topic)
+      and not @cases.has(topic)
+  }
+  // No case rests on a report that's dated up to the last event's end.
+  claim every topic, case in @cases { not evidence.is_spent(case.surprise, @ended.get(topic)) }
   // No two cases share a number, and the next one's is free.
   // allow(slow-guard): it's only tested at startup, and few cases are open at a time
   claim every topic, case in @cases {
@@ -67,16 +75,45 @@ pub fn Desk.handle(
     and receiving.result is some(by_reports)
     and result == earlier + by_time + by_reports + later
 
+  // For a star and direction, announcements and endings alternate.
+  claim alternates(result, old @events, @events)
+
+  // No end is forgotten, and no request or announcement rests on a report that's dated up to one.
+  claim every topic, at in old @ended { @ended.get(topic) is some(latest) and latest >= at }
+  claim every sent in result { is_after_ends(sent, old @ended) }
+
   // With nobody to ask, a review only ends cases, such as those that ran out during a stop.
   overdue = @review(Roster.new(Map(), []), now)
+  spec reviewed = @events
   lost = @end_lost(now)
+  spec timed = @events
   returned = @receive(reports, arrivals_by_star(waiting, listed, now), listed, now)
-  overdue + lost + returned + @review(listed, now)
+  spec received = @events
+  due = @review(listed, now)
+
+  proof keeps_alternating([], overdue, old @events, old @events, reviewed)
+  proof keeps_alternating(overdue, lost, old @events, reviewed, timed)
+  proof keeps_alternating(overdue + lost, returned, old @events, timed, received)
+  proof keeps_alternating(overdue + lost + returned, due, old @events, received, @events)
+  overdue + lost + returned + due
 }
 
 fn Desk.end_lost(edit self, now: Moment) -> List<Notice> {
+  claim only_ends_events(result, old self, self)
+  claim every topic, event in old @events {
+    @events.has(topic) != event.is_lost(@history.get(topic.star) else [], now)
+  }
+
   var endings = Map<Topic, Ending>()
   for topic, event in @events {
+    invariant every key, ending in endings {
+      not _rest.has(key) and @events.get(key) is some(running) and running.can_end_with(ending)
+    }
+
+    invariant every key, running in @events {
+      _rest.has(key) or endings.has(key) == running.is_lost(@history.get(key.star) else [], now)
+    }
+
     if event.lost(@history[topic.star], now) is some(ending) { endings[topic] = ending }
   }
 
@@ -90,8 +127,31 @@ fn Desk.end_returned(
   waiting: Map<StarName, List<Report>>,
   now: Moment,
 ) -> List<Notice> {
+  claim only_ends_events(result, old self, self)
+  claim every topic, event in old @events {
+    if arrivals.has(topic.star) {
+      date = if @events.has(topic) { none } else { @ended.get(topic) }
+      event.is_first_return(date, @reports_of(topic.star, waiting), now)
+    } else {
+      @events.has(topic)
+    }
+  }
+
   var endings = Map<Topic, Ending>()
   for topic, event in @events {
+    invariant every key, ending in endings {
+      not _rest.has(key)
+        and arrivals.has(key.star)
+        and @events.get(key) is some(running)
+        and running.can_end_with(ending)
+    }
+
+    invariant every key, running in @events {
+      _rest.has(key)
+        or not arrivals.has(key.star)
+        or running.is_first_return(endings.get(key)?.ended, @reports_of(key.star, waiting), now)
+    }
+
     if not arrivals.has(topic.star) { continue }
     found = @with_reports(topic.star, waiting, known => event.returned(known, now))
     if found is some(ending) { endings[topic] = ending }
@@ -101,8 +161,28 @@ fn Desk.end_returned(
 }
 
 fn Desk.end_all(edit self, endings: Map<Topic, Ending>) -> List<Notice> {
+  proved require every topic, ending in endings {
+    @events.get(topic) is some(event) and event.can_end_with(ending)
+  }
+
+  claim only_ends_events(result, old self, self)
+  claim every topic: Topic {
+    @events.has(topic) == ((old @events).has(topic) and not endings.has(topic))
+      and @ended.get(topic) == (endings.get(topic)?.ended else (old @ended).get(topic))
+  }
+
   var notices = List<Notice>()
   for topic, ending in endings {
+    invariant every key: Topic {
+      is_done = endings.has(key) and not _rest.has(key)
+      count_endings(notices, key) == Int(is_done)
+        and @ended.get(key) == if is_done { endings.get(key)?.ended } else { (old @ended).get(key) }
+    }
+
+    invariant every sent in notices {
+      sent is :ending(given) and endings.get(topic_of(given.about)) == given
+    }
+
     @ended[topic] = ending.ended
     notices.push(:ending(ending))
   }
@@ -143,6 +223,7 @@ fn Desk.receive(
 
   claim repeats_no_case(old self, self, now)
   claim only_trades_up(old @cases, @cases, listed)
+  claim only_ends_events(result, old self, self)
 
   // Whatever is reported, a case that somebody's equipment could check remains one.
   claim every topic, was in old @cases {
@@ -411,6 +492,8 @@ fn Desk.review(edit self, listed: Roster, now: Moment) -> List<Notice> {
     }
   }
 
+  claim goes_one_way(result, old @events, @events)
+  claim every sent in result { is_after_ends(sent, @ended) }
   claim identical(@announced, old @announced) and identical(@ended, old @ended)
 
   var notices = List<Notice>(), closed = Set<Topic>()
@@ -427,6 +510,17 @@ fn Desk.review(edit self, listed: Roster, now: Moment) -> List<Notice> {
       } else {
         identical(@events.get(key), (old @events).get(key))
       }
+    }
+
+    invariant every key: Topic {
+      Int(@events.has(key)) == Int((old @events).has(key)) + count_announcements(notices, key)
+        and count_endings(notices, key) == 0
+    }
+
+    invariant every key, event in @events {
+      topic_of(event.about) == key
+        and event.last_end == @ended.get(key)
+        and (closed.has(key) or not (old @cases).has(key))
     }
 
     invariant every key in closed { not _rest.has(key) }

@@ -205,3 +205,82 @@ proof fn stays_filled(
     fills_vacancies(notices + more, topic, case, reports, listed, after, now)
   }
 }
+
+spec fn Desk.reports_of(self, star: StarName, waiting: Map<StarName, List<Report>>) -> [Report] {
+  known = @history.get(star) else []
+  if waiting.get(star) is some(more) { known + more } else { known }
+}
+
+// Each notice ends an event that was running, and each event that stops running gets one.
+spec fn only_ends_events(notices: [Notice], before: Desk, after: Desk) -> Bool {
+  are_endings = every sent in notices {
+    sent is :ending(ending)
+      and before.events.get(topic_of(ending.about)) is some(event)
+      and (ending.about == event.about and ending.peak is :measured(_))
+      and after.ended.get(topic_of(ending.about)) == ending.ended
+  }
+
+  stay_ended = every topic, at in before.ended {
+    after.ended.get(topic) is some(latest) and latest >= at
+  }
+
+  are_endings and stay_ended and goes_one_way(notices, before.events, after.events)
+}
+
+// Whether the reports that a request or an announcement quotes are dated after the last event's
+// end.
+spec fn is_after_ends(sent: Notice, ended: Map<Topic, Moment>) -> Bool {
+  last_end = ended.get(topic_of(sent.about()))
+  match sent {
+    :request(request) => evidence.comes_after(request.surprise.at, last_end)
+    :announcement(Announcement { measurements, .. }) => {
+      evidence.comes_after(measurements.first.at, last_end)
+        and evidence.comes_after(measurements.second.at, last_end)
+    }
+    :lapse(_) | :ending(_) => true
+  }
+}
+
+spec fn count_announcements(notices: [Notice], topic: Topic) -> Int {
+  notices.count(sent => sent is :announcement(_) and topic_of(sent.about()) == topic)
+}
+
+spec fn count_endings(notices: [Notice], topic: Topic) -> Int {
+  notices.count(sent => sent is :ending(_) and topic_of(sent.about()) == topic)
+}
+
+// How many events are running, by what a subscriber has been told.
+spec fn count_running(notices: [Notice], topic: Topic, before: Map<Topic, Event>) -> Int {
+  Int(before.has(topic)) + count_announcements(notices, topic) - count_endings(notices, topic)
+}
+
+spec fn alternates(notices: [Notice], before: Map<Topic, Event>, after: Map<Topic, Event>) -> Bool {
+  every topic: Topic {
+    count_running(notices, topic, before) == Int(after.has(topic))
+      and every told in 0..notices.size { 0 <= count_running(notices[..told], topic, before) <= 1 }
+  }
+}
+
+// Whether the notices only start a topic's events or only end them, and account for every change.
+spec fn goes_one_way(
+  notices: [Notice],
+  before: Map<Topic, Event>,
+  after: Map<Topic, Event>,
+) -> Bool {
+  every topic: Topic {
+    count_running(notices, topic, before) == Int(after.has(topic))
+      and (count_announcements(notices, topic) == 0 or count_endings(notices, topic) == 0)
+  }
+}
+
+proof fn keeps_alternating(
+  notices: [Notice],
+  more: [Notice],
+  before: Map<Topic, Event>,
+  between: Map<Topic, Event>,
+  after: Map<Topic, Event>,
+) {
+  require alternates(notices, before, between) and goes_one_way(more, between, after)
+
+  claim alternates(notices + more, before, after)
+}
