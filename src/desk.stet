@@ -91,6 +91,7 @@ pub fn Desk.handle(
   spec received = @events
   due = @review(listed, now)
 
+  // The reviews only start events, and the two steps between them only end events.
   proof keeps_alternating([], overdue, old @events, old @events, reviewed)
   proof keeps_alternating(overdue, lost, old @events, reviewed, timed)
   proof keeps_alternating(overdue + lost, returned, old @events, timed, received)
@@ -255,6 +256,9 @@ fn Desk.receive(
   @forget_old(now)
   arrivals = arrivals_by_star(reports, listed, now)
   fresh = @remember_all(arrivals, now)
+
+  // Old observations leave nothing to screen.
+  prove fresh.is_empty() or (reports.has(fresh[0]) and now - fresh[0].at <= 12h)
 
   // Returns come first, so that one upload can end an event and start the next.
   endings = @end_returned(arrivals, waiting, now)

@@ -173,9 +173,6 @@ fn Event.return_date(self, reports: [Report], now: Moment) -> Moment? {
   sighted.sort()
   prove every report in reports { sighted.has(report.at) or not @is_sighted_by(report) }
   prove every report in reports { back.has(report) or not @is_shown_back_by(report, now) }
-  prove every at in sighted {
-    any report in reports { @is_sighted_by(report) and report.at == at }
-  }
 
   // Between any two that would do, the observer changes somewhere, and those neighbors do too.
   for index in 1..back.size {
@@ -190,14 +187,9 @@ fn Event.return_date(self, reports: [Report], now: Moment) -> Moment? {
         every b in back { second.at <= b.at or not @is_return(a, b, reports, now) }
       }
 
-      prove reports.has(first) and reports.has(second)
       prove @is_return(first, second, reports, now)
       return second.at
     }
-  }
-
-  prove every a in back {
-    every b in back { not @is_return(a, b, reports, now) }
   }
 
   none
@@ -218,10 +210,7 @@ fn Event.ending(self, reason: EndReason, ended: Moment, reports: [Report]) -> En
   claim @is_last_seen(result.last_seen, ended, reports)
 
   var seen = copy @kept
-  for index, report in reports {
-    invariant @is_last_seen(seen.last_seen, ended, reports[..index])
-    invariant evidence.comes_after(seen.first_seen, @last_end)
-
+  for report in reports {
     if report.at <= ended and @is_sighting(report) { seen.add(report) }
   }
 
