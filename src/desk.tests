@@ -84,6 +84,20 @@ test "an event that runs for months gets no new case, and its ending has its fir
   expect bench.hear("bob 13") == "returned, after a peak of 8.2"
 }
 
+test "each of a year's 13 outbursts is announced and ended" {
+  var bench = Bench {}
+  for night in 0..13 * 28 {
+    level = if 20 <= night % 28 < 27 { 10 } else { 13 }
+    expect bench.hear("ann {level}, bob {level}, cy {level}") == match night % 28 {
+      20 => "confirmed by ANN at 10 and BOB at 10"
+      27 => "returned, after a peak of 10"
+      else => ""
+    }
+
+    bench.now += 24h
+  }
+}
+
 test "a fade can be announced during an outburst, and each has its own ending" {
   var bench = Bench {}
   expect bench.hear("ann 10, bob 10").starts_with("confirmed")

@@ -77,6 +77,11 @@ fn run_desk(edit state: State, layout: Folders, listed: Roster) {
 }
 
 fn screen(edit state: State, layout: Folders, listed: Roster, batch: Batch) {
+  // The desk is given all of the batch.
+  claim before Desk.handle(_, reports, _, _, waiting) {
+    reports == batch.reports and waiting == batch.waiting
+  }
+
   // The notices that are committed are the desk's, and none of the desk's is left out.
   claim before State.commit(_, _, committed) {
     any Desk.handle(_, _, _, _, _) returned given { given == committed }
