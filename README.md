@@ -1,5 +1,5 @@
 # Star outburst confirmation
-A worker that screens brightness estimates against each star's recent range, asks a few well-placed observers to confirm a surprise, and announces it once two of them agree. Every report is archived. It reads uploads, follows cases and fills the archive at the same time, so years of notebooks don't hold up tonight's sightings.
+A worker that screens brightness estimates against each star's recent range, asks a few well-placed observers to confirm a surprise, announces it once two of them agree, and says when it's over. Every report is archived. It reads uploads, follows cases and fills the archive at the same time, so years of notebooks don't hold up tonight's sightings.
 
 ## Try it
     stet build -o tmp/outburst
@@ -15,10 +15,10 @@ Without `--once` it runs until it's stopped. It exits with 2 for a wrong option 
 ## The folder
 | Name | What it holds |
 |-|-|
-| stars.csv | The stars to screen: position in degrees, and usual range of magnitudes |
+| stars.csv | The stars to screen: position in degrees, and range of magnitudes when quiet |
 | observers.csv | Who may be asked: place in degrees north and east, dark hours in UTC, the faintest magnitude that they can measure, and requests per night |
 | inbox/ | Uploads, named `*.csv`. Write each under another name, and when it's complete, rename it to a name that isn't in use |
-| outbox/ | A numbered JSON file for each `request`, `announcement` and `lapse`. A mailer should send and remove the `*.json` files |
+| outbox/ | A numbered JSON file for each `request`, `announcement`, `lapse` and `ending`. A mailer should send and remove the `*.json` files |
 | archive.csv | Every report, in the format of an upload |
 | rejected.txt | Each line that couldn't be read, with the reason |
 | work/ | The worker's own state |
@@ -33,16 +33,25 @@ An upload has lines of `observer,star,time,reading`. A time looks like `2027-01-
 - **Three observers at a time are asked,** if it's dark for them, the star is 20° up and their equipment reaches the surprise. A reply, or 45 minutes without one, brings in the next.
 - **An announcement** needs two observers' measurements from the last 24 hours, within 0.5 magnitudes of each other, and at least one of them 1 magnitude outside the range.
 - **A case lapses** when two observers have since seen nothing unusual, or 24 hours after its surprise's date.
+- **An announcement starts an event.** While that runs, the star gets no new case in that direction. It has `returned` when two observers have seen the star back in its range, with no sighting of the event between them. It's `lost` after 7 days with no sighting.
+- **What's over leaves the range,** whether or not it was announced, so that it doesn't hide the next one. That goes by the listed range, so **stars.csv should give a star's quiet range.** Outbursts inside the listed range still hide each other.
+
+An ending sums up its event, and is never revised. Its peak is the furthest that two observers' measurements reached.
+
+    {"type":"ending","about":{"case":1,"star":"Z CAM","kind":"outburst"},"reason":"returned","first_seen":"2027-01-07T20:50:00.000Z","last_seen":"2027-01-12T20:00:00.000Z","ended":"2027-01-14T20:00:00.000Z","peak":"10.1"}
 
 The numbers are in src/policy.stet, and NOTES.md has the finer rules.
 
 ## What's proved
 These are proved of the desk, the code that makes the decisions, for every call that returns:
 - **An announcement** rests on two reported measurements, never limits, of the star that it names. They're by different observers, within 0.5 magnitudes of each other, and dated in the last 24 hours or at most 5 minutes ahead. Both are at least 0.5 magnitudes outside the case's range, in the direction that's announced, and one is at least 1 magnitude outside it.
-- **No surprise is missed.** The desk keeps each report of a listed star for 30 days from its date, unless that's over 5 minutes ahead. A new one that's under 12 hours old and 1 magnitude outside the range opens or joins a case, except in the 7 days after an announcement of that star and direction. A limit is never taken as a sign of an outburst.
-- **A surprise that's out of reach never displaces one that's in reach.** A case keeps its surprise and its range, except for a surprise that's in reach when its own isn't, or a later one when both or neither are. Outside those 7 days, no new, fresh surprise is passed over that would win in that way.
+- **No surprise is missed.** The desk keeps each report of a listed star for 30 days from its date, unless that's over 5 minutes ahead. A new one that's under 12 hours old and 1 magnitude outside the range opens or joins a case. The exceptions, for that star and direction, are while an event runs, if it's dated up to the last one's end, and in the 7 days after an announcement from before events were followed. During an event in the other direction, the range is that event's. A limit is never taken as a sign of an outburst.
+- **A surprise that's out of reach never displaces one that's in reach.** A case keeps its surprise and its range, except for a surprise that's in reach when its own isn't, or a later one when both or neither are. With the same exceptions, no new, fresh surprise is passed over that would win in that way.
 - **Every notice that's due is given.** At each review, a case lapses if its surprise is out of the window. Otherwise it's announced if any two measurements would do, and failing that, it lapses if two observers have since seen nothing unusual. A case that stays open asks until three replies are awaited, or nobody is left who may be asked.
-- **A case ends once.** After its announcement or lapse, no later review mentions it. One that has run out of time lapses before any new report is screened. A star has one open case in each direction, and gets no new one there for 7 days after an announcement.
+- **A case ends once.** After its announcement or lapse, it gets no more requests, announcements or lapses. One that has run out of time lapses before any new report is screened. A star has one open case in each direction, and none there while an event runs.
+- **Announcements and endings alternate,** for each star and direction. Each announcement starts an event with its case's number and range, and an ending names the event that was running.
+- **An event stays ended.** No later request quotes a report that's dated up to its end, for that star and direction, and no later announcement rests on one.
+- **It takes two observers to make an event return,** with no sighting between their reports, and **a peak is never a limit.** When an event is checked for a return, the earliest is found, and when it's checked for being lost, it's lost just if its latest sighting is over 7 days old. Both go by the reports that the desk holds, and by the event's summary of the announced and forgotten sightings, which is only tested.
 - **Old observations** change no case when they're received, if they're over 12 hours old. Mixed with fresh ones, they never become a case's surprise. Every request is about an open case's surprise.
 - **Allowances hold.** Every request is counted against its observer's night, and none takes the count past their allowance. One stretch of dark hours is one night, and nobody is listed twice.
 - **A request only goes to a listed observer** in their dark hours, for whom the star's altitude is 20° or more, and whose equipment reaches 0.5 magnitudes fainter than the surprise.
@@ -51,10 +60,10 @@ It's also proved that the worker commits exactly the notices that the desk gave,
 
 ## What's only tested
 The proofs take the clock, the parsed reports and lists, a star's recent range and its altitude as they're given. They stop where a notice is committed, so one that a crash holds up can go out later. That a held request is first checked again, against the lists and the sky, is tested.
-- **The desk's other choices:** working out the range, that reports are received before the review, that nothing but a surprise opens a case, recording requests and replies on their case, and who is asked first. src/model.tests compares every notice with a plain model's, over random months with three stars and eight observers around the world.
+- **The desk's other choices:** working out the range and what's over, that reports are received before the review, that nothing but a surprise opens a case, recording requests and replies on their case, and who is asked first. For events, it's when they're checked, and that an ending's first and last dates and its peak are those of all its sightings. src/model.tests compares every notice with a plain model's, over random months with three stars and eight observers around the world, and over events that outlast the 30 days of reports.
 - **Altitudes, and reading and writing files,** by examples and generated input.
-- **That each report is archived once and each notice is written once,** under simulated kills, power cuts and disk failures. Other tests keep reports and allowances across restarts.
-- **That tonight's reports wait for the recent uploads,** over generated arrivals and restarts, and that a stream of later uploads doesn't put them off.
+- **That each report is archived once and each notice is written once,** under simulated kills, power cuts and disk failures. Other tests keep reports, events and allowances across restarts, and open a state from before events. An earlier version can't open this one's state.
+- **That tonight's reports wait for the recent uploads,** over generated arrivals and restarts, and that a stream of later uploads doesn't put them off. An upload that's still waiting counts in full toward ranges and returns.
 - **That they go ahead of old notebooks,** whether one long one or thousands of short ones, and that time alone brings a review.
 
 At startup, the saved state is checked against its checksum and the desk's claims about its data.
@@ -68,4 +77,4 @@ This is how long a fresh pair of measurements took to be announced. None of thes
 | 1,000 of 5,000 lines | 0.04 s | 0.02 s | 4 s |
 | 10,000 of 100 lines | 0.15 s | 0.02 s | 8 s |
 
-The last 30 days' reports cost more, since they're held in memory and saved with each change. With a million of one star, the worker took 490 MB, and a fresh pair took 0.7 s. A pair that came with that million waited for it to be read, which took 1.2 s as one upload and 5.5 s as 10,000.
+The last 30 days' reports cost more, since they're held in memory and saved with each change. With a million of one star, the worker took 490 MB, and a fresh pair took 0.7 s. A pair that came with that million waited for it to be read, which took 1.2 s as one upload and 5.5 s as 10,000. Ending an event of that star took 0.5 s.
