@@ -491,3 +491,41 @@ test "observers who see the star back at the same time bring one ending" with sc
     process.signal(:kill)
   })
 }
+
+// Runs on the 7th at 21:00, with tonight's reports and what three observers saw on the 2nd.
+fn run_after_level(level: Str, reports: [Str]) -> List<Text> {
+  earlier = ["hal", "ivy", "joe"].map(observer => "{observer} 02T21:00 {level}")
+  run_in_january("07T21:00", earlier.map(report => report[..]) + reports)
+}
+
+test "going back to the quiet level is no fade, and the next outburst is announced" with scenarios {
+  with_cy_alone(() => {
+    expect run_after_level("10.0", ["gus 07T20:50 13.0"]) == []
+    expect run_in_january("07T21:30", ["ann 07T21:20 13.1"]) == []
+    expect run_in_january("12T21:00", ["gus 12T20:50 10.5", "ann 12T20:55 10.6"])
+      == ["case 1 (Z CAM outburst): confirmed by GUS at 10.5 and ANN at 10.6"]
+  })
+}
+
+test "the recovery from a fade that wasn't announced is no outburst" with scenarios {
+  with_cy_alone(() => {
+    expect run_after_level("16.0", ["gus 07T20:50 14.5", "ann 07T20:55 14.6"]) == []
+  })
+}
+
+test "a jump within the listed range is a surprise only from a range that's inside it"
+    with scenarios {
+  with_cy_alone(() => {
+    (level, expected) =
+      each(("12.4", ""), ("12.5", "case 1 (Z CAM fade): confirmed by GUS at 13.5 and ANN at 13.6"))
+
+    expect run_after_level(level, ["gus 07T20:50 13.5", "ann 07T20:55 13.6"]).join("; ") == expected
+  })
+}
+
+test "a surprise beyond a widened range is asked about" with scenarios {
+  with_cy_alone(() => {
+    expect run_after_level("10.0", ["gus 07T20:50 14.8"])
+      == fade_requests("CY", "GUS,Z CAM,2027-01-07T20:50:00Z,14.8")
+  })
+}
