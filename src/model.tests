@@ -63,8 +63,9 @@ fn is_over(report: Report, month: [Report], usual: Range) -> Bool {
 }
 
 fn Model.range(self, star: StarName) -> Range {
+  usual = @listed.stars[star].usual
   month = @reports.filter(report => report.star == star and @now - report.at <= 720h)
-  over = month.filter(report => is_over(report, month, @listed.stars[star].usual))
+  over = month.filter(report => is_over(report, month, usual))
   past = month.filter(report => @now - report.at > 24h and not over.has(report))
   var bright = past.filter_map(measurement).filter(end => {
     has_two_observers(past.filter(report => measurement(report) is some(seen) and seen <= end))
@@ -75,9 +76,12 @@ fn Model.range(self, star: StarName) -> Range {
   })
 
   measured = past.filter(report => report.reading is :measured(_))
-  if Set.of(measured.map(report => report.observer)).size < 3 or has_two_observers(over) {
-    bright.push(@listed.stars[star].usual.brightest)
-    faint.push(@listed.stars[star].usual.faintest)
+  has_few = Set.of(measured.map(report => report.observer)).size < 3
+  reaches_outside =
+    bright.any(end => end < usual.brightest) or faint.any(end => end > usual.faintest)
+  if has_few or has_two_observers(over) or reaches_outside {
+    bright.push(usual.brightest)
+    faint.push(usual.faintest)
   }
 
   Range { brightest: bright.sorted()[0], faintest: faint.sorted().reversed()[0] }

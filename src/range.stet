@@ -10,6 +10,13 @@ pub fn Direction.opposite(self) -> Direction {
   if self is :outburst { :fade } else { :outburst }
 }
 
+spec fn Range.takes_in(self, other: Range) -> Bool {
+  @brightest <= other.brightest and other.faintest <= @faintest
+}
+
+// Whether a star with that listed range may be judged by this one.
+pub spec fn Range.fits(self, listed: Range) -> Bool { listed.takes_in(self) or @takes_in(listed) }
+
 // Works out a star's range from its reports. The ones that are still in the window are left out,
 // or a surprise would widen the range that it's compared with. So are those of an outburst or a
 // fade that's over, or it would hide the next one.
@@ -18,6 +25,16 @@ pub fn Direction.opposite(self) -> Direction {
 // hide a real outburst. A limit shows that the star was at least that faint, so it counts toward
 // the faint end alone.
 pub fn recent_range(reports: [Report], listed: Range, now: Moment) -> Range {
+  claim result.fits(listed)
+
+  // Coming back to the quiet level from a range outside it is never a surprise.
+  claim every quiet: Magnitude {
+    if listed.brightest <= quiet <= listed.faintest and not listed.takes_in(result) {
+      not result.is_surprise(:outburst, :measured(quiet))
+        and not result.is_surprise(:fade, :measured(quiet))
+    }
+  }
+
   over = Direction.all.filter_map(direction => find_over(reports, listed, direction, now))
   var brightest = Map<ObserverCode, Magnitude>(), faintest = Map<ObserverCode, Magnitude>()
   var saw_what_is_over = Set<ObserverCode>()
