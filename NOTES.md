@@ -1,8 +1,7 @@
 # Notes
 
 ## Open questions
-- **Should an open case be judged again when its range turns out to be over?** It isn't, since a case keeps its range. Say that all of a star's recent reports are of an outburst at 10, with no event running. The first 13.0 opens a fade, and a second one in a later upload confirms it, though the two together would open none. That event runs until the star is at 10 again, and hides smaller outbursts meanwhile.
-- **Should an event be lost while its sightings wait in the inbox?** It is, since that's decided before new reports are taken in. So a stop of over 7 days ends every event, and one that's still surprising is announced again.
+None.
 
 ## Rules that must always hold
 1. Nothing is announced unless two different observers made agreeing measurements within the time window, and one of those is itself surprising.
@@ -17,6 +16,8 @@
 10. For a star and direction, announcements and endings alternate: each event ends once, before the next is announced, even after a crash.
 11. However late they arrive, reports dated up to an event's end never get it announced again, or get anybody asked about it.
 12. One observer alone can never make an event return, and a limit is never its peak.
+13. Any range that a listed star is judged by lies inside its listed range or takes in all of it. So coming back to its quiet level from a range outside it is never a surprise.
+14. A real surprise still opens a case, whether it's beyond a widened range or a jump within the listed one.
 
 ## Other rules
 ### Reports
@@ -37,7 +38,7 @@
 - The recent range leaves out the last 24 hours. Each end is the furthest that two different observers reached, and limits count toward the faint end alone.
 - What's over is left out too, whether or not it was announced. A measurement at least 0.5 magnitudes outside the listed range, or a limit that far on the faint side, is over once two different observers each have a later-dated report that would count against such a case by the listed range. That goes by the last 30 days' reports, including tonight's.
 - If two observers have reports that are over, or fewer than three have measurements in the rest, the listed range is used, widened by whatever two observers reached in the rest.
-- A report is compared with the range once, when it arrives. History that comes later opens no case.
+- A report is compared with the range once, when it arrives. History that comes later opens no case, and changes no case's range.
 - A limit at least 1 magnitude fainter than the range opens a case for a fade.
 - A star can have one open case in each direction. When another surprise replaces the case's own, the case takes the range that it was compared with. In a tie, the case keeps the one that it has.
 - A surprise that's out of reach still opens a case, counts as a reply, and can be half of an announcement. A limit's reach goes by its number.

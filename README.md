@@ -29,11 +29,13 @@ An upload has lines of `observer,star,time,reading`. A time looks like `2027-01-
 - **Tonight's reports wait for the last 30 days' uploads** that were already there when theirs was found, however many or long those are, so that the range is right. Uploads that keep arriving can slow them, but can't put them off for ever.
 - **They go ahead of older notebooks,** however many are waiting. The worker tells uploads apart by the times in each file's first and last 8 KB, or 200 lines or so. So recent reports in the middle of an old notebook aren't waited for, and may be missing from the range.
 - **A surprise** is an observation under 12 hours old that's at least 1 magnitude outside the star's range over the last 30 days. It opens a case, for an outburst or a fade.
+- **A range that reaches outside the listed one** at either end, by any amount, is widened to take in all of it, so that going back to quiet is no surprise. For a star that's listed at 12.5 to 13.8, 10.0 to 10.0 becomes 10.0 to 13.8. A range inside the listed one, ends included, stays as it is.
 - **A case's surprise** is the one that its requests quote. It's the latest that's *in reach*, or failing that the latest. In reach means that some listed observer's equipment goes 0.5 magnitudes fainter, whatever their sky or allowance. So a slip such as 25.0 doesn't displace a real 15.0. A slip that's in reach can't be told from the truth, so it still chooses the equipment.
 - **Three observers at a time are asked,** if it's dark for them, the star is 20° up and their equipment reaches the surprise. A reply, or 45 minutes without one, brings in the next.
 - **An announcement** needs two observers' measurements from the last 24 hours, within 0.5 magnitudes of each other, and at least one of them 1 magnitude outside the range.
 - **A case lapses** when two observers have since seen nothing unusual, or 24 hours after its surprise's date.
 - **An announcement starts an event.** While that runs, the star gets no new case in that direction. It has `returned` when two observers have seen the star back in its range, with no sighting of the event between them. It's `lost` after 7 days with no sighting.
+- **A stop of over 7 days loses every event,** even if its sightings are waiting in the inbox. One that's still surprising is then announced again.
 - **What's over leaves the range,** whether or not it was announced, so that it doesn't hide the next one. That goes by the listed range, so **stars.csv should give a star's quiet range.** Outbursts inside the listed range still hide each other.
 
 An ending sums up its event, and is never revised. Its peak is the furthest that two observers' measurements reached.

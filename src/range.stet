@@ -17,13 +17,20 @@ spec fn Range.takes_in(self, other: Range) -> Bool {
 // Whether a star with that listed range may be judged by this one.
 pub spec fn Range.fits(self, listed: Range) -> Bool { listed.takes_in(self) or @takes_in(listed) }
 
-// Works out a star's range from its reports. The ones that are still in the window are left out,
-// or a surprise would widen the range that it's compared with. So are those of an outburst or a
-// fade that's over, or it would hide the next one.
-//
-// Each end is the furthest that two different observers reached, so that one person's slips can't
-// hide a real outburst. A limit shows that the star was at least that faint, so it counts toward
-// the faint end alone.
+// If the range reaches outside the listed one at either end, widens it to take in all of that.
+pub fn Range.widened(self, listed: Range) -> Range {
+  claim result.fits(listed) and result.takes_in(self)
+
+  // It's no wider than it has to be, or it would hide a real surprise.
+  claim every other: Range {
+    if other.fits(listed) and other.takes_in(self) { other.takes_in(result) }
+  }
+
+  if listed.brightest <= @brightest and @faintest <= listed.faintest { return self }
+  Range { brightest: min(@brightest, listed.brightest), faintest: max(@faintest, listed.faintest) }
+}
+
+// The range to judge a star by, given its reports.
 pub fn recent_range(reports: [Report], listed: Range, now: Moment) -> Range {
   claim result.fits(listed)
 
@@ -35,6 +42,17 @@ pub fn recent_range(reports: [Report], listed: Range, now: Moment) -> Range {
     }
   }
 
+  reported_range(reports, listed, now).widened(listed)
+}
+
+// Works out a star's range from its reports. The ones that are still in the window are left out,
+// or a surprise would widen the range that it's compared with. So are those of an outburst or a
+// fade that's over, or it would hide the next one.
+//
+// Each end is the furthest that two different observers reached, so that one person's slips can't
+// hide a real outburst. A limit shows that the star was at least that faint, so it counts toward
+// the faint end alone.
+fn reported_range(reports: [Report], listed: Range, now: Moment) -> Range {
   over = Direction.all.filter_map(direction => find_over(reports, listed, direction, now))
   var brightest = Map<ObserverCode, Magnitude>(), faintest = Map<ObserverCode, Magnitude>()
   var saw_what_is_over = Set<ObserverCode>()

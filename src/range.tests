@@ -2,10 +2,13 @@ import ./samples { sightings, tonight }
 
 const listed = Range { brightest: 11, faintest: 13 }
 
+fn described(range: Range) -> Text {
+  "{range.brightest.text().without_trailing_zeros()} to {range.faintest.text().without_trailing_zeros()}"
+}
+
 fn range_of(list: Str, age: Duration = 48h, later: Str = "", later_age: Duration = 0s) -> Text {
   reports = sightings(later, tonight - later_age) + sightings(list, tonight - age)
-  range = recent_range(reports, listed, tonight)
-  "{range.brightest.text().without_trailing_zeros()} to {range.faintest.text().without_trailing_zeros()}"
+  described(reported_range(reports, listed, tonight))
 }
 
 test "each end is the furthest that two observers reached" {
@@ -61,6 +64,22 @@ test "what's over brings back the listed range from tonight until it's 30 days o
   age = each(1s, 720h, 720h + 1s)
   range = recent_range(quiet + sightings("dee 8, eve 8", tonight - age), listed, tonight)
   expect range == if age <= 720h { listed } else { Range { brightest: 12, faintest: 12 } }
+}
+
+fn judged_by(list: Str) -> Text {
+  described(recent_range(sightings(list, tonight - 48h), listed, tonight))
+}
+
+test judged_by {
+  ""                                        => "11 to 13"
+  "ann 8, bob 8, cy 8"                      => "8 to 13"
+  "ann 10.999, bob 10.999, cy 10.999"       => "10.999 to 13"
+  "ann 11, bob 11, cy 11"                   => "11 to 11"
+  "ann 13, bob 13, cy 13"                   => "13 to 13"
+  "ann 13.001, bob 13.001, cy 13.001"       => "11 to 13.001"
+  "ann 8, bob 8, cy 15, dee 15"             => "8 to 15"
+  "ann 8, bob 12, cy 12"                    => "12 to 12"
+  "ann 12, bob 12, cy 12, dee <14, eve <14" => "11 to 14"
 }
 
 fn surprises(reading: Str) -> List<Direction> {
