@@ -529,3 +529,65 @@ test "a surprise beyond a widened range is asked about" with scenarios {
       == fade_requests("CY", "GUS,Z CAM,2027-01-07T20:50:00Z,14.8")
   })
 }
+
+fn list_z_cam(range: Str) {
+  write_file("net/stars.csv", "name,ra,dec,brightest,faintest\nZ Cam,126.305,73.111,{range}\n")
+}
+
+// Leaves a fade whose range is 10 to 10, of a star that's listed at 12.5 to 13.8. An earlier
+// version saved those without any edit to the list.
+fn with_false_fade(reports: [Str], scene: fn()) {
+  with_cy_alone(() => {
+    list_z_cam("10,13.8")
+    expect run_after_level("10.0", reports).size == 1
+    list_z_cam("12.5,13.8")
+    scene()
+  })
+}
+
+fn with_false_event(scene: fn()) {
+  with_false_fade(["gus 07T20:50 13.0", "ann 07T20:55 13.1"], scene)
+}
+
+test "a saved case is widened at startup, so only a real fade confirms it" with scenarios {
+  with_false_fade(["gus 07T20:50 13.0"], () => {
+    (seen, expected) =
+      each(("13.1", "lapsed, refuted"), ("14.8", "confirmed by ANN at 14.8 and BOB at 14.8"))
+
+    expect run_in_january("07T21:30", ["ann 07T21:20 {seen}", "bob 07T21:20 {seen}"])
+      == ["case 1 (Z CAM fade): {expected}"]
+  })
+}
+
+test "a saved event is widened at startup, so it ends and hides no outburst" with scenarios {
+  with_false_event(() => {
+    expect run_in_january("08T21:00", ["gus 08T20:50 13.0", "ann 08T20:55 13.1"])
+      == ["case 1 (Z CAM fade): returned, after a peak of 13"]
+    expect run_in_january("12T21:00", ["gus 12T20:50 10.5", "ann 12T20:55 10.6"])
+      == ["case 2 (Z CAM outburst): confirmed by GUS at 10.5 and ANN at 10.6"]
+  })
+}
+
+test "whatever fails, a widened event that had already returned ends once, with no new report"
+    with scenarios {
+  with_false_event(() => {
+    list_z_cam("10,13.8")
+    expect run_in_january("08T21:00", ["gus 08T20:50 13.4", "ann 08T20:55 13.5"]) == []
+    list_z_cam("12.5,13.8")
+    simulate(() => { _ = run_command("net --once") })
+
+    run_once()
+    expect notices().size == 2
+    expect notice_text(2)
+      == `{"type":"ending","about":{"case":1,"star":"Z CAM","kind":"fade"},"reason":"returned","first_seen":"2027-01-07T20:50:00.000Z","last_seen":"2027-01-07T20:55:00.000Z","ended":"2027-01-08T20:55:00.000Z","peak":"13"}`
+  })
+}
+
+test "a range stays widened, even after a run with no reports or notices" with scenarios {
+  with_false_event(() => {
+    expect run_in_january("07T22:00", []) == []
+    list_z_cam("10,13.8")
+    expect run_in_january("08T21:00", ["gus 08T20:50 13.0", "ann 08T20:55 13.1"])
+      == ["case 1 (Z CAM fade): returned, after a peak of 13"]
+  })
+}
