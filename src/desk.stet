@@ -82,6 +82,12 @@ pub fn Desk.handle(
   claim every topic, at in old @ended { @ended.get(topic) is some(latest) and latest >= at }
   claim every sent in result { is_after_ends(sent, old @ended) }
 
+  // Whatever was saved, a listed star's cases and events are only judged by ranges that fit the
+  // list.
+  claim @ranges_fit(listed)
+  claim before Desk.review(judged, _, _) { judged.ranges_fit(listed) }
+  claim before Desk.end_lost(judged, _) { judged.ranges_fit(listed) }
+
   // With nobody to ask, a review only ends cases, such as those that ran out during a stop.
   overdue = @review(Roster.new(Map(), []), now)
   spec reviewed = @events
@@ -214,6 +220,7 @@ fn Desk.receive(
 ) -> List<Notice> {
   // A case that has run out has to lapse first, or a new surprise would revive it.
   proved require every _, case in @cases { now - case.surprise.at <= 24h }
+  proved require @ranges_fit(listed)
 
   // Old observations open no case, keep none open and free no place for another request.
   claim if reports.all(report => now - report.at > 12h) { identical(@cases, old @cases) }

@@ -39,6 +39,16 @@ spec fn Desk.range_of(
   @with_reports(star, waiting, known => range.recent_range(known, usual, now))
 }
 
+spec fn fits_list(range: Range, topic: Topic, listed: Roster) -> Bool {
+  star = listed.stars.get(topic.star) else return true
+  range.fits(star.usual)
+}
+
+spec fn Desk.ranges_fit(self, listed: Roster) -> Bool {
+  cases_fit = every topic, case in @cases { fits_list(case.range, topic, listed) }
+  cases_fit and every topic, event in @events { fits_list(event.range, topic, listed) }
+}
+
 spec fn Desk.has_cases_for(
   self,
   report: Report,

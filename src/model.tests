@@ -4,7 +4,7 @@ import bytes
 import random
 import time
 import ./desk { Desk }
-import ./notice { Ending, Notice }
+import ./notice { Announcement, Ending, Notice }
 import ./range { Direction, Range }
 import ./report { Magnitude, Magnitudes, ObserverCode, Report, StarName }
 import ./roster { Observer, Roster }
@@ -13,7 +13,12 @@ import ./sky
 
 data Asked { code: ObserverCode, case: Int, at: Moment, has_replied: Bool = false }
 data OpenCase { number: Int, kind: Direction, surprise: Report, range: Range }
-data Running { case: OpenCase, announced_at: Moment }
+
+data Running {
+  case: OpenCase,
+  announced_at: Moment,
+  settled: List<Report> = [],  // The sightings that still count if the range is widened.
+}
 
 // It forgets nothing but closed cases.
 data Model {
@@ -92,7 +97,7 @@ fn Model.is_spent(self, report: Report, kind: Direction) -> Bool {
 }
 
 fn Model.sightings(self, event: Running) -> List<Report> {
-  @reports.filter(report => {
+  event.settled + @reports.filter(report => {
     report.star == event.case.surprise.star
       and report.at >= event.announced_at - 24h
       and is_outside(report, event.case.range, event.case.kind)
@@ -205,6 +210,34 @@ fn Model.wait(edit self, gap: Duration) -> List<Text> {
   }
 
   due
+}
+
+fn OpenCase.widen(edit self, listed: Roster) {
+  usual = listed.stars[@surprise.star].usual
+  ends = [@range.brightest, @range.faintest, usual.brightest, usual.faintest].sorted()
+  whole = Range { brightest: ends[0], faintest: ends[3] }
+  if whole != usual { @range = whole }
+}
+
+fn Model.restart_with(edit self, star: StarName, usual: Range) {
+  @listed.stars[star].usual = usual
+  for edit case in @open { case.widen(@listed) }
+
+  for index, event in copy @running {
+    forgotten = @sightings(event).filter(report => @now - report.at > 720h)
+    @running[index].settled = Set.of(event.settled + forgotten).keys()
+    @running[index].case.widen(@listed)
+  }
+}
+
+// The desk chooses which pair to announce, so the model has to be told.
+fn Model.note_pairs(edit self, given: [Notice]) {
+  for sent in given {
+    :announcement(Announcement { about, measurements }) = sent else continue
+    edit event =
+      @running.first_where(other => other.case.number == about.case) else panic("it runs")
+    event.settled = [measurements.first, measurements.second]
+  }
 }
 
 fn Model.outcome(self, case: OpenCase) -> Text? {
@@ -427,4 +460,30 @@ test "those runs reach each ending of an event that lasted over 40 days" {
 
   long = endings.filter(ending => ending.last_seen - ending.first_seen > 24h * 40)
   expect Set.of(long.map(ending => (ending.about.kind, ending.reason))).size == 4
+}
+
+// Z Cam wanders in and out of its listed range, which is often edited.
+test "a list that's edited between runs brings exactly the notices that are due" (seed: u32) {
+  var rng = random.new(seed), real = Desk.new(), model = Model { listed: worldwide() }
+  var level = 125
+  for _ in 0..60 {
+    if rng.below(6) == 0 {
+      brightest = pick<Magnitude>(edit rng, [9, 12, 12.5])
+      faintest = pick<Magnitude>(edit rng, [12.5, 13.5, 16])
+      model.restart_with("Z CAM", Range { brightest, faintest })
+    }
+
+    overdue = model.wait(pick(edit rng, [15m, 1h, 25h, 72h, 144h]))
+    if rng.below(6) == 0 { level = pick(edit rng, [90, 105, 125, 145]) }
+
+    size = rng.below(4)
+    upload = List.filled_by(size, _ => {
+      tenths = level + rng.below(6)
+      sighting(pick(edit rng, people), model.now, "{tenths / 10}.{tenths % 10}")
+    })
+
+    given = real.handle(upload, model.listed, model.now)
+    expect given.map(described) == overdue + model.receive(upload) + model.review()
+    model.note_pairs(given)
+  }
 }
