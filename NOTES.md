@@ -68,6 +68,9 @@ None.
 
 ### Running it
 - The two lists are read at startup. A star that's taken off the list gets no more requests.
+- The range of each open case and running event is widened as a recent one is, by the list in use, if its star is still listed. That's done at the first check after startup, before anything is judged, and a later edit to the list doesn't undo it.
+- A widened case keeps its surprise, and goes on asking until it ends. If that reading is no longer unusual, it counts against the case.
+- A widened event may be `lost` at once, or failing that have `returned` by the reports already held. Its ending counts the announced pair and any sightings that were already over 30 days old. The rest go by the new range.
 - The inbox is checked every second, and cases and events at least every 30 seconds. Timeouts don't pause for a backlog.
 - A case lapses if the worker's clock is set back to over 5 minutes before its surprise.
 - After a restart, uploads that were still waiting to be archived are screened again.

@@ -13,7 +13,7 @@ pub type Case {
   pub readonly number: Int,
   pub readonly direction: Direction,
   pub readonly surprise: Report,  // The latest one that's in reach, or failing that the latest.
-  pub readonly range: Range,      // What it was compared with.
+  pub readonly range: Range,      // What it was compared with, which a restart may widen.
   requests: List<Request> = [],
 }
 
@@ -29,7 +29,7 @@ pub fn Case.new(number: Int, direction: Direction, surprise: Report, range: Rang
 // A later surprise gets a whole window of its own, even if the first one was a slip. But the case's
 // surprise chooses the equipment, so one that's in reach is kept over one that isn't.
 pub fn Case.join(edit self, surprise: Report, range: Range, listed: Roster) {
-  // The range is always the one that the case's surprise was compared with.
+  // A new surprise brings the range that it was compared with.
   claim if outranks(surprise, old @surprise, listed.observers) {
     @surprise == surprise and @range == range
   } else {
@@ -42,6 +42,8 @@ pub fn Case.join(edit self, surprise: Report, range: Range, listed: Roster) {
     (@surprise, @range) = (surprise, range)
   }
 }
+
+pub fn Case.widen(edit self, listed: Range) { @range = @range.widened(listed) }
 
 pub fn Case.note_reply(edit self, observer: ObserverCode) {
   for edit request in @requests {

@@ -88,12 +88,16 @@ pub fn Desk.handle(
   claim before Desk.review(judged, _, _) { judged.ranges_fit(listed) }
   claim before Desk.end_lost(judged, _) { judged.ranges_fit(listed) }
 
+  // The list is only read at startup, so only the first call finds anything to widen.
+  widened = @too_narrow(listed)
+  @widen_ranges(listed)
+
   // With nobody to ask, a review only ends cases, such as those that ran out during a stop.
   overdue = @review(Roster.new(Map(), []), now)
   spec reviewed = @events
   lost = @end_lost(now)
   spec timed = @events
-  returned = @receive(reports, arrivals_by_star(waiting, listed, now), listed, now)
+  returned = @receive(reports, arrivals_by_star(waiting, listed, now), widened, listed, now)
   spec received = @events
   due = @review(listed, now)
 
@@ -103,6 +107,48 @@ pub fn Desk.handle(
   proof keeps_alternating(overdue + lost, returned, old @events, timed, received)
   proof keeps_alternating(overdue + lost + returned, due, old @events, received, @events)
   overdue + lost + returned + due
+}
+
+// The cases and events whose ranges `handle` will widen.
+pub fn Desk.too_narrow(self, listed: Roster) -> Set<Topic> {
+  claim every topic: Topic {
+    result.has(topic) == (@kept_range(topic) is some(kept) and not fits_list(kept, topic, listed))
+  }
+
+  var found = Set<Topic>()
+  for topic, case in @cases {
+    if is_too_narrow(case.range, topic, listed) { found.add(topic) }
+  }
+
+  for topic, event in @events {
+    if is_too_narrow(event.range, topic, listed) { found.add(topic) }
+  }
+
+  found
+}
+
+fn is_too_narrow(kept: Range, topic: Topic, listed: Roster) -> Bool {
+  listed.stars.get(topic.star) is some(star) and kept.widened(star.usual) != kept
+}
+
+fn Desk.widen_ranges(edit self, listed: Roster) {
+  claim @ranges_fit(listed)
+
+  // No case or event is dropped, and no other range changes.
+  claim every topic: Topic {
+    @kept_range(topic) == match ((old self).kept_range(topic), listed.stars.get(topic.star)) {
+      (some(was), some(star)) => was.widened(star.usual)
+      (was, _) => was
+    }
+  }
+
+  for topic, edit case in @cases {
+    if listed.stars.get(topic.star) is some(star) { case.widen(star.usual) }
+  }
+
+  for topic, edit event in @events {
+    if listed.stars.get(topic.star) is some(star) { event.widen(star.usual) }
+  }
 }
 
 fn Desk.end_lost(edit self, now: Moment) -> List<Notice> {
@@ -127,16 +173,17 @@ fn Desk.end_lost(edit self, now: Moment) -> List<Notice> {
   @end_all(endings)
 }
 
-// Only a star that has new reports can have returned.
+// An event can only have returned if its star has new reports, or its range has just been widened.
 fn Desk.end_returned(
   edit self,
   arrivals: Map<StarName, List<Report>>,
   waiting: Map<StarName, List<Report>>,
+  widened: Set<Topic>,
   now: Moment,
 ) -> List<Notice> {
   claim only_ends_events(result, old self, self)
   claim every topic, event in old @events {
-    if arrivals.has(topic.star) {
+    if arrivals.has(topic.star) or widened.has(topic) {
       date = if @events.has(topic) { none } else { @ended.get(topic) }
       event.is_first_return(date, @reports_of(topic.star, waiting), now)
     } else {
@@ -148,18 +195,18 @@ fn Desk.end_returned(
   for topic, event in @events {
     invariant every key, ending in endings {
       not _rest.has(key)
-        and arrivals.has(key.star)
+        and (arrivals.has(key.star) or widened.has(key))
         and @events.get(key) is some(running)
         and running.can_end_with(ending)
     }
 
     invariant every key, running in @events {
       _rest.has(key)
-        or not arrivals.has(key.star)
+        or not (arrivals.has(key.star) or widened.has(key))
         or running.is_first_return(endings.get(key)?.ended, @reports_of(key.star, waiting), now)
     }
 
-    if not arrivals.has(topic.star) { continue }
+    if not (arrivals.has(topic.star) or widened.has(topic)) { continue }
     found = @with_reports(topic.star, waiting, known => event.returned(known, now))
     if found is some(ending) { endings[topic] = ending }
   }
@@ -215,6 +262,7 @@ fn Desk.receive(
   edit self,
   reports: [Report],
   waiting: Map<StarName, List<Report>>,
+  widened: Set<Topic>,
   listed: Roster,
   now: Moment,
 ) -> List<Notice> {
@@ -268,7 +316,7 @@ fn Desk.receive(
   prove fresh.is_empty() or (reports.has(fresh[0]) and now - fresh[0].at <= 12h)
 
   // Returns come first, so that one upload can end an event and start the next.
-  endings = @end_returned(arrivals, waiting, now)
+  endings = @end_returned(arrivals, waiting, widened, now)
   @screen_all(fresh, waiting, listed, now)
   endings
 }

@@ -229,6 +229,37 @@ test "a star that isn't listed isn't screened" {
   expect bench.wait(1h) == "" and bench.wait(24h) == "lapsed, unconfirmed"
 }
 
+// Z Cam is listed at 10 to 13.5, and has been at 10.
+fn bright_bench() -> Bench {
+  var bench = Bench {}
+  bench.listed.stars["Z CAM"].usual.brightest = 10
+  expect bench.hear("ann 10, bob 10, cy 10", age: 48h) == ""
+  bench
+}
+
+test "a widened case goes on asking, and its own surprise can count against it" {
+  var bench = bright_bench()
+  expect bench.hear("ann 13") == first_requests
+  bench.listed.stars["Z CAM"].usual.brightest = 12
+  expect bench.wait(45m) == "asked EVE" and bench.hear("bob 13") == "lapsed, refuted"
+}
+
+test "a widened event is lost if only quiet reports kept it running" {
+  var bench = bright_bench()
+  expect bench.hear("ann 13, bob 13").starts_with("confirmed")
+  expect bench.wait(168h) == "" and bench.hear("ann 13.2, bob 13.2") == ""
+  bench.listed.stars["Z CAM"].usual.brightest = 12
+  expect bench.wait(1s) == "lost, after a peak of 13"
+}
+
+test "an event keeps its range if its star is no longer listed" {
+  var bench = bright_bench()
+  expect bench.hear("ann 13, bob 13").starts_with("confirmed")
+  expect bench.wait(1h) == "" and bench.hear("ann 13.2, bob 13.2") == ""
+  bench.listed.stars.clear()
+  expect bench.wait(168h) == "" and bench.wait(1s) == "lost, after a peak of 13.2"
+}
+
 type Person = ann | bob | cy | dee | eve
 
 table Seen      | text: Str {

@@ -39,6 +39,10 @@ spec fn Desk.range_of(
   @with_reports(star, waiting, known => range.recent_range(known, usual, now))
 }
 
+spec fn Desk.kept_range(self, topic: Topic) -> Range? {
+  @cases.get(topic)?.range else @events.get(topic)?.range
+}
+
 spec fn fits_list(range: Range, topic: Topic, listed: Roster) -> Bool {
   star = listed.stars.get(topic.star) else return true
   range.fits(star.usual)

@@ -34,6 +34,8 @@ pub fn Event.new(
   Event { about, range, announced_at: now, last_end, kept: Summary.new(about.kind, measurements) }
 }
 
+pub fn Event.widen(edit self, listed: Range) { @range = @range.widened(listed) }
+
 // The spec functions here state the rules without the code's helpers or the policy's numbers.
 
 spec fn Event.is_sighted_by(self, report: Report) -> Bool {
