@@ -112,23 +112,40 @@ pub fn Desk.handle(
 // The cases and events whose ranges `handle` will widen.
 pub fn Desk.too_narrow(self, listed: Roster) -> Set<Topic> {
   claim every topic: Topic {
-    result.has(topic) == (@kept_range(topic) is some(kept) and not fits_list(kept, topic, listed))
+    result.has(topic)
+      == (@kept_range(topic) is some(kept) and not fits_list(kept, topic.star, listed))
   }
 
   var found = Set<Topic>()
   for topic, case in @cases {
-    if is_too_narrow(case.range, topic, listed) { found.add(topic) }
+    invariant every key: Topic {
+      found.has(key)
+        == (not _rest.has(key)
+          and @cases.get(key) is some(open)
+          and not fits_list(open.range, key.star, listed))
+    }
+
+    if is_too_narrow(case.range, topic.star, listed) { found.add(topic) }
   }
 
   for topic, event in @events {
-    if is_too_narrow(event.range, topic, listed) { found.add(topic) }
+    invariant every key: Topic {
+      found.has(key)
+        == (not _rest.has(key)
+          and @kept_range(key) is some(kept)
+          and not fits_list(kept, key.star, listed))
+    }
+
+    if is_too_narrow(event.range, topic.star, listed) { found.add(topic) }
   }
 
   found
 }
 
-fn is_too_narrow(kept: Range, topic: Topic, listed: Roster) -> Bool {
-  listed.stars.get(topic.star) is some(star) and kept.widened(star.usual) != kept
+fn is_too_narrow(kept: Range, name: StarName, listed: Roster) -> Bool {
+  claim result != fits_list(kept, name, listed)
+
+  listed.stars.get(name) is some(star) and kept.widened(star.usual) != kept
 }
 
 fn Desk.widen_ranges(edit self, listed: Roster) {
@@ -136,17 +153,26 @@ fn Desk.widen_ranges(edit self, listed: Roster) {
 
   // No case or event is dropped, and no other range changes.
   claim every topic: Topic {
-    @kept_range(topic) == match ((old self).kept_range(topic), listed.stars.get(topic.star)) {
-      (some(was), some(star)) => was.widened(star.usual)
-      (was, _) => was
-    }
+    @kept_range(topic) == widened_by_list((old self).kept_range(topic), topic.star, listed)
   }
 
   for topic, edit case in @cases {
+    invariant every key: Topic {
+      was = (old @cases).get(key)?.range
+      @cases.get(key)?.range
+        == if _rest.has(key) { was } else { widened_by_list(was, key.star, listed) }
+    }
+
     if listed.stars.get(topic.star) is some(star) { case.widen(star.usual) }
   }
 
   for topic, edit event in @events {
+    invariant every key: Topic {
+      was = (old @events).get(key)?.range
+      @events.get(key)?.range
+        == if _rest.has(key) { was } else { widened_by_list(was, key.star, listed) }
+    }
+
     if listed.stars.get(topic.star) is some(star) { event.widen(star.usual) }
   }
 }
@@ -280,6 +306,7 @@ fn Desk.receive(
   claim repeats_no_case(old self, self, now)
   claim only_trades_up(old @cases, @cases, listed)
   claim only_ends_events(result, old self, self)
+  claim @ranges_fit(listed)
 
   // Whatever is reported, a case that somebody's equipment could check remains one.
   claim every topic, was in old @cases {
@@ -334,6 +361,7 @@ fn arrivals_by_star(reports: [Report], listed: Roster, now: Moment) -> Map<StarN
 }
 
 fn Desk.forget_old(edit self, now: Moment) {
+  claim keep_their_ranges(old @events, @events)
   claim every report: Report {
     holds(@history, report) == (holds(old @history, report) and now - report.at <= 720h)
   }
@@ -416,7 +444,9 @@ fn Desk.screen_all(
   now: Moment,
 ) {
   proved require every report in fresh { now - report.at <= 12h }
+  proved require @ranges_fit(listed)
 
+  claim @ranges_fit(listed)
   claim if fresh.is_empty() { identical(@cases, old @cases) }
   claim new_surprises_are_fresh(old @cases, @cases, now)
   claim every report in fresh { @has_cases_for(report, waiting, listed, now) }
@@ -430,6 +460,8 @@ fn Desk.screen_all(
     invariant new_surprises_are_fresh(old @cases, @cases, now)
     invariant repeats_no_case(old self, self, now)
     invariant only_trades_up(old @cases, @cases, listed)
+    invariant @ranges_fit(listed)
+    invariant every star, recent in ranges { fits_list(recent, star, listed) }
 
     recent = ranges.get_or_insert_by(report.star, () => {
       usual = listed.stars[report.star].usual
@@ -449,6 +481,9 @@ fn Desk.screen(
   listed: Roster,
   now: Moment,
 ) {
+  proved require @ranges_fit(listed) and fits_list(recent, report.star, listed)
+
+  claim @ranges_fit(listed)
   claim @covers(report, direction, recent, listed, now)
   claim every key, case in @cases {
     case.surprise == report

@@ -43,14 +43,19 @@ spec fn Desk.kept_range(self, topic: Topic) -> Range? {
   @cases.get(topic)?.range else @events.get(topic)?.range
 }
 
-spec fn fits_list(range: Range, topic: Topic, listed: Roster) -> Bool {
-  star = listed.stars.get(topic.star) else return true
+spec fn widened_by_list(range: Range?, name: StarName, listed: Roster) -> Range? {
+  star = listed.stars.get(name) else return range
+  (try range).widened(star.usual)
+}
+
+spec fn fits_list(range: Range, name: StarName, listed: Roster) -> Bool {
+  star = listed.stars.get(name) else return true
   range.fits(star.usual)
 }
 
 spec fn Desk.ranges_fit(self, listed: Roster) -> Bool {
-  cases_fit = every topic, case in @cases { fits_list(case.range, topic, listed) }
-  cases_fit and every topic, event in @events { fits_list(event.range, topic, listed) }
+  cases_fit = every topic, case in @cases { fits_list(case.range, topic.star, listed) }
+  cases_fit and every topic, event in @events { fits_list(event.range, topic.star, listed) }
 }
 
 spec fn Desk.has_cases_for(
@@ -238,7 +243,14 @@ spec fn only_ends_events(notices: [Notice], before: Desk, after: Desk) -> Bool {
     after.ended.get(topic) is some(latest) and latest >= at
   }
 
-  are_endings and stay_ended and goes_one_way(notices, before.events, after.events)
+  are_endings
+    and stay_ended
+    and keep_their_ranges(before.events, after.events)
+    and goes_one_way(notices, before.events, after.events)
+}
+
+spec fn keep_their_ranges(before: Map<Topic, Event>, after: Map<Topic, Event>) -> Bool {
+  every topic, event in after { before.get(topic)?.range == event.range }
 }
 
 // Whether the reports that a request or an announcement quotes are dated after the last event's
