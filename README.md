@@ -29,7 +29,7 @@ An upload has lines of `observer,star,time,reading`. A time looks like `2027-01-
 - **Tonight's reports wait for the last 30 days' uploads** that were already there when theirs was found, however many or long those are, so that the range is right. Uploads that keep arriving can slow them, but can't put them off for ever.
 - **They go ahead of older notebooks,** however many are waiting. The worker tells uploads apart by the times in each file's first and last 8 KB, or 200 lines or so. So recent reports in the middle of an old notebook aren't waited for, and may be missing from the range.
 - **A surprise** is an observation under 12 hours old that's at least 1 magnitude outside the star's range over the last 30 days. It opens a case, for an outburst or a fade.
-- **A range that reaches outside the listed one** at either end, by any amount, is widened to take in all of it, so that going back to quiet is no surprise. For a star that's listed at 12.5 to 13.8, 10.0 to 10.0 becomes 10.0 to 13.8. A range inside the listed one, ends included, stays as it is.
+- **A range that reaches outside the listed one** at either end, by any amount, is widened to take in all of it, so that going back to quiet is no surprise. For a star that's listed at 12.5 to 13.8, 10.0 to 10.0 becomes 10.0 to 13.8. A range inside the listed one, ends included, stays as it is. At startup, the ranges of open cases and running events are widened in the same way.
 - **A case's surprise** is the one that its requests quote. It's the latest that's *in reach*, or failing that the latest. In reach means that some listed observer's equipment goes 0.5 magnitudes fainter, whatever their sky or allowance. So a slip such as 25.0 doesn't displace a real 15.0. A slip that's in reach can't be told from the truth, so it still chooses the equipment.
 - **Three observers at a time are asked,** if it's dark for them, the star is 20° up and their equipment reaches the surprise. A reply, or 45 minutes without one, brings in the next.
 - **An announcement** needs two observers' measurements from the last 24 hours, within 0.5 magnitudes of each other, and at least one of them 1 magnitude outside the range.
@@ -48,7 +48,8 @@ The numbers are in src/policy.stet, and NOTES.md has the finer rules.
 These are proved of the desk, the code that makes the decisions, for every call that returns:
 - **An announcement** rests on two reported measurements, never limits, of the star that it names. They're by different observers, within 0.5 magnitudes of each other, and dated in the last 24 hours or at most 5 minutes ahead. Both are at least 0.5 magnitudes outside the case's range, in the direction that's announced, and one is at least 1 magnitude outside it.
 - **No surprise is missed.** The desk keeps each report of a listed star for 30 days from its date, unless that's over 5 minutes ahead. A new one that's under 12 hours old and 1 magnitude outside the range opens or joins a case. The exceptions, for that star and direction, are while an event runs, if it's dated up to the last one's end, and in the 7 days after an announcement from before events were followed. During an event in the other direction, the range is that event's. A limit is never taken as a sign of an outburst.
-- **A surprise that's out of reach never displaces one that's in reach.** A case keeps its surprise and its range, except for a surprise that's in reach when its own isn't, or a later one when both or neither are. With the same exceptions, no new, fresh surprise is passed over that would win in that way.
+- **Coming back to quiet is never a surprise,** from a range that reaches outside the listed one. Any range that a listed star is judged by lies inside its listed range or takes in all of it, whatever was saved. Widening a range takes it no further than that needs.
+- **A surprise that's out of reach never displaces one that's in reach.** As reports come in, a case keeps its surprise and its range, except for a surprise that's in reach when its own isn't, or a later one when both or neither are. With the same exceptions, no new, fresh surprise is passed over that would win in that way.
 - **Every notice that's due is given.** At each review, a case lapses if its surprise is out of the window. Otherwise it's announced if any two measurements would do, and failing that, it lapses if two observers have since seen nothing unusual. A case that stays open asks until three replies are awaited, or nobody is left who may be asked.
 - **A case ends once.** After its announcement or lapse, it gets no more requests, announcements or lapses. One that has run out of time lapses before any new report is screened. A star has one open case in each direction, and none there while an event runs.
 - **Announcements and endings alternate,** for each star and direction. Each announcement starts an event with its case's number and range, and an ending names the event that was running.
@@ -61,10 +62,10 @@ These are proved of the desk, the code that makes the decisions, for every call 
 It's also proved that the worker commits exactly the notices that the desk gave, that a commit saves the state before it publishes them, and that the desk's task does no other work on the disk.
 
 ## What's only tested
-The proofs take the clock, the parsed reports and lists, a star's recent range and its altitude as they're given. They stop where a notice is committed, so one that a crash holds up can go out later. That a held request is first checked again, against the lists and the sky, is tested.
-- **The desk's other choices:** working out the range and what's over, that reports are received before the review, that nothing but a surprise opens a case, recording requests and replies on their case, and who is asked first. For events, it's when they're checked, and that an ending's first and last dates and its peak are those of all its sightings. src/model.tests compares every notice with a plain model's, over random months with three stars and eight observers around the world, and over events that outlast the 30 days of reports.
+The proofs take the clock, the parsed reports and lists, a star's recent range before it's widened, and its altitude as they're given. They stop where a notice is committed, so one that a crash holds up can go out later. That a held request is first checked again, against the lists and the sky, is tested.
+- **The desk's other choices:** working out the range and what's over, that a recent range is no wider than the rules give, that reports are received before the review, that nothing but a surprise opens a case, recording requests and replies on their case, and who is asked first. For events, it's when they're checked, and that an ending's first and last dates and its peak are those of all its sightings. src/model.tests compares every notice with a plain model's, over random months with three stars and eight observers around the world, over events that outlast the 30 days of reports, and over edits to a star's listed range.
 - **Altitudes, and reading and writing files,** by examples and generated input.
-- **That each report is archived once and each notice is written once,** under simulated kills, power cuts and disk failures. Other tests keep reports, events and allowances across restarts, and open a state from before events. An earlier version can't open this one's state.
+- **That each report is archived once and each notice is written once,** under simulated kills, power cuts and disk failures. Other tests keep reports, events, widened ranges and allowances across restarts, and open a state from before events. An earlier version can't open this one's state.
 - **That tonight's reports wait for the recent uploads,** over generated arrivals and restarts, and that a stream of later uploads doesn't put them off. An upload that's still waiting counts in full toward ranges and returns.
 - **That they go ahead of old notebooks,** whether one long one or thousands of short ones, and that time alone brings a review.
 
