@@ -1,7 +1,7 @@
 # Notes
 
 ## Open questions
-None.
+- **May somebody's camera confirm their own sighting?** The ticket on second codes says that reports under one confirm cases "like any others", but rule 1 needs two different observers. Rule 1 is kept: ANN-CCD confirms anybody's surprise but ANN's. Her two codes are also one observer for refuting a case (rule 9), for a return (rule 12), and for ranges and peaks.
 
 ## Rules that must always hold
 1. Nothing is announced unless two different observers made agreeing measurements within the time window, and one of those is itself surprising.
@@ -18,10 +18,13 @@ None.
 12. One observer alone can never make an event return, and a limit is never its peak.
 13. Any range that a listed star is judged by lies inside its listed range or takes in all of it. So coming back to its quiet level from a range outside it is never a surprise.
 14. A real surprise still opens a case, whether it's beyond a widened range or a jump within the listed one.
+15. Nobody is asked about a case when they've reported on the star, under either of their codes, since its surprise.
+16. Every report is archived under the code that it was sent under.
 
 ## Other rules
 ### Reports
-- Anyone may report and confirm, listed or not. Observers are told apart only by their codes, and whoever fills the inbox vouches for those.
+- Anyone may report and confirm, listed or not. Observers are told apart by their codes, and whoever fills the inbox vouches for those.
+- A listed observer's two codes are one observer, in every rule that counts observers. The list in use says whose a code is, also for reports and requests from before it was edited.
 - Names are ASCII letters, digits, spaces and `+-._`, and begin with a letter or digit. Case and extra spaces are ignored, so mu Cep and MU Cep need different names, such as miu Cep.
 - A magnitude is from -30 to 30, with at most three decimals. Blank lines and headers are skipped.
 - Lines end with LF or CR LF, and not with CR alone. One that's over 256 KB goes to rejected.txt in parts, and the log counts each part.
@@ -47,13 +50,14 @@ None.
 ### Requests and outcomes
 - A measurement is unusual if it's at least 0.5 magnitudes outside the range. Two that are under 1 magnitude outside it neither confirm nor refute a case by themselves. One that's 12 to 24 hours old can confirm a case, but can't open one or count as a reply.
 - A measurement that isn't unusual counts against a case. So does a limit against an outburst, if the observer would have seen an unusual star. A reading that's out of reach counts like any other.
-- Any new, fresh report of the star from someone who was asked is their reply.
+- Any new, fresh report of the star from someone who was asked is their reply, under either of their codes. An edit to the list doesn't make a reply of one that has already been screened.
 - A surprise has to be under 12 hours old when it's screened. Its case may go on asking until it's 24 hours old.
 - Equipment has to reach 0.5 magnitudes fainter than the surprise.
 - Nobody is asked about a case twice in 24 hours, or if they've reported on the star since the case's surprise.
 - Those with the fewest requests tonight are asked first, in the list's order, and the oldest case chooses first. If nobody suits, the case waits.
 - An observer's allowance is renewed in the middle of their daylight.
-- A request that a crash held up is dropped if its `reply_by` or its night has passed, or its observer may no longer be asked. That leaves a gap in the outbox's numbers, and it still counts as asked.
+- A request that went to what is now somebody's second code counts as one to them, for its case and for their allowance.
+- A request that a crash held up is dropped if its `reply_by` or its night has passed, if its observer may no longer be asked, or if it's to what is now a second code. That leaves a gap in the outbox's numbers, and it still counts as asked.
 
 ### Events
 - An announcement starts an event, with its case's number, direction and range. While it runs, its star gets no new case in that direction, and surprises in the other are judged by its range. It asks nobody to look.
@@ -71,6 +75,8 @@ None.
 - The range of each open case and running event is widened as a recent one is, by the list in use, if its star is still listed. That's done at the first check after startup, before anything is judged, and a later edit to the list doesn't undo it.
 - A widened case keeps its surprise, and goes on asking until it ends. If that reading is no longer unusual, it counts against the case.
 - A widened event may be `lost` at once, or failing that have `returned` by the reports already held. Its ending counts the announced pair and any sightings that were already over 30 days old. The rest go by the new range.
+- If an edit makes two observers of one, the reports already held may end a case or make an event return, at the first check after startup.
+- If an edit makes one observer of an announced pair, the announcement stands and its event runs on. Unless somebody else has measured that event, its peak is the furthest that both codes reached.
 - The inbox is checked every second, and cases and events at least every 30 seconds. Timeouts don't pause for a backlog.
 - A case lapses if the worker's clock is set back to over 5 minutes before its surprise.
 - After a restart, uploads that were still waiting to be archived are screened again.
