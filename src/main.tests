@@ -591,3 +591,28 @@ test "a range stays widened, even after a run with no reports or notices" with s
       == ["case 1 (Z CAM fade): returned, after a peak of 13"]
   })
 }
+
+// Lists ANN, BOB, CY and DEE, who all suit the star, with Ann's and Bob's second codes.
+fn list_second_codes(anns: Str, bobs: Str = "") {
+  rows = [("ANN", anns), ("BOB", bobs), ("CY", ""), ("DEE", "")].map(((code, second)) => {
+    "{code},52.2,0.1,19:00,05:00,16.0,3,{second}\n"
+  })
+
+  write_file("net/observers.csv", "{samples.observer_columns},second_code\n{rows.join("")}")
+}
+
+test "a wrong second code stops the worker, which names it" with scenarios {
+  with_english_network(() => {
+    (anns, bobs, message) = each(
+      ("DEE", "", "DEE is listed twice"),
+      ("CLUB", "club", "CLUB is listed twice"),
+      ("ANN/2", "", "'ANN/2' isn't a valid name"),
+    )
+
+    list_second_codes(anns, bobs)
+    upload("tonight", lines("gus 10.4", age: 10m))
+    expect run_command("net --once")
+      == CommandResult { exit_code: 2, stderr: "outburst: observers.csv: {message}\n" }
+    expect outbox().is_empty()
+  })
+}

@@ -12,11 +12,16 @@ pub data Star { position: sky.Position, usual: Range }
 pub data DarkHours { from: time.TimeOfDay, until: time.TimeOfDay }
 
 pub data Observer {
-  code: ObserverCode,
+  code: ObserverCode,  // Requests go to this one.
+  second_code: ObserverCode?,
   site: sky.Site,
   dark: DarkHours,
   reach: Magnitude,  // The faintest star that their equipment can measure.
   allowance: Size,   // The most requests that they'll take in one night.
+}
+
+pub spec fn Observer.has_code(self, code: ObserverCode) -> Bool {
+  @code == code or @second_code == code
 }
 
 pub type Roster {
@@ -47,9 +52,13 @@ fn is_deep_enough(reach: Magnitude, magnitude: Magnitude) -> Bool {
   reach >= magnitude + policy.tolerance
 }
 
+// Whether no code appears twice, in either column.
 pub spec fn is_listed_once(observers: [Observer]) -> Bool {
   every i, one in observers {
-    every j, other in observers { i == j or one.code != other.code }
+    one.second_code != one.code and every j, other in observers {
+      shares_second = one.second_code is some(second) and other.has_code(second)
+      i == j or not (other.has_code(one.code) or shares_second)
+    }
   }
 }
 
@@ -119,14 +128,14 @@ data ObserverRow is csv.Csv {
   dark_until: time.TimeOfDay,
   reach: Magnitude,
   allowance: Size,
+  second_code: Text?,
 }
 
 pub data BadList { message: Text }
 
-fn rows<T: csv.Csv + Owned>(text: Str) -> List<T> {
-  csv.decode<T>(text, ',', csv.RecordOptions { trim_cells: true }) catch e {
-    fail BadList { message: "{e}" }
-  }
+fn rows<T: csv.Csv + Owned>(text: Str, optional_columns: [Str] = []) -> List<T> {
+  options = csv.RecordOptions { trim_cells: true, allow_missing: optional_columns }
+  csv.decode<T>(text, ',', options) catch e { fail BadList { message: "{e}" } }
 }
 
 pub fn parse_stars(text: Str) -> Map<StarName, Star> {
@@ -147,28 +156,38 @@ pub fn parse_stars(text: Str) -> Map<StarName, Star> {
   stars
 }
 
+// Reads a code that isn't yet taken, and takes it.
+fn parse_new_code(text: Str, edit taken: Set<ObserverCode>) -> ObserverCode {
+  code = ObserverCode.parse(text) else fail BadList { message: "'{text}' isn't a valid name" }
+  if not taken.add(code) { fail BadList { message: "{code} is listed twice" } }
+  code
+}
+
 pub fn parse_observers(text: Str) -> List<Observer> {
   claim if succeeds { is_listed_once(result) }
 
-  var observers = Map<ObserverCode, Observer>()
-  for row in rows<ObserverRow>(text) {
-    invariant every key, entry in observers { entry.code == key }
+  var observers = List<Observer>(), taken = Set<ObserverCode>()
+  for row in rows<ObserverRow>(text, optional_columns: ["second_code"]) {
+    invariant is_listed_once(observers)
+    invariant every entry in observers {
+      taken.has(entry.code) and if entry.second_code is some(second) { taken.has(second) }
+    }
 
-    code = ObserverCode.parse(row.code)
-      else fail BadList { message: "'{row.code}' isn't a valid name" }
-    if observers.has(code) { fail BadList { message: "{code} is listed twice" } }
+    code = parse_new_code(row.code, edit taken)
+    second_code = row.second_code.map(cell => parse_new_code(cell, edit taken))
     if row.dark_from == row.dark_until {
       fail BadList { message: "{code}: dark_from and dark_until have to differ" }
     }
 
-    observers[code] = Observer {
+    observers.push(Observer {
       code,
+      second_code,
       site: sky.Site { latitude: row.latitude, longitude: row.longitude },
       dark: DarkHours { from: row.dark_from, until: row.dark_until },
       reach: row.reach,
       allowance: row.allowance,
-    }
+    })
   }
 
-  observers.values()
+  observers
 }

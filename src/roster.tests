@@ -63,3 +63,28 @@ test "a mistake in the list of observers is refused" {
     each(("52", "91"), ("04:00", "18:00"), ("04:00", "4am"), (",3", ",-1"), ("ann", "=a"))
   expect observers(line.replace(good, bad)) fails BadList { .. }
 }
+
+fn second_code(cell: Str) -> ObserverCode? {
+  list = "{samples.observer_columns},second_code\nann,52,0,18:00,04:00,10,3,{cell}"
+  parse_observers(list)[0].second_code
+}
+
+test "a second code is optional, and is spelled like any other" {
+  expect second_code(" Ann   ccd ") == "ANN CCD"
+  expect second_code(each("", "  ", `""`, `" "`)) is none
+  expect observers("ann,52,0,18:00,04:00,10,3")[0].second_code is none
+}
+
+fn refusal(codes: Str) -> Text? {
+  _ = parse_observers(samples.observer_list(codes)) catch e { return e.message }
+  none
+}
+
+test refusal {
+  "ann:ccd bob cy dee:club" => none
+  "ann:Ann"                 => "ANN is listed twice"
+  "ann:bob bob"             => "BOB is listed twice"
+  "ann bob:ann"             => "ANN is listed twice"
+  "ann:CLUB bob:club"       => "CLUB is listed twice"
+  "ann:-"                   => "'-' isn't a valid name"
+}

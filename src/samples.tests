@@ -32,10 +32,14 @@ pub fn observer(line: Str) -> Observer {
 // This star is circumpolar, so it's up all night for an observer in the north.
 pub const star_list = "name,ra,dec,brightest,faintest\nZ Cam,126.3,73.1,12,13.5\n"
 
-// Observers in England, where it's dark from 18:00 to 04:00.
+// Observers in England, where it's dark from 18:00 to 04:00. "ann:ccd" gives Ann a second code.
 pub fn observer_list(codes: Str, allowance: Int = 3) -> Text {
-  lines = codes.words().map(code => "{code},52,0,18:00,04:00,15,{allowance}\n")
-  "{observer_columns}\n{lines.join("")}"
+  lines = codes.words().map(word => {
+    (code, second_code) = word.cut(':')
+    "{code},52,0,18:00,04:00,15,{allowance},{second_code else ""}\n"
+  })
+
+  "{observer_columns},second_code\n{lines.join("")}"
 }
 
 pub fn network(codes: Str, allowance: Int = 3) -> Roster {
