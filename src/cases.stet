@@ -2,6 +2,7 @@
 import bytes { Bytes }
 import ./allowance { Ledger }
 import ./evidence { Confirmation }
+import ./owners { Owners }
 import ./policy
 import ./range { Direction, Range }
 import ./report { Magnitude, ObserverCode, Report }
@@ -45,9 +46,9 @@ pub fn Case.join(edit self, surprise: Report, range: Range, listed: Roster) {
 
 pub fn Case.widen(edit self, listed: Range) { @range = @range.widened(listed) }
 
-pub fn Case.note_reply(edit self, observer: ObserverCode) {
+pub fn Case.note_reply(edit self, code: ObserverCode, owners: Owners) {
   for edit request in @requests {
-    if request.observer == observer { request.is_answered = true }
+    if not owners.differ(request.observer, code) { request.is_answered = true }
   }
 }
 
@@ -132,13 +133,21 @@ pub spec fn Case.vacancies(self, now: Moment) -> Int {
   max(3 - @requests.count(request => not request.is_answered and -5m <= now - request.at < 45m), 0)
 }
 
+// Whether the observer has reported since the surprise, under either code.
+pub spec fn has_looked(observer: Observer, reports: [Report], surprise: Report) -> Bool {
+  any report in reports {
+    (report.observer == observer.code or report.observer == observer.second_code)
+      and report.at >= surprise.at
+  }
+}
+
 // Whether the observer has been asked in the last 24 hours, or has reported since the surprise.
-pub spec fn Case.involves(self, code: ObserverCode, reports: [Report], now: Moment) -> Bool {
+pub spec fn Case.involves(self, observer: Observer, reports: [Report], now: Moment) -> Bool {
   was_asked = any request in @requests {
-    request.observer == code and -5m <= now - request.at <= 24h
+    observer.has_code(request.observer) and -5m <= now - request.at <= 24h
   }
 
-  was_asked or any report in reports { report.observer == code and report.at >= @surprise.at }
+  was_asked or has_looked(observer, reports, @surprise)
 }
 
 pub spec fn Case.could_ask(
@@ -150,7 +159,7 @@ pub spec fn Case.could_ask(
 ) -> Bool {
   @surprise.reading is :measured(magnitude) | :fainter_than(magnitude)
     and roster.can_observe(observer, star, magnitude, now)
-    and not @involves(observer.code, reports, now)
+    and not @involves(observer, reports, now)
 }
 
 // Replaces the observers who have replied or run out of time, and returns the ones to ask now.
@@ -234,14 +243,19 @@ fn Case.candidates(
       done.at < @surprise.at or involved.has(done.observer)
     }
 
-    invariant every code in involved { @involves(code, reports, now) }
+    invariant every code in involved {
+      (any request in @requests { request.observer == code })
+        or any sent in reports { sent.observer == code and sent.at >= @surprise.at }
+    }
 
     if report.at >= @surprise.at { involved.add(report.observer) }
   }
 
   magnitude = expected_magnitude(@surprise)
   var suitable = observers.filter(observer => {
-    observer.suits(star, magnitude, now) and not involved.has(observer.code)
+    observer.suits(star, magnitude, now)
+      and not involved.has(observer.code)
+      and not (observer.second_code is some(second) and involved.has(second))
   })
 
   suitable.sort_by(observer => ledger.used(observer, now))

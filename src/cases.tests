@@ -17,9 +17,9 @@ test "three are asked, and each reply or timeout brings in another" {
   listed = network("ann bob cy dee eve fay gus")
   var case = anns_case(), ledger = Ledger.new()
   expect case.ask(edit ledger, listed, 0m) == "BOB CY DEE"
-  case.note_reply("GUS")
+  case.note_reply("GUS", listed.owners)
   expect case.ask(edit ledger, listed, 5m) == ""
-  case.note_reply("CY")
+  case.note_reply("CY", listed.owners)
   expect case.ask(edit ledger, listed, 10m) == "EVE"
   expect case.ask(edit ledger, listed, 45m - 1s) == ""
   expect case.ask(edit ledger, listed, 45m) == "FAY GUS"

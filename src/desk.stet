@@ -498,7 +498,7 @@ fn Desk.screen(
   is_surprise = baseline.is_surprise(direction, report.reading)
     and not evidence.is_spent(report, @ended.get(topic))
   if edit @cases.get(topic) is some(case) {
-    case.note_reply(report.observer)
+    case.note_reply(report.observer, listed.owners)
     if is_surprise { case.join(report, baseline, listed) }
   } else if is_surprise and not @is_announced(topic, now) {
     @cases_opened += 1
@@ -703,7 +703,14 @@ pub fn Desk.may_still_send(self, request: Request, listed: Roster, now: Moment) 
   star = listed.stars.get(request.about.star) else return false
   observer = listed.observers.first_where(entry => entry.code == request.to) else return false
   asked_at = request.reply_by - policy.reply_time
+
+  // The list may since have given them a second code, under which they'd already reported.
+  has_looked = (@history.get(request.about.star) else []).any(report => {
+    observer.has_code(report.observer) and report.at >= request.surprise.at
+  })
+
   now < request.reply_by
+    and not has_looked
     and observer.suits(star, cases.expected_magnitude(request.surprise), now)
     and observer.dark.night(now) == observer.dark.night(asked_at)
     and @ledger.used(observer, now) <= observer.allowance

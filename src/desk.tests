@@ -260,6 +260,30 @@ test "an event keeps its range if its star is no longer listed" {
   expect bench.wait(168h) == "" and bench.wait(1s) == "lost, after a peak of 13.2"
 }
 
+test "a second code's report is a reply only if it's new and fresh" {
+  var bench = Bench {}
+  expect bench.hear("ann 10") == first_requests and bench.hear("ccd unable") == ""
+  bench.listed = network("ann bob:ccd cy dee eve")
+  expect bench.hear("ccd unable") == "" and bench.hear("ccd unable", age: 12h + 1s) == ""
+  expect bench.hear("ccd unable", age: 12h) == "asked EVE"
+}
+
+test "the list in use says who has reported since the surprise" {
+  (age, expected) = each((0s, ""), (1s, "asked EVE"))
+  var bench = Bench {}
+  expect bench.hear("ccd unable", age) == "" and bench.hear("ann 10") == first_requests
+  bench.listed = network("ann bob cy dee eve:ccd")
+  expect bench.wait(45m) == expected
+}
+
+test "an observer whose codes are swapped isn't asked twice, and can still reply" {
+  var bench = Bench {}
+  expect bench.hear("ann 10") == first_requests
+  bench.listed = network("ann ccd:bob cy dee eve fay")
+  expect bench.hear("cy unable") == "asked EVE"
+  expect bench.hear("{each("bob", "ccd")} unable") == "asked FAY"
+}
+
 type Person = ann | bob | cy | dee | eve
 
 table Seen      | text: Str {

@@ -616,3 +616,38 @@ test "a wrong second code stops the worker, which names it" with scenarios {
     expect outbox().is_empty()
   })
 }
+
+fn outburst_requests(codes: Str, observer: Str) -> List<Text> {
+  codes.words().map(code => {
+    "case 1 (Z CAM outburst): asked {code} about {observer},Z CAM,2027-01-07T20:50:00Z,10.4"
+  })
+}
+
+test "a second code replies and confirms, and is quoted and archived as it was sent"
+    with scenarios {
+  with_english_network(() => {
+    list_second_codes("ANN-CCD")
+    expect run_in_january("07T21:00", ["gus 07T20:50 10.4"])
+      == outburst_requests("ANN BOB CY", "GUS")
+    expect run_in_january("07T21:10", ["ann-ccd 07T21:05 unable"])
+      == outburst_requests("DEE", "GUS")
+    expect run_in_january("07T21:20", ["ann-ccd 07T21:15 10.6"])
+      == ["case 1 (Z CAM outburst): confirmed by GUS at 10.4 and ANN-CCD at 10.6"]
+    expect archived().map(line => line.cut(',').0) == ["GUS", "ANN-CCD", "ANN-CCD"]
+  })
+}
+
+test "nobody is asked about a surprise that they sent under their second code" with scenarios {
+  with_english_network(() => {
+    list_second_codes("Ann-ccd")
+    expect run_in_january("07T21:00", ["ANN-CCD 07T20:50 10.4"])
+      == outburst_requests("BOB CY DEE", "ANN-CCD")
+  })
+}
+
+test "without the column, nobody has a second code" with scenarios {
+  with_english_network(() => {
+    expect run_in_january("07T21:00", ["ANN-CCD 07T20:50 10.4"])
+      == outburst_requests("ANN BOB CY", "ANN-CCD")
+  })
+}

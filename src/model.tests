@@ -44,6 +44,10 @@ fn beyond(range: Range, kind: Direction, seen: Magnitude) -> Magnitudes {
   if kind is :outburst { range.brightest - seen } else { seen - range.faintest }
 }
 
+fn Model.person(self, code: ObserverCode) -> ObserverCode {
+  @listed.observers.first_where(observer => observer.second_code == code)?.code else code
+}
+
 fn has_two_observers(reports: [Report]) -> Bool {
   Set.of(reports.map(report => report.observer)).size >= 2
 }
@@ -186,9 +190,9 @@ fn Model.screen(edit self, report: Report, kind: Direction, range: Range) {
     edit case = @open[at]
     if takes_over { case = OpenCase { ..case, surprise: report, range } }
 
-    for edit request in @asked {
-      if request.case == case.number and request.code == report.observer {
-        request.has_replied = true
+    for index, request in copy @asked {
+      if request.case == @open[at].number and @person(request.code) == @person(report.observer) {
+        @asked[index].has_replied = true
       }
     }
   } else if is_surprise and not is_running {
@@ -279,10 +283,10 @@ fn Model.may_ask(self, observer: Observer, case: OpenCase) -> Bool {
     and observer.reach >= seen + 0.5
     and @asked_tonight(observer) < observer.allowance
     and not @reports.any(
-      sent => sent.observer == observer.code and sent.star == star and sent.at >= at
+      sent => @person(sent.observer) == observer.code and sent.star == star and sent.at >= at
     )
     and not @asked.any(sent => {
-      sent.code == observer.code and sent.case == case.number and @now - sent.at <= 24h
+      @person(sent.code) == observer.code and sent.case == case.number and @now - sent.at <= 24h
     })
 }
 
@@ -333,15 +337,15 @@ fn worldwide() -> Roster {
     """
 
   observers = """
-    {samples.observer_columns}
-    ann,52,0,18:00,06:00,16,3
-    bob,48,12,17:00,05:00,11,2
-    cy,38,-9,19:00,07:00,15,1
-    dee,45,-76,23:00,11:00,15.5,4
-    eve,60,25,15:30,06:30,14.5,2
-    fay,-34,151,10:00,18:00,16,1
-    gus,-30,25,19:00,03:00,12,2
-    hal,52,0,18:00,06:00,16,0
+    {samples.observer_columns},second_code
+    ann,52,0,18:00,06:00,16,3,ann-ccd
+    bob,48,12,17:00,05:00,11,2,
+    cy,38,-9,19:00,07:00,15,1,cy-ccd
+    dee,45,-76,23:00,11:00,15.5,4,
+    eve,60,25,15:30,06:30,14.5,2,
+    fay,-34,151,10:00,18:00,16,1,
+    gus,-30,25,19:00,03:00,12,2,
+    hal,52,0,18:00,06:00,16,0,
     """
 
   Roster.new(roster.parse_stars(stars), roster.parse_observers(observers))
@@ -352,7 +356,7 @@ fn pick<T: Copy + Owned>(edit rng: random.Rng, choices: [T]) -> T {
 }
 
 // IVY and T CrB aren't listed.
-const people: List<Text> = ["ann", "bob", "cy", "dee", "eve", "fay", "ivy"]
+const people: List<Text> = ["ann", "bob", "cy", "dee", "eve", "fay", "ivy", "ann-ccd", "cy-ccd"]
 const star_names: List<Text> = ["Z Cam", "Z Cam", "U Gem", "U Gem", "VW Hyi", "VW Hyi", "T CrB"]
 
 // Magnitudes come in halves and times in round numbers, so that they often fall on a limit.
@@ -404,7 +408,7 @@ test "a worldwide network gets exactly the notices that are due" (seed: u32) { _
 
 test "those runs reach every ending, star and observer" {
   var given = List<Text>()
-  for seed in 0..30 { given.append(compare(u32(seed))) }
+  for seed in 0..60 { given.append(compare(u32(seed))) }
 
   endings = [": confirmed", "refuted", "unconfirmed"]
   for star in ["Z CAM", "U GEM", "VW HYI"] {

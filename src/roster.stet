@@ -1,6 +1,7 @@
 // The stars that are watched, and the observers who may be asked to look at them.
 import csv
 import time
+import ./owners { Owners }
 import ./policy
 import ./range { Range }
 import ./report { Magnitude, ObserverCode, StarName }
@@ -20,17 +21,17 @@ pub data Observer {
   allowance: Size,   // The most requests that they'll take in one night.
 }
 
-pub spec fn Observer.has_code(self, code: ObserverCode) -> Bool {
-  @code == code or @second_code == code
-}
+pub fn Observer.has_code(self, code: ObserverCode) -> Bool { @code == code or @second_code == code }
 
 pub type Roster {
   pub stars: Map<StarName, Star>,
   pub readonly observers: List<Observer>,
+  pub readonly owners: Owners,
   best_reach: Magnitude?,
 }
   // Two entries would give one person two allowances.
   claim is_listed_once(@observers)
+  claim follows_list(@owners, @observers)
   claim every observer in @observers { @best_reach is some(best) and observer.reach <= best }
   claim @best_reach is none or any observer in @observers { observer.reach == @best_reach }
 
@@ -38,7 +39,40 @@ pub fn Roster.new(take stars: Map<StarName, Star>, take observers: List<Observer
   proved require is_listed_once(observers)
 
   best_reach = observers.max_by(observer => observer.reach)?.reach
-  Roster { stars, observers, best_reach }
+  Roster { stars, owners: owners_of(observers), observers, best_reach }
+}
+
+// Whether both of an observer's codes are theirs, and no other code is given to anybody.
+spec fn follows_list(owners: Owners, observers: [Observer]) -> Bool {
+  has_all = every observer in observers {
+    owners.owner(observer.code) == observer.code
+      and if observer.second_code is some(second) { owners.owner(second) == observer.code }
+  }
+
+  has_all and every second, _ in owners.first_codes {
+    any observer in observers { observer.second_code == second }
+  }
+}
+
+fn owners_of(observers: [Observer]) -> Owners {
+  proved require is_listed_once(observers)
+
+  claim follows_list(result, observers)
+
+  var first_codes = Map<ObserverCode, ObserverCode>()
+  for index, observer in observers {
+    invariant every done in observers[..index] {
+      if done.second_code is some(second) { first_codes.get(second) == done.code }
+    }
+
+    invariant every second, _ in first_codes {
+      any done in observers[..index] { done.second_code == second }
+    }
+
+    if observer.second_code is some(second) { first_codes[second] = observer.code }
+  }
+
+  Owners { first_codes }
 }
 
 // Whether anybody's equipment could measure a star that's about this bright.

@@ -122,6 +122,14 @@ test "a held request goes out just when its observer could still be asked that n
   expect io.list_names(layout().outbox()).is_empty()
 }
 
+test "a held request goes by the second codes in the list that's now in use" {
+  (codes, expected) = each(("bob:ccd", 0), ("bob:ann", 0), ("cy:bob", 0), ("bob:other", 1))
+  run("ann 10, ccd unable", tonight, network("bob"))
+  hold_up()
+  run("", tonight + 1m, network(codes))
+  expect collect().size == expected and io.list_names(layout().outbox()).is_empty()
+}
+
 // The last version without events saved this tonight. It had announced Ann's and Bob's 10, and
 // asked Bob and Cy about Ann's 14.5 a minute later.
 const state_before_events = """
