@@ -1,7 +1,7 @@
 // Counts the requests that each observer has had, so that nobody gets too many in a night.
 import bytes { Bytes }
 import ./report { ObserverCode }
-import ./roster { Observer }
+import ./roster { DarkHours, Observer }
 
 // This keeps times and not a count, so that it stays right when an observer's hours are edited.
 pub type Ledger { pub readonly asked: Map<ObserverCode, List<Moment>> }
@@ -10,10 +10,17 @@ pub Ledger is Bytes
 
 pub fn Ledger.new() -> Ledger { Ledger { asked: Map() } }
 
-// How many requests the observer has had in the night that includes `at`.
+// How many requests the observer has had in the night that includes `at`. Their second code may
+// have been a first one earlier in the night.
 pub fn Ledger.used(self, observer: Observer, at: Moment) -> Int {
-  times = @asked.get(observer.code) else return 0
-  times.count(time => observer.dark.night(time) == observer.dark.night(at))
+  to_first = @sent_to(observer.code, observer.dark, at)
+  second = observer.second_code else return to_first
+  to_first + @sent_to(second, observer.dark, at)
+}
+
+fn Ledger.sent_to(self, code: ObserverCode, dark: DarkHours, at: Moment) -> Int {
+  times = @asked.get(code) else return 0
+  times.count(time => dark.night(time) == dark.night(at))
 }
 
 // A request counts for the whole of its night, so the reviews of one night share one allowance.
@@ -26,6 +33,8 @@ pub proof fn count_lasts_all_night(ledger: Ledger, observer: Observer, one: Mome
 
 // Counts one more request, or returns false if tonight's allowance is used up.
 pub fn Ledger.spend(edit self, observer: Observer, now: Moment) -> Bool {
+  proved require observer.second_code != observer.code
+
   claim result == ((old self).used(observer, now) < observer.allowance)
   claim @used(observer, now) == (old self).used(observer, now) + Int(result)
   claim every other: ObserverCode {

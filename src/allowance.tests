@@ -33,3 +33,10 @@ test "a clock that's set back doesn't renew an allowance" {
   expect ledger.spend(ann(), tonight + 24h)
   expect not ledger.spend(ann(), tonight + 1h)
 }
+
+test "swapping an observer's codes doesn't renew their allowance" {
+  var ledger = Ledger.new()
+  swapped = Observer { ..ann(), code: "ANN-CCD", second_code: "ANN" }
+  expect ledger.spend(ann(), tonight) and ledger.spend(swapped, tonight)
+  expect not ledger.spend(swapped, tonight) and ledger.spend(swapped, tonight + 24h)
+}
