@@ -55,17 +55,35 @@ pub fn Case.note_reply(edit self, code: ObserverCode, owners: Owners) {
 pub type Verdict = announce | lapse(LapseReason) | keep_open
 
 // What has to become of the case now, given the star's reports.
-pub spec fn Case.due(self, reports: [Report], last_end: Moment?, now: Moment) -> Verdict {
+pub spec fn Case.due(
+  self,
+  reports: [Report],
+  owners: Owners,
+  last_end: Moment?,
+  now: Moment,
+) -> Verdict {
   if not (-5m <= now - @surprise.at <= 24h) { return :lapse(:unconfirmed) }
-  if evidence.has_confirmation(reports, @range, @direction, last_end, now) { return :announce }
-  if evidence.has_refutation(reports, @range, @direction, @surprise.at) { return :lapse(:refuted) }
+  if evidence.has_confirmation(reports, owners, @range, @direction, last_end, now) {
+    return :announce
+  }
+
+  if evidence.has_refutation(reports, owners, @range, @direction, @surprise.at) {
+    return :lapse(:refuted)
+  }
+
   :keep_open
 }
 
 // Given the star's reports, and when its last event in this direction ended, returns how the case
 // ends, or none if it stays open.
-pub fn Case.outcome(self, reports: [Report], last_end: Moment?, now: Moment) -> Outcome? {
-  claim match @due(reports, last_end, now) {
+pub fn Case.outcome(
+  self,
+  reports: [Report],
+  owners: Owners,
+  last_end: Moment?,
+  now: Moment,
+) -> Outcome? {
+  claim match @due(reports, owners, last_end, now) {
     :announce => result is some(:confirmed(_))
     :lapse(reason) => result is some(:lapsed(given)) and given == reason
     :keep_open => result is none
@@ -81,11 +99,12 @@ pub fn Case.outcome(self, reports: [Report], last_end: Moment?, now: Moment) -> 
   }
 
   if not policy.is_in_window(@surprise.at, now) { return :lapsed(:unconfirmed) }
-  if evidence.find_confirmation(reports, @range, @direction, last_end, now) is some(confirmation) {
+  if evidence.find_confirmation(reports, owners, @range, @direction, last_end, now)
+      is some(confirmation) {
     return :confirmed(confirmation)
   }
 
-  if evidence.is_refuted(reports, @range, @direction, since: @surprise.at) {
+  if evidence.is_refuted(reports, owners, @range, @direction, since: @surprise.at) {
     return :lapsed(:refuted)
   }
 

@@ -1,5 +1,5 @@
 import ./roster { Roster }
-import ./samples { network, sighting, sightings, tonight }
+import ./samples { known_codes, network, sighting, sightings, tonight }
 
 const usual = Range { brightest: 12, faintest: 13.5 }
 
@@ -43,18 +43,22 @@ test "cases share the work and the allowances" {
 
 test "a case is confirmed, refuted or runs out of time" {
   case = anns_case()
-  expect case.outcome(sightings("ann 10, bob 10.2", tonight), none, tonight) is some(:confirmed(_))
-  expect case.outcome(sightings("ann 10, bob 13, cy <12", tonight), none, tonight)
+  expect case.outcome(sightings("ann 10, bob 10.2", tonight), known_codes, none, tonight)
+    is some(:confirmed(_))
+  expect case.outcome(sightings("ann 10, bob 13, cy <12", tonight), known_codes, none, tonight)
     == :lapsed(:refuted)
-  expect case.outcome(sightings("ann 10, bob 13", tonight), none, tonight + 24h) is none
-  expect case.outcome([case.surprise], none, tonight + 24h + 1s) == :lapsed(:unconfirmed)
+  expect case.outcome(sightings("ann 10, bob 13", tonight), known_codes, none, tonight + 24h)
+    is none
+  expect case.outcome([case.surprise], known_codes, none, tonight + 24h + 1s)
+    == :lapsed(:unconfirmed)
 }
 
 test "a later surprise keeps the case open, and an earlier one doesn't shorten it" {
   var case = anns_case()
   case.join(sighting("bob", tonight + 23h, "8"), usual, network("ann"))
   case.join(sighting("cy", tonight + 20h, "9"), usual, network("ann"))
-  expect case.outcome([], none, tonight + 47h) is none and expected_magnitude(case.surprise) == 8
+  expect case.outcome([], known_codes, none, tonight + 47h) is none
+    and expected_magnitude(case.surprise) == 8
 }
 
 // Whether Hal's surprise replaces Gus's, in a network that can check down to 14.5 if it has anyone.

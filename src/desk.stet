@@ -6,6 +6,7 @@ import ./cases { Case }
 import ./events { Event }
 import ./evidence
 import ./notice { Announcement, Ending, Lapse, Notice, Request, Subject }
+import ./owners { Owners }
 import ./policy
 import ./range { Direction, Range }
 import ./report { ObserverCode, Report, StarName }
@@ -85,7 +86,7 @@ pub fn Desk.handle(
   // Whatever was saved, a listed star's cases and events are only judged by ranges that fit the
   // list.
   claim @ranges_fit(listed)
-  claim before Desk.review(judged, _, _) { judged.ranges_fit(listed) }
+  claim before Desk.review(judged, _, _, _) { judged.ranges_fit(listed) }
   claim before Desk.end_lost(judged, _) { judged.ranges_fit(listed) }
 
   // The list is only read at startup, so only the first call finds anything to widen.
@@ -93,13 +94,13 @@ pub fn Desk.handle(
   @widen_ranges(listed)
 
   // With nobody to ask, a review only ends cases, such as those that ran out during a stop.
-  overdue = @review(Roster.new(Map(), []), now)
+  overdue = @review(Roster.new(Map(), []), listed.owners, now)
   spec reviewed = @events
   lost = @end_lost(now)
   spec timed = @events
   returned = @receive(reports, arrivals_by_star(waiting, listed, now), widened, listed, now)
   spec received = @events
-  due = @review(listed, now)
+  due = @review(listed, listed.owners, now)
 
   // The reviews only start events, and the two steps between them only end events.
   proof keeps_alternating([], overdue, old @events, old @events, reviewed)
@@ -512,7 +513,7 @@ fn Desk.is_announced(self, topic: Topic, now: Moment) -> Bool {
 
 // Moves each open case on, and returns the notices to send. When allowances run short, the oldest
 // case is served first.
-fn Desk.review(edit self, listed: Roster, now: Moment) -> List<Notice> {
+fn Desk.review(edit self, listed: Roster, owners: Owners, now: Moment) -> List<Notice> {
   // Every request is counted, and none goes past the observer's allowance for the night.
   claim keeps_allowances(result, listed.observers, old @ledger, @ledger, now)
 
@@ -559,7 +560,7 @@ fn Desk.review(edit self, listed: Roster, now: Moment) -> List<Notice> {
 
   // Every announcement or lapse that's due is given, and every other case stays open.
   claim every topic, case in old @cases {
-    verdict = case.due(@history.get(topic.star) else [], @ended.get(topic), now)
+    verdict = case.due(@history.get(topic.star) else [], owners, @ended.get(topic), now)
     carries_out(result, topic, verdict) and @cases.has(topic) == (verdict is :keep_open)
   }
 
@@ -629,7 +630,7 @@ fn Desk.review(edit self, listed: Roster, now: Moment) -> List<Notice> {
     }
 
     invariant every key, open in old @cases {
-      verdict = open.due(@history.get(key.star) else [], @ended.get(key), now)
+      verdict = open.due(@history.get(key.star) else [], owners, @ended.get(key), now)
       _rest.has(key)
         or (carries_out(notices, key, verdict) and closed.has(key) == (verdict is not :keep_open))
     }
@@ -642,7 +643,7 @@ fn Desk.review(edit self, listed: Roster, now: Moment) -> List<Notice> {
 
     about = Subject { case: case.number, star: topic.star, kind: topic.direction }
     reports = @history[topic.star]
-    match case.outcome(reports, @ended.get(topic), now) {
+    match case.outcome(reports, owners, @ended.get(topic), now) {
       some(:confirmed(measurements)) => {
         announcement = Announcement { about, measurements }
         @events[topic] = Event.new(announcement, case.range, @ended.get(topic), now)

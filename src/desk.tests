@@ -284,6 +284,20 @@ test "an observer whose codes are swapped isn't asked twice, and can still reply
   expect bench.hear("{each("bob", "ccd")} unable") == "asked FAY"
 }
 
+test "an observer's two codes neither confirm nor refute a case by themselves" {
+  (seen, expected) = each(("10", "confirmed by CCD at 10 and BOB at 10"), ("13", "lapsed, refuted"))
+  var bench = Bench { listed: network("ann:ccd bob cy dee") }
+  expect bench.hear("ann 10") == first_requests and bench.hear("ann {seen}, ccd {seen}") == ""
+  expect bench.wait(1m) == "" and bench.hear("bob {seen}") == expected
+}
+
+test "a pair is announced once the list no longer gives both codes to one observer" {
+  var bench = Bench { listed: network("ann:ccd") }
+  expect bench.hear("ann 10, ccd 10") == ""
+  bench.listed = network("ann bob:ccd")
+  expect bench.wait(1m) == "confirmed by ANN at 10 and CCD at 10"
+}
+
 type Person = ann | bob | cy | dee | eve
 
 table Seen      | text: Str {
@@ -373,7 +387,7 @@ test "the rules hold over any run of nights" (steps: List<Step>) {
   }
 
   // No case is left open for good.
-  _ = desk.review(listed, now + 25h)
+  _ = desk.review(listed, listed.owners, now + 25h)
   expect desk.cases.is_empty()
 
   // Nor is an event.

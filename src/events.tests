@@ -1,5 +1,5 @@
 import ./range { Direction }
-import ./samples { sighting, tonight }
+import ./samples { known_codes, sighting, tonight }
 
 // Reads a list such as "ann 13 60, bob <14 90", with times in minutes after the announcement.
 fn timeline(list: Str) -> List<Report> {
@@ -12,8 +12,8 @@ fn timeline(list: Str) -> List<Report> {
 fn announced(kind: Direction, last_end: Moment? = none) -> Event {
   range = Range { brightest: 12, faintest: 13.5 }
   pair = timeline(if kind is :outburst { "ann 10 -10, bob 10 0" } else { "ann 15 -10, bob 15 0" })
-  measurements =
-    evidence.find_confirmation(pair, range, kind, last_end, tonight) else panic("they agree")
+  measurements = evidence.find_confirmation(pair, known_codes, range, kind, last_end, tonight)
+    else panic("they agree")
   about = Subject { case: 1, star: "Z CAM", kind }
   Event.new(Announcement { about, measurements }, range, last_end, tonight)
 }

@@ -1,5 +1,6 @@
 // Whether a star's reports confirm a surprise or refute it.
 import json { Json }
+import ./owners { Owners }
 import ./policy
 import ./range { Direction, Range }
 import ./report { Magnitude, Report }
@@ -37,6 +38,7 @@ spec fn agree(a: Report, b: Report) -> Bool {
 
 pub spec fn has_confirmation(
   reports: [Report],
+  owners: Owners,
   range: Range,
   direction: Direction,
   last_end: Moment?,
@@ -49,7 +51,7 @@ pub spec fn has_confirmation(
         and comes_after(a.at, last_end)
         and comes_after(b.at, last_end)
         and range.is_surprise(direction, a.reading)
-        and a.observer != b.observer
+        and owners.differ(a.observer, b.observer)
         and agree(a, b)
     }
   }
@@ -65,6 +67,7 @@ spec fn is_against(report: Report, range: Range, direction: Direction) -> Bool {
 
 pub spec fn has_refutation(
   reports: [Report],
+  owners: Owners,
   range: Range,
   direction: Direction,
   since: Moment,
@@ -73,7 +76,7 @@ pub spec fn has_refutation(
     any b in reports {
       is_against(a, range, direction)
         and is_against(b, range, direction)
-        and a.observer != b.observer
+        and owners.differ(a.observer, b.observer)
         and a.at >= since
         and b.at >= since
     }
@@ -100,14 +103,15 @@ fn magnitude_of(report: Report) -> Magnitude {
   magnitude
 }
 
-fn confirms(one: Report, other: Report) -> Bool {
+fn confirms(one: Report, other: Report, owners: Owners) -> Bool {
   gap = magnitude_of(one) - magnitude_of(other)
-  one.observer != other.observer and gap.abs() <= policy.tolerance
+  owners.differ(one.observer, other.observer) and gap.abs() <= policy.tolerance
 }
 
 // Finds a surprising measurement, and another observer's that agrees with it.
 pub fn find_confirmation(
   reports: [Report],
+  owners: Owners,
   range: Range,
   direction: Direction,
   last_end: Moment?,
@@ -115,6 +119,7 @@ pub fn find_confirmation(
 ) -> Confirmation? {
   claim if result is some(found) {
     range.is_surprise(direction, found.first.reading)
+      and owners.differ(found.first.observer, found.second.observer)
       and every used in [found.first, found.second] {
         reports.has(used)
           and is_evidence(used, range, direction, now)
@@ -123,28 +128,32 @@ pub fn find_confirmation(
   }
 
   // If any two would do, a confirmation is found.
-  claim (result is not none) == has_confirmation(reports, range, direction, last_end, now)
+  claim (result is not none) == has_confirmation(reports, owners, range, direction, last_end, now)
 
   support = reports.filter(report => {
     supports(report, range, direction, now) and not is_spent(report, last_end)
   })
 
   surprises = support.filter(report => range.is_surprise(direction, report.reading))
-  if find_pair(surprises) is some(found) { return found }
+  if find_pair(surprises, owners) is some(found) { return found }
 
   // The other measurement is milder than any surprise, so it's closest to the mildest one.
   first = try surprises.min_by(report => range.excess(direction, magnitude_of(report)))
-  second = try support.first_where(report => confirms(first, report))
+  second = try support.first_where(report => confirms(first, report, owners))
   Confirmation { first, second }
 }
 
-fn find_pair(measurements: [Report]) -> Confirmation? {
+fn find_pair(measurements: [Report], owners: Owners) -> Confirmation? {
   proved require every report in measurements { report.reading is :measured(_) }
 
   claim match result {
-    some(found) => measurements.has(found.first) and measurements.has(found.second)
+    some(found) => {
+      measurements.has(found.first)
+        and measurements.has(found.second)
+        and owners.differ(found.first.observer, found.second.observer)
+    }
     none => every a in measurements {
-      every b in measurements { a.observer == b.observer or not agree(a, b) }
+      every b in measurements { not owners.differ(a.observer, b.observer) or not agree(a, b) }
     }
   }
 
@@ -154,26 +163,32 @@ fn find_pair(measurements: [Report]) -> Confirmation? {
   for index in 1..sorted.size {
     invariant every j in 0..min(index, sorted.size) {
       every i in 0..j {
-        sorted[i].observer == sorted[j].observer
+        not owners.differ(sorted[i].observer, sorted[j].observer)
           or magnitude_of(sorted[j]) - magnitude_of(sorted[i]) > 0.5
       }
     }
 
     first = sorted[index - 1]
     second = sorted[index]
-    if confirms(first, second) { return Confirmation { first, second } }
+    if confirms(first, second, owners) { return Confirmation { first, second } }
   }
 
   none
 }
 
 // Whether two different observers have looked since the surprise, and found nothing unusual.
-pub fn is_refuted(reports: [Report], range: Range, direction: Direction, since: Moment) -> Bool {
-  claim result == has_refutation(reports, range, direction, since)
+pub fn is_refuted(
+  reports: [Report],
+  owners: Owners,
+  range: Range,
+  direction: Direction,
+  since: Moment,
+) -> Bool {
+  claim result == has_refutation(reports, owners, range, direction, since)
 
   against = reports.filter(report => {
     report.at >= since and range.counts_against(direction, report.reading)
   })
 
-  against.any(report => report.observer != against[0].observer)
+  against.any(report => owners.differ(report.observer, against[0].observer))
 }

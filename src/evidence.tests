@@ -1,15 +1,20 @@
-import ./samples { sighting, sightings, tonight }
+import ./samples { known_codes, sighting, sightings, tonight }
 
 const usual = Range { brightest: 11, faintest: 13 }
 
 fn is_confirmed(list: Str, direction: Direction) -> Bool {
-  find_confirmation(sightings(list, tonight), usual, direction, none, tonight) is not none
+  find_confirmation(sightings(list, tonight), known_codes, usual, direction, none, tonight)
+    is not none
 }
 
 test is_confirmed {
   "ann 9, bob 9.5", :outburst               => true
   "ann 9, bob 9.501", :outburst             => false
   "ann 9, ANN 9", :outburst                 => false
+  "ann 9, ccd 9", :outburst                 => false
+  "ccd 10, ann 10.5", :outburst             => false
+  "ann 8.5, ccd 9, bob 9.5", :outburst      => true
+  "ccd 10, ann 10.1, bob 10.5", :outburst   => true
   "ann 9, bob <9", :outburst                => false
   "ann 9, bob unable", :outburst            => false
   "ann 10, bob 10.5", :outburst             => true
@@ -30,23 +35,25 @@ test is_confirmed {
 test "both measurements have to be in the window" {
   age = each(24h, 24h + 1s, -5m, -5m - 1s)
   reports = [sighting("ann", tonight, "9"), sighting("bob", tonight - age, "9")]
-  found = find_confirmation(reports, usual, :outburst, none, tonight)
+  found = find_confirmation(reports, known_codes, usual, :outburst, none, tonight)
   expect (found is not none) == (age == 24h or age == -5m)
 }
 
 test "both measurements have to be dated after the last event's end" {
   reports = [sighting("ann", tonight, "10"), sighting("bob", tonight - 1h, each("10", "10.5"))]
-  expect find_confirmation(reports, usual, :outburst, tonight - 1h, tonight) is none
-  expect find_confirmation(reports, usual, :outburst, tonight - 1h - 1s, tonight) is not none
+  expect find_confirmation(reports, known_codes, usual, :outburst, tonight - 1h, tonight) is none
+  expect find_confirmation(reports, known_codes, usual, :outburst, tonight - 1h - 1s, tonight)
+    is not none
 }
 
 fn refutes(list: Str, direction: Direction) -> Bool {
-  is_refuted(sightings(list, tonight), usual, direction, since: tonight)
+  is_refuted(sightings(list, tonight), known_codes, usual, direction, since: tonight)
 }
 
 test refutes {
   "ann 12, bob 12", :outburst     => true
   "ann 12, ann 12.1", :outburst   => false
+  "ann 12, ccd 12.1", :outburst   => false
   "ann 12, bob <10.6", :outburst  => true
   "ann 12, bob <10.5", :outburst  => false
   "ann 12, bob unable", :outburst => false
@@ -56,10 +63,16 @@ test refutes {
 }
 
 test "a look before the surprise doesn't refute it" {
-  expect not is_refuted(sightings("ann 12, bob 12", tonight - 1s), usual, :outburst, since: tonight)
+  expect not is_refuted(
+    sightings("ann 12, bob 12", tonight - 1s),
+    known_codes,
+    usual,
+    :outburst,
+    since: tonight,
+  )
 }
 
-type Person = ann | bob | cy
+type Person = ann | bob | cy | ccd
 type Tenths = Int where 85 <= it <= 110
 type Hours = Int where 0 <= it <= 30
 data Look { person: Person, tenths: Tenths, hours_ago: Hours, is_limit: Bool }
@@ -72,7 +85,11 @@ test "a confirmation is found whenever some pair would do" (looks: List<Look>) {
 
   usable = looks.filter(look => not look.is_limit and look.tenths <= 105 and look.hours_ago <= 24)
   surprises = usable.filter(look => look.tenths <= 100)
-  has_pair =
-    surprises.any(a => usable.any(b => a.person != b.person and (a.tenths - b.tenths).abs() <= 5))
-  expect (find_confirmation(reports, usual, :outburst, none, tonight) is not none) == has_pair
+  has_pair = surprises.any(a => usable.any(b => {
+    are_anns = a.person is :ann | :ccd and b.person is :ann | :ccd
+    a.person != b.person and not are_anns and (a.tenths - b.tenths).abs() <= 5
+  }))
+
+  expect (find_confirmation(reports, known_codes, usual, :outburst, none, tonight) is not none)
+    == has_pair
 }

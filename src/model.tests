@@ -48,6 +48,10 @@ fn Model.person(self, code: ObserverCode) -> ObserverCode {
   @listed.observers.first_where(observer => observer.second_code == code)?.code else code
 }
 
+fn Model.count_observers(self, reports: [Report]) -> Int {
+  Set.of(reports.map(report => @person(report.observer))).size
+}
+
 fn has_two_observers(reports: [Report]) -> Bool {
   Set.of(reports.map(report => report.observer)).size >= 2
 }
@@ -248,7 +252,7 @@ fn Model.outcome(self, case: OpenCase) -> Text? {
   today = @reports.filter(report => report.star == case.surprise.star and @now - report.at <= 24h)
   support = today.filter(report => not @is_spent(report, case.kind)).filter_map(report => {
     seen = try measurement(report)
-    if beyond(case.range, case.kind, seen) >= 0.5 { (report.observer, seen) } else { none }
+    if beyond(case.range, case.kind, seen) >= 0.5 { (@person(report.observer), seen) } else { none }
   })
 
   surprises = support.filter(((_, seen)) => beyond(case.range, case.kind, seen) >= 1)
@@ -260,7 +264,7 @@ fn Model.outcome(self, case: OpenCase) -> Text? {
     report.at >= case.surprise.at and is_against(report, case.range, case.kind)
   })
 
-  if has_two_observers(against) { "lapsed, refuted" } else { none }
+  if @count_observers(against) >= 2 { "lapsed, refuted" } else { none }
 }
 
 // Counts the requests since the middle of the observer's latest day.

@@ -1,4 +1,5 @@
 // Short ways to write the values that tests need.
+import ./owners { Owners }
 import ./report { ObserverCode, Reading, Report, StarName }
 import ./roster { Observer, Roster }
 
@@ -21,6 +22,9 @@ pub fn sightings(list: Str, at: Moment) -> List<Report> {
     sighting(observer, at, reading)
   })
 }
+
+// Ann has a camera, whose code is CCD.
+pub const known_codes = Owners { first_codes: Map.of_pairs([("CCD", "ANN")]) }
 
 pub const observer_columns = "code,latitude,longitude,dark_from,dark_until,reach,allowance"
 

@@ -1,5 +1,5 @@
 import ./range { Range }
-import ./samples { sighting, sightings, tonight }
+import ./samples { known_codes, sighting, sightings, tonight }
 
 // Ann and Bob have seen an outburst at 10, or a fade at 15.
 fn announced(direction: Direction) -> Summary {
@@ -7,6 +7,7 @@ fn announced(direction: Direction) -> Summary {
     sightings(if direction is :outburst { "ann 10, bob 10.2" } else { "ann 15, bob 15.2" }, tonight)
   found = evidence.find_confirmation(
     pair,
+    known_codes,
     Range { brightest: 12, faintest: 13.5 },
     direction,
     none,
