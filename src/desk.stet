@@ -466,7 +466,11 @@ fn Desk.screen_all(
 
     recent = ranges.get_or_insert_by(report.star, () => {
       usual = listed.stars[report.star].usual
-      @with_reports(report.star, waiting, known => range.recent_range(known, usual, now))
+      @with_reports(
+        report.star,
+        waiting,
+        known => range.recent_range(known, listed.owners, usual, now),
+      )
     })
 
     @screen(report, :outburst, recent, listed, now)

@@ -36,7 +36,7 @@ spec fn Desk.range_of(
 ) -> Range? {
   usual = (try listed.stars.get(star)).usual
   if not @history.has(star) { return none }
-  @with_reports(star, waiting, known => range.recent_range(known, usual, now))
+  @with_reports(star, waiting, known => range.recent_range(known, listed.owners, usual, now))
 }
 
 spec fn Desk.kept_range(self, topic: Topic) -> Range? {

@@ -52,6 +52,8 @@ fn Model.count_observers(self, reports: [Report]) -> Int {
   Set.of(reports.map(report => @person(report.observer))).size
 }
 
+fn Model.has_two_observers(self, reports: [Report]) -> Bool { @count_observers(reports) >= 2 }
+
 fn has_two_observers(reports: [Report]) -> Bool {
   Set.of(reports.map(report => report.observer)).size >= 2
 }
@@ -66,10 +68,10 @@ fn is_against(report: Report, range: Range, kind: Direction) -> Bool {
   sign is some(seen) and beyond(range, kind, seen) < 0.5
 }
 
-fn is_over(report: Report, month: [Report], usual: Range) -> Bool {
+fn Model.is_over(self, report: Report, month: [Report], usual: Range) -> Bool {
   Direction.all.any(kind => {
     is_outside(report, usual, kind)
-      and has_two_observers(
+      and @has_two_observers(
         month.filter(later => later.at > report.at and is_against(later, usual, kind))
       )
   })
@@ -78,21 +80,21 @@ fn is_over(report: Report, month: [Report], usual: Range) -> Bool {
 fn Model.range(self, star: StarName) -> Range {
   usual = @listed.stars[star].usual
   month = @reports.filter(report => report.star == star and @now - report.at <= 720h)
-  over = month.filter(report => is_over(report, month, usual))
+  over = month.filter(report => @is_over(report, month, usual))
   past = month.filter(report => @now - report.at > 24h and not over.has(report))
   var bright = past.filter_map(measurement).filter(end => {
-    has_two_observers(past.filter(report => measurement(report) is some(seen) and seen <= end))
+    @has_two_observers(past.filter(report => measurement(report) is some(seen) and seen <= end))
   })
 
   var faint = past.filter_map(depth).filter(end => {
-    has_two_observers(past.filter(report => depth(report) is some(seen) and seen >= end))
+    @has_two_observers(past.filter(report => depth(report) is some(seen) and seen >= end))
   })
 
   measured = past.filter(report => report.reading is :measured(_))
-  has_few = Set.of(measured.map(report => report.observer)).size < 3
+  has_few = @count_observers(measured) < 3
   reaches_outside =
     bright.any(end => end < usual.brightest) or faint.any(end => end > usual.faintest)
-  if has_few or has_two_observers(over) or reaches_outside {
+  if has_few or @has_two_observers(over) or reaches_outside {
     bright.push(usual.brightest)
     faint.push(usual.faintest)
   }
@@ -264,7 +266,7 @@ fn Model.outcome(self, case: OpenCase) -> Text? {
     report.at >= case.surprise.at and is_against(report, case.range, case.kind)
   })
 
-  if @count_observers(against) >= 2 { "lapsed, refuted" } else { none }
+  if @has_two_observers(against) { "lapsed, refuted" } else { none }
 }
 
 // Counts the requests since the middle of the observer's latest day.

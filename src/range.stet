@@ -1,4 +1,5 @@
 // A star's recent range, and what a reading says when it's compared with one.
+import ./owners { Owners }
 import ./policy
 import ./report { Magnitude, Magnitudes, ObserverCode, Reading, Report }
 
@@ -31,7 +32,7 @@ pub fn Range.widened(self, listed: Range) -> Range {
 }
 
 // The range to judge a star by, given its reports.
-pub fn recent_range(reports: [Report], listed: Range, now: Moment) -> Range {
+pub fn recent_range(reports: [Report], owners: Owners, listed: Range, now: Moment) -> Range {
   claim result.fits(listed)
 
   // Coming back to the quiet level from a range outside it is never a surprise.
@@ -42,7 +43,7 @@ pub fn recent_range(reports: [Report], listed: Range, now: Moment) -> Range {
     }
   }
 
-  reported_range(reports, listed, now).widened(listed)
+  reported_range(reports, owners, listed, now).widened(listed)
 }
 
 // Works out a star's range from its reports. The ones that are still in the window are left out,
@@ -52,26 +53,27 @@ pub fn recent_range(reports: [Report], listed: Range, now: Moment) -> Range {
 // Each end is the furthest that two different observers reached, so that one person's slips can't
 // hide a real outburst. A limit shows that the star was at least that faint, so it counts toward
 // the faint end alone.
-fn reported_range(reports: [Report], listed: Range, now: Moment) -> Range {
-  over = Direction.all.filter_map(direction => find_over(reports, listed, direction, now))
+fn reported_range(reports: [Report], owners: Owners, listed: Range, now: Moment) -> Range {
+  over = Direction.all.filter_map(direction => find_over(reports, owners, listed, direction, now))
   var brightest = Map<ObserverCode, Magnitude>(), faintest = Map<ObserverCode, Magnitude>()
   var saw_what_is_over = Set<ObserverCode>()
   for report in reports {
     if not policy.is_recent(report.at, now) { continue }
     if over.any(past => past.includes(report, listed)) {
-      saw_what_is_over.add(report.observer)
+      saw_what_is_over.add(owners.owner(report.observer))
       continue
     }
 
     if policy.is_in_window(report.at, now) { continue }
 
+    observer = owners.owner(report.observer)
     if report.reading is :measured(magnitude) {
-      edit record = brightest.get_or_insert(report.observer, magnitude)
+      edit record = brightest.get_or_insert(observer, magnitude)
       record = min(record, magnitude)
     }
 
     if report.reading is :measured(magnitude) | :fainter_than(magnitude) {
-      edit record = faintest.get_or_insert(report.observer, magnitude)
+      edit record = faintest.get_or_insert(observer, magnitude)
       record = max(record, magnitude)
     }
   }
@@ -96,7 +98,13 @@ fn Over.includes(self, report: Report, listed: Range) -> Bool {
 }
 
 // Finds the latest time since which two different observers have seen nothing unusual.
-fn find_over(reports: [Report], listed: Range, direction: Direction, now: Moment) -> Over? {
+fn find_over(
+  reports: [Report],
+  owners: Owners,
+  listed: Range,
+  direction: Direction,
+  now: Moment,
+) -> Over? {
   var against = List<read Report>()
   for report in reports {
     if policy.is_recent(report.at, now) and listed.counts_against(direction, report.reading) {
@@ -105,7 +113,7 @@ fn find_over(reports: [Report], listed: Range, direction: Direction, now: Moment
   }
 
   latest = try against.max_by(report => report.at)
-  others = against.filter(report => report.observer != latest.observer)
+  others = against.filter(report => owners.differ(report.observer, latest.observer))
   Over { direction, before: try others.map(report => report.at).max() }
 }
 

@@ -1,4 +1,4 @@
-import ./samples { sightings, tonight }
+import ./samples { known_codes, sightings, tonight }
 
 const listed = Range { brightest: 11, faintest: 13 }
 
@@ -8,7 +8,7 @@ fn described(range: Range) -> Text {
 
 fn range_of(list: Str, age: Duration = 48h, later: Str = "", later_age: Duration = 0s) -> Text {
   reports = sightings(later, tonight - later_age) + sightings(list, tonight - age)
-  described(reported_range(reports, listed, tonight))
+  described(reported_range(reports, known_codes, listed, tonight))
 }
 
 test "each end is the furthest that two observers reached" {
@@ -17,6 +17,13 @@ test "each end is the furthest that two observers reached" {
 
 test "one observer's slips don't widen the range" {
   expect range_of("ann 2, ann 2.1, ann 22, ann <22, bob 12, cy 12.2") == "12 to 12.2"
+}
+
+test "two codes are one observer" {
+  expect range_of("ann 2, ccd 2.1, ann 22, ccd <22, bob 12, cy 12.2") == "12 to 12.2"
+  expect range_of("ann 12, ccd 12, bob 12") == "11 to 13"
+  expect range_of("ann 8, bob 8, cy 8", later: "ann 12, ccd 12") == "8 to 8"
+  expect range_of("ann 8, ccd 8, bob 12, cy 12, dee 12", later: "ccd 12, bob 12") == "12 to 12"
 }
 
 test "with few observers, the reports can only widen the listed range" {
@@ -62,12 +69,13 @@ test "only later reports show that something is over, and not those from the fut
 test "what's over brings back the listed range from tonight until it's 30 days old" {
   quiet = sightings("ann 12, bob 12, cy 12", tonight - 48h) + sightings("ann 12, bob 12", tonight)
   age = each(1s, 720h, 720h + 1s)
-  range = recent_range(quiet + sightings("dee 8, eve 8", tonight - age), listed, tonight)
+  range =
+    recent_range(quiet + sightings("dee 8, eve 8", tonight - age), known_codes, listed, tonight)
   expect range == if age <= 720h { listed } else { Range { brightest: 12, faintest: 12 } }
 }
 
 fn judged_by(list: Str) -> Text {
-  described(recent_range(sightings(list, tonight - 48h), listed, tonight))
+  described(recent_range(sightings(list, tonight - 48h), known_codes, listed, tonight))
 }
 
 test judged_by {
@@ -105,6 +113,6 @@ test "a range is never upside down" (readings: List<(Person, Reading)>) {
     Report { observer: ObserverCode(person.name), star: "SS CYG", at: tonight - 48h, reading }
   })
 
-  range = recent_range(reports, listed, tonight)
+  range = recent_range(reports, known_codes, listed, tonight)
   expect range.brightest <= range.faintest
 }
