@@ -26,6 +26,7 @@ pub type Desk {
   cases_opened: Int = 0,
   events: Map<Topic, Event> = Map(),  // The running ones, oldest first.
   ended: Map<Topic, Moment> = Map(),  // When the last event ended.
+  last_owners: Owners = Owners {},    // Only kept to notice an edit to the second codes.
 }
   // Each report and each case is kept under its own star.
   claim every star, known in @history {
@@ -90,15 +91,21 @@ pub fn Desk.handle(
   claim before Desk.end_lost(judged, _) { judged.ranges_fit(listed) }
 
   // The list is only read at startup, so only the first call finds anything to widen.
-  widened = @too_narrow(listed)
+  var rechecked = @too_narrow(listed)
   @widen_ranges(listed)
+
+  // Reports that were one observer's may now be two observers', and make a return.
+  if listed.owners != @last_owners {
+    rechecked = Set.of(@events.keys())
+    @last_owners = listed.owners
+  }
 
   // With nobody to ask, a review only ends cases, such as those that ran out during a stop.
   overdue = @review(Roster.new(Map(), []), listed.owners, now)
   spec reviewed = @events
   lost = @end_lost(now)
   spec timed = @events
-  returned = @receive(reports, arrivals_by_star(waiting, listed, now), widened, listed, now)
+  returned = @receive(reports, arrivals_by_star(waiting, listed, now), rechecked, listed, now)
   spec received = @events
   due = @review(listed, listed.owners, now)
 
@@ -200,19 +207,20 @@ fn Desk.end_lost(edit self, now: Moment) -> List<Notice> {
   @end_all(endings)
 }
 
-// An event can only have returned if its star has new reports, or its range has just been widened.
+// An event can only have returned if its star has new reports, or an edit to a list affects it.
 fn Desk.end_returned(
   edit self,
   arrivals: Map<StarName, List<Report>>,
   waiting: Map<StarName, List<Report>>,
-  widened: Set<Topic>,
+  rechecked: Set<Topic>,
+  owners: Owners,
   now: Moment,
 ) -> List<Notice> {
   claim only_ends_events(result, old self, self)
   claim every topic, event in old @events {
-    if arrivals.has(topic.star) or widened.has(topic) {
+    if arrivals.has(topic.star) or rechecked.has(topic) {
       date = if @events.has(topic) { none } else { @ended.get(topic) }
-      event.is_first_return(date, @reports_of(topic.star, waiting), now)
+      event.is_first_return(date, @reports_of(topic.star, waiting), owners, now)
     } else {
       @events.has(topic)
     }
@@ -222,19 +230,24 @@ fn Desk.end_returned(
   for topic, event in @events {
     invariant every key, ending in endings {
       not _rest.has(key)
-        and (arrivals.has(key.star) or widened.has(key))
+        and (arrivals.has(key.star) or rechecked.has(key))
         and @events.get(key) is some(running)
         and running.can_end_with(ending)
     }
 
     invariant every key, running in @events {
       _rest.has(key)
-        or not (arrivals.has(key.star) or widened.has(key))
-        or running.is_first_return(endings.get(key)?.ended, @reports_of(key.star, waiting), now)
+        or not (arrivals.has(key.star) or rechecked.has(key))
+        or running.is_first_return(
+          endings.get(key)?.ended,
+          @reports_of(key.star, waiting),
+          owners,
+          now,
+        )
     }
 
-    if not (arrivals.has(topic.star) or widened.has(topic)) { continue }
-    found = @with_reports(topic.star, waiting, known => event.returned(known, now))
+    if not (arrivals.has(topic.star) or rechecked.has(topic)) { continue }
+    found = @with_reports(topic.star, waiting, known => event.returned(known, owners, now))
     if found is some(ending) { endings[topic] = ending }
   }
 
@@ -289,7 +302,7 @@ fn Desk.receive(
   edit self,
   reports: [Report],
   waiting: Map<StarName, List<Report>>,
-  widened: Set<Topic>,
+  rechecked: Set<Topic>,
   listed: Roster,
   now: Moment,
 ) -> List<Notice> {
@@ -344,7 +357,7 @@ fn Desk.receive(
   prove fresh.is_empty() or (reports.has(fresh[0]) and now - fresh[0].at <= 12h)
 
   // Returns come first, so that one upload can end an event and start the next.
-  endings = @end_returned(arrivals, waiting, widened, now)
+  endings = @end_returned(arrivals, waiting, rechecked, listed.owners, now)
   @screen_all(fresh, waiting, listed, now)
   endings
 }

@@ -2,6 +2,7 @@
 import bytes { Bytes }
 import ./evidence
 import ./notice { Announcement, Ending, EndReason, Subject }
+import ./owners { Owners }
 import ./policy
 import ./range { Range }
 import ./report { ObserverCode, Report }
@@ -61,25 +62,38 @@ spec fn Event.is_shown_back_by(self, report: Report, now: Moment) -> Bool {
     and report.at > @kept.last_seen
 }
 
-spec fn Event.is_return(self, a: Report, b: Report, reports: [Report], now: Moment) -> Bool {
+spec fn Event.is_return(
+  self,
+  a: Report,
+  b: Report,
+  reports: [Report],
+  owners: Owners,
+  now: Moment,
+) -> Bool {
   @is_shown_back_by(a, now)
     and @is_shown_back_by(b, now)
-    and a.observer != b.observer
+    and owners.differ(a.observer, b.observer)
     and a.at <= b.at
     and every seen in reports { not (@is_sighted_by(seen) and a.at <= seen.at <= b.at) }
 }
 
 // Whether that's the earliest date of a return, or is none and there's no return.
-pub spec fn Event.is_first_return(self, date: Moment?, reports: [Report], now: Moment) -> Bool {
+pub spec fn Event.is_first_return(
+  self,
+  date: Moment?,
+  reports: [Report],
+  owners: Owners,
+  now: Moment,
+) -> Bool {
   is_earliest = every a in reports {
     every b in reports {
-      not @is_return(a, b, reports, now) or (date is some(at) and at <= b.at)
+      not @is_return(a, b, reports, owners, now) or (date is some(at) and at <= b.at)
     }
   }
 
   is_earliest
     and (date is none or any a in reports {
-      any b in reports { @is_return(a, b, reports, now) and b.at == date }
+      any b in reports { @is_return(a, b, reports, owners, now) and b.at == date }
     })
 }
 
@@ -153,21 +167,22 @@ pub fn Event.lost(self, reports: [Report], now: Moment) -> Ending? {
 }
 
 // Given the star's reports, returns the ending if two observers have seen it back.
-pub fn Event.returned(self, reports: [Report], now: Moment) -> Ending? {
-  claim @is_first_return(result?.ended, reports, now)
+pub fn Event.returned(self, reports: [Report], owners: Owners, now: Moment) -> Ending? {
+  claim @is_first_return(result?.ended, reports, owners, now)
   claim if result is some(ending) { @can_end_with(ending) and ending.reason is :returned }
 
   // Whatever one observer sends, it takes somebody else's report since the announcement.
   claim every alone: ObserverCode {
-    result is none
-      or any report in reports { report.observer != alone and report.at > @announced_at }
+    result is none or any report in reports {
+      owners.differ(report.observer, alone) and report.at > @announced_at
+    }
   }
 
-  @ending(:returned, try @return_date(reports, now), reports)
+  @ending(:returned, try @return_date(reports, owners, now), reports)
 }
 
-fn Event.return_date(self, reports: [Report], now: Moment) -> Moment? {
-  claim @is_first_return(result, reports, now)
+fn Event.return_date(self, reports: [Report], owners: Owners, now: Moment) -> Moment? {
+  claim @is_first_return(result, reports, owners, now)
 
   var back = reports.filter(report => @is_back(report, now))
   var sighted = reports.filter_map(report => if @is_sighting(report) { report.at } else { none })
@@ -179,17 +194,20 @@ fn Event.return_date(self, reports: [Report], now: Moment) -> Moment? {
   // Between any two that would do, the observer changes somewhere, and those neighbors do too.
   for index in 1..back.size {
     invariant every j in 0..min(index, back.size) {
-      every i in 0..j { not @is_return(back[i], back[j], reports, now) }
+      every i in 0..j { not @is_return(back[i], back[j], reports, owners, now) }
     }
 
     first = back[index - 1]
     second = back[index]
-    if first.observer != second.observer and not has_any_within(sighted, first.at, second.at) {
+    if owners.differ(first.observer, second.observer)
+        and not has_any_within(sighted, first.at, second.at) {
       prove every a in back {
-        every b in back { second.at <= b.at or not @is_return(a, b, reports, now) }
+        every b in back {
+          second.at <= b.at or not @is_return(a, b, reports, owners, now)
+        }
       }
 
-      prove @is_return(first, second, reports, now)
+      prove @is_return(first, second, reports, owners, now)
       return second.at
     }
   }

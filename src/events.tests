@@ -21,7 +21,9 @@ fn announced(kind: Direction, last_end: Moment? = none) -> Event {
 fn minutes(at: Moment) -> Int { (at - tonight).seconds() / 60 }
 
 fn return_minute(kind: Direction, list: Str) -> Int? {
-  announced(kind).returned(timeline(list), tonight + 1h).map(ending => minutes(ending.ended))
+  announced(kind)
+    .returned(timeline(list), known_codes, tonight + 1h)
+    .map(ending => minutes(ending.ended))
 }
 
 test return_minute {
@@ -30,6 +32,8 @@ test return_minute {
   :outburst, "cy 12 10, dee 25 10"                      => 10
   :outburst, "cy 12 10, cy 13 20, dee unable 30"        => none
   :outburst, "cy 12 10, dee 11.999 20, eve <11.999 30"  => none
+  :outburst, "ann 13 10, ccd 13 20"                     => none
+  :outburst, "ann 13 10, ccd 13 20, cy 13 30"           => 30
   :outburst, "cy 13 5, dee 13 6"                        => none
   :outburst, "cy 13 6, dee 13 65"                       => 65
   :outburst, "cy 13 6, dee 13 66"                       => none
@@ -58,23 +62,24 @@ test "an event is lost once its latest sighting is over 7 days old" {
 
 test "an ending sums up the sightings from a day before the announcement until the end" {
   reports = timeline("cy 5 -1441, dee 8 -1440, eve 9 5, cy 13 10, dee 13 20, fay 5 21")
-  expect described(announced(:outburst).returned(reports, tonight + 1h))
+  expect described(announced(:outburst).returned(reports, known_codes, tonight + 1h))
     == "seen -1440 to 5, ended 20, peak 9"
 
   // Dee's belongs to the event before.
-  expect described(announced(:outburst, tonight - 24h).returned(reports, tonight + 1h))
+  expect described(announced(:outburst, tonight - 24h).returned(reports, known_codes, tonight + 1h))
     == "seen -10 to 5, ended 20, peak 10"
 }
 
 test "a return counts until it's 30 days old" {
   reports = timeline("cy 13 60, dee 13 120")
-  expect announced(:outburst).returned(reports, tonight + 721h) is not none
-  expect announced(:outburst).returned(reports, tonight + 721h + 1s) is none
+  expect announced(:outburst).returned(reports, known_codes, tonight + 721h) is not none
+  expect announced(:outburst).returned(reports, known_codes, tonight + 721h + 1s) is none
 }
 
 test "sightings that have been forgotten still count, even if the clock is then set back" {
   var event = announced(:outburst)
   event.keep_old(timeline("cy 8 -60, dee 9 59, eve 7 60"), tonight + 721h)
-  expect described(event.returned(timeline("cy 13 40, dee 13 60, eve 13 70"), tonight + 2h))
-    == "seen -60 to 59, ended 70, peak 9"
+  expect described(
+    event.returned(timeline("cy 13 40, dee 13 60, eve 13 70"), known_codes, tonight + 2h)
+  ) == "seen -60 to 59, ended 70, peak 9"
 }

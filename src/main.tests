@@ -651,3 +651,17 @@ test "without the column, nobody has a second code" with scenarios {
       == outburst_requests("ANN BOB CY", "ANN-CCD")
   })
 }
+
+test "two codes make an event return only once the list stops giving both to one observer"
+    with scenarios {
+  with_english_network(() => {
+    list_second_codes("ANN-CCD")
+    expect run_in_january("07T21:00", ["gus 07T20:50 10.4", "ann 07T20:55 10.6"]).size == 1
+    expect run_in_january("08T21:00", ["ann 08T20:50 13.0", "ann-ccd 08T20:55 13.1"]) == []
+    list_second_codes("")
+    simulate(() => { _ = run_command("net --once") })
+
+    run_once()
+    expect outbox()[1..] == ["returned, after a peak of 10.6"]
+  })
+}

@@ -128,7 +128,7 @@ fn Model.return_date(self, event: Running) -> Moment? {
 
   sighted = @sightings(event)
   seconds = back.filter(b => back.any(a => {
-    a.observer != b.observer and a.at <= b.at and not sighted.any(seen => a.at <= seen.at <= b.at)
+    @has_two_observers([a, b]) and a.at <= b.at and not sighted.any(seen => a.at <= seen.at <= b.at)
   }))
 
   seconds.map(report => report.at).min()
