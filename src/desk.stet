@@ -88,7 +88,7 @@ pub fn Desk.handle(
   // list.
   claim @ranges_fit(listed)
   claim before Desk.review(judged, _, _, _) { judged.ranges_fit(listed) }
-  claim before Desk.end_lost(judged, _) { judged.ranges_fit(listed) }
+  claim before Desk.end_lost(judged, _, _) { judged.ranges_fit(listed) }
 
   // The list is only read at startup, so only the first call finds anything to widen.
   var rechecked = @too_narrow(listed)
@@ -103,7 +103,7 @@ pub fn Desk.handle(
   // With nobody to ask, a review only ends cases, such as those that ran out during a stop.
   overdue = @review(Roster.new(Map(), []), listed.owners, now)
   spec reviewed = @events
-  lost = @end_lost(now)
+  lost = @end_lost(listed.owners, now)
   spec timed = @events
   returned = @receive(reports, arrivals_by_star(waiting, listed, now), rechecked, listed, now)
   spec received = @events
@@ -185,7 +185,7 @@ fn Desk.widen_ranges(edit self, listed: Roster) {
   }
 }
 
-fn Desk.end_lost(edit self, now: Moment) -> List<Notice> {
+fn Desk.end_lost(edit self, owners: Owners, now: Moment) -> List<Notice> {
   claim only_ends_events(result, old self, self)
   claim every topic, event in old @events {
     @events.has(topic) != event.is_lost(@history.get(topic.star) else [], now)
@@ -201,7 +201,7 @@ fn Desk.end_lost(edit self, now: Moment) -> List<Notice> {
       _rest.has(key) or endings.has(key) == running.is_lost(@history.get(key.star) else [], now)
     }
 
-    if event.lost(@history[topic.star], now) is some(ending) { endings[topic] = ending }
+    if event.lost(@history[topic.star], owners, now) is some(ending) { endings[topic] = ending }
   }
 
   @end_all(endings)

@@ -298,6 +298,16 @@ test "a pair is announced once the list no longer gives both codes to one observ
   expect bench.wait(1m) == "confirmed by ANN at 10 and CCD at 10"
 }
 
+test "a peak goes by the list in use, even if its reports have been forgotten" {
+  (codes, peak) = each(("ann", "8.2"), ("ann:ccd", "9"))
+  var bench = Bench {}
+  expect bench.hear("ann 8, ccd 8.2, bob 9").starts_with("confirmed")
+  for _ in 0..6 { expect bench.wait(168h) == "" and bench.hear("cy 11") == "" }
+
+  bench.listed = network(codes)
+  expect bench.wait(169h) == "lost, after a peak of {peak}"
+}
+
 type Person = ann | bob | cy | dee | eve
 
 table Seen      | text: Str {

@@ -148,7 +148,7 @@ pub fn Event.keep_old(edit self, reports: [Report], now: Moment) {
 }
 
 // Given the star's reports, returns the ending if it hasn't been sighted for too long.
-pub fn Event.lost(self, reports: [Report], now: Moment) -> Ending? {
+pub fn Event.lost(self, reports: [Report], owners: Owners, now: Moment) -> Ending? {
   claim (result is not none) == @is_lost(reports, now)
   claim if result is some(ending) {
     @can_end_with(ending) and ending.reason is :lost and ending.ended - ending.last_seen == 168h
@@ -163,7 +163,7 @@ pub fn Event.lost(self, reports: [Report], now: Moment) -> Ending? {
   }
 
   if now - latest <= policy.lost_after { return none }
-  @ending(:lost, latest + policy.lost_after, reports)
+  @ending(:lost, latest + policy.lost_after, reports, owners)
 }
 
 // Given the star's reports, returns the ending if two observers have seen it back.
@@ -178,7 +178,7 @@ pub fn Event.returned(self, reports: [Report], owners: Owners, now: Moment) -> E
     }
   }
 
-  @ending(:returned, try @return_date(reports, owners, now), reports)
+  @ending(:returned, try @return_date(reports, owners, now), reports, owners)
 }
 
 fn Event.return_date(self, reports: [Report], owners: Owners, now: Moment) -> Moment? {
@@ -223,7 +223,13 @@ fn has_any_within(sorted: [Moment], from: Moment, until: Moment) -> Bool {
   sorted.get(sorted.partition_point(at => at < from)) is some(next) and next <= until
 }
 
-fn Event.ending(self, reason: EndReason, ended: Moment, reports: [Report]) -> Ending {
+fn Event.ending(
+  self,
+  reason: EndReason,
+  ended: Moment,
+  reports: [Report],
+  owners: Owners,
+) -> Ending {
   proved require @kept.last_seen <= ended
 
   claim @can_end_with(result) and result.reason == reason and result.ended == ended
@@ -234,6 +240,6 @@ fn Event.ending(self, reason: EndReason, ended: Moment, reports: [Report]) -> En
     if report.at <= ended and @is_sighting(report) { seen.add(report) }
   }
 
-  Summary { first_seen, last_seen, peak, .. } = seen
-  Ending { about: @about, reason, first_seen, last_seen, ended, peak: peak.reading }
+  Summary { first_seen, last_seen, .. } = seen
+  Ending { about: @about, reason, first_seen, last_seen, ended, peak: seen.peak(owners).reading }
 }

@@ -55,9 +55,10 @@ fn described(ending: Ending?) -> Text {
 
 test "an event is lost once its latest sighting is over 7 days old" {
   reports = timeline("cy <14 60, dee 13.9 120, eve 13 180")
-  expect announced(:fade).lost(reports, tonight + 169h) is none
-  expect described(announced(:fade).lost(reports, tonight + each(169h + 1s, 24h * 9000)))
-    == "seen -10 to 60, ended 10140, peak 15"
+  expect announced(:fade).lost(reports, known_codes, tonight + 169h) is none
+  expect described(
+    announced(:fade).lost(reports, known_codes, tonight + each(169h + 1s, 24h * 9000))
+  ) == "seen -10 to 60, ended 10140, peak 15"
 }
 
 test "an ending sums up the sightings from a day before the announcement until the end" {

@@ -54,10 +54,6 @@ fn Model.count_observers(self, reports: [Report]) -> Int {
 
 fn Model.has_two_observers(self, reports: [Report]) -> Bool { @count_observers(reports) >= 2 }
 
-fn has_two_observers(reports: [Report]) -> Bool {
-  Set.of(reports.map(report => report.observer)).size >= 2
-}
-
 fn is_outside(report: Report, range: Range, kind: Direction) -> Bool {
   sign = if kind is :outburst { measurement(report) } else { depth(report) }
   sign is some(seen) and beyond(range, kind, seen) >= 0.5
@@ -137,10 +133,14 @@ fn Model.return_date(self, event: Running) -> Moment? {
 fn Model.end(edit self, event: Running, reason: Str, ended: Moment) -> Text {
   OpenCase { kind, surprise, range, .. } = event.case
   sighted = @sightings(event).filter(report => report.at <= ended).sorted_by(report => report.at)
+  is_alone = not @has_two_observers(sighted.filter(report => report.reading is :measured(_)))
   reached = sighted.filter_map(measurement).filter(level => {
-    has_two_observers(sighted.filter(report => {
+    as_far = sighted.filter(report => {
       measurement(report) is some(seen) and beyond(range, kind, seen) >= beyond(range, kind, level)
-    }))
+    })
+
+    @has_two_observers(as_far)
+      or (is_alone and as_far.any(report => report.observer != as_far[0].observer))
   })
 
   peak = reached.max_by(level => beyond(range, kind, level)) else panic("two were announced")
@@ -277,7 +277,7 @@ fn Model.asked_tonight(self, observer: Observer) -> Int {
 
   var midday = @now.round_down(24h) + (dawn + dusk) / 2
   while midday > @now { midday -= 24h }
-  @asked.count(request => request.code == observer.code and request.at >= midday)
+  @asked.count(request => @person(request.code) == observer.code and request.at >= midday)
 }
 
 fn Model.may_ask(self, observer: Observer, case: OpenCase) -> Bool {
@@ -495,5 +495,31 @@ test "a list that's edited between runs brings exactly the notices that are due"
     given = real.handle(upload, model.listed, model.now)
     expect given.map(described) == overdue + model.receive(upload) + model.review()
     model.note_pairs(given)
+  }
+}
+
+// Few codes report, so a pair of them is often one observer's.
+test "second codes that change hands bring exactly the notices that are due" (seed: u32) {
+  var rng = random.new(seed), real = Desk.new(), model = Model { listed: samples.network("ann") }
+  var level = 125
+  lists: List<Text> = ["ann bob ccd", "ann:ccd bob", "ccd:ann bob", "ann bob:ccd", "ann:bob"]
+  for _ in 0..100 {
+    if rng.below(5) == 0 {
+      model.listed = samples.network("{pick(edit rng, lists)} cy dee eve", allowance: 2)
+      real = bytes.try_decode<Desk>(bytes.encode(real)) else panic("a desk reads back")
+    }
+
+    overdue = model.wait(pick(edit rng, [1m, 15m, 15m, 1h, 23h, 144h]))
+    if rng.below(8) == 0 { level = pick(edit rng, [90, 125, 140]) }
+
+    size = rng.below(3)
+    upload = List.filled_by(size, _ => {
+      tenths = level + rng.below(10)
+      code = pick<Text>(edit rng, ["ann", "ccd", "bob"])
+      sighting(code, model.now, "{tenths / 10}.{tenths % 10}")
+    })
+
+    expect real.handle(upload, model.listed, model.now).map(described)
+      == overdue + model.receive(upload) + model.review()
   }
 }

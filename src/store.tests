@@ -159,6 +159,25 @@ test "a state from before events keeps its cases, reports, requests and quiet da
   ]
 }
 
+// The last version without second codes saved this tonight, after announcing ANN's 9 and CCD's 9.2.
+const state_before_second_codes = """
+  gkN/u4cBh8EC/qQLpa7LXPHw8v3zAWBgYkVaIENBTaIErULFeXatSv4eANRcH4FkBkE5Q0FOTkVaIENBTR4A1FwfgWQG
+  QzkuMkNDQ0RFWiBDQU1iggcYSv7AdKlFWiBDQU2FHSH1YkV0OK8O9oNQO5SjSv7AdKkBRVogQ0FNHuL4q6uFZAbghQcY
+  DSw6Q4W1DLjAdKmErULFeXatSv4eANRcH4FkBkM5LjJDQ0NERVogQ0FNhK1CxXl2rUr+HgDUXB+BZAZBOUNBTk5FWiBD
+  QU0eANRcH4FkBh4A1FwfgWQGgqUQNZ0ZvDQZ4C6BXCBgYKItDyo=
+  """
+
+test "an event from before second codes runs on, though its pair turns out to be one observer's" {
+  (list, peak) = each(("", "9.2"), ("bob 10", "10"))
+  layout().prepare()
+  saved = codec.from_base64(state_before_second_codes.replace("\n", "")) else panic("that's base64")
+  io.save(state_path(layout()), saved)
+  run(list, tonight + 24h, network("ann:ccd"))
+  run("", tonight + 169h, network("ann:ccd"))
+  expect collect().map(text => json.decode<Notice>(text).summary())
+    == ["case 1 (Z CAM outburst): lost, after a peak of {peak}"]
+}
+
 test "a damaged state is left alone" {
   layout().prepare()
   io.save(state_path(layout()), "junk")

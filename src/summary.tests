@@ -19,7 +19,7 @@ fn announced(direction: Direction) -> Summary {
 fn peak_after(direction: Direction, list: Str) -> Text {
   var seen = announced(direction)
   for report in sightings(list, tonight) { seen.add(report) }
-  seen.peak.reading.text()
+  seen.peak(known_codes).reading.text()
 }
 
 test peak_after {
@@ -29,6 +29,9 @@ test peak_after {
   :outburst, "bob 8, bob 9"                   => "10"
   :outburst, "cy 1, cy 2, dee 9"              => "9"
   :outburst, "cy 9, dee 9, cy 8"              => "9"
+  :outburst, "ann 8, ccd 9"                   => "10.2"
+  :outburst, "ccd 8, ann 9, cy 9.5, dee 9.6"  => "9.5"
+  :outburst, "ccd 8, bob 9"                   => "9"
   :fade, ""                                   => "15"
   :fade, "cy <17, dee <18"                    => "15"
   :fade, "cy 16, dee 16.4, eve 16.2, fay <17" => "16.2"
