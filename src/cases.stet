@@ -91,6 +91,7 @@ pub fn Case.outcome(
 
   claim if result is some(:confirmed(found)) {
     @range.is_surprise(@direction, found.first.reading)
+      and owners.differ(found.first.observer, found.second.observer)
       and every used in [found.first, found.second] {
         reports.has(used)
           and evidence.is_evidence(used, @range, @direction, now)
@@ -194,6 +195,9 @@ pub fn Case.ask_more(
 
   claim identical(self, Case { ..old self, requests: @requests })
   claim every code in result { is_suitable(code, observers, star, @surprise, now) }
+  claim every observer in observers {
+    not (result.has(observer.code) and has_looked(observer, reports, @surprise))
+  }
 
   // Every request is counted, and none goes past the allowance.
   claim every observer in observers {
@@ -221,7 +225,12 @@ pub fn Case.ask_more(
   var asked = List<ObserverCode>()
   if awaited >= policy.asked_at_once { return asked }
 
-  for observer in @candidates(ledger, observers, star, reports, now) {
+  candidates = @candidates(ledger, observers, star, reports, now)
+  for index, observer in candidates {
+    invariant every done in candidates[..index] {
+      asked.has(done.code) or ledger.used(done, now) >= done.allowance
+    }
+
     if awaited + asked.size >= policy.asked_at_once { break }
     if ledger.spend(observer, now) {
       @requests.push(Request { observer: observer.code, at: now })

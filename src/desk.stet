@@ -80,6 +80,12 @@ pub fn Desk.handle(
   // For a star and direction, announcements and endings alternate.
   claim alternates(result, old @events, @events)
 
+  // Nobody confirms their own surprise, or is asked about one since which they've reported.
+  claim every sent in result { not is_self_confirmed(sent, listed.observers) }
+  claim every sent in result {
+    if sent is :request(request) { not is_needless(request, listed.observers, @history) }
+  }
+
   // No end is forgotten, and no request or announcement rests on a report that's dated up to one.
   claim every topic, at in old @ended { @ended.get(topic) is some(latest) and latest >= at }
   claim every sent in result { is_after_ends(sent, old @ended) }
@@ -535,10 +541,10 @@ fn Desk.review(edit self, listed: Roster, owners: Owners, now: Moment) -> List<N
   claim keeps_allowances(result, listed.observers, old @ledger, @ledger, now)
 
   // An announcement's measurements were reported, are of the star that it names, and show what it
-  // says. That two observers made them, and that they agree, is claimed of every Confirmation.
+  // says. Two observers made them. That they agree is claimed of every Confirmation.
   claim every sent in result {
     if sent is :announcement(announcement) {
-      is_well_founded(announcement, old @cases, old @history, now)
+      is_well_founded(announcement, old @cases, old @history, owners, now)
     }
   }
 
@@ -547,11 +553,12 @@ fn Desk.review(edit self, listed: Roster, owners: Owners, now: Moment) -> List<N
     if sent is :announcement(announcement) { shows_a_surprise(announcement, old @cases) }
   }
 
-  // Only an observer who suits the star is asked about it.
+  // Only an observer who suits the star, and hasn't already looked, is asked about it.
   claim every sent in result {
     if sent is :request(request) {
       listed.stars.get(request.about.star) is some(star)
         and cases.is_suitable(request.to, listed.observers, star, request.surprise, now)
+        and not is_needless(request, listed.observers, @history)
     }
   }
 
@@ -716,6 +723,7 @@ pub fn Desk.may_still_send(self, request: Request, listed: Roster, now: Moment) 
   claim if result {
     listed.stars.get(request.about.star) is some(star)
       and cases.is_suitable(request.to, listed.observers, star, request.surprise, now)
+      and not is_needless(request, listed.observers, @history)
   }
 
   star = listed.stars.get(request.about.star) else return false

@@ -166,15 +166,39 @@ spec fn is_well_founded(
   announcement: Announcement,
   open: Map<Topic, Case>,
   history: Map<StarName, List<Report>>,
+  owners: Owners,
   now: Moment,
 ) -> Bool {
   Announcement { about, measurements } = announcement
   case = open.get(topic_of(about)) else return false
   known = history.get(about.star) else return false
-  every used in [measurements.first, measurements.second] {
+  are_by_two = owners.differ(measurements.first.observer, measurements.second.observer)
+  are_by_two and every used in [measurements.first, measurements.second] {
     known.has(used)
       and used.star == about.star
       and evidence.is_evidence(used, case.range, about.kind, now)
+  }
+}
+
+// This goes by the list's own columns, so that a slip in Owners breaks a proof.
+spec fn is_self_confirmed(sent: Notice, observers: [Observer]) -> Bool {
+  :announcement(Announcement { measurements, .. }) = sent else return false
+  (one, other) = (measurements.first.observer, measurements.second.observer)
+  one == other or any observer in observers {
+    (observer.code == one and observer.second_code == other)
+      or (observer.code == other and observer.second_code == one)
+  }
+}
+
+// Whether the request is to somebody who has reported on the star since its surprise.
+spec fn is_needless(
+  request: Request,
+  observers: [Observer],
+  history: Map<StarName, List<Report>>,
+) -> Bool {
+  any observer in observers {
+    observer.code == request.to
+      and cases.has_looked(observer, history.get(request.about.star) else [], request.surprise)
   }
 }
 

@@ -54,6 +54,14 @@ spec fn follows_list(owners: Owners, observers: [Observer]) -> Bool {
   }
 }
 
+// Two codes count as one observer just when they're on the same line of the list.
+pub proof fn only_the_list_joins_codes(listed: Roster, one: ObserverCode, other: ObserverCode) {
+  claim listed.owners.differ(one, other)
+    == (one != other and every observer in listed.observers {
+      not (observer.has_code(one) and observer.has_code(other))
+    })
+}
+
 fn owners_of(observers: [Observer]) -> Owners {
   proved require is_listed_once(observers)
 
