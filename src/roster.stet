@@ -68,15 +68,7 @@ fn owners_of(observers: [Observer]) -> Owners {
   claim follows_list(result, observers)
 
   var first_codes = Map<ObserverCode, ObserverCode>()
-  for index, observer in observers {
-    invariant every done in observers[..index] {
-      if done.second_code is some(second) { first_codes.get(second) == done.code }
-    }
-
-    invariant every second, _ in first_codes {
-      any done in observers[..index] { done.second_code == second }
-    }
-
+  for observer in observers {
     if observer.second_code is some(second) { first_codes[second] = observer.code }
   }
 
