@@ -77,6 +77,7 @@
 - A widened event may be `lost` at once, or failing that have `returned` by the reports already held. Its ending counts the announced pair and any sightings that were already over 30 days old. The rest go by the new range.
 - If an edit makes two observers of one, the reports already held may end a case or make an event return, at the first check after startup.
 - If an edit makes one observer of an announced pair, the announcement stands and its event runs on. Unless somebody else has measured that event, its peak is the furthest that both codes reached.
+- Of the sightings that it had forgotten, a version without second codes kept only the two furthest codes'. If those turn out to be one observer's, the peak goes by the other observers' reports that were still held.
 - The inbox is checked every second, and cases and events at least every 30 seconds. Timeouts don't pause for a backlog.
 - A case lapses if the worker's clock is set back to over 5 minutes before its surprise.
 - After a restart, uploads that were still waiting to be archived are screened again.

@@ -16,7 +16,7 @@ Without `--once` it runs until it's stopped. It exits with 2 for a wrong option 
 | Name | What it holds |
 |-|-|
 | stars.csv | The stars to screen: position in degrees, and range of magnitudes when quiet |
-| observers.csv | Who may be asked: place in degrees north and east, dark hours in UTC, the faintest magnitude that they can measure, and requests per night |
+| observers.csv | Who may be asked: place in degrees north and east, dark hours in UTC, the faintest magnitude that they can measure, requests per night, and optionally a second code |
 | inbox/ | Uploads, named `*.csv`. Write each under another name, and when it's complete, rename it to a name that isn't in use |
 | outbox/ | A numbered JSON file for each `request`, `announcement`, `lapse` and `ending`. A mailer should send and remove the `*.json` files |
 | archive.csv | Every report, in the format of an upload |
@@ -24,6 +24,20 @@ Without `--once` it runs until it's stopped. It exits with 2 for a wrong option 
 | work/ | The worker's own state |
 
 An upload has lines of `observer,star,time,reading`. A time looks like `2027-01-07T21:30:00Z`, or has an offset. A reading is a magnitude (`10.4`), a limit for a star that was too faint to see (`<14.2`), or `unable`. To reply to a request, send a report.
+
+## Second codes
+An observer who reports under two codes, such as ANN by eye and ANN-CCD by camera, can list the other in the column `second_code` of observers.csv. An empty cell means that they have none, and the column may be left out.
+
+    code,latitude,longitude,dark_from,dark_until,reach,allowance,second_code
+    ANN,52.2,0.1,19:00,05:00,14.5,3,ANN-CCD
+    BOB,48.1,11.6,18:00,04:30,12.0,2,
+
+- **Requests go to the first code,** and a report under either is a reply. Nobody is asked about a case if they've reported on the star under either since its surprise.
+- **A report keeps the code that it was sent under,** in the archive and in notices.
+- **The two codes are still one observer.** ANN-CCD can open a case, and confirm anybody's surprise but ANN's. The two also count once toward a lapse, a return, a range or a peak.
+- **The list in use says whose a code is,** even for earlier reports, though those don't become replies.
+
+A second code is spelled like any other, with case and extra spaces ignored. If it isn't a valid name, is anybody's first code or is given twice, the worker names it and exits with 2.
 
 ## How it decides
 - **Tonight's reports wait for the last 30 days' uploads** that were already there when theirs was found, however many or long those are, so that the range is right. Uploads that keep arriving can slow them, but can't put them off for ever.
@@ -46,7 +60,7 @@ The numbers are in src/policy.stet, and NOTES.md has the finer rules.
 
 ## What's proved
 These are proved of the desk, the code that makes the decisions, for every call that returns:
-- **An announcement** rests on two reported measurements, never limits, of the star that it names. They're by different observers, within 0.5 magnitudes of each other, and dated in the last 24 hours or at most 5 minutes ahead. Both are at least 0.5 magnitudes outside the case's range, in the direction that's announced, and one is at least 1 magnitude outside it.
+- **An announcement** rests on two reported measurements, never limits, of the star that it names. They're by different observers, never one's two codes, within 0.5 magnitudes of each other, and dated in the last 24 hours or at most 5 minutes ahead. Both are at least 0.5 magnitudes outside the case's range, in the direction that's announced, and one is at least 1 magnitude outside it.
 - **No surprise is missed.** The desk keeps each report of a listed star for 30 days from its date, unless that's over 5 minutes ahead. A new one that's under 12 hours old and 1 magnitude outside the range opens or joins a case. The exceptions, for that star and direction, are while an event runs, if it's dated up to the last one's end, and in the 7 days after an announcement from before events were followed. During an event in the other direction, the range is that event's. A limit is never taken as a sign of an outburst.
 - **Coming back to quiet is never a surprise,** from a range that reaches outside the listed one. Any range that a listed star is judged by lies inside its listed range or takes in all of it, whatever was saved. Widening a range takes it no further than that needs.
 - **A surprise that's out of reach never displaces one that's in reach.** As reports come in, a case keeps its surprise and its range, except for a surprise that's in reach when its own isn't, or a later one when both or neither are. With the same exceptions, no new, fresh surprise is passed over that would win in that way.
@@ -54,18 +68,19 @@ These are proved of the desk, the code that makes the decisions, for every call 
 - **A case ends once.** After its announcement or lapse, it gets no more requests, announcements or lapses. One that has run out of time lapses before any new report is screened. A star has one open case in each direction, and none there while an event runs.
 - **Announcements and endings alternate,** for each star and direction. Each announcement starts an event with its case's number and range, and an ending names the event that was running.
 - **An event stays ended.** No later request quotes a report that's dated up to its end, for that star and direction, and no later announcement rests on one.
-- **It takes two observers to make an event return,** with no sighting between their reports, and **a peak is never a limit.** When an event is checked for a return, the earliest is found, and when it's checked for being lost, it's lost just if its latest sighting is over 7 days old. Both go by the reports that the desk holds, and by the event's summary of the announced and forgotten sightings, which is only tested.
+- **It takes two observers to make an event return,** and not one's two codes, with no sighting between their reports, and **a peak is never a limit.** When an event is checked for a return, the earliest is found, and when it's checked for being lost, it's lost just if its latest sighting is over 7 days old. Both go by the reports that the desk holds, and by the event's summary of the announced and forgotten sightings, which is only tested.
 - **Old observations** change no case when they're received, if they're over 12 hours old. Mixed with fresh ones, they never become a case's surprise. Every request is about an open case's surprise.
-- **Allowances hold.** Every request is counted against its observer's night, and none takes the count past their allowance. One stretch of dark hours is one night, and nobody is listed twice.
+- **Allowances hold.** Every request is counted against its observer's night, and none takes the count past their allowance. One stretch of dark hours is one night, and no code is listed twice, in either column.
 - **A request only goes to a listed observer** in their dark hours, for whom the star's altitude is 20° or more, and whose equipment reaches 0.5 magnitudes fainter than the surprise.
+- **Nobody is asked who has already looked.** No request goes to an observer if the desk holds a report of the star under either of their codes, dated since the surprise. A report that's still waiting to be screened doesn't count yet.
 
 It's also proved that the worker commits exactly the notices that the desk gave, that a commit saves the state before it publishes them, and that the desk's task does no other work on the disk.
 
 ## What's only tested
 The proofs take the clock, the parsed reports and lists, a star's recent range before it's widened, and its altitude as they're given. They stop where a notice is committed, so one that a crash holds up can go out later. That a held request is first checked again, against the lists and the sky, is tested.
-- **The desk's other choices:** working out the range and what's over, that a recent range is no wider than the rules give, that reports are received before the review, that nothing but a surprise opens a case, recording requests and replies on their case, and who is asked first. For events, it's when they're checked, and that an ending's first and last dates and its peak are those of all its sightings. src/model.tests compares every notice with a plain model's, over random months with three stars and eight observers around the world, over events that outlast the 30 days of reports, and over edits to a star's listed range.
+- **The desk's other choices:** working out the range and what's over, that a recent range is no wider than the rules give, that reports are received before the review, that nothing but a surprise opens a case, recording requests and replies on their case, and who is asked first. For events, it's when they're checked, and that an ending's first and last dates and its peak are those of all its sightings. src/model.tests compares every notice with a plain model's, over random months with three stars and eight observers around the world, over events that outlast the 30 days of reports, and over edits to a star's listed range or to the second codes.
 - **Altitudes, and reading and writing files,** by examples and generated input.
-- **That each report is archived once and each notice is written once,** under simulated kills, power cuts and disk failures. Other tests keep reports, events, widened ranges and allowances across restarts, and open a state from before events. An earlier version can't open this one's state.
+- **That each report is archived once and each notice is written once,** under simulated kills, power cuts and disk failures. Other tests check that a report is archived under its own code, keep reports, events, widened ranges and allowances across restarts, and open states from before events and before second codes. An earlier version can't open this one's state.
 - **That tonight's reports wait for the recent uploads,** over generated arrivals and restarts, and that a stream of later uploads doesn't put them off. An upload that's still waiting counts in full toward ranges and returns.
 - **That they go ahead of old notebooks,** whether one long one or thousands of short ones, and that time alone brings a review.
 
