@@ -67,7 +67,7 @@
 - An ending sums up all the sightings dated up to the end, however long ago, and is never revised.
 - Afterwards, a report dated up to the end is never a surprise, half of an announcement or a sighting in that direction. It can still be a reply.
 - A report that's dated after the end, but was screened while the event still ran, opens no case. It can be half of the next announcement.
-- Of the notices that are given together, those of cases that ran out come first, then `lost` events, then `returned` ones, and then the rest.
+- Of the notices that are given together, those of cases that ran out, or that an edit to a list has settled, come first, then `lost` events, then `returned` ones, and then the rest.
 - An announcement from before events were followed keeps its 7 days with no new case in that direction, and gets no ending.
 
 ### Running it

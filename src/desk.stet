@@ -80,7 +80,7 @@ pub fn Desk.handle(
   // For a star and direction, announcements and endings alternate.
   claim alternates(result, old @events, @events)
 
-  // Nobody confirms their own surprise, or is asked about one since which they've reported.
+  // Nobody confirms their own surprise, or is asked to look when they already have.
   claim every sent in result { not is_self_confirmed(sent, listed.observers) }
   claim every sent in result {
     if sent is :request(request) { not is_needless(request, listed.observers, @history) }

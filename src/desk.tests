@@ -298,6 +298,14 @@ test "a pair is announced once the list no longer gives both codes to one observ
   expect bench.wait(1m) == "confirmed by ANN at 10 and CCD at 10"
 }
 
+test "a case that an edit to the list settles comes before an event that it ends" {
+  var bench = Bench { listed: network("ann:ccd") }
+  expect bench.hear("ann 15, bob 15").starts_with("confirmed")
+  expect bench.wait(1h) == "" and bench.hear("ann 10, ccd 10") == ""
+  bench.listed = network("ann")
+  expect bench.wait(1m) == "confirmed by ANN at 10 and CCD at 10; returned, after a peak of 15"
+}
+
 test "a peak goes by the list in use, even if its reports have been forgotten" {
   (codes, peak) = each(("ann", "8.2"), ("ann:ccd", "9"))
   var bench = Bench {}

@@ -211,9 +211,17 @@ fn OpenCase.title(self) -> Text { "case {@number} ({@surprise.star} {@kind})" }
 
 fn Model.wait(edit self, gap: Duration) -> List<Text> {
   @now += gap
-  overdue = @open.filter(case => @now - case.surprise.at > 24h)
-  @open.retain(case => not overdue.has(case))
-  var due = overdue.map(case => "{case.title()}: lapsed, unconfirmed")
+  var due = List<Text>()
+  for case in replace(edit @open, []) {
+    if @now - case.surprise.at > 24h {
+      due.push("{case.title()}: lapsed, unconfirmed")
+    } else if @settle(case) is some(closing) {
+      due.push(closing)  // With no new reports, only an edit to a list brings this.
+    } else {
+      @open.push(case)
+    }
+  }
+
   for event in copy @running {
     latest = @sightings(event).map(report => report.at).max() else panic("two were announced")
     if @now - latest > 168h { due.push(@end(event, "lost", latest + 168h)) }
@@ -300,13 +308,18 @@ fn Model.awaited(self, case: OpenCase) -> Int {
   @asked.count(sent => sent.case == case.number and not sent.has_replied and @now - sent.at < 45m)
 }
 
+fn Model.settle(edit self, case: OpenCase) -> Text? {
+  outcome = try @outcome(case)
+  if outcome == "confirmed" { @running.push(Running { case, announced_at: @now }) }
+  "{case.title()}: {outcome}"
+}
+
 fn Model.review(edit self) -> List<Text> {
   var due = List<Text>()
   for case in replace(edit @open, []) {
     title = case.title()
-    if @outcome(case) is some(outcome) {
-      due.push("{title}: {outcome}")
-      if outcome == "confirmed" { @running.push(Running { case, announced_at: @now }) }
+    if @settle(case) is some(closing) {
+      due.push(closing)
       continue
     }
 
