@@ -59,26 +59,39 @@ An ending sums up its event, and is never revised. Its peak is the furthest that
 The numbers are in src/policy.stet, and NOTES.md has the finer rules.
 
 ## What's proved
-These are proved of the desk, the code that makes the decisions, for every call that returns:
-- **An announcement** rests on two reported measurements, never limits, of the star that it names. They're by different observers, never one's two codes, within 0.5 magnitudes of each other, and dated in the last 24 hours or at most 5 minutes ahead. Both are at least 0.5 magnitudes outside the case's range, in the direction that's announced, and one is at least 1 magnitude outside it.
-- **No surprise is missed.** The desk keeps each report of a listed star for 30 days from its date, unless that's over 5 minutes ahead. A new one that's under 12 hours old and 1 magnitude outside the range opens or joins a case. The exceptions, for that star and direction, are while an event runs, if it's dated up to the last one's end, and in the 7 days after an announcement from before events were followed. During an event in the other direction, the range is that event's. A limit is never taken as a sign of an outburst.
-- **Coming back to quiet is never a surprise,** from a range that reaches outside the listed one. Any range that a listed star is judged by lies inside its listed range or takes in all of it, whatever was saved. Widening a range takes it no further than that needs.
-- **A surprise that's out of reach never displaces one that's in reach.** As reports come in, a case keeps its surprise and its range, except for a surprise that's in reach when its own isn't, or a later one when both or neither are. With the same exceptions, no new, fresh surprise is passed over that would win in that way.
-- **Every notice that's due is given.** At each review, a case lapses if its surprise is out of the window. Otherwise it's announced if any two measurements would do, and failing that, it lapses if two observers have since seen nothing unusual. A case that stays open asks until three replies are awaited, or nobody is left who may be asked.
-- **A case ends once.** After its announcement or lapse, it gets no more requests, announcements or lapses. One that has run out of time lapses before any new report is screened. A star has one open case in each direction, and none there while an event runs.
+These are proved of the *desk*, the code that makes the decisions, unless it crashes or hangs. It works in steps, such as taking in reports and *reviewing* the open cases. Most rules are proved of one step, and that the steps are joined up rightly is only tested.
+
+Cases:
+- **No surprise is missed.** A listed star's report that's new, under 12 hours old and 1 magnitude outside the range opens or joins a case. During an event in the other direction, that goes by the event's range. A limit is never taken as a sign of an outburst. There are three exceptions, each for one star and direction:
+  - An event is running.
+  - The report is dated up to the last event's end.
+  - A version that didn't follow events made an announcement in the last 7 days.
+- **A listed star's report is kept for 30 days** from its date, unless that's over 5 minutes ahead.
+- **Coming back to quiet is never a surprise,** from a range that reaches outside the listed one. Any range that a listed star is judged by, even a saved one, lies inside its listed range or takes in all of it. Widening goes no further than that needs.
+- **A surprise that's out of reach never displaces one that's in reach.** A new surprise replaces the case's own if it alone is in reach, or if it's later and both or neither are. Any other surprise leaves the case's surprise and range as they were. The three exceptions above apply here too.
+- **An observation over 12 hours old never opens a case or becomes its surprise,** and every request is about an open case's surprise. Such an observation can still help to confirm or refute a case.
+- **A review gives each case the notices that it's due.** It lapses if its surprise is over 24 hours old. Otherwise it's announced if any two measurements would do, and failing that, it lapses if two observers have since seen nothing unusual. If it stays open, it asks until three replies are awaited, or nobody is left who may be asked.
+- **A case ends once.** After its announcement or lapse, it gets no more requests, announcements or lapses. One that has run out of time lapses before any new report is screened. A star has at most one open case in each direction, and none there while an event runs.
+
+Announcements and events:
+- **An announcement** rests on two reported measurements, never limits, of the star that it names. They have different codes, which the list doesn't give to one observer. They're within 0.5 magnitudes of each other, and dated in the last 24 hours or at most 5 minutes ahead. Both are at least 0.5 magnitudes outside the case's range, in the direction that's announced, and one is at least 1 magnitude outside it.
 - **Announcements and endings alternate,** for each star and direction. Each announcement starts an event with its case's number and range, and an ending names the event that was running.
 - **An event stays ended.** No later request quotes a report that's dated up to its end, for that star and direction, and no later announcement rests on one.
-- **It takes two observers to make an event return,** and not one's two codes, with no sighting between their reports, and **a peak is never a limit.** When an event is checked for a return, the earliest is found, and when it's checked for being lost, it's lost just if its latest sighting is over 7 days old. Both go by the reports that the desk holds, and by the event's summary of the announced and forgotten sightings, which is only tested.
-- **Old observations** change no case when they're received, if they're over 12 hours old. Mixed with fresh ones, they never become a case's surprise. Every request is about an open case's surprise.
+- **It takes two observers to make an event return,** with no sighting between their reports. It's proved that this takes two different codes. That it goes by the list's second codes is only tested.
+- **When an event is checked,** its earliest return is found, and it's lost just if its latest sighting is over 7 days old. Both go by the reports that the desk has been given, and not by those still in the inbox.
+- **A peak is never a limit.**
+
+Requests:
 - **Allowances hold.** Every request is counted against its observer's night, and none takes the count past their allowance. One stretch of dark hours is one night, and no code is listed twice, in either column.
 - **A request only goes to a listed observer** in their dark hours, for whom the star's altitude is 20° or more, and whose equipment reaches 0.5 magnitudes fainter than the surprise.
-- **Nobody is asked who has already looked.** No request goes to an observer if the desk holds a report of the star under either of their codes, dated since the surprise. A report that's still waiting to be screened doesn't count yet.
+- **Nobody is asked once the desk has kept their report** of the star, under either code, dated since the surprise. They can still be asked if it's waiting to be screened, or was only archived, as one dated over 5 minutes ahead is.
 
-It's also proved that the worker commits exactly the notices that the desk gave, that a commit saves the state before it publishes them, and that the desk's task does no other work on the disk.
+It's also proved that the worker hands on exactly the desk's notices to be written, that it saves its state before they appear in the outbox, and that the desk's task does no other work on the disk.
 
 ## What's only tested
-The proofs take the clock, the parsed reports and lists, a star's recent range before it's widened, and its altitude as they're given. They stop where a notice is committed, so one that a crash holds up can go out later. That a held request is first checked again, against the lists and the sky, is tested.
-- **The desk's other choices:** working out the range and what's over, that a recent range is no wider than the rules give, that reports are received before the review, that nothing but a surprise opens a case, recording requests and replies on their case, and who is asked first. For events, it's when they're checked, and that an ending's first and last dates and its peak are those of all its sightings. src/model.tests compares every notice with a plain model's, over random months with three stars and eight observers around the world, over events that outlast the 30 days of reports, and over edits to a star's listed range or to the second codes.
+The proofs trust the clock, the reading of reports and lists, a star's recent range before it's widened, and its altitude. They cover the moment when a notice is decided, so one that a crash holds up can go out later. That a held request is first checked again, against the lists and the sky, is tested.
+- **How the desk's steps are joined:** that each is given all the reports, the lists in use and the right time, and that reports are taken in before anybody is asked.
+- **The desk's other choices:** working out the range and what's over, that a recent range is no wider than the rules give, that only a surprising report opens a case or replaces its surprise, recording requests and replies on their case, who is asked first, and when allowances are renewed. For events, it's when they're checked, remembering their announced pair and sightings over 30 days old, and that an ending's first and last dates and its peak are those of all its sightings. For these and the joins, src/model.tests compares every notice with a plain model's, over random months with three stars and eight observers around the world, over events that outlast the 30 days of reports, and over edits to a star's listed range or to the second codes.
 - **Altitudes, and reading and writing files,** by examples and generated input.
 - **That each report is archived once and each notice is written once,** under simulated kills, power cuts and disk failures. Other tests check that a report is archived under its own code, keep reports, events, widened ranges and allowances across restarts, and open states from before events and before second codes. An earlier version can't open this one's state.
 - **That tonight's reports wait for the recent uploads,** over generated arrivals and restarts, and that a stream of later uploads doesn't put them off. An upload that's still waiting counts in full toward ranges and returns.
