@@ -1,7 +1,7 @@
 # Notes
 
 ## Open questions
-- **May somebody's camera confirm their own sighting?** The ticket on second codes says that reports under one confirm cases "like any others", but rule 1 needs two different observers. Rule 1 is kept: ANN-CCD confirms anybody's surprise but ANN's. Her two codes are also one observer for refuting a case (rule 9), for a return (rule 12), and for ranges and peaks.
+None.
 
 ## Rules that must always hold
 1. Nothing is announced unless two different observers made agreeing measurements within the time window, and one of those is itself surprising.
@@ -24,7 +24,7 @@
 ## Other rules
 ### Reports
 - Anyone may report and confirm, listed or not. Observers are told apart by their codes, and whoever fills the inbox vouches for those.
-- A listed observer's two codes are one observer, in every rule that counts observers. The list in use says whose a code is, also for reports and requests from before it was edited.
+- A listed observer's two codes are one observer, in every rule that counts observers, so nobody's camera confirms their own sighting. The list in use says whose a code is, also for reports and requests from before it was edited.
 - Names are ASCII letters, digits, spaces and `+-._`, and begin with a letter or digit. Case and extra spaces are ignored, so mu Cep and MU Cep need different names, such as miu Cep.
 - A magnitude is from -30 to 30, with at most three decimals. Blank lines and headers are skipped.
 - Lines end with LF or CR LF, and not with CR alone. One that's over 256 KB goes to rejected.txt in parts, and the log counts each part.
