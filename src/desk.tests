@@ -127,7 +127,7 @@ test "a later surprise is checked against the range that it was compared with" {
   expect bench.hear("ann 10") == first_requests
 
   // It turns out that the star has been at 10 for days, so more of that confirms nothing.
-  expect bench.hear("ann 10, bob 10, cy 10", age: 48h) == ""
+  expect bench.hear("ann 10, bob 10, cy 10", age: 192h) == ""
   expect bench.wait(1m) == "" and bench.hear("ann 8") == ""
   expect bench.hear("bob 10, cy 10") == "lapsed, refuted"
 }
@@ -150,7 +150,7 @@ test "a refuted surprise doesn't come back when it's sent again" {
 
 test "surprise is judged by the recent range, even if that arrives in the same upload" {
   var bench = Bench {}
-  reports = sightings("ann 10", tonight) + sightings("ann 10, bob 10.2, cy 9.9", tonight - 48h)
+  reports = sightings("ann 10", tonight) + sightings("ann 10, bob 10.2, cy 9.9", tonight - 192h)
   expect bench.submit(reports) == ""
 
   // This is inside the listed range, but it's a fade from where the star has been.
@@ -160,7 +160,7 @@ test "surprise is judged by the recent range, even if that arrives in the same u
 
 test "the end of an outburst that wasn't announced is no fade, and the next one is a surprise" {
   var bench = Bench {}
-  expect bench.hear("ann 10, bob 10.2, cy 9.9", age: 48h) == ""
+  expect bench.hear("ann 10, bob 10.2, cy 9.9", age: 192h) == ""
   expect bench.hear("ann 12.5, bob 12.5") == "" and bench.wait(48h) == ""
   expect bench.hear("ann 10, bob 10") == "confirmed by ANN at 10 and BOB at 10"
 }

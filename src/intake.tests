@@ -383,6 +383,6 @@ test "all of a held upload counts toward a return, both its sightings and what s
 
 test "a held upload's fresh reports can show that an outburst is over" {
   var real = Desk.new()
-  first = lines("ann 10, bob 10, cy 10", 48h) + lines("cy 13", 2h)
+  first = lines("ann 10, bob 10, cy 10", 192h) + lines("cy 13", 2h)
   expect notices_when_overtaken(edit real, first, lines("dee 13", 1h)) == ""
 }

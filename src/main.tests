@@ -259,7 +259,7 @@ type Backlog = many_uploads | one_long_upload
 test "tonight's pair is compared with last week's reports, at the end of a backlog" with scenarios {
   with_english_network(() => {
     (seen, expected) = each(("10.0", ""), ("13.0", "confirmed by GUS at 10 and ANN at 10.1"))
-    week = lines("bob {seen}, cy {seen}, dee {seen}", age: 120h)
+    week = lines("bob {seen}, cy {seen}, dee {seen}", age: 192h)
     others = match each(Backlog.all) {
       :many_uploads => {
         for number in 0..150 { upload("a{number.zero_pad(3)}", other_star(number)) }
@@ -284,7 +284,7 @@ test "whatever stops the worker, tonight's pair is still compared with last week
   with_network(() => {
     upload("tonight", lines("gus 10, ann 10.1"))
     padding = "{" ".repeat(140_000)}\n".repeat(2)
-    upload("week", lines("bob 10", age: 120h) + padding + lines("cy 10, dee 10", age: 120h))
+    upload("week", lines("bob 10", age: 192h) + padding + lines("cy 10, dee 10", age: 192h))
     simulate(() => { _ = run_command("net --once") })
 
     run_once()
@@ -492,10 +492,10 @@ test "observers who see the star back at the same time bring one ending" with sc
   })
 }
 
-// Runs on the 7th at 21:00, with tonight's reports and what three observers saw on the 2nd.
+// Runs on the 7th at 21:00, with tonight's reports and what three observers saw 8 days before.
 fn run_after_level(level: Str, reports: [Str]) -> List<Text> {
-  earlier = ["hal", "ivy", "joe"].map(observer => "{observer} 02T21:00 {level}")
-  run_in_january("07T21:00", earlier.map(report => report[..]) + reports)
+  upload("earlier", lines("hal {level}, ivy {level}, joe {level}", age: 192h))
+  run_in_january("07T21:00", reports)
 }
 
 test "going back to the quiet level is no fade, and the next outburst is announced" with scenarios {

@@ -6,7 +6,7 @@ fn described(range: Range) -> Text {
   "{range.brightest.text().without_trailing_zeros()} to {range.faintest.text().without_trailing_zeros()}"
 }
 
-fn range_of(list: Str, age: Duration = 48h, later: Str = "", later_age: Duration = 0s) -> Text {
+fn range_of(list: Str, age: Duration = 192h, later: Str = "", later_age: Duration = 0s) -> Text {
   reports = sightings(later, tonight - later_age) + sightings(list, tonight - age)
   described(reported_range(reports, known_codes, listed, tonight))
 }
@@ -61,9 +61,9 @@ test range_after {
 
 test "only later reports show that something is over, and not those from the future" {
   (outburst, quiet) = ("ann 8, bob 8, cy 8", "dee <11, eve <11")
-  expect range_of(outburst, 48h, quiet, each(48h - 1s, -5m)) == "11 to 13"
-  expect range_of(outburst, 48h, quiet, 48h) == "8 to 11"
-  expect range_of(outburst, 48h, quiet, -6m) == "8 to 8"
+  expect range_of(outburst, 192h, quiet, each(192h - 1s, -5m)) == "11 to 13"
+  expect range_of(outburst, 192h, quiet, 192h) == "8 to 11"
+  expect range_of(outburst, 192h, quiet, -6m) == "8 to 8"
 }
 
 test "what's over brings back the listed range from tonight until it's 30 days old" {
@@ -75,7 +75,7 @@ test "what's over brings back the listed range from tonight until it's 30 days o
 }
 
 fn judged_by(list: Str) -> Text {
-  described(recent_range(sightings(list, tonight - 48h), known_codes, listed, tonight))
+  described(recent_range(sightings(list, tonight - 192h), known_codes, listed, tonight))
 }
 
 test judged_by {
@@ -109,8 +109,9 @@ test surprises {
 type Person = ann | bob | cy | dee
 
 test "a range is never upside down" (readings: List<(Person, Reading)>) {
+  at = tonight - each(48h, 192h)
   reports = readings.map(((person, reading)) => {
-    Report { observer: ObserverCode(person.name), star: "SS CYG", at: tonight - 48h, reading }
+    Report { observer: ObserverCode(person.name), star: "SS CYG", at, reading }
   })
 
   range = recent_range(reports, known_codes, listed, tonight)

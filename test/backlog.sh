@@ -16,7 +16,7 @@ for star in SHORT LONG QUIET; do
 done
 
 # Two of the stars have been bright for days, which only the last reports to be read show.
-last_week=$(date -u -d '5 days ago' +%Y-%m-%dT%H:%M:%SZ)
+last_week=$(date -u -d '8 days ago' +%Y-%m-%dT%H:%M:%SZ)
 awk -v at="$last_week" 'BEGIN {
   for (i = 0; i < 1000; i++) {
     file = sprintf("net/inbox/short-%03d.csv", i)
