@@ -665,3 +665,54 @@ test "two codes make an event return only once the list stops giving both to one
     expect outbox()[1..] == ["returned, after a peak of 10.6"]
   })
 }
+
+// Lists R CrB beside Z Cam.
+fn with_two_stars(scene: fn()) {
+  with_english_network(() => {
+    stars = read_file("net/stars.csv") else panic("there's a list")
+    write_file("net/stars.csv", "{stars}R CrB,237.143,28.157,5.8,6.3\n")
+    scene()
+  })
+}
+
+fn r_crb_lines(level: Str, age: Duration) -> Text {
+  lines("ivy {level}, joe {level}, kim {level}", age).replace("Z CAM", "R CRB")
+}
+
+test "a steady fade is announced, but not an outburst that's over 7 days old" with scenarios {
+  with_two_stars(() => {
+    for night, level in ["6.0", "6.4", "6.8", "7.2", "7.6"] {
+      upload("night{night}", r_crb_lines(level, age: 24h * (4 - night) + 10m))
+    }
+
+    earlier = lines("ivy 10.0, joe 10.0, kim 10.0", age: 168h + 1s)
+    upload("z", earlier + lines("gus 10.0", age: 10m) + lines("hal 10.1", age: 5m))
+    run_once()
+    expect outbox() == ["case 1 (R CRB fade): confirmed by IVY at 7.6 and JOE at 7.6"]
+  })
+}
+
+test "a fade that's followed every night is announced once, on the night of 7.6" with scenarios {
+  with_two_stars(() => {
+    for tenths in 60..=140 by 4 {
+      upload("tonight", r_crb_lines("{tenths / 10}.{tenths % 10}", age: 10m))
+      run_once()
+      expect outbox().join("; ")
+        == if tenths < 76 {
+          ""
+        } else {
+          "case 1 (R CRB fade): confirmed by IVY at 7.6 and JOE at 7.6"
+        }
+
+      wait(24h)
+    }
+  })
+}
+
+test "an outburst that was first seen five days ago is announced" with scenarios {
+  with_english_network(() => {
+    upload("week", lines("bob 10.0, cy 10.0, dee 10.0", age: 120h))
+    expect run_in_january("07T21:00", ["gus 07T20:50 10.0", "ann 07T20:55 10.1"])
+      == ["case 1 (Z CAM outburst): confirmed by GUS at 10 and ANN at 10.1"]
+  })
+}
