@@ -411,3 +411,22 @@ test "the rules hold over any run of nights" (steps: List<Step>) {
   // Nor is an event.
   expect desk.handle([], listed, now + 169h).size == running.size and desk.events.is_empty()
 }
+
+type TenthsPerNight = Int where 2 <= it <= 20
+
+// The range is at most 0.4 magnitudes wider than the listed one, so 1.4 outside that is a surprise.
+test "a steady change is announced by the time it's 1.4 magnitudes out" (
+  kind: Direction,
+  rate: TenthsPerNight,
+) {
+  var bench = Bench {}
+  for outside in -10..14 + rate by rate {
+    tenths = if kind is :fade { 135 + outside } else { 120 - outside }
+    level = "{tenths / 10}.{tenths % 10}"
+    _ = bench.hear("ann {level}, bob {level}, cy {level}", age: 10m)
+    if bench.desk.events.has(Topic { star: "Z CAM", direction: kind }) { return }
+    bench.now += 24h
+  }
+
+  panic("it was never announced")
+}

@@ -43,7 +43,27 @@ pub fn recent_range(reports: [Report], owners: Owners, listed: Range, now: Momen
     }
   }
 
+  // The range doesn't follow an outburst or a fade, or the star would never get far from it.
+  claim result.brightest >= listed.brightest or any report in reports {
+    report.reading == :measured(result.brightest) and not is_new_change(report, listed, now)
+  }
+
+  claim result.faintest <= listed.faintest or any report in reports {
+    report.reading is :measured(seen) | :fainter_than(seen)
+      and seen == result.faintest
+      and not is_new_change(report, listed, now)
+  }
+
   reported_range(reports, owners, listed, now).widened(listed)
+}
+
+// Whether it's a reading of an outburst or a fade from the last 7 days.
+spec fn is_new_change(report: Report, listed: Range, now: Moment) -> Bool {
+  now - report.at <= 168h and match report.reading {
+    :measured(seen) => listed.brightest - seen >= 0.5 or seen - listed.faintest >= 0.5
+    :fainter_than(limit) => limit - listed.faintest >= 0.5
+    :unable => false
+  }
 }
 
 // Works out a star's range from its reports. The ones that are still in the window are left out,
