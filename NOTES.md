@@ -20,6 +20,7 @@ None.
 14. A real surprise still opens a case, whether it's beyond a widened range or a jump within the listed one.
 15. Nobody is asked about a case when they've reported on the star, under either of their codes, since its surprise.
 16. Every report is archived under the code that it was sent under.
+17. The last 7 days' readings of an outburst or fade, 0.5 magnitudes or more outside the listed range, never carry the recent range beyond it.
 
 ## Other rules
 ### Reports
@@ -40,6 +41,7 @@ None.
 ### Ranges and surprises
 - The recent range leaves out the last 24 hours. Each end is the furthest that two different observers reached, and limits count toward the faint end alone.
 - What's over is left out too, whether or not it was announced. A measurement at least 0.5 magnitudes outside the listed range, or a limit that far on the faint side, is over once two different observers each have a later-dated report that would count against such a case by the listed range. That goes by the last 30 days' reports, including tonight's.
+- Such a measurement or limit is also treated as over while it's over 24 hours and at most 7 days old.
 - If two observers have reports that are over, or fewer than three have measurements in the rest, the listed range is used, widened by whatever two observers reached in the rest.
 - A report is compared with the range once, when it arrives. History that comes later opens no case, and changes no case's range.
 - A limit at least 1 magnitude fainter than the range opens a case for a fade.

@@ -51,6 +51,7 @@ A second code is spelled like any other, with case and extra spaces ignored. If 
 - **An announcement starts an event.** While that runs, the star gets no new case in that direction. It has `returned` when two observers have seen the star back in its range, with no sighting of the event between them. It's `lost` after 7 days with no sighting.
 - **A stop of over 7 days loses every event,** even if its sightings are waiting in the inbox. One that's still surprising is then announced again.
 - **What's over leaves the range,** whether or not it was announced, so that it doesn't hide the next one. That goes by the listed range, so **stars.csv should give a star's quiet range.** Outbursts inside the listed range still hide each other.
+- **The range doesn't follow a steady change.** A reading that's 0.5 magnitudes or more outside the listed range stays out of the recent one for 7 days. **A slow enough change is still missed,** such as a fade of 0.1 magnitudes a night, since it never gets 1 magnitude beyond where it was a week before.
 
 An ending sums up its event, and is never revised. Its peak is the furthest that two observers' measurements reached.
 
@@ -68,6 +69,7 @@ Cases:
   - A version that didn't follow events made an announcement in the last 7 days.
 - **A listed star's report is kept for 30 days** from its date, unless that's over 5 minutes ahead.
 - **Coming back to quiet is never a surprise,** from a range that reaches outside the listed one. Any range that a listed star is judged by, even a saved one, lies inside its listed range or takes in all of it. Widening goes no further than that needs.
+- **A new outburst or fade doesn't carry the recent range with it.** An end that's beyond the listed range comes from a reading that's over 7 days old, or under 0.5 magnitudes outside it.
 - **A surprise that's out of reach never displaces one that's in reach.** A new surprise replaces the case's own if it alone is in reach, or if it's later and both or neither are. Any other surprise leaves the case's surprise and range as they were. The three exceptions above apply here too.
 - **An observation over 12 hours old never opens a case or becomes its surprise,** and every request is about an open case's surprise. Such an observation can still help to confirm or refute a case.
 - **A review gives each case the notices that it's due.** It lapses if its surprise is over 24 hours old. Otherwise it's announced if any two measurements would do, and failing that, it lapses if two observers have since seen nothing unusual. If it stays open, it asks until three replies are awaited, or nobody is left who may be asked.
@@ -89,7 +91,7 @@ Requests:
 It's also proved that the worker hands on exactly the desk's notices to be written, that it saves its state before they appear in the outbox, and that the desk's task does no other work on the disk.
 
 ## What's only tested
-The proofs trust the clock, the reading of reports and lists, a star's recent range before it's widened, and its altitude. They cover the moment when a notice is decided, so one that a crash holds up can go out later. That a held request is first checked again, against the lists and the sky, is tested.
+The proofs trust the clock, the reading of reports and lists, the rest of how a star's recent range is worked out, and its altitude. They cover the moment when a notice is decided, so one that a crash holds up can go out later. That a held request is first checked again, against the lists and the sky, is tested.
 - **How the desk's steps are joined:** that each is given all the reports, the lists in use and the right time, and that reports are taken in before anybody is asked.
 - **The desk's other choices:** working out the range and what's over, that a recent range is no wider than the rules give, that only a surprising report opens a case or replaces its surprise, recording requests and replies on their case, who is asked first, and when allowances are renewed. For events, it's when they're checked, remembering their announced pair and sightings over 30 days old, and that an ending's first and last dates and its peak are those of all its sightings. For these and the joins, src/model.tests compares every notice with a plain model's, over random months with three stars and eight observers around the world, over events that outlast the 30 days of reports, and over edits to a star's listed range or to the second codes.
 - **Altitudes, and reading and writing files,** by examples and generated input.

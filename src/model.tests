@@ -76,7 +76,11 @@ fn Model.is_over(self, report: Report, month: [Report], usual: Range) -> Bool {
 fn Model.range(self, star: StarName) -> Range {
   usual = @listed.stars[star].usual
   month = @reports.filter(report => report.star == star and @now - report.at <= 720h)
-  over = month.filter(report => @is_over(report, month, usual))
+  over = month.filter(report => {
+    is_unusual = Direction.all.any(kind => is_outside(report, usual, kind))
+    (is_unusual and 24h < @now - report.at <= 168h) or @is_over(report, month, usual)
+  })
+
   past = month.filter(report => @now - report.at > 24h and not over.has(report))
   var bright = past.filter_map(measurement).filter(end => {
     @has_two_observers(past.filter(report => measurement(report) is some(seen) and seen <= end))

@@ -11,6 +11,9 @@ pub const window = 24h
 // A star's recent range comes from observations this young.
 pub const recent_for = 24h * 30
 
+// A reading of an outburst or a fade stays out of the recent range for this long.
+pub const unsettled_for = 24h * 7
+
 // How far ahead an observer's clock may be. A later time is a mistake.
 pub const clock_slack = 5m
 

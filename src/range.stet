@@ -44,31 +44,32 @@ pub fn recent_range(reports: [Report], owners: Owners, listed: Range, now: Momen
   }
 
   // The range doesn't follow an outburst or a fade, or the star would never get far from it.
-  claim result.brightest >= listed.brightest or any report in reports {
-    report.reading == :measured(result.brightest) and not is_new_change(report, listed, now)
-  }
-
-  claim result.faintest <= listed.faintest or any report in reports {
-    report.reading is :measured(seen) | :fainter_than(seen)
-      and seen == result.faintest
-      and not is_new_change(report, listed, now)
-  }
+  claim result.brightest >= listed.brightest
+    or is_backed(:measured(result.brightest), reports, listed, now)
+  claim result.faintest <= listed.faintest
+    or is_backed(:measured(result.faintest), reports, listed, now)
+    or is_backed(:fainter_than(result.faintest), reports, listed, now)
 
   reported_range(reports, owners, listed, now).widened(listed)
 }
 
-// Whether it's a reading of an outburst or a fade from the last 7 days.
-spec fn is_new_change(report: Report, listed: Range, now: Moment) -> Bool {
-  now - report.at <= 168h and match report.reading {
+// Whether somebody sent that reading, other than as an outburst or a fade in the last 7 days.
+spec fn is_backed(reading: Reading, reports: [Report], listed: Range, now: Moment) -> Bool {
+  is_change = match reading {
     :measured(seen) => listed.brightest - seen >= 0.5 or seen - listed.faintest >= 0.5
     :fainter_than(limit) => limit - listed.faintest >= 0.5
     :unable => false
+  }
+
+  any report in reports {
+    report.reading == reading and (not is_change or now - report.at > 168h)
   }
 }
 
 // Works out a star's range from its reports. The ones that are still in the window are left out,
 // or a surprise would widen the range that it's compared with. So are those of an outburst or a
-// fade that's over, or it would hide the next one.
+// fade that's over, or it would hide the next one, and those of one that's still new, or the range
+// would follow a steady change.
 //
 // Each end is the furthest that two different observers reached, so that one person's slips can't
 // hide a real outburst. A limit shows that the star was at least that faint, so it counts toward
@@ -76,11 +77,17 @@ spec fn is_new_change(report: Report, listed: Range, now: Moment) -> Bool {
 fn reported_range(reports: [Report], owners: Owners, listed: Range, now: Moment) -> Range {
   over = Direction.all.filter_map(direction => find_over(reports, owners, listed, direction, now))
   var brightest = Map<ObserverCode, Magnitude>(), faintest = Map<ObserverCode, Magnitude>()
-  var saw_what_is_over = Set<ObserverCode>()
+  var saw_what_is_left_out = Set<ObserverCode>()
   for report in reports {
+    invariant every _, end in brightest { is_backed(:measured(end), reports, listed, now) }
+    invariant every _, end in faintest {
+      is_backed(:measured(end), reports, listed, now)
+        or is_backed(:fainter_than(end), reports, listed, now)
+    }
+
     if not policy.is_recent(report.at, now) { continue }
-    if over.any(past => past.includes(report, listed)) {
-      saw_what_is_over.add(owners.owner(report.observer))
+    if is_unsettled(report, listed, now) or over.any(past => past.includes(report, listed)) {
+      saw_what_is_left_out.add(owners.owner(report.observer))
       continue
     }
 
@@ -99,7 +106,7 @@ fn reported_range(reports: [Report], owners: Owners, listed: Range, now: Moment)
   }
 
   var bright_ends = brightest.values(), faint_ends = faintest.values()
-  if bright_ends.size < policy.observers_for_range or saw_what_is_over.size >= 2 {
+  if bright_ends.size < policy.observers_for_range or saw_what_is_left_out.size >= 2 {
     // The list stands in for two observers, so the reports can only widen its range.
     bright_ends.grow_by(2, listed.brightest)
     faint_ends.grow_by(2, listed.faintest)
@@ -108,6 +115,12 @@ fn reported_range(reports: [Report], owners: Owners, listed: Range, now: Moment)
   bright_ends.sort()
   faint_ends.sort()
   Range { brightest: bright_ends[1], faintest: faint_ends[faint_ends.size - 2] }
+}
+
+// Whether it's a reading of an outburst or a fade that has left the window, but only lately.
+fn is_unsettled(report: Report, listed: Range, now: Moment) -> Bool {
+  policy.window < now - report.at <= policy.unsettled_for
+    and (listed.is_outside(:outburst, report.reading) or listed.is_outside(:fade, report.reading))
 }
 
 // Whatever was seen outside the listed range in that direction, before that time, is over.

@@ -39,9 +39,35 @@ test "limits move only the faint end, and only if they're deep" {
 }
 
 test "the range leaves out the last day, old notebooks and the future" {
-  list = "ann 8, bob 8, cy 8"
-  expect range_of(list, each(24h + 1s, 720h)) == "8 to 8"
-  expect range_of(list, each(0s, 24h, 720h + 1s, 0s - 48h)) == "11 to 13"
+  (level, youngest) = each((12, 24h + 1s), (8, 168h + 1s), (15, 168h + 1s))
+  list = "ann {level}, bob {level}, cy {level}"
+  expect range_of(list, each(youngest, 720h)) == "{level} to {level}"
+  expect range_of(list, each(0s, youngest - 1s, 720h + 1s, 0s - 48h)) == "11 to 13"
+}
+
+// Three others saw 12, and these reports are that old.
+fn range_with(list: Str, age: Duration) -> Text {
+  range_of("dee 12, eve 12, fay 12", later: list, later_age: age)
+}
+
+test range_with {
+  "ann 8, bob 8", 24h                    => "12 to 12"
+  "ann 8, bob 8", 24h + 1s               => "11 to 13"
+  "ann 8, bob 8", 168h                   => "11 to 13"
+  "ann 8, bob 8", 168h + 1s              => "8 to 12"
+  "ann 10.5, bob 10.5", 48h              => "11 to 13"
+  "ann 10.501, bob 10.501", 48h          => "10.501 to 12"
+  "ann 13.5, bob <13.5", 48h             => "11 to 13"
+  "ann 13.499, bob <13.499", 48h         => "12 to 13.499"
+  "ann <8, bob <8", 48h                  => "12 to 12"
+  "ann 8, bob 15", 48h                   => "11 to 13"
+  "ann 8, ccd 8", 48h                    => "12 to 12"
+  "ann 8, bob 10.6", 48h                 => "12 to 12"
+  "ann 8, bob 8, cy 13.1, gus 13.2", 48h => "11 to 13.1"
+}
+
+test "one observer's new reading and another's that's over bring back the listed range" {
+  expect range_of("ann 8, dee 12, eve 12, fay 12", 192h, "bob 15, dee 12", 48h) == "11 to 13"
 }
 
 fn range_after(earlier: Str, later: Str) -> Text { range_of(earlier, later: later) }
