@@ -716,3 +716,36 @@ test "an outburst that was first seen five days ago is announced" with scenarios
       == ["case 1 (Z CAM outburst): confirmed by GUS at 10 and ANN at 10.1"]
   })
 }
+
+test "the quiet readings that end an outburst aren't taken for a fade" with scenarios {
+  with_english_network(() => {
+    expect run_in_january("07T21:00", [
+      "ivy 02T21:00 12.5", "joe 02T21:00 12.6", "kim 02T21:00 12.7",
+      "gus 07T20:50 10.4", "hal 07T20:55 10.5",
+    ]) == ["case 1 (Z CAM outburst): confirmed by GUS at 10.4 and HAL at 10.5"]
+
+    expect run_in_january("12T21:00", ["gus 12T20:55 13.7"]) == []
+    expect run_in_january("12T21:10", ["hal 12T21:05 13.7"]).size == 1
+    expect notice_text(2)
+      == `{"type":"ending","about":{"case":1,"star":"Z CAM","kind":"outburst"},"reason":"returned","first_seen":"2027-01-07T20:50:00.000Z","last_seen":"2027-01-07T20:55:00.000Z","ended":"2027-01-12T21:05:00.000Z","peak":"10.5"}`
+  })
+}
+
+test "quiet readings end a fade within the listed range, so it hides no real one" with scenarios {
+  with_english_network(() => {
+    expect run_in_january("07T21:00", [
+      "ivy 02T21:00 12.5", "joe 02T21:00 12.5", "kim 02T21:00 12.5",
+      "gus 07T20:50 13.5", "hal 07T20:55 13.6",
+    ]) == ["case 1 (Z CAM fade): confirmed by GUS at 13.5 and HAL at 13.6"]
+
+    expect run_in_january("13T21:00", [
+      "gus 10T20:50 13.3", "hal 10T20:55 13.4", "gus 13T20:50 15.3", "hal 13T20:55 15.4",
+    ])
+      == [
+        "case 1 (Z CAM fade): returned, after a peak of 13.5",
+        "case 2 (Z CAM fade): confirmed by GUS at 15.3 and HAL at 15.4",
+      ]
+    expect notice_text(2)
+      == `{"type":"ending","about":{"case":1,"star":"Z CAM","kind":"fade"},"reason":"returned","first_seen":"2027-01-07T20:50:00.000Z","last_seen":"2027-01-07T20:55:00.000Z","ended":"2027-01-10T20:55:00.000Z","peak":"13.5"}`
+  })
+}

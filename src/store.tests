@@ -130,6 +130,12 @@ test "a held request goes by the second codes in the list that's now in use" {
   expect collect().size == expected and io.list_names(layout().outbox()).is_empty()
 }
 
+fn restore(state: Str) {
+  layout().prepare()
+  saved = codec.from_base64(state.replace("\n", "")) else panic("that's base64")
+  io.save(state_path(layout()), saved)
+}
+
 // The last version without events saved this tonight. It had announced Ann's and Bob's 10, and
 // asked Bob and Cy about Ann's 14.5 a minute later.
 const state_before_events = """
@@ -140,9 +146,7 @@ const state_before_events = """
   """
 
 test "a state from before events keeps its cases, reports, requests and quiet days" {
-  layout().prepare()
-  saved = codec.from_base64(state_before_events.replace("\n", "")) else panic("that's base64")
-  io.save(state_path(layout()), saved)
+  restore(state_before_events)
   listed = network("ann bob cy")
   for (later, list) in [(2m, ""), (1h, "bob 14.5"), (167h, "ann 8"), (168h, "ann 5"), (200h, "")] {
     now = tonight + later
@@ -169,13 +173,52 @@ const state_before_second_codes = """
 
 test "an event from before second codes runs on, though its pair turns out to be one observer's" {
   (list, peak) = each(("", "9.2"), ("bob 10", "10"))
-  layout().prepare()
-  saved = codec.from_base64(state_before_second_codes.replace("\n", "")) else panic("that's base64")
-  io.save(state_path(layout()), saved)
+  restore(state_before_second_codes)
   run(list, tonight + 24h, network("ann:ccd"))
   run("", tonight + 169h, network("ann:ccd"))
   expect collect().map(text => json.decode<Notice>(text).summary())
     == ["case 1 (Z CAM outburst): lost, after a peak of {peak}"]
+}
+
+// The last version that didn't stretch an event's range saved these two, 5 days after tonight's
+// announcement from a range of 12 to 12. Here a fade was still running, on two quiet readings.
+const state_with_quiet_sightings = """
+  gkN/u4cBiMECNgv+pAulrstc8fDy/fMBgSPRYGBgYkVaIENBTacErULFeXatSv4eAPQnihxkBkIxMkNBTk5FWiBDQU0e
+  APQnihxkBkIxMkNCT0JFWiBDQU0eAPQnihxkBkIxMkJDWUVaIENBTR4A1FwfgWQGRDEzLjFDQU5ORVogQ0FNHgDUXB+B
+  ZAZEMTMuMkNCT0JFWiBDQU0eALSRtOVkBkQxMi44Q0dVU0VaIENBTR4AtJG05WQGRDEyLjlDSEFMRVogQ0FNYoIHGEr+
+  wH51RVogQ0FNhR0h9WJFdDivDvaDUDuUo0r+wH51AUVaIENBTR4A1FwfgWQG4IYHGMcgDSw6Q4W1DLjAfnXghK1CxXl2
+  rUr+HgDUXB+BZAZEMTMuMUNBTk5FWiBDQU2ErULFeXatSv4eANRcH4FkBkQxMy4yQ0JPQkVaIENBTR4A1FwfgWQGHgDU
+  XB+BZAaCpRA1nRngLhngLoFcIGBgUg8xCw==
+  """
+
+// Here an outburst was running, and Gus's quiet 13.4 had just opened a case for a fade.
+const state_with_quiet_case = """
+  gkN/u4cEiMECNgv+pAulrstc8fDy/fMCgSPRYGKCBxhK/sB+dUVaIENBTYUHGH48dmuwwg72wH51owN4Iq1Cdq0AHgC0
+  kbTlZAZDQU5OAB4AtJG05WQGQ0JPQgAeALSRtOVkBkJDWQKErULFeXatSv4eALSRtOVkBkQxMy40Q0dVU0VaIENBTYKl
+  EDWdGeAuGeAuYGJFWiBDQU2mBK1CxXl2rUr+HgD0J4ocZAZCMTJDQU5ORVogQ0FNHgD0J4ocZAZCMTJDQk9CRVogQ0FN
+  HgD0J4ocZAZCMTJCQ1lFWiBDQU0eANRcH4FkBkIxMENBTk5FWiBDQU0eANRcH4FkBkIxMENCT0JFWiBDQU0eALSRtOVk
+  BkQxMy40Q0dVU0VaIENBTWKCBxhK/sB0qUVaIENBTYUdIfViRXQ4rw72g1A7lKNK/sB0qQFFWiBDQU0eANRcH4FkBuCG
+  BxjHIA0sOkOFtQy4wHSp4IStQsV5dq1K/h4A1FwfgWQGQjEwQ0JPQkVaIENBTYStQsV5dq1K/h4A1FwfgWQGQjEwQ0FO
+  TkVaIENBTR4A1FwfgWQGHgDUXB+BZAaCpRA1nRngLhngLoFcIGZDQU5O6wEAtJG05WQGAENCT0LrAQC0kbTlZAYAQkNZ
+  6wEAtJG05WQGAGBXiTfH
+  """
+
+test "an event that quiet readings kept running ends at startup, with no new report" {
+  (later, reason) = each((121h, "returned"), (169h, "lost"))
+  restore(state_with_quiet_sightings)
+  for _ in 0..2 { run("", tonight + later) }
+  expect collect().map(text => json.decode<Notice>(text).summary())
+    == ["case 1 (Z CAM fade): {reason}, after a peak of 13.1"]
+}
+
+test "a case that a quiet reading opened during an event isn't confirmed by another" {
+  restore(state_with_quiet_case)
+  (listed, now) = (network("ann bob cy"), tonight + 121h)
+  var state = recover(layout(), listed, now)
+  expect state.desk.handle(sightings("hal 13.4", now), listed, now).map(sent => sent.summary()) == [
+    "case 1 (Z CAM outburst): returned, after a peak of 10",
+    "case 2 (Z CAM fade): lapsed, refuted",
+  ]
 }
 
 test "a damaged state is left alone" {
