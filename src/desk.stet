@@ -96,6 +96,9 @@ pub fn Desk.handle(
   claim before Desk.review(judged, _, _, _) { judged.ranges_fit(listed) }
   claim before Desk.end_lost(judged, _, _) { judged.ranges_fit(listed) }
 
+  // From the second day on, readings inside the listed range never keep an event running.
+  claim before Desk.receive(judged, _, _, _, _, _) { judged.keeps_no_quiet_event(listed, now) }
+
   // The list is only read at startup, so only the first call finds anything to widen.
   var rechecked = @too_narrow(listed)
   @widen_ranges(listed)
@@ -322,6 +325,9 @@ fn Desk.receive(
   // Even when they're mixed with fresh ones, no case comes to rest on one.
   claim new_surprises_are_fresh(old @cases, @cases, now)
   claim identical(@ledger, old @ledger) and identical(@announced, old @announced)
+
+  // While an event runs, a reading inside the listed range opens no case, and takes over none.
+  claim @takes_no_quiet_surprise(old @cases, listed)
 
   claim repeats_no_case(old self, self, now)
   claim only_trades_up(old @cases, @cases, listed)

@@ -421,12 +421,46 @@ test "a steady change is announced by the time it's 1.4 magnitudes out" (
 ) {
   var bench = Bench {}
   for outside in -10..14 + rate by rate {
-    tenths = if kind is :fade { 135 + outside } else { 120 - outside }
-    level = "{tenths / 10}.{tenths % 10}"
+    level = level_of(if kind is :fade { 135 + outside } else { 120 - outside })
     _ = bench.hear("ann {level}, bob {level}, cy {level}", age: 10m)
     if bench.desk.events.has(Topic { star: "Z CAM", direction: kind }) { return }
     bench.now += 24h
   }
 
   panic("it was never announced")
+}
+
+// Z Cam is listed at 12 to 13.5.
+type QuietTenths = Int where 120 <= it <= 135
+data QuietReport { gap: Gap, person: Person, level: QuietTenths, is_limit: Bool }
+
+fn level_of(tenths: Int) -> Text { "{tenths / 10}.{tenths % 10}" }
+
+test "after an event's first day, quiet readings open no case and don't put off its end" (
+  kind: Direction,
+  before: QuietTenths,
+  later: List<QuietReport>,
+) {
+  var bench = Bench {}
+  (quiet, jump) = (level_of(before), level_of(before + if kind is :fade { 10 } else { -10 }))
+  expect bench.hear("ann {quiet}, bob {quiet}, cy {quiet}", age: 120h) == ""
+  expect bench.hear("ann {jump}, bob {jump}").starts_with("confirmed")
+
+  var saw_it_back = Set<Person>()
+  bench.now += 24h + 1s
+  for QuietReport { gap, person, level, is_limit } in later {
+    if bench.now + gap.time - tonight > 168h { continue }
+
+    bench.now += gap.time
+    if kind is :outburst or not is_limit { saw_it_back.add(person) }
+    given = bench.hear("{person} {if is_limit { "<" } else { "" }}{level_of(level)}")
+    if saw_it_back.size == 2 {
+      expect given.starts_with("returned")
+      return
+    }
+
+    expect given == "" and bench.desk.cases_opened == 1
+  }
+
+  expect bench.wait(tonight + 168h + 1s - bench.now).starts_with("lost")
 }

@@ -107,6 +107,34 @@ spec fn new_surprises_are_fresh(
   }
 }
 
+spec fn is_quiet(report: Report, listed: Roster) -> Bool {
+  star = listed.stars.get(report.star) else return false
+  report.reading is :measured(seen) | :fainter_than(seen)
+    and star.usual.brightest <= seen <= star.usual.faintest
+}
+
+spec fn Desk.has_event(self, star: StarName) -> Bool {
+  @events.has(Topic { star, direction: :outburst }) or @events.has(Topic { star, direction: :fade })
+}
+
+spec fn Desk.takes_no_quiet_surprise(self, before: Map<Topic, Case>, listed: Roster) -> Bool {
+  every topic, case in @cases {
+    if @has_event(topic.star) and is_quiet(case.surprise, listed) {
+      before.get(topic)?.surprise == case.surprise
+    }
+  }
+}
+
+// An event's own summary only has its announced pair, and what was over 30 days old.
+spec fn Desk.keeps_no_quiet_event(self, listed: Roster, now: Moment) -> Bool {
+  every topic, event in @events {
+    now - event.kept.last_seen <= 168h or any report in @history.get(topic.star) else [] {
+      now - report.at <= 168h
+        and not (report.at - event.announced_at > 24h and is_quiet(report, listed))
+    }
+  }
+}
+
 spec fn topic_of(about: Subject) -> Topic { Topic { star: about.star, direction: about.kind } }
 
 spec fn is_started(event: Event?, case: Case?, now: Moment) -> Bool {
