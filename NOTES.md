@@ -1,7 +1,7 @@
 # Notes
 
 ## Open questions
-None.
+- **Should a case that's already open be stretched when an event runs in the other direction?** The ticket on quiet readings has "any surprise in the other direction" judged by a stretched range, but doesn't name open cases. They are stretched, or two quiet readings could still be announced as a fade during an outburst.
 
 ## Rules that must always hold
 1. Nothing is announced unless two different observers made agreeing measurements within the time window, and one of those is itself surprising.
@@ -17,10 +17,11 @@ None.
 11. However late they arrive, reports dated up to an event's end never get it announced again, or get anybody asked about it.
 12. One observer alone can never make an event return, and a limit is never its peak.
 13. Any range that a listed star is judged by lies inside its listed range or takes in all of it. So coming back to its quiet level from a range outside it is never a surprise.
-14. A real surprise still opens a case, whether it's beyond a widened range or a jump within the listed one.
+14. A real surprise still opens a case, whether it's beyond a widened range or, when the star has no event running, a jump within the listed one.
 15. Nobody is asked about a case when they've reported on the star, under either of their codes, since its surprise.
 16. Every report is archived under the code that it was sent under.
 17. The last 7 days' readings of an outburst or fade, 0.5 magnitudes or more outside the listed range, never carry the recent range beyond it.
+18. While an event runs, a reading inside the listed range opens no case. If it's dated over 24 hours after the announcement, it never keeps the event running.
 
 ## Other rules
 ### Reports
@@ -62,8 +63,10 @@ None.
 - A request that a crash held up is dropped if its `reply_by` or its night has passed, if its observer may no longer be asked, or if it's to what is now a second code. That leaves a gap in the outbox's numbers, and it still counts as asked.
 
 ### Events
-- An announcement starts an event, with its case's number, direction and range. While it runs, its star gets no new case in that direction, and surprises in the other are judged by its range. It asks nobody to look.
-- A sighting is a measurement at least 0.5 magnitudes outside that range, or for a fade such a limit, dated from 24 hours before the announcement. A report shows the star back if it's a measurement that isn't beyond that end at all, or for an outburst such a limit. Both count up to 30 days late.
+- An announcement starts an event, with its case's number, direction and range. While it runs, its star gets no new case in that direction, and surprises in the other are judged by its stretched range. It asks nobody to look.
+- A case that's already open in the other direction has its own range stretched too, from the next check, and it stays so after the event.
+- Stretching goes by the list in use, or if the star has been taken off it, by the last list that had it.
+- A sighting is a measurement at least 0.5 magnitudes outside that range, or for a fade such a limit, dated from 24 hours before the announcement. A report shows the star back if it's a measurement that isn't beyond that end at all, or for an outburst such a limit. For a report that's dated over 24 hours after the announcement, both go by the stretched range. Both count up to 30 days late.
 - An event has `returned` when two different observers' reports from the last 30 days show the star back, both dated over 5 minutes after the announcement, with no sighting between them or at either's time. It ends at the second's date, the earliest that will do. That's noticed before the fresh reports that come with them are screened.
 - An event is `lost` when its latest sighting is over 7 days old, and ends 7 days after that sighting. That's decided before new reports are taken in, and time alone brings it.
 - An ending sums up all the sightings dated up to the end, however long ago, and is never revised.
@@ -75,8 +78,8 @@ None.
 ### Running it
 - The two lists are read at startup. A star that's taken off the list gets no more requests.
 - The range of each open case and running event is widened as a recent one is, by the list in use, if its star is still listed. That's done at the first check after startup, before anything is judged, and a later edit to the list doesn't undo it.
-- A widened case keeps its surprise, and goes on asking until it ends. If that reading is no longer unusual, it counts against the case.
-- A widened event may be `lost` at once, or failing that have `returned` by the reports already held. Its ending counts the announced pair and any sightings that were already over 30 days old. The rest go by the new range.
+- A widened or stretched case keeps its surprise, and goes on asking until it ends. If that reading is no longer unusual, it counts against the case.
+- An event whose range is widened or stretched at startup may be `lost` at once, or failing that have `returned` by the reports already held. Its ending counts the announced pair and any sightings that were already over 30 days old. The rest go by the new range.
 - If an edit makes two observers of one, the reports already held may end a case or make an event return, at the first check after startup.
 - If an edit makes one observer of an announced pair, the announcement stands and its event runs on. Unless somebody else has measured that event, its peak is the furthest that both codes reached.
 - Of the sightings that it had forgotten, a version without second codes kept only the two furthest codes'. If those turn out to be one observer's, the peak goes by the other observers' reports that were still held.

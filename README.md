@@ -49,6 +49,7 @@ A second code is spelled like any other, with case and extra spaces ignored. If 
 - **An announcement** needs two observers' measurements from the last 24 hours, within 0.5 magnitudes of each other, and at least one of them 1 magnitude outside the range.
 - **A case lapses** when two observers have since seen nothing unusual, or 24 hours after its surprise's date.
 - **An announcement starts an event.** While that runs, the star gets no new case in that direction. It has `returned` when two observers have seen the star back in its range, with no sighting of the event between them. It's `lost` after 7 days with no sighting.
+- **An event's range is *stretched* to take in the whole listed range,** for any surprise in the other direction, and for reports that are dated over 24 hours after the announcement. So quiet readings open no case while it runs, and after its first day they show the star back. With no event running, a jump within the listed range still opens a case.
 - **A stop of over 7 days loses every event,** even if its sightings are waiting in the inbox. One that's still surprising is then announced again.
 - **What's over leaves the range,** whether or not it was announced, so that it doesn't hide the next one. That goes by the listed range, so **stars.csv should give a star's quiet range.** Outbursts inside the listed range still hide each other.
 - **The range doesn't follow a steady change.** A reading that's 0.5 magnitudes or more outside the listed range stays out of the recent one for 7 days. **A slow enough change is still missed,** such as a fade of 0.1 magnitudes a night, since it never gets 1 magnitude beyond where it was a week before.
@@ -63,12 +64,13 @@ The numbers are in src/policy.stet, and NOTES.md has the finer rules.
 These are proved of the *desk*, the code that makes the decisions, unless it crashes or hangs. It works in steps, such as taking in reports and *reviewing* the open cases. Most rules are proved of one step, and that the steps are joined up rightly is only tested.
 
 Cases:
-- **No surprise is missed.** A listed star's report that's new, under 12 hours old and 1 magnitude outside the range opens or joins a case. During an event in the other direction, that goes by the event's range. A limit is never taken as a sign of an outburst. There are three exceptions, each for one star and direction:
+- **No surprise is missed.** A listed star's report that's new, under 12 hours old and 1 magnitude outside the range opens or joins a case. During an event in the other direction, that goes by the event's stretched range. A limit is never taken as a sign of an outburst. There are three exceptions, each for one star and direction:
   - An event is running.
   - The report is dated up to the last event's end.
   - A version that didn't follow events made an announcement in the last 7 days.
 - **A listed star's report is kept for 30 days** from its date, unless that's over 5 minutes ahead.
-- **Coming back to quiet is never a surprise,** from a range that reaches outside the listed one. Any range that a listed star is judged by, even a saved one, lies inside its listed range or takes in all of it. Widening goes no further than that needs.
+- **Coming back to quiet is never a surprise,** from a range that reaches outside the listed one. Any range that a listed star is judged by, even a saved one, lies inside its listed range or takes in all of it. Widening goes no further than that needs, except that an open case's range is stretched while its star has an event running.
+- **While an event runs, a reading inside the listed range opens no case,** and becomes no case's surprise. If it's dated over 24 hours after the announcement, it's no sighting, so it doesn't keep the event from being lost.
 - **A new outburst or fade doesn't carry the recent range with it.** An end that's beyond the listed range comes from a reading that's over 7 days old, or under 0.5 magnitudes outside it.
 - **A surprise that's out of reach never displaces one that's in reach.** A new surprise replaces the case's own if it alone is in reach, or if it's later and both or neither are. Any other surprise leaves the case's surprise and range as they were. The three exceptions above apply here too.
 - **An observation over 12 hours old never opens a case or becomes its surprise,** and every request is about an open case's surprise. Such an observation can still help to confirm or refute a case.
@@ -95,7 +97,7 @@ The proofs trust the clock, the reading of reports and lists, the rest of how a 
 - **How the desk's steps are joined:** that each is given all the reports, the lists in use and the right time, and that reports are taken in before anybody is asked.
 - **The desk's other choices:** working out the range and what's over, that a recent range is no wider than the rules give, that only a surprising report opens a case or replaces its surprise, recording requests and replies on their case, who is asked first, and when allowances are renewed. For events, it's when they're checked, remembering their announced pair and sightings over 30 days old, and that an ending's first and last dates and its peak are those of all its sightings. For these and the joins, src/model.tests compares every notice with a plain model's, over random months with three stars and eight observers around the world, over events that outlast the 30 days of reports, and over edits to a star's listed range or to the second codes.
 - **Altitudes, and reading and writing files,** by examples and generated input.
-- **That each report is archived once and each notice is written once,** under simulated kills, power cuts and disk failures. Other tests check that a report is archived under its own code, keep reports, events, widened ranges and allowances across restarts, and open states from before events and before second codes. An earlier version can't open this one's state.
+- **That each report is archived once and each notice is written once,** under simulated kills, power cuts and disk failures. Other tests check that a report is archived under its own code, keep reports, events, widened ranges and allowances across restarts, and open states from before events, before second codes and before stretched ranges. An earlier version can't open this one's state.
 - **That tonight's reports wait for the recent uploads,** over generated arrivals and restarts, and that a stream of later uploads doesn't put them off. An upload that's still waiting counts in full toward ranges and returns.
 - **That they go ahead of old notebooks,** whether one long one or thousands of short ones, and that time alone brings a review.
 

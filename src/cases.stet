@@ -14,7 +14,7 @@ pub type Case {
   pub readonly number: Int,
   pub readonly direction: Direction,
   pub readonly surprise: Report,  // The latest one that's in reach, or failing that the latest.
-  pub readonly range: Range,      // What it was compared with, which a restart may widen.
+  pub readonly range: Range,      // What it was compared with, which the desk may widen.
   requests: List<Request> = [],
 }
 
@@ -45,6 +45,8 @@ pub fn Case.join(edit self, surprise: Report, range: Range, listed: Roster) {
 }
 
 pub fn Case.widen(edit self, listed: Range) { @range = @range.widened(listed) }
+
+pub fn Case.stretch(edit self, listed: Range) { @range = @range.stretched(listed) }
 
 pub fn Case.note_reply(edit self, code: ObserverCode, owners: Owners) {
   for edit request in @requests {

@@ -18,6 +18,8 @@ part desk_terms
 // real surprise in the other.
 pub data Topic { star: StarName, direction: Direction }
 
+fn Topic.opposite(self) -> Topic { Topic { ..self, direction: @direction.opposite() } }
+
 pub type Desk {
   history: Map<StarName, List<Report>> = Map(),  // Each star's recent reports, without repeats.
   cases: Map<Topic, Case> = Map(),               // The open ones, oldest first.
@@ -99,8 +101,8 @@ pub fn Desk.handle(
   // From the second day on, readings inside the listed range never keep an event running.
   claim before Desk.receive(judged, _, _, _, _, _) { judged.keeps_no_quiet_event(listed, now) }
 
-  // The list is only read at startup, so only the first call finds anything to widen.
-  var rechecked = @too_narrow(listed)
+  // The list is only read at startup, so only the first call finds anything that's outdated.
+  var rechecked = @outdated(listed)
   @widen_ranges(listed)
 
   // Reports that were one observer's may now be two observers', and make a return.
@@ -111,12 +113,14 @@ pub fn Desk.handle(
 
   // With nobody to ask, a review only ends cases, such as those that ran out during a stop.
   overdue = @review(Roster.new(Map(), []), listed.owners, now)
+  @widen_ranges(listed)  // A review may start an event, which stretches its star's ranges.
   spec reviewed = @events
   lost = @end_lost(listed.owners, now)
   spec timed = @events
   returned = @receive(reports, arrivals_by_star(waiting, listed, now), rechecked, listed, now)
   spec received = @events
   due = @review(listed, listed.owners, now)
+  @widen_ranges(listed)
 
   // The reviews only start events, and the two steps between them only end events.
   proof keeps_alternating([], overdue, old @events, old @events, reviewed)
@@ -126,12 +130,9 @@ pub fn Desk.handle(
   overdue + lost + returned + due
 }
 
-// The cases and events whose ranges `handle` will widen.
-pub fn Desk.too_narrow(self, listed: Roster) -> Set<Topic> {
-  claim every topic: Topic {
-    result.has(topic)
-      == (@kept_range(topic) is some(kept) and not fits_list(kept, topic.star, listed))
-  }
+// The cases whose ranges are too narrow for the list, and the events that don't yet go by it.
+pub fn Desk.outdated(self, listed: Roster) -> Set<Topic> {
+  claim every topic: Topic { result.has(topic) == @is_outdated(topic, listed) }
 
   var found = Set<Topic>()
   for topic, case in @cases {
@@ -147,13 +148,11 @@ pub fn Desk.too_narrow(self, listed: Roster) -> Set<Topic> {
 
   for topic, event in @events {
     invariant every key: Topic {
-      found.has(key)
-        == (not _rest.has(key)
-          and @kept_range(key) is some(kept)
-          and not fits_list(kept, key.star, listed))
+      found.has(key) == (not _rest.has(key) and @is_outdated(key, listed))
     }
 
-    if is_too_narrow(event.range, topic.star, listed) { found.add(topic) }
+    is_relisted = listed.stars.get(topic.star) is some(star) and event.listed != star.usual
+    if is_relisted or is_too_narrow(event.range, topic.star, listed) { found.add(topic) }
   }
 
   found
@@ -170,17 +169,30 @@ fn Desk.widen_ranges(edit self, listed: Roster) {
 
   // No case or event is dropped, and no other range changes.
   claim every topic: Topic {
-    @kept_range(topic) == widened_by_list((old self).kept_range(topic), topic.star, listed)
+    was = (old self).kept_range(topic)
+    @kept_range(topic)
+      == if @cases.has(topic) and @has_event(topic.star) {
+        stretched_by_list(was, topic.star, listed)
+      } else {
+        widened_by_list(was, topic.star, listed)
+      }
   }
 
   for topic, edit case in @cases {
     invariant every key: Topic {
       was = (old @cases).get(key)?.range
       @cases.get(key)?.range
-        == if _rest.has(key) { was } else { widened_by_list(was, key.star, listed) }
+        == if _rest.has(key) {
+          was
+        } else if @has_event(key.star) {
+          stretched_by_list(was, key.star, listed)
+        } else {
+          widened_by_list(was, key.star, listed)
+        }
     }
 
-    if listed.stars.get(topic.star) is some(star) { case.widen(star.usual) }
+    usual = listed.stars.get(topic.star)?.usual else continue
+    if @events.has(topic.opposite()) { case.stretch(usual) } else { case.widen(usual) }
   }
 
   for topic, edit event in @events {
@@ -190,7 +202,7 @@ fn Desk.widen_ranges(edit self, listed: Roster) {
         == if _rest.has(key) { was } else { widened_by_list(was, key.star, listed) }
     }
 
-    if listed.stars.get(topic.star) is some(star) { event.widen(star.usual) }
+    if listed.stars.get(topic.star) is some(star) { event.follow_list(star.usual) }
   }
 }
 
@@ -199,6 +211,8 @@ fn Desk.end_lost(edit self, owners: Owners, now: Moment) -> List<Notice> {
   claim every topic, event in old @events {
     @events.has(topic) != event.is_lost(@history.get(topic.star) else [], now)
   }
+
+  claim every topic, event in @events { identical((old @events).get(topic), event) }
 
   var endings = Map<Topic, Ending>()
   for topic, event in @events {
@@ -478,6 +492,7 @@ fn Desk.screen_all(
   claim every report in fresh { @has_cases_for(report, waiting, listed, now) }
   claim repeats_no_case(old self, self, now)
   claim only_trades_up(old @cases, @cases, listed)
+  claim @takes_no_quiet_surprise(old @cases, listed)
 
   var ranges = Map<StarName, Range>()
   for index, report in fresh {
@@ -487,6 +502,7 @@ fn Desk.screen_all(
     invariant repeats_no_case(old self, self, now)
     invariant only_trades_up(old @cases, @cases, listed)
     invariant @ranges_fit(listed)
+    invariant @takes_no_quiet_surprise(old @cases, listed)
     invariant every star, recent in ranges { fits_list(recent, star, listed) }
 
     recent = ranges.get_or_insert_by(report.star, () => {
@@ -511,9 +527,11 @@ fn Desk.screen(
   listed: Roster,
   now: Moment,
 ) {
+  proved require listed.stars.has(report.star)
   proved require @ranges_fit(listed) and fits_list(recent, report.star, listed)
 
   claim @ranges_fit(listed)
+  claim @takes_no_quiet_surprise(old @cases, listed)
   claim @covers(report, direction, recent, listed, now)
   claim every key, case in @cases {
     case.surprise == report
@@ -524,7 +542,7 @@ fn Desk.screen(
   claim only_trades_up(old @cases, @cases, listed)
 
   topic = Topic { star: report.star, direction }
-  baseline = @events.get(Topic { ..topic, direction: direction.opposite() })?.range else recent
+  baseline = @events.get(topic.opposite())?.stretched_range() else recent
   is_surprise = baseline.is_surprise(direction, report.reading)
     and not evidence.is_spent(report, @ended.get(topic))
   if edit @cases.get(topic) is some(case) {

@@ -247,9 +247,34 @@ test "a widened case goes on asking, and its own surprise can count against it" 
 test "a widened event is lost if only quiet reports kept it running" {
   var bench = bright_bench()
   expect bench.hear("ann 13, bob 13").starts_with("confirmed")
-  expect bench.wait(168h) == "" and bench.hear("ann 13.2, bob 13.2") == ""
+  expect bench.wait(24h) == "" and bench.hear("ann 13.2, bob 13.2") == ""
+  expect bench.wait(144h + 1s) == ""
   bench.listed.stars["Z CAM"].usual.brightest = 12
   expect bench.wait(1s) == "lost, after a peak of 13"
+}
+
+test "an event is stretched by the list in use, or by the last one that had its star" {
+  var bench = bright_bench()
+  expect bench.hear("ann 13, bob 13").starts_with("confirmed")
+  expect bench.wait(48h) == "" and bench.hear("ann 13.5, bob 14") == ""
+  expect bench.wait(1h) == "" and bench.hear("ann 13.5") == ""
+  if each(true, false) {
+    bench.listed.stars["Z CAM"].usual.faintest = 14
+    expect bench.wait(1s) == "returned, after a peak of 13"
+  } else {
+    bench.listed.stars.clear()
+    expect bench.wait(167h) == "" and bench.wait(1s) == "lost, after a peak of 13"
+  }
+}
+
+test "a case that's open when an event starts is then confirmed only by a real surprise" {
+  (seen, expected) =
+    each(("13.4", "lapsed, refuted"), ("14.5", "confirmed by DEE at 14.5 and EVE at 14.5"))
+  var bench = Bench {}
+  expect bench.hear("ann 12, bob 12, cy 12", age: 48h) == ""
+    and bench.hear("ann 13.4") == first_requests
+  expect bench.hear("fay 10, gus 10", age: 1h) == "confirmed by FAY at 10 and GUS at 10"
+  expect bench.hear("dee {seen}, eve {seen}") == expected
 }
 
 test "an event keeps its range if its star is no longer listed" {

@@ -48,14 +48,39 @@ spec fn widened_by_list(range: Range?, name: StarName, listed: Roster) -> Range?
   (try range).widened(star.usual)
 }
 
+spec fn stretched_by_list(range: Range?, name: StarName, listed: Roster) -> Range? {
+  star = listed.stars.get(name) else return range
+  (try range).stretched(star.usual)
+}
+
 spec fn fits_list(range: Range, name: StarName, listed: Roster) -> Bool {
   star = listed.stars.get(name) else return true
   range.fits(star.usual)
 }
 
+spec fn event_fits_list(event: Event, name: StarName, listed: Roster) -> Bool {
+  star = listed.stars.get(name) else return true
+  event.range.fits(star.usual) and event.listed == star.usual
+}
+
+spec fn Desk.is_outdated(self, topic: Topic, listed: Roster) -> Bool {
+  (@cases.get(topic) is some(case) and not fits_list(case.range, topic.star, listed))
+    or (@events.get(topic) is some(event) and not event_fits_list(event, topic.star, listed))
+}
+
+// While an event runs, a case in the other direction has to take in all of the listed range.
 spec fn Desk.ranges_fit(self, listed: Roster) -> Bool {
-  cases_fit = every topic, case in @cases { fits_list(case.range, topic.star, listed) }
-  cases_fit and every topic, event in @events { fits_list(event.range, topic.star, listed) }
+  cases_fit = every topic, case in @cases {
+    if listed.stars.get(topic.star) is some(star) {
+      if @has_event(topic.star) {
+        case.range.takes_in(star.usual)
+      } else {
+        case.range.fits(star.usual)
+      }
+    }
+  }
+
+  cases_fit and every topic, event in @events { event_fits_list(event, topic.star, listed) }
 }
 
 spec fn Desk.has_cases_for(
@@ -79,7 +104,8 @@ spec fn Desk.covers(
 ) -> Bool {
   topic = Topic { star: report.star, direction }
   other = Topic { star: report.star, direction: if direction is :fade { :outburst } else { :fade } }
-  not (@events.get(other)?.range else recent).is_surprise(direction, report.reading)
+  baseline = stretched_by_list(@events.get(other)?.range, report.star, listed) else recent
+  not baseline.is_surprise(direction, report.reading)
     or @events.has(topic)
     or not evidence.comes_after(report.at, @ended.get(topic))
     or (@cases.get(topic) is some(case)
@@ -302,7 +328,9 @@ spec fn only_ends_events(notices: [Notice], before: Desk, after: Desk) -> Bool {
 }
 
 spec fn keep_their_ranges(before: Map<Topic, Event>, after: Map<Topic, Event>) -> Bool {
-  every topic, event in after { before.get(topic)?.range == event.range }
+  every topic, event in after {
+    before.get(topic) is some(was) and (was.range, was.listed) == (event.range, event.listed)
+  }
 }
 
 // Whether the reports that a request or an announcement quotes are dated after the last event's

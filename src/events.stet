@@ -16,6 +16,7 @@ pub type Event {
   // The two sightings that were announced, and those that are too old for the desk to keep. The
   // others can't be added yet, since late reports may show that they came after the end.
   pub readonly kept: Summary,
+  pub readonly listed: Range? = none,  // The star's, by the last list that had it.
 }
   claim @kept.direction == @about.kind
   claim if @last_end is some(ended) { @kept.first_seen > ended }
@@ -35,14 +36,32 @@ pub fn Event.new(
   Event { about, range, announced_at: now, last_end, kept: Summary.new(about.kind, measurements) }
 }
 
-pub fn Event.widen(edit self, listed: Range) { @range = @range.widened(listed) }
+pub fn Event.follow_list(edit self, listed: Range) {
+  @range = @range.widened(listed)
+  @listed = listed
+}
+
+pub fn Event.stretched_range(self) -> Range { @range.stretched(@listed else @range) }
+
+// An event may be a jump within the listed range, so its first day goes by its own range.
+fn Event.range_for(self, report: Report) -> Range {
+  if report.at - @announced_at > policy.stretched_after { @stretched_range() } else { @range }
+}
 
 // The spec functions here state the rules without the code's helpers or the policy's numbers.
 
+// The range that a report is judged by as well as the event's own, if there's another.
+spec fn Event.second_range(self, report: Report) -> Range {
+  if report.at - @announced_at > 24h { @listed else @range } else { @range }
+}
+
 spec fn Event.is_sighted_by(self, report: Report) -> Bool {
+  second = @second_range(report)
   is_outside = match (@about.kind, report.reading) {
-    (:outburst, :measured(seen)) => @range.brightest - seen >= 0.5
-    (:fade, :measured(seen) | :fainter_than(seen)) => seen - @range.faintest >= 0.5
+    (:outburst, :measured(seen)) =>
+      @range.brightest - seen >= 0.5 and second.brightest - seen >= 0.5
+    (:fade, :measured(seen) | :fainter_than(seen)) =>
+      seen - @range.faintest >= 0.5 and seen - second.faintest >= 0.5
     else => false
   }
 
@@ -50,9 +69,11 @@ spec fn Event.is_sighted_by(self, report: Report) -> Bool {
 }
 
 spec fn Event.is_shown_back_by(self, report: Report, now: Moment) -> Bool {
+  second = @second_range(report)
   is_inside = match (@about.kind, report.reading) {
-    (:outburst, :measured(seen) | :fainter_than(seen)) => seen >= @range.brightest
-    (:fade, :measured(seen)) => seen <= @range.faintest
+    (:outburst, :measured(seen) | :fainter_than(seen)) =>
+      seen >= @range.brightest or seen >= second.brightest
+    (:fade, :measured(seen)) => seen <= @range.faintest or seen <= second.faintest
     else => false
   }
 
@@ -121,7 +142,7 @@ pub spec fn Event.can_end_with(self, ending: Ending) -> Bool {
 fn Event.is_sighting(self, report: Report) -> Bool {
   claim result == @is_sighted_by(report)
 
-  @range.is_outside(@about.kind, report.reading)
+  @range_for(report).is_outside(@about.kind, report.reading)
     and @announced_at - report.at <= policy.window
     and not evidence.is_spent(report, @last_end)
 }
@@ -130,7 +151,7 @@ fn Event.is_sighting(self, report: Report) -> Bool {
 fn Event.is_back(self, report: Report, now: Moment) -> Bool {
   claim result == @is_shown_back_by(report, now)
 
-  @range.is_back(@about.kind, report.reading)
+  @range_for(report).is_back(@about.kind, report.reading)
     and policy.is_recent(report.at, now)
     and report.at - @announced_at > policy.clock_slack
     and report.at > @kept.last_seen  // This only matters if the clock has been set back.

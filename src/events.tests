@@ -84,3 +84,22 @@ test "sightings that have been forgotten still count, even if the clock is then 
     event.returned(timeline("cy 13 40, dee 13 60, eve 13 70"), known_codes, tonight + 2h)
   ) == "seen -60 to 59, ended 70, peak 9"
 }
+
+// The star is listed at 10 to 15, and the event's range is 12 to 13.5.
+fn stretched_ending(kind: Direction, list: Str) -> Text {
+  var event = announced(kind)
+  event.follow_list(Range { brightest: 10, faintest: 15 })
+  (reports, now) = (timeline(list), tonight + 240h)
+  described(event.returned(reports, known_codes, now) else event.lost(reports, known_codes, now))
+}
+
+test stretched_ending {
+  :fade, "cy 15 1440, dee 15 1441"          => "seen -10 to 1440, ended 11520, peak 15"
+  :fade, "cy 15 1441, dee 15 1442"          => "seen -10 to 0, ended 1442, peak 15"
+  :fade, "cy 13.6 1440, dee 13.6 1441"      => "seen -10 to 0, ended 10080, peak 15"
+  :fade, "cy 15.001 1441, dee <15.499 1442" => "seen -10 to 0, ended 10080, peak 15"
+  :fade, "cy <15.5 1441"                    => "seen -10 to 1441, ended 11521, peak 15"
+  :outburst, "cy 10 1440, dee 10 1441"      => "seen -10 to 1440, ended 11520, peak 10"
+  :outburst, "cy 10 1441, dee <10 1442"     => "seen -10 to 0, ended 1442, peak 10"
+  :outburst, "cy 9.5 1441, dee 9.501 1442"  => "seen -10 to 1441, ended 11521, peak 10"
+}

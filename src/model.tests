@@ -106,24 +106,34 @@ fn Model.is_spent(self, report: Report, kind: Direction) -> Bool {
   @ended.any(((star, was, at)) => star == report.star and was == kind and report.at <= at)
 }
 
+fn Model.stretched(self, case: OpenCase) -> Range {
+  usual = @listed.stars[case.surprise.star].usual
+  ends = [case.range.brightest, case.range.faintest, usual.brightest, usual.faintest].sorted()
+  Range { brightest: ends[0], faintest: ends[3] }
+}
+
+fn Model.range_for(self, event: Running, report: Report) -> Range {
+  if report.at > event.announced_at + 24h { @stretched(event.case) } else { event.case.range }
+}
+
 fn Model.sightings(self, event: Running) -> List<Report> {
   event.settled + @reports.filter(report => {
     report.star == event.case.surprise.star
       and report.at >= event.announced_at - 24h
-      and is_outside(report, event.case.range, event.case.kind)
+      and is_outside(report, @range_for(event, report), event.case.kind)
       and not @is_spent(report, event.case.kind)
   })
 }
 
 fn Model.return_date(self, event: Running) -> Moment? {
-  OpenCase { kind, surprise, range, .. } = event.case
+  OpenCase { kind, surprise, .. } = event.case
   back = @reports.filter(report => {
     sign = if kind is :outburst { depth(report) } else { measurement(report) }
     report.star == surprise.star
       and @now - report.at <= 720h
       and report.at > event.announced_at + 5m
       and sign is some(seen)
-      and beyond(range, kind, seen) <= 0
+      and beyond(@range_for(event, report), kind, seen) <= 0
   })
 
   sighted = @sightings(event)
@@ -173,7 +183,7 @@ fn Model.receive(edit self, upload: [Report]) -> List<Text> {
 
   for report in fresh {
     event = @running.first_where(other => other.case.surprise.star == report.star)
-    range = event?.case.range else @range(report.star)
+    range = if event is some(running) { @stretched(running.case) } else { @range(report.star) }
     for kind in Direction.all { @screen(report, kind, range) }
   }
 
@@ -226,6 +236,7 @@ fn Model.wait(edit self, gap: Duration) -> List<Text> {
     }
   }
 
+  @stretch_cases()
   for event in copy @running {
     latest = @sightings(event).map(report => report.at).max() else panic("two were announced")
     if @now - latest > 168h { due.push(@end(event, "lost", latest + 168h)) }
@@ -234,22 +245,29 @@ fn Model.wait(edit self, gap: Duration) -> List<Text> {
   due
 }
 
-fn OpenCase.widen(edit self, listed: Roster) {
-  usual = listed.stars[@surprise.star].usual
-  ends = [@range.brightest, @range.faintest, usual.brightest, usual.faintest].sorted()
-  whole = Range { brightest: ends[0], faintest: ends[3] }
-  if whole != usual { @range = whole }
+fn Model.widened(self, case: OpenCase) -> Range {
+  whole = @stretched(case)
+  if whole == @listed.stars[case.surprise.star].usual { case.range } else { whole }
+}
+
+fn Model.stretch_cases(edit self) {
+  for index, case in copy @open {
+    if @running.any(event => event.case.surprise.star == case.surprise.star) {
+      @open[index].range = @stretched(case)
+    }
+  }
 }
 
 fn Model.restart_with(edit self, star: StarName, usual: Range) {
-  @listed.stars[star].usual = usual
-  for edit case in @open { case.widen(@listed) }
-
   for index, event in copy @running {
     forgotten = @sightings(event).filter(report => @now - report.at > 720h)
     @running[index].settled = Set.of(event.settled + forgotten).keys()
-    @running[index].case.widen(@listed)
   }
+
+  @listed.stars[star].usual = usual
+  for index, case in copy @open { @open[index].range = @widened(case) }
+  for index, event in copy @running { @running[index].case.range = @widened(event.case) }
+  @stretch_cases()
 }
 
 // The desk chooses which pair to announce, so the model has to be told.
@@ -336,6 +354,7 @@ fn Model.review(edit self) -> List<Text> {
     }
   }
 
+  @stretch_cases()
   due
 }
 

@@ -33,6 +33,9 @@ pub const min_altitude = 20.0
 pub const asked_at_once = 3
 pub const reply_time = 45m
 
+// Reports that are dated longer than this after an announcement go by the event's stretched range.
+pub const stretched_after = 24h
+
 // An event is lost when its latest sighting is older than this.
 pub const lost_after = 24h * 7
 

@@ -11,12 +11,21 @@ pub fn Direction.opposite(self) -> Direction {
   if self is :outburst { :fade } else { :outburst }
 }
 
-spec fn Range.takes_in(self, other: Range) -> Bool {
+pub spec fn Range.takes_in(self, other: Range) -> Bool {
   @brightest <= other.brightest and other.faintest <= @faintest
 }
 
 // Whether a star with that listed range may be judged by this one.
 pub spec fn Range.fits(self, listed: Range) -> Bool { listed.takes_in(self) or @takes_in(listed) }
+
+pub fn Range.stretched(self, listed: Range) -> Range {
+  claim result.takes_in(listed) and result.takes_in(self)
+  claim every other: Range {
+    if other.takes_in(listed) and other.takes_in(self) { other.takes_in(result) }
+  }
+
+  Range { brightest: min(@brightest, listed.brightest), faintest: max(@faintest, listed.faintest) }
+}
 
 // If the range reaches outside the listed one at either end, widens it to take in all of that.
 pub fn Range.widened(self, listed: Range) -> Range {
@@ -28,7 +37,7 @@ pub fn Range.widened(self, listed: Range) -> Range {
   }
 
   if listed.brightest <= @brightest and @faintest <= listed.faintest { return self }
-  Range { brightest: min(@brightest, listed.brightest), faintest: max(@faintest, listed.faintest) }
+  @stretched(listed)
 }
 
 // The range to judge a star by, given its reports.

@@ -90,9 +90,9 @@ fn screen(edit state: State, layout: Folders, listed: Roster, batch: Batch) {
   claim after Desk.handle(_, _, _, _, _) returned given { given.is_empty() or State.commit called }
 
   now = Clock.now()
-  widened = state.desk.too_narrow(listed)
+  outdated = state.desk.outdated(listed)
   notices = state.desk.handle(batch.reports, listed, now, batch.waiting)
-  if batch.reports.is_empty() and notices.is_empty() and widened.is_empty() { return }
+  if batch.reports.is_empty() and notices.is_empty() and outdated.is_empty() { return }
 
   // A signal mustn't leave an announcement waiting for the next run.
   tasks.uncanceled(forever, () => state.commit(layout, notices))
