@@ -749,3 +749,15 @@ test "quiet readings end a fade within the listed range, so it hides no real one
       == `{"type":"ending","about":{"case":1,"star":"Z CAM","kind":"fade"},"reason":"returned","first_seen":"2027-01-07T20:50:00.000Z","last_seen":"2027-01-07T20:55:00.000Z","ended":"2027-01-10T20:55:00.000Z","peak":"13.5"}`
   })
 }
+
+test "a misspelled second_code column stops the worker, which quotes it" with scenarios {
+  with_english_network(() => {
+    heading = each("Second_Code", "second code", "second-code")
+    list = samples.observer_list("ann:ann-ccd bob").replace("second_code", heading)
+    write_file("net/observers.csv", list)
+    upload("tonight", lines("ann 10.4", age: 10m) + lines("ann-ccd 10.5", age: 5m))
+    stderr = "outburst: observers.csv: the column '{heading}' has to be spelled second_code\n"
+    expect run_command("net --once") == CommandResult { exit_code: 2, stderr }
+    expect outbox().is_empty()
+  })
+}
