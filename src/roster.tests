@@ -88,3 +88,42 @@ test refusal {
   "ann:CLUB bob:club"       => "CLUB is listed twice"
   "ann:-"                   => "'-' isn't a valid name"
 }
+
+table Filler      | text: Str {
+  underscore      | "_"
+  space           | " "
+  tab             | "\t"
+  hyphen          | "-"
+  dot             | "."
+  comma           | ","
+  digit           | "2"
+  line_break      | "\n"
+  no_break_space  | "\u{a0}"
+  byte_order_mark | "\u{feff}"
+}
+
+type Place = Int where 0 <= it <= 10
+
+test "however the column's heading is spelled, it's never ignored" (
+  capitals: List<Place>,
+  fillers: List<(Place, Filler)>,
+) {
+  var heading = ""
+  for place in 0..=10 {
+    for (at, filler) in fillers {
+      if at == place { heading.add(filler.text) }
+    }
+
+    if place == 6 and each(true, false) { heading.add("_") }
+    letter = "secondcode".slice(place, place + 1) else ""
+    heading.add(if capitals.has(place) { letter.upper_ascii() } else { copy letter })
+  }
+
+  list = "{samples.observer_columns},\"{heading}\"\nann,52,0,18:00,04:00,10,3,ccd"
+  listed = parse_observers(list) catch e {
+    expect e.message.contains("'{heading}'")
+    return
+  }
+
+  expect listed[0].second_code == "CCD"
+}
