@@ -39,6 +39,8 @@ An observer who reports under two codes, such as ANN by eye and ANN-CCD by camer
 
 A second code is spelled like any other, with case and extra spaces ignored. If it isn't a valid name, is anybody's first code or is given twice, the worker names it and exits with 2.
 
+The heading has to be spelled `second_code`. If another heading in observers.csv has the same letters, ignoring case, as `Second_Code` and `second code` do, the worker quotes it and exits with 2. **Other unknown columns are ignored,** in both lists, so one headed `2nd code` gives nobody a second code.
+
 ## How it decides
 - **Tonight's reports wait for the last 30 days' uploads** that were already there when theirs was found, however many or long those are, so that the range is right. Uploads that keep arriving can slow them, but can't put them off for ever.
 - **They go ahead of older notebooks,** however many are waiting. The worker tells uploads apart by the times in each file's first and last 8 KB, or 200 lines or so. So recent reports in the middle of an old notebook aren't waited for, and may be missing from the range.

@@ -1,6 +1,7 @@
 // The stars that are watched, and the observers who may be asked to look at them.
 import csv
 import time
+import unicode
 import ./owners { Owners }
 import ./policy
 import ./range { Range }
@@ -168,8 +169,26 @@ data ObserverRow is csv.Csv {
 pub data BadList { message: Text }
 
 fn rows<T: csv.Csv + Owned>(text: Str, optional_columns: [Str] = []) -> List<T> {
+  for column in optional_columns { refuse_misspellings(text, column) }
+
   options = csv.RecordOptions { trim_cells: true, allow_missing: optional_columns }
   csv.decode<T>(text, ',', options) catch e { fail BadList { message: "{e}" } }
+}
+
+// Unknown columns are ignored, so nothing else would notice a slip in an optional one's heading.
+fn refuse_misspellings(text: Str, column: Str) {
+  header = csv.named_reader(text, ',') catch e { fail BadList { message: "{e}" } }
+  for heading in header.names {
+    if letters_of(heading) == letters_of(column) and heading.trim_chars(cell_padding) != column {
+      fail BadList { message: "the column '{heading}' has to be spelled {column}" }
+    }
+  }
+}
+
+const cell_padding = ascii_set(" \t")  // This is what `trim_cells` removes.
+
+fn letters_of(heading: Str) -> List<Char> {
+  heading.lower_ascii().char_list().filter(c => unicode.is_letter(c))
 }
 
 pub fn parse_stars(text: Str) -> Map<StarName, Star> {

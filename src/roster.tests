@@ -119,11 +119,26 @@ test "however the column's heading is spelled, it's never ignored" (
     heading.add(if capitals.has(place) { letter.upper_ascii() } else { copy letter })
   }
 
-  list = "{samples.observer_columns},\"{heading}\"\nann,52,0,18:00,04:00,10,3,ccd"
-  listed = parse_observers(list) catch e {
-    expect e.message.contains("'{heading}'")
-    return
-  }
+  outcome = under("\"{heading}\",notes")
+  expect outcome == "CCD" or outcome.contains("'{heading}'")
+}
 
-  expect listed[0].second_code == "CCD"
+// Returns what's read from the first of two more columns, or else why the list is refused.
+fn under(headings: Str) -> Text {
+  list = "\u{feff}{headings},{samples.observer_columns}\nccd,,ann,52,0,18:00,04:00,10,3"
+  listed = parse_observers(list) catch e { return e.message }
+  if listed[0].second_code is some(code) { "{code}" } else { "ignored" }
+}
+
+test under {
+  "second_code,notes"         => "CCD"
+  " second_code\t,notes"      => "CCD"
+  "second_codes,2nd code"     => "ignored"
+  "second_code_é,Code"        => "ignored"
+  "second_code,second_code_2" => "the column 'second_code_2' has to be spelled second_code"
+}
+
+test "a misspelled heading is refused with no observers listed, but not in the list of stars" {
+  expect parse_observers("{samples.observer_columns},Second_Code\n") fails BadList { .. }
+  expect parse_stars("name,ra,dec,brightest,faintest,Second_Code\nU Gem,1,1,13,15,x").size == 1
 }
