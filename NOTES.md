@@ -22,6 +22,7 @@
 16. Every report is archived under the code that it was sent under.
 17. The last 7 days' readings of an outburst or fade, 0.5 magnitudes or more outside the listed range, never carry the recent range beyond it.
 18. While an event runs, a reading inside the listed range opens no case. If it's dated over 24 hours after the announcement, it never keeps the event running.
+19. A run with `--once` ends, unless uploads keep arriving.
 
 ## Other rules
 ### Reports
@@ -37,7 +38,7 @@
 - Any upload that has a report from the last 24 hours waits for the recent ones, whichever stars they're about. It may also wait for one that came just after it, but not for a file that has to stay in the inbox.
 - While an upload that has been read waits for others, all its reports already count toward ranges and returns.
 - An upload with nothing from the last 24 hours is screened and archived along with the next one that has, or when the backlog that it came in has been read.
-- Hidden files, links, other names, unreadable files and files known to be open for writing stay in the inbox.
+- Hidden files, symbolic links, other names, unreadable files and files known to be open for writing stay in the inbox.
 
 ### Ranges and surprises
 - The recent range leaves out the last 24 hours. Each end is the furthest that two different observers reached, and limits count toward the faint end alone.
@@ -86,4 +87,6 @@
 - The inbox is checked every second, and cases and events at least every 30 seconds. Timeouts don't pause for a backlog.
 - A case lapses if the worker's clock is set back to over 5 minutes before its surprise.
 - After a restart, uploads that were still waiting to be archived are screened again.
+- A hard link to archive.csv or rejected.txt becomes an ordinary upload if that file is moved away or replaced. One that an earlier version had already taken is removed, and none of it is archived again.
+- If archive.csv and rejected.txt are the same file, the worker exits with 1 when it comes to archive an upload. If another program has locked either, archiving waits for it, even with `--once`.
 - An upload that was interrupted is taken back out of the archive and filed again. So only move or edit archive.csv and rejected.txt while the worker is stopped and work/filing/ is empty.

@@ -23,6 +23,8 @@ Without `--once` it runs until it's stopped. It exits with 2 for a wrong option 
 | rejected.txt | Each line that couldn't be read, with the reason |
 | work/ | The worker's own state |
 
+**A hard link to archive.csv or rejected.txt is left in the inbox,** with a line in the log, and none of it is taken. To send the archive again, copy it. Other hard links are uploads like any other.
+
 An upload has lines of `observer,star,time,reading`. A time looks like `2027-01-07T21:30:00Z`, or has an offset. A reading is a magnitude (`10.4`), a limit for a star that was too faint to see (`<14.2`), or `unable`. To reply to a request, send a report.
 
 ## Second codes
@@ -100,6 +102,7 @@ The proofs trust the clock, the reading of reports and lists, the rest of how a 
 - **The desk's other choices:** working out the range and what's over, that a recent range is no wider than the rules give, that only a surprising report opens a case or replaces its surprise, recording requests and replies on their case, who is asked first, and when allowances are renewed. For events, it's when they're checked, remembering their announced pair and sightings over 30 days old, and that an ending's first and last dates and its peak are those of all its sightings. For these and the joins, src/model.tests compares every notice with a plain model's, over random months with three stars and eight observers around the world, over events that outlast the 30 days of reports, and over edits to a star's listed range or to the second codes.
 - **Altitudes, and reading and writing files,** by examples and generated input.
 - **That each report is archived once and each notice is written once,** under simulated kills, power cuts and disk failures. Other tests check that a report is archived under its own code, keep reports, events, widened ranges and allowances across restarts, and open states from before events, before second codes and before stretched ranges. An earlier version can't open this one's state.
+- **That a run with `--once` ends** when archive.csv or rejected.txt is linked into the inbox or the worker's own folders.
 - **That tonight's reports wait for the recent uploads,** over generated arrivals and restarts, and that a stream of later uploads doesn't put them off. An upload that's still waiting counts in full toward ranges and returns.
 - **That they go ahead of old notebooks,** whether one long one or thousands of short ones, and that time alone brings a review.
 

@@ -1,5 +1,6 @@
 // Adds each upload's reports to the archive, exactly once.
 import bytes { Bytes }
+import error
 import io
 import system
 import ./folders { Folders }
@@ -36,7 +37,20 @@ fn cut_back(path: Path, size: Size) {
 // Moves an upload's reports from work/filing/ to the archive. A line that can't be read is kept
 // as it came, in the file of rejected lines.
 pub fn file_upload(layout: Folders, name: Str) -> Tally {
-  var archive = io.open_appender(layout.archive()), rejected = io.open_appender(layout.rejected())
+  // The intake refuses a link to either file, but an earlier version didn't. It holds nothing new.
+  path: Path = "{layout.filing()}/{name}"
+  if io.stat(path) is some(upload) and layout.is_output(upload) {
+    io.remove(path)
+    return Tally {}
+  }
+
+  // Opening one file twice would wait for ever for its lock.
+  var archive = io.open_appender(layout.archive())
+  if io.is_same_file(layout.archive(), layout.rejected()) {
+    fail error.other("archive.csv and rejected.txt are the same file")
+  }
+
+  var rejected = io.open_appender(layout.rejected())
   mark = Mark { upload: name, archive_size: archive.size, rejected_size: rejected.size }
   saved_file.save(mark_path(layout), mark)
   end_last_line(edit archive)
@@ -63,7 +77,7 @@ pub fn file_upload(layout: Folders, name: Str) -> Tally {
     add_durably(edit rejected, bad)
   }
 
-  io.remove("{layout.filing()}/{name}")
+  io.remove(path)
   tally
 }
 

@@ -1,3 +1,4 @@
+import file_details
 import system { FakeDisk }
 
 with Fs, Disk, FileInfo, FileControl = FakeDisk.new()
@@ -81,4 +82,21 @@ test "each line is filed once, whenever the power fails" {
   file_all(layout)
   expect io.read_text(layout.archive()) == "{report.header}\n{good}{good}"
   expect io.read_text(layout.rejected()).lines().map(line => line.first_bytes(3)) == ["a:2", "b:2"]
+}
+
+test "what an earlier version added from a link to the archive is taken back, with the link" {
+  layout = with_uploads([("a", good)])
+  file_all(layout)
+  before = io.read_text(layout.archive())
+  mark = Mark { upload: "b", archive_size: before.size, rejected_size: 0 }
+  saved_file.save(mark_path(layout), mark)
+  file_details.make_hard_link(layout.archive(), "{layout.filing()}/b")
+  io.sync(layout.filing())  // The worker's own move was durable.
+  io.append_lines(layout.archive(), good.repeat(3))
+
+  Disk.power_loss_after = each(0..12)
+  file_all(layout) catch _ {}
+  Disk.restart(each(0..3))
+  file_all(layout)
+  expect io.read_text(layout.archive()) == before and io.list_names(layout.filing()).is_empty()
 }

@@ -14,6 +14,11 @@ pub fn Folders.work(self) -> Path { "{@top}/work" }
 pub fn Folders.screening(self) -> Path { "{@top}/work/screening" }
 pub fn Folders.filing(self) -> Path { "{@top}/work/filing" }
 
+// Whether the file is one that uploads are added to. As an upload, it would never end.
+pub fn Folders.is_output(self, file: io.Stat) -> Bool {
+  [@archive(), @rejected()].any(path => io.stat(path) is some(own) and own.is_same_file(file))
+}
+
 pub fn Folders.prepare(self) {
   for folder in [@inbox(), @outbox(), @work(), @screening(), @filing()] {
     io.make_folders(folder)

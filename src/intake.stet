@@ -43,8 +43,8 @@ fn Job.found_in(self) -> Listing {
 pub type Intake {
   layout: Folders,
   lanes: Map<Urgency, Lane<Job>>,
-  queued: Set<Text> = Set(),      // The names in the inbox that are already in a lane.
-  unreadable: Set<Text> = Set(),  // The names in the inbox that we've already complained about.
+  queued: Set<Text> = Set(),   // The names in the inbox that are already in a lane.
+  refused: Set<Text> = Set(),  // The names in the inbox that we've already complained about.
   last_listing: Listing = 0,
   next_listing: MonotonicTime,
   held: List<Scan> = [],      // Uploads with tonight's reports, which wait for the recent ones.
@@ -201,7 +201,7 @@ fn Intake.take_from_inbox(edit self, name: Str, found_in: Listing) -> Scan? {
     fail e
   }
 
-  @unreadable.swap_remove(name)
+  @refused.swap_remove(name)
   Scan.new(@layout, kept_name, found_in)
 }
 
@@ -209,12 +209,20 @@ fn Intake.take_from_inbox(edit self, name: Str, found_in: Listing) -> Scan? {
 fn Intake.open_if_ready(edit self, name: Str) -> io.File? {
   if not tasks.yield_now() { fail io.error(@layout.inbox(), :canceled) }
 
-  open_if_complete("{@layout.inbox()}/{name}") catch e {
+  opened = open_if_complete("{@layout.inbox()}/{name}") catch e {
     if e.reason is :missing { return none }  // Its sender took it back.
     if e.reason is not :denied { fail e }
-    if @unreadable.add(name) { Log.line("left in the inbox: {e}") }
+    if @refused.add(name) { Log.line("left in the inbox: {e}") }
     none
   }
+
+  file = try take opened
+  if not @layout.is_output(file.stat()) { return file }
+  if @refused.add(name) {
+    Log.line("left in the inbox: {name} is archive.csv or rejected.txt")
+  }
+
+  none
 }
 
 fn open_if_complete(path: Path) -> io.File? {
