@@ -761,3 +761,21 @@ test "a misspelled second_code column stops the worker, which quotes it" with sc
     expect outbox().is_empty()
   })
 }
+
+test "a surprise that has been refuted brings no more lapses" with scenarios {
+  with_english_network(() => {
+    expect run_in_january("07T21:00", ["gus 07T20:20 <15"]).size == 3
+    expect run_in_january("07T21:01", ["ann 07T20:50 13", "bob 07T20:50 13"])
+      == ["case 1 (Z CAM fade): lapsed, refuted"]
+    expect run_in_january("07T21:02", ["hal 07T20:20 <15"]) == []
+    expect run_in_january("07T21:03", ["ivy 07T20:20 <15"]) == []
+  })
+}
+
+test "a surprise that comes with its refutation is only archived" with scenarios {
+  with_english_network(() => {
+    expect run_in_january("07T21:00", ["hal 07T20:20 <15", "ann 07T20:50 13", "bob 07T20:50 13"])
+      == []
+    expect archived().size == 3
+  })
+}
