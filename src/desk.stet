@@ -88,6 +88,11 @@ pub fn Desk.handle(
     if sent is :request(request) { not is_needless(request, listed.observers, @history) }
   }
 
+  // Nobody is told that a case is refuted unless it was already open.
+  claim every sent in result {
+    if sent is :lapse(Lapse { about, reason: :refuted }) { about.case <= old @cases_opened }
+  }
+
   // No end is forgotten, and no request or announcement rests on a report that's dated up to one.
   claim every topic, at in old @ended { @ended.get(topic) is some(latest) and latest >= at }
   claim every sent in result { is_after_ends(sent, old @ended) }

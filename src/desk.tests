@@ -388,6 +388,7 @@ test "the rules hold over any run of nights" (steps: List<Step>) {
     }
 
     hours = now.seconds() / 3600
+    opened_before = desk.cases_opened
     for sent in desk.handle(arrived, listed, now) {
       about = match sent {
         :request(request) => request.about
@@ -403,6 +404,7 @@ test "the rules hold over any run of nights" (steps: List<Step>) {
       }
 
       last_end = ended.get(about.kind) else Moment.epoch()
+      expect sent is not :lapse(_) or about.case <= opened_before
       expect not closed.has(about.case) and not running.has(about.kind)
       expect open.get_or_insert(about.kind, about.case) == about.case
 
