@@ -54,6 +54,7 @@
 ### Requests and outcomes
 - A measurement is unusual if it's at least 0.5 magnitudes outside the range. Two that are under 1 magnitude outside it neither confirm nor refute a case by themselves. One that's 12 to 24 hours old can confirm a case, but can't open one or count as a reply.
 - A measurement that isn't unusual counts against a case. So does a limit against an outburst, if the observer would have seen an unusual star. A reading that's out of reach counts like any other.
+- Whether a new case is already refuted goes by its surprise once all the reports that came with it have been screened. A case that stays open gets its lapse later, even if nobody could be asked about it.
 - Any new, fresh report of the star from someone who was asked is their reply, under either of their codes. An edit to the list doesn't make a reply of one that has already been screened.
 - A surprise has to be under 12 hours old when it's screened. Its case may go on asking until it's 24 hours old.
 - Equipment has to reach 0.5 magnitudes fainter than the surprise.

@@ -51,7 +51,7 @@ The heading has to be spelled `second_code`. If another heading in observers.csv
 - **A case's surprise** is the one that its requests quote. It's the latest that's *in reach*, or failing that the latest. In reach means that some listed observer's equipment goes 0.5 magnitudes fainter, whatever their sky or allowance. So a slip such as 25.0 doesn't displace a real 15.0. A slip that's in reach can't be told from the truth, so it still chooses the equipment.
 - **Three observers at a time are asked,** if it's dark for them, the star is 20° up and their equipment reaches the surprise. A reply, or 45 minutes without one, brings in the next.
 - **An announcement** needs two observers' measurements from the last 24 hours, within 0.5 magnitudes of each other, and at least one of them 1 magnitude outside the range.
-- **A case lapses** when two observers have since seen nothing unusual, or 24 hours after its surprise's date.
+- **A case lapses** when two observers have since seen nothing unusual, or 24 hours after its surprise's date. One that would be refuted as soon as it opened gives no notice, so case numbers can have gaps. One that would be announced at once still is.
 - **An announcement starts an event.** While that runs, the star gets no new case in that direction. It has `returned` when two observers have seen the star back in its range, with no sighting of the event between them. It's `lost` after 7 days with no sighting.
 - **An event's range is *stretched* to take in the whole listed range,** for any surprise in the other direction, and for reports that are dated over 24 hours after the announcement. So quiet readings open no case while it runs, and after its first day they show the star back. With no event running, a jump within the listed range still opens a case.
 - **A stop of over 7 days loses every event,** even if its sightings are waiting in the inbox. One that's still surprising is then announced again.
@@ -79,6 +79,7 @@ Cases:
 - **A surprise that's out of reach never displaces one that's in reach.** A new surprise replaces the case's own if it alone is in reach, or if it's later and both or neither are. Any other surprise leaves the case's surprise and range as they were. The three exceptions above apply here too.
 - **An observation over 12 hours old never opens a case or becomes its surprise,** and every request is about an open case's surprise. Such an observation can still help to confirm or refute a case.
 - **A review gives each case the notices that it's due.** It lapses if its surprise is over 24 hours old. Otherwise it's announced if any two measurements would do, and failing that, it lapses if two observers have since seen nothing unusual. If it stays open, it asks until three replies are awaited, or nobody is left who may be asked.
+- **A case that's refuted as soon as it opens gets no lapse.** It's closed before the review, and no other case is.
 - **A case ends once.** After its announcement or lapse, it gets no more requests, announcements or lapses. One that has run out of time lapses before any new report is screened. A star has at most one open case in each direction, and none there while an event runs.
 
 Announcements and events:

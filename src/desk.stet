@@ -122,7 +122,9 @@ pub fn Desk.handle(
   spec reviewed = @events
   lost = @end_lost(listed.owners, now)
   spec timed = @events
+  opened_before = @cases_opened
   returned = @receive(reports, arrivals_by_star(waiting, listed, now), rechecked, listed, now)
+  @drop_refuted(opened_before, listed.owners, now)
   spec received = @events
   due = @review(listed, listed.owners, now)
   @widen_ranges(listed)
@@ -563,6 +565,23 @@ fn Desk.is_announced(self, topic: Topic, now: Moment) -> Bool {
   @events.has(topic) or (@announced.get(topic) is some(at) and now - at < policy.quiet_for)
 }
 
+// Closes the new cases that are already refuted, with no notice, since nobody has heard of them.
+fn Desk.drop_refuted(edit self, opened_before: Int, owners: Owners, now: Moment) {
+  // A case that's due to be announced or to stay open isn't dropped, and nor is an earlier one.
+  claim every topic, case in old @cases {
+    verdict = case.due(@history.get(topic.star) else [], owners, @ended.get(topic), now)
+    @cases.has(topic) != (case.number > opened_before and verdict is :lapse(:refuted))
+  }
+
+  claim every topic, case in @cases { identical((old @cases).get(topic), case) }
+
+  @cases.retain((topic, case) => {
+    case.number <= opened_before
+      or case.outcome(@history[topic.star], owners, @ended.get(topic), now)
+        is not some(:lapsed(:refuted))
+  })
+}
+
 // Moves each open case on, and returns the notices to send. When allowances run short, the oldest
 // case is served first.
 fn Desk.review(edit self, listed: Roster, owners: Owners, now: Moment) -> List<Notice> {
@@ -615,6 +634,10 @@ fn Desk.review(edit self, listed: Roster, owners: Owners, now: Moment) -> List<N
   claim every topic, case in old @cases {
     verdict = case.due(@history.get(topic.star) else [], owners, @ended.get(topic), now)
     carries_out(result, topic, verdict) and @cases.has(topic) == (verdict is :keep_open)
+  }
+
+  claim every sent in result {
+    if sent is :lapse(lapse) { (old self).is_due(lapse, owners, now) }
   }
 
   // A case that stays open gets all the requests that it's due.

@@ -148,6 +148,19 @@ test "a refuted surprise doesn't come back when it's sent again" {
   expect bench.hear("ann 10") == ""
 }
 
+test "a surprise that two observers have since seen nothing of gets a notice only if it's borne out" {
+  var bench = Bench {}
+  expect bench.hear("bob 13, cy 13", age: 10m) == ""
+  (more, expected) = each(
+    (sightings("", tonight), ""),
+    (sightings("dee 10.2", tonight - 20m), "confirmed by ANN at 10 and DEE at 10.2"),
+    (sightings("dee 9", tonight), "asked ANN; asked BOB; asked CY"),
+  )
+
+  expect bench.submit(sightings("ann 10", tonight - 20m) + more) == expected
+  expect bench.desk.cases.is_empty() != expected.starts_with("asked")
+}
+
 test "surprise is judged by the recent range, even if that arrives in the same upload" {
   var bench = Bench {}
   reports = sightings("ann 10", tonight) + sightings("ann 10, bob 10.2, cy 9.9", tonight - 192h)

@@ -188,6 +188,13 @@ spec fn carries_out(notices: [Notice], topic: Topic, verdict: cases.Verdict) -> 
   }
 }
 
+spec fn Desk.is_due(self, lapse: Lapse, owners: Owners, now: Moment) -> Bool {
+  topic = topic_of(lapse.about)
+  case = @cases.get(topic) else return false
+  case.due(@history.get(topic.star) else [], owners, @ended.get(topic), now) is :lapse(reason)
+    and reason == lapse.reason
+}
+
 // Whether enough observers are asked, or else all those who could be and have any allowance left.
 spec fn fills_vacancies(
   notices: [Notice],

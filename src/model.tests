@@ -181,12 +181,14 @@ fn Model.receive(edit self, upload: [Report]) -> List<Text> {
     if @return_date(event) is some(ended) { due.push(@end(event, "returned", ended)) }
   }
 
+  opened_before = @opened
   for report in fresh {
     event = @running.first_where(other => other.case.surprise.star == report.star)
     range = if event is some(running) { @stretched(running.case) } else { @range(report.star) }
     for kind in Direction.all { @screen(report, kind, range) }
   }
 
+  @open = @open.filter(case => case.number <= opened_before or @outcome(case) != "lapsed, refuted")
   due
 }
 
