@@ -2,6 +2,7 @@
 
 ## Open questions
 - **Should a case that's already open be stretched when an event runs in the other direction?** The ticket on quiet readings has "any surprise in the other direction" judged by a stretched range, but doesn't name open cases. They are stretched, or two quiet readings could still be announced as a fade during an outburst.
+- **Should `--once` give up on an archive that another program has locked?** Rule 19 has no exception for that, but the run waits until archive.csv and rejected.txt are unlocked. Notices still go out meanwhile.
 
 ## Rules that must always hold
 1. Nothing is announced unless two different observers made agreeing measurements within the time window, and one of those is itself surprising.
@@ -68,7 +69,7 @@
 - An announcement starts an event, with its case's number, direction and range. While it runs, its star gets no new case in that direction, and surprises in the other are judged by its stretched range. It asks nobody to look.
 - A case that's already open in the other direction has its own range stretched too, from the next check, and it stays so after the event.
 - Stretching goes by the list in use, or if the star has been taken off it, by the last list that had it.
-- A sighting is a measurement at least 0.5 magnitudes outside that range, or for a fade such a limit, dated from 24 hours before the announcement. A report shows the star back if it's a measurement that isn't beyond that end at all, or for an outburst such a limit. For a report that's dated over 24 hours after the announcement, both go by the stretched range. Both count up to 30 days late.
+- A sighting is a measurement at least 0.5 magnitudes outside the event's range, or for a fade such a limit, dated from 24 hours before the announcement. A report shows the star back if it's a measurement that isn't beyond that end at all, or for an outburst such a limit. For a report that's dated over 24 hours after the announcement, both go by the stretched range. Both count up to 30 days late.
 - An event has `returned` when two different observers' reports from the last 30 days show the star back, both dated over 5 minutes after the announcement, with no sighting between them or at either's time. It ends at the second's date, the earliest that will do. That's noticed before the fresh reports that come with them are screened.
 - An event is `lost` when its latest sighting is over 7 days old, and ends 7 days after that sighting. That's decided before new reports are taken in, and time alone brings it.
 - An ending sums up all the sightings dated up to the end, however long ago, and is never revised.
@@ -89,5 +90,5 @@
 - A case lapses if the worker's clock is set back to over 5 minutes before its surprise.
 - After a restart, uploads that were still waiting to be archived are screened again.
 - A hard link to archive.csv or rejected.txt becomes an ordinary upload if that file is moved away or replaced. One that an earlier version had already taken is removed, and none of it is archived again.
-- If archive.csv and rejected.txt are the same file, the worker exits with 1 when it comes to archive an upload. If another program has locked either, archiving waits for it, even with `--once`.
+- If archive.csv and rejected.txt are the same file, the worker exits with 1 when it comes to archive an upload.
 - An upload that was interrupted is taken back out of the archive and filed again. So only move or edit archive.csv and rejected.txt while the worker is stopped and work/filing/ is empty.

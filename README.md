@@ -53,7 +53,7 @@ The heading has to be spelled `second_code`. If another heading in observers.csv
 - **An announcement** needs two observers' measurements from the last 24 hours, within 0.5 magnitudes of each other, and at least one of them 1 magnitude outside the range.
 - **A case lapses** when two observers have since seen nothing unusual, or 24 hours after its surprise's date. One that would be refuted as soon as it opened gives no notice, so case numbers can have gaps. One that would be announced at once still is.
 - **An announcement starts an event.** While that runs, the star gets no new case in that direction. It has `returned` when two observers have seen the star back in its range, with no sighting of the event between them. It's `lost` after 7 days with no sighting.
-- **An event's range is *stretched* to take in the whole listed range,** for any surprise in the other direction, and for reports that are dated over 24 hours after the announcement. So quiet readings open no case while it runs, and after its first day they show the star back. With no event running, a jump within the listed range still opens a case.
+- **An event's range is *stretched* to take in the whole listed range,** for any surprise in the other direction, and for reports that are dated over 24 hours after the announcement. So quiet readings open no case while it runs, and after its first day quiet measurements show the star back. With no event running, a jump within the listed range still opens a case.
 - **A stop of over 7 days loses every event,** even if its sightings are waiting in the inbox. One that's still surprising is then announced again.
 - **What's over leaves the range,** whether or not it was announced, so that it doesn't hide the next one. That goes by the listed range, so **stars.csv should give a star's quiet range.** Outbursts inside the listed range still hide each other.
 - **The range doesn't follow a steady change.** A reading that's 0.5 magnitudes or more outside the listed range stays out of the recent one for 7 days. **A slow enough change is still missed,** such as a fade of 0.1 magnitudes a night, since it never gets 1 magnitude beyond where it was a week before.
@@ -68,7 +68,7 @@ The numbers are in src/policy.stet, and NOTES.md has the finer rules.
 These are proved of the *desk*, the code that makes the decisions, unless it crashes or hangs. It works in steps, such as taking in reports and *reviewing* the open cases. Most rules are proved of one step, and that the steps are joined up rightly is only tested.
 
 Cases:
-- **No surprise is missed.** A listed star's report that's new, under 12 hours old and 1 magnitude outside the range opens or joins a case. During an event in the other direction, that goes by the event's stretched range. A limit is never taken as a sign of an outburst. There are three exceptions, each for one star and direction:
+- **No surprise is missed.** A listed star's report that's new, under 12 hours old and 1 magnitude outside the range opens or joins a case, though a new one may be refuted at once, with no notice. During an event in the other direction, that goes by the event's stretched range. A limit is never taken as a sign of an outburst. There are three exceptions, each for one star and direction:
   - An event is running.
   - The report is dated up to the last event's end.
   - A version that didn't follow events made an announcement in the last 7 days.
