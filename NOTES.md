@@ -1,9 +1,5 @@
 # Notes
 
-## Open questions
-- **Should a case that's already open be stretched when an event runs in the other direction?** The ticket on quiet readings has "any surprise in the other direction" judged by a stretched range, but doesn't name open cases. They are stretched, or two quiet readings could still be announced as a fade during an outburst.
-- **Should `--once` give up on an archive that another program has locked?** Rule 19 has no exception for that, but the run waits until archive.csv and rejected.txt are unlocked. Notices still go out meanwhile.
-
 ## Rules that must always hold
 1. Nothing is announced unless two different observers made agreeing measurements within the time window, and one of those is itself surprising.
 2. "Too faint to see" is only a limit. It's never taken for a measurement.
@@ -23,7 +19,7 @@
 16. Every report is archived under the code that it was sent under.
 17. The last 7 days' readings of an outburst or fade, 0.5 magnitudes or more outside the listed range, never carry the recent range beyond it.
 18. While an event runs, a reading inside the listed range opens no case. If it's dated over 24 hours after the announcement, it never keeps the event running.
-19. A run with `--once` ends, unless uploads keep arriving.
+19. A run with `--once` ends, unless uploads keep arriving. It waits while another program has archive.csv or rejected.txt locked, and notices still go out meanwhile.
 
 ## Other rules
 ### Reports
