@@ -779,3 +779,62 @@ test "a surprise that comes with its refutation is only archived" with scenarios
     expect archived().size == 3
   })
 }
+
+test "a fade case that's open when an outburst is announced isn't confirmed by a quiet reading"
+    with scenarios {
+  with_english_network(() => {
+    list_second_codes("ANN-CCD")
+    expect run_in_january("07T21:00", [
+      "kim 02T21:00 12.5", "lee 02T21:00 12.5", "max 02T21:00 12.5", "gus 07T20:50 13.5",
+    ]) == fade_requests("ANN BOB CY", "GUS,Z CAM,2027-01-07T20:50:00Z,13.5")
+
+    expect run_in_january("07T21:10", ["ivy 07T20:00 10.4", "joe 07T20:05 10.5"])
+      == ["case 2 (Z CAM outburst): confirmed by IVY at 10.4 and JOE at 10.5"]
+    expect run_in_january("07T21:20", ["ann 07T21:18 13.6"])
+      == ["case 1 (Z CAM fade): lapsed, refuted"]
+  })
+}
+
+test "a column that's headed 2nd code gives nobody a second code" with scenarios {
+  with_english_network(() => {
+    list = samples.observer_list("ann:ann-ccd bob cy dee").replace("second_code", "2nd code")
+    write_file("net/observers.csv", list)
+    expect run_in_january("07T21:00", ["ann 07T20:50 10.4", "ann-ccd 07T20:55 10.5"])
+      == ["case 1 (Z CAM outburst): confirmed by ANN at 10.4 and ANN-CCD at 10.5"]
+  })
+}
+
+test "a surprise that only its own observer's camera bears out lapses" with scenarios {
+  with_english_network(() => {
+    list_second_codes("ANN-CCD")
+    expect run_in_january("07T21:00", ["ann 07T20:50 10.4", "ann-ccd 07T20:55 10.5"])
+      == ["BOB", "CY", "DEE"].map(code => {
+        "case 1 (Z CAM outburst): asked {code} about ANN-CCD,Z CAM,2027-01-07T20:55:00Z,10.5"
+      })
+
+    expect run_in_january("08T21:00", []) == ["case 1 (Z CAM outburst): lapsed, unconfirmed"]
+  })
+}
+
+test "a listed range that's upside down stops the worker, and the upload stays" with scenarios {
+  with_english_network(() => {
+    list_z_cam("13.8,12.5")
+    sent = lines("gus 10.4", age: 10m) + lines("hal 10.5", age: 5m)
+    upload("tonight", sent)
+    stderr = "outburst: stars.csv: Z CAM: brightest has to be the smaller magnitude\n"
+    expect run_command("net --once") == CommandResult { exit_code: 2, stderr }
+    expect outbox().is_empty() and read_file("net/inbox/tonight.csv") == sent
+  })
+}
+
+test "a damaged state stops the worker, and both it and the upload stay" with scenarios {
+  with_english_network(() => {
+    write_file("net/work/state", "junk")
+    sent = lines("gus 10.4", age: 10m) + lines("hal 10.5", age: 5m)
+    upload("tonight", sent)
+    result = run_command("net --once")
+    expect result.exit_code == 1 and result.stdout == "" and result.stderr.contains("damaged")
+    expect outbox().is_empty() and read_file("net/inbox/tonight.csv") == sent
+    expect read_file("net/work/state") == "junk"
+  })
+}
