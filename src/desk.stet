@@ -69,15 +69,17 @@ pub fn Desk.handle(
   now: Moment,
   waiting: [Report] = [],
 ) -> List<Notice> {
-  // These are exactly the notices that the reviews gave, and the endings that came between them.
-  claim Desk.review.calls is [first, second]
+  // These are exactly the notices that the steps gave.
+  claim Desk.close_cases.calls is [first, second]
     and first.result is some(earlier)
     and second.result is some(later)
     and Desk.end_lost.calls is [timing]
     and timing.result is some(by_time)
     and Desk.receive.calls is [receiving]
     and receiving.result is some(by_reports)
-    and result == earlier + by_time + by_reports + later
+    and Desk.ask_observers.calls is [asking]
+    and asking.result is some(asked)
+    and result == earlier + by_time + by_reports + oldest_case_first(later, asked)
 
   // For a star and direction, announcements and endings alternate.
   claim alternates(result, old @events, @events)
@@ -100,7 +102,7 @@ pub fn Desk.handle(
   // Whatever was saved, a listed star's cases and events are only judged by ranges that fit the
   // list.
   claim @ranges_fit(listed)
-  claim before Desk.review(judged, _, _, _) { judged.ranges_fit(listed) }
+  claim before Desk.close_cases(judged, _, _, _) { judged.ranges_fit(listed) }
   claim before Desk.end_lost(judged, _, _) { judged.ranges_fit(listed) }
 
   // From the second day on, readings inside the listed range never keep an event running.
@@ -116,25 +118,31 @@ pub fn Desk.handle(
     @last_owners = listed.owners
   }
 
-  // With nobody to ask, a review only ends cases, such as those that ran out during a stop.
-  overdue = @review(Roster.new(Map(), []), listed.owners, now)
-  @widen_ranges(listed)  // A review may start an event, which stretches its star's ranges.
+  // What's already over, such as a case that ran out during a stop, ends before any report is seen.
+  opened_before = @cases_opened
+  overdue = @close_cases(opened_before, listed, now)
+  @widen_ranges(listed)  // An announcement starts an event, which stretches its star's ranges.
   spec reviewed = @events
   lost = @end_lost(listed.owners, now)
   spec timed = @events
-  opened_before = @cases_opened
   returned = @receive(reports, arrivals_by_star(waiting, listed, now), rechecked, listed, now)
-  @drop_refuted(opened_before, listed.owners, now)
   spec received = @events
-  due = @review(listed, listed.owners, now)
+  closings = @close_cases(opened_before, listed, now)
   @widen_ranges(listed)
+  due = oldest_case_first(closings, @ask_observers(listed, now))
 
-  // The reviews only start events, and the two steps between them only end events.
+  // Closing cases only starts events, and the two steps in between only end events.
   proof keeps_alternating([], overdue, old @events, old @events, reviewed)
   proof keeps_alternating(overdue, lost, old @events, reviewed, timed)
   proof keeps_alternating(overdue + lost, returned, old @events, timed, received)
   proof keeps_alternating(overdue + lost + returned, due, old @events, received, @events)
   overdue + lost + returned + due
+}
+
+fn oldest_case_first(closings: [Notice], requests: [Notice]) -> List<Notice> {
+  claim is_permutation(result, closings + requests)
+
+  (closings + requests).sorted_by(sent => sent.about().case)
 }
 
 // The cases whose ranges are too narrow for the list, and the events that don't yet go by it.
@@ -565,124 +573,35 @@ fn Desk.is_announced(self, topic: Topic, now: Moment) -> Bool {
   @events.has(topic) or (@announced.get(topic) is some(at) and now - at < policy.quiet_for)
 }
 
-// Closes the new cases that are already refuted, with no notice, since nobody has heard of them.
-fn Desk.drop_refuted(edit self, opened_before: Int, owners: Owners, now: Moment) {
-  // A case that's due to be announced or to stay open isn't dropped, and nor is an earlier one.
+// Closes each case that's confirmed, refuted or out of time, and returns the announcements and
+// lapses. Nobody has heard of the cases that are numbered after `opened_before`.
+fn Desk.close_cases(edit self, opened_before: Int, listed: Roster, now: Moment) -> List<Notice> {
+  // Every announcement or lapse that's due is given, and every other case stays open.
   claim every topic, case in old @cases {
-    verdict = case.due(@history.get(topic.star) else [], owners, @ended.get(topic), now)
-    @cases.has(topic) != (case.number > opened_before and verdict is :lapse(:refuted))
+    verdict = (old self).verdict_on(topic, case, listed.owners, now)
+    @cases.has(topic) == (verdict is :keep_open)
+      and (carries_out(result, topic, verdict) or goes_untold(case, verdict, opened_before))
   }
 
-  claim every topic, case in @cases { identical((old @cases).get(topic), case) }
+  // No other notice is given.
+  claim every sent in result { (old self).is_due(sent, opened_before, listed.owners, now) }
+  claim every sent in result { is_after_ends(sent, @ended) }
 
-  @cases.retain((topic, case) => {
-    case.number <= opened_before
-      or case.outcome(@history[topic.star], owners, @ended.get(topic), now)
-        is not some(:lapsed(:refuted))
-  })
-}
-
-// Moves each open case on, and returns the notices to send. When allowances run short, the oldest
-// case is served first.
-fn Desk.review(edit self, listed: Roster, owners: Owners, now: Moment) -> List<Notice> {
-  // Every request is counted, and none goes past the observer's allowance for the night.
-  claim keeps_allowances(result, listed.observers, old @ledger, @ledger, now)
-
-  // An announcement's measurements were reported, are of the star that it names, and show what it
-  // says. Two observers made them. That they agree is claimed of every Confirmation.
-  claim every sent in result {
-    if sent is :announcement(announcement) {
-      is_well_founded(announcement, old @cases, old @history, owners, now)
-    }
-  }
-
-  // What's announced is itself a surprise, so it stands even if the case was opened by a slip.
-  claim every sent in result {
-    if sent is :announcement(announcement) { shows_a_surprise(announcement, old @cases) }
-  }
-
-  // Only an observer who suits the star, and hasn't already looked, is asked about it.
-  claim every sent in result {
-    if sent is :request(request) {
-      listed.stars.get(request.about.star) is some(star)
-        and cases.is_suitable(request.to, listed.observers, star, request.surprise, now)
-        and not is_needless(request, listed.observers, @history)
-    }
-  }
-
-  // A request is about an open case's surprise, which was seen in the last 24 hours.
-  claim every sent in result {
-    if sent is :request(request) {
-      now - request.surprise.at <= 24h
-        and request.surprise.star == request.about.star
-        and (old @cases).get(topic_of(request.about))?.surprise == request.surprise
-    }
-  }
-
-  // Every notice is about a case that was open. An announcement or a lapse closes it for good, so
-  // no case gets two of those, in this review or a later one.
-  claim every sent in result {
-    (old @cases).get(topic_of(sent.about()))?.number == sent.about().case
-      and (sent is :request(_) or @is_closed(sent.about().case))
-  }
-
+  // A case is closed for good, so none gets two announcements or lapses, now or later.
+  claim every sent in result { @is_closed(sent.about().case) }
   claim every number: Int {
     count_closings(result, number) <= 1 and if (old self).is_closed(number) { @is_closed(number) }
   }
 
-  // Every announcement or lapse that's due is given, and every other case stays open.
-  claim every topic, case in old @cases {
-    verdict = case.due(@history.get(topic.star) else [], owners, @ended.get(topic), now)
-    carries_out(result, topic, verdict) and @cases.has(topic) == (verdict is :keep_open)
-  }
+  claim starts_events(result, old self, @events, now) and goes_one_way(result, old @events, @events)
 
-  claim every sent in result {
-    if sent is :lapse(lapse) { (old self).is_due(lapse, owners, now) }
-  }
-
-  // A case that stays open gets all the requests that it's due.
-  claim every topic, case in old @cases {
-    if @cases.has(topic) {
-      fills_vacancies(result, topic, case, @history.get(topic.star) else [], listed, @ledger, now)
-    }
-  }
-
-  // A review opens no case, and leaves the evidence as it was for the next one.
-  claim identical(@history, old @history)
-  claim every topic, case in @cases {
-    (old @cases).get(topic) is some(was)
-      and (case.number, case.surprise, case.range) == (was.number, was.surprise, was.range)
-  }
-
-  // Each announcement starts an event, with its case's number and range. The others carry on.
-  claim every topic: Topic {
-    if announces(result, topic) {
-      is_started(@events.get(topic), (old @cases).get(topic), now)
-    } else {
-      identical(@events.get(topic), (old @events).get(topic))
-    }
-  }
-
-  claim goes_one_way(result, old @events, @events)
-  claim every sent in result { is_after_ends(sent, @ended) }
-  claim identical(@announced, old @announced) and identical(@ended, old @ended)
+  // No case is opened, and the evidence is left as it was.
+  claim every topic, case in @cases { identical((old @cases).get(topic), case) }
+  claim identical(self, Desk { ..old self, cases: @cases, events: @events })
 
   var notices = List<Notice>(), closed = Set<Topic>()
-  for topic, edit case in @cases {
-    // The cases share one ledger, so the allowance holds across all of them together.
-    invariant keeps_allowances(notices, listed.observers, old @ledger, @ledger, now)
-    invariant every key, open in old @cases {
-      not _rest.has(key) or identical(@cases.get(key), open)
-    }
-
-    invariant every key: Topic {
-      if announces(notices, key) {
-        is_started(@events.get(key), (old @cases).get(key), now)
-      } else {
-        identical(@events.get(key), (old @events).get(key))
-      }
-    }
-
+  for topic, case in @cases {
+    invariant starts_events(notices, old self, @events, now)
     invariant every key: Topic {
       Int(@events.has(key)) == Int((old @events).has(key)) + count_announcements(notices, key)
         and count_endings(notices, key) == 0
@@ -691,78 +610,36 @@ fn Desk.review(edit self, listed: Roster, owners: Owners, now: Moment) -> List<N
     invariant every key, event in @events {
       topic_of(event.about) == key
         and event.last_end == @ended.get(key)
-        and (closed.has(key) or not (old @cases).has(key))
+        and (closed.has(key) or not @cases.has(key))
     }
 
     invariant every key in closed { not _rest.has(key) }
-    invariant every key, open in old @cases {
-      count_closings(notices, open.number) == Int(closed.has(key))
+    invariant every key, open in @cases {
+      count_closings(notices, open.number) <= Int(closed.has(key))
     }
 
     invariant every number: Int { count_closings(notices, number) <= 1 }
-    invariant every sent in notices {
-      (old @cases).get(topic_of(sent.about()))?.number == sent.about().case
-        and (sent is :request(_) or closed.has(topic_of(sent.about())))
-    }
-
-    invariant every key, open in old @cases {
-      verdict = open.due(@history.get(key.star) else [], owners, @ended.get(key), now)
+    invariant every sent in notices { closed.has(topic_of(sent.about())) }
+    invariant every sent in notices { (old self).is_due(sent, opened_before, listed.owners, now) }
+    invariant every key, open in @cases {
+      verdict = (old self).verdict_on(key, open, listed.owners, now)
       _rest.has(key)
-        or (carries_out(notices, key, verdict) and closed.has(key) == (verdict is not :keep_open))
+        or (closed.has(key) == (verdict is not :keep_open)
+          and (carries_out(notices, key, verdict) or goes_untold(open, verdict, opened_before)))
     }
 
-    invariant every key, open in old @cases {
-      if not _rest.has(key) and not closed.has(key) {
-        fills_vacancies(notices, key, open, @history.get(key.star) else [], listed, @ledger, now)
-      }
-    }
-
-    about = Subject { case: case.number, star: topic.star, kind: topic.direction }
-    reports = @history[topic.star]
-    match case.outcome(reports, owners, @ended.get(topic), now) {
-      some(:confirmed(measurements)) => {
+    last_end = @ended.get(topic)
+    outcome = case.outcome(@history[topic.star], listed.owners, last_end, now) else continue
+    closed.add(topic)
+    about = subject_of(topic, case)
+    match outcome {
+      :confirmed(measurements) => {
         announcement = Announcement { about, measurements }
-        @events[topic] = Event.new(announcement, case.range, @ended.get(topic), now)
+        @events[topic] = Event.new(announcement, case.range, last_end, now)
         notices.push(:announcement(announcement))
-        closed.add(topic)
       }
-      some(:lapsed(reason)) => {
-        notices.push(:lapse(Lapse { about, reason }))
-        closed.add(topic)
-      }
-      none => {
-        spec earlier = @ledger
-        requests = due_requests(edit case, edit @ledger, about, reports, listed, now)
-
-        // This case is now served, and the earlier ones still are.
-        prove every key, open in old @cases {
-          if key == topic or (not _rest.has(key) and not closed.has(key)) {
-            fills_vacancies(
-              notices + requests,
-              key,
-              open,
-              @history.get(key.star) else [],
-              listed,
-              @ledger,
-              now,
-            )
-          }
-        } by {
-          stays_filled(
-            notices,
-            requests,
-            key,
-            open,
-            @history.get(key.star) else [],
-            listed,
-            earlier,
-            @ledger,
-            now,
-          )
-        }
-
-        notices.append(requests)
-      }
+      :lapsed(:refuted) if case.number > opened_before => {}
+      :lapsed(reason) => notices.push(:lapse(Lapse { about, reason }))
     }
   }
 
@@ -770,13 +647,97 @@ fn Desk.review(edit self, listed: Roster, owners: Owners, now: Moment) -> List<N
   notices
 }
 
+fn subject_of(topic: Topic, case: Case) -> Subject {
+  Subject { case: case.number, star: topic.star, kind: topic.direction }
+}
+
+// Returns the requests that the open cases are due. When allowances run short, the oldest case is
+// served first.
+fn Desk.ask_observers(edit self, listed: Roster, now: Moment) -> List<Notice> {
+  proved require every _, case in @cases { now - case.surprise.at <= 24h }
+
+  // Every request is counted, and none goes past the observer's allowance for the night.
+  claim keeps_allowances(result, listed.observers, old @ledger, @ledger, now)
+
+  // Only an observer who suits the star, and hasn't already looked, is asked about it.
+  claim every sent in result { sent is :request(request) and @may_ask(request, listed, now) }
+
+  // A request is about an open case's surprise, which was seen in the last 24 hours.
+  claim every sent in result {
+    sent is :request(request)
+      and (old @cases).get(topic_of(request.about)) is some(case)
+      and (request.about.case, request.surprise) == (case.number, case.surprise)
+      and request.surprise.star == request.about.star
+      and now - request.surprise.at <= 24h
+  }
+
+  claim every sent in result { is_after_ends(sent, @ended) }
+
+  // Each case gets all the requests that it's due.
+  claim every topic, case in old @cases {
+    fills_vacancies(result, topic, case, @history.get(topic.star) else [], listed, @ledger, now)
+  }
+
+  // Nothing changes but the record of who has been asked.
+  claim identical(self, Desk { ..old self, cases: @cases, ledger: @ledger })
+  claim every topic: Topic {
+    (was, case) = ((old @cases).get(topic), @cases.get(topic))
+    (case?.number, case?.surprise, case?.range) == (was?.number, was?.surprise, was?.range)
+  }
+
+  var notices = List<Notice>()
+  for topic, edit case in @cases {
+    // The cases share one ledger, so the allowance holds across all of them together.
+    invariant keeps_allowances(notices, listed.observers, old @ledger, @ledger, now)
+    invariant every key, open in old @cases {
+      not _rest.has(key) or identical(@cases.get(key), open)
+    }
+
+    invariant every key, open in old @cases {
+      _rest.has(key)
+        or fills_vacancies(notices, key, open, @history.get(key.star) else [], listed, @ledger, now)
+    }
+
+    spec earlier = @ledger
+    about = subject_of(topic, case)
+    requests = due_requests(edit case, edit @ledger, about, @history[topic.star], listed, now)
+
+    // This case is now served, and the earlier ones still are.
+    prove every key, open in old @cases {
+      if key == topic or not _rest.has(key) {
+        fills_vacancies(
+          notices + requests,
+          key,
+          open,
+          @history.get(key.star) else [],
+          listed,
+          @ledger,
+          now,
+        )
+      }
+    } by {
+      stays_filled(
+        notices,
+        requests,
+        key,
+        open,
+        @history.get(key.star) else [],
+        listed,
+        earlier,
+        @ledger,
+        now,
+      )
+    }
+
+    notices.append(requests)
+  }
+
+  notices
+}
+
 // Whether a request that a crash held up may still go out. The ledger has already counted it.
 pub fn Desk.may_still_send(self, request: Request, listed: Roster, now: Moment) -> Bool {
-  claim if result {
-    listed.stars.get(request.about.star) is some(star)
-      and cases.is_suitable(request.to, listed.observers, star, request.surprise, now)
-      and not is_needless(request, listed.observers, @history)
-  }
+  claim if result { @may_ask(request, listed, now) }
 
   star = listed.stars.get(request.about.star) else return false
   observer = listed.observers.first_where(entry => entry.code == request.to) else return false

@@ -403,13 +403,7 @@ test "the rules hold over any run of nights" (steps: List<Step>) {
     hours = now.seconds() / 3600
     opened_before = desk.cases_opened
     for sent in desk.handle(arrived, listed, now) {
-      about = match sent {
-        :request(request) => request.about
-        :announcement(announcement) => announcement.about
-        :lapse(lapse) => lapse.about
-        :ending(ending) => ending.about
-      }
-
+      about = sent.about()
       if sent is :ending(ending) {
         expect running.swap_remove(about.kind) == about.case and ending.peak is :measured(_)
         ended[about.kind] = ending.ended
@@ -445,7 +439,7 @@ test "the rules hold over any run of nights" (steps: List<Step>) {
   }
 
   // No case is left open for good.
-  _ = desk.review(listed, listed.owners, now + 25h)
+  _ = desk.close_cases(desk.cases_opened, listed, now + 25h)
   expect desk.cases.is_empty()
 
   // Nor is an event.

@@ -163,11 +163,22 @@ spec fn Desk.keeps_no_quiet_event(self, listed: Roster, now: Moment) -> Bool {
 
 spec fn topic_of(about: Subject) -> Topic { Topic { star: about.star, direction: about.kind } }
 
-spec fn is_started(event: Event?, case: Case?, now: Moment) -> Bool {
-  event is some(started)
-    and case is some(announced)
-    and (started.about.case, started.range) == (announced.number, announced.range)
-    and started.announced_at == now
+// Each announcement starts an event, with its case's number and range. The others carry on.
+spec fn starts_events(
+  notices: [Notice],
+  before: Desk,
+  after: Map<Topic, Event>,
+  now: Moment,
+) -> Bool {
+  every topic: Topic {
+    if announces(notices, topic) {
+      after.get(topic) is some(event)
+        and before.cases.get(topic) is some(case)
+        and (event.about.case, event.range, event.announced_at) == (case.number, case.range, now)
+    } else {
+      identical(after.get(topic), before.events.get(topic))
+    }
+  }
 }
 
 spec fn count_closings(notices: [Notice], number: Int) -> Int {
@@ -188,11 +199,46 @@ spec fn carries_out(notices: [Notice], topic: Topic, verdict: cases.Verdict) -> 
   }
 }
 
-spec fn Desk.is_due(self, lapse: Lapse, owners: Owners, now: Moment) -> Bool {
-  topic = topic_of(lapse.about)
+// What has to become of the case, by the reports that the desk has.
+spec fn Desk.verdict_on(
+  self,
+  topic: Topic,
+  case: Case,
+  owners: Owners,
+  now: Moment,
+) -> cases.Verdict {
+  case.due(@history.get(topic.star) else [], owners, @ended.get(topic), now)
+}
+
+// A case that's refuted as soon as it opens gets no lapse, since nobody has heard of it.
+spec fn goes_untold(case: Case, verdict: cases.Verdict, opened_before: Int) -> Bool {
+  case.number > opened_before and verdict is :lapse(:refuted)
+}
+
+// Whether the notice is an announcement or a lapse that one of the open cases has earned.
+spec fn Desk.is_due(self, sent: Notice, opened_before: Int, owners: Owners, now: Moment) -> Bool {
+  topic = topic_of(sent.about())
   case = @cases.get(topic) else return false
-  case.due(@history.get(topic.star) else [], owners, @ended.get(topic), now) is :lapse(reason)
-    and reason == lapse.reason
+  verdict = @verdict_on(topic, case, owners, now)
+  case.number == sent.about().case and match sent {
+    :announcement(announcement) => {
+      is_well_founded(announcement, @cases, @history, owners, now)
+        and shows_a_surprise(announcement, @cases)
+    }
+    :lapse(lapse) => {
+      verdict is :lapse(reason)
+        and reason == lapse.reason
+        and not goes_untold(case, verdict, opened_before)
+    }
+    :request(_) | :ending(_) => false
+  }
+}
+
+// Whether the request is to an observer who suits the star, and hasn't already looked.
+spec fn Desk.may_ask(self, request: Request, listed: Roster, now: Moment) -> Bool {
+  listed.stars.get(request.about.star) is some(star)
+    and cases.is_suitable(request.to, listed.observers, star, request.surprise, now)
+    and not is_needless(request, listed.observers, @history)
 }
 
 // Whether enough observers are asked, or else all those who could be and have any allowance left.

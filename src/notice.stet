@@ -26,7 +26,7 @@ pub data Ending {
   peak: Reading,
 }
 
-pub spec fn Notice.about(self) -> Subject {
+pub fn Notice.about(self) -> Subject {
   match self {
     :request(request) => request.about
     :announcement(announcement) => announcement.about
