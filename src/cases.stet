@@ -48,6 +48,11 @@ pub fn Case.widen(edit self, listed: Range) { @range = @range.widened(listed) }
 
 pub fn Case.stretch(edit self, listed: Range) { @range = @range.stretched(listed) }
 
+pub spec fn Case.is_same_but_for_range(self, other: Case) -> Bool {
+  (@number, @direction, @surprise) == (other.number, other.direction, other.surprise)
+    and @requests == other.requests
+}
+
 pub fn Case.note_reply(edit self, code: ObserverCode, owners: Owners) {
   for edit request in @requests {
     if not owners.differ(request.observer, code) { request.is_answered = true }

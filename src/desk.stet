@@ -60,7 +60,9 @@ pub fn is_worth_screening(report: Report, listed: Roster, now: Moment) -> Bool {
   policy.is_recent(report.at, now) and listed.stars.has(report.star)
 }
 
-// Takes in any reports that have arrived, and returns the notices that are now due. Those that are
+pub data Response { notices: List<Notice>, needs_saving: Bool }
+
+// Takes in any reports that have arrived, and gives the notices that are now due. Those that are
 // `waiting` will arrive later, but already count toward ranges and returns.
 pub fn Desk.handle(
   edit self,
@@ -68,7 +70,7 @@ pub fn Desk.handle(
   listed: Roster,
   now: Moment,
   waiting: [Report] = [],
-) -> List<Notice> {
+) -> Response {
   // These are exactly the notices that the steps gave.
   claim Desk.close_cases.calls is [first, second]
     and first.result is some(earlier)
@@ -79,25 +81,29 @@ pub fn Desk.handle(
     and receiving.result is some(by_reports)
     and Desk.ask_observers.calls is [asking]
     and asking.result is some(asked)
-    and result == earlier + by_time + by_reports + oldest_case_first(later, asked)
+    and result.notices == earlier + by_time + by_reports + oldest_case_first(later, asked)
+
+  // No report, notice or wider range is lost in a restart.
+  claim result.needs_saving
+    or (reports.is_empty() and result.notices.is_empty() and (old self).ranges_fit(listed))
 
   // For a star and direction, announcements and endings alternate.
-  claim alternates(result, old @events, @events)
+  claim alternates(result.notices, old @events, @events)
 
   // Nobody confirms their own surprise, or is asked to look when they already have.
-  claim every sent in result { not is_self_confirmed(sent, listed.observers) }
-  claim every sent in result {
+  claim every sent in result.notices { not is_self_confirmed(sent, listed.observers) }
+  claim every sent in result.notices {
     if sent is :request(request) { not is_needless(request, listed.observers, @history) }
   }
 
   // Nobody is told that a case is refuted unless it was already open.
-  claim every sent in result {
+  claim every sent in result.notices {
     if sent is :lapse(Lapse { about, reason: :refuted }) { about.case <= old @cases_opened }
   }
 
   // No end is forgotten, and no request or announcement rests on a report that's dated up to one.
   claim every topic, at in old @ended { @ended.get(topic) is some(latest) and latest >= at }
-  claim every sent in result { is_after_ends(sent, old @ended) }
+  claim every sent in result.notices { is_after_ends(sent, old @ended) }
 
   // Whatever was saved, a listed star's cases and events are only judged by ranges that fit the
   // list.
@@ -108,27 +114,17 @@ pub fn Desk.handle(
   // From the second day on, readings inside the listed range never keep an event running.
   claim before Desk.receive(judged, _, _, _, _, _) { judged.keeps_no_quiet_event(listed, now) }
 
-  // The list is only read at startup, so only the first call finds anything that's outdated.
-  var rechecked = @outdated(listed)
-  @widen_ranges(listed)
-
-  // Reports that were one observer's may now be two observers', and make a return.
-  if listed.owners != @last_owners {
-    rechecked = Set.of(@events.keys())
-    @last_owners = listed.owners
-  }
+  edits = @follow_lists(listed)
 
   // What's already over, such as a case that ran out during a stop, ends before any report is seen.
   opened_before = @cases_opened
   overdue = @close_cases(opened_before, listed, now)
-  @widen_ranges(listed)  // An announcement starts an event, which stretches its star's ranges.
   spec reviewed = @events
   lost = @end_lost(listed.owners, now)
   spec timed = @events
-  returned = @receive(reports, arrivals_by_star(waiting, listed, now), rechecked, listed, now)
+  returned = @receive(reports, arrivals_by_star(waiting, listed, now), edits.rechecked, listed, now)
   spec received = @events
   closings = @close_cases(opened_before, listed, now)
-  @widen_ranges(listed)
   due = oldest_case_first(closings, @ask_observers(listed, now))
 
   // Closing cases only starts events, and the two steps in between only end events.
@@ -136,7 +132,10 @@ pub fn Desk.handle(
   proof keeps_alternating(overdue, lost, old @events, reviewed, timed)
   proof keeps_alternating(overdue + lost, returned, old @events, timed, received)
   proof keeps_alternating(overdue + lost + returned, due, old @events, received, @events)
-  overdue + lost + returned + due
+
+  notices = overdue + lost + returned + due
+  needs_saving = not reports.is_empty() or not notices.is_empty() or edits.has_changed_ranges
+  Response { notices, needs_saving }
 }
 
 fn oldest_case_first(closings: [Notice], requests: [Notice]) -> List<Notice> {
@@ -145,80 +144,104 @@ fn oldest_case_first(closings: [Notice], requests: [Notice]) -> List<Notice> {
   (closings + requests).sorted_by(sent => sent.about().case)
 }
 
-// The cases whose ranges are too narrow for the list, and the events that don't yet go by it.
-pub fn Desk.outdated(self, listed: Roster) -> Set<Topic> {
-  claim every topic: Topic { result.has(topic) == @is_outdated(topic, listed) }
-
-  var found = Set<Topic>()
-  for topic, case in @cases {
-    invariant every key: Topic {
-      found.has(key)
-        == (not _rest.has(key)
-          and @cases.get(key) is some(open)
-          and not fits_list(open.range, key.star, listed))
-    }
-
-    if is_too_narrow(case.range, topic.star, listed) { found.add(topic) }
-  }
-
-  for topic, event in @events {
-    invariant every key: Topic {
-      found.has(key) == (not _rest.has(key) and @is_outdated(key, listed))
-    }
-
-    is_relisted = listed.stars.get(topic.star) is some(star) and event.listed != star.usual
-    if is_relisted or is_too_narrow(event.range, topic.star, listed) { found.add(topic) }
-  }
-
-  found
+// What the desk found when it compared itself with the lists.
+data Edits {
+  has_changed_ranges: Bool,
+  rechecked: Set<Topic>,  // The events that may now have returned, by the reports already held.
 }
 
-fn is_too_narrow(kept: Range, name: StarName, listed: Roster) -> Bool {
-  claim result != fits_list(kept, name, listed)
-
-  listed.stars.get(name) is some(star) and kept.widened(star.usual) != kept
-}
-
-fn Desk.widen_ranges(edit self, listed: Roster) {
+// Brings the desk into step with both lists. They're only read at startup, so only a run's first
+// call finds any edits.
+fn Desk.follow_lists(edit self, listed: Roster) -> Edits {
   claim @ranges_fit(listed)
-
-  // No case or event is dropped, and no other range changes.
+  claim result.has_changed_ranges != (old self).ranges_fit(listed)
   claim every topic: Topic {
-    was = (old self).kept_range(topic)
-    @kept_range(topic)
-      == if @cases.has(topic) and @has_event(topic.star) {
-        stretched_by_list(was, topic.star, listed)
-      } else {
-        widened_by_list(was, topic.star, listed)
-      }
+    result.rechecked.has(topic)
+      == ((old @events).get(topic) is some(event)
+        and (listed.owners != old @last_owners or not event_fits_list(event, topic.star, listed)))
   }
 
+  // No case or event is dropped, and no range grows more than it has to.
+  claim every topic: Topic {
+    @cases.get(topic)?.range == (old self).fitted_range(topic, listed)
+      and @events.get(topic)?.range
+        == widened_by_list((old @events).get(topic)?.range, topic.star, listed)
+  }
+
+  var rechecked = @fit_events(listed)
+  has_changed_ranges = @fit_cases(listed) or not rechecked.is_empty()
+
+  // Reports that were one observer's may now be two observers', and make a return.
+  if listed.owners != @last_owners {
+    rechecked = Set.of(@events.keys())
+    @last_owners = listed.owners
+  }
+
+  Edits { has_changed_ranges, rechecked }
+}
+
+// Has each event go by its star's listed range, and returns those that didn't already.
+fn Desk.fit_events(edit self, listed: Roster) -> Set<Topic> {
+  claim every topic, event in @events { event_fits_list(event, topic.star, listed) }
+  claim every topic: Topic {
+    was = (old @events).get(topic)
+    @events.get(topic)?.range == widened_by_list(was?.range, topic.star, listed)
+      and result.has(topic)
+        == (was is some(event) and not event_fits_list(event, topic.star, listed))
+  }
+
+  var changed = Set<Topic>()
+  for topic, edit event in @events {
+    invariant every key: Topic {
+      was = (old @events).get(key)
+      if _rest.has(key) {
+        identical(@events.get(key), was) and not changed.has(key)
+      } else {
+        @events.get(key)?.range == widened_by_list(was?.range, key.star, listed)
+          and changed.has(key)
+            == (was is some(saved) and not event_fits_list(saved, key.star, listed))
+      }
+    }
+
+    star = listed.stars.get(topic.star) else continue
+    if event.follow_list(star.usual) { changed.add(topic) }
+  }
+
+  changed
+}
+
+// Widens each case's range, or stretches it if its star has an event running. Returns whether that
+// changed any.
+fn Desk.fit_cases(edit self, listed: Roster) -> Bool {
+  claim @cases_fit(listed) and result != (old self).cases_fit(listed)
+  claim every topic: Topic {
+    @cases.get(topic)?.range == (old self).fitted_range(topic, listed)
+  }
+
+  claim differ_only_in_range(old @cases, @cases)
+
+  var has_changed = false
   for topic, edit case in @cases {
     invariant every key: Topic {
-      was = (old @cases).get(key)?.range
       @cases.get(key)?.range
         == if _rest.has(key) {
-          was
-        } else if @has_event(key.star) {
-          stretched_by_list(was, key.star, listed)
+          (old @cases).get(key)?.range
         } else {
-          widened_by_list(was, key.star, listed)
+          (old self).fitted_range(key, listed)
         }
     }
 
-    usual = listed.stars.get(topic.star)?.usual else continue
-    if @events.has(topic.opposite()) { case.stretch(usual) } else { case.widen(usual) }
-  }
-
-  for topic, edit event in @events {
-    invariant every key: Topic {
-      was = (old @events).get(key)?.range
-      @events.get(key)?.range
-        == if _rest.has(key) { was } else { widened_by_list(was, key.star, listed) }
+    invariant has_changed == any key, was in old @cases {
+      not _rest.has(key) and was.range != (old self).fitted_range(key, listed)
     }
 
-    if listed.stars.get(topic.star) is some(star) { event.follow_list(star.usual) }
+    star = listed.stars.get(topic.star) else continue
+    was = case.range
+    if @events.has(topic.opposite()) { case.stretch(star.usual) } else { case.widen(star.usual) }
+    if case.range != was { has_changed = true }
   }
+
+  has_changed
 }
 
 fn Desk.end_lost(edit self, owners: Owners, now: Moment) -> List<Notice> {
@@ -576,6 +599,8 @@ fn Desk.is_announced(self, topic: Topic, now: Moment) -> Bool {
 // Closes each case that's confirmed, refuted or out of time, and returns the announcements and
 // lapses. Nobody has heard of the cases that are numbered after `opened_before`.
 fn Desk.close_cases(edit self, opened_before: Int, listed: Roster, now: Moment) -> List<Notice> {
+  proved require @ranges_fit(listed)
+
   // Every announcement or lapse that's due is given, and every other case stays open.
   claim every topic, case in old @cases {
     verdict = (old self).verdict_on(topic, case, listed.owners, now)
@@ -583,7 +608,8 @@ fn Desk.close_cases(edit self, opened_before: Int, listed: Roster, now: Moment) 
       and (carries_out(result, topic, verdict) or goes_untold(case, verdict, opened_before))
   }
 
-  // No other notice is given.
+  // No other notice is given. An announcement rests on two observers' measurements, one of which is
+  // itself a surprise.
   claim every sent in result { (old self).is_due(sent, opened_before, listed.owners, now) }
   claim every sent in result { is_after_ends(sent, @ended) }
 
@@ -595,8 +621,14 @@ fn Desk.close_cases(edit self, opened_before: Int, listed: Roster, now: Moment) 
 
   claim starts_events(result, old self, @events, now) and goes_one_way(result, old @events, @events)
 
-  // No case is opened, and the evidence is left as it was.
-  claim every topic, case in @cases { identical((old @cases).get(topic), case) }
+  // No case is opened, and the others only change if a new event stretches their ranges.
+  claim @ranges_fit(listed) and differ_only_in_range(old @cases, @cases)
+  claim every topic, case in @cases {
+    was = (old @cases).get(topic)?.range
+    case.range
+      == if @has_event(topic.star) { stretched_by_list(was, topic.star, listed) } else { was }
+  }
+
   claim identical(self, Desk { ..old self, cases: @cases, events: @events })
 
   var notices = List<Notice>(), closed = Set<Topic>()
@@ -610,6 +642,7 @@ fn Desk.close_cases(edit self, opened_before: Int, listed: Roster, now: Moment) 
     invariant every key, event in @events {
       topic_of(event.about) == key
         and event.last_end == @ended.get(key)
+        and event_fits_list(event, key.star, listed)
         and (closed.has(key) or not @cases.has(key))
     }
 
@@ -635,7 +668,8 @@ fn Desk.close_cases(edit self, opened_before: Int, listed: Roster, now: Moment) 
     match outcome {
       :confirmed(measurements) => {
         announcement = Announcement { about, measurements }
-        @events[topic] = Event.new(announcement, case.range, last_end, now)
+        usual = listed.stars.get(topic.star)?.usual
+        @events[topic] = Event.new(announcement, case.range, usual, last_end, now)
         notices.push(:announcement(announcement))
       }
       :lapsed(:refuted) if case.number > opened_before => {}
@@ -644,6 +678,7 @@ fn Desk.close_cases(edit self, opened_before: Int, listed: Roster, now: Moment) 
   }
 
   @cases.retain((topic, _) => not closed.has(topic))
+  _ = @fit_cases(listed)  // A new event stretches its star's case in the other direction.
   notices
 }
 

@@ -9,7 +9,7 @@ data Bench {
 
 // Passes the reports to the desk, and returns its notices without their headings.
 fn Bench.submit(edit self, reports: [Report]) -> Text {
-  summaries = @desk.handle(reports, @listed, @now).map(sent => sent.summary())
+  summaries = @desk.handle(reports, @listed, @now).notices.map(sent => sent.summary())
   summaries.map(summary => summary.cut_text("): ").1 else summary[..]).join("; ")
 }
 
@@ -20,6 +20,10 @@ fn Bench.hear(edit self, list: Str, age: Duration = 0s) -> Text {
 fn Bench.wait(edit self, time: Duration) -> Text {
   @now += time
   @submit([])
+}
+
+fn Bench.needs_saving(edit self, reports: [Report]) -> Bool {
+  @desk.handle(reports, @listed, @now).needs_saving
 }
 
 const first_requests = "asked BOB; asked CY; asked DEE"
@@ -257,6 +261,18 @@ test "a widened case goes on asking, and its own surprise can count against it" 
   expect bench.wait(45m) == "asked EVE" and bench.hear("bob 13") == "lapsed, refuted"
 }
 
+test "the desk needs saving after a report, a notice or a wider range, and not after a mere check" {
+  var bench = bright_bench()
+  expect bench.hear(each("ann 13", "ann 13, bob 13")) != "" and not bench.needs_saving([])
+  expect bench.needs_saving(sightings("fay 10", tonight - 48h))
+
+  bench.listed.stars["Z CAM"].usual.brightest = 12
+  expect bench.needs_saving([]) and not bench.needs_saving([])
+
+  bench.now += 169h
+  expect bench.needs_saving([]) and not bench.needs_saving([])
+}
+
 test "a widened event is lost if only quiet reports kept it running" {
   var bench = bright_bench()
   expect bench.hear("ann 13, bob 13").starts_with("confirmed")
@@ -402,7 +418,7 @@ test "the rules hold over any run of nights" (steps: List<Step>) {
 
     hours = now.seconds() / 3600
     opened_before = desk.cases_opened
-    for sent in desk.handle(arrived, listed, now) {
+    for sent in desk.handle(arrived, listed, now).notices {
       about = sent.about()
       if sent is :ending(ending) {
         expect running.swap_remove(about.kind) == about.case and ending.peak is :measured(_)
@@ -443,7 +459,7 @@ test "the rules hold over any run of nights" (steps: List<Step>) {
   expect desk.cases.is_empty()
 
   // Nor is an event.
-  expect desk.handle([], listed, now + 169h).size == running.size and desk.events.is_empty()
+  expect desk.handle([], listed, now + 169h).notices.size == running.size and desk.events.is_empty()
 }
 
 type TenthsPerNight = Int where 2 <= it <= 20

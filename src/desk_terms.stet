@@ -39,10 +39,6 @@ spec fn Desk.range_of(
   @with_reports(star, waiting, known => range.recent_range(known, listed.owners, usual, now))
 }
 
-spec fn Desk.kept_range(self, topic: Topic) -> Range? {
-  @cases.get(topic)?.range else @events.get(topic)?.range
-}
-
 spec fn widened_by_list(range: Range?, name: StarName, listed: Roster) -> Range? {
   star = listed.stars.get(name) else return range
   (try range).widened(star.usual)
@@ -63,14 +59,9 @@ spec fn event_fits_list(event: Event, name: StarName, listed: Roster) -> Bool {
   event.range.fits(star.usual) and event.listed == star.usual
 }
 
-spec fn Desk.is_outdated(self, topic: Topic, listed: Roster) -> Bool {
-  (@cases.get(topic) is some(case) and not fits_list(case.range, topic.star, listed))
-    or (@events.get(topic) is some(event) and not event_fits_list(event, topic.star, listed))
-}
-
 // While an event runs, a case in the other direction has to take in all of the listed range.
-spec fn Desk.ranges_fit(self, listed: Roster) -> Bool {
-  cases_fit = every topic, case in @cases {
+spec fn Desk.cases_fit(self, listed: Roster) -> Bool {
+  every topic, case in @cases {
     if listed.stars.get(topic.star) is some(star) {
       if @has_event(topic.star) {
         case.range.takes_in(star.usual)
@@ -79,8 +70,28 @@ spec fn Desk.ranges_fit(self, listed: Roster) -> Bool {
       }
     }
   }
+}
 
-  cases_fit and every topic, event in @events { event_fits_list(event, topic.star, listed) }
+spec fn Desk.ranges_fit(self, listed: Roster) -> Bool {
+  @cases_fit(listed)
+    and every topic, event in @events { event_fits_list(event, topic.star, listed) }
+}
+
+// The narrowest range that would make the topic's case fit, or none if it has no case.
+spec fn Desk.fitted_range(self, topic: Topic, listed: Roster) -> Range? {
+  range = @cases.get(topic)?.range
+  if @has_event(topic.star) {
+    stretched_by_list(range, topic.star, listed)
+  } else {
+    widened_by_list(range, topic.star, listed)
+  }
+}
+
+// Whether each case is one of the earlier ones, with nothing changed but its range.
+spec fn differ_only_in_range(before: Map<Topic, Case>, after: Map<Topic, Case>) -> Bool {
+  every topic, case in after {
+    before.get(topic) is some(was) and case.is_same_but_for_range(was)
+  }
 }
 
 spec fn Desk.has_cases_for(

@@ -26,6 +26,7 @@ pub Event is Bytes
 pub fn Event.new(
   announcement: Announcement,
   range: Range,
+  listed: Range?,
   last_end: Moment?,
   now: Moment,
 ) -> Event {
@@ -33,12 +34,15 @@ pub fn Event.new(
   proved require evidence.comes_after(announcement.measurements.second.at, last_end)
 
   Announcement { about, measurements } = announcement
-  Event { about, range, announced_at: now, last_end, kept: Summary.new(about.kind, measurements) }
+  kept = Summary.new(about.kind, measurements)
+  Event { about, range, announced_at: now, last_end, kept, listed }
 }
 
-pub fn Event.follow_list(edit self, listed: Range) {
-  @range = @range.widened(listed)
-  @listed = listed
+// Goes by that listed range from now on, and returns whether that changed anything.
+pub fn Event.follow_list(edit self, listed: Range) -> Bool {
+  was = (@range, @listed)
+  (@range, @listed) = (@range.widened(listed), listed)
+  (@range, @listed) != was
 }
 
 pub fn Event.stretched_range(self) -> Range { @range.stretched(@listed else @range) }

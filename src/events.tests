@@ -15,7 +15,7 @@ fn announced(kind: Direction, last_end: Moment? = none) -> Event {
   measurements = evidence.find_confirmation(pair, known_codes, range, kind, last_end, tonight)
     else panic("they agree")
   about = Subject { case: 1, star: "Z CAM", kind }
-  Event.new(Announcement { about, measurements }, range, last_end, tonight)
+  Event.new(Announcement { about, measurements }, range, none, last_end, tonight)
 }
 
 fn minutes(at: Moment) -> Int { (at - tonight).seconds() / 60 }
@@ -88,7 +88,7 @@ test "sightings that have been forgotten still count, even if the clock is then 
 // The star is listed at 10 to 15, and the event's range is 12 to 13.5.
 fn stretched_ending(kind: Direction, list: Str) -> Text {
   var event = announced(kind)
-  event.follow_list(Range { brightest: 10, faintest: 15 })
+  expect event.follow_list(Range { brightest: 10, faintest: 15 })
   (reports, now) = (timeline(list), tonight + 240h)
   described(event.returned(reports, known_codes, now) else event.lost(reports, known_codes, now))
 }

@@ -358,7 +358,7 @@ fn notices_when_overtaken(edit real: Desk, first: Str, second: Str) -> Text {
 
   // A review by the clock can come between the two.
   given = [batches[0], Batch {}, batches[1]].flat_map(batch => {
-    real.handle(batch.reports, network(""), Clock.now(), batch.waiting)
+    real.handle(batch.reports, network(""), Clock.now(), batch.waiting).notices
   })
 
   given.map(sent => copy (sent.summary().cut_text("): ").1 else "")).join("; ")
@@ -367,7 +367,11 @@ fn notices_when_overtaken(edit real: Desk, first: Str, second: Str) -> Text {
 test "all of a held upload counts toward a return, both its sightings and what shows the star back" {
   var real = Desk.new()
   announced_at = Clock.now() - 72h
-  expect real.handle(sightings("ann 10, bob 10", announced_at), network(""), announced_at).size == 1
+  expect real.handle(
+    sightings("ann 10, bob 10", announced_at),
+    network(""),
+    announced_at,
+  ).notices.size == 1
 
   (first, second, expected) = each(
     (lines("cy 13", 48h) + lines("cy 10", 2h), lines("dee 13", 1h), ""),

@@ -441,7 +441,7 @@ fn compare(seed: u32) -> List<Text> {
     }
 
     due = overdue + model.receive(upload) + model.review()
-    expect real.handle(upload, model.listed, model.now).map(described) == due
+    expect real.handle(upload, model.listed, model.now).notices.map(described) == due
     given.append(due)
   }
 
@@ -490,7 +490,7 @@ fn compare_seasons(seed: u32) -> List<Ending> {
     })
 
     real = bytes.try_decode<Desk>(bytes.encode(real)) else panic("a desk reads back")
-    given = real.handle(upload, model.listed, model.now)
+    given = real.handle(upload, model.listed, model.now).notices
     expect given.map(described) == overdue + model.receive(upload) + model.review()
     endings.append(given.filter_map(sent => if sent is :ending(ending) { ending } else { none }))
   }
@@ -530,7 +530,7 @@ test "a list that's edited between runs brings exactly the notices that are due"
       sighting(pick(edit rng, people), model.now, "{tenths / 10}.{tenths % 10}")
     })
 
-    given = real.handle(upload, model.listed, model.now)
+    given = real.handle(upload, model.listed, model.now).notices
     expect given.map(described) == overdue + model.receive(upload) + model.review()
     model.note_pairs(given)
   }
@@ -557,7 +557,7 @@ test "second codes that change hands bring exactly the notices that are due" (se
       sighting(code, model.now, "{tenths / 10}.{tenths % 10}")
     })
 
-    expect real.handle(upload, model.listed, model.now).map(described)
+    expect real.handle(upload, model.listed, model.now).notices.map(described)
       == overdue + model.receive(upload) + model.review()
   }
 }

@@ -11,7 +11,7 @@ fn layout() -> Folders { Folders { top: "net" } }
 fn run(list: Str, now: Moment = tonight, listed: Roster = network("ann bob cy")) {
   layout().prepare()
   var state = recover(layout(), listed, now)
-  state.commit(layout(), state.desk.handle(sightings(list, tonight), listed, now))
+  state.commit(layout(), state.desk.handle(sightings(list, tonight), listed, now).notices)
 }
 
 // Empties the outbox, as a mailer would.
@@ -151,7 +151,7 @@ test "a state from before events keeps its cases, reports, requests and quiet da
   for (later, list) in [(2m, ""), (1h, "bob 14.5"), (167h, "ann 8"), (168h, "ann 5"), (200h, "")] {
     now = tonight + later
     var state = recover(layout(), listed, now)
-    state.commit(layout(), state.desk.handle(sightings(list, now), listed, now))
+    state.commit(layout(), state.desk.handle(sightings(list, now), listed, now).notices)
   }
 
   expect collect().map(text => json.decode<Notice>(text).summary()) == [
@@ -215,10 +215,12 @@ test "a case that a quiet reading opened during an event isn't confirmed by anot
   restore(state_with_quiet_case)
   (listed, now) = (network("ann bob cy"), tonight + 121h)
   var state = recover(layout(), listed, now)
-  expect state.desk.handle(sightings("hal 13.4", now), listed, now).map(sent => sent.summary()) == [
-    "case 1 (Z CAM outburst): returned, after a peak of 10",
-    "case 2 (Z CAM fade): lapsed, refuted",
-  ]
+  expect state.desk.handle(sightings("hal 13.4", now), listed, now).notices
+      .map(sent => sent.summary())
+    == [
+      "case 1 (Z CAM outburst): returned, after a peak of 10",
+      "case 2 (Z CAM fade): lapsed, refuted",
+    ]
 }
 
 test "a damaged state is left alone" {

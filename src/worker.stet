@@ -5,7 +5,7 @@ import queue
 import system
 import tasks
 import ./archive
-import ./desk { Desk }
+import ./desk { Desk, Response }
 import ./folders { Folders }
 import ./intake { Batch, Intake }
 import ./roster { Roster }
@@ -84,15 +84,16 @@ fn screen(edit state: State, layout: Folders, listed: Roster, batch: Batch) {
 
   // The notices that are committed are the desk's, and none of the desk's is left out.
   claim before State.commit(_, _, committed) {
-    any Desk.handle(_, _, _, _, _) returned given { given == committed }
+    any Desk.handle(_, _, _, _, _) returned given { given.notices == committed }
   }
 
-  claim after Desk.handle(_, _, _, _, _) returned given { given.is_empty() or State.commit called }
+  claim after Desk.handle(_, _, _, _, _) returned given {
+    (given.notices.is_empty() and not given.needs_saving) or State.commit called
+  }
 
-  now = Clock.now()
-  outdated = state.desk.outdated(listed)
-  notices = state.desk.handle(batch.reports, listed, now, batch.waiting)
-  if batch.reports.is_empty() and notices.is_empty() and outdated.is_empty() { return }
+  Response { notices, needs_saving } =
+    state.desk.handle(batch.reports, listed, Clock.now(), batch.waiting)
+  if not needs_saving { return }
 
   // A signal mustn't leave an announcement waiting for the next run.
   tasks.uncanceled(forever, () => state.commit(layout, notices))
