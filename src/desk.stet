@@ -125,9 +125,15 @@ pub fn Desk.handle(
   returned = @receive(reports, arrivals_by_star(waiting, listed, now), edits.rechecked, listed, now)
   spec received = @events
   closings = @close_cases(opened_before, listed, now)
-  due = oldest_case_first(closings, @ask_observers(listed, now))
+  requests = @ask_observers(listed, now)
+  due = oldest_case_first(closings, requests)
 
   // Closing cases only starts events, and the two steps in between only end events.
+  prove every topic: Topic {
+    count_announcements(requests, topic) == 0 and count_endings(requests, topic) == 0
+  }
+
+  prove goes_one_way(due, received, @events)
   proof keeps_alternating([], overdue, old @events, old @events, reviewed)
   proof keeps_alternating(overdue, lost, old @events, reviewed, timed)
   proof keeps_alternating(overdue + lost, returned, old @events, timed, received)
@@ -140,6 +146,10 @@ pub fn Desk.handle(
 
 fn oldest_case_first(closings: [Notice], requests: [Notice]) -> List<Notice> {
   claim is_permutation(result, closings + requests)
+  claim every topic: Topic {
+    count_announcements(result, topic) == count_announcements(closings + requests, topic)
+      and count_endings(result, topic) == count_endings(closings + requests, topic)
+  }
 
   (closings + requests).sorted_by(sent => sent.about().case)
 }
