@@ -24,10 +24,12 @@ fn subject_of(topic: Topic, case: Case) -> Subject {
   Subject { case: case.number, star: topic.star, kind: topic.direction }
 }
 
+type ReportsByStar = Map<StarName, List<Report>>
+
 pub type Desk {
-  history: Map<StarName, List<Report>> = Map(),  // Each star's recent reports, without repeats.
-  cases: Map<Topic, Case> = Map(),               // The open ones, oldest first.
-  announced: Map<Topic, Moment> = Map(),         // Only from before events were followed.
+  history: ReportsByStar = Map(),         // Each star's recent reports, without repeats.
+  cases: Map<Topic, Case> = Map(),        // The open ones, oldest first.
+  announced: Map<Topic, Moment> = Map(),  // Only from before events were followed.
   ledger: Ledger = Ledger.new(),
   cases_opened: Int = 0,
   events: Map<Topic, Event> = Map(),  // The running ones, oldest first.
@@ -93,7 +95,7 @@ pub fn Desk.handle(
   // Nobody confirms their own surprise, or is asked to look when they already have.
   claim every sent in result.notices { not is_self_confirmed(sent, listed.observers) }
   claim every sent in result.notices {
-    if sent is :request(request) { not is_needless(request, listed.observers, @history) }
+    if sent is :request(request) { not @is_needless(request, listed.observers) }
   }
 
   // Nobody is told that a case is refuted unless it was already open.

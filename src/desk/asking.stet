@@ -25,7 +25,7 @@ fn Desk.ask_observers(edit self, listed: Roster, now: Moment) -> List<Notice> {
 
   // Each case gets all the requests that it's due.
   claim every topic, case in old @cases {
-    fills_vacancies(result, topic, case, @history.get(topic.star) else [], listed, @ledger, now)
+    fills_vacancies(result, topic, case, @reports_of(topic.star), listed, @ledger, now)
   }
 
   // Nothing changes but the record of who has been asked.
@@ -45,7 +45,7 @@ fn Desk.ask_observers(edit self, listed: Roster, now: Moment) -> List<Notice> {
 
     invariant every key, open in old @cases {
       _rest.has(key)
-        or fills_vacancies(notices, key, open, @history.get(key.star) else [], listed, @ledger, now)
+        or fills_vacancies(notices, key, open, @reports_of(key.star), listed, @ledger, now)
     }
 
     spec earlier = @ledger
@@ -55,15 +55,7 @@ fn Desk.ask_observers(edit self, listed: Roster, now: Moment) -> List<Notice> {
     // This case is now served, and the earlier ones still are.
     prove every key, open in old @cases {
       if key == topic or not _rest.has(key) {
-        fills_vacancies(
-          notices + requests,
-          key,
-          open,
-          @history.get(key.star) else [],
-          listed,
-          @ledger,
-          now,
-        )
+        fills_vacancies(notices + requests, key, open, @reports_of(key.star), listed, @ledger, now)
       }
     } by {
       stays_filled(
@@ -71,7 +63,7 @@ fn Desk.ask_observers(edit self, listed: Roster, now: Moment) -> List<Notice> {
         requests,
         key,
         open,
-        @history.get(key.star) else [],
+        @reports_of(key.star),
         listed,
         earlier,
         @ledger,

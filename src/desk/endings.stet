@@ -4,7 +4,7 @@ part of desk
 fn Desk.end_lost(edit self, owners: Owners, now: Moment) -> List<Notice> {
   claim only_ends_events(result, old self, self)
   claim every topic, event in old @events {
-    @events.has(topic) != event.is_lost(@history.get(topic.star) else [], now)
+    @events.has(topic) != event.is_lost(@reports_of(topic.star), now)
   }
 
   claim every topic, event in @events { identical((old @events).get(topic), event) }
@@ -16,7 +16,7 @@ fn Desk.end_lost(edit self, owners: Owners, now: Moment) -> List<Notice> {
     }
 
     invariant every key, running in @events {
-      _rest.has(key) or endings.has(key) == running.is_lost(@history.get(key.star) else [], now)
+      _rest.has(key) or endings.has(key) == running.is_lost(@reports_of(key.star), now)
     }
 
     if event.lost(@history[topic.star], owners, now) is some(ending) { endings[topic] = ending }
@@ -28,8 +28,8 @@ fn Desk.end_lost(edit self, owners: Owners, now: Moment) -> List<Notice> {
 // An event can only have returned if its star has new reports, or an edit to a list affects it.
 fn Desk.end_returned(
   edit self,
-  arrivals: Map<StarName, List<Report>>,
-  waiting: Map<StarName, List<Report>>,
+  arrivals: ReportsByStar,
+  waiting: ReportsByStar,
   rechecked: Set<Topic>,
   owners: Owners,
   now: Moment,
@@ -38,7 +38,7 @@ fn Desk.end_returned(
   claim every topic, event in old @events {
     if arrivals.has(topic.star) or rechecked.has(topic) {
       date = if @events.has(topic) { none } else { @ended.get(topic) }
-      event.is_first_return(date, @reports_of(topic.star, waiting), owners, now)
+      event.is_first_return(date, @all_reports_of(topic.star, waiting), owners, now)
     } else {
       @events.has(topic)
     }
@@ -58,7 +58,7 @@ fn Desk.end_returned(
         or not (arrivals.has(key.star) or rechecked.has(key))
         or running.is_first_return(
           endings.get(key)?.ended,
-          @reports_of(key.star, waiting),
+          @all_reports_of(key.star, waiting),
           owners,
           now,
         )

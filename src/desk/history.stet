@@ -5,7 +5,7 @@ pub fn is_worth_screening(report: Report, listed: Roster, now: Moment) -> Bool {
   policy.is_recent(report.at, now) and listed.stars.has(report.star)
 }
 
-fn arrivals_by_star(reports: [Report], listed: Roster, now: Moment) -> Map<StarName, List<Report>> {
+fn arrivals_by_star(reports: [Report], listed: Roster, now: Moment) -> ReportsByStar {
   claim every star, arrived in result {
     every report in arrived { report.star == star and reports.has(report) }
   }
@@ -21,7 +21,7 @@ fn arrivals_by_star(reports: [Report], listed: Roster, now: Moment) -> Map<StarN
 fn Desk.with_reports<T: Owned>(
   self,
   star: StarName,
-  waiting: Map<StarName, List<Report>>,
+  waiting: ReportsByStar,
   judge: fn([Report]) -> T,
 ) -> T {
   if waiting.get(star) is some(more) { judge(@history[star] + more) } else { judge(@history[star]) }
@@ -46,11 +46,7 @@ fn Desk.forget_old(edit self, now: Moment) {
 }
 
 // Adds reports to their stars' histories, and returns the ones that are both new and fresh.
-fn Desk.remember_all(
-  edit self,
-  arrivals: Map<StarName, List<Report>>,
-  now: Moment,
-) -> List<Report> {
+fn Desk.remember_all(edit self, arrivals: ReportsByStar, now: Moment) -> List<Report> {
   proved require every star, arrived in arrivals {
     every report in arrived { report.star == star }
   }

@@ -7,7 +7,7 @@ part of desk
 fn Desk.receive(
   edit self,
   reports: [Report],
-  waiting: Map<StarName, List<Report>>,
+  waiting: ReportsByStar,
   rechecked: Set<Topic>,
   listed: Roster,
   now: Moment,
@@ -74,7 +74,7 @@ fn Desk.receive(
 fn Desk.screen_all(
   edit self,
   fresh: [Report],
-  waiting: Map<StarName, List<Report>>,
+  waiting: ReportsByStar,
   listed: Roster,
   now: Moment,
 ) {

@@ -19,18 +19,18 @@ spec fn repeats_no_case(before: Desk, after: Desk, now: Moment) -> Bool {
   stay_open and stay_closed and stay_quiet
 }
 
-spec fn holds(history: Map<StarName, List<Report>>, report: Report) -> Bool {
+spec fn holds(history: ReportsByStar, report: Report) -> Bool {
   history.get(report.star) is some(known) and known.has(report)
 }
 
-spec fn is_news(report: Report, history: Map<StarName, List<Report>>, now: Moment) -> Bool {
+spec fn is_news(report: Report, history: ReportsByStar, now: Moment) -> Bool {
   -5m <= now - report.at <= 12h and not holds(history, report)
 }
 
 spec fn Desk.range_of(
   self,
   star: StarName,
-  waiting: Map<StarName, List<Report>>,
+  waiting: ReportsByStar,
   listed: Roster,
   now: Moment,
 ) -> Range? {
@@ -97,7 +97,7 @@ spec fn differ_only_in_range(before: Map<Topic, Case>, after: Map<Topic, Case>) 
 spec fn Desk.has_cases_for(
   self,
   report: Report,
-  waiting: Map<StarName, List<Report>>,
+  waiting: ReportsByStar,
   listed: Roster,
   now: Moment,
 ) -> Bool {
@@ -165,7 +165,7 @@ spec fn Desk.takes_no_quiet_surprise(self, before: Map<Topic, Case>, listed: Ros
 // An event's own summary only has its announced pair, and what was over 30 days old.
 spec fn Desk.keeps_no_quiet_event(self, listed: Roster, now: Moment) -> Bool {
   every topic, event in @events {
-    now - event.kept.last_seen <= 168h or any report in @history.get(topic.star) else [] {
+    now - event.kept.last_seen <= 168h or any report in @reports_of(topic.star) {
       now - report.at <= 168h
         and not (report.at - event.announced_at > 24h and is_quiet(report, listed))
     }
@@ -218,7 +218,7 @@ spec fn Desk.verdict_on(
   owners: Owners,
   now: Moment,
 ) -> cases.Verdict {
-  case.due(@history.get(topic.star) else [], owners, @ended.get(topic), now)
+  case.due(@reports_of(topic.star), owners, @ended.get(topic), now)
 }
 
 // A case that's refuted as soon as it opens gets no lapse, since nobody has heard of it.
@@ -233,8 +233,7 @@ spec fn Desk.is_due(self, sent: Notice, opened_before: Int, owners: Owners, now:
   verdict = @verdict_on(topic, case, owners, now)
   case.number == sent.about().case and match sent {
     :announcement(announcement) => {
-      is_well_founded(announcement, @cases, @history, owners, now)
-        and shows_a_surprise(announcement, @cases)
+      @is_well_founded(announcement, case, owners, now) and shows_a_surprise(announcement, case)
     }
     :lapse(lapse) => {
       verdict is :lapse(reason)
@@ -249,7 +248,7 @@ spec fn Desk.is_due(self, sent: Notice, opened_before: Int, owners: Owners, now:
 spec fn Desk.may_ask(self, request: Request, listed: Roster, now: Moment) -> Bool {
   listed.stars.get(request.about.star) is some(star)
     and cases.is_suitable(request.to, listed.observers, star, request.surprise, now)
-    and not is_needless(request, listed.observers, @history)
+    and not @is_needless(request, listed.observers)
 }
 
 // Whether enough observers are asked, or else all those who could be and have any allowance left.
@@ -280,24 +279,6 @@ spec fn asks(notices: [Notice], topic: Topic, to: ObserverCode) -> Bool {
   }
 }
 
-spec fn is_well_founded(
-  announcement: Announcement,
-  open: Map<Topic, Case>,
-  history: Map<StarName, List<Report>>,
-  owners: Owners,
-  now: Moment,
-) -> Bool {
-  Announcement { about, measurements } = announcement
-  case = open.get(topic_of(about)) else return false
-  known = history.get(about.star) else return false
-  are_by_two = owners.differ(measurements.first.observer, measurements.second.observer)
-  are_by_two and every used in [measurements.first, measurements.second] {
-    known.has(used)
-      and used.star == about.star
-      and evidence.is_evidence(used, case.range, about.kind, now)
-  }
-}
-
 // This goes by the list's own columns, so that a slip in Owners breaks a proof.
 spec fn is_self_confirmed(sent: Notice, observers: [Observer]) -> Bool {
   :announcement(Announcement { measurements, .. }) = sent else return false
@@ -306,25 +287,6 @@ spec fn is_self_confirmed(sent: Notice, observers: [Observer]) -> Bool {
     (observer.code == one and observer.second_code == other)
       or (observer.code == other and observer.second_code == one)
   }
-}
-
-// Whether the request is to somebody who has reported on the star since its surprise.
-spec fn is_needless(
-  request: Request,
-  observers: [Observer],
-  history: Map<StarName, List<Report>>,
-) -> Bool {
-  any observer in observers {
-    observer.code == request.to
-      and cases.has_looked(observer, history.get(request.about.star) else [], request.surprise)
-  }
-}
-
-spec fn shows_a_surprise(announcement: Announcement, open: Map<Topic, Case>) -> Bool {
-  Announcement { about, measurements } = announcement
-  case = open.get(topic_of(about)) else return false
-  case.range.is_surprise(about.kind, measurements.first.reading)
-    or case.range.is_surprise(about.kind, measurements.second.reading)
 }
 
 spec fn count_requests(notices: [Notice], to: ObserverCode) -> Int {
@@ -365,11 +327,6 @@ proof fn stays_filled(
       or fills_vacancies(more, topic, case, reports, listed, after, now) {
     fills_vacancies(notices + more, topic, case, reports, listed, after, now)
   }
-}
-
-spec fn Desk.reports_of(self, star: StarName, waiting: Map<StarName, List<Report>>) -> [Report] {
-  known = @history.get(star) else []
-  if waiting.get(star) is some(more) { known + more } else { known }
 }
 
 // Each notice ends an event that was running, and each event that stops running gets one.
@@ -453,4 +410,40 @@ proof fn keeps_alternating(
   require alternates(notices, before, between) and goes_one_way(more, between, after)
 
   claim alternates(notices + more, before, after)
+}
+
+spec fn Desk.reports_of(self, star: StarName) -> [Report] { @history.get(star) else [] }
+
+spec fn Desk.all_reports_of(self, star: StarName, waiting: ReportsByStar) -> [Report] {
+  if waiting.get(star) is some(more) { @reports_of(star) + more } else { @reports_of(star) }
+}
+
+// Whether the request is to somebody who has reported on the star since its surprise.
+spec fn Desk.is_needless(self, request: Request, observers: [Observer]) -> Bool {
+  any observer in observers {
+    observer.code == request.to
+      and cases.has_looked(observer, @reports_of(request.about.star), request.surprise)
+  }
+}
+
+spec fn Desk.is_well_founded(
+  self,
+  announcement: Announcement,
+  case: Case,
+  owners: Owners,
+  now: Moment,
+) -> Bool {
+  Announcement { about, measurements } = announcement
+  are_by_two = owners.differ(measurements.first.observer, measurements.second.observer)
+  are_by_two and every used in [measurements.first, measurements.second] {
+    @reports_of(about.star).has(used)
+      and used.star == about.star
+      and evidence.is_evidence(used, case.range, about.kind, now)
+  }
+}
+
+spec fn shows_a_surprise(announcement: Announcement, case: Case) -> Bool {
+  Announcement { about, measurements } = announcement
+  case.range.is_surprise(about.kind, measurements.first.reading)
+    or case.range.is_surprise(about.kind, measurements.second.reading)
 }
