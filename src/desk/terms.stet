@@ -1,59 +1,43 @@
-// The terms that the desk's claims are stated in. None of this runs.
+// The terms that the desk's claims are stated in, grouped by the step that they describe. None of
+// this runs, and it has its own copies of the policy's numbers, so that a slip there breaks a
+// proof.
 part of desk
+
+// ---- Shared by all the steps.
+
+spec fn topic_of(about: Subject) -> Topic { Topic { star: about.star, direction: about.kind } }
+
+spec fn holds(history: ReportsByStar, report: Report) -> Bool {
+  history.get(report.star) is some(known) and known.has(report)
+}
+
+// The star's reports that the desk has taken in.
+spec fn Desk.reports_of(self, star: StarName) -> [Report] { @history.get(star) else [] }
+
+// Those, and the ones that are still waiting to be screened.
+spec fn Desk.all_reports_of(self, star: StarName, waiting: ReportsByStar) -> [Report] {
+  if waiting.get(star) is some(more) { @reports_of(star) + more } else { @reports_of(star) }
+}
+
+// Whether the star has an event running, in either direction.
+spec fn Desk.has_event(self, star: StarName) -> Bool {
+  @events.has(Topic { star, direction: :outburst }) or @events.has(Topic { star, direction: :fade })
+}
 
 // Whether the case with this number has been opened, and has ended.
 spec fn Desk.is_closed(self, number: Int) -> Bool {
   number <= @cases_opened and every _, case in @cases { case.number != number }
 }
 
-spec fn repeats_no_case(before: Desk, after: Desk, now: Moment) -> Bool {
-  // More reports of a surprise don't open a second case, and a case that has ended never reopens.
-  stay_open = every topic, case in before.cases { after.cases.get(topic)?.number == case.number }
-  stay_closed = every number: Int { not before.is_closed(number) or after.is_closed(number) }
+// ---- Ranges and the list of stars (lists.stet). Any range fits a star that isn't listed.
 
-  // For 7 days after an announcement from before events, there's no new case in its direction.
-  stay_quiet = every topic, at in before.announced {
-    now - at >= 168h or after.cases.has(topic) == before.cases.has(topic)
-  }
-
-  stay_open and stay_closed and stay_quiet
-}
-
-spec fn holds(history: ReportsByStar, report: Report) -> Bool {
-  history.get(report.star) is some(known) and known.has(report)
-}
-
-spec fn is_news(report: Report, history: ReportsByStar, now: Moment) -> Bool {
-  -5m <= now - report.at <= 12h and not holds(history, report)
-}
-
-spec fn Desk.range_of(
-  self,
-  star: StarName,
-  waiting: ReportsByStar,
-  listed: Roster,
-  now: Moment,
-) -> Range? {
-  usual = (try listed.stars.get(star)).usual
-  if not @history.has(star) { return none }
-  @with_reports(star, waiting, known => range.recent_range(known, listed.owners, usual, now))
-}
-
-spec fn widened_by_list(range: Range?, name: StarName, listed: Roster) -> Range? {
-  star = listed.stars.get(name) else return range
-  (try range).widened(star.usual)
-}
-
-spec fn stretched_by_list(range: Range?, name: StarName, listed: Roster) -> Range? {
-  star = listed.stars.get(name) else return range
-  (try range).stretched(star.usual)
-}
-
+// Whether the range lies inside the star's listed one, or takes in all of it.
 spec fn fits_list(range: Range, name: StarName, listed: Roster) -> Bool {
   star = listed.stars.get(name) else return true
   range.fits(star.usual)
 }
 
+// An event also has to know the listed range, to stretch its own.
 spec fn event_fits_list(event: Event, name: StarName, listed: Roster) -> Bool {
   star = listed.stars.get(name) else return true
   event.range.fits(star.usual) and event.listed == star.usual
@@ -72,9 +56,20 @@ spec fn Desk.cases_fit(self, listed: Roster) -> Bool {
   }
 }
 
+// Whether every case and event is in step with the list.
 spec fn Desk.ranges_fit(self, listed: Roster) -> Bool {
   @cases_fit(listed)
     and every topic, event in @events { event_fits_list(event, topic.star, listed) }
+}
+
+spec fn widened_by_list(range: Range?, name: StarName, listed: Roster) -> Range? {
+  star = listed.stars.get(name) else return range
+  (try range).widened(star.usual)
+}
+
+spec fn stretched_by_list(range: Range?, name: StarName, listed: Roster) -> Range? {
+  star = listed.stars.get(name) else return range
+  (try range).stretched(star.usual)
 }
 
 // The narrowest range that would make the topic's case fit, or none if it has no case.
@@ -94,17 +89,29 @@ spec fn differ_only_in_range(before: Map<Topic, Case>, after: Map<Topic, Case>) 
   }
 }
 
-spec fn Desk.has_cases_for(
+// ---- Screening reports (screening.stet).
+
+// Whether the report is fresh, and isn't a repeat.
+spec fn is_news(report: Report, history: ReportsByStar, now: Moment) -> Bool {
+  -5m <= now - report.at <= 12h and not holds(history, report)
+}
+
+// The star's recent range, or none if it isn't listed or has never been reported.
+spec fn Desk.range_of(
   self,
-  report: Report,
+  star: StarName,
   waiting: ReportsByStar,
   listed: Roster,
   now: Moment,
-) -> Bool {
-  recent = @range_of(report.star, waiting, listed, now) else return false
-  @covers(report, :outburst, recent, listed, now) and @covers(report, :fade, recent, listed, now)
+) -> Range? {
+  usual = (try listed.stars.get(star)).usual
+  if not @history.has(star) { return none }
+  @with_reports(star, waiting, known => range.recent_range(known, listed.owners, usual, now))
 }
 
+// Whether the desk has dealt with the report in that direction. Either it's no surprise, or it
+// belongs to an event that has been announced, or a case is open on a surprise that ranks at least
+// as high. During an event in the other direction, that event's stretched range replaces `recent`.
 spec fn Desk.covers(
   self,
   report: Report,
@@ -124,6 +131,31 @@ spec fn Desk.covers(
     or (@announced.get(topic) is some(at) and now - at < 168h)
 }
 
+// Whether the desk covers the report in both directions, by its star's recent range.
+spec fn Desk.has_cases_for(
+  self,
+  report: Report,
+  waiting: ReportsByStar,
+  listed: Roster,
+  now: Moment,
+) -> Bool {
+  recent = @range_of(report.star, waiting, listed, now) else return false
+  @covers(report, :outburst, recent, listed, now) and @covers(report, :fade, recent, listed, now)
+}
+
+spec fn repeats_no_case(before: Desk, after: Desk, now: Moment) -> Bool {
+  // More reports of a surprise don't open a second case, and a case that has ended never reopens.
+  stay_open = every topic, case in before.cases { after.cases.get(topic)?.number == case.number }
+  stay_closed = every number: Int { not before.is_closed(number) or after.is_closed(number) }
+
+  // For 7 days after an announcement from before events, there's no new case in its direction.
+  stay_quiet = every topic, at in before.announced {
+    now - at >= 168h or after.cases.has(topic) == before.cases.has(topic)
+  }
+
+  stay_open and stay_closed and stay_quiet
+}
+
 // A case keeps its surprise and its range, unless it takes a surprise that outranks its own.
 spec fn only_trades_up(before: Map<Topic, Case>, after: Map<Topic, Case>, listed: Roster) -> Bool {
   every topic, was in before {
@@ -133,6 +165,7 @@ spec fn only_trades_up(before: Map<Topic, Case>, after: Map<Topic, Case>, listed
   }
 }
 
+// Whether each case has kept its surprise, or has taken one from the last 12 hours.
 spec fn new_surprises_are_fresh(
   before: Map<Topic, Case>,
   after: Map<Topic, Case>,
@@ -144,16 +177,14 @@ spec fn new_surprises_are_fresh(
   }
 }
 
+// Whether the reading is inside its star's listed range.
 spec fn is_quiet(report: Report, listed: Roster) -> Bool {
   star = listed.stars.get(report.star) else return false
   report.reading is :measured(seen) | :fainter_than(seen)
     and star.usual.brightest <= seen <= star.usual.faintest
 }
 
-spec fn Desk.has_event(self, star: StarName) -> Bool {
-  @events.has(Topic { star, direction: :outburst }) or @events.has(Topic { star, direction: :fade })
-}
-
+// While a star has an event running, no quiet reading becomes a case's surprise.
 spec fn Desk.takes_no_quiet_surprise(self, before: Map<Topic, Case>, listed: Roster) -> Bool {
   every topic, case in @cases {
     if @has_event(topic.star) and is_quiet(case.surprise, listed) {
@@ -162,53 +193,7 @@ spec fn Desk.takes_no_quiet_surprise(self, before: Map<Topic, Case>, listed: Ros
   }
 }
 
-// An event's own summary only has its announced pair, and what was over 30 days old.
-spec fn Desk.keeps_no_quiet_event(self, listed: Roster, now: Moment) -> Bool {
-  every topic, event in @events {
-    now - event.kept.last_seen <= 168h or any report in @reports_of(topic.star) {
-      now - report.at <= 168h
-        and not (report.at - event.announced_at > 24h and is_quiet(report, listed))
-    }
-  }
-}
-
-spec fn topic_of(about: Subject) -> Topic { Topic { star: about.star, direction: about.kind } }
-
-// Each announcement starts an event, with its case's number and range. The others carry on.
-spec fn starts_events(
-  notices: [Notice],
-  before: Desk,
-  after: Map<Topic, Event>,
-  now: Moment,
-) -> Bool {
-  every topic: Topic {
-    if announces(notices, topic) {
-      after.get(topic) is some(event)
-        and before.cases.get(topic) is some(case)
-        and (event.about.case, event.range, event.announced_at) == (case.number, case.range, now)
-    } else {
-      identical(after.get(topic), before.events.get(topic))
-    }
-  }
-}
-
-spec fn count_closings(notices: [Notice], number: Int) -> Int {
-  notices.count(sent => sent is :announcement(_) | :lapse(_) and sent.about().case == number)
-}
-
-spec fn announces(notices: [Notice], topic: Topic) -> Bool {
-  any sent in notices { sent is :announcement(_) and topic_of(sent.about()) == topic }
-}
-
-spec fn carries_out(notices: [Notice], topic: Topic, verdict: cases.Verdict) -> Bool {
-  match verdict {
-    :announce => announces(notices, topic)
-    :lapse(reason) => any sent in notices {
-      sent is :lapse(lapse) and topic_of(lapse.about) == topic and lapse.reason == reason
-    }
-    :keep_open => true
-  }
-}
+// ---- Announcements and lapses (closing.stet).
 
 // What has to become of the case, by the reports that the desk has.
 spec fn Desk.verdict_on(
@@ -224,6 +209,21 @@ spec fn Desk.verdict_on(
 // A case that's refuted as soon as it opens gets no lapse, since nobody has heard of it.
 spec fn goes_untold(case: Case, verdict: cases.Verdict, opened_before: Int) -> Bool {
   case.number > opened_before and verdict is :lapse(:refuted)
+}
+
+// Whether the notices include the announcement or the lapse that the verdict calls for.
+spec fn carries_out(notices: [Notice], topic: Topic, verdict: cases.Verdict) -> Bool {
+  match verdict {
+    :announce => announces(notices, topic)
+    :lapse(reason) => any sent in notices {
+      sent is :lapse(lapse) and topic_of(lapse.about) == topic and lapse.reason == reason
+    }
+    :keep_open => true
+  }
+}
+
+spec fn announces(notices: [Notice], topic: Topic) -> Bool {
+  any sent in notices { sent is :announcement(_) and topic_of(sent.about()) == topic }
 }
 
 // Whether the notice is an announcement or a lapse that one of the open cases has earned.
@@ -244,11 +244,100 @@ spec fn Desk.is_due(self, sent: Notice, opened_before: Int, owners: Owners, now:
   }
 }
 
+// Whether two observers reported the measurements, which are of the star that's named and show
+// what's announced. That they agree is claimed of every Confirmation.
+spec fn Desk.is_well_founded(
+  self,
+  announcement: Announcement,
+  case: Case,
+  owners: Owners,
+  now: Moment,
+) -> Bool {
+  Announcement { about, measurements } = announcement
+  are_by_two = owners.differ(measurements.first.observer, measurements.second.observer)
+  are_by_two and every used in [measurements.first, measurements.second] {
+    @reports_of(about.star).has(used)
+      and used.star == about.star
+      and evidence.is_evidence(used, case.range, about.kind, now)
+  }
+}
+
+// What's announced is itself a surprise, so it stands even if the case was opened by a slip.
+spec fn shows_a_surprise(announcement: Announcement, case: Case) -> Bool {
+  Announcement { about, measurements } = announcement
+  case.range.is_surprise(about.kind, measurements.first.reading)
+    or case.range.is_surprise(about.kind, measurements.second.reading)
+}
+
+// Whether it's an announcement that rests on one observer alone. This goes by the list's own
+// columns, so that a slip in Owners breaks a proof.
+spec fn is_self_confirmed(sent: Notice, observers: [Observer]) -> Bool {
+  :announcement(Announcement { measurements, .. }) = sent else return false
+  (one, other) = (measurements.first.observer, measurements.second.observer)
+  one == other or any observer in observers {
+    (observer.code == one and observer.second_code == other)
+      or (observer.code == other and observer.second_code == one)
+  }
+}
+
+// How many announcements and lapses the case with this number is given.
+spec fn count_closings(notices: [Notice], number: Int) -> Int {
+  notices.count(sent => sent is :announcement(_) | :lapse(_) and sent.about().case == number)
+}
+
+// Each announcement starts an event, with its case's number and range. The others carry on.
+spec fn starts_events(
+  notices: [Notice],
+  before: Desk,
+  after: Map<Topic, Event>,
+  now: Moment,
+) -> Bool {
+  every topic: Topic {
+    if announces(notices, topic) {
+      after.get(topic) is some(event)
+        and before.cases.get(topic) is some(case)
+        and (event.about.case, event.range, event.announced_at) == (case.number, case.range, now)
+    } else {
+      identical(after.get(topic), before.events.get(topic))
+    }
+  }
+}
+
+// ---- Requests (asking.stet).
+
 // Whether the request is to an observer who suits the star, and hasn't already looked.
 spec fn Desk.may_ask(self, request: Request, listed: Roster, now: Moment) -> Bool {
   listed.stars.get(request.about.star) is some(star)
     and cases.is_suitable(request.to, listed.observers, star, request.surprise, now)
     and not @is_needless(request, listed.observers)
+}
+
+// Whether the request is to somebody who has reported on the star since its surprise.
+spec fn Desk.is_needless(self, request: Request, observers: [Observer]) -> Bool {
+  any observer in observers {
+    observer.code == request.to
+      and cases.has_looked(observer, @reports_of(request.about.star), request.surprise)
+  }
+}
+
+// Whether the ledger counts just these requests, and none takes anybody past their allowance.
+spec fn keeps_allowances(
+  notices: [Notice],
+  observers: [Observer],
+  before: Ledger,
+  after: Ledger,
+  now: Moment,
+) -> Bool {
+  every observer in observers {
+    count = count_requests(notices, observer.code)
+    after.used(observer, now) == before.used(observer, now) + count
+      and (count == 0 or after.used(observer, now) <= observer.allowance)
+  }
+}
+
+// How many requests go to the observer, about any case.
+spec fn count_requests(notices: [Notice], to: ObserverCode) -> Int {
+  notices.count(sent => sent is :request(request) and request.to == to)
 }
 
 // Whether enough observers are asked, or else all those who could be and have any allowance left.
@@ -269,6 +358,7 @@ spec fn fills_vacancies(
   }
 }
 
+// How many requests are about the topic, to anybody.
 spec fn count_asked(notices: [Notice], topic: Topic) -> Int {
   notices.count(sent => sent is :request(request) and topic_of(request.about) == topic)
 }
@@ -276,34 +366,6 @@ spec fn count_asked(notices: [Notice], topic: Topic) -> Int {
 spec fn asks(notices: [Notice], topic: Topic, to: ObserverCode) -> Bool {
   any sent in notices {
     sent is :request(request) and topic_of(request.about) == topic and request.to == to
-  }
-}
-
-// This goes by the list's own columns, so that a slip in Owners breaks a proof.
-spec fn is_self_confirmed(sent: Notice, observers: [Observer]) -> Bool {
-  :announcement(Announcement { measurements, .. }) = sent else return false
-  (one, other) = (measurements.first.observer, measurements.second.observer)
-  one == other or any observer in observers {
-    (observer.code == one and observer.second_code == other)
-      or (observer.code == other and observer.second_code == one)
-  }
-}
-
-spec fn count_requests(notices: [Notice], to: ObserverCode) -> Int {
-  notices.count(sent => sent is :request(request) and request.to == to)
-}
-
-spec fn keeps_allowances(
-  notices: [Notice],
-  observers: [Observer],
-  before: Ledger,
-  after: Ledger,
-  now: Moment,
-) -> Bool {
-  every observer in observers {
-    count = count_requests(notices, observer.code)
-    after.used(observer, now) == before.used(observer, now) + count
-      and (count == 0 or after.used(observer, now) <= observer.allowance)
   }
 }
 
@@ -329,6 +391,8 @@ proof fn stays_filled(
   }
 }
 
+// ---- The ends of events (endings.stet).
+
 // Each notice ends an event that was running, and each event that stops running gets one.
 spec fn only_ends_events(notices: [Notice], before: Desk, after: Desk) -> Bool {
   are_endings = every sent in notices {
@@ -348,6 +412,7 @@ spec fn only_ends_events(notices: [Notice], before: Desk, after: Desk) -> Bool {
     and goes_one_way(notices, before.events, after.events)
 }
 
+// Whether each event was already running, with the same ranges.
 spec fn keep_their_ranges(before: Map<Topic, Event>, after: Map<Topic, Event>) -> Bool {
   every topic, event in after {
     before.get(topic) is some(was) and (was.range, was.listed) == (event.range, event.listed)
@@ -368,6 +433,20 @@ spec fn is_after_ends(sent: Notice, ended: Map<Topic, Moment>) -> Bool {
   }
 }
 
+// Whether each event has a report from the last 7 days to keep it running, other than a quiet one
+// from after its first day. Its own summary only has its announced pair, and what was over 30 days
+// old.
+spec fn Desk.keeps_no_quiet_event(self, listed: Roster, now: Moment) -> Bool {
+  every topic, event in @events {
+    now - event.kept.last_seen <= 168h or any report in @reports_of(topic.star) {
+      now - report.at <= 168h
+        and not (report.at - event.announced_at > 24h and is_quiet(report, listed))
+    }
+  }
+}
+
+// ---- How announcements and endings alternate (Desk.handle).
+
 spec fn count_announcements(notices: [Notice], topic: Topic) -> Int {
   notices.count(sent => sent is :announcement(_) and topic_of(sent.about()) == topic)
 }
@@ -381,6 +460,8 @@ spec fn count_running(notices: [Notice], topic: Topic, before: Map<Topic, Event>
   Int(before.has(topic)) + count_announcements(notices, topic) - count_endings(notices, topic)
 }
 
+// Whether a subscriber who reads the notices in order always knows of at most one event for a
+// topic, and ends up knowing just those that are running.
 spec fn alternates(notices: [Notice], before: Map<Topic, Event>, after: Map<Topic, Event>) -> Bool {
   every topic: Topic {
     count_running(notices, topic, before) == Int(after.has(topic))
@@ -410,40 +491,4 @@ proof fn keeps_alternating(
   require alternates(notices, before, between) and goes_one_way(more, between, after)
 
   claim alternates(notices + more, before, after)
-}
-
-spec fn Desk.reports_of(self, star: StarName) -> [Report] { @history.get(star) else [] }
-
-spec fn Desk.all_reports_of(self, star: StarName, waiting: ReportsByStar) -> [Report] {
-  if waiting.get(star) is some(more) { @reports_of(star) + more } else { @reports_of(star) }
-}
-
-// Whether the request is to somebody who has reported on the star since its surprise.
-spec fn Desk.is_needless(self, request: Request, observers: [Observer]) -> Bool {
-  any observer in observers {
-    observer.code == request.to
-      and cases.has_looked(observer, @reports_of(request.about.star), request.surprise)
-  }
-}
-
-spec fn Desk.is_well_founded(
-  self,
-  announcement: Announcement,
-  case: Case,
-  owners: Owners,
-  now: Moment,
-) -> Bool {
-  Announcement { about, measurements } = announcement
-  are_by_two = owners.differ(measurements.first.observer, measurements.second.observer)
-  are_by_two and every used in [measurements.first, measurements.second] {
-    @reports_of(about.star).has(used)
-      and used.star == about.star
-      and evidence.is_evidence(used, case.range, about.kind, now)
-  }
-}
-
-spec fn shows_a_surprise(announcement: Announcement, case: Case) -> Bool {
-  Announcement { about, measurements } = announcement
-  case.range.is_surprise(about.kind, measurements.first.reading)
-    or case.range.is_surprise(about.kind, measurements.second.reading)
 }
