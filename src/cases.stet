@@ -29,16 +29,16 @@ pub fn Case.new(number: Int, direction: Direction, surprise: Report, range: Rang
 
 // A later surprise gets a whole window of its own, even if the first one was a slip. But the case's
 // surprise chooses the equipment, so one that's in reach is kept over one that isn't.
-pub fn Case.join(edit self, surprise: Report, range: Range, listed: Roster) {
+pub fn Case.join(edit self, surprise: Report, range: Range, roster: Roster) {
   // A new surprise brings the range that it was compared with.
-  claim if outranks(surprise, old @surprise, listed.observers) {
+  claim if outranks(surprise, old @surprise, roster.observers) {
     @surprise == surprise and @range == range
   } else {
     self == old self
   }
 
-  is_in_reach = listed.reaches(expected_magnitude(surprise))
-  was_in_reach = listed.reaches(expected_magnitude(@surprise))
+  is_in_reach = roster.reaches(expected_magnitude(surprise))
+  was_in_reach = roster.reaches(expected_magnitude(@surprise))
   if (is_in_reach, surprise.at) > (was_in_reach, @surprise.at) {
     (@surprise, @range) = (surprise, range)
   }

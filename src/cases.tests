@@ -1,29 +1,29 @@
 import ./roster { Roster }
 import ./samples { known_codes, network, sighting, sightings, tonight }
 
-const usual = Range { brightest: 12, faintest: 13.5 }
+const listed = Range { brightest: 12, faintest: 13.5 }
 
 fn anns_case() -> Case {
-  Case.new(1, :outburst, sighting("ann", tonight, "10"), usual)
+  Case.new(1, :outburst, sighting("ann", tonight, "10"), listed)
 }
 
-fn Case.ask(edit self, edit ledger: Ledger, listed: Roster, later: Duration) -> Text {
+fn Case.ask(edit self, edit ledger: Ledger, roster: Roster, later: Duration) -> Text {
   asked =
-    @ask_more(edit ledger, listed.observers, listed.stars["Z CAM"], [@surprise], tonight + later)
+    @ask_more(edit ledger, roster.observers, roster.stars["Z CAM"], [@surprise], tonight + later)
   asked.map(code => "{code}").join(" ")
 }
 
 test "three are asked, and each reply or timeout brings in another" {
-  listed = network("ann bob cy dee eve fay gus")
+  roster = network("ann bob cy dee eve fay gus")
   var case = anns_case(), ledger = Ledger.new()
-  expect case.ask(edit ledger, listed, 0m) == "BOB CY DEE"
-  case.note_reply("GUS", listed.owners)
-  expect case.ask(edit ledger, listed, 5m) == ""
-  case.note_reply("CY", listed.owners)
-  expect case.ask(edit ledger, listed, 10m) == "EVE"
-  expect case.ask(edit ledger, listed, 45m - 1s) == ""
-  expect case.ask(edit ledger, listed, 45m) == "FAY GUS"
-  expect case.ask(edit ledger, listed, 2h) == ""
+  expect case.ask(edit ledger, roster, 0m) == "BOB CY DEE"
+  case.note_reply("GUS", roster.owners)
+  expect case.ask(edit ledger, roster, 5m) == ""
+  case.note_reply("CY", roster.owners)
+  expect case.ask(edit ledger, roster, 10m) == "EVE"
+  expect case.ask(edit ledger, roster, 45m - 1s) == ""
+  expect case.ask(edit ledger, roster, 45m) == "FAY GUS"
+  expect case.ask(edit ledger, roster, 2h) == ""
 }
 
 test "a case waits for darkness" {
@@ -33,11 +33,11 @@ test "a case waits for darkness" {
 }
 
 test "cases share the work and the allowances" {
-  listed = network("bob cy dee eve", allowance: 2)
+  roster = network("bob cy dee eve", allowance: 2)
   var ledger = Ledger.new()
   for expected in ["BOB CY DEE", "EVE BOB CY", "DEE EVE", ""] {
     var case = anns_case()
-    expect case.ask(edit ledger, listed, 0m) == expected
+    expect case.ask(edit ledger, roster, 0m) == expected
   }
 }
 
@@ -55,19 +55,19 @@ test "a case is confirmed, refuted or runs out of time" {
 
 test "a later surprise keeps the case open, and an earlier one doesn't shorten it" {
   var case = anns_case()
-  case.join(sighting("bob", tonight + 23h, "8"), usual, network("ann"))
-  case.join(sighting("cy", tonight + 20h, "9"), usual, network("ann"))
+  case.join(sighting("bob", tonight + 23h, "8"), listed, network("ann"))
+  case.join(sighting("cy", tonight + 20h, "9"), listed, network("ann"))
   expect case.outcome([], known_codes, none, tonight + 47h) is none
     and expected_magnitude(case.surprise) == 8
 }
 
 // Whether Hal's surprise replaces Gus's, in a network that can check down to 14.5 if it has anyone.
 fn replaces(codes: Str, first: Str, second: Str, later_by: Duration) -> Bool {
-  var case = Case.new(1, :fade, sighting("gus", tonight, first), usual)
-  narrower = Range { ..usual, faintest: 13 }
+  var case = Case.new(1, :fade, sighting("gus", tonight, first), listed)
+  narrower = Range { ..listed, faintest: 13 }
   case.join(sighting("hal", tonight + later_by, second), narrower, network(codes, allowance: 0))
   is_replaced = case.surprise.observer == "HAL"
-  expect case.range == if is_replaced { narrower } else { usual }
+  expect case.range == if is_replaced { narrower } else { listed }
   is_replaced
 }
 

@@ -69,7 +69,7 @@ pub data Response { notices: List<Notice>, needs_saving: Bool }
 pub fn Desk.handle(
   edit self,
   reports: [Report],
-  listed: Roster,
+  roster: Roster,
   now: Moment,
   waiting: [Report] = [],
 ) -> Response {
@@ -87,15 +87,15 @@ pub fn Desk.handle(
 
   // No report, notice or wider range is lost in a restart.
   claim result.needs_saving
-    or (reports.is_empty() and result.notices.is_empty() and (old self).ranges_fit(listed))
+    or (reports.is_empty() and result.notices.is_empty() and (old self).ranges_fit(roster))
 
   // For a star and direction, announcements and endings alternate.
   claim alternates(result.notices, old @events, @events)
 
   // Nobody confirms their own surprise, or is asked to look when they already have.
-  claim every sent in result.notices { not is_self_confirmed(sent, listed.observers) }
+  claim every sent in result.notices { not is_self_confirmed(sent, roster.observers) }
   claim every sent in result.notices {
-    if sent is :request(request) { not @is_needless(request, listed.observers) }
+    if sent is :request(request) { not @is_needless(request, roster.observers) }
   }
 
   // Nobody is told that a case is refuted unless it was already open.
@@ -109,25 +109,25 @@ pub fn Desk.handle(
 
   // Whatever was saved, a listed star's cases and events are only judged by ranges that fit the
   // list.
-  claim @ranges_fit(listed)
-  claim before Desk.close_cases(judged, _, _, _) { judged.ranges_fit(listed) }
-  claim before Desk.end_lost(judged, _, _) { judged.ranges_fit(listed) }
+  claim @ranges_fit(roster)
+  claim before Desk.close_cases(judged, _, _, _) { judged.ranges_fit(roster) }
+  claim before Desk.end_lost(judged, _, _) { judged.ranges_fit(roster) }
 
   // From the second day on, readings inside the listed range never keep an event running.
-  claim before Desk.receive(judged, _, _, _, _, _) { judged.keeps_no_quiet_event(listed, now) }
+  claim before Desk.receive(judged, _, _, _, _, _) { judged.keeps_no_quiet_event(roster, now) }
 
-  edits = @follow_lists(listed)
+  edits = @follow_lists(roster)
 
   // What's already over, such as a case that ran out during a stop, ends before any report is seen.
   opened_before = @cases_opened
-  overdue = @close_cases(opened_before, listed, now)
+  overdue = @close_cases(opened_before, roster, now)
   spec reviewed = @events
-  lost = @end_lost(listed.owners, now)
+  lost = @end_lost(roster.owners, now)
   spec timed = @events
-  returned = @receive(reports, arrivals_by_star(waiting, listed, now), edits.rechecked, listed, now)
+  returned = @receive(reports, arrivals_by_star(waiting, roster, now), edits.rechecked, roster, now)
   spec received = @events
-  closings = @close_cases(opened_before, listed, now)
-  requests = @ask_observers(listed, now)
+  closings = @close_cases(opened_before, roster, now)
+  requests = @ask_observers(roster, now)
   due = oldest_case_first(closings, requests)
 
   // Closing cases only starts events, and the two steps in between only end events.

@@ -3,13 +3,13 @@ import ./samples { network, sighting, sightings, tonight }
 // A desk with its lists and a clock.
 data Bench {
   desk: Desk = Desk.new(),
-  listed: Roster = network("ann bob cy dee eve"),
+  roster: Roster = network("ann bob cy dee eve"),
   now: Moment = tonight,
 }
 
 // Passes the reports to the desk, and returns its notices without their headings.
 fn Bench.submit(edit self, reports: [Report]) -> Text {
-  summaries = @desk.handle(reports, @listed, @now).notices.map(sent => sent.summary())
+  summaries = @desk.handle(reports, @roster, @now).notices.map(sent => sent.summary())
   summaries.map(summary => summary.cut_text("): ").1 else summary[..]).join("; ")
 }
 
@@ -23,7 +23,7 @@ fn Bench.wait(edit self, time: Duration) -> Text {
 }
 
 fn Bench.needs_saving(edit self, reports: [Report]) -> Bool {
-  @desk.handle(reports, @listed, @now).needs_saving
+  @desk.handle(reports, @roster, @now).needs_saving
 }
 
 const first_requests = "asked BOB; asked CY; asked DEE"
@@ -171,7 +171,7 @@ test "surprise is judged by the recent range, even if that arrives in the same u
   expect bench.submit(reports) == ""
 
   // This is inside the listed range, but it's a fade from where the star has been.
-  bench.listed.stars["Z CAM"].usual.brightest = 10
+  bench.roster.stars["Z CAM"].listed.brightest = 10
   expect bench.hear("ann 12.5, bob 12.5") == "confirmed by ANN at 12.5 and BOB at 12.5"
 }
 
@@ -242,14 +242,14 @@ test "a star that isn't listed isn't screened" {
   expect bench.submit([sighting("ann", tonight, "1", star: "T CrB")]) == ""
 
   expect bench.hear("ann 10") == first_requests
-  bench.listed.stars.clear()
+  bench.roster.stars.clear()
   expect bench.wait(1h) == "" and bench.wait(24h) == "lapsed, unconfirmed"
 }
 
 // Z Cam is listed at 10 to 13.5, and has been at 10.
 fn bright_bench() -> Bench {
   var bench = Bench {}
-  bench.listed.stars["Z CAM"].usual.brightest = 10
+  bench.roster.stars["Z CAM"].listed.brightest = 10
   expect bench.hear("ann 10, bob 10, cy 10", age: 48h) == ""
   bench
 }
@@ -257,7 +257,7 @@ fn bright_bench() -> Bench {
 test "a widened case goes on asking, and its own surprise can count against it" {
   var bench = bright_bench()
   expect bench.hear("ann 13") == first_requests
-  bench.listed.stars["Z CAM"].usual.brightest = 12
+  bench.roster.stars["Z CAM"].listed.brightest = 12
   expect bench.wait(45m) == "asked EVE" and bench.hear("bob 13") == "lapsed, refuted"
 }
 
@@ -266,7 +266,7 @@ test "the desk needs saving after a report, a notice or a wider range, and not a
   expect bench.hear(each("ann 13", "ann 13, bob 13")) != "" and not bench.needs_saving([])
   expect bench.needs_saving(sightings("fay 10", tonight - 48h))
 
-  bench.listed.stars["Z CAM"].usual.brightest = 12
+  bench.roster.stars["Z CAM"].listed.brightest = 12
   expect bench.needs_saving([]) and not bench.needs_saving([])
 
   bench.now += 169h
@@ -278,7 +278,7 @@ test "a widened event is lost if only quiet reports kept it running" {
   expect bench.hear("ann 13, bob 13").starts_with("confirmed")
   expect bench.wait(24h) == "" and bench.hear("ann 13.2, bob 13.2") == ""
   expect bench.wait(144h + 1s) == ""
-  bench.listed.stars["Z CAM"].usual.brightest = 12
+  bench.roster.stars["Z CAM"].listed.brightest = 12
   expect bench.wait(1s) == "lost, after a peak of 13"
 }
 
@@ -288,10 +288,10 @@ test "an event is stretched by the list in use, or by the last one that had its 
   expect bench.wait(48h) == "" and bench.hear("ann 13.5, bob 14") == ""
   expect bench.wait(1h) == "" and bench.hear("ann 13.5") == ""
   if each(true, false) {
-    bench.listed.stars["Z CAM"].usual.faintest = 14
+    bench.roster.stars["Z CAM"].listed.faintest = 14
     expect bench.wait(1s) == "returned, after a peak of 13"
   } else {
-    bench.listed.stars.clear()
+    bench.roster.stars.clear()
     expect bench.wait(167h) == "" and bench.wait(1s) == "lost, after a peak of 13"
   }
 }
@@ -310,14 +310,14 @@ test "an event keeps its range if its star is no longer listed" {
   var bench = bright_bench()
   expect bench.hear("ann 13, bob 13").starts_with("confirmed")
   expect bench.wait(1h) == "" and bench.hear("ann 13.2, bob 13.2") == ""
-  bench.listed.stars.clear()
+  bench.roster.stars.clear()
   expect bench.wait(168h) == "" and bench.wait(1s) == "lost, after a peak of 13.2"
 }
 
 test "a second code's report is a reply only if it's new and fresh" {
   var bench = Bench {}
   expect bench.hear("ann 10") == first_requests and bench.hear("ccd unable") == ""
-  bench.listed = network("ann bob:ccd cy dee eve")
+  bench.roster = network("ann bob:ccd cy dee eve")
   expect bench.hear("ccd unable") == "" and bench.hear("ccd unable", age: 12h + 1s) == ""
   expect bench.hear("ccd unable", age: 12h) == "asked EVE"
 }
@@ -326,37 +326,37 @@ test "the list in use says who has reported since the surprise" {
   (age, expected) = each((0s, ""), (1s, "asked EVE"))
   var bench = Bench {}
   expect bench.hear("ccd unable", age) == "" and bench.hear("ann 10") == first_requests
-  bench.listed = network("ann bob cy dee eve:ccd")
+  bench.roster = network("ann bob cy dee eve:ccd")
   expect bench.wait(45m) == expected
 }
 
 test "an observer whose codes are swapped isn't asked twice, and can still reply" {
   var bench = Bench {}
   expect bench.hear("ann 10") == first_requests
-  bench.listed = network("ann ccd:bob cy dee eve fay")
+  bench.roster = network("ann ccd:bob cy dee eve fay")
   expect bench.hear("cy unable") == "asked EVE"
   expect bench.hear("{each("bob", "ccd")} unable") == "asked FAY"
 }
 
 test "an observer's two codes neither confirm nor refute a case by themselves" {
   (seen, expected) = each(("10", "confirmed by CCD at 10 and BOB at 10"), ("13", "lapsed, refuted"))
-  var bench = Bench { listed: network("ann:ccd bob cy dee") }
+  var bench = Bench { roster: network("ann:ccd bob cy dee") }
   expect bench.hear("ann 10") == first_requests and bench.hear("ann {seen}, ccd {seen}") == ""
   expect bench.wait(1m) == "" and bench.hear("bob {seen}") == expected
 }
 
 test "a pair is announced once the list no longer gives both codes to one observer" {
-  var bench = Bench { listed: network("ann:ccd") }
+  var bench = Bench { roster: network("ann:ccd") }
   expect bench.hear("ann 10, ccd 10") == ""
-  bench.listed = network("ann bob:ccd")
+  bench.roster = network("ann bob:ccd")
   expect bench.wait(1m) == "confirmed by ANN at 10 and CCD at 10"
 }
 
 test "a case that an edit to the list settles comes before an event that it ends" {
-  var bench = Bench { listed: network("ann:ccd") }
+  var bench = Bench { roster: network("ann:ccd") }
   expect bench.hear("ann 15, bob 15").starts_with("confirmed")
   expect bench.wait(1h) == "" and bench.hear("ann 10, ccd 10") == ""
-  bench.listed = network("ann")
+  bench.roster = network("ann")
   expect bench.wait(1m) == "confirmed by ANN at 10 and CCD at 10; returned, after a peak of 15"
 }
 
@@ -366,7 +366,7 @@ test "a peak goes by the list in use, even if its reports have been forgotten" {
   expect bench.hear("ann 8, ccd 8.2, bob 9").starts_with("confirmed")
   for _ in 0..6 { expect bench.wait(168h) == "" and bench.hear("cy 11") == "" }
 
-  bench.listed = network(codes)
+  bench.roster = network(codes)
   expect bench.wait(169h) == "lost, after a peak of {peak}"
 }
 
@@ -397,7 +397,7 @@ type Step = report(Person, Seen, age: Gap) | wait(Gap)
 
 // This checks the notices against the spec's words, and uses none of the desk's helpers.
 test "the rules hold over any run of nights" (steps: List<Step>) {
-  listed = network("ann bob cy dee", allowance: 2)
+  roster = network("ann bob cy dee", allowance: 2)
   var desk = Desk.new(), now = tonight
   var heard = List<Report>(), heard_fresh = List<Report>()
   var requests = Map<(ObserverCode, Int), Int>(), closed = Set<Int>()
@@ -418,7 +418,7 @@ test "the rules hold over any run of nights" (steps: List<Step>) {
 
     hours = now.seconds() / 3600
     opened_before = desk.cases_opened
-    for sent in desk.handle(arrived, listed, now).notices {
+    for sent in desk.handle(arrived, roster, now).notices {
       about = sent.about()
       if sent is :ending(ending) {
         expect running.swap_remove(about.kind) == about.case and ending.peak is :measured(_)
@@ -455,11 +455,11 @@ test "the rules hold over any run of nights" (steps: List<Step>) {
   }
 
   // No case is left open for good.
-  _ = desk.close_cases(desk.cases_opened, listed, now + 25h)
+  _ = desk.close_cases(desk.cases_opened, roster, now + 25h)
   expect desk.cases.is_empty()
 
   // Nor is an event.
-  expect desk.handle([], listed, now + 169h).notices.size == running.size and desk.events.is_empty()
+  expect desk.handle([], roster, now + 169h).notices.size == running.size and desk.events.is_empty()
 }
 
 type TenthsPerNight = Int where 2 <= it <= 20

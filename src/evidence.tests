@@ -1,9 +1,9 @@
 import ./samples { known_codes, sighting, sightings, tonight }
 
-const usual = Range { brightest: 11, faintest: 13 }
+const listed = Range { brightest: 11, faintest: 13 }
 
 fn is_confirmed(list: Str, direction: Direction) -> Bool {
-  find_confirmation(sightings(list, tonight), known_codes, usual, direction, none, tonight)
+  find_confirmation(sightings(list, tonight), known_codes, listed, direction, none, tonight)
     is not none
 }
 
@@ -35,19 +35,19 @@ test is_confirmed {
 test "both measurements have to be in the window" {
   age = each(24h, 24h + 1s, -5m, -5m - 1s)
   reports = [sighting("ann", tonight, "9"), sighting("bob", tonight - age, "9")]
-  found = find_confirmation(reports, known_codes, usual, :outburst, none, tonight)
+  found = find_confirmation(reports, known_codes, listed, :outburst, none, tonight)
   expect (found is not none) == (age == 24h or age == -5m)
 }
 
 test "both measurements have to be dated after the last event's end" {
   reports = [sighting("ann", tonight, "10"), sighting("bob", tonight - 1h, each("10", "10.5"))]
-  expect find_confirmation(reports, known_codes, usual, :outburst, tonight - 1h, tonight) is none
-  expect find_confirmation(reports, known_codes, usual, :outburst, tonight - 1h - 1s, tonight)
+  expect find_confirmation(reports, known_codes, listed, :outburst, tonight - 1h, tonight) is none
+  expect find_confirmation(reports, known_codes, listed, :outburst, tonight - 1h - 1s, tonight)
     is not none
 }
 
 fn refutes(list: Str, direction: Direction) -> Bool {
-  is_refuted(sightings(list, tonight), known_codes, usual, direction, since: tonight)
+  is_refuted(sightings(list, tonight), known_codes, listed, direction, since: tonight)
 }
 
 test refutes {
@@ -66,7 +66,7 @@ test "a look before the surprise doesn't refute it" {
   expect not is_refuted(
     sightings("ann 12, bob 12", tonight - 1s),
     known_codes,
-    usual,
+    listed,
     :outburst,
     since: tonight,
   )
@@ -90,6 +90,6 @@ test "a confirmation is found whenever some pair would do" (looks: List<Look>) {
     a.person != b.person and not are_anns and (a.tenths - b.tenths).abs() <= 5
   }))
 
-  expect (find_confirmation(reports, known_codes, usual, :outburst, none, tonight) is not none)
+  expect (find_confirmation(reports, known_codes, listed, :outburst, none, tonight) is not none)
     == has_pair
 }

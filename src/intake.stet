@@ -83,7 +83,7 @@ fn Intake.has_read_all(self) -> Bool { @lanes.all((_, jobs) => jobs.size() == 0)
 // Looks at what has arrived, and reads some pieces from each lane. So tonight's uploads never wait
 // for a long notebook to be read, or for a great many short ones. Returns the uploads that are
 // ready for the desk.
-pub fn Intake.next_round(edit self, listed: Roster) -> Batch {
+pub fn Intake.next_round(edit self, roster: Roster) -> Batch {
   if Clock.monotonic() >= @next_listing or @has_read_all() {
     // Tonight's reports wait for the listing after their own, so that's made at once.
     if @queue_arrivals() { _ = @queue_arrivals() }
@@ -91,7 +91,7 @@ pub fn Intake.next_round(edit self, listed: Roster) -> Batch {
 
   for urgency in Urgency.all {
     for _ in 0..@turns(urgency) {
-      scan = @take_turn(urgency, listed) else continue
+      scan = @take_turn(urgency, roster) else continue
       if scan.has_tonights { @held.push(scan) } else { @finished.push(scan) }
     }
   }
@@ -177,13 +177,13 @@ fn Intake.glance_at(edit self, name: Str) -> Urgency? {
 }
 
 // Reads a piece of the lane's next upload, and returns that upload if it has ended.
-fn Intake.take_turn(edit self, urgency: Urgency, listed: Roster) -> Scan? {
+fn Intake.take_turn(edit self, urgency: Urgency, roster: Roster) -> Scan? {
   var scan = match try @lanes[urgency].pop() {
     :take_from_inbox(name, found_in) => try @take_from_inbox(name, found_in)
     :read(begun) => begun
   }
 
-  scan.read_piece(listed)
+  scan.read_piece(roster)
   if scan.source.is_finished { return scan }
 
   @lanes[urgency].put_back(:read(scan))
@@ -242,7 +242,7 @@ fn Scan.new(layout: Folders, name: Str, found_in: Listing) -> Scan {
   Scan { source: Upload.new(layout.screening(), name), found_in }
 }
 
-fn Scan.read_piece(edit self, listed: Roster) {
+fn Scan.read_piece(edit self, roster: Roster) {
   now = Clock.now()
   @source.read_piece(line => {
     // A bad line is reported when the upload is archived.
@@ -250,7 +250,7 @@ fn Scan.read_piece(edit self, listed: Roster) {
     found = parsed else return
     if policy.is_future(found.at, now) { @future_count += 1 }
     if policy.is_in_window(found.at, now) { @has_tonights = true }
-    if desk.is_worth_screening(found, listed, now) { @reports.push(found) }
+    if desk.is_worth_screening(found, roster, now) { @reports.push(found) }
   })
 }
 

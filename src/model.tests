@@ -22,7 +22,7 @@ data Running {
 
 // It forgets nothing but closed cases.
 data Model {
-  listed: Roster,
+  roster: Roster,
   now: Moment = tonight,
   reports: List<Report> = [],
   open: List<OpenCase> = [],
@@ -45,7 +45,7 @@ fn beyond(range: Range, kind: Direction, seen: Magnitude) -> Magnitudes {
 }
 
 fn Model.person(self, code: ObserverCode) -> ObserverCode {
-  @listed.observers.first_where(observer => observer.second_code == code)?.code else code
+  @roster.observers.first_where(observer => observer.second_code == code)?.code else code
 }
 
 fn Model.count_observers(self, reports: [Report]) -> Int {
@@ -64,21 +64,21 @@ fn is_against(report: Report, range: Range, kind: Direction) -> Bool {
   sign is some(seen) and beyond(range, kind, seen) < 0.5
 }
 
-fn Model.is_over(self, report: Report, month: [Report], usual: Range) -> Bool {
+fn Model.is_over(self, report: Report, month: [Report], listed: Range) -> Bool {
   Direction.all.any(kind => {
-    is_outside(report, usual, kind)
+    is_outside(report, listed, kind)
       and @has_two_observers(
-        month.filter(later => later.at > report.at and is_against(later, usual, kind))
+        month.filter(later => later.at > report.at and is_against(later, listed, kind))
       )
   })
 }
 
 fn Model.range(self, star: StarName) -> Range {
-  usual = @listed.stars[star].usual
+  listed = @roster.stars[star].listed
   month = @reports.filter(report => report.star == star and @now - report.at <= 720h)
   over = month.filter(report => {
-    is_unusual = Direction.all.any(kind => is_outside(report, usual, kind))
-    (is_unusual and 24h < @now - report.at <= 168h) or @is_over(report, month, usual)
+    is_unusual = Direction.all.any(kind => is_outside(report, listed, kind))
+    (is_unusual and 24h < @now - report.at <= 168h) or @is_over(report, month, listed)
   })
 
   past = month.filter(report => @now - report.at > 24h and not over.has(report))
@@ -93,10 +93,10 @@ fn Model.range(self, star: StarName) -> Range {
   measured = past.filter(report => report.reading is :measured(_))
   has_few = @count_observers(measured) < 3
   reaches_outside =
-    bright.any(end => end < usual.brightest) or faint.any(end => end > usual.faintest)
+    bright.any(end => end < listed.brightest) or faint.any(end => end > listed.faintest)
   if has_few or @has_two_observers(over) or reaches_outside {
-    bright.push(usual.brightest)
-    faint.push(usual.faintest)
+    bright.push(listed.brightest)
+    faint.push(listed.faintest)
   }
 
   Range { brightest: bright.sorted()[0], faintest: faint.sorted().reversed()[0] }
@@ -107,8 +107,8 @@ fn Model.is_spent(self, report: Report, kind: Direction) -> Bool {
 }
 
 fn Model.stretched(self, case: OpenCase) -> Range {
-  usual = @listed.stars[case.surprise.star].usual
-  ends = [case.range.brightest, case.range.faintest, usual.brightest, usual.faintest].sorted()
+  listed = @roster.stars[case.surprise.star].listed
+  ends = [case.range.brightest, case.range.faintest, listed.brightest, listed.faintest].sorted()
   Range { brightest: ends[0], faintest: ends[3] }
 }
 
@@ -166,7 +166,7 @@ fn Model.end(edit self, event: Running, reason: Str, ended: Moment) -> Text {
 
 fn Model.receive(edit self, upload: [Report]) -> List<Text> {
   usable = upload.filter(report => {
-    @listed.stars.has(report.star) and -5m <= @now - report.at <= 720h
+    @roster.stars.has(report.star) and -5m <= @now - report.at <= 720h
   })
 
   var fresh = List<Report>()
@@ -195,7 +195,7 @@ fn Model.receive(edit self, upload: [Report]) -> List<Text> {
 // Being in reach counts first, and then being later.
 fn Model.rank(self, surprise: Report) -> (Bool, Moment) {
   is_in_reach = depth(surprise) is some(seen)
-    and @listed.observers.any(observer => observer.reach >= seen + 0.5)
+    and @roster.observers.any(observer => observer.reach >= seen + 0.5)
   (is_in_reach, surprise.at)
 }
 
@@ -249,7 +249,7 @@ fn Model.wait(edit self, gap: Duration) -> List<Text> {
 
 fn Model.widened(self, case: OpenCase) -> Range {
   whole = @stretched(case)
-  if whole == @listed.stars[case.surprise.star].usual { case.range } else { whole }
+  if whole == @roster.stars[case.surprise.star].listed { case.range } else { whole }
 }
 
 fn Model.stretch_cases(edit self) {
@@ -260,13 +260,13 @@ fn Model.stretch_cases(edit self) {
   }
 }
 
-fn Model.restart_with(edit self, star: StarName, usual: Range) {
+fn Model.restart_with(edit self, star: StarName, listed: Range) {
   for index, event in copy @running {
     forgotten = @sightings(event).filter(report => @now - report.at > 720h)
     @running[index].settled = Set.of(event.settled + forgotten).keys()
   }
 
-  @listed.stars[star].usual = usual
+  @roster.stars[star].listed = listed
   for index, case in copy @open { @open[index].range = @widened(case) }
   for index, event in copy @running { @running[index].case.range = @widened(event.case) }
   @stretch_cases()
@@ -316,7 +316,7 @@ fn Model.may_ask(self, observer: Observer, case: OpenCase) -> Bool {
   Report { star, at, .. } = case.surprise
   (dusk, clock, dawn) = (observer.dark.from, time.time_of_day(@now), observer.dark.until)
   (dusk <= clock < dawn or dawn < dusk <= clock or clock < dawn < dusk)
-    and sky.altitude(@listed.stars[star].position, observer.site, @now) >= 20.0
+    and sky.altitude(@roster.stars[star].position, observer.site, @now) >= 20.0
     and depth(case.surprise) is some(seen)
     and observer.reach >= seen + 0.5
     and @asked_tonight(observer) < observer.allowance
@@ -349,7 +349,7 @@ fn Model.review(edit self) -> List<Text> {
 
     @open.push(case)
     while @awaited(case) < 3 {
-      able = @listed.observers.filter(observer => @may_ask(observer, case))
+      able = @roster.observers.filter(observer => @may_ask(observer, case))
       chosen = able.min_by(observer => @asked_tonight(observer)) else break
       @asked.push(Asked { code: chosen.code, case: case.number, at: @now })
       due.push("{title}: asked {chosen.code} about {case.surprise.line()} by {@now + 45m}")
@@ -427,7 +427,7 @@ fn random_gap(edit rng: random.Rng) -> Duration {
 
 // Returns the notices that both desks gave.
 fn compare(seed: u32) -> List<Text> {
-  var rng = random.new(seed), real = Desk.new(), model = Model { listed: worldwide() }
+  var rng = random.new(seed), real = Desk.new(), model = Model { roster: worldwide() }
   var upload = List<Report>(), given = List<Text>()
   for _ in 0..80 {
     overdue = model.wait(random_gap(edit rng))
@@ -441,7 +441,7 @@ fn compare(seed: u32) -> List<Text> {
     }
 
     due = overdue + model.receive(upload) + model.review()
-    expect real.handle(upload, model.listed, model.now).notices.map(described) == due
+    expect real.handle(upload, model.roster, model.now).notices.map(described) == due
     given.append(due)
   }
 
@@ -471,7 +471,7 @@ test "those runs reach every ending, star and observer" {
 // Z Cam keeps to one level for weeks, so unlike the events above, these outlast the desk's 30 days
 // of reports. Returns the endings that both desks gave.
 fn compare_seasons(seed: u32) -> List<Ending> {
-  var rng = random.new(seed), real = Desk.new(), model = Model { listed: worldwide() }
+  var rng = random.new(seed), real = Desk.new(), model = Model { roster: worldwide() }
   var level = 125, endings = List<Ending>()
   for _ in 0..100 {
     overdue =
@@ -490,7 +490,7 @@ fn compare_seasons(seed: u32) -> List<Ending> {
     })
 
     real = bytes.try_decode<Desk>(bytes.encode(real)) else panic("a desk reads back")
-    given = real.handle(upload, model.listed, model.now).notices
+    given = real.handle(upload, model.roster, model.now).notices
     expect given.map(described) == overdue + model.receive(upload) + model.review()
     endings.append(given.filter_map(sent => if sent is :ending(ending) { ending } else { none }))
   }
@@ -512,7 +512,7 @@ test "those runs reach each ending of an event that lasted over 40 days" {
 
 // Z Cam wanders in and out of its listed range, which is often edited.
 test "a list that's edited between runs brings exactly the notices that are due" (seed: u32) {
-  var rng = random.new(seed), real = Desk.new(), model = Model { listed: worldwide() }
+  var rng = random.new(seed), real = Desk.new(), model = Model { roster: worldwide() }
   var level = 125
   for _ in 0..60 {
     if rng.below(6) == 0 {
@@ -530,7 +530,7 @@ test "a list that's edited between runs brings exactly the notices that are due"
       sighting(pick(edit rng, people), model.now, "{tenths / 10}.{tenths % 10}")
     })
 
-    given = real.handle(upload, model.listed, model.now).notices
+    given = real.handle(upload, model.roster, model.now).notices
     expect given.map(described) == overdue + model.receive(upload) + model.review()
     model.note_pairs(given)
   }
@@ -538,12 +538,12 @@ test "a list that's edited between runs brings exactly the notices that are due"
 
 // Few codes report, so a pair of them is often one observer's.
 test "second codes that change hands bring exactly the notices that are due" (seed: u32) {
-  var rng = random.new(seed), real = Desk.new(), model = Model { listed: samples.network("ann") }
+  var rng = random.new(seed), real = Desk.new(), model = Model { roster: samples.network("ann") }
   var level = 125
   lists: List<Text> = ["ann bob ccd", "ann:ccd bob", "ccd:ann bob", "ann bob:ccd", "ann:bob"]
   for _ in 0..100 {
     if rng.below(5) == 0 {
-      model.listed = samples.network("{pick(edit rng, lists)} cy dee eve", allowance: 2)
+      model.roster = samples.network("{pick(edit rng, lists)} cy dee eve", allowance: 2)
       real = bytes.try_decode<Desk>(bytes.encode(real)) else panic("a desk reads back")
     }
 
@@ -557,7 +557,7 @@ test "second codes that change hands bring exactly the notices that are due" (se
       sighting(code, model.now, "{tenths / 10}.{tenths % 10}")
     })
 
-    expect real.handle(upload, model.listed, model.now).notices.map(described)
+    expect real.handle(upload, model.roster, model.now).notices.map(described)
       == overdue + model.receive(upload) + model.review()
   }
 }

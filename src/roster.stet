@@ -8,7 +8,10 @@ import ./range { Range }
 import ./report { Magnitude, ObserverCode, StarName }
 import ./sky
 
-pub data Star { position: sky.Position, usual: Range }
+pub data Star {
+  position: sky.Position,
+  listed: Range,  // Its range when it's quiet, as stars.csv gives it.
+}
 
 // These are in UTC, and may run past midnight.
 pub data DarkHours { from: time.TimeOfDay, until: time.TimeOfDay }
@@ -24,6 +27,7 @@ pub data Observer {
 
 pub fn Observer.has_code(self, code: ObserverCode) -> Bool { @code == code or @second_code == code }
 
+// Both lists, as they were read at startup.
 pub type Roster {
   pub stars: Map<StarName, Star>,
   pub readonly observers: List<Observer>,
@@ -56,9 +60,9 @@ spec fn follows_list(owners: Owners, observers: [Observer]) -> Bool {
 }
 
 // Two codes count as one observer just when they're on the same line of the list.
-pub proof fn only_the_list_joins_codes(listed: Roster, one: ObserverCode, other: ObserverCode) {
-  claim listed.owners.differ(one, other)
-    == (one != other and every observer in listed.observers {
+pub proof fn only_the_list_joins_codes(roster: Roster, one: ObserverCode, other: ObserverCode) {
+  claim roster.owners.differ(one, other)
+    == (one != other and every observer in roster.observers {
       not (observer.has_code(one) and observer.has_code(other))
     })
 }
@@ -202,7 +206,7 @@ pub fn parse_stars(text: Str) -> Map<StarName, Star> {
 
     stars[name] = Star {
       position: sky.Position { right_ascension: row.ra, declination: row.dec },
-      usual: Range { brightest: row.brightest, faintest: row.faintest },
+      listed: Range { brightest: row.brightest, faintest: row.faintest },
     }
   }
 

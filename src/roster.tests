@@ -35,7 +35,7 @@ test "a star has to be 20 degrees up" {
 test "each column of a list goes to its own field" {
   expect stars("U Gem, 118.5, -22, 13.8, 15")["U GEM"] == Star {
     position: sky.Position { right_ascension: 118.5, declination: -22.0 },
-    usual: Range { brightest: 13.8, faintest: 15 },
+    listed: Range { brightest: 13.8, faintest: 15 },
   }
 
   [bob, ann] = observers("bob,52,-7.5,18:30,04:00,10,3\nann,1,1,01:00,02:00,1,1")

@@ -23,13 +23,13 @@ fn staged_path(layout: Folders, number: Int) -> Path { "{layout.outbox()}/.{numb
 fn staged_number(name: Str) -> Int? { name.strip_prefix(".")?.strip_suffix(".staged")?.to_int() }
 
 // Reads the saved state, and finishes or undoes a commit that was interrupted.
-pub fn recover(layout: Folders, listed: Roster, now: Moment) -> State {
+pub fn recover(layout: Folders, roster: Roster, now: Moment) -> State {
   state = saved_file.load<State>(state_path(layout))
     else State { desk: Desk.new(), notices_given: 0 }
 
   for number in io.list_names(layout.outbox()).filter_map(name => staged_number(name)).sorted() {
     path = staged_path(layout, number)
-    if number <= state.notices_given and state.may_still_publish(path, listed, now) {
+    if number <= state.notices_given and state.may_still_publish(path, roster, now) {
       publish(layout, number)
     } else {
       io.remove(path)
@@ -40,12 +40,12 @@ pub fn recover(layout: Folders, listed: Roster, now: Moment) -> State {
 }
 
 // A request that went out late could arrive in daylight, or on top of another night's allowance.
-fn State.may_still_publish(self, path: Path, listed: Roster, now: Moment) -> Bool {
+fn State.may_still_publish(self, path: Path, roster: Roster, now: Moment) -> Bool {
   staged = json.decode<Notice>(io.read(path)) catch json.Error(_) {
     fail error.other("a staged notice in the outbox is damaged")
   }
 
-  if staged is :request(request) { @desk.may_still_send(request, listed, now) } else { true }
+  if staged is :request(request) { @desk.may_still_send(request, roster, now) } else { true }
 }
 
 // Stages the notices, saves the state that counts them, and only then gives them their names.

@@ -8,10 +8,10 @@ with Fs, Disk, FileInfo, FileControl = FakeDisk.new()
 fn layout() -> Folders { Folders { top: "net" } }
 
 // Starts as the worker does, and handles some reports.
-fn run(list: Str, now: Moment = tonight, listed: Roster = network("ann bob cy")) {
+fn run(list: Str, now: Moment = tonight, roster: Roster = network("ann bob cy")) {
   layout().prepare()
-  var state = recover(layout(), listed, now)
-  state.commit(layout(), state.desk.handle(sightings(list, tonight), listed, now).notices)
+  var state = recover(layout(), roster, now)
+  state.commit(layout(), state.desk.handle(sightings(list, tonight), roster, now).notices)
 }
 
 // Empties the outbox, as a mailer would.
@@ -147,11 +147,11 @@ const state_before_events = """
 
 test "a state from before events keeps its cases, reports, requests and quiet days" {
   restore(state_before_events)
-  listed = network("ann bob cy")
+  roster = network("ann bob cy")
   for (later, list) in [(2m, ""), (1h, "bob 14.5"), (167h, "ann 8"), (168h, "ann 5"), (200h, "")] {
     now = tonight + later
-    var state = recover(layout(), listed, now)
-    state.commit(layout(), state.desk.handle(sightings(list, now), listed, now).notices)
+    var state = recover(layout(), roster, now)
+    state.commit(layout(), state.desk.handle(sightings(list, now), roster, now).notices)
   }
 
   expect collect().map(text => json.decode<Notice>(text).summary()) == [
@@ -213,9 +213,9 @@ test "an event that quiet readings kept running ends at startup, with no new rep
 
 test "a case that a quiet reading opened during an event isn't confirmed by another" {
   restore(state_with_quiet_case)
-  (listed, now) = (network("ann bob cy"), tonight + 121h)
-  var state = recover(layout(), listed, now)
-  expect state.desk.handle(sightings("hal 13.4", now), listed, now).notices
+  (roster, now) = (network("ann bob cy"), tonight + 121h)
+  var state = recover(layout(), roster, now)
+  expect state.desk.handle(sightings("hal 13.4", now), roster, now).notices
       .map(sent => sent.summary())
     == [
       "case 1 (Z CAM outburst): returned, after a peak of 10",

@@ -27,26 +27,26 @@ fn to_file(take request: queue.Request<Text>) -> queue.Response<Text> { ToFile.h
 
 // Works until it's canceled, or with `once` until the inbox is empty. If one task fails they all
 // stop, and the next run carries on from what's on the disk.
-pub fn run(layout: Folders, listed: Roster, once: Bool) {
+pub fn run(layout: Folders, roster: Roster, once: Bool) {
   layout.prepare()
-  var state = store.recover(layout, listed, Clock.now())
+  var state = store.recover(layout, roster, Clock.now())
   archive.recover(layout)
   unfiled = io.list_names(layout.filing())
 
   // The second queue has no limit, so that the desk never waits for the archivist.
   with ToScreen = queue.Queue<Batch>.new(1), ToFile = queue.Queue<Text>.new(system.no_limit) {
     _ = tasks.all(
-      () => run_desk(edit state, layout, listed),
-      () => run_intake(layout, listed, once),
+      () => run_desk(edit state, layout, roster),
+      () => run_intake(layout, roster, once),
       () => run_archivist(layout, unfiled),
     )
   }
 }
 
-fn run_intake(layout: Folders, listed: Roster, once: Bool) {
+fn run_intake(layout: Folders, roster: Roster, once: Bool) {
   var uploads = Intake.resume(layout)
   loop {
-    batch = uploads.next_round(listed)
+    batch = uploads.next_round(roster)
     if not batch.uploads.is_empty() and not queue.put(to_screen, batch) { return }
     if uploads.is_idle() and (once or tasks.sleep(inbox_interval) is not :woke) { break }
   }
@@ -56,7 +56,7 @@ fn run_intake(layout: Folders, listed: Roster, once: Bool) {
 
 // It waits before its first review, so that replies which came while the worker was stopped are
 // read before their requests time out.
-fn run_desk(edit state: State, layout: Folders, listed: Roster) {
+fn run_desk(edit state: State, layout: Folders, roster: Roster) {
   // The desk only goes to the disk to save its decisions, however many uploads there are.
   claim never uses files except [State.commit]
 
@@ -65,7 +65,7 @@ fn run_desk(edit state: State, layout: Folders, listed: Roster) {
     if tasks.is_canceled() { return }
 
     batch = if next is :ok(arrived) { arrived } else { Batch {} }
-    screen(edit state, layout, listed, batch)
+    screen(edit state, layout, roster, batch)
     for name in batch.uploads {
       if not queue.put(to_file, name) { return }
     }
@@ -76,7 +76,7 @@ fn run_desk(edit state: State, layout: Folders, listed: Roster) {
   queue.close(to_file)
 }
 
-fn screen(edit state: State, layout: Folders, listed: Roster, batch: Batch) {
+fn screen(edit state: State, layout: Folders, roster: Roster, batch: Batch) {
   // The desk is given all of the batch.
   claim before Desk.handle(_, reports, _, _, waiting) {
     reports == batch.reports and waiting == batch.waiting
@@ -92,7 +92,7 @@ fn screen(edit state: State, layout: Folders, listed: Roster, batch: Batch) {
   }
 
   Response { notices, needs_saving } =
-    state.desk.handle(batch.reports, listed, Clock.now(), batch.waiting)
+    state.desk.handle(batch.reports, roster, Clock.now(), batch.waiting)
   if not needs_saving { return }
 
   // A signal mustn't leave an announcement waiting for the next run.

@@ -3,14 +3,14 @@ part of desk
 
 // Returns the requests that the open cases are due. When allowances run short, the oldest case is
 // served first.
-fn Desk.ask_observers(edit self, listed: Roster, now: Moment) -> List<Notice> {
+fn Desk.ask_observers(edit self, roster: Roster, now: Moment) -> List<Notice> {
   proved require every _, case in @cases { now - case.surprise.at <= 24h }
 
   // Every request is counted, and none goes past the observer's allowance for the night.
-  claim keeps_allowances(result, listed.observers, old @ledger, @ledger, now)
+  claim keeps_allowances(result, roster.observers, old @ledger, @ledger, now)
 
   // Only an observer who suits the star, and hasn't already looked, is asked about it.
-  claim every sent in result { sent is :request(request) and @may_ask(request, listed, now) }
+  claim every sent in result { sent is :request(request) and @may_ask(request, roster, now) }
 
   // A request is about an open case's surprise, which was seen in the last 24 hours.
   claim every sent in result {
@@ -25,7 +25,7 @@ fn Desk.ask_observers(edit self, listed: Roster, now: Moment) -> List<Notice> {
 
   // Each case gets all the requests that it's due.
   claim every topic, case in old @cases {
-    fills_vacancies(result, topic, case, @reports_of(topic.star), listed, @ledger, now)
+    fills_vacancies(result, topic, case, @reports_of(topic.star), roster, @ledger, now)
   }
 
   // Nothing changes but the record of who has been asked.
@@ -38,24 +38,24 @@ fn Desk.ask_observers(edit self, listed: Roster, now: Moment) -> List<Notice> {
   var notices = List<Notice>()
   for topic, edit case in @cases {
     // The cases share one ledger, so the allowance holds across all of them together.
-    invariant keeps_allowances(notices, listed.observers, old @ledger, @ledger, now)
+    invariant keeps_allowances(notices, roster.observers, old @ledger, @ledger, now)
     invariant every key, open in old @cases {
       not _rest.has(key) or identical(@cases.get(key), open)
     }
 
     invariant every key, open in old @cases {
       _rest.has(key)
-        or fills_vacancies(notices, key, open, @reports_of(key.star), listed, @ledger, now)
+        or fills_vacancies(notices, key, open, @reports_of(key.star), roster, @ledger, now)
     }
 
     spec earlier = @ledger
     about = subject_of(topic, case)
-    requests = due_requests(edit case, edit @ledger, about, @history[topic.star], listed, now)
+    requests = due_requests(edit case, edit @ledger, about, @history[topic.star], roster, now)
 
     // This case is now served, and the earlier ones still are.
     prove every key, open in old @cases {
       if key == topic or not _rest.has(key) {
-        fills_vacancies(notices + requests, key, open, @reports_of(key.star), listed, @ledger, now)
+        fills_vacancies(notices + requests, key, open, @reports_of(key.star), roster, @ledger, now)
       }
     } by {
       stays_filled(
@@ -64,7 +64,7 @@ fn Desk.ask_observers(edit self, listed: Roster, now: Moment) -> List<Notice> {
         key,
         open,
         @reports_of(key.star),
-        listed,
+        roster,
         earlier,
         @ledger,
         now,
@@ -82,14 +82,14 @@ fn due_requests(
   edit ledger: Ledger,
   about: Subject,
   reports: [Report],
-  listed: Roster,
+  roster: Roster,
   now: Moment,
 ) -> List<Notice> {
-  claim fills_vacancies(result, topic_of(about), old case, reports, listed, ledger, now)
+  claim fills_vacancies(result, topic_of(about), old case, reports, roster, ledger, now)
 
   // If the star has been taken off the list, nobody more is asked.
-  star = listed.stars.get(about.star) else return []
-  asked = case.ask_more(edit ledger, listed.observers, star, reports, now)
+  star = roster.stars.get(about.star) else return []
+  asked = case.ask_more(edit ledger, roster.observers, star, reports, now)
   requests_to(asked, about, case.surprise, now)
 }
 
@@ -117,11 +117,11 @@ fn requests_to(
 }
 
 // Whether a request that a crash held up may still go out. The ledger has already counted it.
-pub fn Desk.may_still_send(self, request: Request, listed: Roster, now: Moment) -> Bool {
-  claim if result { @may_ask(request, listed, now) }
+pub fn Desk.may_still_send(self, request: Request, roster: Roster, now: Moment) -> Bool {
+  claim if result { @may_ask(request, roster, now) }
 
-  star = listed.stars.get(request.about.star) else return false
-  observer = listed.observers.first_where(entry => entry.code == request.to) else return false
+  star = roster.stars.get(request.about.star) else return false
+  observer = roster.observers.first_where(entry => entry.code == request.to) else return false
   asked_at = request.reply_by - policy.reply_time
 
   // The list may since have given them a second code, under which they'd already reported.

@@ -1,20 +1,20 @@
 // The last 30 days' reports of each star.
 part of desk
 
-pub fn is_worth_screening(report: Report, listed: Roster, now: Moment) -> Bool {
-  policy.is_recent(report.at, now) and listed.stars.has(report.star)
+pub fn is_worth_screening(report: Report, roster: Roster, now: Moment) -> Bool {
+  policy.is_recent(report.at, now) and roster.stars.has(report.star)
 }
 
-fn arrivals_by_star(reports: [Report], listed: Roster, now: Moment) -> ReportsByStar {
+fn arrivals_by_star(reports: [Report], roster: Roster, now: Moment) -> ReportsByStar {
   claim every star, arrived in result {
     every report in arrived { report.star == star and reports.has(report) }
   }
 
   claim every report in reports {
-    holds(result, report) or not is_worth_screening(report, listed, now)
+    holds(result, report) or not is_worth_screening(report, roster, now)
   }
 
-  reports.filter(report => is_worth_screening(report, listed, now)).group_by(report => report.star)
+  reports.filter(report => is_worth_screening(report, roster, now)).group_by(report => report.star)
 }
 
 // Passes on all of a star's reports, without copying its history unless some are waiting.

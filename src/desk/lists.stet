@@ -10,42 +10,42 @@ data Edits {
 
 // Brings the desk into step with both lists. They're only read at startup, so only a run's first
 // call finds any edits.
-fn Desk.follow_lists(edit self, listed: Roster) -> Edits {
-  claim @ranges_fit(listed)
-  claim result.has_changed_ranges != (old self).ranges_fit(listed)
+fn Desk.follow_lists(edit self, roster: Roster) -> Edits {
+  claim @ranges_fit(roster)
+  claim result.has_changed_ranges != (old self).ranges_fit(roster)
   claim every topic: Topic {
     result.rechecked.has(topic)
       == ((old @events).get(topic) is some(event)
-        and (listed.owners != old @last_owners or not event_fits_list(event, topic.star, listed)))
+        and (roster.owners != old @last_owners or not event_fits_list(event, topic.star, roster)))
   }
 
   // No case or event is dropped, and no range grows more than it has to.
   claim every topic: Topic {
-    @cases.get(topic)?.range == (old self).fitted_range(topic, listed)
+    @cases.get(topic)?.range == (old self).fitted_range(topic, roster)
       and @events.get(topic)?.range
-        == widened_by_list((old @events).get(topic)?.range, topic.star, listed)
+        == widened_by_list((old @events).get(topic)?.range, topic.star, roster)
   }
 
-  var rechecked = @fit_events(listed)
-  has_changed_ranges = @fit_cases(listed) or not rechecked.is_empty()
+  var rechecked = @fit_events(roster)
+  has_changed_ranges = @fit_cases(roster) or not rechecked.is_empty()
 
   // Reports that were one observer's may now be two observers', and make a return.
-  if listed.owners != @last_owners {
+  if roster.owners != @last_owners {
     rechecked = Set.of(@events.keys())
-    @last_owners = listed.owners
+    @last_owners = roster.owners
   }
 
   Edits { has_changed_ranges, rechecked }
 }
 
 // Has each event go by its star's listed range, and returns those that didn't already.
-fn Desk.fit_events(edit self, listed: Roster) -> Set<Topic> {
-  claim every topic, event in @events { event_fits_list(event, topic.star, listed) }
+fn Desk.fit_events(edit self, roster: Roster) -> Set<Topic> {
+  claim every topic, event in @events { event_fits_list(event, topic.star, roster) }
   claim every topic: Topic {
     was = (old @events).get(topic)
-    @events.get(topic)?.range == widened_by_list(was?.range, topic.star, listed)
+    @events.get(topic)?.range == widened_by_list(was?.range, topic.star, roster)
       and result.has(topic)
-        == (was is some(event) and not event_fits_list(event, topic.star, listed))
+        == (was is some(event) and not event_fits_list(event, topic.star, roster))
   }
 
   var changed = Set<Topic>()
@@ -55,14 +55,14 @@ fn Desk.fit_events(edit self, listed: Roster) -> Set<Topic> {
       if _rest.has(key) {
         identical(@events.get(key), was) and not changed.has(key)
       } else {
-        @events.get(key)?.range == widened_by_list(was?.range, key.star, listed)
+        @events.get(key)?.range == widened_by_list(was?.range, key.star, roster)
           and changed.has(key)
-            == (was is some(saved) and not event_fits_list(saved, key.star, listed))
+            == (was is some(saved) and not event_fits_list(saved, key.star, roster))
       }
     }
 
-    star = listed.stars.get(topic.star) else continue
-    if event.follow_list(star.usual) { changed.add(topic) }
+    star = roster.stars.get(topic.star) else continue
+    if event.follow_list(star.listed) { changed.add(topic) }
   }
 
   changed
@@ -70,10 +70,10 @@ fn Desk.fit_events(edit self, listed: Roster) -> Set<Topic> {
 
 // Widens each case's range, or stretches it if its star has an event running. Returns whether that
 // changed any.
-fn Desk.fit_cases(edit self, listed: Roster) -> Bool {
-  claim @cases_fit(listed) and result != (old self).cases_fit(listed)
+fn Desk.fit_cases(edit self, roster: Roster) -> Bool {
+  claim @cases_fit(roster) and result != (old self).cases_fit(roster)
   claim every topic: Topic {
-    @cases.get(topic)?.range == (old self).fitted_range(topic, listed)
+    @cases.get(topic)?.range == (old self).fitted_range(topic, roster)
   }
 
   claim differ_only_in_range(old @cases, @cases)
@@ -85,17 +85,17 @@ fn Desk.fit_cases(edit self, listed: Roster) -> Bool {
         == if _rest.has(key) {
           (old @cases).get(key)?.range
         } else {
-          (old self).fitted_range(key, listed)
+          (old self).fitted_range(key, roster)
         }
     }
 
     invariant has_changed == any key, was in old @cases {
-      not _rest.has(key) and was.range != (old self).fitted_range(key, listed)
+      not _rest.has(key) and was.range != (old self).fitted_range(key, roster)
     }
 
-    star = listed.stars.get(topic.star) else continue
+    star = roster.stars.get(topic.star) else continue
     was = case.range
-    if @events.has(topic.opposite()) { case.stretch(star.usual) } else { case.widen(star.usual) }
+    if @events.has(topic.opposite()) { case.stretch(star.listed) } else { case.widen(star.listed) }
     if case.range != was { has_changed = true }
   }
 

@@ -32,53 +32,53 @@ spec fn Desk.is_closed(self, number: Int) -> Bool {
 // ---- Ranges and the list of stars (lists.stet). Any range fits a star that isn't listed.
 
 // Whether the range lies inside the star's listed one, or takes in all of it.
-spec fn fits_list(range: Range, name: StarName, listed: Roster) -> Bool {
-  star = listed.stars.get(name) else return true
-  range.fits(star.usual)
+spec fn fits_list(range: Range, name: StarName, roster: Roster) -> Bool {
+  star = roster.stars.get(name) else return true
+  range.fits(star.listed)
 }
 
 // An event also has to know the listed range, to stretch its own.
-spec fn event_fits_list(event: Event, name: StarName, listed: Roster) -> Bool {
-  star = listed.stars.get(name) else return true
-  event.range.fits(star.usual) and event.listed == star.usual
+spec fn event_fits_list(event: Event, name: StarName, roster: Roster) -> Bool {
+  star = roster.stars.get(name) else return true
+  event.range.fits(star.listed) and event.listed == star.listed
 }
 
 // While an event runs, a case in the other direction has to take in all of the listed range.
-spec fn Desk.cases_fit(self, listed: Roster) -> Bool {
+spec fn Desk.cases_fit(self, roster: Roster) -> Bool {
   every topic, case in @cases {
-    if listed.stars.get(topic.star) is some(star) {
+    if roster.stars.get(topic.star) is some(star) {
       if @has_event(topic.star) {
-        case.range.takes_in(star.usual)
+        case.range.takes_in(star.listed)
       } else {
-        case.range.fits(star.usual)
+        case.range.fits(star.listed)
       }
     }
   }
 }
 
 // Whether every case and event is in step with the list.
-spec fn Desk.ranges_fit(self, listed: Roster) -> Bool {
-  @cases_fit(listed)
-    and every topic, event in @events { event_fits_list(event, topic.star, listed) }
+spec fn Desk.ranges_fit(self, roster: Roster) -> Bool {
+  @cases_fit(roster)
+    and every topic, event in @events { event_fits_list(event, topic.star, roster) }
 }
 
-spec fn widened_by_list(range: Range?, name: StarName, listed: Roster) -> Range? {
-  star = listed.stars.get(name) else return range
-  (try range).widened(star.usual)
+spec fn widened_by_list(range: Range?, name: StarName, roster: Roster) -> Range? {
+  star = roster.stars.get(name) else return range
+  (try range).widened(star.listed)
 }
 
-spec fn stretched_by_list(range: Range?, name: StarName, listed: Roster) -> Range? {
-  star = listed.stars.get(name) else return range
-  (try range).stretched(star.usual)
+spec fn stretched_by_list(range: Range?, name: StarName, roster: Roster) -> Range? {
+  star = roster.stars.get(name) else return range
+  (try range).stretched(star.listed)
 }
 
 // The narrowest range that would make the topic's case fit, or none if it has no case.
-spec fn Desk.fitted_range(self, topic: Topic, listed: Roster) -> Range? {
+spec fn Desk.fitted_range(self, topic: Topic, roster: Roster) -> Range? {
   range = @cases.get(topic)?.range
   if @has_event(topic.star) {
-    stretched_by_list(range, topic.star, listed)
+    stretched_by_list(range, topic.star, roster)
   } else {
-    widened_by_list(range, topic.star, listed)
+    widened_by_list(range, topic.star, roster)
   }
 }
 
@@ -101,12 +101,12 @@ spec fn Desk.range_of(
   self,
   star: StarName,
   waiting: ReportsByStar,
-  listed: Roster,
+  roster: Roster,
   now: Moment,
 ) -> Range? {
-  usual = (try listed.stars.get(star)).usual
+  listed = (try roster.stars.get(star)).listed
   if not @history.has(star) { return none }
-  @with_reports(star, waiting, known => range.recent_range(known, listed.owners, usual, now))
+  @with_reports(star, waiting, known => range.recent_range(known, roster.owners, listed, now))
 }
 
 // Whether the desk has dealt with the report in that direction. Either it's no surprise, or it
@@ -117,17 +117,17 @@ spec fn Desk.covers(
   report: Report,
   direction: Direction,
   recent: Range,
-  listed: Roster,
+  roster: Roster,
   now: Moment,
 ) -> Bool {
   topic = Topic { star: report.star, direction }
   other = Topic { star: report.star, direction: if direction is :fade { :outburst } else { :fade } }
-  baseline = stretched_by_list(@events.get(other)?.range, report.star, listed) else recent
+  baseline = stretched_by_list(@events.get(other)?.range, report.star, roster) else recent
   not baseline.is_surprise(direction, report.reading)
     or @events.has(topic)
     or not evidence.comes_after(report.at, @ended.get(topic))
     or (@cases.get(topic) is some(case)
-      and not cases.outranks(report, case.surprise, listed.observers))
+      and not cases.outranks(report, case.surprise, roster.observers))
     or (@announced.get(topic) is some(at) and now - at < 168h)
 }
 
@@ -136,11 +136,11 @@ spec fn Desk.has_cases_for(
   self,
   report: Report,
   waiting: ReportsByStar,
-  listed: Roster,
+  roster: Roster,
   now: Moment,
 ) -> Bool {
-  recent = @range_of(report.star, waiting, listed, now) else return false
-  @covers(report, :outburst, recent, listed, now) and @covers(report, :fade, recent, listed, now)
+  recent = @range_of(report.star, waiting, roster, now) else return false
+  @covers(report, :outburst, recent, roster, now) and @covers(report, :fade, recent, roster, now)
 }
 
 spec fn repeats_no_case(before: Desk, after: Desk, now: Moment) -> Bool {
@@ -157,11 +157,11 @@ spec fn repeats_no_case(before: Desk, after: Desk, now: Moment) -> Bool {
 }
 
 // A case keeps its surprise and its range, unless it takes a surprise that outranks its own.
-spec fn only_trades_up(before: Map<Topic, Case>, after: Map<Topic, Case>, listed: Roster) -> Bool {
+spec fn only_trades_up(before: Map<Topic, Case>, after: Map<Topic, Case>, roster: Roster) -> Bool {
   every topic, was in before {
     after.get(topic) is some(case)
       and ((case.surprise, case.range) == (was.surprise, was.range)
-        or cases.outranks(case.surprise, was.surprise, listed.observers))
+        or cases.outranks(case.surprise, was.surprise, roster.observers))
   }
 }
 
@@ -178,16 +178,16 @@ spec fn new_surprises_are_fresh(
 }
 
 // Whether the reading is inside its star's listed range.
-spec fn is_quiet(report: Report, listed: Roster) -> Bool {
-  star = listed.stars.get(report.star) else return false
+spec fn is_quiet(report: Report, roster: Roster) -> Bool {
+  star = roster.stars.get(report.star) else return false
   report.reading is :measured(seen) | :fainter_than(seen)
-    and star.usual.brightest <= seen <= star.usual.faintest
+    and star.listed.brightest <= seen <= star.listed.faintest
 }
 
 // While a star has an event running, no quiet reading becomes a case's surprise.
-spec fn Desk.takes_no_quiet_surprise(self, before: Map<Topic, Case>, listed: Roster) -> Bool {
+spec fn Desk.takes_no_quiet_surprise(self, before: Map<Topic, Case>, roster: Roster) -> Bool {
   every topic, case in @cases {
-    if @has_event(topic.star) and is_quiet(case.surprise, listed) {
+    if @has_event(topic.star) and is_quiet(case.surprise, roster) {
       before.get(topic)?.surprise == case.surprise
     }
   }
@@ -306,10 +306,10 @@ spec fn starts_events(
 // ---- Requests (asking.stet).
 
 // Whether the request is to an observer who suits the star, and hasn't already looked.
-spec fn Desk.may_ask(self, request: Request, listed: Roster, now: Moment) -> Bool {
-  listed.stars.get(request.about.star) is some(star)
-    and cases.is_suitable(request.to, listed.observers, star, request.surprise, now)
-    and not @is_needless(request, listed.observers)
+spec fn Desk.may_ask(self, request: Request, roster: Roster, now: Moment) -> Bool {
+  roster.stars.get(request.about.star) is some(star)
+    and cases.is_suitable(request.to, roster.observers, star, request.surprise, now)
+    and not @is_needless(request, roster.observers)
 }
 
 // Whether the request is to somebody who has reported on the star since its surprise.
@@ -346,12 +346,12 @@ spec fn fills_vacancies(
   topic: Topic,
   case: Case,
   reports: [Report],
-  listed: Roster,
+  roster: Roster,
   ledger: Ledger,
   now: Moment,
 ) -> Bool {
-  star = listed.stars.get(topic.star) else return true
-  count_asked(notices, topic) >= case.vacancies(now) or every observer in listed.observers {
+  star = roster.stars.get(topic.star) else return true
+  count_asked(notices, topic) >= case.vacancies(now) or every observer in roster.observers {
     if case.could_ask(observer, star, reports, now) {
       asks(notices, topic, observer.code) or ledger.used(observer, now) >= observer.allowance
     }
@@ -376,18 +376,18 @@ proof fn stays_filled(
   topic: Topic,
   case: Case,
   reports: [Report],
-  listed: Roster,
+  roster: Roster,
   before: Ledger,
   after: Ledger,
   now: Moment,
 ) {
-  require every observer in listed.observers {
+  require every observer in roster.observers {
     after.used(observer, now) >= before.used(observer, now)
   }
 
-  claim if fills_vacancies(notices, topic, case, reports, listed, before, now)
-      or fills_vacancies(more, topic, case, reports, listed, after, now) {
-    fills_vacancies(notices + more, topic, case, reports, listed, after, now)
+  claim if fills_vacancies(notices, topic, case, reports, roster, before, now)
+      or fills_vacancies(more, topic, case, reports, roster, after, now) {
+    fills_vacancies(notices + more, topic, case, reports, roster, after, now)
   }
 }
 
@@ -436,11 +436,11 @@ spec fn is_after_ends(sent: Notice, ended: Map<Topic, Moment>) -> Bool {
 // Whether each event has a report from the last 7 days to keep it running, other than a quiet one
 // from after its first day. Its own summary only has its announced pair, and what was over 30 days
 // old.
-spec fn Desk.keeps_no_quiet_event(self, listed: Roster, now: Moment) -> Bool {
+spec fn Desk.keeps_no_quiet_event(self, roster: Roster, now: Moment) -> Bool {
   every topic, event in @events {
     now - event.kept.last_seen <= 168h or any report in @reports_of(topic.star) {
       now - report.at <= 168h
-        and not (report.at - event.announced_at > 24h and is_quiet(report, listed))
+        and not (report.at - event.announced_at > 24h and is_quiet(report, roster))
     }
   }
 }
