@@ -8,14 +8,15 @@ import ./range { Direction, Range }
 import ./report { Magnitude, ObserverCode, Report }
 import ./roster { Observer, Roster, Star }
 
-data Request { observer: ObserverCode, at: Moment, is_answered: Bool = false }
+// A case's own record of a request. What the observer receives is a notice.Request.
+data SentRequest { observer: ObserverCode, at: Moment, is_answered: Bool = false }
 
 pub type Case {
   pub readonly number: Int,
   pub readonly direction: Direction,
   pub readonly surprise: Report,  // The latest one that's in reach, or failing that the latest.
   pub readonly range: Range,      // What it was compared with, which the desk may widen.
-  requests: List<Request> = [],
+  requests: List<SentRequest> = [],
 }
 
 pub Case is Bytes
@@ -240,7 +241,7 @@ pub fn Case.ask_more(
 
     if awaited + asked.size >= policy.asked_at_once { break }
     if ledger.spend(observer, now) {
-      @requests.push(Request { observer: observer.code, at: now })
+      @requests.push(SentRequest { observer: observer.code, at: now })
       asked.push(observer.code)
     }
   }

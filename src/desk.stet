@@ -27,9 +27,10 @@ fn subject_of(topic: Topic, case: Case) -> Subject {
 type ReportsByStar = Map<StarName, List<Report>>
 
 pub type Desk {
-  history: ReportsByStar = Map(),         // Each star's recent reports, without repeats.
-  cases: Map<Topic, Case> = Map(),        // The open ones, oldest first.
-  announced: Map<Topic, Moment> = Map(),  // Only from before events were followed.
+  history: ReportsByStar = Map(),   // Each star's recent reports, without repeats.
+  cases: Map<Topic, Case> = Map(),  // The open ones, oldest first.
+  // Only an old state has these, from a version that didn't follow events. None is ever added.
+  legacy_announcements: Map<Topic, Moment> = Map(),
   ledger: Ledger = Ledger.new(),
   cases_opened: Int = 0,
   events: Map<Topic, Event> = Map(),  // The running ones, oldest first.
@@ -58,7 +59,8 @@ pub type Desk {
       and every other_topic, other in @cases { other.number != case.number or other_topic == topic }
   }
 
-pub Desk is Bytes
+// The field keeps the name that it was saved under, so that old states open.
+pub Desk is Bytes { legacy_announcements as "announced" }
 
 pub fn Desk.new() -> Desk { Desk {} }
 

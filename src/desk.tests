@@ -65,9 +65,9 @@ test "the next outburst is announced too" {
   expect bench.desk.history["Z CAM"].size == 2
 }
 
-test "an announcement from before events keeps its 7 quiet days, and gets no ending" {
+test "an announcement from before events blocks new cases for 7 days, and gets no ending" {
   var bench = Bench {}
-  bench.desk.announced[Topic { star: "Z CAM", direction: :outburst }] = tonight
+  bench.desk.legacy_announcements[Topic { star: "Z CAM", direction: :outburst }] = tonight
   expect bench.hear("ann 10, bob 10") == ""
   expect bench.wait(1h) == "" and bench.hear("ann 13, bob 13") == ""
   expect bench.wait(167h - 1s) == "" and bench.hear("ann 8, bob 8") == ""

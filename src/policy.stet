@@ -39,8 +39,8 @@ pub const stretched_after = 24h
 // An event is lost when its latest sighting is older than this.
 pub const lost_after = 24h * 7
 
-// An announcement from before events were followed allows no new case for this long.
-pub const quiet_for = 24h * 7
+// A legacy announcement, made by a version that didn't follow events, blocks new cases this long.
+pub const legacy_block_for = 24h * 7
 
 pub fn is_future(at: Moment, now: Moment) -> Bool { at - now > clock_slack }
 

@@ -145,7 +145,7 @@ const state_before_events = """
   XCBkQ0JPQusBAFvwIoFkBgBCQ1nrAQBb8CKBZAYAYoIHGEr+wHSpRVogQ0FNHgDUXB+BZAZEp8UJ
   """
 
-test "a state from before events keeps its cases, reports, requests and quiet days" {
+test "a state from before events keeps its cases, reports, requests and announcements" {
   restore(state_before_events)
   roster = network("ann bob cy")
   for (later, list) in [(2m, ""), (1h, "bob 14.5"), (167h, "ann 8"), (168h, "ann 5"), (200h, "")] {

@@ -27,6 +27,8 @@ pub type Summary {
   }
   claim @first_seen <= @last_seen
 
+// Before an observer could have two codes, `second` was always the peak, and was called that. It's
+// still saved under that name, so that old states open.
 pub Summary is Bytes { second as "peak" }
 
 // Begins with the two measurements that were announced.

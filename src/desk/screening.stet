@@ -21,7 +21,8 @@ fn Desk.receive(
 
   // Even when they're mixed with fresh ones, no case comes to rest on one.
   claim new_surprises_are_fresh(old @cases, @cases, now)
-  claim identical(@ledger, old @ledger) and identical(@announced, old @announced)
+  claim identical(@ledger, old @ledger)
+    and identical(@legacy_announcements, old @legacy_announcements)
 
   // While an event runs, a reading inside the listed range opens no case, and takes over none.
   claim @takes_no_quiet_surprise(old @cases, roster)
@@ -143,12 +144,13 @@ fn Desk.screen(
   if edit @cases.get(topic) is some(case) {
     case.note_reply(report.observer, roster.owners)
     if is_surprise { case.join(report, baseline, roster) }
-  } else if is_surprise and not @is_announced(topic, now) {
+  } else if is_surprise and not @blocks_new_case(topic, now) {
     @cases_opened += 1
     @cases[topic] = Case.new(@cases_opened, direction, report, baseline)
   }
 }
 
-fn Desk.is_announced(self, topic: Topic, now: Moment) -> Bool {
-  @events.has(topic) or (@announced.get(topic) is some(at) and now - at < policy.quiet_for)
+fn Desk.blocks_new_case(self, topic: Topic, now: Moment) -> Bool {
+  @events.has(topic)
+    or (@legacy_announcements.get(topic) is some(at) and now - at < policy.legacy_block_for)
 }

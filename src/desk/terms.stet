@@ -128,7 +128,7 @@ spec fn Desk.covers(
     or not evidence.comes_after(report.at, @ended.get(topic))
     or (@cases.get(topic) is some(case)
       and not cases.outranks(report, case.surprise, roster.observers))
-    or (@announced.get(topic) is some(at) and now - at < 168h)
+    or (@legacy_announcements.get(topic) is some(at) and now - at < 168h)
 }
 
 // Whether the desk covers the report in both directions, by its star's recent range.
@@ -148,12 +148,12 @@ spec fn repeats_no_case(before: Desk, after: Desk, now: Moment) -> Bool {
   stay_open = every topic, case in before.cases { after.cases.get(topic)?.number == case.number }
   stay_closed = every number: Int { not before.is_closed(number) or after.is_closed(number) }
 
-  // For 7 days after an announcement from before events, there's no new case in its direction.
-  stay_quiet = every topic, at in before.announced {
+  // For 7 days after a legacy announcement, there's no new case in its direction.
+  stay_blocked = every topic, at in before.legacy_announcements {
     now - at >= 168h or after.cases.has(topic) == before.cases.has(topic)
   }
 
-  stay_open and stay_closed and stay_quiet
+  stay_open and stay_closed and stay_blocked
 }
 
 // A case keeps its surprise and its range, unless it takes a surprise that outranks its own.
