@@ -7,15 +7,44 @@ import server/scenarios {
   CommandResult, move_clock, power_loss, read_file, run_command, start_command, wait, write_file,
 }
 import ./notice { Notice }
+import ./range { Direction }
 import ./samples
 
-const everyone = "ann bob cy dee eve"
+// Runs the scene in a new folder, on 2027-01-07 at 21:00 UTC, with those observers. Z Cam is listed
+// at 12.5 to 13.8, and R CrB at 5.8 to 6.3.
+fn with_network(codes: Str, scene: fn()) {
+  (stars, observers) = (stars_csv(z_cam: "12.5,13.8"), observers_csv(codes))
+  files = [("net/stars.csv", stars.bytes), ("net/observers.csv", observers.bytes)]
+  scenarios.run(main, autostart: false, files: files, () => {
+    move_clock(samples.tonight - Clock.now().round_down(1s))
+    scene()
+  })
+}
 
-// The simulated clock starts at 09:00 UTC, so these observers are in Alaska, where that's night.
-fn with_network(scene: fn()) {
-  observers = samples.observer_list(everyone).replace("52,0,18:00,04:00", "61,-150,05:00,15:00")
-  files = [("net/stars.csv", samples.star_list.bytes), ("net/observers.csv", observers.bytes)]
-  scenarios.run(main, autostart: false, files: files, scene)
+// These two edit a list between runs.
+fn list_stars(z_cam: Str) { write_file("net/stars.csv", stars_csv(z_cam)) }
+
+fn list_observers(codes: Str) { write_file("net/observers.csv", observers_csv(codes)) }
+
+fn stars_csv(z_cam: Str) -> Text {
+  """
+    name,ra,dec,brightest,faintest
+    Z Cam,126.305,73.111,{z_cam}
+    R CrB,237.143,28.157,5.8,6.3
+    """
+}
+
+// They're all in England, with allowances of 3. CY's equipment reaches 16, and the others' 15.5.
+// "ann:ccd" gives Ann a second code, and without any colon the list has no such column.
+fn observers_csv(codes: Str) -> Text {
+  has_column = codes.has(':')
+  rows = codes.words().map(word => {
+    (code, second_code) = word.cut(':')
+    row = "{code},52.2,0.1,19:00,05:00,{if code == "cy" { "16.0" } else { "15.5" }},3"
+    if has_column { "{row},{second_code else ""}\n" } else { "{row}\n" }
+  })
+
+  "{samples.observer_columns}{if has_column { ",second_code" } else { "" }}\n{rows.join("")}"
 }
 
 // Writes a list such as "ann 10, bob <14" as lines of an upload.
@@ -45,7 +74,7 @@ fn archived() -> List<Text> {
 }
 
 test "a running worker asks, replaces those who can't help, and announces" with scenarios {
-  with_network(() => {
+  with_network("ann bob cy dee eve", () => {
     process = start_command("net")
     wait(5s)
     upload("a", lines("ann 10"))
@@ -66,7 +95,7 @@ test "a running worker asks, replaces those who can't help, and announces" with 
 }
 
 test "with no replies, time alone brings more requests and then a lapse" with scenarios {
-  with_network(() => {
+  with_network("ann bob cy dee eve", () => {
     upload("a", lines("ann 10"))
     process = start_command("net")
     wait(44m)
@@ -80,7 +109,7 @@ test "with no replies, time alone brings more requests and then a lapse" with sc
 }
 
 test "a timeout is noticed within 30 seconds" with scenarios {
-  with_network(() => {
+  with_network("ann bob cy dee eve", () => {
     upload("a", lines("ann 10"))
     process = start_command("net")
 
@@ -97,41 +126,42 @@ test "a timeout is noticed within 30 seconds" with scenarios {
 
 test "replies that came while the worker was stopped are read before anybody else is asked"
     with scenarios {
-  with_network(() => {
+  with_network("ann bob cy dee eve", () => {
     upload("a", lines("ann 10"))
-    expect run_command("net --once").exit_code == 0
+    run_once()
     upload("b", lines("bob 10"))
     wait(2h)
-    expect run_command("net --once").exit_code == 0
+    run_once()
     expect outbox()[3..] == ["confirmed by ANN at 10 and BOB at 10"]
   })
 }
 
 test "a case that ran out while the worker was stopped isn't revived by the next surprise"
     with scenarios {
-  with_network(() => {
+  with_network("ann bob cy dee eve", () => {
     upload("a", lines("ann 10"))
-    expect run_command("net --once").exit_code == 0
+    run_once()
     wait(72h)
     upload("b", lines("bob 9, cy 9"))
-    expect run_command("net --once").exit_code == 0
+    run_once()
     expect outbox()[3..]
       == ["lapsed, unconfirmed", "case 2 (Z CAM outburst): confirmed by BOB at 9 and CY at 9"]
   })
 }
 
 test "a report that brings no notice is still remembered after a restart" with scenarios {
-  with_network(() => {
+  with_network("ann bob cy dee eve", () => {
     upload("a", lines("ann 10", age: 13h))
-    expect run_command("net --once").exit_code == 0 and outbox().is_empty()
+    run_once()
+    expect outbox().is_empty()
     upload("b", lines("bob 10"))
-    expect run_command("net --once").exit_code == 0
+    run_once()
     expect outbox() == ["confirmed by ANN at 10 and BOB at 10"]
   })
 }
 
 test "old notebooks are archived, and nobody is asked" with scenarios {
-  with_network(() => {
+  with_network("ann bob cy dee eve", () => {
     notebook = lines("ann 10, bob 10", age: 13h) + lines("ann 10, bob 10", age: 24h * 9000)
     upload("old", notebook + "oops\n")
     result = run_command("net --once")
@@ -141,7 +171,7 @@ test "old notebooks are archived, and nobody is asked" with scenarios {
 }
 
 test "a second worker refuses to start" with scenarios {
-  with_network(() => {
+  with_network("ann bob cy dee eve", () => {
     first = start_command("net")
     wait(1s)
     expect run_command("net --once")
@@ -151,17 +181,17 @@ test "a second worker refuses to start" with scenarios {
 }
 
 test "a missing or wrong list stops the worker from starting" with scenarios {
-  with_network(() => {
+  with_network("ann bob cy dee eve", () => {
     expect run_command("--help").stdout.contains("usage")
     expect run_command("elsewhere").exit_code == 2
-    write_file("net/observers.csv", samples.observer_list("ann Ann"))
+    list_observers("ann Ann")
     expect run_command("net")
       == CommandResult { exit_code: 2, stderr: "outburst: observers.csv: ANN is listed twice\n" }
   })
 }
 
 test "whatever fails, each report is archived once and each notice is given once" with scenarios {
-  with_network(() => {
+  with_network("ann bob cy dee eve", () => {
     (reply, expected) = each(
       ("bob unable", "asked CY; asked DEE; asked EVE"),
       ("bob 10", "confirmed by ANN at 10 and BOB at 10"),
@@ -169,9 +199,9 @@ test "whatever fails, each report is archived once and each notice is given once
 
     reports = lines("ann 10, {reply}") + lines("cy 13", age: 24h * 9000)
     upload("a", reports + "oops\n")
-    simulate(() => { _ = run_command("net --once") })
+    run_once_with_faults()
 
-    expect run_command("net --once").exit_code == 0
+    run_once()
     power_loss()
     expect run_command("net --once") == CommandResult {}
     expect archived().join("") == reports and outbox().join("; ") == expected
@@ -181,19 +211,19 @@ test "whatever fails, each report is archived once and each notice is given once
 
 test "whatever fails, uploads that wait for the archivist are neither lost nor repeated"
     with scenarios {
-  with_network(() => {
+  with_network("ann bob cy dee eve", () => {
     uploads = [lines("ann 10"), lines("bob 10"), lines("cy 13", age: 24h * 9000)]
     for index, contents in uploads { upload("{index}", contents) }
-    simulate(() => { _ = run_command("net --once") })
+    run_once_with_faults()
 
-    expect run_command("net --once").exit_code == 0
+    run_once()
     expect archived().sorted().join("") == uploads.join("")
     expect outbox().count(sent => sent.contains("confirmed")) == 1
   })
 }
 
 test "observers who send at the same time get one announcement" with scenarios {
-  with_network(() => {
+  with_network("ann bob cy dee eve", () => {
     process = start_command("net")
     wait(1s)
     simulate(only: [], () => {
@@ -213,12 +243,12 @@ test "observers who send at the same time get one announcement" with scenarios {
 }
 
 test "a restart doesn't renew an allowance" with scenarios {
-  with_network(() => {
+  with_network("ann bob cy dee eve", () => {
     // Each slip is refuted, so the next one opens a new case.
     for _ in 0..5 {
       for list in ["ann 10", "fay 13, gus 13"] {
         upload("a", lines(list))
-        expect run_command("net --once").exit_code == 0
+        run_once()
         wait(1m)
       }
     }
@@ -229,27 +259,14 @@ test "a restart doesn't renew an allowance" with scenarios {
   })
 }
 
-// Four observers in England, on 2027-01-07 at 21:00. Only CY's equipment reaches 16.
-fn with_english_network(scene: fn()) {
-  stars = "name,ra,dec,brightest,faintest\nZ Cam,126.305,73.111,12.5,13.8\n"
-  observers = """
-    {samples.observer_columns}
-    ANN,52.2,0.1,19:00,05:00,15.5,3
-    BOB,52.2,0.1,19:00,05:00,15.5,3
-    CY,52.2,0.1,19:00,05:00,16.0,3
-    DEE,52.2,0.1,19:00,05:00,15.5,3
-    """
-
-  files = [("net/stars.csv", stars.bytes), ("net/observers.csv", observers.bytes)]
-  scenarios.run(main, autostart: false, files: files, () => {
-    move_clock(samples.tonight - Clock.now().round_down(1s))
-    scene()
-  })
-}
-
 fn run_once() {
   result = run_command("net --once")
   expect result.exit_code == 0 and result.stdout == ""
+}
+
+// Runs with kills, power cuts and a failing disk, so the work may be left half done.
+fn run_once_with_faults() {
+  simulate(() => { _ = run_command("net --once") })
 }
 
 fn other_star(number: Int) -> Text { "o{number},Other,2027-01-04T21:00:00Z,9\n" }
@@ -257,7 +274,7 @@ fn other_star(number: Int) -> Text { "o{number},Other,2027-01-04T21:00:00Z,9\n" 
 type Backlog = many_uploads | one_long_upload
 
 test "tonight's pair is compared with last week's reports, at the end of a backlog" with scenarios {
-  with_english_network(() => {
+  with_network("ann bob cy dee", () => {
     (seen, expected) = each(("10.0", ""), ("13.0", "confirmed by GUS at 10 and ANN at 10.1"))
     week = lines("bob {seen}, cy {seen}, dee {seen}", age: 192h)
     others = match each(Backlog.all) {
@@ -281,11 +298,11 @@ test "tonight's pair is compared with last week's reports, at the end of a backl
 
 test "whatever stops the worker, tonight's pair is still compared with last week's reports"
     with scenarios {
-  with_network(() => {
+  with_network("ann bob cy dee eve", () => {
     upload("tonight", lines("gus 10, ann 10.1"))
     padding = "{" ".repeat(140_000)}\n".repeat(2)
     upload("week", lines("bob 10", age: 192h) + padding + lines("cy 10, dee 10", age: 192h))
-    simulate(() => { _ = run_command("net --once") })
+    run_once_with_faults()
 
     run_once()
     expect outbox().is_empty() and archived().size == 5
@@ -300,21 +317,22 @@ fn outbox_in_full() -> List<Text> {
   })
 }
 
-fn fade_requests(codes: Str, surprise: Str) -> List<Text> {
-  codes.words().map(code => "case 1 (Z CAM fade): asked {code} about {surprise.trim()}")
+// The requests to those observers about Z Cam's first case, as `outbox_in_full` gives them.
+fn requests(kind: Direction, codes: Str, surprise: Str) -> List<Text> {
+  codes.words().map(code => "case 1 (Z CAM {kind}): asked {code} about {surprise.trim()}")
 }
 
 test "a slip that nobody could check doesn't stop the requests about a fade" with scenarios {
-  with_english_network(() => {
+  with_network("ann bob cy dee", () => {
     (fade, slip) = (lines("gus 15.0", age: 10m), lines("hal 25.0", age: 5m))
     upload("tonight", fade + slip)
     run_once()
-    expect outbox_in_full() == fade_requests("ANN BOB CY", fade) and archived() == [fade, slip]
+    expect outbox_in_full() == requests(:fade, "ANN BOB CY", fade) and archived() == [fade, slip]
   })
 }
 
 test "a fade that's sent after a slip is asked about, though it's dated earlier" with scenarios {
-  with_english_network(() => {
+  with_network("ann bob cy dee", () => {
     (fade, slip) = (lines("gus 15.0", age: 10m), lines("hal 25.0", age: 5m))
     upload("hal", slip)
     run_once()
@@ -322,12 +340,12 @@ test "a fade that's sent after a slip is asked about, though it's dated earlier"
 
     upload("gus", fade)
     run_once()
-    expect outbox_in_full() == fade_requests("ANN BOB CY", fade) and archived() == [slip, fade]
+    expect outbox_in_full() == requests(:fade, "ANN BOB CY", fade) and archived() == [slip, fade]
   })
 }
 
 test "two measurements that are out of everybody's reach are still announced" with scenarios {
-  with_english_network(() => {
+  with_network("ann bob cy dee", () => {
     sent = lines("gus 15.0", age: 10m) + lines("hal 19.0", age: 5m) + lines("ivy 19.2", age: 2m)
     upload("tonight", sent)
     run_once()
@@ -337,19 +355,12 @@ test "two measurements that are out of everybody's reach are still announced" wi
 }
 
 test "a surprise is in reach up to half a magnitude short of the best equipment" with scenarios {
-  with_english_network(() => {
+  with_network("ann bob cy dee", () => {
     deepest = lines("hal 15.5", age: 5m)
     sent = lines("gus 14.9", age: 10m) + deepest + lines("ivy <15.501", age: 2m)
     upload("tonight", sent)
     run_once()
-    expect outbox_in_full() == fade_requests("CY", deepest) and archived().join("") == sent
-  })
-}
-
-fn with_cy_alone(scene: fn()) {
-  with_english_network(() => {
-    write_file("net/observers.csv", "{samples.observer_columns}\nCY,52.2,0.1,19:00,05:00,16.0,3\n")
-    scene()
+    expect outbox_in_full() == requests(:fade, "CY", deepest) and archived().join("") == sent
   })
 }
 
@@ -374,7 +385,7 @@ fn notice_text(number: Int) -> Text {
 }
 
 test "an outburst is followed to its end, and so is the next" with scenarios {
-  with_cy_alone(() => {
+  with_network("cy", () => {
     expect run_in_january("07T21:00", ["gus 07T20:50 10.4", "ann 07T20:55 10.6"])
       == ["case 1 (Z CAM outburst): confirmed by GUS at 10.4 and ANN at 10.6"]
 
@@ -407,7 +418,7 @@ test "an outburst is followed to its end, and so is the next" with scenarios {
 
 test "a fade's recovery is no outburst, and with no more sightings the fade is lost"
     with scenarios {
-  with_cy_alone(() => {
+  with_network("cy", () => {
     expect run_in_january("07T21:00", ["gus 07T20:50 15.0", "ann 07T20:55 15.2"])
       == ["case 1 (Z CAM fade): confirmed by GUS at 15 and ANN at 15.2"]
 
@@ -423,7 +434,7 @@ test "a fade's recovery is no outburst, and with no more sightings the fade is l
 }
 
 test "last month's outburst doesn't hide tonight's, though it was never announced" with scenarios {
-  with_cy_alone(() => {
+  with_network("cy", () => {
     sent = """
       hal,Z Cam,2026-12-20T20:00:00Z,10.0
       ivy,Z Cam,2026-12-20T21:00:00Z,10.0
@@ -441,7 +452,7 @@ test "last month's outburst doesn't hide tonight's, though it was never announce
 }
 
 test "time alone brings a running worker to end a lost event" with scenarios {
-  with_network(() => {
+  with_network("ann bob cy dee eve", () => {
     upload("a", lines("ann 10, bob 10"))
     run_once()
     wait(168h - 1m)
@@ -455,13 +466,13 @@ test "time alone brings a running worker to end a lost event" with scenarios {
 }
 
 test "whatever fails, an event ends once, before the next is announced" with scenarios {
-  with_network(() => {
+  with_network("ann bob cy dee eve", () => {
     (gap, reason) = each((48h, "returned"), (170h, "lost"))
     upload("a", lines("ann 10, bob 10"))
     run_once()
     wait(gap)
     upload("b", lines("cy 13, dee 13", age: 1h) + lines("ann 9, bob 9"))
-    simulate(() => { _ = run_command("net --once") })
+    run_once_with_faults()
 
     run_once()
     expect outbox()[1..] == [
@@ -472,7 +483,7 @@ test "whatever fails, an event ends once, before the next is announced" with sce
 }
 
 test "observers who see the star back at the same time bring one ending" with scenarios {
-  with_network(() => {
+  with_network("ann bob cy dee eve", () => {
     upload("a", lines("ann 10, bob 10"))
     run_once()
     wait(1h)
@@ -499,7 +510,7 @@ fn run_after_level(level: Str, reports: [Str]) -> List<Text> {
 }
 
 test "going back to the quiet level is no fade, and the next outburst is announced" with scenarios {
-  with_cy_alone(() => {
+  with_network("cy", () => {
     expect run_after_level("10.0", ["gus 07T20:50 13.0"]) == []
     expect run_in_january("07T21:30", ["ann 07T21:20 13.1"]) == []
     expect run_in_january("12T21:00", ["gus 12T20:50 10.5", "ann 12T20:55 10.6"])
@@ -508,14 +519,14 @@ test "going back to the quiet level is no fade, and the next outburst is announc
 }
 
 test "the recovery from a fade that wasn't announced is no outburst" with scenarios {
-  with_cy_alone(() => {
+  with_network("cy", () => {
     expect run_after_level("16.0", ["gus 07T20:50 14.5", "ann 07T20:55 14.6"]) == []
   })
 }
 
 test "a jump within the listed range is a surprise only from a range that's inside it"
     with scenarios {
-  with_cy_alone(() => {
+  with_network("cy", () => {
     (level, expected) =
       each(("12.4", ""), ("12.5", "case 1 (Z CAM fade): confirmed by GUS at 13.5 and ANN at 13.6"))
 
@@ -524,33 +535,25 @@ test "a jump within the listed range is a surprise only from a range that's insi
 }
 
 test "a surprise beyond a widened range is asked about" with scenarios {
-  with_cy_alone(() => {
+  with_network("cy", () => {
     expect run_after_level("10.0", ["gus 07T20:50 14.8"])
-      == fade_requests("CY", "GUS,Z CAM,2027-01-07T20:50:00Z,14.8")
+      == requests(:fade, "CY", "GUS,Z CAM,2027-01-07T20:50:00Z,14.8")
   })
-}
-
-fn list_z_cam(range: Str) {
-  write_file("net/stars.csv", "name,ra,dec,brightest,faintest\nZ Cam,126.305,73.111,{range}\n")
 }
 
 // Leaves a fade whose range is 10 to 10, of a star that's listed at 12.5 to 13.8. An earlier
 // version saved those without any edit to the list.
-fn with_false_fade(reports: [Str], scene: fn()) {
-  with_cy_alone(() => {
-    list_z_cam("10,13.8")
-    expect run_after_level("10.0", reports).size == 1
-    list_z_cam("12.5,13.8")
-    scene()
-  })
+fn leave_false_fade(reports: [Str]) {
+  list_stars(z_cam: "10,13.8")
+  expect run_after_level("10.0", reports).size == 1
+  list_stars(z_cam: "12.5,13.8")
 }
 
-fn with_false_event(scene: fn()) {
-  with_false_fade(["gus 07T20:50 13.0", "ann 07T20:55 13.1"], scene)
-}
+fn leave_false_event() { leave_false_fade(["gus 07T20:50 13.0", "ann 07T20:55 13.1"]) }
 
 test "a saved case is widened at startup, so only a real fade confirms it" with scenarios {
-  with_false_fade(["gus 07T20:50 13.0"], () => {
+  with_network("cy", () => {
+    leave_false_fade(["gus 07T20:50 13.0"])
     (seen, expected) =
       each(("13.1", "lapsed, refuted"), ("14.8", "confirmed by ANN at 14.8 and BOB at 14.8"))
 
@@ -560,7 +563,8 @@ test "a saved case is widened at startup, so only a real fade confirms it" with 
 }
 
 test "a saved event is widened at startup, so it ends and hides no outburst" with scenarios {
-  with_false_event(() => {
+  with_network("cy", () => {
+    leave_false_event()
     expect run_in_january("08T21:00", ["gus 08T20:50 13.0", "ann 08T20:55 13.1"])
       == ["case 1 (Z CAM fade): returned, after a peak of 13"]
     expect run_in_january("12T21:00", ["gus 12T20:50 10.5", "ann 12T20:55 10.6"])
@@ -570,11 +574,12 @@ test "a saved event is widened at startup, so it ends and hides no outburst" wit
 
 test "whatever fails, a widened event that had already returned ends once, with no new report"
     with scenarios {
-  with_false_event(() => {
-    list_z_cam("10,13.8")
+  with_network("cy", () => {
+    leave_false_event()
+    list_stars(z_cam: "10,13.8")
     expect run_in_january("08T21:00", ["gus 08T20:50 13.4", "ann 08T20:55 13.5"]) == []
-    list_z_cam("12.5,13.8")
-    simulate(() => { _ = run_command("net --once") })
+    list_stars(z_cam: "12.5,13.8")
+    run_once_with_faults()
 
     run_once()
     expect notices().size == 2
@@ -584,32 +589,24 @@ test "whatever fails, a widened event that had already returned ends once, with 
 }
 
 test "a range stays widened, even after a run with no reports or notices" with scenarios {
-  with_false_event(() => {
+  with_network("cy", () => {
+    leave_false_event()
     expect run_in_january("07T22:00", []) == []
-    list_z_cam("10,13.8")
+    list_stars(z_cam: "10,13.8")
     expect run_in_january("08T21:00", ["gus 08T20:50 13.0", "ann 08T20:55 13.1"])
       == ["case 1 (Z CAM fade): returned, after a peak of 13"]
   })
 }
 
-// Lists ANN, BOB, CY and DEE, who all suit the star, with Ann's and Bob's second codes.
-fn list_second_codes(anns: Str, bobs: Str = "") {
-  rows = [("ANN", anns), ("BOB", bobs), ("CY", ""), ("DEE", "")].map(((code, second)) => {
-    "{code},52.2,0.1,19:00,05:00,16.0,3,{second}\n"
-  })
-
-  write_file("net/observers.csv", "{samples.observer_columns},second_code\n{rows.join("")}")
-}
-
 test "a wrong second code stops the worker, which names it" with scenarios {
-  with_english_network(() => {
+  with_network("ann bob cy dee", () => {
     (anns, bobs, message) = each(
       ("DEE", "", "DEE is listed twice"),
       ("CLUB", "club", "CLUB is listed twice"),
       ("ANN/2", "", "'ANN/2' isn't a valid name"),
     )
 
-    list_second_codes(anns, bobs)
+    list_observers("ann:{anns} bob:{bobs} cy dee")
     upload("tonight", lines("gus 10.4", age: 10m))
     expect run_command("net --once")
       == CommandResult { exit_code: 2, stderr: "outburst: observers.csv: {message}\n" }
@@ -617,20 +614,13 @@ test "a wrong second code stops the worker, which names it" with scenarios {
   })
 }
 
-fn outburst_requests(codes: Str, observer: Str) -> List<Text> {
-  codes.words().map(code => {
-    "case 1 (Z CAM outburst): asked {code} about {observer},Z CAM,2027-01-07T20:50:00Z,10.4"
-  })
-}
-
 test "a second code replies and confirms, and is quoted and archived as it was sent"
     with scenarios {
-  with_english_network(() => {
-    list_second_codes("ANN-CCD")
+  with_network("ann:ann-ccd bob cy dee", () => {
     expect run_in_january("07T21:00", ["gus 07T20:50 10.4"])
-      == outburst_requests("ANN BOB CY", "GUS")
+      == requests(:outburst, "ANN BOB CY", "GUS,Z CAM,2027-01-07T20:50:00Z,10.4")
     expect run_in_january("07T21:10", ["ann-ccd 07T21:05 unable"])
-      == outburst_requests("DEE", "GUS")
+      == requests(:outburst, "DEE", "GUS,Z CAM,2027-01-07T20:50:00Z,10.4")
     expect run_in_january("07T21:20", ["ann-ccd 07T21:15 10.6"])
       == ["case 1 (Z CAM outburst): confirmed by GUS at 10.4 and ANN-CCD at 10.6"]
     expect archived().map(line => line.cut(',').0) == ["GUS", "ANN-CCD", "ANN-CCD"]
@@ -638,40 +628,29 @@ test "a second code replies and confirms, and is quoted and archived as it was s
 }
 
 test "nobody is asked about a surprise that they sent under their second code" with scenarios {
-  with_english_network(() => {
-    list_second_codes("Ann-ccd")
+  with_network("ann:Ann-ccd bob cy dee", () => {
     expect run_in_january("07T21:00", ["ANN-CCD 07T20:50 10.4"])
-      == outburst_requests("BOB CY DEE", "ANN-CCD")
+      == requests(:outburst, "BOB CY DEE", "ANN-CCD,Z CAM,2027-01-07T20:50:00Z,10.4")
   })
 }
 
 test "without the column, nobody has a second code" with scenarios {
-  with_english_network(() => {
+  with_network("ann bob cy dee", () => {
     expect run_in_january("07T21:00", ["ANN-CCD 07T20:50 10.4"])
-      == outburst_requests("ANN BOB CY", "ANN-CCD")
+      == requests(:outburst, "ANN BOB CY", "ANN-CCD,Z CAM,2027-01-07T20:50:00Z,10.4")
   })
 }
 
 test "two codes make an event return only once the list stops giving both to one observer"
     with scenarios {
-  with_english_network(() => {
-    list_second_codes("ANN-CCD")
+  with_network("ann:ann-ccd bob cy dee", () => {
     expect run_in_january("07T21:00", ["gus 07T20:50 10.4", "ann 07T20:55 10.6"]).size == 1
     expect run_in_january("08T21:00", ["ann 08T20:50 13.0", "ann-ccd 08T20:55 13.1"]) == []
-    list_second_codes("")
-    simulate(() => { _ = run_command("net --once") })
+    list_observers("ann: bob cy dee")
+    run_once_with_faults()
 
     run_once()
     expect outbox()[1..] == ["returned, after a peak of 10.6"]
-  })
-}
-
-// Lists R CrB beside Z Cam.
-fn with_two_stars(scene: fn()) {
-  with_english_network(() => {
-    stars = read_file("net/stars.csv") else panic("there's a list")
-    write_file("net/stars.csv", "{stars}R CrB,237.143,28.157,5.8,6.3\n")
-    scene()
   })
 }
 
@@ -680,7 +659,7 @@ fn r_crb_lines(level: Str, age: Duration) -> Text {
 }
 
 test "a steady fade is announced, but not an outburst that's over 7 days old" with scenarios {
-  with_two_stars(() => {
+  with_network("ann bob cy dee", () => {
     for night, level in ["6.0", "6.4", "6.8", "7.2", "7.6"] {
       upload("night{night}", r_crb_lines(level, age: 24h * (4 - night) + 10m))
     }
@@ -693,7 +672,7 @@ test "a steady fade is announced, but not an outburst that's over 7 days old" wi
 }
 
 test "a fade that's followed every night is announced once, on the night of 7.6" with scenarios {
-  with_two_stars(() => {
+  with_network("ann bob cy dee", () => {
     for tenths in 60..=140 by 4 {
       upload("tonight", r_crb_lines("{tenths / 10}.{tenths % 10}", age: 10m))
       run_once()
@@ -710,7 +689,7 @@ test "a fade that's followed every night is announced once, on the night of 7.6"
 }
 
 test "an outburst that was first seen five days ago is announced" with scenarios {
-  with_english_network(() => {
+  with_network("ann bob cy dee", () => {
     upload("week", lines("bob 10.0, cy 10.0, dee 10.0", age: 120h))
     expect run_in_january("07T21:00", ["gus 07T20:50 10.0", "ann 07T20:55 10.1"])
       == ["case 1 (Z CAM outburst): confirmed by GUS at 10 and ANN at 10.1"]
@@ -718,7 +697,7 @@ test "an outburst that was first seen five days ago is announced" with scenarios
 }
 
 test "the quiet readings that end an outburst aren't taken for a fade" with scenarios {
-  with_english_network(() => {
+  with_network("ann bob cy dee", () => {
     expect run_in_january("07T21:00", [
       "ivy 02T21:00 12.5", "joe 02T21:00 12.6", "kim 02T21:00 12.7",
       "gus 07T20:50 10.4", "hal 07T20:55 10.5",
@@ -732,7 +711,7 @@ test "the quiet readings that end an outburst aren't taken for a fade" with scen
 }
 
 test "quiet readings end a fade within the listed range, so it hides no real one" with scenarios {
-  with_english_network(() => {
+  with_network("ann bob cy dee", () => {
     expect run_in_january("07T21:00", [
       "ivy 02T21:00 12.5", "joe 02T21:00 12.5", "kim 02T21:00 12.5",
       "gus 07T20:50 13.5", "hal 07T20:55 13.6",
@@ -751,9 +730,9 @@ test "quiet readings end a fade within the listed range, so it hides no real one
 }
 
 test "a misspelled second_code column stops the worker, which quotes it" with scenarios {
-  with_english_network(() => {
+  with_network("ann bob cy dee", () => {
     heading = each("Second_Code", "second code", "second-code")
-    list = samples.observer_list("ann:ann-ccd bob").replace("second_code", heading)
+    list = observers_csv("ann:ann-ccd bob").replace("second_code", heading)
     write_file("net/observers.csv", list)
     upload("tonight", lines("ann 10.4", age: 10m) + lines("ann-ccd 10.5", age: 5m))
     stderr = "outburst: observers.csv: the column '{heading}' has to be spelled second_code\n"
@@ -763,7 +742,7 @@ test "a misspelled second_code column stops the worker, which quotes it" with sc
 }
 
 test "a surprise that has been refuted brings no more lapses" with scenarios {
-  with_english_network(() => {
+  with_network("ann bob cy dee", () => {
     expect run_in_january("07T21:00", ["gus 07T20:20 <15"]).size == 3
     expect run_in_january("07T21:01", ["ann 07T20:50 13", "bob 07T20:50 13"])
       == ["case 1 (Z CAM fade): lapsed, refuted"]
@@ -773,7 +752,7 @@ test "a surprise that has been refuted brings no more lapses" with scenarios {
 }
 
 test "a surprise that comes with its refutation is only archived" with scenarios {
-  with_english_network(() => {
+  with_network("ann bob cy dee", () => {
     expect run_in_january("07T21:00", ["hal 07T20:20 <15", "ann 07T20:50 13", "bob 07T20:50 13"])
       == []
     expect archived().size == 3
@@ -782,11 +761,10 @@ test "a surprise that comes with its refutation is only archived" with scenarios
 
 test "a fade case that's open when an outburst is announced isn't confirmed by a quiet reading"
     with scenarios {
-  with_english_network(() => {
-    list_second_codes("ANN-CCD")
+  with_network("ann:ann-ccd bob cy dee", () => {
     expect run_in_january("07T21:00", [
       "kim 02T21:00 12.5", "lee 02T21:00 12.5", "max 02T21:00 12.5", "gus 07T20:50 13.5",
-    ]) == fade_requests("ANN BOB CY", "GUS,Z CAM,2027-01-07T20:50:00Z,13.5")
+    ]) == requests(:fade, "ANN BOB CY", "GUS,Z CAM,2027-01-07T20:50:00Z,13.5")
 
     expect run_in_january("07T21:10", ["ivy 07T20:00 10.4", "joe 07T20:05 10.5"])
       == ["case 2 (Z CAM outburst): confirmed by IVY at 10.4 and JOE at 10.5"]
@@ -796,8 +774,8 @@ test "a fade case that's open when an outburst is announced isn't confirmed by a
 }
 
 test "a column that's headed 2nd code gives nobody a second code" with scenarios {
-  with_english_network(() => {
-    list = samples.observer_list("ann:ann-ccd bob cy dee").replace("second_code", "2nd code")
+  with_network("ann bob cy dee", () => {
+    list = observers_csv("ann:ann-ccd bob cy dee").replace("second_code", "2nd code")
     write_file("net/observers.csv", list)
     expect run_in_january("07T21:00", ["ann 07T20:50 10.4", "ann-ccd 07T20:55 10.5"])
       == ["case 1 (Z CAM outburst): confirmed by ANN at 10.4 and ANN-CCD at 10.5"]
@@ -805,20 +783,17 @@ test "a column that's headed 2nd code gives nobody a second code" with scenarios
 }
 
 test "a surprise that only its own observer's camera bears out lapses" with scenarios {
-  with_english_network(() => {
-    list_second_codes("ANN-CCD")
+  with_network("ann:ann-ccd bob cy dee", () => {
     expect run_in_january("07T21:00", ["ann 07T20:50 10.4", "ann-ccd 07T20:55 10.5"])
-      == ["BOB", "CY", "DEE"].map(code => {
-        "case 1 (Z CAM outburst): asked {code} about ANN-CCD,Z CAM,2027-01-07T20:55:00Z,10.5"
-      })
+      == requests(:outburst, "BOB CY DEE", "ANN-CCD,Z CAM,2027-01-07T20:55:00Z,10.5")
 
     expect run_in_january("08T21:00", []) == ["case 1 (Z CAM outburst): lapsed, unconfirmed"]
   })
 }
 
 test "a listed range that's upside down stops the worker, and the upload stays" with scenarios {
-  with_english_network(() => {
-    list_z_cam("13.8,12.5")
+  with_network("ann bob cy dee", () => {
+    list_stars(z_cam: "13.8,12.5")
     sent = lines("gus 10.4", age: 10m) + lines("hal 10.5", age: 5m)
     upload("tonight", sent)
     stderr = "outburst: stars.csv: Z CAM: brightest has to be the smaller magnitude\n"
@@ -828,7 +803,7 @@ test "a listed range that's upside down stops the worker, and the upload stays" 
 }
 
 test "a damaged state stops the worker, and both it and the upload stay" with scenarios {
-  with_english_network(() => {
+  with_network("ann bob cy dee", () => {
     write_file("net/work/state", "junk")
     sent = lines("gus 10.4", age: 10m) + lines("hal 10.5", age: 5m)
     upload("tonight", sent)
