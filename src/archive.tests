@@ -1,12 +1,13 @@
 import file_details
 import system { FakeDisk }
+import ./samples
 
 with Fs, Disk, FileInfo, FileControl = FakeDisk.new()
 
 const good = "ANN,Z CAM,1987-02-24T05:00:00Z,12.5\n"
 
 fn with_uploads(uploads: [(Str, Str)]) -> Folders {
-  layout = Folders { top: "net" }
+  layout = samples.layout()
   layout.prepare()
   for (name, contents) in uploads { io.save("{layout.filing()}/{name}", contents) }
   layout

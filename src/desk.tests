@@ -1,4 +1,4 @@
-import ./samples { network, sighting, sightings, tonight }
+import ./samples { from_tenths, last_week, network, sighting, sightings, tonight }
 
 // A desk with its lists and a clock.
 data Bench {
@@ -131,7 +131,7 @@ test "a later surprise is checked against the range that it was compared with" {
   expect bench.hear("ann 10") == first_requests
 
   // It turns out that the star has been at 10 for days, so more of that confirms nothing.
-  expect bench.hear("ann 10, bob 10, cy 10", age: 192h) == ""
+  expect bench.hear("ann 10, bob 10, cy 10", age: last_week) == ""
   expect bench.wait(1m) == "" and bench.hear("ann 8") == ""
   expect bench.hear("bob 10, cy 10") == "lapsed, refuted"
 }
@@ -167,7 +167,8 @@ test "a surprise that two observers have since seen nothing of gets a notice onl
 
 test "surprise is judged by the recent range, even if that arrives in the same upload" {
   var bench = Bench {}
-  reports = sightings("ann 10", tonight) + sightings("ann 10, bob 10.2, cy 9.9", tonight - 192h)
+  reports =
+    sightings("ann 10", tonight) + sightings("ann 10, bob 10.2, cy 9.9", tonight - last_week)
   expect bench.submit(reports) == ""
 
   // This is inside the listed range, but it's a fade from where the star has been.
@@ -177,7 +178,7 @@ test "surprise is judged by the recent range, even if that arrives in the same u
 
 test "the end of an outburst that wasn't announced is no fade, and the next one is a surprise" {
   var bench = Bench {}
-  expect bench.hear("ann 10, bob 10.2, cy 9.9", age: 192h) == ""
+  expect bench.hear("ann 10, bob 10.2, cy 9.9", age: last_week) == ""
   expect bench.hear("ann 12.5, bob 12.5") == "" and bench.wait(48h) == ""
   expect bench.hear("ann 10, bob 10") == "confirmed by ANN at 10 and BOB at 10"
 }
@@ -471,7 +472,7 @@ test "a steady change is announced by the time it's 1.4 magnitudes out" (
 ) {
   var bench = Bench {}
   for outside in -10..14 + rate by rate {
-    level = level_of(if kind is :fade { 135 + outside } else { 120 - outside })
+    level = from_tenths(if kind is :fade { 135 + outside } else { 120 - outside })
     _ = bench.hear("ann {level}, bob {level}, cy {level}", age: 10m)
     if bench.desk.events.has(Topic { star: "Z CAM", direction: kind }) { return }
     bench.now += 24h
@@ -484,15 +485,13 @@ test "a steady change is announced by the time it's 1.4 magnitudes out" (
 type QuietTenths = Int where 120 <= it <= 135
 data QuietReport { gap: Gap, person: Person, level: QuietTenths, is_limit: Bool }
 
-fn level_of(tenths: Int) -> Text { "{tenths / 10}.{tenths % 10}" }
-
 test "after an event's first day, quiet readings open no case and don't put off its end" (
   kind: Direction,
   before: QuietTenths,
   later: List<QuietReport>,
 ) {
   var bench = Bench {}
-  (quiet, jump) = (level_of(before), level_of(before + if kind is :fade { 10 } else { -10 }))
+  (quiet, jump) = (from_tenths(before), from_tenths(before + if kind is :fade { 10 } else { -10 }))
   expect bench.hear("ann {quiet}, bob {quiet}, cy {quiet}", age: 120h) == ""
   expect bench.hear("ann {jump}, bob {jump}").starts_with("confirmed")
 
@@ -503,7 +502,7 @@ test "after an event's first day, quiet readings open no case and don't put off 
 
     bench.now += gap.time
     if kind is :outburst or not is_limit { saw_it_back.add(person) }
-    given = bench.hear("{person} {if is_limit { "<" } else { "" }}{level_of(level)}")
+    given = bench.hear("{person} {if is_limit { "<" } else { "" }}{from_tenths(level)}")
     if saw_it_back.size == 2 {
       expect given.starts_with("returned")
       return

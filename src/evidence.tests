@@ -1,4 +1,4 @@
-import ./samples { known_codes, sighting, sightings, tonight }
+import ./samples { from_tenths, known_codes, sighting, sightings, tonight }
 
 const listed = Range { brightest: 11, faintest: 13 }
 
@@ -79,7 +79,7 @@ data Look { person: Person, tenths: Tenths, hours_ago: Hours, is_limit: Bool }
 
 test "a confirmation is found whenever some pair would do" (looks: List<Look>) {
   reports = looks.map(look => {
-    reading = "{if look.is_limit { "<" } else { "" }}{look.tenths / 10}.{look.tenths % 10}"
+    reading = "{if look.is_limit { "<" } else { "" }}{from_tenths(look.tenths)}"
     sighting(look.person.name, tonight - 1h * look.hours_ago, reading)
   })
 

@@ -1,12 +1,10 @@
 import system { FakeDisk, FakeLog }
 import ./desk { Desk }
-import ./samples { network, sighting, sightings }
+import ./samples { last_week, layout, lines, network, sighting, sightings }
 
 with Fs, Disk, FileInfo, FileControl = FakeDisk.new(), Log = FakeLog.new()
 
 const notebook_line = "ANN,Z CAM,1987-02-24T05:00:00Z,12.5\n"
-
-fn layout() -> Folders { Folders { top: "net" } }
 
 fn start() -> Intake {
   layout().prepare()
@@ -188,9 +186,9 @@ test "an upload is taken once, whenever the power fails" {
 // A glance only sees the reports at an upload's ends.
 table Kind       | ends: Duration | middle: Duration {
   sighting       | 0s             | 0s
-  last_week      | 120h           | 120h
-  diary          | 0s             | 120h
-  unsorted_diary | 120h           | 0s
+  last_week      | last_week      | last_week
+  diary          | 0s             | last_week
+  unsorted_diary | last_week      | 0s
   notebook       | 24h * 9000     | 24h * 9000
   stray_sighting | 24h * 9000     | 0s
 }
@@ -343,10 +341,6 @@ test "a notebook that was left by the last run doesn't reach the desk ahead of a
   expect intake.finish().map(batch => batch.uploads.size) == [3]
 }
 
-fn lines(list: Str, age: Duration) -> Text {
-  sightings(list, Clock.now().round_down(1s) - age).map(sent => "{sent.line()}\n").join("")
-}
-
 // A listing misses the first upload, so that one is still held when the second reaches the desk.
 fn notices_when_overtaken(edit real: Desk, first: Str, second: Str) -> Text {
   var intake = start()
@@ -387,6 +381,6 @@ test "all of a held upload counts toward a return, both its sightings and what s
 
 test "a held upload's fresh reports can show that an outburst is over" {
   var real = Desk.new()
-  first = lines("ann 10, bob 10, cy 10", 192h) + lines("cy 13", 2h)
+  first = lines("ann 10, bob 10, cy 10", last_week) + lines("cy 13", 2h)
   expect notices_when_overtaken(edit real, first, lines("dee 13", 1h)) == ""
 }

@@ -1,8 +1,9 @@
 // What keeps the worker from starting. The tests of a whole run are in scenarios/, by subject.
 import server/scenarios { CommandResult, read_file, run_command, start_command, wait, write_file }
 import ./scenarios/network {
-  lines, list_observers, list_stars, observers_csv, outbox, upload, with_network,
+  list_observers, list_stars, observers_csv, outbox, upload, with_network,
 }
+import ./samples { lines }
 
 with scenarios
 

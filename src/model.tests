@@ -8,7 +8,7 @@ import ./notice { Announcement, Ending, Notice }
 import ./range { Direction, Range }
 import ./report { Magnitude, Magnitudes, ObserverCode, Report, StarName }
 import ./roster { Observer, Roster }
-import ./samples { sighting, tonight }
+import ./samples { from_tenths, sighting, tonight }
 import ./sky
 
 data Asked { code: ObserverCode, case: Int, at: Moment, has_replied: Bool = false }
@@ -486,7 +486,7 @@ fn compare_seasons(seed: u32) -> List<Ending> {
 
       tenths = level + rng.below(10)
       age = pick(edit rng, [0s, 0s, 1h, 30h])
-      sighting(pick(edit rng, people), model.now - age, "{tenths / 10}.{tenths % 10}")
+      sighting(pick(edit rng, people), model.now - age, from_tenths(tenths))
     })
 
     real = bytes.try_decode<Desk>(bytes.encode(real)) else panic("a desk reads back")
@@ -527,7 +527,7 @@ test "a list that's edited between runs brings exactly the notices that are due"
     size = rng.below(4)
     upload = List.filled_by(size, _ => {
       tenths = level + rng.below(6)
-      sighting(pick(edit rng, people), model.now, "{tenths / 10}.{tenths % 10}")
+      sighting(pick(edit rng, people), model.now, from_tenths(tenths))
     })
 
     given = real.handle(upload, model.roster, model.now).notices
@@ -554,7 +554,7 @@ test "second codes that change hands bring exactly the notices that are due" (se
     upload = List.filled_by(size, _ => {
       tenths = level + rng.below(10)
       code = pick<Text>(edit rng, ["ann", "ccd", "bob"])
-      sighting(code, model.now, "{tenths / 10}.{tenths % 10}")
+      sighting(code, model.now, from_tenths(tenths))
     })
 
     expect real.handle(upload, model.roster, model.now).notices.map(described)

@@ -1,4 +1,4 @@
-import ./samples { known_codes, sightings, tonight }
+import ./samples { known_codes, last_week, sightings, tonight }
 
 const listed = Range { brightest: 11, faintest: 13 }
 
@@ -6,7 +6,12 @@ fn described(range: Range) -> Text {
   "{range.brightest.text().without_trailing_zeros()} to {range.faintest.text().without_trailing_zeros()}"
 }
 
-fn range_of(list: Str, age: Duration = 192h, later: Str = "", later_age: Duration = 0s) -> Text {
+fn range_of(
+  list: Str,
+  age: Duration = last_week,
+  later: Str = "",
+  later_age: Duration = 0s,
+) -> Text {
   reports = sightings(later, tonight - later_age) + sightings(list, tonight - age)
   described(reported_range(reports, known_codes, listed, tonight))
 }
@@ -67,7 +72,7 @@ test range_with {
 }
 
 test "one observer's new reading and another's that's over bring back the listed range" {
-  expect range_of("ann 8, dee 12, eve 12, fay 12", 192h, "bob 15, dee 12", 48h) == "11 to 13"
+  expect range_of("ann 8, dee 12, eve 12, fay 12", last_week, "bob 15, dee 12", 48h) == "11 to 13"
 }
 
 fn range_after(earlier: Str, later: Str) -> Text { range_of(earlier, later: later) }
@@ -87,9 +92,9 @@ test range_after {
 
 test "only later reports show that something is over, and not those from the future" {
   (outburst, quiet) = ("ann 8, bob 8, cy 8", "dee <11, eve <11")
-  expect range_of(outburst, 192h, quiet, each(192h - 1s, -5m)) == "11 to 13"
-  expect range_of(outburst, 192h, quiet, 192h) == "8 to 11"
-  expect range_of(outburst, 192h, quiet, -6m) == "8 to 8"
+  expect range_of(outburst, last_week, quiet, each(last_week - 1s, -5m)) == "11 to 13"
+  expect range_of(outburst, last_week, quiet, last_week) == "8 to 11"
+  expect range_of(outburst, last_week, quiet, -6m) == "8 to 8"
 }
 
 test "what's over brings back the listed range from tonight until it's 30 days old" {
@@ -101,7 +106,7 @@ test "what's over brings back the listed range from tonight until it's 30 days o
 }
 
 fn judged_by(list: Str) -> Text {
-  described(recent_range(sightings(list, tonight - 192h), known_codes, listed, tonight))
+  described(recent_range(sightings(list, tonight - last_week), known_codes, listed, tonight))
 }
 
 test judged_by {
@@ -135,7 +140,7 @@ test surprises {
 type Person = ann | bob | cy | dee
 
 test "a range is never upside down" (readings: List<(Person, Reading)>) {
-  at = tonight - each(48h, 192h)
+  at = tonight - each(48h, last_week)
   reports = readings.map(((person, reading)) => {
     Report { observer: ObserverCode(person.name), star: "SS CYG", at, reading }
   })

@@ -1,10 +1,20 @@
 // Short ways to write the values that tests need.
+import ./folders { Folders }
 import ./owners { Owners }
 import ./report { ObserverCode, Reading, Report, StarName }
 import ./roster { Observer, Roster }
 
 // 2027-01-07 at 21:00 UTC.
 pub const tonight = Moment.from_seconds(1_799_355_600)
+
+// The age of the reports that make up a star's recent range in these tests. It's 8 days, because a
+// reading that's 0.5 magnitudes or more outside the listed range stays out of the recent one for 7.
+pub const last_week = 192h
+
+pub fn layout() -> Folders { Folders { top: "net" } }
+
+// Writes 125 as the magnitude "12.5".
+pub fn from_tenths(tenths: Int) -> Text { "{tenths / 10}.{tenths % 10}" }
 
 pub fn sighting(observer: Str, at: Moment, reading: Str, star: Str = "Z CAM") -> Report {
   Report {
@@ -21,6 +31,12 @@ pub fn sightings(list: Str, at: Moment) -> List<Report> {
     [observer, reading] = item.words().list() else return none
     sighting(observer, at, reading)
   })
+}
+
+// Writes such a list as the lines of an upload, dated that long before the clock.
+pub fn lines(list: Str, age: Duration = 0s) -> Text {
+  at = (Clock.now() - age).round_down(1s)
+  sightings(list, at).map(sent => "{sent.line()}\n").join("")
 }
 
 // Ann has a camera, whose code is CCD.

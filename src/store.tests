@@ -1,11 +1,9 @@
 import codec
 import system { FakeDisk }
 import ./roster { Observer, Roster }
-import ./samples { network, observer, sightings, tonight }
+import ./samples { layout, network, observer, sightings, tonight }
 
 with Fs, Disk, FileInfo, FileControl = FakeDisk.new()
-
-fn layout() -> Folders { Folders { top: "net" } }
 
 // Starts as the worker does, and handles some reports.
 fn run(list: Str, now: Moment = tonight, roster: Roster = network("ann bob cy")) {
@@ -14,7 +12,7 @@ fn run(list: Str, now: Moment = tonight, roster: Roster = network("ann bob cy"))
   state.commit(layout(), state.desk.handle(sightings(list, tonight), roster, now).notices)
 }
 
-// Empties the outbox, as a mailer would.
+// Empties the outbox, as a mailer would, and returns the files' contents.
 fn collect() -> List<Text> {
   io.list_names(layout().outbox()).filter(name => name.ends_with(".json")).map(name => {
     path: Path = "{layout().outbox()}/{name}"
@@ -24,6 +22,10 @@ fn collect() -> List<Text> {
   })
 }
 
+fn collect_notices() -> List<Notice> { collect().map(text => json.decode<Notice>(text)) }
+
+fn collect_summaries() -> List<Text> { collect_notices().map(sent => sent.summary()) }
+
 test "a case carries on after a restart" {
   run("ann 10")
   expect io.list_names(layout().outbox()) == ["000000001.json", "000000002.json"]
@@ -31,9 +33,7 @@ test "a case carries on after a restart" {
     == `{"type":"request","about":{"case":1,"star":"Z CAM","kind":"outburst"},"to":"BOB","surprise":{"observer":"ANN","star":"Z CAM","at":"2027-01-07T21:00:00.000Z","reading":"10"},"reply_by":"2027-01-07T21:45:00.000Z"}`
 
   run("cy 10.2")
-  [sent] = collect() else panic("there's one notice")
-  expect json.decode<Notice>(sent).summary()
-    == "case 1 (Z CAM outburst): confirmed by ANN at 10 and CY at 10.2"
+  expect collect_summaries() == ["case 1 (Z CAM outburst): confirmed by ANN at 10 and CY at 10.2"]
 }
 
 test "each notice goes out once, whenever the power fails" {
@@ -41,9 +41,9 @@ test "each notice goes out once, whenever the power fails" {
   Disk.power_loss_after = each(0..60)
   run("ann 10") catch _ {}
   Disk.restart(each(0..5))
-  before = collect()
+  before = collect_summaries()
   run("ann 10")
-  sent = (before + collect()).map(text => json.decode<Notice>(text).summary())
+  sent = before + collect_summaries()
   expect sent.sorted() == ["BOB", "CY"].map(code => "case 1 (Z CAM outburst): asked {code}")
 }
 
@@ -56,7 +56,7 @@ fn hold_up() {
 
 test "held notices go out in order, so none overtakes one that's stuck" {
   run("ann 10, bob 10")
-  announcement = json.decode<Notice>(collect()[0])
+  announcement = collect_notices()[0]
   var state = State { desk: Desk.new(), notices_given: 0 }
   state.commit(layout(), List.filled(12, announcement))
   hold_up()
@@ -79,8 +79,7 @@ test "an ending that was held up is sent once, however late" {
   run("", tonight + 169h)
   hold_up()
   run("", tonight + 24h * 90)
-  expect collect().map(text => json.decode<Notice>(text).summary())[1..]
-    == ["case 1 (Z CAM outburst): lost, after a peak of 10"]
+  expect collect_summaries()[1..] == ["case 1 (Z CAM outburst): lost, after a peak of 10"]
 }
 
 test "a request that was held up past dawn isn't sent" {
@@ -154,7 +153,7 @@ test "a state from before events keeps its cases, reports, requests and announce
     state.commit(layout(), state.desk.handle(sightings(list, now), roster, now).notices)
   }
 
-  expect collect().map(text => json.decode<Notice>(text).summary()) == [
+  expect collect_summaries() == [
     "case 2 (Z CAM fade): confirmed by ANN at 14.5 and BOB at 14.5",
     "case 3 (Z CAM outburst): asked BOB",
     "case 3 (Z CAM outburst): asked CY",
@@ -176,8 +175,7 @@ test "an event from before second codes runs on, though its pair turns out to be
   restore(state_before_second_codes)
   run(list, tonight + 24h, network("ann:ccd"))
   run("", tonight + 169h, network("ann:ccd"))
-  expect collect().map(text => json.decode<Notice>(text).summary())
-    == ["case 1 (Z CAM outburst): lost, after a peak of {peak}"]
+  expect collect_summaries() == ["case 1 (Z CAM outburst): lost, after a peak of {peak}"]
 }
 
 // The last version that didn't stretch an event's range saved these two, 5 days after tonight's
@@ -207,8 +205,7 @@ test "an event that quiet readings kept running ends at startup, with no new rep
   (later, reason) = each((121h, "returned"), (169h, "lost"))
   restore(state_with_quiet_sightings)
   for _ in 0..2 { run("", tonight + later) }
-  expect collect().map(text => json.decode<Notice>(text).summary())
-    == ["case 1 (Z CAM fade): {reason}, after a peak of 13.1"]
+  expect collect_summaries() == ["case 1 (Z CAM fade): {reason}, after a peak of 13.1"]
 }
 
 test "a case that a quiet reading opened during an event isn't confirmed by another" {

@@ -2,11 +2,9 @@ import error
 import file_details
 import system { FakeDisk, FakeLog }
 import ./report
-import ./samples { network, sighting }
+import ./samples { layout, network, sighting }
 
 with Fs, Disk, FileInfo, FileControl = FakeDisk.new(), Log = FakeLog.new()
-
-fn layout() -> Folders { Folders { top: "net" } }
 
 // Each file is longer than the piece that's read at a time.
 fn long_archive() -> Text {

@@ -3,9 +3,10 @@ import sim
 import tasks
 import server/scenarios { start_command, wait }
 import ./network {
-  archived, lines, notice_text, outbox, requests, run_in_january, run_once, run_once_with_faults,
-  upload, with_network,
+  archived, notice_text, outbox, requests, run_in_january, run_once, run_once_with_faults, upload,
+  with_network,
 }
+import ../samples { lines }
 
 with scenarios
 

@@ -5,7 +5,7 @@ import server/scenarios { move_clock, read_file, run_command, write_file }
 import ../main
 import ../notice { Notice }
 import ../range { Direction }
-import ../samples
+import ../samples { last_week, lines }
 
 // ---- Setting up.
 
@@ -48,12 +48,6 @@ pub fn observers_csv(codes: Str) -> Text {
 
 // ---- Sending reports, and running the worker.
 
-// Writes a list such as "ann 10, bob <14" as lines of an upload.
-pub fn lines(list: Str, age: Duration = 0s) -> Text {
-  at = (Clock.now() - age).round_down(1s)
-  samples.sightings(list, at).map(sent => "{sent.line()}\n").join("")
-}
-
 pub fn upload(name: Str, contents: Str) { write_file("net/inbox/{name}.csv", contents) }
 
 pub fn run_once() {
@@ -81,9 +75,9 @@ pub fn run_in_january(clock: Str, reports: [Str]) -> List<Text> {
   copy outbox_in_full()[before..]
 }
 
-// Runs on the 7th at 21:00, with tonight's reports and what three observers saw 8 days before.
+// Runs on the 7th at 21:00, with tonight's reports and what three observers saw last week.
 pub fn run_after_level(level: Str, reports: [Str]) -> List<Text> {
-  upload("earlier", lines("hal {level}, ivy {level}, joe {level}", age: 192h))
+  upload("earlier", lines("hal {level}, ivy {level}, joe {level}", age: last_week))
   run_in_january("07T21:00", reports)
 }
 

@@ -2,7 +2,8 @@
 import sim
 import tasks
 import server/scenarios { start_command, wait }
-import ./network { archived, lines, outbox, run_in_january, run_once, upload, with_network }
+import ./network { archived, outbox, run_in_january, run_once, upload, with_network }
+import ../samples { lines }
 
 with scenarios
 

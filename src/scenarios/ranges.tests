@@ -1,8 +1,9 @@
 // Which readings are surprises, by a star's recent range.
 import server/scenarios { wait }
 import ./network {
-  lines, outbox, requests, run_after_level, run_in_january, run_once, upload, with_network,
+  outbox, requests, run_after_level, run_in_january, run_once, upload, with_network,
 }
+import ../samples { from_tenths, lines }
 
 with scenarios
 
@@ -57,7 +58,7 @@ test "last month's outburst doesn't hide tonight's, though it was never announce
 
 test "an outburst that was first seen five days ago is announced" {
   with_network("ann bob cy dee", () => {
-    upload("week", lines("bob 10.0, cy 10.0, dee 10.0", age: 120h))
+    upload("earlier", lines("bob 10.0, cy 10.0, dee 10.0", age: 120h))
     expect run_in_january("07T21:00", ["gus 07T20:50 10.0", "ann 07T20:55 10.1"])
       == ["case 1 (Z CAM outburst): confirmed by GUS at 10 and ANN at 10.1"]
   })
@@ -83,7 +84,7 @@ test "a steady fade is announced, but not an outburst that's over 7 days old" {
 test "a fade that's followed every night is announced once, on the night of 7.6" {
   with_network("ann bob cy dee", () => {
     for tenths in 60..=140 by 4 {
-      upload("tonight", r_crb_lines("{tenths / 10}.{tenths % 10}", age: 10m))
+      upload("tonight", r_crb_lines(from_tenths(tenths), age: 10m))
       run_once()
       expect outbox().join("; ")
         == if tenths < 76 {

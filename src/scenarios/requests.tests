@@ -1,8 +1,7 @@
 // Who is asked to look, when, and about which surprise.
 import server/scenarios { start_command, wait }
-import ./network {
-  archived, lines, outbox, outbox_in_full, requests, run_once, upload, with_network,
-}
+import ./network { archived, outbox, outbox_in_full, requests, run_once, upload, with_network }
+import ../samples { lines }
 
 with scenarios
 

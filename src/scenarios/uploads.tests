@@ -1,6 +1,7 @@
 // Each upload is archived once, and tonight's waits for the recent ones, whatever fails.
 import server/scenarios { CommandResult, power_loss, read_file, run_command }
-import ./network { archived, lines, outbox, run_once, run_once_with_faults, upload, with_network }
+import ./network { archived, outbox, run_once, run_once_with_faults, upload, with_network }
+import ../samples { last_week, lines }
 
 with scenarios
 
@@ -52,7 +53,7 @@ type Backlog = many_uploads | one_long_upload
 test "tonight's pair is compared with last week's reports, at the end of a backlog" {
   with_network("ann bob cy dee", () => {
     (seen, expected) = each(("10.0", ""), ("13.0", "confirmed by GUS at 10 and ANN at 10.1"))
-    week = lines("bob {seen}, cy {seen}, dee {seen}", age: 192h)
+    week = lines("bob {seen}, cy {seen}, dee {seen}", age: last_week)
     others = match each(Backlog.all) {
       :many_uploads => {
         for number in 0..150 { upload("a{number.zero_pad(3)}", other_star(number)) }
@@ -76,7 +77,10 @@ test "whatever stops the worker, tonight's pair is still compared with last week
   with_network("ann bob cy dee eve", () => {
     upload("tonight", lines("gus 10, ann 10.1"))
     padding = "{" ".repeat(140_000)}\n".repeat(2)
-    upload("week", lines("bob 10", age: 192h) + padding + lines("cy 10, dee 10", age: 192h))
+    upload(
+      "week",
+      lines("bob 10", age: last_week) + padding + lines("cy 10, dee 10", age: last_week),
+    )
     run_once_with_faults()
 
     run_once()
