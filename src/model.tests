@@ -371,6 +371,23 @@ fn described(sent: Notice) -> Text {
   }
 }
 
+// The real desk and the model, which are given the same reports at the same times.
+data Comparison { real: Desk = Desk.new(), model: Model }
+
+// Moves the clock on, gives both the upload, and expects the same notices of both.
+fn Comparison.step(edit self, now: Moment, upload: [Report]) -> List<Notice> {
+  overdue = @model.wait(now - @model.now)
+  due = overdue + @model.receive(upload) + @model.review()
+  given = @real.handle(upload, @model.roster, now).notices
+  expect given.map(described) == due
+  given
+}
+
+// Reads the desk back from what it would have saved.
+fn Comparison.restart(edit self) {
+  @real = bytes.try_decode<Desk>(bytes.encode(@real)) else panic("a desk reads back")
+}
+
 // One star is northern, one rises and sets for everybody, and one is southern.
 fn worldwide() -> Roster {
   stars = """
@@ -427,22 +444,20 @@ fn random_gap(edit rng: random.Rng) -> Duration {
 
 // Returns the notices that both desks gave.
 fn compare(seed: u32) -> List<Text> {
-  var rng = random.new(seed), real = Desk.new(), model = Model { roster: worldwide() }
+  var rng = random.new(seed), both = Comparison { model: Model { roster: worldwide() } }
   var upload = List<Report>(), given = List<Text>()
   for _ in 0..80 {
-    overdue = model.wait(random_gap(edit rng))
+    now = both.model.now + random_gap(edit rng)
 
-    // After a crash, the desk is read back from its file and may get the last upload again.
+    // After a crash, the desk may get the last upload again.
     if rng.below(10) == 0 {
-      real = bytes.try_decode<Desk>(bytes.encode(real)) else panic("a desk reads back")
+      both.restart()
     } else {
       size = rng.below(7)
-      upload = List.filled_by(size, _ => random_report(edit rng, model.now))
+      upload = List.filled_by(size, _ => random_report(edit rng, now))
     }
 
-    due = overdue + model.receive(upload) + model.review()
-    expect real.handle(upload, model.roster, model.now).notices.map(described) == due
-    given.append(due)
+    given.append(both.step(now, upload).map(described))
   }
 
   given
@@ -471,27 +486,26 @@ test "those runs reach every ending, star and observer" {
 // Z Cam keeps to one level for weeks, so unlike the events above, these outlast the desk's 30 days
 // of reports. Returns the endings that both desks gave.
 fn compare_seasons(seed: u32) -> List<Ending> {
-  var rng = random.new(seed), real = Desk.new(), model = Model { roster: worldwide() }
+  var rng = random.new(seed), both = Comparison { model: Model { roster: worldwide() } }
   var level = 125, endings = List<Ending>()
   for _ in 0..100 {
-    overdue =
-      model.wait(if rng.below(30) == 0 { 168h } else { pick(edit rng, [5m, 24h, 48h, 72h]) })
+    gap = if rng.below(30) == 0 { 168h } else { pick(edit rng, [5m, 24h, 48h, 72h]) }
+    now = both.model.now + gap
     if rng.below(20) == 0 { level = pick(edit rng, [90, 125, 145]) }
 
     size = 1 + rng.below(4)
     upload = List.filled_by(size, _ => {
       if rng.below(15) == 0 {
-        return Report { ..random_report(edit rng, model.now), star: "Z CAM" }
+        return Report { ..random_report(edit rng, now), star: "Z CAM" }
       }
 
       tenths = level + rng.below(10)
       age = pick(edit rng, [0s, 0s, 1h, 30h])
-      sighting(pick(edit rng, people), model.now - age, from_tenths(tenths))
+      sighting(pick(edit rng, people), now - age, from_tenths(tenths))
     })
 
-    real = bytes.try_decode<Desk>(bytes.encode(real)) else panic("a desk reads back")
-    given = real.handle(upload, model.roster, model.now).notices
-    expect given.map(described) == overdue + model.receive(upload) + model.review()
+    both.restart()
+    given = both.step(now, upload)
     endings.append(given.filter_map(sent => if sent is :ending(ending) { ending } else { none }))
   }
 
@@ -512,52 +526,50 @@ test "those runs reach each ending of an event that lasted over 40 days" {
 
 // Z Cam wanders in and out of its listed range, which is often edited.
 test "a list that's edited between runs brings exactly the notices that are due" (seed: u32) {
-  var rng = random.new(seed), real = Desk.new(), model = Model { roster: worldwide() }
+  var rng = random.new(seed), both = Comparison { model: Model { roster: worldwide() } }
   var level = 125
   for _ in 0..60 {
     if rng.below(6) == 0 {
       brightest = pick<Magnitude>(edit rng, [9, 12, 12.5])
       faintest = pick<Magnitude>(edit rng, [12.5, 13.5, 16])
-      model.restart_with("Z CAM", Range { brightest, faintest })
+      both.model.restart_with("Z CAM", Range { brightest, faintest })
     }
 
-    overdue = model.wait(pick(edit rng, [15m, 1h, 25h, 72h, 144h]))
+    now = both.model.now + pick(edit rng, [15m, 1h, 25h, 72h, 144h])
     if rng.below(6) == 0 { level = pick(edit rng, [90, 105, 125, 145]) }
 
     size = rng.below(4)
     upload = List.filled_by(size, _ => {
       tenths = level + rng.below(6)
-      sighting(pick(edit rng, people), model.now, from_tenths(tenths))
+      sighting(pick(edit rng, people), now, from_tenths(tenths))
     })
 
-    given = real.handle(upload, model.roster, model.now).notices
-    expect given.map(described) == overdue + model.receive(upload) + model.review()
-    model.note_pairs(given)
+    given = both.step(now, upload)
+    both.model.note_pairs(given)
   }
 }
 
 // Few codes report, so a pair of them is often one observer's.
 test "second codes that change hands bring exactly the notices that are due" (seed: u32) {
-  var rng = random.new(seed), real = Desk.new(), model = Model { roster: samples.network("ann") }
-  var level = 125
+  var rng = random.new(seed), level = 125
+  var both = Comparison { model: Model { roster: samples.network("ann") } }
   lists: List<Text> = ["ann bob ccd", "ann:ccd bob", "ccd:ann bob", "ann bob:ccd", "ann:bob"]
   for _ in 0..100 {
     if rng.below(5) == 0 {
-      model.roster = samples.network("{pick(edit rng, lists)} cy dee eve", allowance: 2)
-      real = bytes.try_decode<Desk>(bytes.encode(real)) else panic("a desk reads back")
+      both.model.roster = samples.network("{pick(edit rng, lists)} cy dee eve", allowance: 2)
+      both.restart()
     }
 
-    overdue = model.wait(pick(edit rng, [1m, 15m, 15m, 1h, 23h, 144h]))
+    now = both.model.now + pick(edit rng, [1m, 15m, 15m, 1h, 23h, 144h])
     if rng.below(8) == 0 { level = pick(edit rng, [90, 125, 140]) }
 
     size = rng.below(3)
     upload = List.filled_by(size, _ => {
       tenths = level + rng.below(10)
       code = pick<Text>(edit rng, ["ann", "ccd", "bob"])
-      sighting(code, model.now, from_tenths(tenths))
+      sighting(code, now, from_tenths(tenths))
     })
 
-    expect real.handle(upload, model.roster, model.now).notices.map(described)
-      == overdue + model.receive(upload) + model.review()
+    _ = both.step(now, upload)
   }
 }
