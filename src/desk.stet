@@ -64,6 +64,7 @@ pub Desk is Bytes { legacy_announcements as "announced" }
 
 pub fn Desk.new() -> Desk { Desk {} }
 
+// A mere check needn't be saved, which would mean writing out all of the last 30 days' reports.
 pub data Response { notices: List<Notice>, needs_saving: Bool }
 
 // Takes in any reports that have arrived, and gives the notices that are now due. Those that are
@@ -87,7 +88,7 @@ pub fn Desk.handle(
     and asking.result is some(asked)
     and result.notices == earlier + by_time + by_reports + oldest_case_first(later, asked)
 
-  // No report, notice or wider range is lost in a restart.
+  // The desk asks to be saved after any report, notice or change to a range.
   claim result.needs_saving
     or (reports.is_empty() and result.notices.is_empty() and (old self).ranges_fit(roster))
 
@@ -123,7 +124,7 @@ pub fn Desk.handle(
   // What's already over, such as a case that ran out during a stop, ends before any report is seen.
   opened_before = @cases_opened
   overdue = @close_cases(opened_before, roster, now)
-  spec reviewed = @events
+  spec settled = @events
   lost = @end_lost(roster.owners, now)
   spec timed = @events
   returned = @receive(reports, arrivals_by_star(waiting, roster, now), edits.rechecked, roster, now)
@@ -138,8 +139,8 @@ pub fn Desk.handle(
   }
 
   prove goes_one_way(due, received, @events)
-  proof keeps_alternating([], overdue, old @events, old @events, reviewed)
-  proof keeps_alternating(overdue, lost, old @events, reviewed, timed)
+  proof keeps_alternating([], overdue, old @events, old @events, settled)
+  proof keeps_alternating(overdue, lost, old @events, settled, timed)
   proof keeps_alternating(overdue + lost, returned, old @events, timed, received)
   proof keeps_alternating(overdue + lost + returned, due, old @events, received, @events)
 
@@ -148,6 +149,7 @@ pub fn Desk.handle(
   Response { notices, needs_saving }
 }
 
+// Cases are numbered as they open. The sort is stable, so each one's requests keep their order.
 fn oldest_case_first(closings: [Notice], requests: [Notice]) -> List<Notice> {
   claim is_permutation(result, closings + requests)
   claim every topic: Topic {

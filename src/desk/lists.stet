@@ -29,7 +29,8 @@ fn Desk.follow_lists(edit self, roster: Roster) -> Edits {
   var rechecked = @fit_events(roster)
   has_changed_ranges = @fit_cases(roster) or not rechecked.is_empty()
 
-  // Reports that were one observer's may now be two observers', and make a return.
+  // Reports that were one observer's may now be two observers', and make a return. This needn't
+  // be saved, since the next run would just check again.
   if roster.owners != @last_owners {
     rechecked = Set.of(@events.keys())
     @last_owners = roster.owners
