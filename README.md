@@ -64,6 +64,18 @@ An ending sums up its event, and is never revised. Its peak is the furthest that
 
 The numbers are in src/policy.stet, and NOTES.md has the finer rules.
 
+## Known limits
+- If a star's listed range takes in its outbursts, they can hide each other. One may be `returned` on its second day, and its real end may be announced as a fade.
+- A slow enough change is missed, such as a fade of 0.1 magnitudes a night.
+- A slip that somebody's equipment could check can't be told from the truth, so it decides who is asked. One faulty camera can spend everybody's allowance.
+- An outburst that has already been seen to be over is still announced. A late return doesn't reopen the surprises that its event hid.
+- A newly listed star gets no history from the archive. Taking somebody off the list makes two observers of their codes.
+- Recent reports in the middle of an old notebook aren't waited for, so they may be missing from a range. Somebody can be asked to look while their own report is still waiting to be screened.
+- An upload's columns go by their order, whatever its header says. A list's unknown columns are ignored, so one headed `2nd code` gives nobody a second code.
+- A stop of over 7 days loses every event, even if its sightings are waiting in the inbox, and one that's still surprising is then announced again. Even a short stop can lose an event, if it spans the seventh day after the last sighting.
+- Setting the clock back can ask somebody twice about a case. A run with the clock far ahead loses running events, and hides the next ones for up to 7 days after their last sightings.
+- A restart in the middle of an upload deletes any other name in the inbox that's a hard link to it.
+
 ## What's proved
 These are proved of the *desk*, the code that makes the decisions, unless it crashes or hangs. It works in steps, such as taking in reports and *reviewing* the open cases. Most rules are proved of one step, and that the steps are joined up rightly is only tested.
 
